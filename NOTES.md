@@ -1,0 +1,23 @@
+# Notes
+
+## Open questions
+- **Where may a sensitive species appear?** SPEC.md bars it from a single site's list and count, and
+  also wants every species listed. So it appears for a region or for everywhere, with its first
+  date, but without the sighting's id, which would lead to the site.
+- **Is that enough to hide its site?** Not from someone who compares lists. Two regions that differ
+  by one site give that site away, and so does a day on which only one site sent in sightings. The
+  caller chooses the regions, and can leave a species out of the input to hide it altogether. Should
+  the package withhold more?
+- **What's "new since an earlier period"?** Here it's a species that was seen at the place in the
+  period, and wasn't seen there in the earlier one. What was seen between the two doesn't count.
+
+## Rules that must always hold
+1. Every species that was seen at the place in the period is on my checklist, once, and nothing else
+   is, apart from what rule 3 hides.
+2. Each species comes with its earliest sighting at that place in that period.
+3. A site's answers are the same as if no sensitive species had ever been seen there.
+4. A wider list never points to the sighting of a sensitive species.
+5. A bird is called new exactly when it's on this period's checklist and not on the earlier one's.
+6. A checklist takes at most two probes for each species on it, however many sightings there were.
+7. The notes of where each species last appeared aren't kept. Their shape takes a few bits for each
+   sighting.
