@@ -1,0 +1,67 @@
+const marsh = SiteId(1)
+const wood = SiteId(2)
+
+const robin = SpeciesId(10)
+const wren = SpeciesId(20)
+const swift = SpeciesId(30)
+
+fn date(year: Int, month: Int, day: Int) -> Date {
+  Date.of(year, month, day) else panic("the tests use real dates")
+}
+
+fn may(day: Int) -> Date { date(2026, 5, day) }
+fn in_may(first: Int, last: Int) -> Period { Period.new(may(first), may(last)) }
+
+fn seen(id: SightingId, site: SiteId, species: SpeciesId, day: Int) -> Sighting {
+  Sighting { id, site, species, date: may(day) }
+}
+
+fn entry(species: SpeciesId, day: Int, sighting: SightingId) -> Entry {
+  Entry { species, first_date: may(day), sighting }
+}
+
+fn spring() -> List<Sighting> {
+  [
+    seen(1, marsh, robin, 9),
+    seen(2, marsh, swift, 12),
+    seen(3, wood, wren, 1),
+    seen(4, marsh, robin, 2),
+    seen(5, marsh, wren, 9),
+    seen(6, wood, robin, 20),
+  ]
+}
+
+test "a site's checklist has each species once, with its earliest sighting in the period" {
+  index = Index.new(spring())
+  expect index.checklist(:site(marsh), in_may(1, 31)).entries
+    == [entry(robin, 2, 4), entry(wren, 9, 5), entry(swift, 12, 2)]
+  expect index.checklist(:site(marsh), in_may(3, 11)).entries
+    == [entry(robin, 9, 1), entry(wren, 9, 5)]
+  expect index.count(:site(marsh), in_may(1, 31)) == 3
+}
+
+test "a period includes its first and last days" {
+  index = Index.new(spring())
+  expect index.count(:site(wood), in_may(1, 20)) == 2
+  expect index.count(:site(wood), in_may(2, 19)) == 0
+  expect index.count(:site(wood), in_may(20, 20)) == 1
+}
+
+test "a period can't end before it starts" {
+  expect Period.new(may(2), may(1)) fails BackwardPeriod { .. }
+}
+
+test "a site with no sightings has an empty checklist" {
+  empty = Checklist { entries: [], probes: 0 }
+  expect Index.new(spring()).checklist(:site(99), in_may(1, 31)) == empty
+  expect Index.new([]).checklist(:site(marsh), in_may(1, 31)) == empty
+}
+
+test "the extremes of the calendar and of each id come back as they went in" {
+  first = Sighting { id: 0, site: 0xffff_ffff, species: 0xffff_ffff, date: date(0, 1, 1) }
+  last = Sighting { ..first, id: SightingId(Int.max_value()), species: 0, date: date(9999, 12, 31) }
+  list = Index.new([last, first]).checklist(:site(first.site), Period.new(first.date, last.date))
+  expect list.entries == [first, last].map(sighting => {
+    Entry { species: sighting.species, first_date: sighting.date, sighting: sighting.id }
+  })
+}
