@@ -45,12 +45,14 @@ pub type Index {
   first_day: Int,
 }
 
-// Builds an index of sightings, which may be in any order.
-pub fn Index.new(sightings: [Sighting]) -> Index {
+// Builds an index of sightings, which may be in any order. The sensitive species are left out of
+// each site's answers.
+pub fn Index.new(sightings: [Sighting], sensitive: [SpeciesId]) -> Index {
+  hidden = Set.of(sensitive)
   first_day = sightings.min_by(sighting => sighting.date)?.date.day_number() else 0
   var builder = timeline.Builder.new(), sections = Map<Place, Section>()
   for site, rows in rows_by_site(sightings, first_day) {
-    sections[:site(site)] = builder.add_place(rows)
+    sections[:site(site)] = builder.add_place(public_rows(rows, hidden))
   }
 
   Index { timeline: builder.finish(), sections, first_day }
@@ -67,6 +69,12 @@ fn rows_by_site(sightings: [Sighting], first_day: Int) -> Map<SiteId, List<Row>>
   }
 
   by_site
+}
+
+// Sensitive rows are dropped before they're indexed, and not as they're found, so that even the
+// number of probes says nothing about them.
+fn public_rows(rows: [Row], sensitive: Set<SpeciesId>) -> List<Row> {
+  rows.filter(row => not sensitive.has(SpeciesId(row.species)))
 }
 
 // Lists each species that was seen at a place in a period, with its earliest sighting there.

@@ -4,6 +4,7 @@ const wood = SiteId(2)
 const robin = SpeciesId(10)
 const wren = SpeciesId(20)
 const swift = SpeciesId(30)
+const harrier = SpeciesId(15)
 
 fn date(year: Int, month: Int, day: Int) -> Date {
   Date.of(year, month, day) else panic("the tests use real dates")
@@ -32,7 +33,7 @@ fn spring() -> List<Sighting> {
 }
 
 test "a site's checklist has each species once, with its earliest sighting in the period" {
-  index = Index.new(spring())
+  index = Index.new(spring(), [])
   expect index.checklist(:site(marsh), in_may(1, 31)).entries
     == [entry(robin, 2, 4), entry(wren, 9, 5), entry(swift, 12, 2)]
   expect index.checklist(:site(marsh), in_may(3, 11)).entries
@@ -41,7 +42,7 @@ test "a site's checklist has each species once, with its earliest sighting in th
 }
 
 test "a period includes its first and last days" {
-  index = Index.new(spring())
+  index = Index.new(spring(), [])
   expect index.count(:site(wood), in_may(1, 20)) == 2
   expect index.count(:site(wood), in_may(2, 19)) == 0
   expect index.count(:site(wood), in_may(20, 20)) == 1
@@ -53,15 +54,30 @@ test "a period can't end before it starts" {
 
 test "a site with no sightings has an empty checklist" {
   empty = Checklist { entries: [], probes: 0 }
-  expect Index.new(spring()).checklist(:site(99), in_may(1, 31)) == empty
-  expect Index.new([]).checklist(:site(marsh), in_may(1, 31)) == empty
+  expect Index.new(spring(), []).checklist(:site(99), in_may(1, 31)) == empty
+  expect Index.new([], []).checklist(:site(marsh), in_may(1, 31)) == empty
 }
 
 test "the extremes of the calendar and of each id come back as they went in" {
   first = Sighting { id: 0, site: 0xffff_ffff, species: 0xffff_ffff, date: date(0, 1, 1) }
   last = Sighting { ..first, id: SightingId(Int.max_value()), species: 0, date: date(9999, 12, 31) }
-  list = Index.new([last, first]).checklist(:site(first.site), Period.new(first.date, last.date))
+  index = Index.new([last, first], [])
+  list = index.checklist(:site(first.site), Period.new(first.date, last.date))
   expect list.entries == [first, last].map(sighting => {
     Entry { species: sighting.species, first_date: sighting.date, sighting: sighting.id }
   })
+}
+
+test "a sensitive species leaves no trace in a site's list, count or probes" {
+  with_harriers = spring() + [seen(7, marsh, harrier, 1), seen(8, marsh, harrier, 9)]
+  index = Index.new(with_harriers, [harrier])
+  period = in_may(each(1, 9), each(9, 31))
+  expected = Index.new(spring(), []).checklist(:site(marsh), period)
+  expect index.checklist(:site(marsh), period) == expected
+  expect index.count(:site(marsh), period) == expected.entries.size
+}
+
+test "a site with only sensitive sightings looks like one with none" {
+  index = Index.new([seen(1, marsh, harrier, 1)], [harrier])
+  expect index.checklist(:site(marsh), in_may(1, 31)) == index.checklist(:site(wood), in_may(1, 31))
 }
