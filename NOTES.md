@@ -21,3 +21,11 @@
 6. A checklist takes at most two probes for each species on it, however many sightings there were.
 7. The notes of where each species last appeared aren't kept. Their shape takes a few bits for each
    sighting.
+
+## Other rules
+- A region, or everywhere, counts as a single site if fewer than two of its sites have any sightings
+  in the index. That goes by all dates, and not by the period that's asked about.
+- A site that the index has never heard of has an empty checklist, just like one that has only had
+  sensitive species. A region that wasn't declared is refused.
+- Regions may overlap, and may name a site twice or name one that has no sightings.
+- Sightings' ids are only handed back, so nothing checks that they're unique.

@@ -8,12 +8,20 @@ import ./index/timeline { Day, Row, Section, Timeline }
 
 // These are the caller's own numbers, and needn't be small or consecutive.
 pub type SiteId = distinct u32
+pub type RegionId = distinct u32
 pub type SpeciesId = distinct u32
 pub type SightingId = distinct Int where 0 <= it
 
 pub data Sighting { id: SightingId, site: SiteId, species: SpeciesId, date: Date }
 
-pub type Place = site(SiteId)
+// A region is a group of sites, which is declared when the index is built.
+pub type Place = site(SiteId) | region(RegionId) | everywhere
+
+pub data UnknownRegion { region: RegionId }
+
+UnknownRegion is Shown {
+  fn text(self) -> Text { "the index has no region {@region}" }
+}
 
 // A run of days, which includes both its first and its last.
 pub type Period { pub readonly first: Date, pub readonly last: Date }
@@ -30,8 +38,9 @@ pub fn Period.new(first: Date, last: Date) -> Period fails BackwardPeriod {
   Period { first, last }
 }
 
-// A species and its earliest sighting. Of several on that date, it's the one with the lowest id.
-pub data Entry { species: SpeciesId, first_date: Date, sighting: SightingId }
+// A species and its earliest sighting. Of several on that date, it's the one with the lowest id. A
+// sensitive species has none in place of the id, which would lead to its site.
+pub data Entry { species: SpeciesId, first_date: Date, sighting: SightingId? }
 
 // The entries are in order of date, and then of species. `probes` is how many rows of the index
 // were examined to find them.
@@ -40,22 +49,34 @@ pub data Checklist { entries: List<Entry>, probes: Int }
 pub type Index {
   timeline: Timeline,
   sections: Map<Place, Section>,
+  sensitive: Set<SpeciesId>,
 
   // The day number of the timeline's day 0.
   first_day: Int,
 }
 
 // Builds an index of sightings, which may be in any order. The sensitive species are left out of
-// each site's answers.
-pub fn Index.new(sightings: [Sighting], sensitive: [SpeciesId]) -> Index {
+// each single site's answers. Regions may overlap, and each takes room for its own sightings.
+pub fn Index.new(
+  sightings: [Sighting],
+  sensitive: [SpeciesId],
+  regions: Map<RegionId, List<SiteId>> = Map(),
+) -> Index {
   hidden = Set.of(sensitive)
   first_day = sightings.min_by(sighting => sighting.date)?.date.day_number() else 0
+  by_site = rows_by_site(sightings, first_day)
+
+  var places = List<(Place, List<SiteId>)>()
+  for site, _ in by_site { places.push((:site(site), [site])) }
+  for region, sites in regions { places.push((:region(region), sites)) }
+  places.push((:everywhere, by_site.keys()))
+
   var builder = timeline.Builder.new(), sections = Map<Place, Section>()
-  for site, rows in rows_by_site(sightings, first_day) {
-    sections[:site(site)] = builder.add_place(public_rows(rows, hidden))
+  for (place, sites) in places {
+    sections[place] = builder.add_place(visible_rows(by_site, sites, hidden))
   }
 
-  Index { timeline: builder.finish(), sections, first_day }
+  Index { timeline: builder.finish(), sections, sensitive: hidden, first_day }
 }
 
 fn rows_by_site(sightings: [Sighting], first_day: Int) -> Map<SiteId, List<Row>> {
@@ -71,25 +92,48 @@ fn rows_by_site(sightings: [Sighting], first_day: Int) -> Map<SiteId, List<Row>>
   by_site
 }
 
+// The rows that may be shown for a place made up of these sites. If only one of them has sightings,
+// then its list is a single site's, whatever it's called.
+//
 // Sensitive rows are dropped before they're indexed, and not as they're found, so that even the
 // number of probes says nothing about them.
-fn public_rows(rows: [Row], sensitive: Set<SpeciesId>) -> List<Row> {
-  rows.filter(row => not sensitive.has(SpeciesId(row.species)))
+fn visible_rows(
+  by_site: Map<SiteId, List<Row>>,
+  sites: [SiteId],
+  sensitive: Set<SpeciesId>,
+) -> List<Row> {
+  var rows = List<Row>(), sites_with_rows = 0
+  for site in Set.of(sites) {
+    rows.extend(by_site.get(site) else continue)
+    sites_with_rows += 1
+  }
+
+  if sites_with_rows < 2 {
+    rows.retain(row => not sensitive.has(SpeciesId(row.species)))
+  }
+
+  rows
 }
 
 // Lists each species that was seen at a place in a period, with its earliest sighting there.
-pub fn Index.checklist(self, place: Place, period: Period) -> Checklist {
+pub fn Index.checklist(self, place: Place, period: Period) -> Checklist fails UnknownRegion {
   found = @search(place, period)
   Checklist { entries: found.positions.map(at => @entry(at)), probes: found.probes }
 }
 
 // How many species are on a checklist.
-pub fn Index.count(self, place: Place, period: Period) -> Size {
+pub fn Index.count(self, place: Place, period: Period) -> Size fails UnknownRegion {
   @search(place, period).positions.size
 }
 
 fn Index.search(self, place: Place, period: Period) -> timeline.Appearances {
-  section = @sections.get(place) else return timeline.Appearances {}
+  section = @sections.get(place) else {
+    if place is :region(region) { fail UnknownRegion { region } }
+
+    // An unknown site isn't refused, since that would single out those with only sensitive birds.
+    return timeline.Appearances {}
+  }
+
   first = period.first.day_number() - @first_day
   last = period.last.day_number() - @first_day
   @timeline.first_appearances(@timeline.stretch(section, first, last))
@@ -97,9 +141,10 @@ fn Index.search(self, place: Place, period: Period) -> timeline.Appearances {
 
 fn Index.entry(self, position: Int) -> Entry {
   row = @timeline.row(position)
+  species = SpeciesId(row.species)
   Entry {
-    species: SpeciesId(row.species),
+    species,
     first_date: Date.from_day_number(@first_day + row.day),
-    sighting: SightingId(row.sighting),
+    sighting: if @sensitive.has(species) { none } else { SightingId(row.sighting) },
   }
 }

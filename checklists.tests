@@ -1,5 +1,7 @@
 const marsh = SiteId(1)
 const wood = SiteId(2)
+const moor = SiteId(3)
+const valley = RegionId(1)
 
 const robin = SpeciesId(10)
 const wren = SpeciesId(20)
@@ -17,7 +19,7 @@ fn seen(id: SightingId, site: SiteId, species: SpeciesId, day: Int) -> Sighting 
   Sighting { id, site, species, date: may(day) }
 }
 
-fn entry(species: SpeciesId, day: Int, sighting: SightingId) -> Entry {
+fn entry(species: SpeciesId, day: Int, sighting: SightingId?) -> Entry {
   Entry { species, first_date: may(day), sighting }
 }
 
@@ -80,4 +82,43 @@ test "a sensitive species leaves no trace in a site's list, count or probes" {
 test "a site with only sensitive sightings looks like one with none" {
   index = Index.new([seen(1, marsh, harrier, 1)], [harrier])
   expect index.checklist(:site(marsh), in_may(1, 31)) == index.checklist(:site(wood), in_may(1, 31))
+}
+
+fn valley_of(sites: [SiteId]) -> Map<RegionId, List<SiteId>> {
+  Map.of_pairs([(valley, copy sites)])
+}
+
+test "a region has the earliest sighting among its sites, and everywhere among all" {
+  index = Index.new(spring() + [seen(7, moor, swift, 3)], [], valley_of([marsh, wood]))
+  expect index.checklist(:region(valley), in_may(1, 31)).entries
+    == [entry(wren, 1, 3), entry(robin, 2, 4), entry(swift, 12, 2)]
+  expect index.checklist(:everywhere, in_may(1, 31)).entries
+    == [entry(wren, 1, 3), entry(robin, 2, 4), entry(swift, 3, 7)]
+}
+
+test "a region that wasn't declared is refused, and an empty one isn't" {
+  index = Index.new(spring(), [], valley_of([]))
+  expect index.count(:region(valley), in_may(1, 31)) == 0
+  expect index.checklist(:region(9), in_may(1, 31)) fails UnknownRegion { region: 9 }
+  expect Index.new([], []).count(:everywhere, in_may(1, 31)) == 0
+}
+
+test "a wider list has a sensitive species, but reads the same whichever site it was at" {
+  sighting = seen(each(0, 7), each(marsh, wood), harrier, 9)
+  index = Index.new(spring() + [sighting], [harrier], valley_of([marsh, wood]))
+  expect index.checklist(each(Place.region(valley), Place.everywhere), in_may(9, 9)) == Checklist {
+    entries: [entry(robin, 9, 1), entry(harrier, 9, none), entry(wren, 9, 5)],
+    probes: 3,
+  }
+}
+
+test "a single site can't be passed off as a wider place" {
+  sightings = [seen(1, marsh, robin, 1), seen(2, marsh, harrier, 1)]
+  disguises: List<List<SiteId>> = [[marsh], [marsh, marsh], [marsh, moor]]
+  for sites in disguises {
+    index = Index.new(sightings + [seen(3, wood, wren, 1)], [harrier], valley_of(sites))
+    expect index.checklist(:region(valley), in_may(1, 31)).entries == [entry(robin, 1, 1)]
+  }
+
+  expect Index.new(sightings, [harrier]).count(:everywhere, in_may(1, 31)) == 1
 }
