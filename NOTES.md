@@ -29,3 +29,4 @@
   sensitive species. A region that wasn't declared is refused.
 - Regions may overlap, and may name a site twice or name one that has no sightings.
 - Sightings' ids are only handed back, so nothing checks that they're unique.
+- `new_since` accepts any two periods, even if they overlap or the "earlier" one is later.

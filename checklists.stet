@@ -126,6 +126,23 @@ pub fn Index.count(self, place: Place, period: Period) -> Size fails UnknownRegi
   @search(place, period).positions.size
 }
 
+// The date that a checklist gives for one species, or none if it isn't on that list.
+pub fn Index.first_date(self, place: Place, period: Period, species: SpeciesId) -> Date?
+    fails UnknownRegion {
+  @checklist(place, period).entries.first_where(entry => entry.species == species)?.first_date
+}
+
+// The entries of a period's checklist whose species weren't seen there in an earlier period. It
+// takes the probes of both periods' checklists.
+pub fn Index.new_since(self, place: Place, period: Period, earlier: Period) -> Checklist
+    fails UnknownRegion {
+  before = @search(place, earlier)
+  var list = @checklist(place, period)
+  list.entries.retain(entry => not before.species.has(u32(entry.species)))
+  list.probes += before.probes
+  list
+}
+
 fn Index.search(self, place: Place, period: Period) -> timeline.Appearances {
   section = @sections.get(place) else {
     if place is :region(region) { fail UnknownRegion { region } }

@@ -122,3 +122,26 @@ test "a single site can't be passed off as a wider place" {
 
   expect Index.new(sightings, [harrier]).count(:everywhere, in_may(1, 31)) == 1
 }
+
+test "a first date is the earliest in the period, and a site gives none for a sensitive species" {
+  index = Index.new(spring() + [seen(7, marsh, harrier, 4)], [harrier])
+  expect index.first_date(:site(marsh), in_may(1, 31), robin) == may(2)
+  expect index.first_date(:site(marsh), in_may(3, 31), robin) == may(9)
+  expect index.first_date(:site(wood), in_may(1, 31), swift) is none
+  expect index.first_date(:site(marsh), in_may(1, 31), harrier) is none
+  expect index.first_date(:everywhere, in_may(1, 31), harrier) == may(4)
+}
+
+test "a bird is new if the earlier period didn't have it at that place" {
+  index = Index.new(spring(), [])
+  expect index.new_since(:site(marsh), in_may(9, 31), earlier: in_may(1, 8)).entries
+    == [entry(wren, 9, 5), entry(swift, 12, 2)]
+  expect index.new_since(:everywhere, in_may(9, 31), earlier: in_may(1, 8)).entries
+    == [entry(swift, 12, 2)]
+  expect index.new_since(:everywhere, in_may(1, 31), earlier: in_may(1, 31)).entries == []
+}
+
+test "a sighting between the two periods doesn't stop a bird from being new" {
+  expect Index.new(spring(), []).new_since(:everywhere, in_may(20, 31), in_may(1, 1)).entries
+    == [entry(robin, 20, 6)]
+}
