@@ -1,0 +1,134 @@
+// Compares the index with a plain version that reads every sighting for every question.
+import checklists { Entry, Index, Period, Place, RegionId, Sighting, SightingId, SiteId, SpeciesId }
+import random
+import time { Date }
+
+data Forum {
+  sightings: List<Sighting>,
+  sensitive: List<SpeciesId>,
+  regions: Map<RegionId, List<SiteId>>,
+}
+
+fn Forum.is_in(self, site: SiteId, place: Place) -> Bool {
+  match place {
+    :site(only) => site == only
+    :region(region) => (@regions.get(region) else panic("only declared regions")).has(site)
+    :everywhere => true
+  }
+}
+
+fn Forum.plain_checklist(self, place: Place, period: Period) -> List<Entry> {
+  there = @sightings.filter(sighting => @is_in(sighting.site, place))
+  is_single_site = there.all(sighting => sighting.site == there[0].site)
+  var then = there.filter(sighting => period.first <= sighting.date <= period.last)
+  then.sort_by(sighting => (sighting.date, sighting.species, sighting.id))
+
+  var entries = List<Entry>()
+  for sighting in then {
+    is_sensitive = @sensitive.has(sighting.species)
+    if is_sensitive and is_single_site { continue }
+    if entries.any(entry => entry.species == sighting.species) { continue }
+    id: SightingId? = if is_sensitive { none } else { sighting.id }
+    entries.push(Entry { species: sighting.species, first_date: sighting.date, sighting: id })
+  }
+
+  entries
+}
+
+fn expect_agreement(forum: Forum, index: Index, place: Place, period: Period, earlier: Period) {
+  expected = forum.plain_checklist(place, period)
+  list = index.checklist(place, period)
+  expect list.entries == expected
+  expect list.probes <= 2 * expected.size
+  expect index.count(place, period) == expected.size
+
+  for species in [SpeciesId(0), SpeciesId(3)] {
+    date = expected.first_where(entry => entry.species == species)?.first_date
+    expect index.first_date(place, period, species) == date
+  }
+
+  before = forum.plain_checklist(place, earlier)
+  news = index.new_since(place, period, earlier)
+  expect news.entries
+    == expected.filter(entry => before.all(old_one => old_one.species != entry.species))
+  expect news.probes <= 2 * (expected.size + before.size)
+}
+
+fn day(number: Int) -> Date { Date.from_day_number(20_000 + number) }
+fn between(a: Int, b: Int) -> Period { Period.new(day(min(a, b)), day(max(a, b))) }
+
+fn places() -> List<Place> {
+  List.filled_by(5, i => Place.site(SiteId(i))) + [:region(0), :region(1), :everywhere]
+}
+
+// With so few of each, ties and repeats are common.
+type Few = Int where 0 <= it <= 3
+type Day = Int where 0 <= it <= 7
+data Report { id: Few, site: Few, species: Few, day: Day }
+
+fn small_forum(reports: [Report], sensitive: [Few], regions: [List<Few>; 2]) -> Forum {
+  Forum {
+    sightings: reports.map(report => Sighting {
+      id: SightingId(report.id),
+      site: SiteId(report.site),
+      species: SpeciesId(report.species),
+      date: day(report.day),
+    }),
+    sensitive: sensitive.map(species => SpeciesId(species)),
+    regions: Map.of([0, 1], i => (RegionId(i), regions[i].map(site => SiteId(site)))),
+  }
+}
+
+test "a small forum's answers are the plain version's" (
+  reports: List<Report>,
+  sensitive: List<Few>,
+  regions: [List<Few>; 2],
+  days: [Day; 4],
+) {
+  forum = small_forum(reports, sensitive, regions)
+  index = Index.new(forum.sightings, forum.sensitive, forum.regions)
+  for place in places() {
+    expect_agreement(forum, index, place, between(days[0], days[1]), between(days[2], days[3]))
+  }
+}
+
+// This doesn't use the plain version, so it can't share its idea of what to hide.
+test "a site's answers don't change if its sensitive sightings never happened" (
+  reports: List<Report>,
+  sensitive: List<Few>,
+  site: Few,
+  days: [Day; 4],
+) {
+  forum = small_forum(reports, sensitive, [[], []])
+  index = Index.new(forum.sightings, forum.sensitive)
+  without = Index.new(forum.sightings.filter(seen => not forum.sensitive.has(seen.species)), [])
+  place = Place.site(SiteId(site))
+  period = between(days[0], days[1])
+  earlier = between(days[2], days[3])
+  expect index.checklist(place, period) == without.checklist(place, period)
+  expect index.count(place, period) == without.count(place, period)
+  expect index.new_since(place, period, earlier) == without.new_since(place, period, earlier)
+}
+
+// Generated lists are too short to fill the shape's blocks.
+test "a forum of a few common birds and many rare ones gets the plain version's answers" {
+  var rng = random.new(each(1, 2))
+  forum = Forum {
+    sightings: List.filled_by(3000, _ => Sighting {
+      id: SightingId(rng.below(1 << 40)),
+      site: SiteId(rng.below(4)),
+      species: SpeciesId(if rng.chance(0.97) { rng.below(6) } else { rng.below(60) }),
+      date: day(rng.below(500)),
+    }),
+    sensitive: [3, 17, 40],
+    regions: Map.of_pairs([(RegionId(0), List.filled_by(3, i => SiteId(i))), (1, [3, 4])]),
+  }
+
+  index = Index.new(forum.sightings, forum.sensitive, forum.regions)
+  for place in places() {
+    for _ in 0..3 {
+      period = between(rng.between(-20, 520), rng.between(-20, 520))
+      expect_agreement(forum, index, place, period, between(rng.below(100), rng.below(100)))
+    }
+  }
+}
