@@ -46,6 +46,10 @@ pub data Entry { species: SpeciesId, first_date: Date, sighting: SightingId? }
 // were examined to find them.
 pub data Checklist { entries: List<Entry>, probes: Int }
 
+// An index has a row for each species on each day at each place. `shape_bits` is the size of the
+// range-minimum structure, and `table_bits` that of the rows and their calendar.
+pub data Footprint { rows: Size, shape_bits: Int, table_bits: Int }
+
 pub type Index {
   timeline: Timeline,
   sections: Map<Place, Section>,
@@ -141,6 +145,14 @@ pub fn Index.new_since(self, place: Place, period: Period, earlier: Period) -> C
   list.entries.retain(entry => not before.species.has(u32(entry.species)))
   list.probes += before.probes
   list
+}
+
+pub fn Index.footprint(self) -> Footprint {
+  Footprint {
+    rows: @timeline.size(),
+    shape_bits: @timeline.shape_bits(),
+    table_bits: @timeline.table_bits(),
+  }
 }
 
 fn Index.search(self, place: Place, period: Period) -> timeline.Appearances {

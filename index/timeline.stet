@@ -116,6 +116,14 @@ pub fn Timeline.row(self, position: Int) -> Row {
   }
 }
 
+pub fn Timeline.size(self) -> Size { @columns.species.size }
+pub fn Timeline.shape_bits(self) -> Int { @shape.bits() }
+
+pub fn Timeline.table_bits(self) -> Int {
+  rows = @columns.days.bits() + @columns.species.bits() + @columns.sightings.bits()
+  rows + @calendar.days.bits() + @calendar.indexes.bits() + @calendar.bits.bits()
+}
+
 // The positions are in order. A probe is one range-minimum query and a look at the row it finds.
 pub data Appearances { positions: List<Int> = [], species: Set<u32> = Set(), probes: Int = 0 }
 

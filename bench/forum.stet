@@ -1,0 +1,45 @@
+// Makes up a forum's sightings, at any scale. A few sites are busy, and a few birds are common.
+import checklists { Index, Period, RegionId, Sighting, SightingId, SiteId, SpeciesId }
+import random { Rng }
+import time { Date }
+
+pub const site_count = 2000
+pub const region_count = 20
+pub const day_count = 30 * 365
+const species_count = 600
+
+pub const sensitive: List<SpeciesId> = [7, 40, 333]
+
+pub fn region_of(site: SiteId) -> RegionId { RegionId(Int(site) % region_count) }
+
+pub fn sightings(count: Size) -> List<Sighting> {
+  var rng = random.new(1)
+  List.filled_by(count, id => Sighting {
+    id: SightingId(id),
+    site: SiteId(skewed(edit rng, site_count)),
+    species: SpeciesId(min(skewed(edit rng, species_count), skewed(edit rng, species_count))),
+    date: day(rng.below(day_count)),
+  })
+}
+
+pub fn index_of(all: [Sighting]) -> Index {
+  var regions = Map<RegionId, List<SiteId>>()
+  for site in 0..site_count {
+    regions.get_or_insert(region_of(SiteId(site)), []).push(SiteId(site))
+  }
+
+  Index.new(all, sensitive, regions)
+}
+
+pub fn some_period(edit rng: Rng, days: Int) -> Period {
+  first = rng.between(0, day_count - days)
+  Period.new(day(first), day(first + days - 1)) catch _ { panic("a period has at least one day") }
+}
+
+// A number below the limit, where n is about 1/n as likely as the first.
+pub fn skewed(edit rng: Rng, limit: Int) -> Int {
+  (F64(limit + 1).pow(rng.float()) - 1.0).to_int_clamped(0, limit - 1)
+}
+
+// Day 0 is 1 January 1997.
+fn day(number: Int) -> Date { Date.from_day_number(9862 + number) }
