@@ -106,6 +106,10 @@ fn visible_rows(
   sites: [SiteId],
   sensitive: Set<SpeciesId>,
 ) -> List<Row> {
+  claim if every site in sites { site == sites[0] } {
+    every row in result { not sensitive.has(SpeciesId(row.species)) }
+  }
+
   var rows = List<Row>(), sites_with_rows = 0
   for site in Set.of(sites) {
     rows.extend(by_site.get(site) else continue)
@@ -121,12 +125,26 @@ fn visible_rows(
 
 // Lists each species that was seen at a place in a period, with its earliest sighting there.
 pub fn Index.checklist(self, place: Place, period: Period) -> Checklist fails UnknownRegion {
+  claim fails == (place is :region(_) and not @sections.has(place))
+  claim if succeeds { result.probes <= 2 * result.entries.size + 1 }
+  claim if succeeds {
+    every i, entry in result.entries {
+      every j in 0..i { result.entries[j].species != entry.species }
+    }
+  }
+
+  claim if succeeds {
+    every entry in result.entries { (entry.sighting is none) == @sensitive.has(entry.species) }
+  }
+
   found = @search(place, period)
   Checklist { entries: found.positions.map(at => @entry(at)), probes: found.probes }
 }
 
 // How many species are on a checklist.
 pub fn Index.count(self, place: Place, period: Period) -> Size fails UnknownRegion {
+  claim if @checklist(place, period) returns list { succeeds and result == list.entries.size }
+
   @search(place, period).positions.size
 }
 

@@ -108,10 +108,12 @@ pub fn Timeline.stretch(self, section: Section, first_day: Int, last_day: Int) -
   }
 }
 
+pub fn Timeline.species_at(self, position: Int) -> u32 { u32(@columns.species.get(position)) }
+
 pub fn Timeline.row(self, position: Int) -> Row {
   Row {
     day: Day(@columns.days.get(position)),
-    species: u32(@columns.species.get(position)),
+    species: @species_at(position),
     sighting: @columns.sightings.get(position),
   }
 }
@@ -133,15 +135,39 @@ pub data Appearances { positions: List<Int> = [], species: Set<u32> = Set(), pro
 // it splits that part in two. If not, the part has no first appearance. That's only so because the
 // parts are searched from left to right, so that whatever first appeared before a part is known.
 pub fn Timeline.first_appearances(self, stretch: Stretch) -> Appearances {
+  claim result.probes <= 2 * result.positions.size + 1
+  claim every i, position in result.positions {
+    every j in 0..i { @species_at(result.positions[j]) != @species_at(position) }
+  }
+
   var found = Appearances {}, part = stretch
 
   // The parts to the right of `part`, nearest last. Each begins with a first appearance.
   var waiting = List<Stretch>()
   loop {
+    // Each find pays for its own probe, and for one of the part to its left that finds nothing.
+    invariant found.probes <= 2 * found.positions.size + waiting.size
+
+    // Every find is marked, whether it's listed or waiting, and no two are of the same species.
+    invariant every position in found.positions { found.species.has(@species_at(position)) }
+    invariant every right in waiting { found.species.has(@species_at(right.from.index)) }
+    invariant every i, position in found.positions {
+      every j in 0..i { @species_at(found.positions[j]) != @species_at(position) }
+    }
+
+    invariant every i, right in waiting {
+      (every j in 0..i {
+        @species_at(waiting[j].from.index) != @species_at(right.from.index)
+      })
+        and every position in found.positions {
+          @species_at(position) != @species_at(right.from.index)
+        }
+    }
+
     if part.from.index < part.to.index {
       smallest = @shape.minimum(part.from, part.to)
       found.probes += 1
-      if found.species.add(u32(@columns.species.get(smallest.index))) {
+      if found.species.add(@species_at(smallest.index)) {
         waiting.push(Stretch { from: smallest, to: part.to })
         part.to = smallest
         continue
