@@ -66,6 +66,8 @@ pub fn Index.new(
   sensitive: [SpeciesId],
   regions: Map<RegionId, List<SiteId>> = Map(),
 ) -> Index {
+  claim every species: SpeciesId { result.sensitive.has(species) == sensitive.has(species) }
+
   hidden = Set.of(sensitive)
   first_day = sightings.min_by(sighting => sighting.date)?.date.day_number() else 0
   by_site = rows_by_site(sightings, first_day)
@@ -96,27 +98,33 @@ fn rows_by_site(sightings: [Sighting], first_day: Int) -> Map<SiteId, List<Row>>
   by_site
 }
 
-// The rows that may be shown for a place made up of these sites. If only one of them has sightings,
-// then its list is a single site's, whatever it's called.
-//
-// Sensitive rows are dropped before they're indexed, and not as they're found, so that even the
-// number of probes says nothing about them.
+// A place with sightings from only one site has a single site's list, whatever it's called.
+fn is_single_site(by_site: Map<SiteId, List<Row>>, sites: [SiteId]) -> Bool {
+  claim result == every a in sites {
+    every b in sites {
+      if by_site.has(a) and by_site.has(b) { a == b }
+    }
+  }
+
+  first = sites.first_where(site => by_site.has(site)) else return true
+  sites.all(site => site == first or not by_site.has(site))
+}
+
+// The rows that may be shown for a place made up of these sites. Sensitive rows are dropped before
+// they're indexed, and not as they're found, so that even the number of probes says nothing of
+// them.
 fn visible_rows(
   by_site: Map<SiteId, List<Row>>,
   sites: [SiteId],
   sensitive: Set<SpeciesId>,
 ) -> List<Row> {
-  claim if every site in sites { site == sites[0] } {
+  claim if is_single_site(by_site, sites) {
     every row in result { not sensitive.has(SpeciesId(row.species)) }
   }
 
-  var rows = List<Row>(), sites_with_rows = 0
-  for site in Set.of(sites) {
-    rows.extend(by_site.get(site) else continue)
-    sites_with_rows += 1
-  }
-
-  if sites_with_rows < 2 {
+  var rows = List<Row>()
+  for site in Set.of(sites) { rows.extend(by_site.get(site) else continue) }
+  if is_single_site(by_site, sites) {
     rows.retain(row => not sensitive.has(SpeciesId(row.species)))
   }
 
@@ -158,7 +166,20 @@ pub fn Index.first_date(self, place: Place, period: Period, species: SpeciesId) 
 // takes the probes of both periods' checklists.
 pub fn Index.new_since(self, place: Place, period: Period, earlier: Period) -> Checklist
     fails UnknownRegion {
+  claim if @checklist(place, period) returns now and @checklist(place, earlier) returns then {
+    succeeds and result.probes == now.probes + then.probes and every entry: Entry {
+      result.entries.has(entry)
+        == (now.entries.has(entry) and every seen in then.entries { seen.species != entry.species })
+    }
+  }
+
   before = @search(place, earlier)
+  prove if @checklist(place, earlier) returns then {
+    then.entries.size == before.positions.size and every i, position in before.positions {
+      u32(then.entries[i].species) == @timeline.species_at(position)
+    }
+  }
+
   var list = @checklist(place, period)
   list.entries.retain(entry => not before.species.has(u32(entry.species)))
   list.probes += before.probes

@@ -136,6 +136,11 @@ pub data Appearances { positions: List<Int> = [], species: Set<u32> = Set(), pro
 // parts are searched from left to right, so that whatever first appeared before a part is known.
 pub fn Timeline.first_appearances(self, stretch: Stretch) -> Appearances {
   claim result.probes <= 2 * result.positions.size + 1
+  claim every species: u32 {
+    result.species.has(species)
+      == any position in result.positions { @species_at(position) == species }
+  }
+
   claim every i, position in result.positions {
     every j in 0..i { @species_at(result.positions[j]) != @species_at(position) }
   }
@@ -147,6 +152,12 @@ pub fn Timeline.first_appearances(self, stretch: Stretch) -> Appearances {
   loop {
     // Each find pays for its own probe, and for one of the part to its left that finds nothing.
     invariant found.probes <= 2 * found.positions.size + waiting.size
+
+    // Whatever is marked is listed or waiting.
+    invariant every species in found.species {
+      (any position in found.positions { @species_at(position) == species })
+        or any right in waiting { @species_at(right.from.index) == species }
+    }
 
     // Every find is marked, whether it's listed or waiting, and no two are of the same species.
     invariant every position in found.positions { found.species.has(@species_at(position)) }
