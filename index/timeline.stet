@@ -150,7 +150,7 @@ pub fn Timeline.first_appearances(self, stretch: Stretch) -> Appearances {
   // The parts to the right of `part`, nearest last. Each begins with a first appearance.
   var waiting = List<Stretch>()
   loop {
-    // Each find pays for its own probe, and for one of the part to its left that finds nothing.
+    // Each find takes a probe, and at most one more is wasted just before it's listed.
     invariant found.probes <= 2 * found.positions.size + waiting.size
 
     // Whatever is marked is listed or waiting.
@@ -159,9 +159,11 @@ pub fn Timeline.first_appearances(self, stretch: Stretch) -> Appearances {
         or any right in waiting { @species_at(right.from.index) == species }
     }
 
-    // Every find is marked, whether it's listed or waiting, and no two are of the same species.
+    // Every find is marked, whether it's listed or waiting.
     invariant every position in found.positions { found.species.has(@species_at(position)) }
     invariant every right in waiting { found.species.has(@species_at(right.from.index)) }
+
+    // So no two finds are of the same species.
     invariant every i, position in found.positions {
       every j in 0..i { @species_at(found.positions[j]) != @species_at(position) }
     }
