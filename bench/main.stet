@@ -10,16 +10,17 @@ type Scope = site | region | everywhere
 data BadArguments {}
 
 BadArguments is Shown {
-  fn text(self) -> Text { "the only argument is a number of sightings" }
+  fn text(self) -> Text { "the only argument is a number of sightings, from 1 up" }
 }
 
 fn main() {
   count = match Env.args() {
     [] => 10_000_000
-    [argument] => Size.of(argument.to_int() else fail BadArguments {}) else fail BadArguments {}
+    [argument] => argument.to_int() else fail BadArguments {}
     else => fail BadArguments {}
   }
 
+  if count < 1 { fail BadArguments {} }
   sightings = forum.sightings(count)
   start = Clock.monotonic()
   index = forum.index_of(sightings)
