@@ -1,12 +1,12 @@
 // Makes up a forum's sightings, at any scale. A few sites are busy, and a few birds are common.
-import checklists { Index, Period, RegionId, Sighting, SightingId, SiteId, SpeciesId }
+import checklists { Index, Period, Place, RegionId, Sighting, SightingId, SiteId, SpeciesId }
 import random { Rng }
 import time { Date }
 
 pub const site_count = 2000
 pub const region_count = 20
 pub const day_count = 30 * 365
-const species_count = 600
+pub const species_count = 600
 
 pub const sensitive: List<SpeciesId> = [7, 40, 333]
 
@@ -31,9 +31,25 @@ pub fn index_of(all: [Sighting]) -> Index {
   Index.new(all, sensitive, regions)
 }
 
+pub type Scope = site | region | everywhere
+
+pub fn some_place(edit rng: Rng, scope: Scope) -> Place {
+  match scope {
+    :site => :site(SiteId(skewed(edit rng, site_count)))
+    :region => :region(RegionId(rng.below(region_count)))
+    :everywhere => :everywhere
+  }
+}
+
 pub fn some_period(edit rng: Rng, days: Int) -> Period {
   first = rng.between(0, day_count - days)
   Period.new(day(first), day(first + days - 1)) catch _ { panic("a period has at least one day") }
+}
+
+pub fn year_before(period: Period) -> Period {
+  first = Date.from_day_number(period.first.day_number() - 365)
+  last = Date.from_day_number(period.last.day_number() - 365)
+  Period.new(first, last) catch _ { panic("both ends moved alike") }
 }
 
 // A number below the limit, where n is about 1/n as likely as the first.

@@ -1,11 +1,9 @@
 // Times an index of made-up sightings. The argument is how many, and is ten million by default.
-import checklists { Index, Period, Place, RegionId, SiteId }
-import random { Rng }
-import ./forum
+import checklists { Index }
+import random
+import ./forum { Scope }
 
 const queries = 20_000
-
-type Scope = site | region | everywhere
 
 data BadArguments {}
 
@@ -40,7 +38,7 @@ fn main() {
 fn time_checklists(index: Index, scope: Scope, days: Int) {
   var rng = random.new(2), species = 0, probes = 0
   questions = List.filled_by(queries, _ => {
-    (some_place(edit rng, scope), forum.some_period(edit rng, days))
+    (forum.some_place(edit rng, scope), forum.some_period(edit rng, days))
   })
 
   start = Clock.monotonic()
@@ -55,14 +53,6 @@ fn time_checklists(index: Index, scope: Scope, days: Int) {
     "{scope.name.pad_end(10)} {"{days}".pad_start(5)} days: {ratio(species, queries)}"
       + " species, {ratio(probes, queries)} probes, {ratio(micros, queries)} us"
   )
-}
-
-fn some_place(edit rng: Rng, scope: Scope) -> Place {
-  match scope {
-    :site => :site(SiteId(forum.skewed(edit rng, forum.site_count)))
-    :region => :region(RegionId(rng.below(forum.region_count)))
-    :everywhere => :everywhere
-  }
 }
 
 fn ratio(a: Int, b: Int) -> Text { (F64(a) / F64(b)).to_fixed(1) }

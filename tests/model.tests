@@ -1,5 +1,7 @@
 // Compares the index with a plain version that reads every sighting for every question.
-import checklists { Entry, Index, Period, Place, RegionId, Sighting, SightingId, SiteId, SpeciesId }
+import checklists {
+  Checklist, Entry, Index, Period, Place, RegionId, Sighting, SightingId, SiteId, SpeciesId,
+}
 import random
 import time { Date }
 
@@ -17,41 +19,49 @@ fn Forum.is_in(self, site: SiteId, place: Place) -> Bool {
   }
 }
 
-fn Forum.plain_checklist(self, place: Place, period: Period) -> List<Entry> {
+// The search takes a probe for each species, and one for each run of rows that repeat a species.
+fn Forum.plain_checklist(self, place: Place, period: Period) -> Checklist {
   there = @sightings.filter(sighting => @is_in(sighting.site, place))
   is_single_site = there.all(sighting => sighting.site == there[0].site)
   var then = there.filter(sighting => period.first <= sighting.date <= period.last)
   then.sort_by(sighting => (sighting.date, sighting.species, sighting.id))
+  then.dedup_by(sighting => (sighting.date, sighting.species))
 
-  var entries = List<Entry>()
+  var entries = List<Entry>(), probes = 0, was_repeat = false
   for sighting in then {
     is_sensitive = @sensitive.has(sighting.species)
     if is_sensitive and is_single_site { continue }
-    if entries.any(entry => entry.species == sighting.species) { continue }
+    is_repeat = entries.any(entry => entry.species == sighting.species)
+    if not (is_repeat and was_repeat) { probes += 1 }
+    was_repeat = is_repeat
+    if is_repeat { continue }
     id: SightingId? = if is_sensitive { none } else { sighting.id }
     entries.push(Entry { species: sighting.species, first_date: sighting.date, sighting: id })
   }
 
-  entries
+  Checklist { entries, probes }
 }
 
 fn expect_agreement(forum: Forum, index: Index, place: Place, period: Period, earlier: Period) {
   expected = forum.plain_checklist(place, period)
   list = index.checklist(place, period)
-  expect list.entries == expected
-  expect list.probes <= 2 * expected.size
-  expect index.count(place, period) == expected.size
+  expect list == expected
+  expect list.probes <= 2 * expected.entries.size
+  expect index.count(place, period) == expected.entries.size
 
-  for species in [SpeciesId(0), SpeciesId(3)] {
-    date = expected.first_where(entry => entry.species == species)?.first_date
+  for species in [SpeciesId(0), SpeciesId(3), SpeciesId(17), SpeciesId(50)] {
+    date = expected.entries.first_where(entry => entry.species == species)?.first_date
     expect index.first_date(place, period, species) == date
   }
 
   before = forum.plain_checklist(place, earlier)
   news = index.new_since(place, period, earlier)
-  expect news.entries
-    == expected.filter(entry => before.all(old_one => old_one.species != entry.species))
-  expect news.probes <= 2 * (expected.size + before.size)
+  expect news.entries == expected.entries.filter(entry => {
+    before.entries.all(old_one => old_one.species != entry.species)
+  })
+
+  expect news.probes == expected.probes + before.probes
+  expect news.probes <= 2 * (expected.entries.size + before.entries.size)
 }
 
 fn day(number: Int) -> Date { Date.from_day_number(20_000 + number) }
