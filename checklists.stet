@@ -66,7 +66,7 @@ pub fn Index.new(
   sensitive: [SpeciesId],
   regions: Map<RegionId, List<SiteId>> = Map(),
 ) -> Index {
-  claim every species: SpeciesId { result.sensitive.has(species) == sensitive.has(species) }
+  tested claim every species: SpeciesId { result.sensitive.has(species) == sensitive.has(species) }
 
   hidden = Set.of(sensitive)
   first_day = sightings.min_by(sighting => sighting.date)?.date.day_number() else 0
@@ -100,7 +100,7 @@ fn rows_by_site(sightings: [Sighting], first_day: Int) -> Map<SiteId, List<Row>>
 
 // A place with sightings from only one site has a single site's list, whatever it's called.
 fn is_single_site(by_site: Map<SiteId, List<Row>>, sites: [SiteId]) -> Bool {
-  claim result == every a in sites {
+  tested claim result == every a in sites {
     every b in sites {
       if by_site.has(a) and by_site.has(b) { a == b }
     }
@@ -118,7 +118,7 @@ fn visible_rows(
   sites: [SiteId],
   sensitive: Set<SpeciesId>,
 ) -> List<Row> {
-  claim if is_single_site(by_site, sites) {
+  tested claim if is_single_site(by_site, sites) {
     every row in result { not sensitive.has(SpeciesId(row.species)) }
   }
 
@@ -133,27 +133,29 @@ fn visible_rows(
 
 // Lists each species that was seen at a place in a period, with its earliest sighting there.
 pub fn Index.checklist(self, place: Place, period: Period) -> Checklist fails UnknownRegion {
-  claim fails == (place is :region(_) and not @sections.has(place))
-  claim if succeeds { result.probes <= 2 * result.entries.size + 1 }
-  claim if succeeds {
+  tested claim fails == (place is :region(_) and not @sections.has(place))
+  tested claim if succeeds { result.probes <= 2 * result.entries.size + 1 }
+  tested claim if succeeds {
     every i, entry in result.entries {
       every j in 0..i { result.entries[j].species != entry.species }
     }
   }
 
-  claim if succeeds {
+  tested claim if succeeds {
     every entry in result.entries { (entry.sighting is none) == @sensitive.has(entry.species) }
   }
 
   found = @search(place, period)
-  Checklist { entries: found.positions.map(at => @entry(at)), probes: found.probes }
+  Checklist { entries: found.finds.map(find => @entry(find)), probes: found.probes }
 }
 
 // How many species are on a checklist.
 pub fn Index.count(self, place: Place, period: Period) -> Size fails UnknownRegion {
-  claim if @checklist(place, period) returns list { succeeds and result == list.entries.size }
+  tested claim if @checklist(place, period) returns list {
+    succeeds and result == list.entries.size
+  }
 
-  @search(place, period).positions.size
+  @search(place, period).finds.size
 }
 
 // The date that a checklist gives for one species, or none if it isn't on that list.
@@ -166,7 +168,8 @@ pub fn Index.first_date(self, place: Place, period: Period, species: SpeciesId) 
 // takes the probes of both periods' checklists.
 pub fn Index.new_since(self, place: Place, period: Period, earlier: Period) -> Checklist
     fails UnknownRegion {
-  claim if @checklist(place, period) returns now and @checklist(place, earlier) returns then {
+  tested claim if @checklist(place, period) returns now
+      and @checklist(place, earlier) returns then {
     succeeds and result.probes == now.probes + then.probes and every entry: Entry {
       result.entries.has(entry)
         == (now.entries.has(entry) and every seen in then.entries { seen.species != entry.species })
@@ -174,12 +177,6 @@ pub fn Index.new_since(self, place: Place, period: Period, earlier: Period) -> C
   }
 
   before = @search(place, earlier)
-  prove if @checklist(place, earlier) returns then {
-    then.entries.size == before.positions.size and every i, position in before.positions {
-      u32(then.entries[i].species) == @timeline.species_at(position)
-    }
-  }
-
   var list = @checklist(place, period)
   list.entries.retain(entry => not before.species.has(u32(entry.species)))
   list.probes += before.probes
@@ -207,8 +204,8 @@ fn Index.search(self, place: Place, period: Period) -> timeline.Appearances {
   @timeline.first_appearances(@timeline.stretch(section, first, last))
 }
 
-fn Index.entry(self, position: Int) -> Entry {
-  row = @timeline.row(position)
+fn Index.entry(self, find: timeline.Find) -> Entry {
+  row = @timeline.row(find)
   species = SpeciesId(row.species)
   Entry {
     species,

@@ -17,22 +17,24 @@ pub data Row { day: Day, species: u32, sighting: Number }
 // One place's part of the calendar.
 pub type Section { from: Size, to: Size }
 
-// The rows between two cuts.
-pub type Stretch { from: Cut, to: Cut }
+// The rows from one position up to another.
+pub type Stretch { from: Int, to: Int }
 
-// The rows, a column at a time. A probe reads only `species`.
+// The rows, a column at a time. A probe reads only `species`, which is in order of the shape's
+// slots, so that it needn't know the row's position.
 type Columns { days: Packed, species: Packed, sightings: Packed }
 
-// Each day on which a place has a row, and the cut before that day's first row. The two columns of
-// cuts have one more item, which is the end of the last day.
-type Calendar { days: Packed, indexes: Packed, bits: Packed }
+// Each day on which a place has a row, and the position of that day's first row. There's one more
+// position, which is the end of the last day.
+type Calendar { days: Packed, positions: Packed }
 
 pub type Timeline { columns: Columns, calendar: Calendar, shape: Shape }
 
 pub type Builder {
   columns: Columns,
   calendar: Calendar,
-  notes: range_min.Builder,
+  species: List<u32>,
+  notes: List<Int>,
 
   // For each species, the position of its last row so far, or -1.
   last_seen: Map<u32, Int>,
@@ -41,8 +43,9 @@ pub type Builder {
 pub fn Builder.new() -> Builder {
   Builder {
     columns: Columns { days: Packed(), species: Packed(), sightings: Packed() },
-    calendar: Calendar { days: Packed(), indexes: Packed(), bits: Packed() },
-    notes: range_min.Builder.new(),
+    calendar: Calendar { days: Packed(), positions: Packed() },
+    species: [],
+    notes: [],
     last_seen: Map(),
   }
 }
@@ -60,7 +63,7 @@ pub fn Builder.add_place(edit self, take rows: List<Row>) -> Section {
     var row = copy rows[at]
     if at == 0 or rows[at - 1].day != row.day {
       @calendar.days.push(row.day)
-      @calendar.add_cut(@notes.end)
+      @calendar.positions.push(@notes.size)
     }
 
     while at < rows.size and rows[at].day == row.day and rows[at].species == row.species {
@@ -77,44 +80,40 @@ pub fn Builder.add_place(edit self, take rows: List<Row>) -> Section {
 fn Builder.add_row(edit self, row: Row) {
   edit last_seen = @last_seen.get_or_insert(row.species, -1)
   @notes.push(last_seen)
-  last_seen = @columns.species.size
+  last_seen = @species.size
   @columns.days.push(row.day)
-  @columns.species.push(row.species)
+  @species.push(row.species)
   @columns.sightings.push(row.sighting)
 }
 
 pub fn Builder.finish(take self) -> Timeline {
-  @calendar.add_cut(@notes.end)
-  Timeline { columns: take @columns, calendar: take @calendar, shape: (take @notes).finish() }
+  @calendar.positions.push(@notes.size)
+  var by_slot = List<u32>.filled(@species.size, 0)
+  shape = Shape.new(@notes, (slot, position) => { by_slot[slot] = @species[position] })
+  for species in by_slot { @columns.species.push(species) }
+  Timeline { columns: take @columns, calendar: take @calendar, shape }
 }
 
-fn Calendar.add_cut(edit self, cut: Cut) {
-  @indexes.push(cut.index)
-  @bits.push(cut.bit)
-}
-
-// The cut before a place's first row on or after a day. The search is over days, and not rows, so
+// The position of a place's first row on or after a day. The search is over days, and not rows, so
 // the calendar limits its length.
-fn Calendar.cut_before(self, section: Section, day: Int) -> Cut {
+fn Calendar.first_from(self, section: Section, day: Int) -> Int {
   earlier = (section.to - section.from).partition_point(i => @days.get(section.from + i) < day)
-  Cut { index: @indexes.get(section.from + earlier), bit: @bits.get(section.from + earlier) }
+  @positions.get(section.from + earlier)
 }
 
 // A place's rows from one day to another, including both.
 pub fn Timeline.stretch(self, section: Section, first_day: Int, last_day: Int) -> Stretch {
   Stretch {
-    from: @calendar.cut_before(section, first_day),
-    to: @calendar.cut_before(section, last_day + 1),
+    from: @calendar.first_from(section, first_day),
+    to: @calendar.first_from(section, last_day + 1),
   }
 }
 
-pub fn Timeline.species_at(self, position: Int) -> u32 { u32(@columns.species.get(position)) }
-
-pub fn Timeline.row(self, position: Int) -> Row {
+pub fn Timeline.row(self, find: Find) -> Row {
   Row {
-    day: Day(@columns.days.get(position)),
-    species: @species_at(position),
-    sighting: @columns.sightings.get(position),
+    day: Day(@columns.days.get(find.position)),
+    species: find.species,
+    sighting: @columns.sightings.get(find.position),
   }
 }
 
@@ -123,72 +122,60 @@ pub fn Timeline.shape_bits(self) -> Int { @shape.bits() }
 
 pub fn Timeline.table_bits(self) -> Int {
   rows = @columns.days.bits() + @columns.species.bits() + @columns.sightings.bits()
-  rows + @calendar.days.bits() + @calendar.indexes.bits() + @calendar.bits.bits()
+  rows + @calendar.days.bits() + @calendar.positions.bits()
 }
 
-// The positions are in order. A probe is one range-minimum query and a look at the row it finds.
-pub data Appearances { positions: List<Int> = [], species: Set<u32> = Set(), probes: Int = 0 }
+pub data Find { position: Int, species: u32 }
+
+// The finds are in order. A probe is a look at the row with the smallest note in a part of the
+// stretch.
+pub data Appearances { finds: List<Find> = [], species: Set<u32> = Set(), probes: Int = 0 }
 
 // Finds each species' first row in a stretch.
 //
-// Each probe takes the row with the smallest note in a part of the stretch. If its species is new,
-// it splits that part in two. If not, the part has no first appearance. That's only so because the
-// parts are searched from left to right, so that whatever first appeared before a part is known.
-pub fn Timeline.first_appearances(self, stretch: Stretch) -> Appearances {
-  claim result.probes <= 2 * result.positions.size + 1
-  claim every species: u32 {
-    result.species.has(species)
-      == any position in result.positions { @species_at(position) == species }
+// It reads the stretch's brackets, and probes each row as it opens. If its species is new, the row
+// is listed when it closes. If not, nothing that it's the minimum of is a first appearance. That's
+// only so because the parts are met from left to right, so that whatever first appeared before a
+// part is known.
+pub simd fn Timeline.first_appearances(self, stretch: Stretch) -> Appearances {
+  tested claim result.probes <= 2 * result.finds.size + 1
+  tested claim every species: u32 {
+    result.species.has(species) == any find in result.finds { find.species == species }
   }
 
-  claim every i, position in result.positions {
-    every j in 0..i { @species_at(result.positions[j]) != @species_at(position) }
+  tested claim every i, find in result.finds {
+    every j in 0..i { result.finds[j].species != find.species }
   }
 
-  var found = Appearances {}, part = stretch
+  outline = @shape.outline(stretch.from, stretch.to)
 
-  // The parts to the right of `part`, nearest last. Each begins with a first appearance.
-  var waiting = List<Stretch>()
-  loop {
-    // Each find takes a probe, and at most one more is wasted just before it's listed.
-    invariant found.probes <= 2 * found.positions.size + waiting.size
-
-    // Whatever is marked is listed or waiting.
-    invariant every species in found.species {
-      (any position in found.positions { @species_at(position) == species })
-        or any right in waiting { @species_at(right.from.index) == species }
-    }
-
-    // Every find is marked, whether it's listed or waiting.
-    invariant every position in found.positions { found.species.has(@species_at(position)) }
-    invariant every right in waiting { found.species.has(@species_at(right.from.index)) }
-
-    // So no two finds are of the same species.
-    invariant every i, position in found.positions {
-      every j in 0..i { @species_at(found.positions[j]) != @species_at(position) }
-    }
-
-    invariant every i, right in waiting {
-      (every j in 0..i {
-        @species_at(waiting[j].from.index) != @species_at(right.from.index)
-      })
-        and every position in found.positions {
-          @species_at(position) != @species_at(right.from.index)
-        }
-    }
-
-    if part.from.index < part.to.index {
-      smallest = @shape.minimum(part.from, part.to)
-      found.probes += 1
-      if found.species.add(@species_at(smallest.index)) {
-        waiting.push(Stretch { from: smallest, to: part.to })
-        part.to = smallest
+  // The species of the finds that haven't closed yet. The outer rows are all first appearances,
+  // since their notes are smaller than that of the row before the stretch.
+  var open = outline.outer.map(slot => u32(@columns.species.get(slot)))
+  var found = Appearances { species: Set.of(open), probes: open.size }
+  for piece in outline.pieces {
+    var cut = copy piece.from
+    while cut.bit < piece.to.bit {
+      if @shape.brackets(cut.bit) & 1 == 1 {
+        species = open.pop() else panic("each close has its open")
+        found.finds.push(Find { position: cut.index, species })
+        cut = Cut { index: cut.index + 1, bit: cut.bit + 1 }
         continue
       }
-    }
 
-    next = waiting.pop() else return found
-    found.positions.push(next.from.index)
-    part = Stretch { from: next.from.next(), to: next.to }
+      species = u32(@columns.species.get(cut.slot()))
+      found.probes += 1
+      if found.species.add(species) {
+        open.push(species)
+        cut.bit += 1
+      } else {
+        cut = @shape.skip(cut)
+
+        // The row's parent is after the stretch, so the rest of the stretch has been skipped.
+        if cut.bit >= piece.to.bit { return found }
+      }
+    }
   }
+
+  found
 }

@@ -1,7 +1,7 @@
 fn sighted(day: Day, species: u32, sighting: Number) -> Row { Row { day, species, sighting } }
 
 fn Timeline.firsts(self, section: Section, first_day: Int, last_day: Int) -> List<Row> {
-  @first_appearances(@stretch(section, first_day, last_day)).positions.map(at => @row(at))
+  @first_appearances(@stretch(section, first_day, last_day)).finds.map(find => @row(find))
 }
 
 test "each species comes once, with its first row in the stretch" {

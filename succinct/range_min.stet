@@ -1,191 +1,250 @@
-// Finds where the minimum of any range of a sequence is, in constant time, without its values.
+// Leads to the minimum of any range of a sequence, and then to those on its left and its right,
+// without keeping the values.
 //
-// Pass the values over a stack: each one pops those that are larger, and is then pushed. Write a 0
-// for each pop and a 1 for each push, which makes at most two bits for each value. The first
-// minimum of a range is the last of its values to be pushed at the range's smallest depth, since it
-// pops all that came before it in the range, and nothing after it there pops it. So a query looks
-// for the low (see word.stet) of a stretch of those bits.
+// The sequence's shape is a forest in which a value's parent is the next smaller one. It's written
+// as brackets, which take two bits for each value: a 0 opens it and a 1 closes it. So
+// - values close in the order of the sequence,
+// - they open in the order in which a search by minimums meets them: the first minimum, then all
+//   that's on its left, and then all that's on its right, and
+// - a value is no larger than any that opens between it and its parent's close.
 //
-// A directory keeps the low of each word and of each block of eight words, and a sparse table gives
-// the lowest of any run of blocks. Ranges are given as Cuts, which know their place in the bits, so
-// there's no need for rank or select.
-import ./packed { Packed }
-import ./word { Low, low_of, rise_of }
+// A search thus reads the brackets forward. The next minimum is simply the next to open, and work
+// is only needed to skip what isn't wanted. A value's *slot* is how many open before it.
+//
+// Long skips use a tree with the smallest depth in each word, each 16 words, each 256 and so on.
+import masks { bitmask_x16 }
+import ./word { backward, dip_of, fall, rise_of, step_down }
 
-const block_words = 8
-const block_bits = block_words * 64
+const fan_out = 16
 
-// A place between two values: after `index` of them, and after `bit` bits of their shape.
+// How many brackets are open. It's at most the length of the longest falling subsequence.
+type Depth = u32
+
+// A place between two brackets: after `bit` of them, of which `index` were closes.
 pub data Cut { index: Int, bit: Int }
 
-// Given the cut that `minimum` returned, this is the one on the other side of that value.
-pub fn Cut.next(self) -> Cut { Cut { index: @index + 1, bit: @bit + 1 } }
+// The slot of the next value to open.
+pub inline fn Cut.slot(self) -> Int { @bit - @index }
 
-// The size of the stack here: the pushes less the pops.
-fn Cut.depth(self) -> Int { 2 * @index - @bit }
-
-// Stands for a stretch with no push in it, and is higher than any real low.
-const no_low = Low { depth: 1 << 50, bit: 0 }
-const no_word_low: u16 = 0xffff
+inline fn Cut.depth(self) -> Int { @bit - 2 * @index }
+inline fn cut_at(bit: Int, depth: Int) -> Cut { Cut { index: (bit - depth) >> 1, bit } }
 
 pub type Shape {
+  // There's always a word after the one with the last cut, so that any 64 bits can be read.
   words: List<u64>,
 
-  // For each word, how far its low is above its block's * 64 + its bit in the word.
-  word_lows: List<u16>,
+  // The smallest depth at any cut in each word, including both of its ends. Each level of the tree
+  // is followed by `fan_out` of the largest Depth, so that a vector can start at any item.
+  lows: List<Depth>,
+  upper_lows: List<List<Depth>>,
 
-  // For each block, its low's depth * block_bits + its bit in the block.
-  block_lows: List<Int>,
+  // How far the depth at each word's start is above its low.
+  dips: List<u8>,
 
-  // Row r has, for each run of 2^(r + 1) blocks, how far into the run the lowest one is.
-  runs: List<Packed>,
+  deepest: Int,
+  pub readonly size: Size,
 }
 
-pub type Builder { words: List<u64>, stack: List<Int>, pub readonly end: Cut }
+// Makes a sequence's shape, and calls `place` with each value's slot and index.
+pub fn Shape.new(values: [Int], place: fn(Int, Int)) -> Shape {
+  var words = List<u64>.filled(values.size / 32 + 2, 0)
 
-pub fn Builder.new() -> Builder {
-  Builder { words: [], stack: [], end: Cut { index: 0, bit: 0 } }
-}
-
-// Adds a value. To use a place as the end of a range later, save `end` when you reach it.
-pub fn Builder.push(edit self, value: Int) {
-  var bit = @end.bit
-  while @stack.last() is some(top) and top > value {
-    _ = @stack.pop()
-    bit += 1
-  }
-
-  @stack.push(value)
-  while @words.size <= bit >> 6 { @words.push(0) }
-  @words[bit >> 6] |= u64(1) << (bit & 63)
-  @end = Cut { index: @end.index + 1, bit: bit + 1 }
-}
-
-pub fn Builder.finish(take self) -> Shape {
-  var shape = Shape { words: take @words, word_lows: [], block_lows: [], runs: [] }
-  shape.words.grow_to(shape.words.size.round_up(block_words), 0)
-  shape.add_lows()
-  shape.add_runs()
-  shape
-}
-
-fn Shape.add_lows(edit self) {
-  var depth = 0
-  for first in 0..@words.size by block_words {
-    var lows = [no_low; block_words], lowest = no_low
-    for i in 0..block_words {
-      lows[i] = low_in(@words[first + i], depth, i * 64)
-      lowest = lower(lowest, lows[i])
-      depth += rise_of(@words[first + i])
+  // The brackets are written from the last. These values have their close, but not yet their open.
+  var waiting = List<Int>(), slot = values.size, deepest = 0
+  for index, value in reverse values {
+    while waiting.last() is some(later) and values[later] >= value {
+      _ = waiting.pop()
+      slot -= 1
+      place(slot, later)
     }
 
-    @block_lows.push(lowest.depth * block_bits + lowest.bit)
-    for low in lows {
-      above = low.depth - lowest.depth
-      @word_lows.push(if low == no_low { no_word_low } else { u16(above * 64 + low.bit % 64) })
-    }
-  }
-}
-
-// Each row is worked out from the one before it, which `lowest_block` reads.
-fn Shape.add_runs(edit self) {
-  var half = 1
-  while 2 * half <= @block_lows.size {
-    var row = Packed.new()
-    for first in 0..=@block_lows.size - 2 * half {
-      left = @lowest_block(first, @runs.size)
-      right = @lowest_block(first + half, @runs.size)
-      is_right = @block_low(right).depth <= @block_low(left).depth
-      row.push((if is_right { right } else { left }) - first)
-    }
-
-    @runs.push(row)
-    half *= 2
-  }
-}
-
-// Returns the cut just before the first minimum of the values between two cuts.
-pub fn Shape.minimum(self, from: Cut, to: Cut) -> Cut {
-  require from.index < to.index
-
-  first = from.bit >> 6
-  last = (to.bit - 1) >> 6
-  head = @words[first] >> (from.bit & 63)
-  low = if first == last {
-    low_in(first_bits(head, to.bit - from.bit), from.depth(), from.bit)
-  } else {
-    tail_size = to.bit - last * 64
-    tail = first_bits(@words[last], tail_size)
-    tail_depth = to.depth() - (2 * tail.count_ones() - tail_size)
-    before_tail = lower(low_in(head, from.depth(), from.bit), @low_of_words(first + 1, last))
-    lower(before_tail, low_in(tail, tail_depth, last * 64))
+    waiting.push(index)
+    deepest = max(deepest, waiting.size)
+    words[(slot + index) >> 6] |= u64(1) << ((slot + index) & 63)
   }
 
-  Cut { index: (low.bit + low.depth) >> 1, bit: low.bit }
+  for first_slot, index in waiting { place(first_slot, index) }
+  with_lows(words, values.size, deepest)
 }
 
-// The memory that the shape and its directory take.
+fn with_lows(take words: List<u64>, size: Size, deepest: Int) -> Shape {
+  var lows = List<Depth>.filled(words.size + fan_out, Depth.max_value())
+  var dips = List<u8>.filled(words.size, 0), depth = 0
+  for at, word in words {
+    dip = dip_of(word)
+    lows[at] = Depth(depth - dip)
+    dips[at] = u8(dip)
+    depth += rise_of(word)
+  }
+
+  var upper_lows = List<List<Depth>>(), level = level_above(lows)
+  while level.size > fan_out + 1 {
+    above = level_above(level)
+    upper_lows.push(replace(edit level, above))
+  }
+
+  Shape { words, lows, upper_lows, dips, deepest, size }
+}
+
+fn level_above(lows: [Depth]) -> List<Depth> {
+  var above =
+    List<Depth>.filled((lows.size - fan_out).ceil_div(fan_out) + fan_out, Depth.max_value())
+  for at in 0..lows.size - fan_out { above[at / fan_out] = min(above[at / fan_out], lows[at]) }
+  above
+}
+
+// The 64 brackets after a bit.
+pub inline fn Shape.brackets(self, bit: Int) -> u64 {
+  // This takes two shifts, since a single one would be by 64 if the bit starts a word.
+  (@words[bit >> 6] >> (bit & 63)) | ((@words[(bit >> 6) + 1] <<% 1) <<% (63 - (bit & 63)))
+}
+
+// The 64 brackets before a bit, as a walk away from it. Before the first, it only goes down.
+inline fn Shape.brackets_before(self, bit: Int) -> u64 {
+  require bit > 0
+
+  backward(if bit >= 64 { @brackets(bit - 64) } else { @words[0] <<% (64 - bit) })
+}
+
+// The cut just after the close of the value before this one.
+inline fn Shape.cut_before(self, index: Int) -> Cut {
+  require 0 <= index <= @size
+
+  if index == 0 { return Cut { index, bit: 0 } }
+
+  // A close's bit is twice its index plus the depth, so only a few words can hold it.
+  first = (2 * index - 1) >> 6
+  last = min(2 * index + @deepest, 2 * @size) >> 6
+  at = first + (last - first).partition_point(i => @word_start(first + i + 1).index < index)
+  Cut { index, bit: at * 64 + step_down(@words[at], index - 1 - @word_start(at).index) + 1 }
+}
+
+// Skips the value that opens at a cut, with all that it's the minimum of. Returns the cut before
+// its parent's close, or the last cut if it has no parent.
+pub inline fn Shape.skip(self, cut: Cut) -> Cut {
+  near = fall(@brackets(cut.bit), 1)
+  if near < 63 {
+    return Cut { index: cut.index + (near >> 1), bit: cut.bit + near }
+  }
+
+  depth = cut.depth()
+  if depth == 0 { return Cut { index: @size, bit: 2 * @size } }
+  at = @next_word_below((cut.bit >> 6) + 1, Depth(depth))
+  cut_at(at * 64 + fall(@words[at], @start_depth(at) - depth + 1), depth)
+}
+
+// The cut before the innermost bracket that's open at this one.
+inline fn Shape.enclosing(self, cut: Cut) -> Cut {
+  require cut.depth() > 0
+
+  depth = cut.depth()
+  near = fall(@brackets_before(cut.bit), 1)
+  if near < 63 { return cut_at(cut.bit - near - 1, depth - 1) }
+
+  at = @last_word_below((cut.bit >> 6) - 1, Depth(depth))
+  cut_at(at * 64 + 63 - fall(backward(@words[at]), @start_depth(at + 1) - depth + 1), depth - 1)
+}
+
+// The brackets between two cuts.
+pub data Piece { from: Cut, to: Cut }
+
+// Where a range's brackets are. The pieces are in order, and hold all of them except the opens of
+// the values in `outer`. Those are slots, and close in the opposite order. Each of those values is
+// smaller than the one before the range, and than all before it in the range.
+pub data Outline { outer: List<Int>, pieces: List<Piece> }
+
+// Outlines the values from one index up to another.
+pub simd fn Shape.outline(self, from_index: Int, to_index: Int) -> Outline {
+  require 0 <= from_index <= to_index <= @size
+
+  from = @cut_before(from_index)
+  var to = @cut_before(to_index), pieces = List<Piece>()
+
+  // A bracket that's still open at the end is that of a value after the range, so it's cut out.
+  while to.depth() > 0 and to.bit > from.bit {
+    open = @enclosing(to)
+    if open.bit < from.bit { break }
+    pieces.push(Piece { from: Cut { ..open, bit: open.bit + 1 }, to })
+    to = Cut { ..open, bit: @start_of_opens(open.bit, from.bit) }
+  }
+
+  pieces.push(Piece { from, to })
+  pieces.reverse()
+
+  var outer = List<Int>.filled(from.depth() - to.depth(), 0), inner = from
+  for edit slot in reverse outer {
+    inner = @enclosing(inner)
+    slot = inner.slot()
+  }
+
+  Outline { outer, pieces }
+}
+
+// Goes back from a bit over a run of opens, but not past `limit`.
+inline fn Shape.start_of_opens(self, bit: Int, limit: Int) -> Int {
+  var start = bit
+  while start > limit {
+    opens = (~@brackets_before(start)).trailing_zeros()
+    start -= opens
+    if opens < 64 { break }
+  }
+
+  max(start, limit)
+}
+
+// The memory that the shape and its tree take.
 pub fn Shape.bits(self) -> Int {
-  (@words.size + @block_lows.size) * 64 + @word_lows.size * 16 + @runs.sum(row => row.bits())
+  @words.size * 64 + @dips.size * 8 + (@lows.size + @upper_lows.sum(level => level.size)) * 32
 }
 
-fn Shape.low_of_words(self, from: Int, to: Int) -> Low {
-  if from == to { return no_low }
-  first = from / block_words
-  last = (to - 1) / block_words
-  if first == last { return @low_within_block(from, to) }
+inline fn Shape.start_depth(self, at: Int) -> Int { Int(@lows[at]) + Int(@dips[at]) }
+inline fn Shape.word_start(self, at: Int) -> Cut { cut_at(at * 64, @start_depth(at)) }
 
-  head = @low_within_block(from, (first + 1) * block_words)
-  lower(lower(head, @low_of_blocks(first + 1, last)), @low_within_block(last * block_words, to))
+inline fn Shape.level(self, height: Int) -> [Depth] {
+  if height == 0 { @lows } else { @upper_lows[height - 1] }
 }
 
-// The low of one or more words of a single block.
-fn Shape.low_within_block(self, from: Int, to: Int) -> Low {
-  var lowest = from, lowest_above = no_word_low >> 6
-  for at in from..to {
-    above = @word_lows[at] >> 6
-    lowest = if above <= lowest_above { at } else { lowest }
-    lowest_above = min(above, lowest_above)
+// The first word from this one on that goes below a depth. There has to be one.
+inline fn Shape.next_word_below(self, first: Int, depth: Depth) -> Int {
+  var at = first, height = 0, found = below(@lows, at, depth)
+  while found == 0 {
+    at = at / fan_out + 1
+    height += 1
+    found = below(@level(height), at, depth)
   }
 
-  code = @word_lows[lowest]
-  if code == no_word_low { return no_low }
-  depth = @block_low(from / block_words).depth + Int(lowest_above)
-  Low { depth, bit: lowest * 64 + Int(code & 63) }
+  at += found.trailing_zeros()
+  for lower in reverse 0..height {
+    at = at * fan_out + below(@level(lower), at * fan_out, depth).trailing_zeros()
+  }
+
+  at
 }
 
-// Any run of blocks is covered by two whose length is a power of two.
-fn Shape.low_of_blocks(self, from: Int, to: Int) -> Low {
-  if from == to { return no_low }
-  power = u64(to - from).bit_width() - 1
-  left = @lowest_block(from, power)
-  right = @lowest_block(to - (1 << power), power)
-  lower(@block_low(left), @block_low(right))
+// The last word up to this one that goes below a depth. There has to be one.
+inline fn Shape.last_word_below(self, last: Int, depth: Depth) -> Int {
+  var at = last, height = 0
+  loop {
+    first = at & -fan_out
+    found = below(@level(height), first, depth) <<% (15 - (at & 15))
+    if found != 0 {
+      at -= found.leading_zeros()
+      break
+    }
+
+    at = at / fan_out - 1
+    height += 1
+  }
+
+  for lower in reverse 0..height {
+    at = at * fan_out + 15 - below(@level(lower), at * fan_out, depth).leading_zeros()
+  }
+
+  at
 }
 
-// The last of the lowest of the 2^power blocks that start at `first`.
-fn Shape.lowest_block(self, first: Int, power: Int) -> Int {
-  if power == 0 { first } else { first + @runs[power - 1].get(first) }
-}
-
-fn Shape.block_low(self, block: Int) -> Low {
-  code = @block_lows[block]
-  Low { depth: code / block_bits, bit: block * block_bits + code % block_bits }
-}
-
-// The low of up to 64 steps that start at the given depth and bit.
-inline fn low_in(steps: u64, depth: Int, bit: Int) -> Low {
-  if steps == 0 { return no_low }
-  low = low_of(steps)
-  Low { depth: depth + low.depth, bit: bit + low.bit }
-}
-
-fn lower(earlier: Low, later: Low) -> Low {
-  if later.depth <= earlier.depth { later } else { earlier }
-}
-
-fn first_bits(steps: u64, count: Int) -> u64 {
-  require 1 <= count <= 64
-
-  steps & (u64.max_value() >> (64 - count))
+// Has a bit for each of 16 lows, which is set if it's below a depth.
+inline fn below(lows: [Depth], first: Int, depth: Depth) -> u16 {
+  row = lows[first..first + fan_out]
+  bitmask_x16(lane => row[lane] < depth)
 }

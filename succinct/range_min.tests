@@ -1,16 +1,19 @@
 import random
 
-// The cut before each value, and the one after the last.
-data Built { shape: Shape, cuts: List<Cut> }
+// `indexes` gives the value in each slot.
+data Built { shape: Shape, indexes: List<Int> }
 
 fn build(values: [Int]) -> Built {
-  var builder = Builder.new(), cuts: List<Cut> = [builder.end]
-  for value in values {
-    builder.push(value)
-    cuts.push(builder.end)
-  }
+  var indexes = List.filled(values.size, -1)
+  shape = Shape.new(values, (slot, index) => { indexes[slot] = index })
+  Built { shape, indexes }
+}
 
-  Built { shape: builder.finish(), cuts }
+// The first minimum of a range is the first of its values to open.
+fn Built.minimum(self, from: Int, to: Int) -> Int {
+  outline = @shape.outline(from, to)
+  piece = outline.pieces.first_where(piece => piece.from != piece.to) else panic("no brackets")
+  @indexes[outline.outer.first() else piece.from.slot()]
 }
 
 // Tries every range that starts at `from`, against a running minimum.
@@ -18,9 +21,7 @@ fn expect_minimums_from(values: [Int], built: Built, from: Int) {
   var smallest = from
   for last in from..values.size {
     if values[last] < values[smallest] { smallest = last }
-    found = built.shape.minimum(built.cuts[from], built.cuts[last + 1])
-    expect found.index == smallest
-    expect found.next() == built.cuts[smallest + 1]
+    expect built.minimum(from, last + 1) == smallest
   }
 }
 
@@ -29,7 +30,7 @@ test "every range gives its first minimum" (values: List<Int>) {
   for from in 0..values.size { expect_minimums_from(values, built, from) }
 }
 
-type Pattern = level | rising | falling | ties | noise | wandering | cliffs
+type Pattern = level | rising | falling | ties | noise | wandering | cliffs | slides
 
 fn sequence(pattern: Pattern, size: Size) -> List<Int> {
   var rng = random.new(7), values = List<Int>(), height = 0
@@ -43,34 +44,65 @@ fn sequence(pattern: Pattern, size: Size) -> List<Int> {
       :noise => rng.below(1_000_000)
       :wandering => height
 
-      // Each drop pops enough to leave whole words and blocks without a push.
+      // These leave whole words, and groups of them, with only opens or only closes.
       :cliffs => i % 1300 + (i / 1300 % 3) * 100
+      :slides => -(i % 1300) + (i / 1300 % 3) * 100
     })
   }
 
   values
 }
 
-test "ranges that cross words and blocks give their first minimum" {
+test "ranges that cross words and groups of words give their first minimum" {
   values = sequence(each(Pattern.all), 6000)
   built = build(values)
   for from in 0..values.size by 433 { expect_minimums_from(values, built, from) }
 }
 
-test "the cut that a query returns can end the next range" {
-  values = sequence(each(Pattern.all), 3000)
+test "an outline has the open of each value in its range, and of no other" {
+  values = sequence(each(Pattern.all), 20_000)
   built = build(values)
-  for from in 0..values.size by 37 {
-    middle = built.shape.minimum(built.cuts[from], built.cuts[values.size])
-    if middle.index > from {
-      left = built.shape.minimum(built.cuts[from], middle)
-      expect values[from..middle.index].find_min_by(value => value) == left.index - from
+  for from in 0..values.size by 4333 {
+    for to in [from, from + 1, from + 700, (from + values.size) / 2, values.size] {
+      outline = built.shape.outline(from, to)
+      var indexes = outline.outer.map(slot => built.indexes[slot])
+      for piece in outline.pieces {
+        indexes.extend(built.indexes[piece.from.slot()..piece.to.slot()])
+      }
+
+      expect indexes.sorted() == List.filled_by(to - from, i => from + i)
     }
   }
 }
 
-test "a shape that ends at or near the end of a word or a block" {
-  values = sequence(:level, each(64, 512, 1024, 2048) + each(-1, 0, 1))
+test "a skip ends at the close of the next smaller value" {
+  values = sequence(each(Pattern.all), 20_000)
+  built = build(values)
+  var next_smaller = List.filled(values.size, values.size), unmatched = List<Int>()
+  for index, value in values {
+    while unmatched.last() is some(earlier) and values[earlier] > value {
+      next_smaller[earlier] = index
+      _ = unmatched.pop()
+    }
+
+    unmatched.push(index)
+  }
+
+  var cut = Cut { index: 0, bit: 0 }
+  while cut.index < values.size {
+    is_close = built.shape.brackets(cut.bit) & 1 == 1
+    if not is_close {
+      end = built.shape.skip(cut)
+      expect end.index == next_smaller[built.indexes[cut.slot()]] and end.depth() == cut.depth()
+    }
+
+    cut = Cut { index: cut.index + Int(is_close), bit: cut.bit + 1 }
+  }
+}
+
+test "a shape that ends at or near the end of a word or a group of words" {
+  values =
+    sequence(each(Pattern.level, Pattern.falling), each(64, 512, 1024, 2048) + each(-1, 0, 1))
   built = build(values)
   for from in [0, 1, 62, values.size - 1] { expect_minimums_from(values, built, from) }
 }

@@ -1,48 +1,79 @@
-// Reads a 64-bit word as a walk, lowest bit first, in which a 1 is a step up and a 0 a step down.
+// Reads a 64-bit word as a walk, lowest bit first, in which a 0 is a step up and a 1 a step down.
+
+const each_byte: u64 = 0x0101_0101_0101_0101
+
+// Returns the bit whose step first takes the walk `drop` below its start, or 63 or more if none
+// does. For an odd drop, 63 is never the bit.
 //
-// A *low* is the step up that starts from the smallest depth, or the last such step if several do.
-// A step's key is its depth * 64 + (63 - its bit), so the low is the one with the smallest key.
+// Steps are taken in pairs, after one more step up if the drop is odd. The drop is reached in the
+// first pair n at which n + drop / 2 of the steps so far were down. Each byte counts its own four
+// pairs, starting from a number that makes its top bit turn on at that count.
+pub inline fn fall(word: u64, drop: Int) -> Int {
+  require 1 <= drop <= 64
 
-// The key of a byte with no step up. It's larger than any real key, wherever the byte is in a word.
-const no_step = 1 << 14
+  steps = word <<% (drop & 1)
+  downs = steps -% ((steps >> 1) & (0x55 * each_byte))
+  pair = 3 * each_byte
+  last_one = (downs >> 6) & pair
+  last_two = last_one +% ((downs >> 4) & pair)
+  last_three = last_two +% ((downs >> 2) & pair)
+  start = 0x6064_686c_7074_787c -% u64(drop >> 1) *% each_byte
+  totals = (last_three +% (downs & pair)) *% each_byte +% start
 
-// For each byte, the key of its low, and what the byte adds to the keys of the steps after it.
-data ByteWalk { low: i16, carry: i16 }
+  top = 0x80 * each_byte
+  first = (totals +% (3 * each_byte -% last_three)) & top
+  second = (totals +% (2 * each_byte -% last_two)) & top
+  third = (totals +% (each_byte -% last_one)) & top
+  ((first >> 6) | (second >> 4) | (third >> 2) | (totals & top)).trailing_zeros() - (drop & 1)
+}
+
+// The same walk, taken from its end back to its start.
+pub inline fn backward(word: u64) -> u64 { ~word.reverse_bits() }
+
+// How much higher a whole word ends than it starts.
+pub inline fn rise_of(word: u64) -> Int { 64 - 2 * word.count_ones() }
+
+// For each byte, how far below its start it ever goes, and how much higher it ends.
+data ByteWalk { dip: i8, rise: i8 }
 
 const byte_walks: [ByteWalk; 256] = walk_every_byte()
 
 fn walk_every_byte() -> [ByteWalk; 256] {
-  var walks = [ByteWalk { low: 0, carry: 0 }; 256]
+  var walks = [ByteWalk { dip: 0, rise: 0 }; 256]
   for byte in 0..256 {
-    var depth = 0, low = no_step
+    var height = 0, dip = 0
     for bit in 0..8 {
-      is_up = (byte >> bit) & 1 == 1
-      if is_up { low = min(low, depth * 64 + 63 - bit) }
-      depth += if is_up { 1 } else { -1 }
+      height += 1 - 2 * ((byte >> bit) & 1)
+      dip = max(dip, -height)
     }
 
-    walks[byte] = ByteWalk { low: i16(low), carry: i16(depth * 64 - 8) }
+    walks[byte] = ByteWalk { dip: i8(dip), rise: i8(height) }
   }
 
   walks
 }
 
-// The depth is counted from the start of the word.
-pub data Low { depth: Int, bit: Int }
-
-// Returns the low of a word that has at least one step up.
-pub inline fn low_of(word: u64) -> Low {
-  require word != 0
-
-  var key = no_step, carried = 0
+// How far below its start a word ever goes.
+pub inline fn dip_of(word: u64) -> Int {
+  var height = 0, dip = 0
   for byte in 0..8 {
     walk = byte_walks[u8.wrap(word >> (byte * 8))]
-    key = min(key, carried + Int(walk.low))
-    carried += Int(walk.carry)
+    dip = max(dip, Int(walk.dip) - height)
+    height += Int(walk.rise)
   }
 
-  Low { depth: key >> 6, bit: 63 - (key & 63) }
+  dip
 }
 
-// How much higher a whole word ends than it starts.
-pub fn rise_of(word: u64) -> Int { 2 * word.count_ones() - 64 }
+// Returns the bit of the step down that has `earlier` others before it.
+pub inline fn step_down(word: u64, earlier: Int) -> Int {
+  require 0 <= earlier < word.count_ones()
+
+  var bit = 0
+  for power in reverse 0..6 {
+    further = bit + (1 << power)
+    bit = if (word & ((u64(1) << further) - 1)).count_ones() <= earlier { further } else { bit }
+  }
+
+  bit
+}

@@ -1,35 +1,43 @@
-fn plain_low(word: u64) -> Low? {
-  var depth = 0, lowest: Low? = none
-  for bit in 0..64 {
-    if (word >> bit) & 1 == 1 {
-      if lowest is none or (lowest is some(low) and depth <= low.depth) {
-        lowest = Low { depth, bit }
-      }
-
-      depth += 1
-    } else {
-      depth -= 1
-    }
-  }
-
-  lowest
+// The walk's height after each step.
+fn heights(word: u64) -> List<Int> {
+  var height = 0
+  List.filled_by(64, bit => {
+    height += if (word >> bit) & 1 == 1 { -1 } else { 1 }
+    height
+  })
 }
 
-expect low_of(0b1) == Low { depth: 0, bit: 0 }
-expect low_of(0b10101) == Low { depth: 0, bit: 4 }
-expect low_of(u64(1) << 63) == Low { depth: -63, bit: 63 }
-expect rise_of(0) == -64 and rise_of(0xffff_ffff) == 0 and rise_of(u64.max_value()) == 64
+fn expect_plain_answers(word: u64, drops: [Int]) {
+  plain = heights(word)
+  expect rise_of(word) == plain[63]
+  expect dip_of(word) == max(0, -(plain.min() else 0))
+  for drop in drops {
+    expect fall(word, drop) == (plain.find(-drop) else (64 - drop % 2))
+  }
+}
 
-test "a word's low is the one that a walk bit by bit finds" (word: u64) {
-  if word != 0 { expect low_of(word) == plain_low(word) }
+expect fall(0b1, 1) == 0 and fall(0b110, 1) == 2 and fall(u64.max_value(), 64) == 63
+expect fall(0, 1) == 63 and fall(0, 2) == 64
+expect backward(0b1) == u64.max_value() >> 1
+expect rise_of(0) == 64 and rise_of(0xffff_ffff) == 0 and rise_of(u64.max_value()) == -64
+
+test "a word's falls and dip are those that a walk bit by bit finds" (word: u64, more_downs: u64) {
+  drops = List.filled_by(64, i => i + 1)
+  expect_plain_answers(word, drops)
+  expect_plain_answers(word | more_downs, drops)
 }
 
 test "every byte in every position, among steps up, steps down and ties" {
   others: u64 = each(0, 0x5555_5555_5555_5555, 0xaaaa_aaaa_aaaa_aaaa, u64.max_value())
   for shift in 0..64 by 8 {
-    for byte in 1..256 {
+    for byte in 0..256 {
       word = (others & ~(u64(255) << shift)) | (u64(byte) << shift)
-      expect low_of(word) == plain_low(word)
+      expect_plain_answers(word, [1, 2, 3, shift + 1, shift + 8])
     }
   }
+}
+
+test "each step down is found by its number" (word: u64) {
+  downs = List.filled_by(64, bit => bit).filter(bit => (word >> bit) & 1 == 1)
+  for earlier, bit in downs { expect step_down(word, earlier) == bit }
 }
