@@ -4,7 +4,9 @@
 pub module
 
 import time { Date }
-import ./index/timeline { Day, Row, Section, Timeline }
+import ./index/numbering { IdTable, Numbering }
+import ./index/search { Appearances, Find }
+import ./index/timeline { Day, Row, Section, Stretch, Timeline }
 
 // These are the caller's own numbers, and needn't be small or consecutive.
 pub type SiteId = distinct u32
@@ -53,7 +55,10 @@ pub data Footprint { rows: Size, shape_bits: Int, table_bits: Int }
 pub type Index {
   timeline: Timeline,
   sections: Map<Place, Section>,
-  sensitive: Set<SpeciesId>,
+  species: Numbering,
+
+  // For each species' number, whether it's sensitive.
+  is_sensitive: List<Bool>,
 
   // The day number of the timeline's day 0.
   first_day: Int,
@@ -66,31 +71,41 @@ pub fn Index.new(
   sensitive: [SpeciesId],
   regions: Map<RegionId, List<SiteId>> = Map(),
 ) -> Index {
-  tested claim every species: SpeciesId { result.sensitive.has(species) == sensitive.has(species) }
+  tested claim every number, id in result.species.ids {
+    result.is_sensitive[number] == sensitive.has(SpeciesId(id))
+  }
 
+  var counts = IdTable.new()
+  for sighting in sightings { counts.add(u32(sighting.species), 1) }
+  species = Numbering.new(counts)
   hidden = Set.of(sensitive)
+  is_sensitive = species.ids.map(id => hidden.has(SpeciesId(id)))
   first_day = sightings.min_by(sighting => sighting.date)?.date.day_number() else 0
-  by_site = rows_by_site(sightings, first_day)
+  by_site = rows_by_site(sightings, species, first_day)
 
   var places = List<(Place, List<SiteId>)>()
   for site, _ in by_site { places.push((:site(site), [site])) }
   for region, sites in regions { places.push((:region(region), sites)) }
   places.push((:everywhere, by_site.keys()))
 
-  var builder = timeline.Builder.new(), sections = Map<Place, Section>()
+  var builder = timeline.Builder.new(species.ids.size), sections = Map<Place, Section>()
   for (place, sites) in places {
-    sections[place] = builder.add_place(visible_rows(by_site, sites, hidden))
+    sections[place] = builder.add_place(visible_rows(by_site, sites, is_sensitive))
   }
 
-  Index { timeline: builder.finish(), sections, sensitive: hidden, first_day }
+  Index { timeline: builder.finish(), sections, species, is_sensitive, first_day }
 }
 
-fn rows_by_site(sightings: [Sighting], first_day: Int) -> Map<SiteId, List<Row>> {
+fn rows_by_site(
+  sightings: [Sighting],
+  species: Numbering,
+  first_day: Int,
+) -> Map<SiteId, List<Row>> {
   var by_site = Map<SiteId, List<Row>>()
   for sighting in sightings {
     by_site.get_or_insert(sighting.site, []).push(Row {
       day: Day(sighting.date.day_number() - first_day),
-      species: u32(sighting.species),
+      species: species.number_of(u32(sighting.species)) else panic("each species was counted"),
       sighting: Int(sighting.id),
     })
   }
@@ -116,17 +131,15 @@ fn is_single_site(by_site: Map<SiteId, List<Row>>, sites: [SiteId]) -> Bool {
 fn visible_rows(
   by_site: Map<SiteId, List<Row>>,
   sites: [SiteId],
-  sensitive: Set<SpeciesId>,
+  is_sensitive: [Bool],
 ) -> List<Row> {
   tested claim if is_single_site(by_site, sites) {
-    every row in result { not sensitive.has(SpeciesId(row.species)) }
+    every row in result { not is_sensitive[row.species] }
   }
 
   var rows = List<Row>()
   for site in Set.of(sites) { rows.extend(by_site.get(site) else continue) }
-  if is_single_site(by_site, sites) {
-    rows.retain(row => not sensitive.has(SpeciesId(row.species)))
-  }
+  if is_single_site(by_site, sites) { rows.retain(row => not is_sensitive[row.species]) }
 
   rows
 }
@@ -142,7 +155,10 @@ pub fn Index.checklist(self, place: Place, period: Period) -> Checklist fails Un
   }
 
   tested claim if succeeds {
-    every entry in result.entries { (entry.sighting is none) == @sensitive.has(entry.species) }
+    every entry in result.entries {
+      @species.number_of(u32(entry.species)) is some(number)
+        and (entry.sighting is none) == @is_sensitive[number]
+    }
   }
 
   found = @search(place, period)
@@ -177,10 +193,9 @@ pub fn Index.new_since(self, place: Place, period: Period, earlier: Period) -> C
   }
 
   before = @search(place, earlier)
-  var list = @checklist(place, period)
-  list.entries.retain(entry => not before.species.has(u32(entry.species)))
-  list.probes += before.probes
-  list
+  var found = @search(place, period)
+  found.finds.retain(find => not before.species.has(find.species))
+  Checklist { entries: found.finds.map(find => @entry(find)), probes: found.probes + before.probes }
 }
 
 pub fn Index.footprint(self) -> Footprint {
@@ -191,12 +206,12 @@ pub fn Index.footprint(self) -> Footprint {
   }
 }
 
-fn Index.search(self, place: Place, period: Period) -> timeline.Appearances {
+fn Index.search(self, place: Place, period: Period) -> Appearances {
   section = @sections.get(place) else {
     if place is :region(region) { fail UnknownRegion { region } }
 
     // An unknown site isn't refused, since that would single out those with only sensitive birds.
-    return timeline.Appearances {}
+    return @timeline.first_appearances(Stretch { from: 0, to: 0 })
   }
 
   first = period.first.day_number() - @first_day
@@ -204,12 +219,11 @@ fn Index.search(self, place: Place, period: Period) -> timeline.Appearances {
   @timeline.first_appearances(@timeline.stretch(section, first, last))
 }
 
-fn Index.entry(self, find: timeline.Find) -> Entry {
+fn Index.entry(self, find: Find) -> Entry {
   row = @timeline.row(find)
-  species = SpeciesId(row.species)
   Entry {
-    species,
+    species: SpeciesId(@species.ids[row.species]),
     first_date: Date.from_day_number(@first_day + row.day),
-    sighting: if @sensitive.has(species) { none } else { SightingId(row.sighting) },
+    sighting: if @is_sensitive[row.species] { none } else { SightingId(row.sighting) },
   }
 }

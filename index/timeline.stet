@@ -7,28 +7,35 @@
 // kept, which is enough to find the smallest. (This is Muthukrishnan's document listing, in
 // Sadakane's succinct form.)
 import ../succinct/packed { Number, Packed }
-import ../succinct/range_min { Cut, Shape }
+import ../succinct/range_min { Shape }
+import ./search { Appearances, BySlot, Find }
 
 // Days are counted from whichever day the caller likes, as long as no row is before it.
 pub type Day = u32 where it < 1 << 31
 
+// Species are numbered from 0, in the order of their ids.
 pub data Row { day: Day, species: u32, sighting: Number }
 
 // One place's part of the calendar.
 pub type Section { from: Size, to: Size }
 
 // The rows from one position up to another.
-pub type Stretch { from: Int, to: Int }
+pub data Stretch { from: Int, to: Int }
 
-// The rows, a column at a time. A probe reads only `species`, which is in order of the shape's
-// slots, so that it needn't know the row's position.
-type Columns { days: Packed, species: Packed, sightings: Packed }
+// The rows, a column at a time.
+type Columns { days: Packed, sightings: Packed }
 
 // Each day on which a place has a row, and the position of that day's first row. There's one more
 // position, which is the end of the last day.
 type Calendar { days: Packed, positions: Packed }
 
-pub type Timeline { columns: Columns, calendar: Calendar, shape: Shape }
+pub type Timeline {
+  columns: Columns,
+  calendar: Calendar,
+  species: BySlot,
+  shape: Shape,
+  species_count: Size,
+}
 
 pub type Builder {
   columns: Columns,
@@ -37,16 +44,16 @@ pub type Builder {
   notes: List<Int>,
 
   // For each species, the position of its last row so far, or -1.
-  last_seen: Map<u32, Int>,
+  last_seen: List<Int>,
 }
 
-pub fn Builder.new() -> Builder {
+pub fn Builder.new(species_count: Size) -> Builder {
   Builder {
-    columns: Columns { days: Packed(), species: Packed(), sightings: Packed() },
+    columns: Columns { days: Packed(), sightings: Packed() },
     calendar: Calendar { days: Packed(), positions: Packed() },
     species: [],
     notes: [],
-    last_seen: Map(),
+    last_seen: List.filled(species_count, -1),
   }
 }
 
@@ -78,7 +85,7 @@ pub fn Builder.add_place(edit self, take rows: List<Row>) -> Section {
 }
 
 fn Builder.add_row(edit self, row: Row) {
-  edit last_seen = @last_seen.get_or_insert(row.species, -1)
+  edit last_seen = @last_seen[row.species]
   @notes.push(last_seen)
   last_seen = @species.size
   @columns.days.push(row.day)
@@ -90,8 +97,13 @@ pub fn Builder.finish(take self) -> Timeline {
   @calendar.positions.push(@notes.size)
   var by_slot = List<u32>.filled(@species.size, 0)
   shape = Shape.new(@notes, (slot, position) => { by_slot[slot] = @species[position] })
-  for species in by_slot { @columns.species.push(species) }
-  Timeline { columns: take @columns, calendar: take @calendar, shape }
+  Timeline {
+    columns: take @columns,
+    calendar: take @calendar,
+    species: BySlot.new(by_slot, @last_seen.size),
+    shape,
+    species_count: @last_seen.size,
+  }
 }
 
 // The position of a place's first row on or after a day. The search is over days, and not rows, so
@@ -117,65 +129,15 @@ pub fn Timeline.row(self, find: Find) -> Row {
   }
 }
 
-pub fn Timeline.size(self) -> Size { @columns.species.size }
+pub fn Timeline.size(self) -> Size { @shape.size }
 pub fn Timeline.shape_bits(self) -> Int { @shape.bits() }
 
 pub fn Timeline.table_bits(self) -> Int {
-  rows = @columns.days.bits() + @columns.species.bits() + @columns.sightings.bits()
+  rows = @columns.days.bits() + @species.bits() + @columns.sightings.bits()
   rows + @calendar.days.bits() + @calendar.positions.bits()
 }
 
-pub data Find { position: Int, species: u32 }
-
-// The finds are in order. A probe is a look at the row with the smallest note in a part of the
-// stretch.
-pub data Appearances { finds: List<Find> = [], species: Set<u32> = Set(), probes: Int = 0 }
-
 // Finds each species' first row in a stretch.
-//
-// It reads the stretch's brackets, and probes each row as it opens. If its species is new, the row
-// is listed when it closes. If not, nothing that it's the minimum of is a first appearance. That's
-// only so because the parts are met from left to right, so that whatever first appeared before a
-// part is known.
-pub simd fn Timeline.first_appearances(self, stretch: Stretch) -> Appearances {
-  tested claim result.probes <= 2 * result.finds.size + 1
-  tested claim every species: u32 {
-    result.species.has(species) == any find in result.finds { find.species == species }
-  }
-
-  tested claim every i, find in result.finds {
-    every j in 0..i { result.finds[j].species != find.species }
-  }
-
-  outline = @shape.outline(stretch.from, stretch.to)
-
-  // The species of the finds that haven't closed yet. The outer rows are all first appearances,
-  // since their notes are smaller than that of the row before the stretch.
-  var open = outline.outer.map(slot => u32(@columns.species.get(slot)))
-  var found = Appearances { species: Set.of(open), probes: open.size }
-  for piece in outline.pieces {
-    var cut = copy piece.from
-    while cut.bit < piece.to.bit {
-      if @shape.brackets(cut.bit) & 1 == 1 {
-        species = open.pop() else panic("each close has its open")
-        found.finds.push(Find { position: cut.index, species })
-        cut = Cut { index: cut.index + 1, bit: cut.bit + 1 }
-        continue
-      }
-
-      species = u32(@columns.species.get(cut.slot()))
-      found.probes += 1
-      if found.species.add(species) {
-        open.push(species)
-        cut.bit += 1
-      } else {
-        cut = @shape.skip(cut)
-
-        // The row's parent is after the stretch, so the rest of the stretch has been skipped.
-        if cut.bit >= piece.to.bit { return found }
-      }
-    }
-  }
-
-  found
+pub fn Timeline.first_appearances(self, stretch: Stretch) -> Appearances {
+  search.first_appearances(@shape, @species, @species_count, stretch.from, stretch.to)
 }

@@ -93,8 +93,10 @@ fn level_above(lows: [Depth]) -> List<Depth> {
   above
 }
 
+pub inline fn Shape.is_close(self, bit: Int) -> Bool { (@words[bit >> 6] >> (bit & 63)) & 1 == 1 }
+
 // The 64 brackets after a bit.
-pub inline fn Shape.brackets(self, bit: Int) -> u64 {
+inline fn Shape.brackets(self, bit: Int) -> u64 {
   // This takes two shifts, since a single one would be by 64 if the bit starts a word.
   (@words[bit >> 6] >> (bit & 63)) | ((@words[(bit >> 6) + 1] <<% 1) <<% (63 - (bit & 63)))
 }

@@ -90,7 +90,7 @@ test "a skip ends at the close of the next smaller value" {
 
   var cut = Cut { index: 0, bit: 0 }
   while cut.index < values.size {
-    is_close = built.shape.brackets(cut.bit) & 1 == 1
+    is_close = built.shape.is_close(cut.bit)
     if not is_close {
       end = built.shape.skip(cut)
       expect end.index == next_smaller[built.indexes[cut.slot()]] and end.depth() == cut.depth()
