@@ -4,9 +4,10 @@
 pub module
 
 import time { Date }
+import ./index/days { date_of, day_of }
 import ./index/numbering { IdTable, Numbering }
 import ./index/search { Appearances, Find }
-import ./index/timeline { Day, Row, Section, Stretch, Timeline }
+import ./index/timeline { Row, Timeline }
 
 // These are the caller's own numbers, and needn't be small or consecutive.
 pub type SiteId = distinct u32
@@ -49,19 +50,18 @@ pub data Entry { species: SpeciesId, first_date: Date, sighting: SightingId? }
 pub data Checklist { entries: List<Entry>, probes: Int }
 
 // An index has a row for each species on each day at each place. `shape_bits` is the size of the
-// range-minimum structure, and `table_bits` that of the rows and their calendar.
+// range-minimum structure, and `table_bits` that of the rows.
 pub data Footprint { rows: Size, shape_bits: Int, table_bits: Int }
 
 pub type Index {
   timeline: Timeline,
-  sections: Map<Place, Section>,
+
+  // Each place's number in the timeline.
+  sections: Map<Place, Int>,
   species: Numbering,
 
   // For each species' number, whether it's sensitive.
   is_sensitive: List<Bool>,
-
-  // The day number of the timeline's day 0.
-  first_day: Int,
 }
 
 // Builds an index of sightings, which may be in any order. The sensitive species are left out of
@@ -80,31 +80,29 @@ pub fn Index.new(
   species = Numbering.new(counts)
   hidden = Set.of(sensitive)
   is_sensitive = species.ids.map(id => hidden.has(SpeciesId(id)))
-  first_day = sightings.min_by(sighting => sighting.date)?.date.day_number() else 0
-  by_site = rows_by_site(sightings, species, first_day)
+  by_site = rows_by_site(sightings, species)
 
   var places = List<(Place, List<SiteId>)>()
   for site, _ in by_site { places.push((:site(site), [site])) }
   for region, sites in regions { places.push((:region(region), sites)) }
   places.push((:everywhere, by_site.keys()))
 
-  var builder = timeline.Builder.new(species.ids.size), sections = Map<Place, Section>()
+  // Place 0 has no rows, and stands for any site that has none.
+  var rows = List<Row>(), bounds: List<Int> = [0, 0], sections = Map<Place, Int>()
   for (place, sites) in places {
-    sections[place] = builder.add_place(visible_rows(by_site, sites, is_sensitive))
+    sections[place] = bounds.size - 1
+    rows.append(timeline.in_order(visible_rows(by_site, sites, is_sensitive)))
+    bounds.push(rows.size)
   }
 
-  Index { timeline: builder.finish(), sections, species, is_sensitive, first_day }
+  Index { timeline: Timeline.new(rows, bounds, species.ids.size), sections, species, is_sensitive }
 }
 
-fn rows_by_site(
-  sightings: [Sighting],
-  species: Numbering,
-  first_day: Int,
-) -> Map<SiteId, List<Row>> {
+fn rows_by_site(sightings: [Sighting], species: Numbering) -> Map<SiteId, List<Row>> {
   var by_site = Map<SiteId, List<Row>>()
   for sighting in sightings {
     by_site.get_or_insert(sighting.site, []).push(Row {
-      day: Day(sighting.date.day_number() - first_day),
+      day: day_of(sighting.date),
       species: species.number_of(u32(sighting.species)) else panic("each species was counted"),
       sighting: Int(sighting.id),
     })
@@ -162,7 +160,7 @@ pub fn Index.checklist(self, place: Place, period: Period) -> Checklist fails Un
   }
 
   found = @search(place, period)
-  Checklist { entries: found.finds.map(find => @entry(find)), probes: found.probes }
+  Checklist { entries: @entries(place, found.finds), probes: found.probes }
 }
 
 // How many species are on a checklist.
@@ -195,7 +193,7 @@ pub fn Index.new_since(self, place: Place, period: Period, earlier: Period) -> C
   before = @search(place, earlier)
   var found = @search(place, period)
   found.finds.retain(find => not before.species.has(find.species))
-  Checklist { entries: found.finds.map(find => @entry(find)), probes: found.probes + before.probes }
+  Checklist { entries: @entries(place, found.finds), probes: found.probes + before.probes }
 }
 
 pub fn Index.footprint(self) -> Footprint {
@@ -207,23 +205,26 @@ pub fn Index.footprint(self) -> Footprint {
 }
 
 fn Index.search(self, place: Place, period: Period) -> Appearances {
-  section = @sections.get(place) else {
+  @timeline.first_appearances(@section(place), day_of(period.first), day_of(period.last))
+}
+
+fn Index.section(self, place: Place) -> Int {
+  @sections.get(place) else {
     if place is :region(region) { fail UnknownRegion { region } }
 
     // An unknown site isn't refused, since that would single out those with only sensitive birds.
-    return @timeline.first_appearances(Stretch { from: 0, to: 0 })
+    0
   }
-
-  first = period.first.day_number() - @first_day
-  last = period.last.day_number() - @first_day
-  @timeline.first_appearances(@timeline.stretch(section, first, last))
 }
 
-fn Index.entry(self, find: Find) -> Entry {
-  row = @timeline.row(find)
-  Entry {
-    species: SpeciesId(@species.ids[row.species]),
-    first_date: Date.from_day_number(@first_day + row.day),
-    sighting: if @is_sensitive[row.species] { none } else { SightingId(row.sighting) },
-  }
+fn Index.entries(self, place: Place, finds: [Find]) -> List<Entry> {
+  section = @section(place)
+  finds.map(find => {
+    row = @timeline.row(section, find)
+    Entry {
+      species: SpeciesId(@species.ids[row.species]),
+      first_date: date_of(row.day),
+      sighting: if @is_sensitive[row.species] { none } else { SightingId(row.sighting) },
+    }
+  })
 }

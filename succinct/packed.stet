@@ -1,47 +1,46 @@
 // A list of numbers, each stored in as many bits as the largest of them needs.
 
-type Width = Int where 0 <= it <= 63
+// One load has to reach a whole number from the start of its first byte, so any that's wider than
+// 56 bits gets 64, and starts a byte.
+type Width = Int where 0 <= it <= 56 or it == 64
 
 // Whatever is stored fits in an Int.
 pub type Number = Int where 0 <= it
 
-// Number i starts at bit i * width, lowest bit first. There's always a word after the one in which
-// a number starts, so that reading one takes no branch. The bits after the last number are 0.
-pub type Packed { words: List<u64>, width: Width, pub readonly size: Size }
+// Number i starts at bit i * width, lowest bit first. Eight bytes can be read from any number's
+// first. `mask` has a number's bits set.
+pub type Packed { bytes: List<u8>, width: Width, mask: Number, pub readonly size: Size }
 
-pub fn Packed.new() -> Packed { Packed { words: [], width: 0, size: 0 } }
+// Packs `number_at(0)` and those after it, none of which may be above `largest`.
+pub inline fn Packed.new(size: Size, largest: Number, number_at: fn(Int) -> Number) -> Packed {
+  needed = u64(largest).bit_width()
+  width = if needed <= 56 { needed } else { 64 }
+  var bytes = List<u8>.filled(size * width / 8 + 8, 0)
+
+  // `unfinished` has the bits before `bit` in its byte.
+  var bit = 0, unfinished = u64(0)
+  for index in 0..size {
+    number = number_at(index)
+    if number > largest { panic("a number is above the largest") }
+    word = unfinished | (u64(number) <<% (bit & 7))
+    bytes.store_le64(bit >> 3, word)
+    unfinished = if width == 64 { 0 } else { word >> (((bit & 7) + width) & 56) }
+    bit += width
+  }
+
+  Packed { bytes, width, mask: Int.max_value() >> (63 - needed), size }
+}
+
+pub fn Packed.of(numbers: [Number]) -> Packed {
+  Packed.new(numbers.size, numbers.max() else 0, index => numbers[index])
+}
 
 pub inline fn Packed.get(self, index: Int) -> Number {
   require 0 <= index < @size
 
   bit = index * @width
-  low = @words[bit >> 6] >> (bit & 63)
-
-  // This takes two shifts, since a single one would be by 64 if the number starts a word.
-  high = (@words[(bit >> 6) + 1] <<% 1) <<% (63 - (bit & 63))
-  Int((low | high) & ((u64(1) << @width) - 1))
-}
-
-// Adds a number at the end. If it's wider than those before it, they're all packed again, which can
-// happen at most 63 times.
-pub fn Packed.push(edit self, number: Number) {
-  if number >> @width != 0 { @widen(u64(number).bit_width()) }
-  @append(number)
+  Int((@bytes.load_le64(bit >> 3) >> (bit & 7)) & u64(@mask))
 }
 
 // The memory that the numbers take.
-pub fn Packed.bits(self) -> Int { @words.size * 64 }
-
-fn Packed.append(edit self, number: Number) {
-  bit = @size * @width
-  while @words.size < (bit >> 6) + 2 { @words.push(0) }
-  @words[bit >> 6] |= u64(number) <<% (bit & 63)
-  @words[(bit >> 6) + 1] |= (u64(number) >> 1) >> (63 - (bit & 63))
-  @size += 1
-}
-
-fn Packed.widen(edit self, width: Width) {
-  var wider = Packed { words: [], width, size: 0 }
-  for index in 0..@size { wider.append(@get(index)) }
-  self = wider
-}
+pub fn Packed.bits(self) -> Int { @bytes.size * 8 }
