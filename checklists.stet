@@ -6,8 +6,9 @@ pub module
 import time { Date }
 import ./index/days { date_of, day_of }
 import ./index/numbering { IdTable, Numbering }
-import ./index/search { Appearances, Find }
-import ./index/timeline { Row, Timeline }
+import ./index/rows { Row }
+import ./index/search { SpeciesSet }
+import ./index/timeline { Listing, Timeline }
 
 // These are the caller's own numbers, and needn't be small or consecutive.
 pub type SiteId = distinct u32
@@ -88,14 +89,14 @@ pub fn Index.new(
   places.push((:everywhere, by_site.keys()))
 
   // Place 0 has no rows, and stands for any site that has none.
-  var rows = List<Row>(), bounds: List<Int> = [0, 0], sections = Map<Place, Int>()
+  var all = List<Row>(), bounds: List<Int> = [0, 0], sections = Map<Place, Int>()
   for (place, sites) in places {
     sections[place] = bounds.size - 1
-    rows.append(timeline.in_order(visible_rows(by_site, sites, is_sensitive)))
-    bounds.push(rows.size)
+    all.append(rows.in_order(visible_rows(by_site, sites, is_sensitive)))
+    bounds.push(all.size)
   }
 
-  Index { timeline: Timeline.new(rows, bounds, species.ids.size), sections, species, is_sensitive }
+  Index { timeline: Timeline.new(all, bounds, species.ids.size), sections, species, is_sensitive }
 }
 
 fn rows_by_site(sightings: [Sighting], species: Numbering) -> Map<SiteId, List<Row>> {
@@ -135,11 +136,11 @@ fn visible_rows(
     every row in result { not is_sensitive[row.species] }
   }
 
-  var rows = List<Row>()
-  for site in Set.of(sites) { rows.extend(by_site.get(site) else continue) }
-  if is_single_site(by_site, sites) { rows.retain(row => not is_sensitive[row.species]) }
+  var visible = List<Row>()
+  for site in Set.of(sites) { visible.extend(by_site.get(site) else continue) }
+  if is_single_site(by_site, sites) { visible.retain(row => not is_sensitive[row.species]) }
 
-  rows
+  visible
 }
 
 // Lists each species that was seen at a place in a period, with its earliest sighting there.
@@ -159,8 +160,8 @@ pub fn Index.checklist(self, place: Place, period: Period) -> Checklist fails Un
     }
   }
 
-  found = @search(place, period)
-  Checklist { entries: @entries(place, found.finds), probes: found.probes }
+  listing = @listing(place, period)
+  Checklist { entries: @entries(listing, listing.size(), _ => true), probes: listing.probes }
 }
 
 // How many species are on a checklist.
@@ -169,7 +170,7 @@ pub fn Index.count(self, place: Place, period: Period) -> Size fails UnknownRegi
     succeeds and result == list.entries.size
   }
 
-  @search(place, period).finds.size
+  @listing(place, period).size()
 }
 
 // The date that a checklist gives for one species, or none if it isn't on that list.
@@ -190,10 +191,15 @@ pub fn Index.new_since(self, place: Place, period: Period, earlier: Period) -> C
     }
   }
 
-  before = @search(place, earlier)
-  var found = @search(place, period)
-  found.finds.retain(find => not before.species.has(find.species))
-  Checklist { entries: @entries(place, found.finds), probes: found.probes + before.probes }
+  before = @listing(place, earlier)
+  var known = SpeciesSet.new(@species.ids.size)
+  before.each_species(species => known.add(species))
+
+  now = @listing(place, period)
+  Checklist {
+    entries: @entries(now, 0, species => not known.has(species)),
+    probes: now.probes + before.probes,
+  }
 }
 
 pub fn Index.footprint(self) -> Footprint {
@@ -204,8 +210,8 @@ pub fn Index.footprint(self) -> Footprint {
   }
 }
 
-fn Index.search(self, place: Place, period: Period) -> Appearances {
-  @timeline.first_appearances(@section(place), day_of(period.first), day_of(period.last))
+fn Index.listing(self, place: Place, period: Period) -> Listing {
+  @timeline.listing(@section(place), day_of(period.first), day_of(period.last))
 }
 
 fn Index.section(self, place: Place) -> Int {
@@ -217,14 +223,20 @@ fn Index.section(self, place: Place) -> Int {
   }
 }
 
-fn Index.entries(self, place: Place, finds: [Find]) -> List<Entry> {
-  section = @section(place)
-  finds.map(find => {
-    row = @timeline.row(section, find)
-    Entry {
-      species: SpeciesId(@species.ids[row.species]),
-      first_date: date_of(row.day),
-      sighting: if @is_sensitive[row.species] { none } else { SightingId(row.sighting) },
-    }
-  })
+// The entries of the species that are wanted, of which there are at least `least`.
+simd fn Index.entries(
+  self,
+  listing: Listing,
+  least: Size,
+  is_wanted: fn(u32) -> Bool,
+) -> List<Entry> {
+  var entries = List<Entry>()
+  entries.reserve_exact(least)
+  @timeline.each_row(listing, is_wanted, row => entries.push(Entry {
+    species: SpeciesId(@species.ids[row.species]),
+    first_date: date_of(row.day),
+    sighting: if @is_sensitive[row.species] { none } else { SightingId(row.sighting) },
+  }))
+
+  entries
 }

@@ -58,6 +58,11 @@ Hashed is Marks {
 
 pub type SpeciesSet = few(Bytes) | many(Hashed)
 
+pub fn SpeciesSet.new(species_count: Size) -> SpeciesSet {
+  if species_count > few_species { return :many(Hashed { marks: Set() }) }
+  :few(Bytes { marks: List.filled(species_count, 0) })
+}
+
 pub inline fn SpeciesSet.has(self, species: u32) -> Bool {
   match self {
     :few(marks) => marks.has(species)
@@ -65,11 +70,18 @@ pub inline fn SpeciesSet.has(self, species: u32) -> Bool {
   }
 }
 
+pub inline fn SpeciesSet.add(edit self, species: u32) {
+  match edit self {
+    :few(marks) => marks.add_if(true, species)
+    :many(marks) => marks.add_if(true, species)
+  }
+}
+
 pub data Find { position: Int, species: u32 }
 
 // The finds are in order. A probe is a look at the row with the smallest note in a part of the
 // range.
-pub data Appearances { finds: List<Find>, species: SpeciesSet, probes: Int }
+pub data Appearances { finds: List<Find>, probes: Int }
 
 // Finds each species' first row from one position up to another.
 pub fn first_appearances(
@@ -80,10 +92,6 @@ pub fn first_appearances(
   to: Int,
 ) -> Appearances {
   tested claim result.probes <= 2 * result.finds.size + 1
-  tested claim every species in 0..species_count {
-    result.species.has(u32(species)) == any find in result.finds { Int(find.species) == species }
-  }
-
   tested claim every i, find in result.finds {
     every j in 0..i { result.finds[j].species != find.species }
   }
@@ -95,12 +103,12 @@ pub fn first_appearances(
     :few(species) => {
       var seen = Bytes { marks: List.filled(species_count, 0) }
       probes = search(shape, outline, species, edit seen, edit finds)
-      Appearances { finds, species: :few(seen), probes }
+      Appearances { finds, probes }
     }
     :many(species) => {
       var seen = Hashed { marks: Set() }
       probes = search(shape, outline, species, edit seen, edit finds)
-      Appearances { finds, species: :many(seen), probes }
+      Appearances { finds, probes }
     }
   }
 }

@@ -10,13 +10,12 @@ import ../succinct/packed { Number, Packed }
 import ../succinct/range_min { Shape }
 import ../succinct/rising { Rising }
 import ./days { Day }
-import ./search { Appearances, BySlot, Find }
-
-// Species are numbered from 0, in the order of their ids.
-pub data Row { day: Day, species: u32, sighting: Number }
+import ./life_list { LifeLists, Part }
+import ./rows { Row }
+import ./search { BySlot, Find }
 
 // One place's rows. A row's day plus `offset` is its time.
-type Section { from: Size, to: Size, offset: Int }
+type Section { from: Size, to: Size, offset: Int, life_list: Part }
 
 // The rows are kept a column at a time. Each place's times start where the last one's ended, so
 // that the whole column rises.
@@ -26,44 +25,32 @@ pub type Timeline {
   sightings: Packed,
   species: BySlot,
   shape: Shape,
+  life_lists: LifeLists,
   species_count: Size,
-}
-
-// Sorts a place's rows. Of a species' rows on one day it keeps the one with the lowest sighting,
-// since no stretch of whole days could have another as its earliest.
-pub fn in_order(take rows: List<Row>) -> List<Row> {
-  // Within a day the order is by species alone. If it were by site or by sighting, the neighbors of
-  // a sensitive species on a list would show where it was seen.
-  rows.sort_by_int(row => (Int(row.day) << 32) | Int(row.species))
-
-  var kept = List<Row>()
-  for row in rows {
-    if edit kept.last() is some(last) and last.day == row.day and last.species == row.species {
-      last.sighting = min(last.sighting, row.sighting)
-    } else {
-      kept.push(row)
-    }
-  }
-
-  kept
 }
 
 // Indexes the rows of some places, which are numbered from 0. Each place's rows are in order, and
 // run from one of the bounds up to the next.
 pub fn Timeline.new(rows: [Row], bounds: [Int], species_count: Size) -> Timeline {
-  var sections = List<Section>(), times = List<Number>()
+  var sections = List<Section>(), life_lists = life_list.Builder.new()
+  var times = List<Number>(), notes = List<Int>(), largest = 0
+  var last_seen = List.filled(species_count, -1), firsts = List<Number>()
   for place in 0..bounds.size - 1 {
-    own = rows[bounds[place]..bounds[place + 1]]
-    offset = (times.last() else 0) - Int(own.first()?.day else 0)
-    sections.push(Section { from: bounds[place], to: bounds[place + 1], offset })
-    for row in own { times.push(Int(row.day) + offset) }
-  }
+    (from, to) = (bounds[place], bounds[place + 1])
+    offset = (times.last() else 0) - Int(rows[from..to].first()?.day else 0)
+    firsts.clear()
+    for position in from..to {
+      row = rows[position]
+      note = replace(edit last_seen[row.species], position)
+      if note < from { firsts.push(position) }
+      notes.push(note)
+      times.push(Int(row.day) + offset)
+      largest = max(largest, row.sighting)
+    }
 
-  var last_seen = List.filled(species_count, -1), largest = 0
-  notes = List.filled_by(rows.size, position => {
-    largest = max(largest, rows[position].sighting)
-    replace(edit last_seen[rows[position].species], position)
-  })
+    part = life_lists.add(to - from, firsts, position => rows[position])
+    sections.push(Section { from, to, offset, life_list: part })
+  }
 
   var by_slot = List<u32>.filled(rows.size, 0)
   shape = Shape.new(notes, (slot, position) => { by_slot[slot] = rows[position].species })
@@ -73,28 +60,77 @@ pub fn Timeline.new(rows: [Row], bounds: [Int], species_count: Size) -> Timeline
     sightings: Packed.new(rows.size, largest, position => rows[position].sighting),
     species: BySlot.new(by_slot, species_count),
     shape,
+    life_lists: life_lists.finish(),
     species_count,
   }
 }
 
-// Finds each species' first row at a place from one day to another, including both.
-pub fn Timeline.first_appearances(self, place: Int, first: Day, last: Day) -> Appearances {
+// Each species' first row in a stretch, in order, and how many probes a search for them takes.
+pub type Listing { source: Source, pub readonly probes: Int }
+
+// The days of a search's finds are their times less the offset.
+type Source = life_list([Row]) | searched(List<Find>, Int)
+
+// Lists each species' first row at a place from one day to another, including both.
+pub simd fn Timeline.listing(self, place: Int, first: Day, last: Day) -> Listing {
   require first <= last
 
   section = @sections[place]
   from = @times.first_at_least(section.from, section.to, Int(first) + section.offset)
   to = @times.first_at_least(section.from, section.to, Int(last) + 1 + section.offset)
-  search.first_appearances(@shape, @species, @species_count, from, to)
+  if from == section.from and not section.life_list.is_empty() {
+    start = @life_lists.up_to(section.life_list, last, to)
+    return Listing { source: :life_list(start.rows), probes: start.probes }
+  }
+
+  var found = search.first_appearances(@shape, @species, @species_count, from, to)
+  Listing { probes: found.probes, source: :searched(take found.finds, section.offset) }
 }
 
-pub inline fn Timeline.row(self, place: Int, find: Find) -> Row {
-  Row {
-    day: Day(@times.get(find.position) - @sections[place].offset),
-    species: find.species,
-    sighting: @sightings.get(find.position),
+pub fn Listing.size(self) -> Size {
+  match @source {
+    :life_list(rows) => rows.size
+    :searched(finds, _) => finds.size
+  }
+}
+
+pub inline fn Listing.each_species(self, visit: fn(u32)) {
+  match @source {
+    :life_list(rows) => {
+      for row in rows { visit(row.species) }
+    }
+    :searched(finds, _) => {
+      for find in finds { visit(find.species) }
+    }
+  }
+}
+
+// Visits the rows of one of this timeline's listings whose species are wanted.
+pub inline fn Timeline.each_row(
+  self,
+  listing: Listing,
+  is_wanted: fn(u32) -> Bool,
+  visit: fn(Row),
+) {
+  match listing.source {
+    :life_list(rows) => {
+      for row in rows {
+        if is_wanted(row.species) { visit(row) }
+      }
+    }
+    :searched(finds, offset) => {
+      for find in finds {
+        if not is_wanted(find.species) { continue }
+        day = Day(@times.get(find.position) - offset)
+        visit(Row { day, species: find.species, sighting: @sightings.get(find.position) })
+      }
+    }
   }
 }
 
 pub fn Timeline.size(self) -> Size { @shape.size }
 pub fn Timeline.shape_bits(self) -> Int { @shape.bits() }
-pub fn Timeline.table_bits(self) -> Int { @times.bits() + @species.bits() + @sightings.bits() }
+
+pub fn Timeline.table_bits(self) -> Int {
+  @times.bits() + @species.bits() + @sightings.bits() + @life_lists.bits()
+}

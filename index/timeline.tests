@@ -1,17 +1,21 @@
+import random
+
 fn sighted(day: Day, species: u32, sighting: Number) -> Row { Row { day, species, sighting } }
 
 fn timeline_of(places: [List<Row>], species_count: Size = 8) -> Timeline {
-  var rows = List<Row>(), bounds: List<Int> = [0]
+  var all = List<Row>(), bounds: List<Int> = [0]
   for place in places {
-    rows.append(in_order(place))
-    bounds.push(rows.size)
+    all.append(rows.in_order(place))
+    bounds.push(all.size)
   }
 
-  Timeline.new(rows, bounds, species_count)
+  Timeline.new(all, bounds, species_count)
 }
 
 fn Timeline.firsts(self, place: Int, first: Day, last: Day) -> List<Row> {
-  @first_appearances(place, first, last).finds.map(find => @row(place, find))
+  var found = List<Row>()
+  @each_row(@listing(place, first, last), _ => true, row => found.push(row))
+  found
 }
 
 test "each species comes once, with its first row in the stretch" {
@@ -35,9 +39,9 @@ test "a place with no rows has nothing, whatever is beside it" {
 }
 
 test "more rows of the same species take no more probes" {
-  days = each(2, 20, 2000)
+  days = each(3, 20, 2000)
   timeline = timeline_of([List.filled_by(days * 3, i => sighted(Day(i / 3), u32(i % 3), i))])
-  expect timeline.first_appearances(0, 0, Day(days)).probes == 4
+  expect timeline.listing(0, each(Day(0), Day(1)), Day(days)).probes == 4
 }
 
 test "the finds are the same when there are too many species to keep a byte for each" {
@@ -45,4 +49,25 @@ test "the finds are the same when there are too many species to keep a byte for 
   last = u32(count - 1)
   timeline = timeline_of([[sighted(1, last, 1), sighted(2, 0, 2), sighted(3, last, 3)]], count)
   expect timeline.firsts(0, 0, 9) == [sighted(1, last, 1), sighted(2, 0, 2)]
+}
+
+test "a life list gives what a search would, up to any day" {
+  var rng = random.new(each(1, 2, 3))
+  timeline = timeline_of(List.filled_by(2, _ => List.filled_by(200, i => {
+    sighted(Day(5 + rng.below(60)), u32(rng.below(rng.below(8) + 1)), i)
+  })))
+
+  var searched = copy timeline
+  for edit section in searched.sections {
+    expect not section.life_list.is_empty()
+    section.life_list = life_list.Builder.new().add(0, [], _ => sighted(0, 0, 0))
+  }
+
+  for place in 0..2 {
+    for last in 0..70 {
+      expect timeline.firsts(place, 0, Day(last)) == searched.firsts(place, 0, Day(last))
+      expect timeline.listing(place, 0, Day(last)).probes
+        == searched.listing(place, 0, Day(last)).probes
+    }
+  }
 }
