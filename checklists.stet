@@ -4,11 +4,12 @@
 pub module
 
 import time { Date }
+import ./index/by_site { BySite, Survey }
 import ./index/days { date_of, day_of }
-import ./index/numbering { IdTable, Numbering }
-import ./index/rows { Row }
+import ./index/numbering { Numbering }
+import ./index/places { Address, Places }
 import ./index/search { SpeciesSet }
-import ./index/timeline { Listing, Timeline }
+import ./index/timeline { Listing }
 
 // These are the caller's own numbers, and needn't be small or consecutive.
 pub type SiteId = distinct u32
@@ -55,10 +56,7 @@ pub data Checklist { entries: List<Entry>, probes: Int }
 pub data Footprint { rows: Size, shape_bits: Int, table_bits: Int }
 
 pub type Index {
-  timeline: Timeline,
-
-  // Each place's number in the timeline.
-  sections: Map<Place, Int>,
+  places: Places,
   species: Numbering,
 
   // For each species' number, whether it's sensitive.
@@ -76,76 +74,17 @@ pub fn Index.new(
     result.is_sensitive[number] == sensitive.has(SpeciesId(id))
   }
 
-  var counts = IdTable.new()
-  for sighting in sightings { counts.add(u32(sighting.species), 1) }
-  species = Numbering.new(counts)
+  var survey = Survey.new(sightings)
   hidden = Set.of(sensitive)
-  is_sensitive = species.ids.map(id => hidden.has(SpeciesId(id)))
-  by_site = rows_by_site(sightings, species)
-
-  var places = List<(Place, List<SiteId>)>()
-  for site, _ in by_site { places.push((:site(site), [site])) }
-  for region, sites in regions { places.push((:region(region), sites)) }
-  places.push((:everywhere, by_site.keys()))
-
-  // Place 0 has no rows, and stands for any site that has none.
-  var all = List<Row>(), bounds: List<Int> = [0, 0], sections = Map<Place, Int>()
-  for (place, sites) in places {
-    sections[place] = bounds.size - 1
-    all.append(rows.in_order(visible_rows(by_site, sites, is_sensitive)))
-    bounds.push(all.size)
-  }
-
-  Index { timeline: Timeline.new(all, bounds, species.ids.size), sections, species, is_sensitive }
-}
-
-fn rows_by_site(sightings: [Sighting], species: Numbering) -> Map<SiteId, List<Row>> {
-  var by_site = Map<SiteId, List<Row>>()
-  for sighting in sightings {
-    by_site.get_or_insert(sighting.site, []).push(Row {
-      day: day_of(sighting.date),
-      species: species.number_of(u32(sighting.species)) else panic("each species was counted"),
-      sighting: Int(sighting.id),
-    })
-  }
-
-  by_site
-}
-
-// A place with sightings from only one site has a single site's list, whatever it's called.
-fn is_single_site(by_site: Map<SiteId, List<Row>>, sites: [SiteId]) -> Bool {
-  tested claim result == every a in sites {
-    every b in sites {
-      if by_site.has(a) and by_site.has(b) { a == b }
-    }
-  }
-
-  first = sites.first_where(site => by_site.has(site)) else return true
-  sites.all(site => site == first or not by_site.has(site))
-}
-
-// The rows that may be shown for a place made up of these sites. Sensitive rows are dropped before
-// they're indexed, and not as they're found, so that even the number of probes says nothing of
-// them.
-fn visible_rows(
-  by_site: Map<SiteId, List<Row>>,
-  sites: [SiteId],
-  is_sensitive: [Bool],
-) -> List<Row> {
-  tested claim if is_single_site(by_site, sites) {
-    every row in result { not is_sensitive[row.species] }
-  }
-
-  var visible = List<Row>()
-  for site in Set.of(sites) { visible.extend(by_site.get(site) else continue) }
-  if is_single_site(by_site, sites) { visible.retain(row => not is_sensitive[row.species]) }
-
-  visible
+  is_sensitive = survey.species.ids.map(id => hidden.has(SpeciesId(id)))
+  by_site = BySite.new(sightings, survey)
+  places = Places.new(by_site, take survey.sites, regions, is_sensitive)
+  Index { places, species: take survey.species, is_sensitive }
 }
 
 // Lists each species that was seen at a place in a period, with its earliest sighting there.
 pub fn Index.checklist(self, place: Place, period: Period) -> Checklist fails UnknownRegion {
-  tested claim fails == (place is :region(_) and not @sections.has(place))
+  tested claim fails == (place is :region(region) and not @places.has_region(region))
   tested claim if succeeds { result.probes <= 2 * result.entries.size + 1 }
   tested claim if succeeds {
     every i, entry in result.entries {
@@ -160,8 +99,12 @@ pub fn Index.checklist(self, place: Place, period: Period) -> Checklist fails Un
     }
   }
 
-  listing = @listing(place, period)
-  Checklist { entries: @entries(listing, listing.size(), _ => true), probes: listing.probes }
+  address = @places.address(place)
+  listing = @listing(address, period)
+  Checklist {
+    entries: @entries(address, listing, listing.size(), _ => true),
+    probes: listing.probes,
+  }
 }
 
 // How many species are on a checklist.
@@ -170,7 +113,7 @@ pub fn Index.count(self, place: Place, period: Period) -> Size fails UnknownRegi
     succeeds and result == list.entries.size
   }
 
-  @listing(place, period).size()
+  @listing(@places.address(place), period).size()
 }
 
 // The date that a checklist gives for one species, or none if it isn't on that list.
@@ -191,48 +134,42 @@ pub fn Index.new_since(self, place: Place, period: Period, earlier: Period) -> C
     }
   }
 
-  before = @listing(place, earlier)
+  address = @places.address(place)
+  before = @listing(address, earlier)
   var known = SpeciesSet.new(@species.ids.size)
   before.each_species(species => known.add(species))
 
-  now = @listing(place, period)
+  now = @listing(address, period)
   Checklist {
-    entries: @entries(now, 0, species => not known.has(species)),
+    entries: @entries(address, now, 0, species => not known.has(species)),
     probes: now.probes + before.probes,
   }
 }
 
 pub fn Index.footprint(self) -> Footprint {
   Footprint {
-    rows: @timeline.size(),
-    shape_bits: @timeline.shape_bits(),
-    table_bits: @timeline.table_bits(),
+    rows: @places.timelines.sum(timeline => timeline.size()),
+    shape_bits: @places.timelines.sum(timeline => timeline.shape_bits()),
+    table_bits: @places.timelines.sum(timeline => timeline.table_bits()),
   }
 }
 
-fn Index.listing(self, place: Place, period: Period) -> Listing {
-  @timeline.listing(@section(place), day_of(period.first), day_of(period.last))
-}
-
-fn Index.section(self, place: Place) -> Int {
-  @sections.get(place) else {
-    if place is :region(region) { fail UnknownRegion { region } }
-
-    // An unknown site isn't refused, since that would single out those with only sensitive birds.
-    0
-  }
+fn Index.listing(self, address: Address, period: Period) -> Listing {
+  timeline = @places.timelines[address.timeline]
+  timeline.listing(address.section, day_of(period.first), day_of(period.last))
 }
 
 // The entries of the species that are wanted, of which there are at least `least`.
 simd fn Index.entries(
   self,
+  address: Address,
   listing: Listing,
   least: Size,
   is_wanted: fn(u32) -> Bool,
 ) -> List<Entry> {
   var entries = List<Entry>()
   entries.reserve_exact(least)
-  @timeline.each_row(listing, is_wanted, row => entries.push(Entry {
+  @places.timelines[address.timeline].each_row(listing, is_wanted, row => entries.push(Entry {
     species: SpeciesId(@species.ids[row.species]),
     first_date: date_of(row.day),
     sighting: if @is_sensitive[row.species] { none } else { SightingId(row.sighting) },

@@ -58,4 +58,4 @@ pub fn skewed(edit rng: Rng, limit: Int) -> Int {
 }
 
 // Day 0 is 1 January 1997.
-fn day(number: Int) -> Date { Date.from_day_number(9862 + number) }
+pub fn day(number: Int) -> Date { Date.from_day_number(9862 + number) }

@@ -27,26 +27,28 @@ inline fn add_to(edit number: Int, amount: Int) -> Int {
   number - amount
 }
 
-// The ids whose numbers aren't 0, in order.
-pub fn IdTable.ids(self) -> List<u32> {
-  var ids = List<u32>()
+// Visits each id whose number isn't 0.
+pub fn IdTable.each(self, visit: fn(u32, Int)) {
   for id, number in @listed {
-    if number != 0 { ids.push(u32(id)) }
+    if number != 0 { visit(u32(id), number) }
   }
 
   for id, number in @hashed {
-    if number != 0 { ids.push(id) }
+    if number != 0 { visit(id, number) }
   }
+}
 
+// The ids whose numbers aren't 0, in order.
+pub fn IdTable.ids(self) -> List<u32> {
+  var ids = List<u32>()
+  @each((id, _) => ids.push(id))
   ids.sorted()
 }
 
-// Numbers some ids from 0, in their own order.
 pub type Numbering { pub readonly ids: List<u32>, numbers_from_one: IdTable }
 
-// Numbers the ids that were counted in a table.
-pub fn Numbering.new(counts: IdTable) -> Numbering {
-  ids = counts.ids()
+// Numbers some different ids from 0.
+pub fn Numbering.new(take ids: List<u32>) -> Numbering {
   var numbers_from_one = IdTable.new()
   for number, id in ids { numbers_from_one.add(id, number + 1) }
   Numbering { ids, numbers_from_one }

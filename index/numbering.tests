@@ -18,7 +18,7 @@ test "a table adds up like a Map" (steps: List<(Choice, i8)>) {
 test "ids are numbered in their own order, and others have no number" {
   var counts = IdTable.new()
   for id in [u32(0xffff_ffff), 7, 70_000, 7, 0] { counts.add(id, 1) }
-  numbering = Numbering.new(counts)
+  numbering = Numbering.new(counts.ids())
   expect numbering.ids == [0, 7, 70_000, 0xffff_ffff]
   for number, id in numbering.ids { expect numbering.number_of(id) == u32(number) }
   for id in [u32(1), 8, 70_001] { expect numbering.number_of(id) is none }

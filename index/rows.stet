@@ -7,7 +7,10 @@ pub data Row { day: Day, species: u32, sighting: Number }
 
 // Sorts a place's rows. Of a species' rows on one day it keeps the one with the lowest sighting,
 // since no stretch of whole days could have another as its earliest.
-pub fn in_order(take rows: List<Row>) -> List<Row> {
+pub fn in_order(pieces: [[Row]]) -> List<Row> {
+  var rows = List<Row>()
+  for piece in pieces { rows.extend(piece) }
+
   // Within a day the order is by species alone. If it were by site or by sighting, the neighbors of
   // a sensitive species on a list would show where it was seen.
   rows.sort_by_int(row => (Int(row.day) << 32) | Int(row.species))

@@ -5,7 +5,7 @@ fn sighted(day: Day, species: u32, sighting: Number) -> Row { Row { day, species
 fn timeline_of(places: [List<Row>], species_count: Size = 8) -> Timeline {
   var all = List<Row>(), bounds: List<Int> = [0]
   for place in places {
-    all.append(rows.in_order(place))
+    all.append(rows.in_order([place[..]]))
     bounds.push(all.size)
   }
 

@@ -1,0 +1,103 @@
+// Gives every place its rows, and shares the places out among timelines that are built at once.
+import parallel
+import ../checklists { Place, RegionId, SiteId, UnknownRegion }
+import ./by_site { BySite }
+import ./numbering { Numbering }
+import ./rows { Row, in_order }
+import ./timeline { Timeline }
+
+// Small places share a timeline until it has about this many rows.
+const least_rows = 1 << 16
+
+// A place's timeline, and its number there.
+pub data Address { timeline: Int, section: Int }
+
+// The addresses are those of everywhere, each region and each site, and then of a place with no
+// rows.
+pub type Places {
+  pub readonly timelines: List<Timeline>,
+  addresses: List<Address>,
+  regions: Map<RegionId, Int>,
+  sites: Numbering,
+}
+
+// `is_sensitive` has an item for each species' number.
+pub fn Places.new(
+  by_site: BySite,
+  take sites: Numbering,
+  regions: Map<RegionId, List<SiteId>>,
+  is_sensitive: [Bool],
+) -> Places {
+  all_sites = List.filled_by(sites.ids.size, site => site)
+  region_sites = regions.map((_, ids) => with_sightings(ids, sites))
+  var places: List<[Int]> = [all_sites], region_places = Map<RegionId, Int>()
+  for region, _ in regions { region_places[region] = region_places.size + 1 }
+  for members in region_sites { places.push(members) }
+  for site in all_sites.chunks(1) { places.push(site) }
+  places.push(all_sites[..0])
+
+  // A timeline's build has a table of all species, so it should have at least as many rows.
+  var bounds: List<Int> = [0], addresses = List<Address>(), size = 0
+  addresses.reserve_exact(places.size)
+  for number, members in places {
+    if size >= max(least_rows, is_sensitive.size) {
+      bounds.push(number)
+      size = 0
+    }
+
+    addresses.push(Address { timeline: bounds.size - 1, section: number - bounds[bounds.size - 1] })
+    size += members.sum(site => by_site.site(site).size)
+  }
+
+  bounds.push(places.size)
+  timelines = parallel.filled_by(bounds.size - 1, i => {
+    timeline_of(places[bounds[i]..bounds[i + 1]], by_site, is_sensitive)
+  })
+
+  Places { timelines, addresses, regions: region_places, sites }
+}
+
+// The numbers of those of a region's sites that have sightings, once each.
+fn with_sightings(ids: [SiteId], sites: Numbering) -> List<Int> {
+  var numbers = ids.filter_map(id => sites.number_of(u32(id))).map(number => Int(number)).sorted()
+  numbers.dedup()
+  numbers
+}
+
+fn timeline_of(places: [[Int]], by_site: BySite, is_sensitive: [Bool]) -> Timeline {
+  var all = List<Row>(), bounds: List<Int> = [0]
+  for sites in places {
+    all.append(visible_rows(sites.map(site => by_site.site(site)), is_sensitive))
+    bounds.push(all.size)
+  }
+
+  Timeline.new(all, bounds, is_sensitive.size)
+}
+
+// The rows that may be shown for a place, given those of each of its sites that has sightings. With
+// only one such site it has a single site's list, whatever it's called. Sensitive rows are dropped
+// before they're indexed, and not as they're found, so that even the number of probes says nothing
+// of them.
+fn visible_rows(sites: [[Row]], is_sensitive: [Bool]) -> List<Row> {
+  tested claim if sites.size < 2 {
+    every row in result { not is_sensitive[row.species] }
+  }
+
+  if sites is [only] { return only.filter(row => not is_sensitive[row.species]) }
+  in_order(sites)
+}
+
+pub inline fn Places.address(self, place: Place) -> Address fails UnknownRegion {
+  @addresses[
+    match place {
+      :everywhere => 0
+      :region(region) => @regions.get(region) else fail UnknownRegion { region }
+
+      // An unknown site isn't refused, since that would single out those with only sensitive birds.
+      :site(site) =>
+        1 + @regions.size + (@sites.number_of(u32(site)).map(n => Int(n)) else @sites.ids.size)
+    }
+  ]
+}
+
+pub fn Places.has_region(self, region: RegionId) -> Bool { @regions.has(region) }
