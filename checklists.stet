@@ -4,10 +4,11 @@
 pub module
 
 import time { Date }
-import ./index/by_site { BySite, Survey }
+import ./index/by_site { Survey }
 import ./index/days { date_of, day_of }
 import ./index/numbering { Numbering }
 import ./index/places { Address, Places }
+import ./index/rows { Format, Keys, Narrow, Wide }
 import ./index/search { SpeciesSet }
 import ./index/timeline { Listing }
 
@@ -77,9 +78,23 @@ pub fn Index.new(
   var survey = Survey.new(sightings)
   hidden = Set.of(sensitive)
   is_sensitive = survey.species.ids.map(id => hidden.has(SpeciesId(id)))
-  by_site = BySite.new(sightings, survey)
-  places = Places.new(by_site, take survey.sites, regions, is_sensitive)
+  places = match Narrow.of(survey.extent) {
+    some(narrow) => places_of(narrow, sightings, survey, regions, is_sensitive)
+    none =>
+      places_of(Wide { order: Keys.new(survey.extent) }, sightings, survey, regions, is_sensitive)
+  }
+
   Index { places, species: take survey.species, is_sensitive }
+}
+
+fn places_of<F: Format>(
+  format: F,
+  sightings: [Sighting],
+  survey: Survey,
+  regions: Map<RegionId, List<SiteId>>,
+  is_sensitive: [Bool],
+) -> Places {
+  Places.new(format, by_site.sorted(format, sightings, survey), survey.sites, regions, is_sensitive)
 }
 
 // Lists each species that was seen at a place in a period, with its earliest sighting there.

@@ -1,9 +1,10 @@
 // Sorts the sightings by site and date, on all cores.
 import parallel
 import ../checklists { Sighting }
-import ./days { day_of }
+import ./days { Day, day_of }
 import ./numbering { IdTable, Numbering }
-import ./rows { Row, in_order }
+import ./rows { Extent, Format, Row }
+import ./sorting
 
 // The sightings are read in a few chunks at once. Each has to have a table of all sites.
 const most_chunks = 8
@@ -19,80 +20,104 @@ pub type Survey {
   // stored together are alike.
   pub sites: Numbering,
   pub species: Numbering,
+  pub extent: Extent,
   tallies: List<Tally>,
 }
 
-// How many of a chunk's sightings each site and species has.
-type Tally { sites: IdTable = IdTable(), species: IdTable = IdTable() }
+// How many of a chunk's sightings each site and species has, and what they're all within.
+type Tally {
+  sites: IdTable,
+  species: IdTable,
+  first_day: Day,
+  last_day: Day,
+  largest_sighting: Int,
+}
 
 pub fn Survey.new(sightings: [Sighting]) -> Survey {
   tallies = parallel.map(chunks_of(sightings), chunk => tally_of(chunk))
-  var total = Tally {}
+  var site_counts = IdTable.new(), species_counts = IdTable.new()
   for tally in tallies {
-    tally.sites.each((site, count) => { total.sites.add(site, count) })
-    tally.species.each((species, count) => { total.species.add(species, count) })
+    tally.sites.each((site, count) => { site_counts.add(site, count) })
+    tally.species.each((species, count) => { species_counts.add(species, count) })
   }
 
-  var sites = total.sites.ids()
-  sites.sort_by_int(site => -total.sites.get(site))
-  Survey { sites: Numbering.new(sites), species: Numbering.new(total.species.ids()), tallies }
+  var sites = site_counts.ids()
+  sites.sort_by_int(site => -site_counts.get(site))
+  species = Numbering.new(species_counts.ids())
+  extent = Extent {
+    first_day: tallies.map(tally => tally.first_day).min() else 0,
+    last_day: tallies.map(tally => tally.last_day).max() else 0,
+    species_count: species.ids.size,
+    largest_sighting: tallies.map(tally => tally.largest_sighting).max() else 0,
+  }
+
+  Survey { sites: Numbering.new(sites), species, extent, tallies }
 }
 
-fn tally_of(chunk: [Sighting]) -> Tally {
-  var tally = Tally {}
+simd fn tally_of(chunk: [Sighting]) -> Tally {
+  var sites = IdTable.new(), species = IdTable.new()
+  var first_day = day_of(chunk[0].date), last_day = first_day, largest_sighting = 0
   for sighting in chunk {
-    tally.sites.add(u32(sighting.site), 1)
-    tally.species.add(u32(sighting.species), 1)
+    sites.add(u32(sighting.site), 1)
+    species.add(u32(sighting.species), 1)
+    day = day_of(sighting.date)
+    first_day = min(first_day, day)
+    last_day = max(last_day, day)
+    largest_sighting = max(largest_sighting, Int(sighting.id))
   }
 
-  tally
+  Tally { sites, species, first_day, last_day, largest_sighting }
 }
 
 inline fn counted(numbering: Numbering, id: u32) -> u32 {
   numbering.number_of(id) else panic("the survey counted every id")
 }
 
-// A chunk's rows, with those of each site together but not yet in order.
-type Dealt { rows: List<Row>, ends: List<Int> }
+// A chunk's records, with those of each site together but not yet in order.
+type Dealt<R: Plain> { records: List<R>, ends: List<Int> }
 
-fn Dealt.site(self, site: Int) -> [Row] {
-  @rows[(if site == 0 { 0 } else { @ends[site - 1] })..@ends[site]]
+fn Dealt.site(self, site: Int) -> [R] {
+  @records[(if site == 0 { 0 } else { @ends[site - 1] })..@ends[site]]
 }
 
-fn deal(chunk: [Sighting], tally: Tally, survey: Survey) -> Dealt {
+simd fn deal<F: Format>(
+  format: F,
+  chunk: [Sighting],
+  tally: Tally,
+  survey: Survey,
+) -> Dealt<F.Record> {
   var next = List.filled(survey.sites.ids.size, 0), start = 0
   tally.sites.each((site, count) => { next[counted(survey.sites, site)] = count })
   for edit at in next { start += replace(edit at, start) }
 
-  var rows = List.filled(chunk.size, Row { day: 0, species: 0, sighting: 0 })
+  var records = List.filled(chunk.size, format.blank())
   for sighting in chunk {
     edit at = next[counted(survey.sites, u32(sighting.site))]
     species = counted(survey.species, u32(sighting.species))
-    rows[at] = Row { day: day_of(sighting.date), species, sighting: Int(sighting.id) }
+    records[at] =
+      format.record(Row { day: day_of(sighting.date), species, sighting: Int(sighting.id) })
     at += 1
   }
 
-  Dealt { rows, ends: next }
+  Dealt { records, ends: next }
 }
 
-// Each site's rows in order, including those of sensitive species. A site has room for all of its
-// sightings, and uses the start of it.
-pub type BySite { rows: List<Row>, starts: List<Int>, sizes: List<Int> }
+// Each site's records in order, including those of sensitive species. A site has room for all of
+// its sightings, and uses the start of it.
+pub type BySite<R: Plain> { records: List<R>, starts: List<Int>, sizes: List<Int> }
 
-pub fn BySite.new(sightings: [Sighting], survey: Survey) -> BySite {
+pub fn sorted<F: Format>(format: F, sightings: [Sighting], survey: Survey) -> BySite<F.Record> {
   chunks = chunks_of(sightings)
-  dealt = parallel.filled_by(chunks.size, i => deal(chunks[i], survey.tallies[i], survey))
+  dealt = parallel.filled_by(chunks.size, i => deal(format, chunks[i], survey.tallies[i], survey))
   var starts: List<Int> = [0]
   for site in 0..survey.sites.ids.size { starts.push(dealt.sum(chunk => chunk.ends[site])) }
 
-  var rows = List.filled(sightings.size, Row { day: 0, species: 0, sighting: 0 })
-  sizes = parallel.map_parts(edit rows, starts, (site, edit room) => {
-    sorted = in_order(dealt.map(chunk => chunk.site(site)))
-    room[..sorted.size].copy_from(sorted)
-    sorted.size
+  var records = List.filled(sightings.size, format.blank())
+  sizes = parallel.map_parts(edit records, starts, (site, edit room) => {
+    sorting.sort_into(format, dealt.map(chunk => chunk.site(site)), format.keys().bits, edit room)
   })
 
-  BySite { rows, starts, sizes }
+  BySite { records, starts, sizes }
 }
 
-pub fn BySite.site(self, site: Int) -> [Row] { @rows[@starts[site]..][..@sizes[site]] }
+pub fn BySite.site(self, site: Int) -> [R] { @records[@starts[site]..][..@sizes[site]] }

@@ -3,7 +3,8 @@ import parallel
 import ../checklists { Place, RegionId, SiteId, UnknownRegion }
 import ./by_site { BySite }
 import ./numbering { Numbering }
-import ./rows { Row, in_order }
+import ./rows { Format }
+import ./sorting
 import ./timeline { Timeline }
 
 // Small places share a timeline until it has about this many rows.
@@ -22,8 +23,9 @@ pub type Places {
 }
 
 // `is_sensitive` has an item for each species' number.
-pub fn Places.new(
-  by_site: BySite,
+pub fn Places.new<F: Format>(
+  format: F,
+  by_site: BySite<F.Record>,
   take sites: Numbering,
   regions: Map<RegionId, List<SiteId>>,
   is_sensitive: [Bool],
@@ -51,7 +53,7 @@ pub fn Places.new(
 
   bounds.push(places.size)
   timelines = parallel.filled_by(bounds.size - 1, i => {
-    timeline_of(places[bounds[i]..bounds[i + 1]], by_site, is_sensitive)
+    timeline_of(format, places[bounds[i]..bounds[i + 1]], by_site, is_sensitive)
   })
 
   Places { timelines, addresses, regions: region_places, sites }
@@ -64,27 +66,48 @@ fn with_sightings(ids: [SiteId], sites: Numbering) -> List<Int> {
   numbers
 }
 
-fn timeline_of(places: [[Int]], by_site: BySite, is_sensitive: [Bool]) -> Timeline {
-  var all = List<Row>(), bounds: List<Int> = [0]
+fn timeline_of<F: Format>(
+  format: F,
+  places: [[Int]],
+  by_site: BySite<F.Record>,
+  is_sensitive: [Bool],
+) -> Timeline {
+  var all = List<F.Record>(), bounds: List<Int> = [0]
   for sites in places {
-    all.append(visible_rows(sites.map(site => by_site.site(site)), is_sensitive))
+    add_visible(format, sites.map(site => by_site.site(site)), is_sensitive, edit all)
     bounds.push(all.size)
   }
 
-  Timeline.new(all, bounds, is_sensitive.size)
+  Timeline.new(bounds, is_sensitive.size, position => format.row(all[position]))
 }
 
-// The rows that may be shown for a place, given those of each of its sites that has sightings. With
-// only one such site it has a single site's list, whatever it's called. Sensitive rows are dropped
-// before they're indexed, and not as they're found, so that even the number of probes says nothing
-// of them.
-fn visible_rows(sites: [[Row]], is_sensitive: [Bool]) -> List<Row> {
+// Adds the rows that may be shown for a place, given those of each of its sites that has sightings.
+// With only one such site it has a single site's list, whatever it's called. Sensitive rows are
+// dropped before they're indexed, and not as they're found, so that even the number of probes says
+// nothing of them.
+simd fn add_visible<F: Format>(
+  format: F,
+  sites: [[F.Record]],
+  is_sensitive: [Bool],
+  edit all: List<F.Record>,
+) {
   tested claim if sites.size < 2 {
-    every row in result { not is_sensitive[row.species] }
+    every record in all[old all.size..] { not is_sensitive[format.row(record).species] }
   }
 
-  if sites is [only] { return only.filter(row => not is_sensitive[row.species]) }
-  in_order(sites)
+  if sites.size >= 2 {
+    series = sorting.merged(format, sites, format.keys().bits)
+    all.reserve(series.sum(records => records.size))
+    for records in series { all.extend(records) }
+    return
+  }
+
+  for records in sites {
+    all.reserve(records.size)
+    for record in records {
+      if not is_sensitive[format.row(record).species] { all.push(record) }
+    }
+  }
 }
 
 pub inline fn Places.address(self, place: Place) -> Address fails UnknownRegion {

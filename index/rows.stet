@@ -1,28 +1,97 @@
-// A row is what the index keeps of a species on one day at one place.
+// A row is what the index keeps of a species on one day at one place. While the index is built,
+// it's held as a *record*, which is a single word if all the rows fit in one.
 import ../succinct/packed { Number }
 import ./days { Day }
 
 // Species are numbered from 0, in the order of their ids.
 pub data Row { day: Day, species: u32, sighting: Number }
 
-// Sorts a place's rows. Of a species' rows on one day it keeps the one with the lowest sighting,
-// since no stretch of whole days could have another as its earliest.
-pub fn in_order(pieces: [[Row]]) -> List<Row> {
-  var rows = List<Row>()
-  for piece in pieces { rows.extend(piece) }
+// What all the rows are within.
+pub data Extent { first_day: Day, last_day: Day, species_count: Size, largest_sighting: Number }
 
-  // Within a day the order is by species alone. If it were by site or by sighting, the neighbors of
-  // a sensitive species on a list would show where it was seen.
-  rows.sort_by_int(row => (Int(row.day) << 32) | Int(row.species))
+// A record's key puts it in order of day and then of species. If it were by site or by sighting,
+// the neighbors of a sensitive species on a list would show where it was seen.
+pub type Keys {
+  first_day: Day,
+  species_bits: Int where 0 <= it <= 32,
+  pub readonly bits: Int where 0 <= it <= 54,
+}
 
-  var kept = List<Row>()
-  for row in rows {
-    if edit kept.last() is some(last) and last.day == row.day and last.species == row.species {
-      last.sighting = min(last.sighting, row.sighting)
-    } else {
-      kept.push(row)
+pub fn Keys.new(extent: Extent) -> Keys {
+  species_bits = u32(max(extent.species_count - 1, 0)).bit_width()
+  day_bits = (extent.last_day - extent.first_day).bit_width()
+  Keys { first_day: extent.first_day, species_bits, bits: day_bits + species_bits }
+}
+
+inline fn Keys.of(self, row: Row) -> u64 {
+  (u64(row.day - @first_day) << @species_bits) | u64(row.species)
+}
+
+pub trait Format: Plain {
+  type Record: Plain
+
+  keys(self) -> Keys
+  blank(self) -> Self.Record
+  record(self, row: Row) -> Self.Record
+  row(self, record: Self.Record) -> Row
+  key(self, record: Self.Record) -> u64
+
+  // Of two records, the one with the later key, or if they have the same, the lower sighting.
+  // `second`'s key is never the earlier.
+  winner(self, first: Self.Record, second: Self.Record) -> Self.Record
+}
+
+// A word with the key above the sighting.
+pub type Narrow { order: Keys, sighting_bits: Int where 0 <= it <= 63 }
+
+// Returns none if some row wouldn't fit.
+pub fn Narrow.of(extent: Extent) -> Narrow? {
+  order = Keys.new(extent)
+  sighting_bits = u64(extent.largest_sighting).bit_width()
+  if order.bits + sighting_bits <= 64 { Narrow { order, sighting_bits } } else { none }
+}
+
+pub Narrow is Format {
+  Record = u64
+
+  inline fn keys(self) -> Keys { @order }
+  inline fn blank(self) -> u64 { 0 }
+  inline fn key(self, record: u64) -> u64 { record >> @sighting_bits }
+
+  inline fn record(self, row: Row) -> u64 { (@order.of(row) << @sighting_bits) | u64(row.sighting) }
+
+  inline fn row(self, record: u64) -> Row {
+    key = record >> @sighting_bits
+    Row {
+      day: Day(u64(@order.first_day) + (key >> @order.species_bits)),
+      species: u32(key & ((u64(1) << @order.species_bits) - 1)),
+      sighting: Int(record & ((u64(1) << @sighting_bits) - 1)),
     }
   }
 
-  kept
+  inline fn winner(self, first: u64, second: u64) -> u64 {
+    is_same = (first ^ second) >> @sighting_bits == 0
+    min(second, first | (u64(is_same) -% 1))
+  }
+}
+
+// The row as it is.
+pub data Wide { order: Keys }
+
+pub Wide is Format {
+  Record = Row
+
+  inline fn keys(self) -> Keys { @order }
+  inline fn blank(self) -> Row { Row { day: 0, species: 0, sighting: 0 } }
+  inline fn key(self, record: Row) -> u64 { @order.of(record) }
+  inline fn record(self, row: Row) -> Row { row }
+  inline fn row(self, record: Row) -> Row { record }
+
+  inline fn winner(self, first: Row, second: Row) -> Row {
+    is_same = (first.day == second.day) & (first.species == second.species)
+    Row {
+      ..second,
+      sighting: min(second.sighting, if is_same { first.sighting } else { second.sighting }),
+    }
+  }
 }

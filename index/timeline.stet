@@ -31,16 +31,17 @@ pub type Timeline {
 
 // Indexes the rows of some places, which are numbered from 0. Each place's rows are in order, and
 // run from one of the bounds up to the next.
-pub fn Timeline.new(rows: [Row], bounds: [Int], species_count: Size) -> Timeline {
+pub simd fn Timeline.new(bounds: [Int], species_count: Size, row_at: fn(Int) -> Row) -> Timeline {
+  size = bounds[bounds.size - 1]
   var sections = List<Section>(), life_lists = life_list.Builder.new()
   var times = List<Number>(), notes = List<Int>(), largest = 0
   var last_seen = List.filled(species_count, -1), firsts = List<Number>()
   for place in 0..bounds.size - 1 {
     (from, to) = (bounds[place], bounds[place + 1])
-    offset = (times.last() else 0) - Int(rows[from..to].first()?.day else 0)
+    offset = (times.last() else 0) - (if from < to { Int(row_at(from).day) } else { 0 })
     firsts.clear()
     for position in from..to {
-      row = rows[position]
+      row = row_at(position)
       note = replace(edit last_seen[row.species], position)
       if note < from { firsts.push(position) }
       notes.push(note)
@@ -48,16 +49,16 @@ pub fn Timeline.new(rows: [Row], bounds: [Int], species_count: Size) -> Timeline
       largest = max(largest, row.sighting)
     }
 
-    part = life_lists.add(to - from, firsts, position => rows[position])
+    part = life_lists.add(to - from, firsts, row_at)
     sections.push(Section { from, to, offset, life_list: part })
   }
 
-  var by_slot = List<u32>.filled(rows.size, 0)
-  shape = Shape.new(notes, (slot, position) => { by_slot[slot] = rows[position].species })
+  var by_slot = List<u32>.filled(size, 0)
+  shape = Shape.new(notes, (slot, position) => { by_slot[slot] = row_at(position).species })
   Timeline {
     sections,
     times: Rising.of(times),
-    sightings: Packed.new(rows.size, largest, position => rows[position].sighting),
+    sightings: Packed.new(size, largest, position => row_at(position).sighting),
     species: BySlot.new(by_slot, species_count),
     shape,
     life_lists: life_lists.finish(),

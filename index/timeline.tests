@@ -1,15 +1,21 @@
 import random
+import ./rows { Extent, Keys, Wide }
+import ./sorting
 
 fn sighted(day: Day, species: u32, sighting: Number) -> Row { Row { day, species, sighting } }
 
 fn timeline_of(places: [List<Row>], species_count: Size = 8) -> Timeline {
+  extent = Extent { first_day: 0, last_day: 2000, species_count, largest_sighting: 6000 }
+  format = Wide { order: Keys.new(extent) }
   var all = List<Row>(), bounds: List<Int> = [0]
   for place in places {
-    all.append(rows.in_order([place[..]]))
+    var sorted = copy place
+    sorted.truncate(sorting.sort_into(format, [place[..]], format.order.bits, edit sorted))
+    all.append(sorted)
     bounds.push(all.size)
   }
 
-  Timeline.new(all, bounds, species_count)
+  Timeline.new(bounds, species_count, position => all[position])
 }
 
 fn Timeline.firsts(self, place: Int, first: Day, last: Day) -> List<Row> {
