@@ -7,10 +7,10 @@ import time { Date }
 import ./index/by_site { Survey }
 import ./index/days { date_of, day_of }
 import ./index/numbering { Numbering }
-import ./index/places { Address, Places }
+import ./index/places { Places }
 import ./index/rows { Format, Keys, Narrow, Wide }
 import ./index/search { SpeciesSet }
-import ./index/timeline { Listing }
+import ./index/timeline { Listing, Stretch, Timeline }
 
 // These are the caller's own numbers, and needn't be small or consecutive.
 pub type SiteId = distinct u32
@@ -114,10 +114,10 @@ pub fn Index.checklist(self, place: Place, period: Period) -> Checklist fails Un
     }
   }
 
-  address = @places.address(place)
-  listing = @listing(address, period)
+  (timeline, section) = @places.find(place)
+  listing = timeline.listing(stretch_of(timeline, section, period))
   Checklist {
-    entries: @entries(address, listing, listing.size(), _ => true),
+    entries: @entries(timeline, listing, listing.size(), _ => true),
     probes: listing.probes,
   }
 }
@@ -128,13 +128,20 @@ pub fn Index.count(self, place: Place, period: Period) -> Size fails UnknownRegi
     succeeds and result == list.entries.size
   }
 
-  @listing(@places.address(place), period).size()
+  (timeline, section) = @places.find(place)
+  timeline.count(stretch_of(timeline, section, period))
 }
 
 // The date that a checklist gives for one species, or none if it isn't on that list.
 pub fn Index.first_date(self, place: Place, period: Period, species: SpeciesId) -> Date?
     fails UnknownRegion {
-  @checklist(place, period).entries.first_where(entry => entry.species == species)?.first_date
+  tested claim if @checklist(place, period) returns list {
+    succeeds and result == list.entries.first_where(entry => entry.species == species)?.first_date
+  }
+
+  (timeline, section) = @places.find(place)
+  number = try @species.number_of(u32(species))
+  date_of(try timeline.first_day(stretch_of(timeline, section, period), number))
 }
 
 // The entries of a period's checklist whose species weren't seen there in an earlier period. It
@@ -149,14 +156,14 @@ pub fn Index.new_since(self, place: Place, period: Period, earlier: Period) -> C
     }
   }
 
-  address = @places.address(place)
-  before = @listing(address, earlier)
+  (timeline, section) = @places.find(place)
+  before = timeline.listing(stretch_of(timeline, section, earlier))
   var known = SpeciesSet.new(@species.ids.size)
   before.each_species(species => known.add(species))
 
-  now = @listing(address, period)
+  now = timeline.listing(stretch_of(timeline, section, period))
   Checklist {
-    entries: @entries(address, now, 0, species => not known.has(species)),
+    entries: @entries(timeline, now, 0, species => not known.has(species)),
     probes: now.probes + before.probes,
   }
 }
@@ -169,22 +176,21 @@ pub fn Index.footprint(self) -> Footprint {
   }
 }
 
-fn Index.listing(self, address: Address, period: Period) -> Listing {
-  timeline = @places.timelines[address.timeline]
-  timeline.listing(address.section, day_of(period.first), day_of(period.last))
+fn stretch_of(timeline: Timeline, section: Int, period: Period) -> Stretch {
+  timeline.stretch(section, day_of(period.first), day_of(period.last))
 }
 
 // The entries of the species that are wanted, of which there are at least `least`.
 simd fn Index.entries(
   self,
-  address: Address,
+  timeline: Timeline,
   listing: Listing,
   least: Size,
   is_wanted: fn(u32) -> Bool,
 ) -> List<Entry> {
   var entries = List<Entry>()
   entries.reserve_exact(least)
-  @places.timelines[address.timeline].each_row(listing, is_wanted, row => entries.push(Entry {
+  timeline.each_row(listing, is_wanted, row => entries.push(Entry {
     species: SpeciesId(@species.ids[row.species]),
     first_date: date_of(row.day),
     sighting: if @is_sensitive[row.species] { none } else { SightingId(row.sighting) },

@@ -56,5 +56,15 @@ pub inline fn LifeLists.up_to(self, part: Part, last_day: Day, end: Int) -> Star
   Start { rows: rows[..size], probes: @probes.get(last) + Int(end > @positions.get(last) + 1) }
 }
 
+// The day of a species' first row at a place, if that's no later than `last_day`.
+pub fn LifeLists.day_of(self, part: Part, species: u32, last_day: Day) -> Day? {
+  for row in @rows[part.from..part.to] {
+    if row.day > last_day { break }
+    if row.species == species { return row.day }
+  }
+
+  none
+}
+
 // The memory that the lists take.
 pub fn LifeLists.bits(self) -> Int { @rows.size * 128 + @positions.bits() + @probes.bits() }

@@ -11,7 +11,7 @@ import ./timeline { Timeline }
 const least_rows = 1 << 16
 
 // A place's timeline, and its number there.
-pub data Address { timeline: Int, section: Int }
+data Address { timeline: Int, section: Int }
 
 // The addresses are those of everywhere, each region and each site, and then of a place with no
 // rows.
@@ -110,17 +110,20 @@ simd fn add_visible<F: Format>(
   }
 }
 
-pub inline fn Places.address(self, place: Place) -> Address fails UnknownRegion {
-  @addresses[
-    match place {
-      :everywhere => 0
-      :region(region) => @regions.get(region) else fail UnknownRegion { region }
+// A place's timeline, and its section there.
+pub inline fn Places.find(self, place: Place) -> (read Timeline, Int) fails UnknownRegion {
+  number = match place {
+    :everywhere => 0
+    :region(region) => @regions.get(region) else fail UnknownRegion { region }
 
-      // An unknown site isn't refused, since that would single out those with only sensitive birds.
-      :site(site) =>
-        1 + @regions.size + (@sites.number_of(u32(site)).map(n => Int(n)) else @sites.ids.size)
+    // An unknown site isn't refused, since that would single out those with only sensitive birds.
+    :site(site) => match @sites.number_of(u32(site)) {
+      some(known) => 1 + @regions.size + Int(known)
+      none => @addresses.size - 1
     }
-  ]
+  }
+
+  (@timelines[@addresses[number].timeline], @addresses[number].section)
 }
 
 pub fn Places.has_region(self, region: RegionId) -> Bool { @regions.has(region) }

@@ -83,22 +83,20 @@ pub data Find { position: Int, species: u32 }
 // range.
 pub data Appearances { finds: List<Find>, probes: Int }
 
-// Finds each species' first row from one position up to another.
+// Finds each species' first row in a range.
 pub fn first_appearances(
   shape: Shape,
+  outline: Outline,
   by_slot: BySlot,
   species_count: Size,
-  from: Int,
-  to: Int,
+  most_finds: Size,
 ) -> Appearances {
   tested claim result.probes <= 2 * result.finds.size + 1
   tested claim every i, find in result.finds {
     every j in 0..i { result.finds[j].species != find.species }
   }
 
-  outline = shape.outline(from, to)
-  room = min(to - from, species_count) + 1
-  var finds = List.filled(room, Find { position: 0, species: 0 })
+  var finds = List.filled(most_finds + 1, Find { position: 0, species: 0 })
   match by_slot {
     :few(species) => {
       var seen = Bytes { marks: List.filled(species_count, 0) }

@@ -7,15 +7,16 @@
 // kept, which is enough to find the smallest. (This is Muthukrishnan's document listing, in
 // Sadakane's succinct form.)
 import ../succinct/packed { Number, Packed }
-import ../succinct/range_min { Shape }
+import ../succinct/range_min { Outline, Shape }
 import ../succinct/rising { Rising }
 import ./days { Day }
 import ./life_list { LifeLists, Part }
 import ./rows { Row }
+import ./scan
 import ./search { BySlot, Find }
 
 // One place's rows. A row's day plus `offset` is its time.
-type Section { from: Size, to: Size, offset: Int, life_list: Part }
+type Section { from: Size, to: Size, offset: Int, species_count: Size, life_list: Part }
 
 // The rows are kept a column at a time. Each place's times start where the last one's ended, so
 // that the whole column rises.
@@ -50,7 +51,7 @@ pub simd fn Timeline.new(bounds: [Int], species_count: Size, row_at: fn(Int) -> 
     }
 
     part = life_lists.add(to - from, firsts, row_at)
-    sections.push(Section { from, to, offset, life_list: part })
+    sections.push(Section { from, to, offset, species_count: firsts.size, life_list: part })
   }
 
   var by_slot = List<u32>.filled(size, 0)
@@ -72,20 +73,75 @@ pub type Listing { source: Source, pub readonly probes: Int }
 // The days of a search's finds are their times less the offset.
 type Source = life_list([Row]) | searched(List<Find>, Int)
 
-// Lists each species' first row at a place from one day to another, including both.
-pub simd fn Timeline.listing(self, place: Int, first: Day, last: Day) -> Listing {
+// A place's rows from one position up to another, which are those of some whole days.
+pub type Stretch { section: Section, from: Size, to: Size, last_day: Day }
+
+// A place's rows from one day to another, including both.
+pub simd fn Timeline.stretch(self, place: Int, first: Day, last: Day) -> Stretch {
   require first <= last
 
   section = @sections[place]
   from = @times.first_at_least(section.from, section.to, Int(first) + section.offset)
   to = @times.first_at_least(section.from, section.to, Int(last) + 1 + section.offset)
-  if from == section.from and not section.life_list.is_empty() {
-    start = @life_lists.up_to(section.life_list, last, to)
+  Stretch { section, from, to, last_day: last }
+}
+
+fn Stretch.is_on_life_list(self) -> Bool {
+  @from == @section.from and not @section.life_list.is_empty()
+}
+
+// Lists each species' first row in a stretch.
+pub fn Timeline.listing(self, stretch: Stretch) -> Listing {
+  if stretch.is_on_life_list() {
+    start = @life_lists.up_to(stretch.section.life_list, stretch.last_day, stretch.to)
     return Listing { source: :life_list(start.rows), probes: start.probes }
   }
 
-  var found = search.first_appearances(@shape, @species, @species_count, from, to)
-  Listing { probes: found.probes, source: :searched(take found.finds, section.offset) }
+  var found = @search(stretch, @outline(stretch))
+  Listing { probes: found.probes, source: :searched(take found.finds, stretch.section.offset) }
+}
+
+fn Timeline.outline(self, stretch: Stretch) -> Outline { @shape.outline(stretch.from, stretch.to) }
+
+fn Timeline.search(self, stretch: Stretch, outline: Outline) -> search.Appearances {
+  most_finds = min(stretch.to - stretch.from, stretch.section.species_count)
+  search.first_appearances(@shape, outline, @species, @species_count, most_finds)
+}
+
+// The size of a stretch's listing.
+pub fn Timeline.count(self, stretch: Stretch) -> Size {
+  if stretch.is_on_life_list() { return @listing(stretch).size() }
+
+  outline = @outline(stretch)
+  if @species is :few(species)
+      and scan.may_count(stretch.to - stretch.from, stretch.section.species_count) {
+    if scan.count(outline, species, @species_count) is some(count) { return count }
+  }
+
+  @search(stretch, outline).finds.size
+}
+
+// The day that a stretch's listing has for a species.
+pub fn Timeline.first_day(self, stretch: Stretch, wanted: u32) -> Day? {
+  if stretch.is_on_life_list() {
+    return @life_lists.day_of(stretch.section.life_list, wanted, stretch.last_day)
+  }
+
+  outline = @outline(stretch)
+  sought = if @species is :few(species) {
+    scan.seek(outline, species, u16(wanted))
+  } else {
+    scan.Sought.too_far
+  }
+
+  position = match sought {
+    :in_slot(slot) => @shape.index_of(slot)
+    :absent => return none
+    :too_far =>
+      (try @search(stretch, outline).finds.first_where(find => find.species == wanted)).position
+  }
+
+  Day(@times.get(position) - stretch.section.offset)
 }
 
 pub fn Listing.size(self) -> Size {

@@ -18,9 +18,13 @@ fn timeline_of(places: [List<Row>], species_count: Size = 8) -> Timeline {
   Timeline.new(bounds, species_count, position => all[position])
 }
 
+fn Timeline.probes(self, place: Int, first: Day, last: Day) -> Int {
+  @listing(@stretch(place, first, last)).probes
+}
+
 fn Timeline.firsts(self, place: Int, first: Day, last: Day) -> List<Row> {
   var found = List<Row>()
-  @each_row(@listing(place, first, last), _ => true, row => found.push(row))
+  @each_row(@listing(@stretch(place, first, last)), _ => true, row => found.push(row))
   found
 }
 
@@ -47,7 +51,7 @@ test "a place with no rows has nothing, whatever is beside it" {
 test "more rows of the same species take no more probes" {
   days = each(3, 20, 2000)
   timeline = timeline_of([List.filled_by(days * 3, i => sighted(Day(i / 3), u32(i % 3), i))])
-  expect timeline.listing(0, each(Day(0), Day(1)), Day(days)).probes == 4
+  expect timeline.probes(0, each(Day(0), Day(1)), Day(days)) == 4
 }
 
 test "the finds are the same when there are too many species to keep a byte for each" {
@@ -72,8 +76,24 @@ test "a life list gives what a search would, up to any day" {
   for place in 0..2 {
     for last in 0..70 {
       expect timeline.firsts(place, 0, Day(last)) == searched.firsts(place, 0, Day(last))
-      expect timeline.listing(place, 0, Day(last)).probes
-        == searched.listing(place, 0, Day(last)).probes
+      expect timeline.probes(place, 0, Day(last)) == searched.probes(place, 0, Day(last))
+    }
+  }
+}
+
+test "a count and a first day are the listing's, however many rows each species has" {
+  days = each(10, 130, 2000)
+  species_count = each(12, 100_000)
+  var common = List.filled_by(days * 10, i => sighted(Day(i / 10), u32(i % 10), 0))
+  common.push(sighted(Day(days - 1), 10, 0))
+  timeline = timeline_of([common], species_count)
+  for (first, last) in [(0, days), (0, days - 2), (1, days), (1, days - 2), (days - 1, days)] {
+    stretch = timeline.stretch(0, Day(first), Day(last))
+    firsts = timeline.firsts(0, Day(first), Day(last))
+    expect timeline.count(stretch) == firsts.size
+    for species in [u32(0), 9, 10, 11] {
+      expect timeline.first_day(stretch, species)
+        == firsts.first_where(row => row.species == species)?.day
     }
   }
 }

@@ -121,8 +121,20 @@ inline fn Shape.cut_before(self, index: Int) -> Cut {
   Cut { index, bit: at * 64 + step_down(@words[at], index - 1 - @word_start(at).index) + 1 }
 }
 
-// Skips the value that opens at a cut, with all that it's the minimum of. Returns the cut before
-// its parent's close, or the last cut if it has no parent.
+// The index of the value in a slot.
+pub simd fn Shape.index_of(self, slot: Int) -> Int {
+  require 0 <= slot < @size
+
+  // An open's bit is twice its slot less the depth.
+  first = max(2 * slot - @deepest, 0) >> 6
+  at = first
+    + (((2 * slot) >> 6) - first).partition_point(i => @word_start(first + i + 1).slot() <= slot)
+  bit = at * 64 + step_down(~@words[at], slot - @word_start(at).slot())
+  @skip(Cut { index: bit - slot, bit: bit + 1 }).index
+}
+
+// The cut before the close of the innermost bracket that's open at this one, or else the last cut.
+// If a value opens here, that skips it with all that it's the minimum of.
 pub inline fn Shape.skip(self, cut: Cut) -> Cut {
   near = fall(@brackets(cut.bit), 1)
   if near < 63 {

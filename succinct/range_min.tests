@@ -100,6 +100,11 @@ test "a skip ends at the close of the next smaller value" {
   }
 }
 
+test "each slot leads back to its value" {
+  built = build(sequence(each(Pattern.all), 6000))
+  for slot, index in built.indexes { expect built.shape.index_of(slot) == index }
+}
+
 test "a shape that ends at or near the end of a word or a group of words" {
   values =
     sequence(each(Pattern.level, Pattern.falling), each(64, 512, 1024, 2048) + each(-1, 0, 1))
