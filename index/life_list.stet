@@ -49,7 +49,8 @@ pub data Start { rows: [Row], probes: Int }
 // A place's list up to the end of a day. `end` is the position after that day's last row.
 pub inline fn LifeLists.up_to(self, part: Part, last_day: Day, end: Int) -> Start {
   rows = @rows[part.from..part.to]
-  size = rows.partition_point(row => row.day <= last_day)
+  is_whole = rows.last() is some(last) and last.day <= last_day
+  size = if is_whole { rows.size } else { rows.partition_point(row => row.day <= last_day) }
   if size == 0 { return Start { rows: rows[..0], probes: 0 } }
 
   last = part.from + size - 1

@@ -17,6 +17,18 @@ pub fn BySlot.new(take species: List<u32>, species_count: Size) -> BySlot {
   }
 }
 
+// Starts to load the species from one slot up to another.
+pub inline fn BySlot.prefetch(self, from: Size, to: Size) {
+  match self {
+    :few(species) => {
+      for slot in from..to + 32 by 32 { species.prefetch(slot) }
+    }
+    :many(species) => {
+      for slot in from..to + 16 by 16 { species.prefetch(slot) }
+    }
+  }
+}
+
 pub fn BySlot.bits(self) -> Int {
   match self {
     :few(species) => species.size * 16

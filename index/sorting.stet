@@ -91,6 +91,7 @@ inline fn drop_repeats<F: Format>(format: F, edit sorted: [F.Record]) -> Size {
 // Merges pieces that are each in order, and returns the records as a series of lists.
 pub fn merged<F: Format>(format: F, pieces: [[F.Record]], bits: Int) -> List<List<F.Record>> {
   require 0 <= bits < 64
+  decreases bits
 
   // A split searches every piece, so it only pays while they're long.
   size = pieces.sum(piece => piece.size)

@@ -15,8 +15,20 @@ import ./rows { Row }
 import ./scan
 import ./search { BySlot, Find }
 
+// How many rows' shape and species are loaded ahead of a search. Its probes are close together at
+// first, and further on most of what was loaded wouldn't be read.
+const rows_ahead = 2048
+
 // One place's rows. A row's day plus `offset` is its time.
-type Section { from: Size, to: Size, offset: Int, species_count: Size, life_list: Part }
+type Section {
+  from: Size,
+  to: Size,
+  offset: Int,
+  first_day: Day,
+  last_day: Day,
+  species_count: Size,
+  life_list: Part,
+}
 
 // The rows are kept a column at a time. Each place's times start where the last one's ended, so
 // that the whole column rises.
@@ -39,7 +51,13 @@ pub simd fn Timeline.new(bounds: [Int], species_count: Size, row_at: fn(Int) -> 
   var last_seen = List.filled(species_count, -1), firsts = List<Number>()
   for place in 0..bounds.size - 1 {
     (from, to) = (bounds[place], bounds[place + 1])
-    offset = (times.last() else 0) - (if from < to { Int(row_at(from).day) } else { 0 })
+    (first_day, last_day) = if from < to {
+      (row_at(from).day, row_at(to - 1).day)
+    } else {
+      (Day(0), Day(0))
+    }
+
+    offset = (times.last() else 0) - Int(first_day)
     firsts.clear()
     for position in from..to {
       row = row_at(position)
@@ -51,7 +69,15 @@ pub simd fn Timeline.new(bounds: [Int], species_count: Size, row_at: fn(Int) -> 
     }
 
     part = life_lists.add(to - from, firsts, row_at)
-    sections.push(Section { from, to, offset, species_count: firsts.size, life_list: part })
+    sections.push(Section {
+      from,
+      to,
+      offset,
+      first_day,
+      last_day,
+      species_count: firsts.size,
+      life_list: part,
+    })
   }
 
   var by_slot = List<u32>.filled(size, 0)
@@ -81,9 +107,20 @@ pub simd fn Timeline.stretch(self, place: Int, first: Day, last: Day) -> Stretch
   require first <= last
 
   section = @sections[place]
-  from = @times.first_at_least(section.from, section.to, Int(first) + section.offset)
-  to = @times.first_at_least(section.from, section.to, Int(last) + 1 + section.offset)
-  Stretch { section, from, to, last_day: last }
+  if first <= section.first_day and last >= section.last_day {
+    return Stretch { section, from: section.from, to: section.to, last_day: last }
+  }
+
+  start = @times.near(section.from, section.to, Int(first) + section.offset)
+  end = @times.near(section.from, section.to, Int(last) + 1 + section.offset)
+  @times.prefetch(start.from)
+  @times.prefetch(end.from)
+  if first > section.first_day {
+    @shape.prefetch(end.from, end.to)
+    @shape.prefetch(start.from, min(end.to, start.from + rows_ahead))
+  }
+
+  Stretch { section, from: @times.exactly(start), to: @times.exactly(end), last_day: last }
 }
 
 fn Stretch.is_on_life_list(self) -> Bool {
@@ -104,6 +141,7 @@ pub fn Timeline.listing(self, stretch: Stretch) -> Listing {
 fn Timeline.outline(self, stretch: Stretch) -> Outline { @shape.outline(stretch.from, stretch.to) }
 
 fn Timeline.search(self, stretch: Stretch, outline: Outline) -> search.Appearances {
+  @species.prefetch(stretch.from, min(stretch.to, stretch.from + rows_ahead))
   most_finds = min(stretch.to - stretch.from, stretch.section.species_count)
   search.first_appearances(@shape, outline, @species, @species_count, most_finds)
 }

@@ -42,5 +42,8 @@ pub inline fn Packed.get(self, index: Int) -> Number {
   Int((@bytes.load_le64(bit >> 3) >> (bit & 7)) & u64(@mask))
 }
 
+// Starts to load a number, or does nothing if there's none at that index.
+pub inline fn Packed.prefetch(self, index: Size) { @bytes.prefetch((index * @width) >> 3) }
+
 // The memory that the numbers take.
 pub fn Packed.bits(self) -> Int { @bytes.size * 8 }

@@ -206,6 +206,14 @@ inline fn Shape.start_of_opens(self, bit: Int, limit: Int) -> Int {
   max(start, limit)
 }
 
+// Starts to load what's kept about the values from one index up to another.
+pub inline fn Shape.prefetch(self, from: Size, to: Size) {
+  (first, last) = (from / 32, to / 32 + 1)
+  for at in first..last + 8 by 8 { @words.prefetch(at) }
+  for at in first..last + 16 by 16 { @lows.prefetch(at) }
+  for at in first..last + 64 by 64 { @dips.prefetch(at) }
+}
+
 // The memory that the shape and its tree take.
 pub fn Shape.bits(self) -> Int {
   @words.size * 64 + @dips.size * 8 + (@lows.size + @upper_lows.sum(level => level.size)) * 32

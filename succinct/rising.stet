@@ -4,7 +4,18 @@ import ./packed { Number, Packed }
 
 const block_size = 64
 
-pub type Rising { firsts: List<Number>, distances: Packed }
+// There's about one sign for this many blocks.
+const blocks_per_sign = 4
+
+pub type Rising {
+  firsts: List<Number>,
+  distances: Packed,
+
+  // Sign i is how many blocks start below firsts[0] + (i << sign_shift). A search of all the blocks
+  // would wait for memory at most of its steps, and this leaves it only a few.
+  signs: Packed,
+  sign_shift: Int where 0 <= it <= 63,
+}
 
 pub fn Rising.of(numbers: [Number]) -> Rising {
   var firsts = List<Number>(), largest = 0
@@ -15,25 +26,46 @@ pub fn Rising.of(numbers: [Number]) -> Rising {
   }
 
   distances = Packed.new(numbers.size, largest, at => numbers[at] - firsts[at / block_size])
-  Rising { firsts, distances }
+
+  lowest = firsts.first() else 0
+  span = (firsts.last() else 0) - lowest
+  sign_shift = u64(span / (firsts.size / blocks_per_sign + 1)).bit_width()
+  var below = 0
+  signs = Packed.new((span >> sign_shift) + 2, firsts.size, sign => {
+    while below < firsts.size and (firsts[below] - lowest) >> sign_shift < sign { below += 1 }
+    below
+  })
+
+  Rising { firsts, distances, signs, sign_shift }
 }
 
 pub inline fn Rising.get(self, index: Size) -> Number {
   @firsts[index / block_size] + @distances.get(index)
 }
 
-// The first index from `from` up to `to` whose number is at least `wanted`, or else `to`.
-pub inline fn Rising.first_at_least(self, from: Size, to: Size, wanted: Int) -> Size {
-  require from <= to
+// A search takes two steps, so that the caller can start to load what it'll need between them. The
+// first gives a part of a block, which holds the answer or ends just before it.
+pub data Near { from: Size, to: Size, wanted: Int }
 
-  if from == to { return to }
-  later_firsts = @firsts[from / block_size + 1..(to - 1) / block_size + 1]
-  block = from / block_size + later_firsts.partition_point(first => first < wanted)
-  start = max(from, block * block_size)
-  end = min(to, (block + 1) * block_size)
-  distance = wanted - @firsts[block]
-  start + (end - start).partition_point(i => @distances.get(start + i) < distance)
+// Starts a search from `from` up to `to`, for the first number that's at least `wanted`.
+pub inline fn Rising.near(self, from: Size, to: Size, wanted: Int) -> Near {
+  if from >= to or wanted <= @firsts[0] { return Near { from, to: from, wanted } }
+
+  sign = min((wanted - @firsts[0]) >> @sign_shift, @signs.size - 2)
+  low = @signs.get(sign)
+  below = low + @firsts[low..@signs.get(sign + 1)].partition_point(first => first < wanted)
+  start = (below - 1) * block_size
+  Near { from: start.clamp(from, to), to: (start + block_size).clamp(from, to), wanted }
 }
 
+// Ends a search, and returns the number's index, or the search's `to` if there's no such number.
+pub inline fn Rising.exactly(self, near: Near) -> Size {
+  if near.from >= near.to { return near.from }
+  distance = near.wanted - @firsts[near.from / block_size]
+  near.from + (near.to - near.from).partition_point(i => @distances.get(near.from + i) < distance)
+}
+
+pub inline fn Rising.prefetch(self, index: Size) { @distances.prefetch(index) }
+
 // The memory that the numbers take.
-pub fn Rising.bits(self) -> Int { @firsts.size * 64 + @distances.bits() }
+pub fn Rising.bits(self) -> Int { @firsts.size * 64 + @distances.bits() + @signs.bits() }

@@ -10,7 +10,7 @@ fn running_totals(steps: [Int]) -> List<Number> {
 
 fn expect_plain_search(numbers: [Number], rising: Rising, from: Size, to: Size, wanted: Int) {
   plain = from + numbers[from..to].count(number => number < wanted)
-  expect rising.first_at_least(from, to, wanted) == plain
+  expect rising.exactly(rising.near(from, to, wanted)) == plain
 }
 
 test "numbers read back, and are found" (steps: List<u32>) {
@@ -39,5 +39,7 @@ test "a search across blocks keeps to its range, among ties and leaps" {
 }
 
 test "numbers that rise slowly take few bits" {
-  expect Rising.of(List<Number>.filled_by(6400, i => 1_000_000 + i / 16)).bits() == 6400 * 3 + 64
+  rising = Rising.of(List<Number>.filled_by(6400, i => 1_000_000 + i / 16))
+  expect rising.bits() - rising.signs.bits() == 6400 * 3 + 64
+  expect rising.signs.bits() < 6400 / 16
 }
