@@ -8,9 +8,8 @@ import ./index/by_site { Survey }
 import ./index/days { date_of, day_of }
 import ./index/numbering { Numbering }
 import ./index/places { Places }
-import ./index/rows { Format, Keys, Narrow, Wide }
-import ./index/search { SpeciesSet }
-import ./index/timeline { Listing, Stretch, Timeline }
+import ./index/rows { Format, Keys, Narrow, Row, Wide }
+import ./index/timeline { Stretch, Timeline }
 
 // These are the caller's own numbers, and needn't be small or consecutive.
 pub type SiteId = distinct u32
@@ -116,10 +115,7 @@ pub fn Index.checklist(self, place: Place, period: Period) -> Checklist fails Un
 
   (timeline, section) = @places.find(place)
   listing = timeline.listing(stretch_of(timeline, section, period))
-  Checklist {
-    entries: @entries(timeline, listing, listing.size(), _ => true),
-    probes: listing.probes,
-  }
+  Checklist { entries: @entries(listing.rows()), probes: listing.probes }
 }
 
 // How many species are on a checklist.
@@ -157,15 +153,9 @@ pub fn Index.new_since(self, place: Place, period: Period, earlier: Period) -> C
   }
 
   (timeline, section) = @places.find(place)
-  before = timeline.listing(stretch_of(timeline, section, earlier))
-  var known = SpeciesSet.new(@species.ids.size)
-  before.each_species(species => known.add(species))
-
-  now = timeline.listing(stretch_of(timeline, section, period))
-  Checklist {
-    entries: @entries(timeline, now, 0, species => not known.has(species)),
-    probes: now.probes + before.probes,
-  }
+  before = timeline.census(stretch_of(timeline, section, earlier))
+  now = timeline.listing_except(stretch_of(timeline, section, period), before.species)
+  Checklist { entries: @entries(now.rows()), probes: now.probes + before.probes }
 }
 
 pub fn Index.footprint(self) -> Footprint {
@@ -180,21 +170,10 @@ fn stretch_of(timeline: Timeline, section: Int, period: Period) -> Stretch {
   timeline.stretch(section, day_of(period.first), day_of(period.last))
 }
 
-// The entries of the species that are wanted, of which there are at least `least`.
-simd fn Index.entries(
-  self,
-  timeline: Timeline,
-  listing: Listing,
-  least: Size,
-  is_wanted: fn(u32) -> Bool,
-) -> List<Entry> {
-  var entries = List<Entry>()
-  entries.reserve_exact(least)
-  timeline.each_row(listing, is_wanted, row => entries.push(Entry {
+simd fn Index.entries(self, rows: [Row]) -> List<Entry> {
+  rows.map(row => Entry {
     species: SpeciesId(@species.ids[row.species]),
     first_date: date_of(row.day),
     sighting: if @is_sensitive[row.species] { none } else { SightingId(row.sighting) },
-  }))
-
-  entries
+  })
 }

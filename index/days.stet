@@ -1,4 +1,5 @@
 // Turns dates into numbers that keep their order, and back.
+import hint
 import time { Date }
 
 // Every month gets 32 numbers, so that neither direction needs to know how long a month is.
@@ -6,7 +7,14 @@ pub type Day = u32 where it < 10_000 * 12 * 32
 
 pub inline fn day_of(date: Date) -> Day { Day((date.year * 12 + date.month - 1) * 32 + date.day) }
 
-pub inline fn date_of(day: Day) -> Date {
-  months = day >> 5
-  Date { year: Int(months / 12), month: Int(months % 12) + 1, day: Int(day & 31) }
+const shortest_months: [u8; 12] = [31, 28, 31, 30, 31, 30, 31, 31, 30, 31, 30, 31]
+
+pub inline fn date_of(number: Day) -> Date {
+  months = number >> 5
+  (year, month, day) = (Int(months / 12), Int(months % 12), Int(number & 31))
+
+  // A Date's own check branches on its month, which comes in no pattern. This makes it needless.
+  if 1 <= day <= shortest_months[month] { return Date { year, month: month + 1, day } }
+  hint.cold_path()
+  Date { year, month: month + 1, day }
 }

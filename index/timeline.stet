@@ -7,16 +7,16 @@
 // kept, which is enough to find the smallest. (This is Muthukrishnan's document listing, in
 // Sadakane's succinct form.)
 import ../succinct/packed { Number, Packed }
-import ../succinct/range_min { Outline, Shape }
+import ../succinct/range_min { Shape }
 import ../succinct/rising { Rising }
 import ./days { Day }
 import ./life_list { LifeLists, Part }
 import ./rows { Row }
 import ./scan
-import ./search { BySlot, Find }
+import ./search { Appearances, Run }
+import ./species { Columns, Orders, SpeciesSet, Stored }
 
-// How many rows' shape and species are loaded ahead of a search. Its probes are close together at
-// first, and further on most of what was loaded wouldn't be read.
+// How many rows' shape is loaded ahead of a search.
 const rows_ahead = 2048
 
 // One place's rows. A row's day plus `offset` is its time.
@@ -36,7 +36,7 @@ pub type Timeline {
   sections: List<Section>,
   times: Rising,
   sightings: Packed,
-  species: BySlot,
+  species: Columns,
   shape: Shape,
   life_lists: LifeLists,
   species_count: Size,
@@ -80,24 +80,43 @@ pub simd fn Timeline.new(bounds: [Int], species_count: Size, row_at: fn(Int) -> 
     })
   }
 
-  var by_slot = List<u32>.filled(size, 0)
-  shape = Shape.new(notes, (slot, position) => { by_slot[slot] = row_at(position).species })
+  (shape, columns) = if species.are_few(species_count) {
+    (made, orders) = shape_of<u16>(notes, row_at)
+    (made, Columns.few(orders))
+  } else {
+    (made, orders) = shape_of<u32>(notes, row_at)
+    (made, Columns.many(orders))
+  }
+
   Timeline {
     sections,
     times: Rising.of(times),
     sightings: Packed.new(size, largest, position => row_at(position).sighting),
-    species: BySlot.new(by_slot, species_count),
+    species: columns,
     shape,
     life_lists: life_lists.finish(),
     species_count,
   }
 }
 
+inline fn shape_of<S: Stored>(notes: [Int], row_at: fn(Int) -> Row) -> (Shape, Orders<S>) {
+  by_position = List.filled_by(notes.size, position => S.holding(row_at(position).species))
+  var by_slot = List.filled(notes.size, S.holding(0))
+  shape = Shape.new(notes, (slot, position) => { by_slot[slot] = by_position[position] })
+  (shape, Orders { by_position, by_slot })
+}
+
 // Each species' first row in a stretch, in order, and how many probes a search for them takes.
 pub type Listing { source: Source, pub readonly probes: Int }
 
-// The days of a search's finds are their times less the offset.
-type Source = life_list([Row]) | searched(List<Find>, Int)
+type Source = kept([Row]) | made(List<Row>)
+
+pub fn Listing.rows(self) -> [Row] {
+  match @source {
+    :kept(rows) => rows
+    :made(rows) => rows
+  }
+}
 
 // A place's rows from one position up to another, which are those of some whole days.
 pub type Stretch { section: Section, from: Size, to: Size, last_day: Day }
@@ -131,32 +150,76 @@ fn Stretch.is_on_life_list(self) -> Bool {
 pub fn Timeline.listing(self, stretch: Stretch) -> Listing {
   if stretch.is_on_life_list() {
     start = @life_lists.up_to(stretch.section.life_list, stretch.last_day, stretch.to)
-    return Listing { source: :life_list(start.rows), probes: start.probes }
+    return Listing { source: :kept(start.rows), probes: start.probes }
   }
 
-  var found = @search(stretch, @outline(stretch))
-  Listing { probes: found.probes, source: :searched(take found.finds, stretch.section.offset) }
+  var seen = SpeciesSet.new(@species_count)
+  found = @search(stretch, edit seen)
+  Listing { probes: found.probes(), source: :made(@rows_at(found.positions(), stretch)) }
 }
 
-fn Timeline.outline(self, stretch: Stretch) -> Outline { @shape.outline(stretch.from, stretch.to) }
+// A stretch's listing without some species.
+pub simd fn Timeline.listing_except(self, stretch: Stretch, known: SpeciesSet) -> Listing {
+  if stretch.is_on_life_list() {
+    whole = @listing(stretch)
+    return Listing {
+      probes: whole.probes,
+      source: :made(whole.rows().filter(row => not known.has(row.species))),
+    }
+  }
 
-fn Timeline.search(self, stretch: Stretch, outline: Outline) -> search.Appearances {
-  @species.prefetch(stretch.from, min(stretch.to, stretch.from + rows_ahead))
-  most_finds = min(stretch.to - stretch.from, stretch.section.species_count)
-  search.first_appearances(@shape, outline, @species, @species_count, most_finds)
+  var seen = SpeciesSet.new(@species_count)
+  found = @search(stretch, edit seen)
+
+  // The new ones come in no pattern, so each position is written, and then kept or written over.
+  var positions = found.positions(), kept = 0
+  for at in 0..positions.size {
+    position = positions[at]
+    positions[kept] = position
+    kept += Int(not known.has(@species.at(position)))
+  }
+
+  Listing { probes: found.probes(), source: :made(@rows_at(positions[..kept], stretch)) }
+}
+
+simd fn Timeline.rows_at(self, positions: [Int], stretch: Stretch) -> List<Row> {
+  positions.map(position => Row {
+    day: Day(@times.get(position) - stretch.section.offset),
+    species: @species.at(position),
+    sighting: @sightings.get(position),
+  })
+}
+
+fn Timeline.search(self, stretch: Stretch, edit seen: SpeciesSet) -> Appearances {
+  search.first_appearances(@shape, @species, Run { from: stretch.from, to: stretch.to }, edit seen)
+}
+
+// The species of a stretch's listing, how many they are, and its probes.
+pub data Census { species: SpeciesSet, size: Size, probes: Int }
+
+pub fn Timeline.census(self, stretch: Stretch) -> Census {
+  var seen = SpeciesSet.new(@species_count)
+  if stretch.is_on_life_list() {
+    start = @life_lists.up_to(stretch.section.life_list, stretch.last_day, stretch.to)
+    for row in start.rows { seen.add(row.species) }
+    return Census { species: seen, size: start.rows.size, probes: start.probes }
+  }
+
+  found = @search(stretch, edit seen)
+  Census { species: seen, size: found.size, probes: found.probes() }
 }
 
 // The size of a stretch's listing.
 pub fn Timeline.count(self, stretch: Stretch) -> Size {
-  if stretch.is_on_life_list() { return @listing(stretch).size() }
-
-  outline = @outline(stretch)
-  if @species is :few(species)
-      and scan.may_count(stretch.to - stretch.from, stretch.section.species_count) {
-    if scan.count(outline, species, @species_count) is some(count) { return count }
+  if stretch.is_on_life_list() { return @listing(stretch).rows().size }
+  if @species is :few(orders) {
+    numbers = orders.by_position[stretch.from..stretch.to]
+    if scan.count(numbers, stretch.section.species_count, @species_count) is some(count) {
+      return count
+    }
   }
 
-  @search(stretch, outline).finds.size
+  @census(stretch).size
 }
 
 // The day that a stretch's listing has for a species.
@@ -165,62 +228,15 @@ pub fn Timeline.first_day(self, stretch: Stretch, wanted: u32) -> Day? {
     return @life_lists.day_of(stretch.section.life_list, wanted, stretch.last_day)
   }
 
-  outline = @outline(stretch)
-  sought = if @species is :few(species) {
-    scan.seek(outline, species, u16(wanted))
-  } else {
-    scan.Sought.too_far
-  }
-
-  position = match sought {
-    :in_slot(slot) => @shape.index_of(slot)
-    :absent => return none
-    :too_far =>
-      (try @search(stretch, outline).finds.first_where(find => find.species == wanted)).position
-  }
-
-  Day(@times.get(position) - stretch.section.offset)
-}
-
-pub fn Listing.size(self) -> Size {
-  match @source {
-    :life_list(rows) => rows.size
-    :searched(finds, _) => finds.size
-  }
-}
-
-pub inline fn Listing.each_species(self, visit: fn(u32)) {
-  match @source {
-    :life_list(rows) => {
-      for row in rows { visit(row.species) }
-    }
-    :searched(finds, _) => {
-      for find in finds { visit(find.species) }
+  if @species is :few(orders) {
+    match scan.seek(orders.by_position[stretch.from..stretch.to], u16(wanted)) {
+      :at(row) => return Day(@times.get(stretch.from + row) - stretch.section.offset)
+      :absent => return none
+      :too_far => {}
     }
   }
-}
 
-// Visits the rows of one of this timeline's listings whose species are wanted.
-pub inline fn Timeline.each_row(
-  self,
-  listing: Listing,
-  is_wanted: fn(u32) -> Bool,
-  visit: fn(Row),
-) {
-  match listing.source {
-    :life_list(rows) => {
-      for row in rows {
-        if is_wanted(row.species) { visit(row) }
-      }
-    }
-    :searched(finds, offset) => {
-      for find in finds {
-        if not is_wanted(find.species) { continue }
-        day = Day(@times.get(find.position) - offset)
-        visit(Row { day, species: find.species, sighting: @sightings.get(find.position) })
-      }
-    }
-  }
+  @listing(stretch).rows().first_where(row => row.species == wanted)?.day
 }
 
 pub fn Timeline.size(self) -> Size { @shape.size }

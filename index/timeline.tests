@@ -23,9 +23,7 @@ fn Timeline.probes(self, place: Int, first: Day, last: Day) -> Int {
 }
 
 fn Timeline.firsts(self, place: Int, first: Day, last: Day) -> List<Row> {
-  var found = List<Row>()
-  @each_row(@listing(@stretch(place, first, last)), _ => true, row => found.push(row))
-  found
+  copy @listing(@stretch(place, first, last)).rows()
 }
 
 test "each species comes once, with its first row in the stretch" {

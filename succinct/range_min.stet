@@ -93,7 +93,8 @@ fn level_above(lows: [Depth]) -> List<Depth> {
   above
 }
 
-pub inline fn Shape.is_close(self, bit: Int) -> Bool { (@words[bit >> 6] >> (bit & 63)) & 1 == 1 }
+// Has a bit for each of the 64 brackets after this one, which is set if it opens.
+pub inline fn Shape.opens_from(self, bit: Int) -> u64 { ~@brackets(bit) }
 
 // The 64 brackets after a bit.
 inline fn Shape.brackets(self, bit: Int) -> u64 {
@@ -119,18 +120,6 @@ inline fn Shape.cut_before(self, index: Int) -> Cut {
   last = min(2 * index + @deepest, 2 * @size) >> 6
   at = first + (last - first).partition_point(i => @word_start(first + i + 1).index < index)
   Cut { index, bit: at * 64 + step_down(@words[at], index - 1 - @word_start(at).index) + 1 }
-}
-
-// The index of the value in a slot.
-pub simd fn Shape.index_of(self, slot: Int) -> Int {
-  require 0 <= slot < @size
-
-  // An open's bit is twice its slot less the depth.
-  first = max(2 * slot - @deepest, 0) >> 6
-  at = first
-    + (((2 * slot) >> 6) - first).partition_point(i => @word_start(first + i + 1).slot() <= slot)
-  bit = at * 64 + step_down(~@words[at], slot - @word_start(at).slot())
-  @skip(Cut { index: bit - slot, bit: bit + 1 }).index
 }
 
 // The cut before the close of the innermost bracket that's open at this one, or else the last cut.
@@ -163,8 +152,8 @@ inline fn Shape.enclosing(self, cut: Cut) -> Cut {
 pub data Piece { from: Cut, to: Cut }
 
 // Where a range's brackets are. The pieces are in order, and hold all of them except the opens of
-// the values in `outer`. Those are slots, and close in the opposite order. Each of those values is
-// smaller than the one before the range, and than all before it in the range.
+// the values in `outer`. Those are indexes, in order. Each of those values is smaller than the one
+// before the range, and than all before it in the range.
 pub data Outline { outer: List<Int>, pieces: List<Piece> }
 
 // Outlines the values from one index up to another.
@@ -185,11 +174,12 @@ pub simd fn Shape.outline(self, from_index: Int, to_index: Int) -> Outline {
   pieces.push(Piece { from, to })
   pieces.reverse()
 
-  var outer = List<Int>.filled(from.depth() - to.depth(), 0), inner = from
-  for edit slot in reverse outer {
-    inner = @enclosing(inner)
-    slot = inner.slot()
-  }
+  var inner = from
+  outer = List.filled_by(from.depth() - to.depth(), _ => {
+    close = @skip(inner)
+    inner = Cut { index: close.index + 1, bit: close.bit + 1 }
+    close.index
+  })
 
   Outline { outer, pieces }
 }

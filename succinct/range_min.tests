@@ -13,7 +13,7 @@ fn build(values: [Int]) -> Built {
 fn Built.minimum(self, from: Int, to: Int) -> Int {
   outline = @shape.outline(from, to)
   piece = outline.pieces.first_where(piece => piece.from != piece.to) else panic("no brackets")
-  @indexes[outline.outer.first() else piece.from.slot()]
+  outline.outer.last() else @indexes[piece.from.slot()]
 }
 
 // Tries every range that starts at `from`, against a running minimum.
@@ -65,7 +65,7 @@ test "an outline has the open of each value in its range, and of no other" {
   for from in 0..values.size by 4333 {
     for to in [from, from + 1, from + 700, (from + values.size) / 2, values.size] {
       outline = built.shape.outline(from, to)
-      var indexes = outline.outer.map(slot => built.indexes[slot])
+      var indexes = copy outline.outer
       for piece in outline.pieces {
         indexes.extend(built.indexes[piece.from.slot()..piece.to.slot()])
       }
@@ -90,7 +90,7 @@ test "a skip ends at the close of the next smaller value" {
 
   var cut = Cut { index: 0, bit: 0 }
   while cut.index < values.size {
-    is_close = built.shape.is_close(cut.bit)
+    is_close = built.shape.opens_from(cut.bit) & 1 == 0
     if not is_close {
       end = built.shape.skip(cut)
       expect end.index == next_smaller[built.indexes[cut.slot()]] and end.depth() == cut.depth()
@@ -98,11 +98,6 @@ test "a skip ends at the close of the next smaller value" {
 
     cut = Cut { index: cut.index + Int(is_close), bit: cut.bit + 1 }
   }
-}
-
-test "each slot leads back to its value" {
-  built = build(sequence(each(Pattern.all), 6000))
-  for slot, index in built.indexes { expect built.shape.index_of(slot) == index }
 }
 
 test "a shape that ends at or near the end of a word or a group of words" {
