@@ -2,9 +2,8 @@
 import ../succinct/range_min { Cut, Shape }
 import ./species { Columns, Marks, Orders, SpeciesSet, Stored }
 
-// How many rows' species are loaded ahead of a search. Its probes are close together at first, and
-// further on most of what was loaded wouldn't be read.
-const rows_ahead = 2048
+// How many rows ahead of a search its species and shape are loaded.
+pub const rows_ahead = 512
 
 // The rows from one position up to another.
 pub data Run { from: Int, to: Int }
@@ -16,21 +15,23 @@ pub type Appearances { range: Run, gaps: List<Run>, pub readonly size: Int }
 // find, and one for each gap.
 pub fn Appearances.probes(self) -> Int { @size + @gaps.size }
 
-// Searches a range, and adds its species to `seen`, which starts empty.
+// Searches a range, and adds its species to `seen`, which starts empty. `after_gap` is told where
+// each gap ends, so that it can start to load the rows there.
 pub fn first_appearances(
   shape: Shape,
   columns: Columns,
   range: Run,
   edit seen: SpeciesSet,
+  after_gap: fn(Size),
 ) -> Appearances {
   gaps = match columns {
     :few(orders) => if edit seen is :few(marks) {
-      gaps_in(shape, orders, range, edit marks)
+      gaps_in(shape, orders, range, edit marks, after_gap)
     } else {
       panic("the set is for other species")
     }
     :many(orders) => if edit seen is :many(marks) {
-      gaps_in(shape, orders, range, edit marks)
+      gaps_in(shape, orders, range, edit marks, after_gap)
     } else {
       panic("the set is for other species")
     }
@@ -48,6 +49,7 @@ simd fn gaps_in<S: Stored, M: Marks>(
   species: Orders<S>,
   range: Run,
   edit seen: M,
+  after_gap: fn(Size),
 ) -> List<Run> {
   by_slot = species.by_slot[..]
   for slot in range.from..min(range.to, range.from + rows_ahead) + 32 by 32 {
@@ -72,9 +74,18 @@ simd fn gaps_in<S: Stored, M: Marks>(
         opens &= opens - 1
       }
 
+      if slot == slots.size { break }
+      if opens == 0 {
+        bit = (bit & ~7) + 64
+        continue
+      }
+
       bit += opens.trailing_zeros()
-      if opens == 0 or slot == slots.size { continue }
       end = shape.skip(Cut { index: bit - slot, bit })
+      by_slot.prefetch(end.slot() + rows_ahead)
+      by_slot.prefetch(end.slot() + rows_ahead + 32)
+      shape.prefetch_at(end.bit + 2 * rows_ahead)
+      after_gap(Size(end.index))
       gaps.push(Run { from: bit - slot, to: min(end.index, range.to) })
 
       // If the row's parent is after the range, the rest of the range has been skipped.

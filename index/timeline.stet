@@ -16,9 +16,6 @@ import ./scan
 import ./search { Appearances, Run }
 import ./species { Columns, Orders, SpeciesSet, Stored }
 
-// How many rows' shape is loaded ahead of a search.
-const rows_ahead = 2048
-
 // One place's rows. A row's day plus `offset` is its time.
 type Section {
   from: Size,
@@ -136,7 +133,7 @@ pub simd fn Timeline.stretch(self, place: Int, first: Day, last: Day) -> Stretch
   @times.prefetch(end.from)
   if first > section.first_day {
     @shape.prefetch(end.from, end.to)
-    @shape.prefetch(start.from, min(end.to, start.from + rows_ahead))
+    @shape.prefetch(start.from, min(end.to, start.from + search.rows_ahead))
   }
 
   Stretch { section, from: @times.exactly(start), to: @times.exactly(end), last_day: last }
@@ -153,8 +150,7 @@ pub fn Timeline.listing(self, stretch: Stretch) -> Listing {
     return Listing { source: :kept(start.rows), probes: start.probes }
   }
 
-  var seen = SpeciesSet.new(@species_count)
-  found = @search(stretch, edit seen)
+  found = @search(stretch)
   Listing { probes: found.probes(), source: :made(@rows_at(found.positions(), stretch)) }
 }
 
@@ -168,8 +164,7 @@ pub simd fn Timeline.listing_except(self, stretch: Stretch, known: SpeciesSet) -
     }
   }
 
-  var seen = SpeciesSet.new(@species_count)
-  found = @search(stretch, edit seen)
+  found = @search(stretch)
 
   // The new ones come in no pattern, so each position is written, and then kept or written over.
   var positions = found.positions(), kept = 0
@@ -190,8 +185,18 @@ simd fn Timeline.rows_at(self, positions: [Int], stretch: Stretch) -> List<Row> 
   })
 }
 
-fn Timeline.search(self, stretch: Stretch, edit seen: SpeciesSet) -> Appearances {
-  search.first_appearances(@shape, @species, Run { from: stretch.from, to: stretch.to }, edit seen)
+fn Stretch.run(self) -> Run { Run { from: @from, to: @to } }
+
+// Searches a stretch whose rows will be wanted, and loads them meanwhile.
+fn Timeline.search(self, stretch: Stretch) -> Appearances {
+  for at in stretch.from..min(stretch.to, stretch.from + 64) by 16 { @sightings.prefetch(at) }
+  by_position: [u16] = if @species is :few(orders) { orders.by_position } else { [] }
+  var seen = SpeciesSet.new(@species_count)
+  search.first_appearances(@shape, @species, stretch.run(), edit seen, position => {
+    @times.prefetch(position)
+    by_position.prefetch(position)
+    @sightings.prefetch(position)
+  })
 }
 
 // The species of a stretch's listing, how many they are, and its probes.
@@ -205,7 +210,7 @@ pub fn Timeline.census(self, stretch: Stretch) -> Census {
     return Census { species: seen, size: start.rows.size, probes: start.probes }
   }
 
-  found = @search(stretch, edit seen)
+  found = search.first_appearances(@shape, @species, stretch.run(), edit seen, _ => {})
   Census { species: seen, size: found.size, probes: found.probes() }
 }
 

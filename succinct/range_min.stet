@@ -30,8 +30,9 @@ inline fn Cut.depth(self) -> Int { @bit - 2 * @index }
 inline fn cut_at(bit: Int, depth: Int) -> Cut { Cut { index: (bit - depth) >> 1, bit } }
 
 pub type Shape {
-  // There's always a word after the one with the last cut, so that any 64 bits can be read.
-  words: List<u64>,
+  // The brackets, in whole words. There's always a word after the one with the last cut, so that
+  // one can be read from any byte.
+  bytes: List<u8>,
 
   // The smallest depth at any cut in each word, including both of its ends. Each level of the tree
   // is followed by `fan_out` of the largest Depth, so that a vector can start at any item.
@@ -47,7 +48,7 @@ pub type Shape {
 
 // Makes a sequence's shape, and calls `place` with each value's slot and index.
 pub fn Shape.new(values: [Int], place: fn(Int, Int)) -> Shape {
-  var words = List<u64>.filled(values.size / 32 + 2, 0)
+  var bytes = List<u8>.filled((values.size / 32 + 2) * 8, 0)
 
   // The brackets are written from the last. These values have their close, but not yet their open.
   var waiting = List<Int>(), slot = values.size, deepest = 0
@@ -60,17 +61,19 @@ pub fn Shape.new(values: [Int], place: fn(Int, Int)) -> Shape {
 
     waiting.push(index)
     deepest = max(deepest, waiting.size)
-    words[(slot + index) >> 6] |= u64(1) << ((slot + index) & 63)
+    bytes[(slot + index) >> 3] |= u8(1) << ((slot + index) & 7)
   }
 
   for first_slot, index in waiting { place(first_slot, index) }
-  with_lows(words, values.size, deepest)
+  with_lows(bytes, values.size, deepest)
 }
 
-fn with_lows(take words: List<u64>, size: Size, deepest: Int) -> Shape {
-  var lows = List<Depth>.filled(words.size + fan_out, Depth.max_value())
-  var dips = List<u8>.filled(words.size, 0), depth = 0
-  for at, word in words {
+fn with_lows(take bytes: List<u8>, size: Size, deepest: Int) -> Shape {
+  words = bytes.size / 8
+  var lows = List<Depth>.filled(words + fan_out, Depth.max_value())
+  var dips = List<u8>.filled(words, 0), depth = 0
+  for at in 0..words {
+    word = bytes.load_le64(at * 8)
     dip = dip_of(word)
     lows[at] = Depth(depth - dip)
     dips[at] = u8(dip)
@@ -83,7 +86,7 @@ fn with_lows(take words: List<u64>, size: Size, deepest: Int) -> Shape {
     upper_lows.push(replace(edit level, above))
   }
 
-  Shape { words, lows, upper_lows, dips, deepest, size }
+  Shape { bytes, lows, upper_lows, dips, deepest, size }
 }
 
 fn level_above(lows: [Depth]) -> List<Depth> {
@@ -93,20 +96,23 @@ fn level_above(lows: [Depth]) -> List<Depth> {
   above
 }
 
-// Has a bit for each of the 64 brackets after this one, which is set if it opens.
-pub inline fn Shape.opens_from(self, bit: Int) -> u64 { ~@brackets(bit) }
+inline fn Shape.word(self, at: Int) -> u64 { @bytes.load_le64(at * 8) }
 
-// The 64 brackets after a bit.
-inline fn Shape.brackets(self, bit: Int) -> u64 {
-  // This takes two shifts, since a single one would be by 64 if the bit starts a word.
-  (@words[bit >> 6] >> (bit & 63)) | ((@words[(bit >> 6) + 1] <<% 1) <<% (63 - (bit & 63)))
-}
+// Any read of the brackets beside a cut gets at least this many, and reaches the edge of its word.
+const brackets_read = 57
 
-// The 64 brackets before a bit, as a walk away from it. Before the first, it only goes down.
-inline fn Shape.brackets_before(self, bit: Int) -> u64 {
+// Has a bit for each of the brackets after a cut, which is set if it opens.
+pub inline fn Shape.opens_from(self, bit: Int) -> u64 { (~@bytes.load_le64(bit >> 3)) >> (bit & 7) }
+
+// The same for closes.
+inline fn Shape.closes_from(self, bit: Int) -> u64 { @bytes.load_le64(bit >> 3) >> (bit & 7) }
+
+// Has a bit for each of the brackets before a cut, nearest first, which is set if it opens.
+inline fn Shape.opens_before(self, bit: Int) -> u64 {
   require bit > 0
 
-  backward(if bit >= 64 { @brackets(bit - 64) } else { @words[0] <<% (64 - bit) })
+  first = max(((bit + 7) >> 3) - 8, 0)
+  ((~@bytes.load_le64(first)) <<% (first * 8 + 64 - bit)).reverse_bits()
 }
 
 // The cut just after the close of the value before this one.
@@ -119,13 +125,13 @@ inline fn Shape.cut_before(self, index: Int) -> Cut {
   first = (2 * index - 1) >> 6
   last = min(2 * index + @deepest, 2 * @size) >> 6
   at = first + (last - first).partition_point(i => @word_start(first + i + 1).index < index)
-  Cut { index, bit: at * 64 + step_down(@words[at], index - 1 - @word_start(at).index) + 1 }
+  Cut { index, bit: at * 64 + step_down(@word(at), index - 1 - @word_start(at).index) + 1 }
 }
 
 // The cut before the close of the innermost bracket that's open at this one, or else the last cut.
 // If a value opens here, that skips it with all that it's the minimum of.
 pub inline fn Shape.skip(self, cut: Cut) -> Cut {
-  near = fall(@brackets(cut.bit), 1)
+  near = fall(@closes_from(cut.bit), 1)
   if near < 63 {
     return Cut { index: cut.index + (near >> 1), bit: cut.bit + near }
   }
@@ -133,7 +139,7 @@ pub inline fn Shape.skip(self, cut: Cut) -> Cut {
   depth = cut.depth()
   if depth == 0 { return Cut { index: @size, bit: 2 * @size } }
   at = @next_word_below((cut.bit >> 6) + 1, Depth(depth))
-  cut_at(at * 64 + fall(@words[at], @start_depth(at) - depth + 1), depth)
+  cut_at(at * 64 + fall(@word(at), @start_depth(at) - depth + 1), depth)
 }
 
 // The cut before the innermost bracket that's open at this one.
@@ -141,11 +147,11 @@ inline fn Shape.enclosing(self, cut: Cut) -> Cut {
   require cut.depth() > 0
 
   depth = cut.depth()
-  near = fall(@brackets_before(cut.bit), 1)
+  near = fall(@opens_before(cut.bit), 1)
   if near < 63 { return cut_at(cut.bit - near - 1, depth - 1) }
 
   at = @last_word_below((cut.bit >> 6) - 1, Depth(depth))
-  cut_at(at * 64 + 63 - fall(backward(@words[at]), @start_depth(at + 1) - depth + 1), depth - 1)
+  cut_at(at * 64 + 63 - fall(backward(@word(at)), @start_depth(at + 1) - depth + 1), depth - 1)
 }
 
 // The brackets between two cuts.
@@ -188,9 +194,9 @@ pub simd fn Shape.outline(self, from_index: Int, to_index: Int) -> Outline {
 inline fn Shape.start_of_opens(self, bit: Int, limit: Int) -> Int {
   var start = bit
   while start > limit {
-    opens = (~@brackets_before(start)).trailing_zeros()
+    opens = (~@opens_before(start)).trailing_zeros()
     start -= opens
-    if opens < 64 { break }
+    if opens < brackets_read { break }
   }
 
   max(start, limit)
@@ -199,14 +205,20 @@ inline fn Shape.start_of_opens(self, bit: Int, limit: Int) -> Int {
 // Starts to load what's kept about the values from one index up to another.
 pub inline fn Shape.prefetch(self, from: Size, to: Size) {
   (first, last) = (from / 32, to / 32 + 1)
-  for at in first..last + 8 by 8 { @words.prefetch(at) }
+  for at in first..last + 8 by 8 { @bytes.prefetch(at * 8) }
   for at in first..last + 16 by 16 { @lows.prefetch(at) }
   for at in first..last + 64 by 64 { @dips.prefetch(at) }
 }
 
+// Starts to load what's kept about the brackets near one.
+pub inline fn Shape.prefetch_at(self, bit: Int) {
+  @bytes.prefetch(bit >> 3)
+  @lows.prefetch(bit >> 6)
+}
+
 // The memory that the shape and its tree take.
 pub fn Shape.bits(self) -> Int {
-  @words.size * 64 + @dips.size * 8 + (@lows.size + @upper_lows.sum(level => level.size)) * 32
+  (@bytes.size + @dips.size) * 8 + (@lows.size + @upper_lows.sum(level => level.size)) * 32
 }
 
 inline fn Shape.start_depth(self, at: Int) -> Int { Int(@lows[at]) + Int(@dips[at]) }
