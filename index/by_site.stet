@@ -104,7 +104,12 @@ simd fn deal<F: Format>(
 
 // Each site's records in order, including those of sensitive species. A site has room for all of
 // its sightings, and uses the start of it.
-pub type BySite<R: Plain> { records: List<R>, starts: List<Int>, sizes: List<Int> }
+pub type BySite<R: Plain> {
+  records: List<R>,
+  starts: List<Int>,
+  sizes: List<Int>,
+  pub extent: Extent,
+}
 
 pub fn sorted<F: Format>(format: F, sightings: [Sighting], survey: Survey) -> BySite<F.Record> {
   chunks = chunks_of(sightings)
@@ -117,7 +122,7 @@ pub fn sorted<F: Format>(format: F, sightings: [Sighting], survey: Survey) -> By
     sorting.sort_into(format, dealt.map(chunk => chunk.site(site)), format.keys().bits, edit room)
   })
 
-  BySite { records, starts, sizes }
+  BySite { records, starts, sizes, extent: survey.extent }
 }
 
 pub fn BySite.site(self, site: Int) -> [R] { @records[@starts[site]..][..@sizes[site]] }

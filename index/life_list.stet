@@ -15,6 +15,7 @@ pub type LifeLists { rows: List<Row>, positions: Packed, probes: Packed }
 // Where one place's list is. It's empty if the place has none.
 pub type Part { from: Size, to: Size }
 
+pub fn Part.empty() -> Part { Part { from: 0, to: 0 } }
 pub fn Part.is_empty(self) -> Bool { @from == @to }
 
 pub type Builder { rows: List<Row> = [], positions: List<Number> = [], probes: List<Number> = [] }

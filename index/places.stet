@@ -73,12 +73,13 @@ fn timeline_of<F: Format>(
   is_sensitive: [Bool],
 ) -> Timeline {
   var all = List<F.Record>(), bounds: List<Int> = [0]
+  all.reserve_exact(places.sum(sites => if sites is [only] { by_site.site(only).size } else { 0 }))
   for sites in places {
     add_visible(format, sites.map(site => by_site.site(site)), is_sensitive, edit all)
     bounds.push(all.size)
   }
 
-  Timeline.new(bounds, is_sensitive.size, position => format.row(all[position]))
+  Timeline.new(format, all, bounds, by_site.extent)
 }
 
 // Adds the rows that may be shown for a place, given those of each of its sites that has sightings.
@@ -103,7 +104,6 @@ simd fn add_visible<F: Format>(
   }
 
   for records in sites {
-    all.reserve(records.size)
     for record in records {
       if not is_sensitive[format.row(record).species] { all.push(record) }
     }

@@ -1,9 +1,10 @@
 // Lists and sets of species' numbers, in one form for the usual few species and one for any number.
+import ../succinct/range_min { Shape }
 
 // With more species than this, clearing a byte for each would cost more than a short search.
 const few_species = 1 << 14
 
-pub fn are_few(species_count: Size) -> Bool { species_count <= few_species }
+fn are_few(species_count: Size) -> Bool { species_count <= few_species }
 
 // The species of each row, in two orders. A probe reads `by_slot`, so it needn't know the row's
 // position.
@@ -11,19 +12,37 @@ pub data Orders<S: Plain> { by_position: List<S>, by_slot: List<S> }
 
 pub type Columns = few(Orders<u16>) | many(Orders<u32>)
 
-pub trait Stored: Plain {
-  number(self) -> u32
-  holding(number: u32) -> Self
+// Starts with just the rows' own order.
+pub simd fn Columns.new(species_count: Size, size: Size, species_at: fn(Int) -> u32) -> Columns {
+  if are_few(species_count) {
+    :few(Orders { by_position: List.filled_by(size, at => u16(species_at(at))), by_slot: [] })
+  } else {
+    :many(Orders { by_position: List.filled_by(size, species_at), by_slot: [] })
+  }
 }
+
+// Adds the order of slots in the notes' shape, and returns that shape.
+pub fn Columns.add_slots(edit self, notes: [Int]) -> Shape {
+  match edit self {
+    :few(orders) => orders.add_slots(notes)
+    :many(orders) => orders.add_slots(notes)
+  }
+}
+
+fn Orders.add_slots(edit self, notes: [Int]) -> Shape {
+  (shape, by_slot) = Shape.new(notes, @by_position)
+  @by_slot = by_slot
+  shape
+}
+
+pub trait Stored: Plain { number(self) -> u32 }
 
 pub u16 is Stored {
   inline fn number(self) -> u32 { self }
-  inline fn holding(number: u32) -> u16 { u16(number) }
 }
 
 pub u32 is Stored {
   inline fn number(self) -> u32 { self }
-  inline fn holding(number: u32) -> u32 { number }
 }
 
 pub inline fn Columns.at(self, position: Int) -> u32 {

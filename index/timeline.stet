@@ -11,10 +11,10 @@ import ../succinct/range_min { Shape }
 import ../succinct/rising { Rising }
 import ./days { Day }
 import ./life_list { LifeLists, Part }
-import ./rows { Row }
+import ./rows { Extent, Format, Row }
 import ./scan
 import ./search { Appearances, Run }
-import ./species { Columns, Orders, SpeciesSet, Stored }
+import ./species { Columns, SpeciesSet }
 
 // One place's rows. A row's day plus `offset` is its time.
 type Section {
@@ -23,8 +23,8 @@ type Section {
   offset: Int,
   first_day: Day,
   last_day: Day,
-  species_count: Size,
-  life_list: Part,
+  species_count: Size = 0,
+  life_list: Part = Part.empty(),
 }
 
 // The rows are kept a column at a time. Each place's times start where the last one's ended, so
@@ -41,66 +41,93 @@ pub type Timeline {
 
 // Indexes the rows of some places, which are numbered from 0. Each place's rows are in order, and
 // run from one of the bounds up to the next.
-pub simd fn Timeline.new(bounds: [Int], species_count: Size, row_at: fn(Int) -> Row) -> Timeline {
-  size = bounds[bounds.size - 1]
-  var sections = List<Section>(), life_lists = life_list.Builder.new()
-  var times = List<Number>(), notes = List<Int>(), largest = 0
-  var last_seen = List.filled(species_count, -1), firsts = List<Number>()
+pub fn Timeline.new<F: Format>(
+  format: F,
+  take records: List<F.Record>,
+  bounds: [Int],
+  extent: Extent,
+) -> Timeline {
+  var sections = List<Section>(), time = 0
+  sections.reserve_exact(bounds.size - 1)
   for place in 0..bounds.size - 1 {
     (from, to) = (bounds[place], bounds[place + 1])
-    (first_day, last_day) = if from < to {
-      (row_at(from).day, row_at(to - 1).day)
-    } else {
-      (Day(0), Day(0))
-    }
+    first_day = if from < to { format.row(records[from]).day } else { 0 }
+    last_day = if from < to { format.row(records[to - 1]).day } else { 0 }
+    sections.push(Section { from, to, offset: time - Int(first_day), first_day, last_day })
+    time += Int(last_day - first_day)
+  }
 
-    offset = (times.last() else 0) - Int(first_day)
-    firsts.clear()
-    for position in from..to {
-      row = row_at(position)
-      note = replace(edit last_seen[row.species], position)
-      if note < from { firsts.push(position) }
-      notes.push(note)
-      times.push(Int(row.day) + offset)
-      largest = max(largest, row.sighting)
-    }
+  times = times_of(format, records, sections)
+  sightings = sightings_of(format, records, extent.largest_sighting)
 
-    part = life_lists.add(to - from, firsts, row_at)
-    sections.push(Section {
-      from,
-      to,
-      offset,
-      first_day,
-      last_day,
-      species_count: firsts.size,
-      life_list: part,
+  // The records are dropped before the notes are made, which take as much room.
+  var columns = Columns.new(
+    extent.species_count,
+    records.size,
+    position => format.row(records[position]).species,
+  )
+  records = []
+  var life_lists = life_list.Builder.new()
+  notes = notes_of(columns, extent.species_count, edit sections, (section, firsts) => {
+    life_lists.add(section.to - section.from, firsts, position => Row {
+      day: Day(times.get(position) - section.offset),
+      species: columns.at(position),
+      sighting: sightings.get(position),
     })
-  }
+  })
 
-  (shape, columns) = if species.are_few(species_count) {
-    (made, orders) = shape_of<u16>(notes, row_at)
-    (made, Columns.few(orders))
-  } else {
-    (made, orders) = shape_of<u32>(notes, row_at)
-    (made, Columns.many(orders))
-  }
-
+  shape = columns.add_slots(notes)
   Timeline {
     sections,
-    times: Rising.of(times),
-    sightings: Packed.new(size, largest, position => row_at(position).sighting),
+    times,
+    sightings,
     species: columns,
     shape,
     life_lists: life_lists.finish(),
-    species_count,
+    species_count: extent.species_count,
   }
 }
 
-inline fn shape_of<S: Stored>(notes: [Int], row_at: fn(Int) -> Row) -> (Shape, Orders<S>) {
-  by_position = List.filled_by(notes.size, position => S.holding(row_at(position).species))
-  var by_slot = List.filled(notes.size, S.holding(0))
-  shape = Shape.new(notes, (slot, position) => { by_slot[slot] = by_position[position] })
-  (shape, Orders { by_position, by_slot })
+simd fn times_of<F: Format>(format: F, records: [F.Record], sections: [Section]) -> Rising {
+  // The rows are asked for nearly in order, so a row's place is at or beside the last one's.
+  var place = 0, section = copy sections[0]
+  Rising.new(records.size, position => {
+    while position >= section.to or position < section.from {
+      place += if position < section.from { -1 } else { 1 }
+      section = sections[place]
+    }
+
+    Int(format.row(records[position]).day) + section.offset
+  })
+}
+
+simd fn sightings_of<F: Format>(format: F, records: [F.Record], largest: Number) -> Packed {
+  Packed.new(records.size, largest, position => format.row(records[position]).sighting)
+}
+
+// Notes where each row's species last appeared, or -1. The rows whose notes are before their place
+// are its life list, which `keep` is given.
+fn notes_of(
+  columns: Columns,
+  species_count: Size,
+  edit sections: [Section],
+  keep: fn(Section, [Number]) -> Part,
+) -> List<Int> {
+  var notes = List.filled(sections[sections.size - 1].to, 0)
+  var last_seen = List.filled(species_count, -1), firsts = List<Number>()
+  for edit section in sections {
+    firsts.clear()
+    for position in section.from..section.to {
+      note = replace(edit last_seen[columns.at(position)], position)
+      if note < section.from { firsts.push(position) }
+      notes[position] = note
+    }
+
+    section.species_count = firsts.size
+    section.life_list = keep(section, firsts)
+  }
+
+  notes
 }
 
 // Each species' first row in a stretch, in order, and how many probes a search for them takes.

@@ -15,7 +15,7 @@ fn timeline_of(places: [List<Row>], species_count: Size = 8) -> Timeline {
     bounds.push(all.size)
   }
 
-  Timeline.new(bounds, species_count, position => all[position])
+  Timeline.new(format, all, bounds, extent)
 }
 
 fn Timeline.probes(self, place: Int, first: Day, last: Day) -> Int {
@@ -68,7 +68,7 @@ test "a life list gives what a search would, up to any day" {
   var searched = copy timeline
   for edit section in searched.sections {
     expect not section.life_list.is_empty()
-    section.life_list = life_list.Builder.new().add(0, [], _ => sighted(0, 0, 0))
+    section.life_list = Part.empty()
   }
 
   for place in 0..2 {

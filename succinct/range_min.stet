@@ -46,29 +46,58 @@ pub type Shape {
   pub readonly size: Size,
 }
 
-// Makes a sequence's shape, and calls `place` with each value's slot and index.
-pub fn Shape.new(values: [Int], place: fn(Int, Int)) -> Shape {
-  var bytes = List<u8>.filled((values.size / 32 + 2) * 8, 0)
+// How many waiting values a new one is compared with at once.
+const batch = 4
 
-  // The brackets are written from the last. These values have their close, but not yet their open.
-  var waiting = List<Int>(), slot = values.size, deepest = 0
-  for index, value in reverse values {
-    while waiting.last() is some(later) and values[later] >= value {
-      _ = waiting.pop()
-      slot -= 1
-      place(slot, later)
+// Makes a sequence's shape. Each value has a label, and those are returned in order of slot.
+pub simd fn Shape.new<T: Plain>(values: [Int], labels: [T]) -> (Shape, List<T>) {
+  require labels.size == values.size
+
+  size = values.size
+  var bytes = List<u8>.filled((size / 32 + 2) * 8, 0)
+  blank = labels.first() else return (with_lows(bytes, 0, 0), [])
+
+  // The brackets are written from the last. The `depth` values that have their close but not yet
+  // their open are on a stack, with the largest on top. A batch of spare items is below the stack,
+  // and below the slots.
+  var stack = List.filled(batch, Int.min_value()), stack_labels = List.filled(batch, blank)
+  var by_slot = List.filled(size + batch, blank)
+  var depth = 0, deepest = 0, slot = size
+  for index in reverse 0..size {
+    value = values[index]
+
+    // How many values open here comes in no pattern. So a whole batch is compared and copied, and
+    // the excess is written over later.
+    loop {
+      // As a loop this would be a vector, whose load has to wait for the last value's store.
+      top = stack[depth..depth + batch]
+      larger =
+        Int(top[0] >= value) + Int(top[1] >= value) + Int(top[2] >= value) + Int(top[3] >= value)
+      by_slot[slot..slot + batch].copy_from(stack_labels[depth..depth + batch])
+      opens = min(larger, depth)
+      depth -= opens
+      slot -= opens
+      if opens < batch { break }
     }
 
-    waiting.push(index)
-    deepest = max(deepest, waiting.size)
+    if depth == deepest {
+      deepest += 1
+      stack.push(value)
+      stack_labels.push(blank)
+    }
+
+    stack[depth + batch] = value
+    stack_labels[depth + batch] = labels[index]
+    depth += 1
     bytes[(slot + index) >> 3] |= u8(1) << ((slot + index) & 7)
   }
 
-  for first_slot, index in waiting { place(first_slot, index) }
-  with_lows(bytes, values.size, deepest)
+  by_slot[batch..batch + depth].copy_from(stack_labels[batch..batch + depth])
+  by_slot.remove_range(0, batch)
+  (with_lows(bytes, size, deepest), by_slot)
 }
 
-fn with_lows(take bytes: List<u8>, size: Size, deepest: Int) -> Shape {
+simd fn with_lows(take bytes: List<u8>, size: Size, deepest: Int) -> Shape {
   words = bytes.size / 8
   var lows = List<Depth>.filled(words + fan_out, Depth.max_value())
   var dips = List<u8>.filled(words, 0), depth = 0

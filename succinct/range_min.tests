@@ -4,8 +4,7 @@ import random
 data Built { shape: Shape, indexes: List<Int> }
 
 fn build(values: [Int]) -> Built {
-  var indexes = List.filled(values.size, -1)
-  shape = Shape.new(values, (slot, index) => { indexes[slot] = index })
+  (shape, indexes) = Shape.new(values, List.filled_by(values.size, index => index))
   Built { shape, indexes }
 }
 

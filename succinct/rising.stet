@@ -17,15 +17,16 @@ pub type Rising {
   sign_shift: Int where 0 <= it <= 63,
 }
 
-pub fn Rising.of(numbers: [Number]) -> Rising {
-  var firsts = List<Number>(), largest = 0
-  firsts.reserve_exact(numbers.size.ceil_div(block_size))
-  for block in numbers.chunks(block_size) {
-    firsts.push(block[0])
-    largest = max(largest, block[block.size - 1] - block[0])
-  }
+// Keeps `number_at(0)` and those after it.
+pub inline fn Rising.new(size: Size, number_at: fn(Int) -> Number) -> Rising {
+  var largest = 0
+  firsts = List.filled_by(size.ceil_div(block_size), block => {
+    first = number_at(block * block_size)
+    largest = max(largest, number_at(min((block + 1) * block_size, size) - 1) - first)
+    first
+  })
 
-  distances = Packed.new(numbers.size, largest, at => numbers[at] - firsts[at / block_size])
+  distances = Packed.new(size, largest, at => number_at(at) - firsts[at / block_size])
 
   lowest = firsts.first() else 0
   span = (firsts.last() else 0) - lowest
