@@ -36,8 +36,7 @@ pub trait Format: Plain {
   row(self, record: Self.Record) -> Row
   key(self, record: Self.Record) -> u64
 
-  // Of two records, the one with the later key, or if they have the same, the lower sighting.
-  // `second`'s key is never the earlier.
+  // The second of two records, unless the first has the same key and a lower sighting.
   winner(self, first: Self.Record, second: Self.Record) -> Self.Record
 }
 

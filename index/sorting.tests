@@ -46,6 +46,7 @@ test "both formats sort and merge as a plain sort does, with any number of passe
     extent_of(1, 1, 9),
     extent_of(1, 5, 0),
     extent_of(300, 2, 1000),
+    extent_of(200, 600, 1000),
     extent_of(10_000, 600, (1 << 40) - 1),
     extent_of(3_000_000, 1 << 32, 1023),
   )
