@@ -117,10 +117,24 @@ pub fn sorted<F: Format>(format: F, sightings: [Sighting], survey: Survey) -> By
   var starts: List<Int> = [0]
   for site in 0..survey.sites.ids.size { starts.push(dealt.sum(chunk => chunk.ends[site])) }
 
+  // Small sites share a job, so that a small index starts no threads.
+  var jobs: List<Int> = [0]
+  for site in 1..starts.size {
+    is_full = starts[site] - starts[jobs[jobs.size - 1]] >= least_chunk_size
+    if is_full or site == starts.size - 1 { jobs.push(site) }
+  }
+
   var records = List.filled(sightings.size, format.blank())
-  sizes = parallel.map_parts(edit records, starts, (site, edit room) => {
-    sorting.sort_into(format, dealt.map(chunk => chunk.site(site)), format.keys().bits, edit room)
-  })
+  sizes = parallel
+    .map_parts(edit records, jobs.map(site => starts[site]), (job, edit room) => {
+      (first, end) = (jobs[job], jobs[job + 1])
+      List.filled_by(end - first, i => {
+        pieces = dealt.map(chunk => chunk.site(first + i))
+        edit out = room[starts[first + i] - starts[first]..starts[first + i + 1] - starts[first]]
+        sorting.sort_into(format, pieces, format.keys().bits, edit out)
+      })
+    })
+    .flatten()
 
   BySite { records, starts, sizes, extent: survey.extent }
 }

@@ -15,6 +15,11 @@ pub type Appearances { range: Run, gaps: List<Run>, pub readonly size: Int }
 // find, and one for each gap.
 pub fn Appearances.probes(self) -> Int { @size + @gaps.size }
 
+// The appearances in a range that's known to repeat no species.
+pub fn all_of(range: Run) -> Appearances {
+  Appearances { range, gaps: [], size: range.to - range.from }
+}
+
 // Searches a range, and adds its species to `seen`, which starts empty. `after_gap` is told where
 // each gap ends, so that it can start to load the rows there.
 pub fn first_appearances(

@@ -214,8 +214,14 @@ simd fn Timeline.rows_at(self, positions: [Int], stretch: Stretch) -> List<Row> 
 
 fn Stretch.run(self) -> Run { Run { from: @from, to: @to } }
 
+// A species has only one row in a day, so such a stretch needs no search.
+inline fn Timeline.is_one_day(self, stretch: Stretch) -> Bool {
+  stretch.to - stretch.from < 2 or @times.get(stretch.from) == @times.get(stretch.to - 1)
+}
+
 // Searches a stretch whose rows will be wanted, and loads them meanwhile.
 fn Timeline.search(self, stretch: Stretch) -> Appearances {
+  if @is_one_day(stretch) { return search.all_of(stretch.run()) }
   for at in stretch.from..min(stretch.to, stretch.from + 64) by 16 { @sightings.prefetch(at) }
   by_position: [u16] = if @species is :few(orders) { orders.by_position } else { [] }
   var seen = SpeciesSet.new(@species_count)
@@ -244,6 +250,7 @@ pub fn Timeline.census(self, stretch: Stretch) -> Census {
 // The size of a stretch's listing.
 pub fn Timeline.count(self, stretch: Stretch) -> Size {
   if stretch.is_on_life_list() { return @listing(stretch).rows().size }
+  if @is_one_day(stretch) { return stretch.to - stretch.from }
   if @species is :few(orders) {
     numbers = orders.by_position[stretch.from..stretch.to]
     if scan.count(numbers, stretch.section.species_count, @species_count) is some(count) {
