@@ -11,9 +11,10 @@ pub type Rising {
   firsts: List<Number>,
   distances: Packed,
 
-  // Sign i is how many blocks start below firsts[0] + (i << sign_shift). A search of all the blocks
+  // Sign i is how many blocks start below lowest + (i << sign_shift). A search of all the blocks
   // would wait for memory at most of its steps, and this leaves it only a few.
   signs: Packed,
+  lowest: Number,
   sign_shift: Int where 0 <= it <= 63,
 }
 
@@ -37,7 +38,7 @@ pub inline fn Rising.new(size: Size, number_at: fn(Int) -> Number) -> Rising {
     below
   })
 
-  Rising { firsts, distances, signs, sign_shift }
+  Rising { firsts, distances, signs, lowest, sign_shift }
 }
 
 pub inline fn Rising.get(self, index: Size) -> Number {
@@ -50,9 +51,9 @@ pub data Near { from: Size, to: Size, wanted: Int }
 
 // Starts a search from `from` up to `to`, for the first number that's at least `wanted`.
 pub inline fn Rising.near(self, from: Size, to: Size, wanted: Int) -> Near {
-  if from >= to or wanted <= @firsts[0] { return Near { from, to: from, wanted } }
+  if from >= to or wanted <= @lowest { return Near { from, to: from, wanted } }
 
-  sign = min((wanted - @firsts[0]) >> @sign_shift, @signs.size - 2)
+  sign = min((wanted - @lowest) >> @sign_shift, @signs.size - 2)
   low = @signs.get(sign)
   below = low + @firsts[low..@signs.get(sign + 1)].partition_point(first => first < wanted)
   start = (below - 1) * block_size
