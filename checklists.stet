@@ -70,7 +70,8 @@ pub fn Index.new(
   sensitive: [SpeciesId],
   regions: Map<RegionId, List<SiteId>> = Map(),
 ) -> Index {
-  tested claim every number, id in result.species.ids {
+  claim result.is_sensitive.size == result.species.ids.size
+  claim every number, id in result.species.ids {
     result.is_sensitive[number] == sensitive.has(SpeciesId(id))
   }
 
@@ -98,7 +99,7 @@ fn places_of<F: Format>(
 
 // Lists each species that was seen at a place in a period, with its earliest sighting there.
 pub fn Index.checklist(self, place: Place, period: Period) -> Checklist fails UnknownRegion {
-  tested claim fails == (place is :region(region) and not @places.has_region(region))
+  claim fails == (place is :region(region) and not @places.has_region(region))
   tested claim if succeeds { result.probes <= 2 * result.entries.size + 1 }
   tested claim if succeeds {
     every i, entry in result.entries {
@@ -106,10 +107,11 @@ pub fn Index.checklist(self, place: Place, period: Period) -> Checklist fails Un
     }
   }
 
-  tested claim if succeeds {
+  claim if succeeds {
     every entry in result.entries {
-      @species.number_of(u32(entry.species)) is some(number)
-        and (entry.sighting is none) == @is_sensitive[number]
+      any number, id in @species.ids {
+        id == u32(entry.species) and @is_sensitive.get(number) == (entry.sighting is none)
+      }
     }
   }
 

@@ -92,8 +92,8 @@ simd fn add_visible<F: Format>(
   is_sensitive: [Bool],
   edit all: List<F.Record>,
 ) {
-  tested claim if sites.size < 2 {
-    every record in all[old all.size..] { not is_sensitive[format.row(record).species] }
+  claim if sites.size < 2 {
+    every at in old all.size..all.size { is_sensitive.get(format.row(all[at]).species) == false }
   }
 
   if sites.size >= 2 {
@@ -103,10 +103,13 @@ simd fn add_visible<F: Format>(
     return
   }
 
-  for records in sites {
-    for record in records {
-      if not is_sensitive[format.row(record).species] { all.push(record) }
+  only = sites.first() else return
+  for record in only {
+    invariant every at in old all.size..all.size {
+      is_sensitive.get(format.row(all[at]).species) == false
     }
+
+    if not is_sensitive[format.row(record).species] { all.push(record) }
   }
 }
 
