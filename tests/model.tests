@@ -142,3 +142,24 @@ test "a forum of a few common birds and many rare ones gets the plain version's 
     }
   }
 }
+
+// The sizes straddle those at which sorting changes its method and a place gets a life list.
+test "a forum of any proportions gets the plain version's answers" (seed: u64) {
+  var rng = random.new(seed)
+  (species, days, ids) = (1 << rng.below(6), 1 << rng.below(8), 1 << rng.below(63))
+  forum = Forum {
+    sightings: List.filled_by(1 << rng.below(10), _ => Sighting {
+      id: SightingId(rng.below(ids)),
+      site: SiteId(rng.below(rng.below(4) + 1)),
+      species: SpeciesId(rng.below(rng.below(species) + 1)),
+      date: day(rng.below(days)),
+    }),
+    sensitive: [3],
+    regions: Map.of_pairs([(RegionId(0), List.filled_by(3, i => SiteId(i))), (1, [3, 4])]),
+  }
+
+  index = Index.new(forum.sightings, forum.sensitive, forum.regions)
+  place = places()[rng.below(places().size)]
+  periods = List.filled_by(2, _ => between(rng.between(-days / 2, days), rng.between(0, days)))
+  expect_agreement(forum, index, place, periods[0], periods[1])
+}
