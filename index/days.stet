@@ -1,5 +1,4 @@
 // Turns dates into numbers that keep their order, and back.
-import hint
 import time { Date }
 
 // Every month gets 32 numbers, so that neither direction needs to know how long a month is.
@@ -13,8 +12,8 @@ pub inline fn date_of(number: Day) -> Date {
   months = number >> 5
   (year, month, day) = (Int(months / 12), Int(months % 12), Int(number & 31))
 
-  // A Date's own check branches on its month, which comes in no pattern. This makes it needless.
+  // A Date's own check branches on its month, which comes in no pattern. After this one, the
+  // compiler leaves that out for every date but 29 February.
   if 1 <= day <= shortest_months[month] { return Date { year, month: month + 1, day } }
-  hint.cold_path()
   Date { year, month: month + 1, day }
 }
