@@ -28,5 +28,7 @@
 - A site that the index has never heard of has an empty checklist, just like one that has only had
   sensitive species. A region that wasn't declared is refused.
 - Regions may overlap, and may name a site twice or name one that has no sightings.
+- `probes` is one for each species, and one for each run of rows that only repeat a species. A list
+  that needs no search, because it's on a life list or within one day, reports that same number.
 - Sightings' ids are only handed back, so nothing checks that they're unique.
 - `new_since` accepts any two periods, even if they overlap or the "earlier" one is later.

@@ -33,9 +33,9 @@ fn main() {
 | `Index.new(sightings, sensitive, regions)` | An index. `regions` is optional, and maps each RegionId to its sites. |
 | `checklist(place, period)` | Each species once, in order of first date and then of species, and how many probes that took. |
 | `count(place, period)` | How many species are on that list. |
-| `first_date(place, period, species)` | One species' date on that list, if it's there. It costs as much as the list. |
+| `first_date(place, period, species)` | One species' date on that list, if it's there. It's usually much quicker than the list. |
 | `new_since(place, period, earlier)` | The entries whose species aren't on the earlier period's list. It costs as much as both lists. |
-| `footprint()` | The index's size, apart from its map of places and its set of sensitive species. |
+| `footprint()` | The index's size, apart from its tables of places and species. |
 
 A place is `:site(id)`, `:region(id)` or `:everywhere`. A period includes its first and last days. If
 a species was seen several times on its first date, the entry has the lowest sighting id. An index
@@ -50,40 +50,56 @@ demo/main.stet is a longer example: `stet build demo/main.stet -o tmp/demo && tm
 ## How it works
 Each place's sightings are sorted by date, and only one *row* is kept for a species on a day. Each
 row is noted with where its species last appeared, so the smallest note in a stretch is at a first
-appearance. A *probe* finds that row, and the search goes on to its left and right until it meets
-species that it has already found (index/timeline.stet). The notes aren't kept, just their shape,
-which finds a range's minimum in constant time (succinct/range_min.stet). Apart from its probes, a
-query makes two binary searches of the place's days, of at most 22 steps each.
+appearance. A *probe* looks at that row, and the search goes on to its left and right until it meets
+species that it has already found (index/search.stet). The notes aren't kept, just their shape
+(succinct/range_min.stet). That's written in the order of the search, so the row after a find is
+simply the next. Skipping the rows after a wasted probe takes one step for up to about 30 rows, and
+one or two more each time that the distance grows 16 times. Apart from its probes, a query makes two
+short searches for its days, and with up to 16,384 species it clears a byte for each.
 
-These times are for made-up sightings of 600 species at 2,000 sites in 20 regions, over 30 years, on
-one core. To repeat them: `stet build bench/main.stet -o tmp/bench && tmp/bench 10000000`.
+There are three shortcuts, which don't change any answer.
+- A place with at least four rows for each species keeps its *life list*, which is each species'
+  first row ever. That answers any period that starts with the place's records, or before them.
+- A stretch within one day repeats no species.
+- `count` and `first_date` read a short stretch's species directly. They give up and search after
+  about 48 rows for each species that's been counted, or 16,384 rows for a date.
 
-| Sightings | Build | Rows | Shape, per row | The rest, per row | A site's year | Everywhere, 30 years |
-|-|-|-|-|-|-|-|
-| 100,000 | 0.04 s | 273,000 | 2.9 bits | 76 bits | 20 species, 2 µs | 539 species, 52 µs |
-| 10 million | 2.6 s | 14.7 million | 3.2 bits | 67 bits | 193 species, 21 µs | 600 species, 52 µs |
-| 100 million | 25 s | 83.5 million | 3.3 bits | 64 bits | 349 species, 52 µs | 600 species, 40 µs |
+## Speed
+These times are for made-up sightings of 600 species at 2,000 sites in 20 regions, over 30 years.
+The build uses four cores, and takes about three times as long on one. A query uses one. Times on
+this kind of shared machine vary by a quarter or more.
+
+Indexing ten million sightings takes 0.3 s, and 200,000 mixed questions then take 1.1 s. The program
+peaks at 630 MB, of which 380 MB is its own list of sightings and 120 MB is the index. That's
+bench/load.stet. bench/unusual.stet times forums of other kinds, and this table is from
+`stet build bench/main.stet -o tmp/bench && tmp/bench 10000000`.
+
+| Sightings | Build | Rows | Shape, per row | The rest, per row | A site's year | Everywhere, a year | Everywhere, 30 years |
+|-|-|-|-|-|-|-|-|
+| 100,000 | 0.008 s | 273,000 | 3.3 bits | 66 bits | 20 species, 2 µs | 255 species, 9 µs | 539 species, 2 µs |
+| 10 million | 0.3 s | 14.7 million | 3.3 bits | 67 bits | 193 species, 11 µs | 580 species, 25 µs | 600 species, 3 µs |
+| 100 million | 2.3 s | 83.5 million | 3.3 bits | 66 bits | 349 species, 21 µs | 598 species, 18 µs | 600 species, 2 µs |
 
 A sighting can have a row for its site, for each of its regions and for everywhere. Building peaks at
-about 100 bytes for each sighting, including the caller's list of them.
+about 60 bytes for each sighting, including the caller's list of them. It takes more if a date, a
+species and an id don't fit in 64 bits together.
 
 ## What's proved
 These hold for every call that returns.
-- No species is on a checklist twice, and `count` is that list's length.
-- A checklist of k species takes at most 2k + 1 probes.
 - A checklist has a sighting id for every entry except those of sensitive species, which never do.
-- `new_since` has exactly the entries of the period's checklist whose species aren't on the earlier
-  one's, and takes as many probes as the two of them.
-- The rows that are picked for a single site, or for a place where only one site has sightings,
-  have no sensitive species. That the index then stores and searches just those rows is only tested.
+- The rows that are picked for a place with fewer than two sites have no species that's marked as
+  sensitive. Counting a place's sites, and that the index then stores and searches just those rows,
+  are only tested.
 
 ## What's only tested
-- That a checklist misses no species, has none from outside its place and period, and gives the
-  earliest sighting; that `first_date` agrees with it; and that it takes at most 2k probes. These are
-  compared with a plain scan, on generated forums, and for checklists on three million sightings.
+- That a checklist has each species of its place and period once and no others, and gives the
+  earliest sighting; that `count` and `first_date` agree with it; that it takes at most 2k probes
+  for k species; and that `new_since` is the difference of two lists, with the probes of both. These
+  are compared with a plain scan, on generated forums and on up to three million sightings. Those
+  that checklists.stet marks `tested claim` are waiting for proofs.
 - That a site's answers, and their probes, are the same as if its sensitive sightings had never
   happened.
-- The packed columns, the range-minimum structure, and that its shape takes under four bits a row
-  once there are thousands of rows.
+- The sorting, the packed columns, the range-minimum structure, and that its shape takes under four
+  bits a row once there are thousands of rows.
 
 Indexes and arithmetic that the compiler couldn't show to be safe are checked at run time.

@@ -48,11 +48,11 @@ pub fn Period.new(first: Date, last: Date) -> Period fails BackwardPeriod {
 pub data Entry { species: SpeciesId, first_date: Date, sighting: SightingId? }
 
 // The entries are in order of date, and then of species. `probes` is how many rows of the index
-// were examined to find them.
+// a search examines to find them. It's the same if the index had the list ready, and didn't search.
 pub data Checklist { entries: List<Entry>, probes: Int }
 
 // An index has a row for each species on each day at each place. `shape_bits` is the size of the
-// range-minimum structure, and `table_bits` that of the rows.
+// range-minimum structure, and `table_bits` that of the rows and the life lists.
 pub data Footprint { rows: Size, shape_bits: Int, table_bits: Int }
 
 pub type Index {
@@ -64,7 +64,8 @@ pub type Index {
 }
 
 // Builds an index of sightings, which may be in any order. The sensitive species are left out of
-// each single site's answers. Regions may overlap, and each takes room for its own sightings.
+// each single site's answers. Regions may overlap, and each takes room for its own sightings. A
+// large index is built on all cores.
 pub fn Index.new(
   sightings: [Sighting],
   sensitive: [SpeciesId],
