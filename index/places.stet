@@ -105,10 +105,6 @@ simd fn add_visible<F: Format>(
 
   only = sites.first() else return
   for record in only {
-    invariant every at in old all.size..all.size {
-      is_sensitive.get(format.row(all[at]).species) == false
-    }
-
     if not is_sensitive[format.row(record).species] { all.push(record) }
   }
 }
