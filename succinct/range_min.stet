@@ -13,7 +13,14 @@
 //
 // Long skips use a tree with the smallest depth in each word, each 16 words, each 256 and so on.
 import masks { bitmask_x16 }
-import ./word { backward, dip_of, fall, rise_of, step_down }
+import ./bits { bit_at }
+import ./forest {
+  Forest, at_close, at_end, at_open, between_closes, closed_rises, closes_in_order, inside_brackets,
+  joins_the_chain, levels_fall_slowly, one_more_bit, slots_in_order, descendants_are_deeper,
+}
+import ./word { backward, dip_of, fall, height_after, rise_of, step_down }
+
+part proofs/range_min
 
 const fan_out = 16
 
@@ -44,7 +51,13 @@ pub type Shape {
 
   deepest: Int,
   pub readonly size: Size,
+  pub readonly forest: ProofOnly<Forest>,
 }
+  claim @size == @forest.size() and has_brackets(@bytes, @forest)
+  claim has_lows(@lows, @dips, @forest)
+  claim every height, level in @upper_lows {
+    is_above(level, if height == 0 { @lows } else { @upper_lows[height - 1] })
+  }
 
 // How many waiting values a new one is compared with at once.
 const batch = 4
@@ -52,10 +65,15 @@ const batch = 4
 // Makes a sequence's shape. Each value has a label, and those are returned in order of slot.
 pub simd fn Shape.new<T: Plain>(values: [Int], labels: [T]) -> (Shape, List<T>) {
   require labels.size == values.size
+  spec forest = Forest { values }
+
+  claim result.0.forest == forest
+  claim result.1.size == values.size and has_labels_from(result.1, 0, forest, labels)
 
   size = values.size
   var bytes = List<u8>.filled((size / 32 + 2) * 8, 0)
-  blank = labels.first() else return (with_lows(bytes, 0, 0), [])
+  prove has_closes_from(bytes, forest, size) by { starts_blank(bytes, forest) }
+  blank = labels.first() else return (with_lows(bytes, 0, 0, proof_only(forest)), [])
 
   // The brackets are written from the last. The `depth` values that have their close but not yet
   // their open are on a stack, with the largest on top. A batch of spare items is below the stack,
@@ -64,22 +82,50 @@ pub simd fn Shape.new<T: Plain>(values: [Int], labels: [T]) -> (Shape, List<T>) 
   var by_slot = List.filled(size + batch, blank)
   var depth = 0, deepest = 0, slot = size
   for index in reverse 0..size {
+    invariant depth == forest.level(index) + 1 and slot == index + depth and depth <= deepest
+    invariant stack.size == batch + deepest and stack_labels.size == stack.size
+    invariant every at in 0..batch { stack[at] == Int.min_value() }
+    invariant is_stacked(stack[batch..], depth, forest, index, values)
+    invariant is_stacked(stack_labels[batch..], depth, forest, index, labels)
+    invariant by_slot.size == size + batch
+      and has_labels_from(by_slot[batch..], slot, forest, labels)
+    invariant has_closes_from(bytes, forest, index)
+
     value = values[index]
+    proof levels_fall_slowly(forest, index, index + 1)
 
     // How many values open here comes in no pattern. So a whole batch is compared and copied, and
     // the excess is written over later.
     loop {
+      invariant forest.level(index) <= depth <= forest.level(index + 1) + 1
+      invariant slot == index + 1 + depth
+      invariant by_slot.size == size + batch
+      invariant has_labels_from(by_slot[batch..], slot, forest, labels)
+
       // As a loop this would be a vector, whose load has to wait for the last value's store.
       top = stack[depth..depth + batch]
       larger =
         Int(top[0] >= value) + Int(top[1] >= value) + Int(top[2] >= value) + Int(top[3] >= value)
+      spec before = by_slot[batch..]
       by_slot[slot..slot + batch].copy_from(stack_labels[depth..depth + batch])
       opens = min(larger, depth)
+      proof counts_opens(stack, depth, forest, index)
+      proof labels_opens(
+        before,
+        by_slot[batch..],
+        stack_labels[batch..],
+        forest,
+        labels,
+        index + 1,
+        depth - opens,
+        depth,
+      )
       depth -= opens
       slot -= opens
       if opens < batch { break }
     }
 
+    spec (old_stack, old_labels, old_bytes) = (stack[batch..], stack_labels[batch..], bytes)
     if depth == deepest {
       deepest += 1
       stack.push(value)
@@ -90,38 +136,78 @@ pub simd fn Shape.new<T: Plain>(values: [Int], labels: [T]) -> (Shape, List<T>) 
     stack_labels[depth + batch] = labels[index]
     depth += 1
     bytes[(slot + index) >> 3] |= u8(1) << ((slot + index) & 7)
+    proof {
+      stacks_value(old_stack, stack[batch..], forest, index, values)
+      stacks_value(old_labels, stack_labels[batch..], forest, index, labels)
+      writes_close(old_bytes, bytes, forest, index)
+    }
   }
 
+  spec before = by_slot[batch..]
   by_slot[batch..batch + depth].copy_from(stack_labels[batch..batch + depth])
+  proof labels_opens(before, by_slot[batch..], stack_labels[batch..], forest, labels, 0, 0, depth)
   by_slot.remove_range(0, batch)
-  (with_lows(bytes, size, deepest), by_slot)
+  (with_lows(bytes, size, deepest, proof_only(forest)), by_slot)
 }
 
-simd fn with_lows(take bytes: List<u8>, size: Size, deepest: Int) -> Shape {
+simd fn with_lows(
+  take bytes: List<u8>,
+  size: Size,
+  deepest: Int,
+  forest: ProofOnly<Forest>,
+) -> Shape {
+  proved require size == forest.size() and has_closes_from(bytes, forest, 0)
+  claim result.forest == forest
+
+  prove has_brackets(bytes, forest)
+  proof one_more_bit(forest, 0)
   words = bytes.size / 8
   var lows = List<Depth>.filled(words + fan_out, Depth.max_value())
   var dips = List<u8>.filled(words, 0), depth = 0
   for at in 0..words {
+    invariant depth == forest.depth(at * 64) and lows.size == words + fan_out and dips.size == words
+    invariant every done in 0..at { is_low(forest, done, lows[done]) }
+    invariant every done in 0..at { lows[done] + dips[done] == forest.depth(done * 64) }
+    invariant every rest in at..lows.size { lows[rest] == Depth.max_value() }
+
     word = bytes.load_le64(at * 8)
     dip = dip_of(word)
     lows[at] = Depth(depth - dip)
     dips[at] = u8(dip)
+    proof word_low(bytes, forest, at, dip)
     depth += rise_of(word)
   }
 
   var upper_lows = List<List<Depth>>(), level = level_above(lows)
   while level.size > fan_out + 1 {
+    invariant is_padded(level) and is_above(level, upper_lows.last() else lows)
+    invariant every height, upper in upper_lows {
+      is_above(upper, if height == 0 { lows } else { upper_lows[height - 1] })
+    }
+
     above = level_above(level)
     upper_lows.push(replace(edit level, above))
   }
 
-  Shape { bytes, lows, upper_lows, dips, deepest, size }
+  Shape { bytes, lows, upper_lows, dips, deepest, size, forest }
 }
 
 fn level_above(lows: [Depth]) -> List<Depth> {
+  proved require is_padded(lows)
+  claim is_above(result, lows) and is_padded(result)
+
   var above =
     List<Depth>.filled((lows.size - fan_out).ceil_div(fan_out) + fan_out, Depth.max_value())
-  for at in 0..lows.size - fan_out { above[at / fan_out] = min(above[at / fan_out], lows[at]) }
+  for at in 0..lows.size - fan_out {
+    invariant every done in 0..at { above[done / fan_out] <= lows[done] }
+    invariant every group, low in above {
+      low == Depth.max_value()
+        or any done in 0..at { done / fan_out == group and lows[done] == low }
+    }
+
+    above[at / fan_out] = min(above[at / fan_out], lows[at])
+  }
+
   above
 }
 
