@@ -32,3 +32,19 @@ pub proof fn sets_bit(before: [u8], after: [u8], bit: Int, other: Int) {
   unfold bit_at(after, other)
   unfold bit_at(before, other)
 }
+
+pub proof fn shifts_bits(word: u64, shift: Int) {
+  require 0 <= shift < 8
+  claim every bit in 0..64 { has_bit(word >> shift, bit) == has_bit(word, bit + shift) } by bits
+  claim every bit in 0..64 {
+    has_bit((~word) >> shift, bit) == (bit + shift < 64 and not has_bit(word, bit + shift))
+  } by bits
+}
+
+pub proof fn reverses_bits(word: u64, shift: Int) {
+  require 0 <= shift < 64
+  claim every bit in 0..64 {
+    has_bit(((~word) <<% shift).reverse_bits(), bit)
+      == (bit + shift < 64 and not has_bit(word, 63 - shift - bit))
+  } by bits
+}

@@ -110,6 +110,24 @@ pub spec fn Forest.stays_above(self, from: Int, to: Int, depth: Int) -> Bool {
   every bit in from..to + 1 { @depth(bit) >= depth }
 }
 
+// The bit just after the close of the value before this one.
+pub spec fn Forest.bit_before(self, index: Int) -> Int {
+  if index == 0 { 0 } else { @close(index - 1) + 1 }
+}
+
+// The innermost bracket that's open at one cut closes at a bit, or else that's the last cut.
+pub spec fn Forest.skips_to(self, from: Int, to: Int) -> Bool {
+  from <= to <= 2 * @size()
+    and @depth(to) == @depth(from)
+    and @stays_above(from, to, @depth(from))
+    and (@is_close(to) or to == 2 * @size())
+}
+
+// The innermost bracket that's open at a cut opens at this bit.
+pub spec fn Forest.encloses(self, open: Int, cut: Int) -> Bool {
+  0 <= open < cut and @depth(open) == @depth(cut) - 1 and @stays_above(open + 1, cut, @depth(cut))
+}
+
 // Up to its parent, nothing is at a lower level than a value.
 pub proof fn level_before_parent(forest: Forest, index: Int, later: Int) {
   require 0 <= index < forest.size(), index <= later < forest.parent(index)

@@ -13,14 +13,14 @@
 //
 // Long skips use a tree with the smallest depth in each word, each 16 words, each 256 and so on.
 import masks { bitmask_x16 }
-import ./bits { bit_at }
+import ./bits { bit_at, reverses_bits, shifts_bits }
 import ./forest {
   Forest, at_close, at_end, at_open, between_closes, closed_rises, closes_in_order, inside_brackets,
   joins_the_chain, levels_fall_slowly, one_more_bit, slots_in_order, descendants_are_deeper,
 }
 import ./word { backward, dip_of, fall, height_after, rise_of, step_down }
 
-part proofs/range_min
+part proofs/range_min, proofs/skips
 
 const fan_out = 16
 
@@ -29,6 +29,11 @@ type Depth = u32
 
 // A place between two brackets: after `bit` of them, of which `index` were closes.
 pub data Cut { index: Int, bit: Int }
+
+// The cut is between two of a forest's brackets, or at one end of them.
+pub spec fn Cut.is_in(self, forest: Forest) -> Bool {
+  0 <= @bit <= 2 * forest.size() and @index == forest.closed(@bit)
+}
 
 // The slot of the next value to open.
 pub inline fn Cut.slot(self) -> Int { @bit - @index }
@@ -217,55 +222,95 @@ inline fn Shape.word(self, at: Int) -> u64 { @bytes.load_le64(at * 8) }
 const brackets_read = 57
 
 // Has a bit for each of the brackets after a cut, which is set if it opens.
-pub inline fn Shape.opens_from(self, bit: Int) -> u64 { (~@bytes.load_le64(bit >> 3)) >> (bit & 7) }
+pub inline fn Shape.opens_from(self, bit: Int) -> u64 {
+  claim every step in 0..64 {
+    has_bit(result, step) == (step < 64 - (bit & 7) and not @forest.is_close(bit + step))
+  }
+
+  loaded = @bytes.load_le64(bit >> 3)
+  proof word_has_brackets(@bytes, @forest, bit >> 3)
+  proof shifts_bits(loaded, bit & 7)
+  (~loaded) >> (bit & 7)
+}
 
 // The same for closes.
-inline fn Shape.closes_from(self, bit: Int) -> u64 { @bytes.load_le64(bit >> 3) >> (bit & 7) }
+inline fn Shape.closes_from(self, bit: Int) -> u64 {
+  claim every step in 0..64 {
+    has_bit(result, step) == (step < 64 - (bit & 7) and @forest.is_close(bit + step))
+  }
+
+  loaded = @bytes.load_le64(bit >> 3)
+  proof word_has_brackets(@bytes, @forest, bit >> 3)
+  proof shifts_bits(loaded, bit & 7)
+  loaded >> (bit & 7)
+}
 
 // Has a bit for each of the brackets before a cut, nearest first, which is set if it opens.
 inline fn Shape.opens_before(self, bit: Int) -> u64 {
   require bit > 0
+  claim every step in 0..64 {
+    has_bit(result, step) == (step < read_before(bit) and not @forest.is_close(bit - 1 - step))
+  }
 
   first = max(((bit + 7) >> 3) - 8, 0)
-  ((~@bytes.load_le64(first)) <<% (first * 8 + 64 - bit)).reverse_bits()
+  loaded = @bytes.load_le64(first)
+  proof word_has_brackets(@bytes, @forest, first)
+  proof reverses_bits(loaded, first * 8 + 64 - bit)
+  ((~loaded) <<% (first * 8 + 64 - bit)).reverse_bits()
 }
 
 // The cut just after the close of the value before this one.
 inline fn Shape.cut_before(self, index: Int) -> Cut {
   require 0 <= index <= @size
+  claim result.is_in(@forest) and result.index == index and result.bit == @forest.bit_before(index)
 
+  proof one_more_bit(@forest, 0)
   if index == 0 { return Cut { index, bit: 0 } }
 
   // A close's bit is twice its index plus the depth, so only a few words can hold it.
   first = (2 * index - 1) >> 6
   last = min(2 * index + @deepest, 2 * @size) >> 6
   at = first + (last - first).partition_point(i => @word_start(first + i + 1).index < index)
-  Cut { index, bit: at * 64 + step_down(@word(at), index - 1 - @word_start(at).index) + 1 }
+  close = step_down(@word(at), index - 1 - @word_start(at).index)
+  proof finds_close(self, at, close, index - 1)
+  Cut { index, bit: at * 64 + close + 1 }
 }
 
 // The cut before the close of the innermost bracket that's open at this one, or else the last cut.
 // If a value opens here, that skips it with all that it's the minimum of.
 pub inline fn Shape.skip(self, cut: Cut) -> Cut {
-  near = fall(@closes_from(cut.bit), 1)
+  proved require cut.is_in(@forest)
+  claim result.is_in(@forest) and @forest.skips_to(cut.bit, result.bit)
+
+  closes = @closes_from(cut.bit)
+  near = fall(closes, 1)
+  proof skips_near(@forest, closes, cut.bit)
   if near < 63 {
     return Cut { index: cut.index + (near >> 1), bit: cut.bit + near }
   }
 
   depth = cut.depth()
+  proof skips_all(@forest, cut.bit)
   if depth == 0 { return Cut { index: @size, bit: 2 * @size } }
   at = @next_word_below((cut.bit >> 6) + 1, Depth(depth))
+  proof skips_far(self, cut.bit, at)
   cut_at(at * 64 + fall(@word(at), @start_depth(at) - depth + 1), depth)
 }
 
 // The cut before the innermost bracket that's open at this one.
 inline fn Shape.enclosing(self, cut: Cut) -> Cut {
   require cut.depth() > 0
+  proved require cut.is_in(@forest)
+  claim result.is_in(@forest) and @forest.encloses(result.bit, cut.bit)
 
   depth = cut.depth()
-  near = fall(@opens_before(cut.bit), 1)
+  opens = @opens_before(cut.bit)
+  near = fall(opens, 1)
+  proof encloses_near(@forest, opens, cut.bit)
   if near < 63 { return cut_at(cut.bit - near - 1, depth - 1) }
 
   at = @last_word_below((cut.bit >> 6) - 1, Depth(depth))
+  proof encloses_far(self, cut.bit, at)
   cut_at(at * 64 + 63 - fall(backward(@word(at)), @start_depth(at + 1) - depth + 1), depth - 1)
 }
 
@@ -345,45 +390,88 @@ inline fn Shape.level(self, height: Int) -> [Depth] {
 
 // The first word from this one on that goes below a depth. There has to be one.
 inline fn Shape.next_word_below(self, first: Int, depth: Depth) -> Int {
+  claim 0 <= first <= result < @dips.size and @lows[result] < depth
+  claim every word in first..result { @lows[word] >= depth }
+
   var at = first, height = 0, found = below(@lows, at, depth)
+  proof starts_at_words(self, first, depth)
   while found == 0 {
+    invariant 0 <= height <= @upper_lows.size and 0 <= at
+    invariant is_scanned(@lows_at(height), at, depth, found)
+    invariant @is_passed_before(first, height, at, depth)
+
+    proof passes_forward(self, first, height, at, at + fan_out, depth)
+    proof groups_nest(self, height)
     at = at / fan_out + 1
     height += 1
     found = below(@level(height), at, depth)
   }
 
+  proof passes_forward(self, first, height, at, at + found.trailing_zeros(), depth)
   at += found.trailing_zeros()
   for lower in reverse 0..height {
-    at = at * fan_out + below(@level(lower), at * fan_out, depth).trailing_zeros()
+    invariant 0 <= at < @lows_at(lower).size and @lows_at(lower)[at] < depth
+    invariant @is_passed_before(first, lower, at, depth)
+
+    lane = below(@level(lower), at * fan_out, depth).trailing_zeros()
+    proof has_child_below(self, lower, at, depth)
+    proof groups_nest(self, lower)
+    proof passes_forward(self, first, lower, at * fan_out, at * fan_out + lane, depth)
+    at = at * fan_out + lane
   }
 
+  proof ends_at_words(self, first, at, depth)
   at
 }
 
 // The last word up to this one that goes below a depth. There has to be one.
 inline fn Shape.last_word_below(self, last: Int, depth: Depth) -> Int {
+  claim 0 <= result <= last and result < @dips.size and @lows[result] < depth
+  claim every word in result + 1..min(last + 1, @dips.size) { @lows[word] >= depth }
+
   var at = last, height = 0
+  proof starts_at_words(self, last, depth)
   loop {
+    invariant 0 <= height and @is_passed_after(last, height, at, depth)
+
     first = at & -fan_out
-    found = below(@level(height), first, depth) <<% (15 - (at & 15))
+    lanes = below(@level(height), first, depth)
+    found = lanes <<% (15 - (at & 15))
+    proof last_lane(@lows_at(height), first, at & 15, depth, lanes)
+    proof passes_backward(self, last, height, at, max(at - found.leading_zeros(), first - 1), depth)
     if found != 0 {
       at -= found.leading_zeros()
       break
     }
 
+    proof groups_nest(self, height)
     at = at / fan_out - 1
     height += 1
   }
 
   for lower in reverse 0..height {
-    at = at * fan_out + 15 - below(@level(lower), at * fan_out, depth).leading_zeros()
+    invariant 0 <= at < @lows_at(lower).size and @lows_at(lower)[at] < depth
+    invariant @is_passed_after(last, lower, at, depth)
+
+    lanes = below(@level(lower), at * fan_out, depth)
+    child = at * fan_out + 15 - lanes.leading_zeros()
+    proof has_child_below(self, lower, at, depth)
+    proof last_lane(@lows_at(lower), at * fan_out, 15, depth, lanes)
+    proof groups_nest(self, lower)
+    proof passes_backward(self, last, lower, at * fan_out + 15, child, depth)
+    at = child
   }
 
+  proof ends_at_words(self, last, at, depth)
   at
 }
 
 // Has a bit for each of 16 lows, which is set if it's below a depth.
 inline fn below(lows: [Depth], first: Int, depth: Depth) -> u16 {
+  claim is_scanned(lows, first, depth, result)
+
   row = lows[first..first + fan_out]
-  bitmask_x16(lane => row[lane] < depth)
+  lanes = bitmask_x16(lane => row[lane] < depth)
+  proof first_lane(lanes)
+  lanes
 }
