@@ -338,3 +338,48 @@ pub proof fn first_to_open_is_the_minimum(forest: Forest, from: Int, to: Int, fi
     prove forest.start(parent) <= forest.start(first)
   }
 }
+
+// How many values open before a bit.
+pub spec fn Forest.opened(self, bit: Int) -> Int { bit - @closed(bit) }
+
+pub proof fn opens_in_order(forest: Forest, index: Int, bit: Int) {
+  require 0 <= index < forest.size(), 0 <= bit
+  claim (forest.slot(index) < forest.opened(bit)) == (forest.open(index) < bit)
+
+  at_open(forest, index)
+  one_more_bit(forest, forest.open(index))
+  if forest.open(index) < bit {
+    closed_rises(forest, forest.open(index) + 1, bit)
+  } else {
+    closed_rises(forest, bit, forest.open(index))
+  }
+}
+
+pub proof fn at_bit_before(forest: Forest, index: Int, other: Int) {
+  require 0 <= index <= forest.size(), 0 <= other < forest.size()
+
+  spec bit = forest.bit_before(index)
+
+  claim 0 <= bit and forest.closed(bit) == index
+  claim (forest.close(other) < bit) == (other < index)
+  claim (forest.open(other) < bit) == (forest.start(other) < index)
+
+  one_more_bit(forest, 0)
+  at_open(forest, other)
+  if index > 0 {
+    at_close(forest, index - 1)
+    closes_in_order(forest, index - 1, forest.open(other))
+  }
+
+  closes_in_order(forest, other, bit)
+}
+
+// A value that's open at a cut doesn't close while the depth stays at least that cut's.
+pub proof fn stays_open(forest: Forest, index: Int, from: Int, to: Int) {
+  require 0 <= index < forest.size(), forest.open(index) < from <= forest.close(index)
+  require forest.stays_above(from, to, forest.depth(from))
+  claim to <= forest.close(index)
+
+  inside_brackets(forest, index, from)
+  at_close(forest, index)
+}

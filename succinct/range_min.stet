@@ -16,11 +16,12 @@ import masks { bitmask_x16 }
 import ./bits { bit_at, reverses_bits, shifts_bits }
 import ./forest {
   Forest, at_close, at_end, at_open, between_closes, closed_rises, closes_in_order, inside_brackets,
-  joins_the_chain, levels_fall_slowly, one_more_bit, slots_in_order, descendants_are_deeper,
+  joins_the_chain, levels_fall_slowly, one_more_bit, at_bit_before, stays_open, slots_in_order,
+  descendants_are_deeper,
 }
 import ./word { backward, dip_of, fall, height_after, rise_of, step_down }
 
-part proofs/range_min, proofs/skips
+part proofs/range_min, proofs/skips, proofs/outline
 
 const fan_out = 16
 
@@ -322,39 +323,126 @@ pub data Piece { from: Cut, to: Cut }
 // before the range, and than all before it in the range.
 pub data Outline { outer: List<Int>, pieces: List<Piece> }
 
+// Each piece is in a range's brackets, and from its start on the depth stays at least that at its
+// end. Only opens of values after the range are between two pieces.
+pub spec fn are_pieces(pieces: [Piece], forest: Forest, from_bit: Int, to_bit: Int) -> Bool {
+  pieces.size > 0
+    and pieces[0].from.bit == from_bit
+    and pieces[pieces.size - 1].to.bit == to_bit
+    and (every piece in pieces {
+      from_bit <= piece.from.bit and piece.is_floored(forest, to_bit)
+    })
+    and every at in 1..pieces.size { pieces[at].follows(pieces[at - 1].to) }
+}
+
+pub spec fn Piece.is_floored(self, forest: Forest, end: Int) -> Bool {
+  @from.is_in(forest)
+    and @to.is_in(forest)
+    and @from.bit <= @to.bit <= end
+    and forest.stays_above(@from.bit, end, forest.depth(@to.bit))
+}
+
+pub spec fn Piece.follows(self, cut: Cut) -> Bool {
+  cut.index == @from.index
+    and cut.bit < @from.bit
+    and @from.bit - 2 * @from.index == @to.bit - 2 * @to.index
+}
+
 // Outlines the values from one index up to another.
 pub simd fn Shape.outline(self, from_index: Int, to_index: Int) -> Outline {
   require 0 <= from_index <= to_index <= @size
+  spec start = @forest.bit_before(from_index)
+  spec end = @forest.bit_before(to_index)
+
+  claim are_pieces(result.pieces, @forest, start, end)
+  claim every index in result.outer {
+    from_index <= index < to_index and @forest.open(index) < start
+  }
+
+  claim every index in from_index..to_index {
+    @forest.open(index) >= start or result.outer.has(index)
+  }
 
   from = @cut_before(from_index)
   var to = @cut_before(to_index), pieces = List<Piece>()
 
+  proof if from_index < to_index { closes_in_order(@forest, to_index - 1, start) }
+
   // A bracket that's still open at the end is that of a value after the range, so it's cut out.
   while to.depth() > 0 and to.bit > from.bit {
+    invariant to.is_in(@forest) and start <= to.bit <= end
+    invariant @forest.stays_above(to.bit, end, @forest.depth(to.bit))
+    invariant every piece in pieces { start <= piece.from.bit and piece.is_floored(@forest, end) }
+    invariant every at in 1..pieces.size { pieces[at - 1].follows(pieces[at].to) }
+    invariant if pieces.is_empty() {
+      to.bit == end
+    } else {
+      pieces[0].to.bit == end and pieces[pieces.size - 1].follows(to)
+    }
+
     open = @enclosing(to)
     if open.bit < from.bit { break }
+    proof one_more_bit(@forest, open.bit)
     pieces.push(Piece { from: Cut { ..open, bit: open.bit + 1 }, to })
     to = Cut { ..open, bit: @start_of_opens(open.bit, from.bit) }
+    proof over_opens(@forest, to.bit, open.bit)
   }
 
+  proof if to.depth() <= 0 { never_below_zero(@forest, start, end) }
+  prove @forest.stays_above(start, end, @forest.depth(to.bit))
   pieces.push(Piece { from, to })
+  spec backward_pieces = pieces
   pieces.reverse()
+  proof pieces_reversed(backward_pieces, pieces, @forest, start, end)
 
-  var inner = from
-  outer = List.filled_by(from.depth() - to.depth(), _ => {
+  Outline { outer: @closes_down_to(from, to, proof_only(to_index)), pieces }
+}
+
+// The values that are open at one cut and closed by a later one, which is as low as any up to the
+// end of a range.
+inline fn Shape.closes_down_to(self, from: Cut, to: Cut, end: ProofOnly<Int>) -> List<Int> {
+  proved require 0 <= end <= @size
+    and Piece { from, to }.is_floored(@forest, @forest.bit_before(end))
+  claim every index in result { from.index <= index < end and @forest.open(index) < from.bit }
+  claim every index in from.index..end { @forest.open(index) >= from.bit or result.has(index) }
+
+  var indexes = List<Int>(), inner = from
+  count = from.depth() - to.depth()
+  indexes.reserve_exact(count)
+  for closed in 0..count {
+    invariant inner.is_in(@forest) and from.bit <= inner.bit <= to.bit and from.index <= inner.index
+    invariant @forest.depth(inner.bit) == @forest.depth(from.bit) - closed
+    invariant @forest.stays_above(from.bit, inner.bit, @forest.depth(inner.bit))
+    invariant every index in indexes {
+      from.index <= index < end and @forest.open(index) < from.bit
+    }
+
+    invariant every index in from.index..inner.index {
+      @forest.open(index) >= from.bit or indexes.has(index)
+    }
+
     close = @skip(inner)
+    proof closes_one(@forest, from.bit, inner.bit, close.bit, to.bit, end)
     inner = Cut { index: close.index + 1, bit: close.bit + 1 }
-    close.index
-  })
+    indexes.push(close.index)
+  }
 
-  Outline { outer, pieces }
+  proof closes_no_more(@forest, from.bit, inner.bit, end)
+  indexes
 }
 
 // Goes back from a bit over a run of opens, but not past `limit`.
 inline fn Shape.start_of_opens(self, bit: Int, limit: Int) -> Int {
+  claim limit <= result <= max(bit, limit)
+  claim every passed in result..bit { not @forest.is_close(passed) }
+
   var start = bit
   while start > limit {
-    opens = (~@opens_before(start)).trailing_zeros()
+    invariant start <= bit and every passed in start..bit { not @forest.is_close(passed) }
+
+    before = @opens_before(start)
+    opens = (~before).trailing_zeros()
+    proof run_of_opens(@forest, before, start)
     start -= opens
     if opens < brackets_read { break }
   }
