@@ -1,0 +1,193 @@
+// Says what a search has to find, for claims and proofs. None of this is compiled.
+import ./rows { Row }
+
+// No row from `from` up to this one has its species.
+pub spec fn is_first(rows: [Row], from: Int, at: Int) -> Bool {
+  opaque
+
+  0 <= from <= at < rows.size
+    and every earlier in from..at { rows[earlier].species != rows[at].species }
+}
+
+// Where the species of a row first appears, from `from` on.
+pub spec fn first_like(rows: [Row], from: Int, at: Int) -> Int {
+  opaque
+
+  require 0 <= from <= at < rows.size
+  decreases at
+  claim from <= result <= at and rows[result].species == rows[at].species
+  claim is_first(rows, from, result)
+
+  earlier = range_list(from, at).find_where(other => rows[other].species == rows[at].species)
+  proof unfold is_first(rows, from, at)
+  prove every other in from..at { range_list(from, at)[other - from] == other }
+  if earlier is some(offset) { first_like(rows, from, from + offset) } else { at }
+}
+
+// The positions of the first appearances in a range, in order.
+pub spec fn firsts(rows: [Row], from: Int, to: Int) -> List<Int> {
+  opaque
+
+  decreases to - from
+  claim result.size <= max(to - from, 0)
+  claim every at in result {
+    0 <= from <= at < min(to, rows.size) and is_first(rows, from, at)
+  }
+
+  if to <= from { return [] }
+  proof unfold is_first(rows, from, to - 1)
+  earlier = firsts(rows, from, to - 1)
+  if is_first(rows, from, to - 1) { earlier + [to - 1] } else { earlier }
+}
+
+// Each species' first row in a range, in order.
+pub spec fn first_rows(rows: [Row], from: Int, to: Int) -> List<Row> {
+  firsts(rows, from, to).map(at => rows[at])
+}
+
+// A search takes one probe for each first appearance, and one for each run of other rows.
+pub spec fn probes_for(rows: [Row], from: Int, to: Int) -> Int {
+  opaque
+
+  decreases to - from
+
+  if to <= from { return 0 }
+  is_probed = is_first(rows, from, to - 1) or is_first(rows, from, to - 2)
+  probes_for(rows, from, to - 1) + Int(is_probed)
+}
+
+// One of the rows in a range has this species.
+pub spec fn has_species(rows: [Row], from: Int, to: Int, species: u32) -> Bool {
+  any at in max(from, 0)..min(to, rows.size) { rows[at].species == species }
+}
+
+pub proof fn firsts_differ(rows: [Row], from: Int, a: Int, b: Int) {
+  require is_first(rows, from, a), is_first(rows, from, b)
+  claim 0 <= from <= a < rows.size and from <= b < rows.size
+  claim a == b or rows[a].species != rows[b].species
+
+  unfold is_first(rows, from, a)
+  unfold is_first(rows, from, b)
+}
+
+pub proof fn firsts_rise(rows: [Row], from: Int, to: Int, a: Int, b: Int) {
+  require 0 <= a < b < firsts(rows, from, to).size
+  decreases to - from
+  claim firsts(rows, from, to)[a] < firsts(rows, from, to)[b]
+
+  unfold firsts(rows, from, to)
+  if b < firsts(rows, from, to - 1).size { firsts_rise(rows, from, to - 1, a, b) }
+}
+
+// A longer range has the same first appearances, and then some later ones.
+pub proof fn firsts_grow(rows: [Row], from: Int, to: Int, further: Int) {
+  require from <= to <= further
+  decreases further - to
+
+  spec some_firsts = firsts(rows, from, to)
+  spec more = firsts(rows, from, further)
+
+  claim some_firsts.size <= more.size and more[..some_firsts.size] == some_firsts
+  claim every at in some_firsts.size..more.size { more[at] >= to }
+
+  if to < further {
+    firsts_grow(rows, from, to, further - 1)
+    unfold firsts(rows, from, further)
+  }
+}
+
+// Where a first appearance is among the others.
+pub proof fn first_is_listed(rows: [Row], from: Int, to: Int, at: Int) {
+  require from <= at < to, is_first(rows, from, at)
+  claim firsts(rows, from, at).size < firsts(rows, from, to).size
+  claim firsts(rows, from, to)[firsts(rows, from, at).size] == at
+
+  unfold firsts(rows, from, at + 1)
+  firsts_grow(rows, from, at + 1, to)
+}
+
+// A range has a species exactly when one of its first rows does.
+pub proof fn species_is_listed(rows: [Row], from: Int, to: Int, species: u32) {
+  require 0 <= from, to <= rows.size
+  claim has_species(rows, from, to, species)
+    == any row in first_rows(rows, from, to) { row.species == species }
+
+  prove every at in from..to {
+    any row in first_rows(rows, from, to) { row.species == rows[at].species }
+  } by {
+    first = first_like(rows, from, at)
+    first_is_listed(rows, from, to, first)
+    prove first_rows(rows, from, to)[firsts(rows, from, first).size] == rows[first]
+  }
+}
+
+pub proof fn none_in_no_rows(rows: [Row], from: Int) {
+  claim firsts(rows, from, from).size == 0 and probes_for(rows, from, from) == 0
+
+  unfold firsts(rows, from, from)
+  unfold probes_for(rows, from, from)
+}
+
+pub proof fn run_of_firsts(rows: [Row], from: Int, start: Int, end: Int) {
+  require from <= start <= end, every at in start..end { is_first(rows, from, at) }
+  decreases end - start
+  claim firsts(rows, from, end) == firsts(rows, from, start) + range_list(start, end)
+  claim probes_for(rows, from, end) == probes_for(rows, from, start) + end - start
+
+  if start < end {
+    run_of_firsts(rows, from, start, end - 1)
+    unfold firsts(rows, from, end)
+    unfold probes_for(rows, from, end)
+  }
+}
+
+pub proof fn run_of_repeats(rows: [Row], from: Int, start: Int, end: Int) {
+  require from < start <= end, is_first(rows, from, start - 1)
+  require every at in start..end { not is_first(rows, from, at) }
+  decreases end - start
+  claim firsts(rows, from, end) == firsts(rows, from, start)
+  claim probes_for(rows, from, end) == probes_for(rows, from, start) + Int(start < end)
+
+  if start < end {
+    run_of_repeats(rows, from, start, end - 1)
+    unfold firsts(rows, from, end)
+    unfold probes_for(rows, from, end)
+  }
+}
+
+// Each run of repeats comes after a first appearance of its own, so there are at most two probes
+// for each species.
+pub proof fn two_probes_each(rows: [Row], from: Int, to: Int) {
+  require from <= to
+  decreases to - from
+
+  spec found = firsts(rows, from, to).size
+
+  claim found <= probes_for(rows, from, to) <= 2 * found - Int(is_first(rows, from, to - 1))
+
+  unfold firsts(rows, from, to)
+  unfold probes_for(rows, from, to)
+  if from < to { two_probes_each(rows, from, to - 1) } else { unfold is_first(rows, from, to - 1) }
+}
+
+// A row's note is the position of the last one before it with its species, or -1.
+pub spec fn is_note(rows: [Row], at: Int, note: Int) -> Bool {
+  opaque
+
+  -1 <= note < at < rows.size
+    and (note == -1 or rows[note].species == rows[at].species)
+    and every between in note + 1..at { rows[between].species != rows[at].species }
+}
+
+pub spec fn are_notes(rows: [Row], notes: [Int]) -> Bool {
+  notes.size == rows.size and every at, note in notes { is_note(rows, at, note) }
+}
+
+// This is why the smallest note in a part of a range is at a first appearance, if any is.
+pub proof fn first_by_note(rows: [Row], from: Int, at: Int, note: Int) {
+  require 0 <= from <= at, is_note(rows, at, note)
+  claim note < at and is_first(rows, from, at) == (note < from)
+
+  unfold is_note(rows, at, note)
+  unfold is_first(rows, from, at)
+}
