@@ -37,6 +37,7 @@ pub type Timeline {
   shape: Shape,
   life_lists: LifeLists,
   species_count: Size,
+  pub readonly rows: ProofOnly<List<Row>>,
 }
 
 // Indexes the rows of some places, which are numbered from 0. Each place's rows are in order, and
@@ -47,6 +48,7 @@ pub fn Timeline.new<F: Format>(
   bounds: [Int],
   extent: Extent,
 ) -> Timeline {
+  rows: ProofOnly<List<Row>> = proof_only(records.map(record => format.row(record)))
   var sections = List<Section>(), time = 0
   sections.reserve_exact(bounds.size - 1)
   for place in 0..bounds.size - 1 {
@@ -85,6 +87,7 @@ pub fn Timeline.new<F: Format>(
     shape,
     life_lists: life_lists.finish(),
     species_count: extent.species_count,
+    rows,
   }
 }
 
@@ -221,11 +224,11 @@ inline fn Timeline.is_one_day(self, stretch: Stretch) -> Bool {
 
 // Searches a stretch whose rows will be wanted, and loads them meanwhile.
 fn Timeline.search(self, stretch: Stretch) -> Appearances {
-  if @is_one_day(stretch) { return search.all_of(stretch.run()) }
+  if @is_one_day(stretch) { return search.all_of(stretch.run(), @rows) }
   for at in stretch.from..min(stretch.to, stretch.from + 64) by 16 { @sightings.prefetch(at) }
   by_position: [u16] = if @species is :few(orders) { orders.by_position } else { [] }
   var seen = SpeciesSet.new(@species_count)
-  search.first_appearances(@shape, @species, stretch.run(), edit seen, position => {
+  search.first_appearances(@shape, @species, stretch.run(), @rows, edit seen, position => {
     @times.prefetch(position)
     by_position.prefetch(position)
     @sightings.prefetch(position)
@@ -243,7 +246,7 @@ pub fn Timeline.census(self, stretch: Stretch) -> Census {
     return Census { species: seen, size: start.rows.size, probes: start.probes }
   }
 
-  found = search.first_appearances(@shape, @species, stretch.run(), edit seen, _ => {})
+  found = search.first_appearances(@shape, @species, stretch.run(), @rows, edit seen, _ => {})
   Census { species: seen, size: found.size, probes: found.probes() }
 }
 

@@ -383,3 +383,51 @@ pub proof fn stays_open(forest: Forest, index: Int, from: Int, to: Int) {
   inside_brackets(forest, index, from)
   at_close(forest, index)
 }
+
+// A skip from a value's open passes over the run of values that it's the first minimum of.
+pub proof fn skip_covers(forest: Forest, index: Int, end: Int, other: Int) {
+  require 0 <= index < forest.size(), 0 <= other < forest.size()
+  require forest.skips_to(forest.open(index), end)
+
+  spec (slot, next) = (forest.slot(index), forest.opened(end))
+
+  claim index < forest.closed(end)
+  claim if other < forest.start(index) {
+    forest.slot(other) < slot
+  } else if other < forest.closed(end) {
+    slot <= forest.slot(other) < next and forest.values[other] >= forest.values[index]
+  } else {
+    forest.slot(other) < slot
+      or (forest.slot(other) >= next and forest.start(other) > forest.closed(end))
+  }
+
+  at_open(forest, index)
+  at_open(forest, other)
+  at_end(forest, forest.open(index))
+  at_end(forest, end)
+  if forest.open(index) < end <= forest.close(index) { inside_brackets(forest, index, end) }
+  closes_in_order(forest, index, end)
+  closes_in_order(forest, other, end)
+  closes_in_order(forest, other, forest.open(index))
+  opens_in_order(forest, other, forest.open(index))
+  opens_in_order(forest, other, end)
+  if forest.start(index) <= other < forest.closed(end) {
+    if forest.open(other) < forest.open(index) {
+      stays_open(forest, other, forest.open(index), end)
+    }
+
+    parent = forest.parent(index)
+    if parent <= other {
+      unfold forest.level(index)
+      at_close(forest, parent)
+      closes_in_order(forest, parent, end)
+      closes_in_order(forest, parent, forest.open(index))
+    }
+  }
+
+  if other >= forest.closed(end) {
+    if forest.open(other) < end { inside_brackets(forest, other, end) }
+    one_more_bit(forest, end)
+    if end < forest.open(other) { closed_rises(forest, end + 1, forest.open(other)) }
+  }
+}

@@ -65,6 +65,20 @@ pub type Shape {
     is_above(level, if height == 0 { @lows } else { @upper_lows[height - 1] })
   }
 
+// Each value's label is in its slot, from one slot on.
+pub spec fn has_labels_from<T: Exact>(
+  by_slot: [T],
+  slot: Int,
+  forest: Forest,
+  labels: [T],
+) -> Bool {
+  labels.size == forest.size()
+    and by_slot.size == forest.size()
+    and every index in 0..forest.size() {
+      forest.slot(index) < slot or identical(by_slot[forest.slot(index)], labels[index])
+    }
+}
+
 // How many waiting values a new one is compared with at once.
 const batch = 4
 

@@ -37,20 +37,6 @@ proof fn writes_close(before: [u8], after: [u8], forest: Forest, index: Int) {
   }
 }
 
-// Each value's label is in its slot, from one slot on.
-pub spec fn has_labels_from<T: Exact>(
-  by_slot: [T],
-  slot: Int,
-  forest: Forest,
-  labels: [T],
-) -> Bool {
-  labels.size == forest.size()
-    and by_slot.size == forest.size()
-    and every index in 0..forest.size() {
-      forest.slot(index) < slot or identical(by_slot[forest.slot(index)], labels[index])
-    }
-}
-
 // A stack starts with the items of a value's ancestors, and then has its own.
 spec fn is_stacked<T: Exact>(
   stack: [T],
