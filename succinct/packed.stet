@@ -1,4 +1,7 @@
 // A list of numbers, each stored in as many bits as the largest of them needs.
+import ./bits { bit_at }
+
+part proofs/packed
 
 // One load has to reach a whole number from the start of its first byte, so any that's wider than
 // 56 bits gets 64, and starts a byte.
@@ -9,37 +12,70 @@ pub type Number = Int where 0 <= it
 
 // Number i starts at bit i * width, lowest bit first. Eight bytes can be read from any number's
 // first. `mask` has a number's bits set.
-pub type Packed { bytes: List<u8>, width: Width, mask: Number, pub readonly size: Size }
+pub type Packed {
+  bytes: List<u8>,
+  width: Width,
+  mask: Number,
+  pub readonly size: Size,
+  pub readonly numbers: ProofOnly<List<Number>>,
+}
+  claim @numbers.size == @size and are_stored(@bytes, @width, @numbers)
+  claim is_mask(@mask, @width) and every number in @numbers { number & @mask == number }
 
 // Packs `number_at(0)` and those after it, none of which may be above `largest`.
 pub inline fn Packed.new(size: Size, largest: Number, number_at: fn(Int) -> Number) -> Packed {
+  claim result.size == size
+  claim every index in 0..size { result.numbers[index] == number_at(index) }
+
   needed = u64(largest).bit_width()
   width = if needed <= 56 { needed } else { 64 }
+  mask = Int.max_value() >> (63 - needed)
+  proof mask_covers(largest, 0)
   var bytes = List<u8>.filled(size * width / 8 + 8, 0)
 
   // `unfinished` has the bits before `bit` in its byte.
   var bit = 0, unfinished = u64(0)
+  spec var numbers = List<Number>()
+  proof zero_has_no_bits()
   for index in 0..size {
+    invariant numbers.size == index and bit == index * width
+    invariant every done in 0..index { numbers[done] == number_at(done) }
+    invariant every number in numbers { number & mask == number }
+    invariant are_stored(bytes, width, numbers) and is_unfinished(unfinished, bytes, bit)
+
     number = number_at(index)
     if number > largest { panic("a number is above the largest") }
     word = unfinished | (u64(number) <<% (bit & 7))
+    spec before = bytes
     bytes.store_le64(bit >> 3, word)
+    proof {
+      mask_covers(largest, number)
+      stores_number(before, bytes, bit, width, mask, number, unfinished)
+      keeps_numbers(before, bytes, width, numbers)
+    }
+
+    spec numbers = numbers + [number]
     unfinished = if width == 64 { 0 } else { word >> (((bit & 7) + width) & 56) }
     bit += width
   }
 
-  Packed { bytes, width, mask: Int.max_value() >> (63 - needed), size }
+  Packed { bytes, width, mask, size, numbers: proof_only(numbers) }
 }
 
 pub fn Packed.of(numbers: [Number]) -> Packed {
+  claim result.numbers == numbers
+
   Packed.new(numbers.size, numbers.max() else 0, index => numbers[index])
 }
 
 pub inline fn Packed.get(self, index: Int) -> Number {
   require 0 <= index < @size
+  claim result == @numbers[index]
 
   bit = index * @width
-  Int((@bytes.load_le64(bit >> 3) >> (bit & 7)) & u64(@mask))
+  loaded = @bytes.load_le64(bit >> 3)
+  proof reads_number(@bytes, bit, @width, @mask, @numbers[index])
+  Int((loaded >> (bit & 7)) & u64(@mask))
 }
 
 // Starts to load a number, or does nothing if there's none at that index.
