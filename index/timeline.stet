@@ -92,16 +92,20 @@ pub fn Timeline.new<F: Format>(
 }
 
 simd fn times_of<F: Format>(format: F, records: [F.Record], sections: [Section]) -> Rising {
-  // The rows are asked for nearly in order, so a row's place is at or beside the last one's.
-  var place = 0, section = copy sections[0]
+  // A row's place is at or soon after that of the first row in its eight.
+  var places = List<Int>()
+  places.reserve_exact(records.size.ceil_div(8))
+  for place, section in sections { places.grow_to(section.to.ceil_div(8), place) }
   Rising.new(records.size, position => {
-    while position >= section.to or position < section.from {
-      place += if position < section.from { -1 } else { 1 }
-      section = sections[place]
-    }
-
+    section = sections[place_of(position, sections, places[position / 8])]
     Int(format.row(records[position]).day) + section.offset
   })
+}
+
+inline fn place_of(position: Int, sections: [Section], guess: Int) -> Int {
+  var place = guess
+  while position >= sections[place].to { place += 1 }
+  place
 }
 
 simd fn sightings_of<F: Format>(format: F, records: [F.Record], largest: Number) -> Packed {

@@ -20,6 +20,7 @@ pub type Packed {
   pub readonly numbers: ProofOnly<List<Number>>,
 }
   claim @numbers.size == @size and are_stored(@bytes, @width, @numbers)
+  claim @bytes.size == @size * @width / 8 + 8
   claim is_mask(@mask, @width) and every number in @numbers { number & @mask == number }
 
 // Packs `number_at(0)` and those after it, none of which may be above `largest`.
@@ -71,6 +72,7 @@ pub fn Packed.of(numbers: [Number]) -> Packed {
 pub inline fn Packed.get(self, index: Int) -> Number {
   require 0 <= index < @size
   claim result == @numbers[index]
+  claim never panics
 
   bit = index * @width
   loaded = @bytes.load_le64(bit >> 3)
