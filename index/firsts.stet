@@ -1,5 +1,9 @@
 // Says what a search has to find, for claims and proofs. None of this is compiled.
-import ./rows { Row }
+import ./days { Day }
+import ./rows { Row, is_in_order }
+
+// The rows of a list from one position up to another.
+pub spec data Span { rows: List<Row>, from: Int, to: Int }
 
 // No row from `from` up to this one has its species.
 pub spec fn is_first(rows: [Row], from: Int, at: Int) -> Bool {
@@ -190,4 +194,77 @@ pub proof fn first_by_note(rows: [Row], from: Int, at: Int, note: Int) {
 
   unfold is_note(rows, at, note)
   unfold is_first(rows, from, at)
+}
+
+// After a range's last first appearance, one probe passes over all the rest.
+pub proof fn after_last_first(rows: [Row], from: Int, to: Int) {
+  require from <= to
+  decreases to - from
+
+  spec found = firsts(rows, from, to)
+
+  claim if found.last() is some(last) {
+    probes_for(rows, from, to) == probes_for(rows, from, last + 1) + Int(to > last + 1)
+      and is_first(rows, from, to - 1) == (last == to - 1)
+  } else {
+    probes_for(rows, from, to) == 0 and not is_first(rows, from, to - 1)
+  }
+
+  unfold firsts(rows, from, to)
+  unfold probes_for(rows, from, to)
+  if from < to { after_last_first(rows, from, to - 1) } else { unfold is_first(rows, from, to - 1) }
+}
+
+// The probes that it takes to get from one first appearance to the next.
+pub proof fn probes_to_first(rows: [Row], from: Int, to: Int, index: Int) {
+  spec found = firsts(rows, from, to)
+
+  require 0 <= index < found.size
+
+  claim probes_for(rows, from, found[index] + 1)
+    == if index == 0 {
+      1
+    } else {
+      probes_for(rows, from, found[index - 1] + 1) + 1 + Int(found[index] > found[index - 1] + 1)
+    }
+
+  at = found[index]
+  first_is_listed(rows, from, to, at)
+  other = firsts(rows, from, at).size
+  if other != index {
+    firsts_rise(rows, from, to, min(other, index), max(other, index))
+  }
+
+  firsts_grow(rows, from, at, to)
+  after_last_first(rows, from, at)
+  unfold probes_for(rows, from, at + 1)
+}
+
+// A day is that of a species' first row in a range, or none if it has no row there.
+pub spec fn is_first_day(day: Day?, rows: [Row], from: Int, to: Int, species: u32) -> Bool {
+  if day is some(known) {
+    any row in first_rows(rows, from, to) { row.species == species and row.day == known }
+  } else {
+    every row in first_rows(rows, from, to) { row.species != species }
+  }
+}
+
+pub proof fn first_of_its_species(rows: [Row], from: Int, to: Int, at: Int) {
+  require 0 <= from <= at < to <= rows.size
+  require every earlier in from..at { rows[earlier].species != rows[at].species }
+  claim is_first_day(rows[at].day, rows, from, to, rows[at].species)
+
+  unfold is_first(rows, from, at)
+  first_is_listed(rows, from, to, at)
+  prove first_rows(rows, from, to)[firsts(rows, from, at).size] == rows[at]
+}
+
+// Of a place's rows, those from one position up to another are the ones from one day through
+// another.
+pub spec fn is_period(place: Span, from: Int, to: Int, first: Day, last: Day) -> Bool {
+  is_in_order(place.rows, place.from, place.to)
+    and place.from <= from <= to <= place.to
+    and every at in place.from..place.to {
+      (from <= at < to) == (first <= place.rows[at].day <= last)
+    }
 }

@@ -6,6 +6,17 @@ import ./days { Day }
 // Species are numbered from 0, in the order of their ids.
 pub data Row { day: Day, species: u32, sighting: Number }
 
+// A place's rows are in order of day and then of species, with no two alike in both.
+pub spec fn Row.is_before(self, other: Row) -> Bool {
+  @day < other.day or (@day == other.day and @species < other.species)
+}
+
+pub spec fn is_in_order(rows: [Row], from: Int, to: Int) -> Bool {
+  0 <= from <= to <= rows.size and every later in from..to {
+    every earlier in from..later { rows[earlier].is_before(rows[later]) }
+  }
+}
+
 // What all the rows are within.
 pub data Extent { first_day: Day, last_day: Day, species_count: Size, largest_sighting: Number }
 
@@ -30,14 +41,24 @@ inline fn Keys.of(self, row: Row) -> u64 {
 pub trait Format: Plain {
   type Record: Plain
 
+  // The row that a record stands for.
+  spec meaning(self, record: Self.Record) -> Row
+
   keys(self) -> Keys
   blank(self) -> Self.Record
   record(self, row: Row) -> Self.Record
+
   row(self, record: Self.Record) -> Row
+    claim result == @meaning(record)
+
   key(self, record: Self.Record) -> u64
 
   // The second of two records, unless the first has the same key and a lower sighting.
   winner(self, first: Self.Record, second: Self.Record) -> Self.Record
+}
+
+pub spec fn rows_in<F: Format>(format: F, records: [F.Record]) -> List<Row> {
+  records.map(record => format.meaning(record))
 }
 
 // A word with the key above the sighting.
@@ -52,6 +73,16 @@ pub fn Narrow.of(extent: Extent) -> Narrow? {
 
 pub Narrow is Format {
   Record = u64
+
+  spec fn meaning(self, record: u64) -> Row {
+    opaque
+    key = record >> @sighting_bits
+    Row {
+      day: Day.of(@order.first_day + (key >> @order.species_bits)) else 0,
+      species: u32.wrap(key & ((u64(1) << @order.species_bits) - 1)),
+      sighting: Number.of(record & ((u64(1) << @sighting_bits) - 1)) else 0,
+    }
+  }
 
   inline fn keys(self) -> Keys { @order }
   inline fn blank(self) -> u64 { 0 }
@@ -79,6 +110,8 @@ pub data Wide { order: Keys }
 
 pub Wide is Format {
   Record = Row
+
+  spec fn meaning(self, record: Row) -> Row { record }
 
   inline fn keys(self) -> Keys { @order }
   inline fn blank(self) -> Row { Row { day: 0, species: 0, sighting: 0 } }

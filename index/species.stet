@@ -24,6 +24,22 @@ pub spec fn Orders.holds<S: Stored>(self, rows: [Row], forest: Forest) -> Bool {
   @has_positions(rows) and has_labels_from(@by_slot, 0, forest, @by_position)
 }
 
+pub spec fn Columns.size(self) -> Int {
+  match self {
+    :few(orders) => orders.by_position.size
+    :many(orders) => orders.by_position.size
+  }
+}
+
+pub spec fn Columns.number(self, at: Int) -> u32 {
+  require 0 <= at < @size()
+
+  match self {
+    :few(orders) => orders.by_position[at]
+    :many(orders) => orders.by_position[at]
+  }
+}
+
 pub spec fn Columns.has_positions(self, rows: [Row]) -> Bool {
   match self {
     :few(orders) => orders.has_positions(rows)
@@ -40,6 +56,8 @@ pub spec fn Columns.holds(self, rows: [Row], forest: Forest) -> Bool {
 
 // Starts with just the rows' own order.
 pub simd fn Columns.new(species_count: Size, size: Size, species_at: fn(Int) -> u32) -> Columns {
+  claim result.size() == size and every at in 0..size { result.number(at) == species_at(at) }
+
   if are_few(species_count) {
     :few(Orders { by_position: List.filled_by(size, at => u16(species_at(at))), by_slot: [] })
   } else {
@@ -48,7 +66,10 @@ pub simd fn Columns.new(species_count: Size, size: Size, species_at: fn(Int) -> 
 }
 
 // Adds the order of slots in the notes' shape, and returns that shape.
-pub fn Columns.add_slots(edit self, notes: [Int]) -> Shape {
+pub fn Columns.add_slots(edit self, notes: [Int], rows: ProofOnly<List<Row>>) -> Shape {
+  proved require @has_positions(rows)
+  claim result.forest.values == notes and @holds(rows, result.forest)
+
   match edit self {
     :few(orders) => orders.add_slots(notes)
     :many(orders) => orders.add_slots(notes)

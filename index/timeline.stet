@@ -10,11 +10,16 @@ import ../succinct/packed { Number, Packed }
 import ../succinct/range_min { Shape }
 import ../succinct/rising { Rising }
 import ./days { Day }
-import ./life_list { LifeLists, Part }
-import ./rows { Extent, Format, Row }
+import ./firsts {
+  Span, are_notes, first_rows, has_species, is_first, is_period, is_first_day, is_note, probes_for,
+}
+import ./life_list { Builder, LifeLists, Part, is_worth_keeping }
+import ./rows { Extent, Format, Row, is_in_order, rows_in }
 import ./scan
 import ./search { Appearances, Run }
 import ./species { Columns, SpeciesSet }
+
+part proofs/timeline
 
 // One place's rows. A row's day plus `offset` is its time.
 type Section {
@@ -39,6 +44,21 @@ pub type Timeline {
   species_count: Size,
   pub readonly rows: ProofOnly<List<Row>>,
 }
+  claim @sightings.numbers == @rows.map(row => row.sighting)
+    and @species.holds(@rows, @shape.forest)
+  claim are_notes(@rows, @shape.forest.values)
+  claim @times.size() == @rows.size and @times.never_falls()
+  claim every section in @sections { section.is_timed(@rows, @times) }
+  claim every section in @sections { @life_lists.lists(section.life_list, section.span(@rows)) }
+
+pub spec fn Timeline.place_count(self) -> Int { @sections.size }
+
+// Where a place's rows are.
+pub spec fn Timeline.span(self, place: Int) -> Span {
+  require 0 <= place < @place_count()
+
+  @sections[place].span(@rows)
+}
 
 // Indexes the rows of some places, which are numbered from 0. Each place's rows are in order, and
 // run from one of the bounds up to the next.
@@ -48,17 +68,14 @@ pub fn Timeline.new<F: Format>(
   bounds: [Int],
   extent: Extent,
 ) -> Timeline {
-  rows: ProofOnly<List<Row>> = proof_only(records.map(record => format.row(record)))
-  var sections = List<Section>(), time = 0
-  sections.reserve_exact(bounds.size - 1)
-  for place in 0..bounds.size - 1 {
-    (from, to) = (bounds[place], bounds[place + 1])
-    first_day = if from < to { format.row(records[from]).day } else { 0 }
-    last_day = if from < to { format.row(records[to - 1]).day } else { 0 }
-    sections.push(Section { from, to, offset: time - Int(first_day), first_day, last_day })
-    time += Int(last_day - first_day)
+  proved require are_bounds(bounds, rows_in(format, records))
+  claim result.rows == rows_in(format, records) and result.place_count() == bounds.size - 1
+  claim every place in 0..bounds.size - 1 {
+    result.span(place).from == bounds[place] and result.span(place).to == bounds[place + 1]
   }
 
+  rows: ProofOnly<List<Row>> = proof_only(rows_in(format, records))
+  var sections = sections_of(format, records, bounds)
   times = times_of(format, records, sections)
   sightings = sightings_of(format, records, extent.largest_sighting)
 
@@ -69,16 +86,10 @@ pub fn Timeline.new<F: Format>(
     position => format.row(records[position]).species,
   )
   records = []
-  var life_lists = life_list.Builder.new()
-  notes = notes_of(columns, extent.species_count, edit sections, (section, firsts) => {
-    life_lists.add(section.to - section.from, firsts, position => Row {
-      day: Day(times.get(position) - section.offset),
-      species: columns.at(position),
-      sighting: sightings.get(position),
-    })
-  })
-
-  shape = columns.add_slots(notes)
+  table = Table { times, sightings, species: columns }
+  var life_lists = Builder.new()
+  notes = notes_of(table, extent.species_count, edit sections, edit life_lists, rows)
+  shape = columns.add_slots(notes, rows)
   Timeline {
     sections,
     times,
@@ -91,47 +102,176 @@ pub fn Timeline.new<F: Format>(
   }
 }
 
+// The bounds divide all the rows among some places, and each place's are in order.
+pub spec fn are_bounds(bounds: [Int], rows: [Row]) -> Bool {
+  bounds.size >= 1
+    and bounds[0] == 0
+    and bounds[bounds.size - 1] == rows.size
+    and every place in 0..bounds.size - 1 { is_in_order(rows, bounds[place], bounds[place + 1]) }
+}
+
+fn sections_of<F: Format>(format: F, records: [F.Record], bounds: [Int]) -> List<Section> {
+  spec rows = rows_in(format, records)
+
+  proved require are_bounds(bounds, rows)
+  claim result.size == bounds.size - 1 and are_laid_out(result, rows, rows.size)
+  claim every place, section in result {
+    section.from == bounds[place] and section.to == bounds[place + 1]
+  }
+
+  claim every section in result { section.life_list.is_empty() }
+
+  var sections = List<Section>(), time = 0
+  sections.reserve_exact(bounds.size - 1)
+  for place in 0..bounds.size - 1 {
+    invariant sections.size == place and are_laid_out(sections, rows, bounds[place])
+    invariant every done, section in sections {
+      section.from == bounds[done]
+        and section.to == bounds[done + 1]
+        and section.offset + section.last_day <= time
+        and section.life_list.is_empty()
+    }
+
+    (from, to) = (bounds[place], bounds[place + 1])
+    first_day = if from < to { format.row(records[from]).day } else { 0 }
+    last_day = if from < to { format.row(records[to - 1]).day } else { 0 }
+    sections.push(Section { from, to, offset: time - Int(first_day), first_day, last_day })
+    prove sections[place].is_within_days(rows)
+    time += Int(last_day - first_day)
+  }
+
+  sections
+}
+
 simd fn times_of<F: Format>(format: F, records: [F.Record], sections: [Section]) -> Rising {
+  spec rows = rows_in(format, records)
+
+  proved require are_laid_out(sections, rows, rows.size)
+  claim result.size() == rows.size and result.never_falls()
+  claim every section in sections { section.is_timed(rows, result) }
+
   // A row's place is at or soon after that of the first row in its eight.
   var places = List<Int>()
   places.reserve_exact(records.size.ceil_div(8))
-  for place, section in sections { places.grow_to(section.to.ceil_div(8), place) }
-  Rising.new(records.size, position => {
+  for place, section in sections {
+    invariant 8 * places.size >= if place == 0 { 0 } else { sections[place - 1].to }
+    invariant every eight, guess in places {
+      0 <= guess < place and sections[guess].from <= 8 * eight
+    }
+
+    places.grow_to(section.to.ceil_div(8), place)
+  }
+
+  times = Rising.new(records.size, position => {
     section = sections[place_of(position, sections, places[position / 8])]
     Int(format.row(records[position]).day) + section.offset
   })
+
+  prove every position in 0..rows.size {
+    any section in sections {
+      section.from <= position < section.to
+        and times.number(position) == rows[position].day + section.offset
+    }
+  }
+
+  proof times_rise(times, sections, rows)
+  times
 }
 
 inline fn place_of(position: Int, sections: [Section], guess: Int) -> Int {
+  claim 0 <= result < sections.size and position < sections[result].to
+  claim result == guess or sections[result - 1].to <= position
+
   var place = guess
   while position >= sections[place].to { place += 1 }
   place
 }
 
 simd fn sightings_of<F: Format>(format: F, records: [F.Record], largest: Number) -> Packed {
+  claim result.numbers == rows_in(format, records).map(row => row.sighting)
+
   Packed.new(records.size, largest, position => format.row(records[position]).sighting)
 }
 
+// The columns that a row is read from.
+data Table { times: read Rising, sightings: read Packed, species: read Columns }
+
+inline fn Timeline.table(self) -> Table {
+  Table { times: @times, sightings: @sightings, species: @species }
+}
+
+simd fn Table.rows_at(
+  self,
+  positions: [Int],
+  section: Section,
+  rows: ProofOnly<List<Row>>,
+) -> List<Row> {
+  proved require @holds(rows) and section.is_timed(rows, @times)
+  proved require every position in positions { section.from <= position < section.to }
+  claim result == positions.map(position => rows[position])
+
+  positions.map(position => Row {
+    day: Day(@times.get(position) - section.offset),
+    species: @species.at(position),
+    sighting: @sightings.get(position),
+  })
+}
+
 // Notes where each row's species last appeared, or -1. The rows whose notes are before their place
-// are its life list, which `keep` is given.
+// are its life list.
 fn notes_of(
-  columns: Columns,
+  table: Table,
   species_count: Size,
   edit sections: [Section],
-  keep: fn(Section, [Number]) -> Part,
+  edit life_lists: Builder,
+  rows: ProofOnly<List<Row>>,
 ) -> List<Int> {
+  proved require table.holds(rows) and are_laid_out(sections, rows, rows.size)
+  proved require every section in sections { section.is_timed(rows, table.times) }
+  claim are_notes(rows, result)
+  claim every place, section in sections { section.is_like((old sections)[place]) }
+  claim every section in sections { life_lists.lists(section.life_list, section.span(rows)) }
+
   var notes = List.filled(sections[sections.size - 1].to, 0)
-  var last_seen = List.filled(species_count, -1), firsts = List<Number>()
-  for edit section in sections {
-    firsts.clear()
-    for position in section.from..section.to {
-      note = replace(edit last_seen[columns.at(position)], position)
-      if note < section.from { firsts.push(position) }
-      notes[position] = note
+  var last_seen = List.filled(species_count, -1), found = List<Int>()
+  for place in 0..sections.size {
+    spec noted = if place == 0 { 0 } else { (old sections)[place - 1].to }
+
+    invariant every other, section in sections { section.is_like((old sections)[other]) }
+    invariant every done in 0..place {
+      life_lists.lists(sections[done].life_list, sections[done].span(rows))
     }
 
-    section.species_count = firsts.size
-    section.life_list = keep(section, firsts)
+    invariant notes.size == rows.size and is_noted(notes, last_seen, rows, noted)
+
+    section = copy sections[place]
+    found.clear()
+    proof firsts.none_in_no_rows(rows, section.from)
+    for position in section.from..section.to {
+      invariant notes.size == rows.size and is_noted(notes, last_seen, rows, position)
+      invariant found == firsts.firsts(rows, section.from, position)
+
+      spec (notes_before, seen_before) = (notes, last_seen)
+      note = replace(edit last_seen[table.species.at(position)], position)
+      if note < section.from { found.push(position) }
+      notes[position] = note
+      proof notes_one(notes_before, seen_before, notes, last_seen, rows, section.from, position)
+    }
+
+    spec before = life_lists
+    life_list = if is_worth_keeping(section.to - section.from, found.size) {
+      life_lists.add(table.rows_at(found, section, rows), found, proof_only(section.span(rows)))
+    } else {
+      Part.empty()
+    }
+
+    prove every done in 0..place {
+      life_lists.lists(sections[done].life_list, sections[done].span(rows))
+    } by {
+      life_lists.still_lists(before, sections[done].life_list, sections[done].span(rows))
+    }
+
+    sections[place] = Section { ..section, species_count: found.size, life_list }
   }
 
   notes
@@ -142,7 +282,16 @@ pub type Listing { source: Source, pub readonly probes: Int }
 
 type Source = kept([Row]) | made(List<Row>)
 
+pub spec fn Listing.listed(self) -> [Row] {
+  match @source {
+    :kept(rows) => rows
+    :made(rows) => rows
+  }
+}
+
 pub fn Listing.rows(self) -> [Row] {
+  claim result == @listed()
+
   match @source {
     :kept(rows) => rows
     :made(rows) => rows
@@ -150,11 +299,33 @@ pub fn Listing.rows(self) -> [Row] {
 }
 
 // A place's rows from one position up to another, which are those of some whole days.
-pub type Stretch { section: Section, from: Size, to: Size, last_day: Day }
+pub type Stretch { section: Section, pub readonly from: Size, pub readonly to: Size, last_day: Day }
+
+pub spec fn Timeline.has(self, stretch: Stretch) -> Bool {
+  spec section = stretch.section
+
+  section.is_timed(@rows, @times)
+    and @life_lists.lists(section.life_list, section.span(@rows))
+    and section.from <= stretch.from <= stretch.to <= section.to
+    and every at in section.from..section.to {
+      (at < stretch.to) == (@rows[at].day <= stretch.last_day)
+    }
+}
+
+// What a stretch's listing has, and how many probes that takes.
+pub spec fn Timeline.first_rows(self, stretch: Stretch) -> List<Row> {
+  first_rows(@rows, stretch.from, stretch.to)
+}
+
+pub spec fn Timeline.probes_for(self, stretch: Stretch) -> Int {
+  probes_for(@rows, stretch.from, stretch.to)
+}
 
 // A place's rows from one day to another, including both.
 pub simd fn Timeline.stretch(self, place: Int, first: Day, last: Day) -> Stretch {
   require first <= last
+  claim 0 <= place < @place_count() and @has(result)
+  claim is_period(@span(place), result.from, result.to, first, last)
 
   section = @sections[place]
   if first <= section.first_day and last >= section.last_day {
@@ -177,19 +348,40 @@ fn Stretch.is_on_life_list(self) -> Bool {
   @from == @section.from and not @section.life_list.is_empty()
 }
 
+inline fn Timeline.life_list_up_to(self, stretch: Stretch) -> life_list.Start {
+  proved require @has(stretch) and stretch.is_on_life_list()
+  claim result.rows == @first_rows(stretch) and result.probes == @probes_for(stretch)
+
+  section = stretch.section
+  @life_lists.up_to(
+    section.life_list,
+    stretch.last_day,
+    stretch.to,
+    proof_only(section.span(@rows)),
+  )
+}
+
 // Lists each species' first row in a stretch.
 pub fn Timeline.listing(self, stretch: Stretch) -> Listing {
+  proved require @has(stretch)
+  claim result.listed() == @first_rows(stretch) and result.probes == @probes_for(stretch)
+
   if stretch.is_on_life_list() {
-    start = @life_lists.up_to(stretch.section.life_list, stretch.last_day, stretch.to)
+    start = @life_list_up_to(stretch)
     return Listing { source: :kept(start.rows), probes: start.probes }
   }
 
   found = @search(stretch)
-  Listing { probes: found.probes(), source: :made(@rows_at(found.positions(), stretch)) }
+  rows = @table().rows_at(found.positions(), stretch.section, @rows)
+  Listing { probes: found.probes(), source: :made(rows) }
 }
 
 // A stretch's listing without some species.
 pub simd fn Timeline.listing_except(self, stretch: Stretch, known: SpeciesSet) -> Listing {
+  proved require @has(stretch)
+  claim result.listed() == @first_rows(stretch).filter(row => not known.holds(row.species))
+  claim result.probes == @probes_for(stretch)
+
   if stretch.is_on_life_list() {
     whole = @listing(stretch)
     return Listing {
@@ -202,32 +394,43 @@ pub simd fn Timeline.listing_except(self, stretch: Stretch, known: SpeciesSet) -
 
   // The new ones come in no pattern, so each position is written, and then kept or written over.
   var positions = found.positions(), kept = 0
+  spec all = positions
   for at in 0..positions.size {
+    invariant 0 <= kept <= at and positions.size == all.size and positions[at..] == all[at..]
+    invariant every done in 0..kept { stretch.from <= positions[done] < stretch.to }
+    invariant positions[..kept].map(position => @rows[position])
+      == @first_rows(stretch)[..at].filter(row => not known.holds(row.species))
+
     position = positions[at]
     positions[kept] = position
     kept += Int(not known.has(@species.at(position)))
   }
 
-  Listing { probes: found.probes(), source: :made(@rows_at(positions[..kept], stretch)) }
-}
-
-simd fn Timeline.rows_at(self, positions: [Int], stretch: Stretch) -> List<Row> {
-  positions.map(position => Row {
-    day: Day(@times.get(position) - stretch.section.offset),
-    species: @species.at(position),
-    sighting: @sightings.get(position),
-  })
+  rows = @table().rows_at(positions[..kept], stretch.section, @rows)
+  Listing { probes: found.probes(), source: :made(rows) }
 }
 
 fn Stretch.run(self) -> Run { Run { from: @from, to: @to } }
 
 // A species has only one row in a day, so such a stretch needs no search.
 inline fn Timeline.is_one_day(self, stretch: Stretch) -> Bool {
-  stretch.to - stretch.from < 2 or @times.get(stretch.from) == @times.get(stretch.to - 1)
+  proved require @has(stretch)
+  claim if result {
+    every at in stretch.from..stretch.to { is_first(@rows, stretch.from, at) }
+  }
+
+  claim if result { @first_rows(stretch).size == stretch.to - stretch.from }
+
+  is_one = stretch.to - stretch.from < 2 or @times.get(stretch.from) == @times.get(stretch.to - 1)
+  proof if is_one { one_day_repeats_nothing(@rows, stretch.from, stretch.to) }
+  is_one
 }
 
 // Searches a stretch whose rows will be wanted, and loads them meanwhile.
 fn Timeline.search(self, stretch: Stretch) -> Appearances {
+  proved require @has(stretch)
+  claim result.range == stretch.run() and result.rows == @rows
+
   if @is_one_day(stretch) { return search.all_of(stretch.run(), @rows) }
   for at in stretch.from..min(stretch.to, stretch.from + 64) by 16 { @sightings.prefetch(at) }
   by_position: [u16] = if @species is :few(orders) { orders.by_position } else { [] }
@@ -243,24 +446,47 @@ fn Timeline.search(self, stretch: Stretch) -> Appearances {
 pub data Census { species: SpeciesSet, size: Size, probes: Int }
 
 pub fn Timeline.census(self, stretch: Stretch) -> Census {
+  proved require @has(stretch)
+  claim result.size == @first_rows(stretch).size and result.probes == @probes_for(stretch)
+  claim every species: u32 {
+    result.species.holds(species) == any row in @first_rows(stretch) { row.species == species }
+  }
+
   var seen = SpeciesSet.new(@species_count)
   if stretch.is_on_life_list() {
-    start = @life_lists.up_to(stretch.section.life_list, stretch.last_day, stretch.to)
-    for row in start.rows { seen.add(row.species) }
+    start = @life_list_up_to(stretch)
+    for done, row in start.rows {
+      invariant every species: u32 {
+        seen.holds(species) == any earlier in start.rows[..done] { earlier.species == species }
+      }
+
+      seen.add(row.species)
+    }
+
     return Census { species: seen, size: start.rows.size, probes: start.probes }
   }
 
   found = search.first_appearances(@shape, @species, stretch.run(), @rows, edit seen, _ => {})
+  prove every species: u32 {
+    seen.holds(species) == any row in @first_rows(stretch) { row.species == species }
+  } by {
+    firsts.species_is_listed(@rows, stretch.from, stretch.to, species)
+  }
+
   Census { species: seen, size: found.size, probes: found.probes() }
 }
 
 // The size of a stretch's listing.
 pub fn Timeline.count(self, stretch: Stretch) -> Size {
+  proved require @has(stretch)
+  claim result == @first_rows(stretch).size
+
   if stretch.is_on_life_list() { return @listing(stretch).rows().size }
   if @is_one_day(stretch) { return stretch.to - stretch.from }
   if @species is :few(orders) {
     numbers = orders.by_position[stretch.from..stretch.to]
-    if scan.count(numbers, stretch.section.species_count, @species_count) is some(count) {
+    span: ProofOnly<Span> = proof_only(Span { rows: @rows, from: stretch.from, to: stretch.to })
+    if scan.count(numbers, stretch.section.species_count, @species_count, span) is some(count) {
       return count
     }
   }
@@ -270,13 +496,21 @@ pub fn Timeline.count(self, stretch: Stretch) -> Size {
 
 // The day that a stretch's listing has for a species.
 pub fn Timeline.first_day(self, stretch: Stretch, wanted: u32) -> Day? {
+  proved require @has(stretch)
+  claim is_first_day(result, @rows, stretch.from, stretch.to, wanted)
+
   if stretch.is_on_life_list() {
-    return @life_lists.day_of(stretch.section.life_list, wanted, stretch.last_day)
+    span: ProofOnly<Span> = proof_only(stretch.section.span(@rows))
+    return @life_lists.day_of(stretch.section.life_list, wanted, stretch.last_day, stretch.to, span)
   }
 
   if @species is :few(orders) {
     match scan.seek(orders.by_position[stretch.from..stretch.to], u16(wanted)) {
-      :at(row) => return Day(@times.get(stretch.from + row) - stretch.section.offset)
+      :at(row) => {
+        prove every at in stretch.from..stretch.from + row { @rows[at].species != wanted }
+        proof firsts.first_of_its_species(@rows, stretch.from, stretch.to, stretch.from + row)
+        return Day(@times.get(stretch.from + row) - stretch.section.offset)
+      }
       :absent => return none
       :too_far => {}
     }
