@@ -6,9 +6,16 @@ pub type Day = u32 where it < 10_000 * 12 * 32
 
 pub inline fn day_of(date: Date) -> Day { Day((date.year * 12 + date.month - 1) * 32 + date.day) }
 
+pub proof fn days_keep_order(a: Date, b: Date) {
+  claim (day_of(a) < day_of(b)) == (a < b)
+  claim (day_of(a) == day_of(b)) == (a == b)
+}
+
 const shortest_months: [u8; 12] = [31, 28, 31, 30, 31, 30, 31, 31, 30, 31, 30, 31]
 
 pub inline fn date_of(number: Day) -> Date {
+  claim day_of(result) == number
+
   months = number >> 5
   (year, month, day) = (Int(months / 12), Int(months % 12), Int(number & 31))
 

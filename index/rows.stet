@@ -3,6 +3,8 @@
 import ../succinct/packed { Number }
 import ./days { Day }
 
+part proofs/rows
+
 // Species are numbered from 0, in the order of their ids.
 pub data Row { day: Day, species: u32, sighting: Number }
 
@@ -20,6 +22,12 @@ pub spec fn is_in_order(rows: [Row], from: Int, to: Int) -> Bool {
 // What all the rows are within.
 pub data Extent { first_day: Day, last_day: Day, species_count: Size, largest_sighting: Number }
 
+pub spec fn Extent.holds(self, row: Row) -> Bool {
+  @first_day <= row.day <= @last_day
+    and row.species < @species_count
+    and row.sighting <= @largest_sighting
+}
+
 // A record's key puts it in order of day and then of species. If it were by site or by sighting,
 // the neighbors of a sensitive species on a list would show where it was seen.
 pub type Keys {
@@ -28,13 +36,41 @@ pub type Keys {
   pub readonly bits: Int where 0 <= it <= 54,
 }
 
+pub spec fn Keys.rank(self, row: Row) -> u64 {
+  (u64(max(row.day - @first_day, 0)) <<% @species_bits) | u64(row.species)
+}
+
+pub spec fn Keys.fits(self, row: Row) -> Bool {
+  @first_day <= row.day and u64(row.species) >> @species_bits == 0 and @rank(row) >> @bits == 0
+}
+
 pub fn Keys.new(extent: Extent) -> Keys {
+  claim every row: Row {
+    if extent.holds(row) { result.fits(row) }
+  }
+
   species_bits = u32(max(extent.species_count - 1, 0)).bit_width()
   day_bits = (extent.last_day - extent.first_day).bit_width()
-  Keys { first_day: extent.first_day, species_bits, bits: day_bits + species_bits }
+  keys = Keys { first_day: extent.first_day, species_bits, bits: day_bits + species_bits }
+  prove every row: Row {
+    if extent.holds(row) { keys.fits(row) }
+  } by {
+    if extent.holds(row) {
+      key_fits(
+        row.day - extent.first_day,
+        extent.last_day - extent.first_day,
+        row.species,
+        u32(extent.species_count - 1),
+      )
+    }
+  }
+
+  keys
 }
 
 inline fn Keys.of(self, row: Row) -> u64 {
+  claim result == @rank(row)
+
   (u64(row.day - @first_day) << @species_bits) | u64(row.species)
 }
 
@@ -44,17 +80,56 @@ pub trait Format: Plain {
   // The row that a record stands for.
   spec meaning(self, record: Self.Record) -> Row
 
+  // Its key, what that's made by, and whether a row can have a record at all.
+  spec rank(self, record: Self.Record) -> u64
+  spec ordering(self) -> Keys
+  spec fits(self, row: Row) -> Bool
+
   keys(self) -> Keys
+    claim result == @ordering()
+
   blank(self) -> Self.Record
+
   record(self, row: Row) -> Self.Record
+    claim if @fits(row) { is_valid(self, result) and @meaning(result) == row }
 
   row(self, record: Self.Record) -> Row
     claim result == @meaning(record)
 
   key(self, record: Self.Record) -> u64
+    claim result == @rank(record)
 
   // The second of two records, unless the first has the same key and a lower sighting.
   winner(self, first: Self.Record, second: Self.Record) -> Self.Record
+    claim if is_valid(self, first) and is_valid(self, second) {
+      result == if beats(self, first, second) { first } else { second }
+    }
+}
+
+// A record has the key of the row that it stands for.
+pub spec fn is_valid<F: Format>(format: F, record: F.Record) -> Bool {
+  opaque
+  spec row = format.meaning(record)
+
+  format.ordering().fits(row) and format.rank(record) == format.ordering().rank(row)
+}
+
+// One record has the same key as another, and a sighting that's no higher.
+pub spec fn beats<F: Format>(format: F, first: F.Record, second: F.Record) -> Bool {
+  format.rank(first) == format.rank(second)
+    and format.meaning(first).sighting <= format.meaning(second).sighting
+}
+
+pub proof fn keys_keep_order<F: Format>(format: F, a: F.Record, b: F.Record) {
+  require is_valid(format, a), is_valid(format, b)
+  claim (format.rank(a) < format.rank(b)) == format.meaning(a).is_before(format.meaning(b))
+  claim (format.rank(b) < format.rank(a)) == format.meaning(b).is_before(format.meaning(a))
+  claim format.rank(a) >> format.ordering().bits == 0
+
+  unfold is_valid(format, a)
+  unfold is_valid(format, b)
+  ranks_keep_order(format.ordering(), format.meaning(a), format.meaning(b))
+  ranks_keep_order(format.ordering(), format.meaning(b), format.meaning(a))
 }
 
 pub spec fn rows_in<F: Format>(format: F, records: [F.Record]) -> List<Row> {
@@ -66,8 +141,20 @@ pub type Narrow { order: Keys, sighting_bits: Int where 0 <= it <= 63 }
 
 // Returns none if some row wouldn't fit.
 pub fn Narrow.of(extent: Extent) -> Narrow? {
+  claim if result is some(narrow) {
+    every row: Row {
+      if extent.holds(row) { narrow.fits(row) }
+    }
+  }
+
   order = Keys.new(extent)
   sighting_bits = u64(extent.largest_sighting).bit_width()
+  prove every sighting: Number {
+    if sighting <= extent.largest_sighting { u64(sighting) >> sighting_bits == 0 }
+  } by {
+    below_width(u64(sighting), u64(extent.largest_sighting))
+  }
+
   if order.bits + sighting_bits <= 64 { Narrow { order, sighting_bits } } else { none }
 }
 
@@ -84,11 +171,23 @@ pub Narrow is Format {
     }
   }
 
+  spec fn rank(self, record: u64) -> u64 { record >> @sighting_bits }
+  spec fn ordering(self) -> Keys { @order }
+
+  spec fn fits(self, row: Row) -> Bool {
+    @order.fits(row)
+      and u64(row.sighting) >> @sighting_bits == 0
+      and @order.bits + @sighting_bits <= 64
+  }
+
   inline fn keys(self) -> Keys { @order }
   inline fn blank(self) -> u64 { 0 }
   inline fn key(self, record: u64) -> u64 { record >> @sighting_bits }
 
-  inline fn record(self, row: Row) -> u64 { (@order.of(row) << @sighting_bits) | u64(row.sighting) }
+  inline fn record(self, row: Row) -> u64 {
+    proof if @fits(row) { narrow_reads_back(self, row) }
+    (@order.of(row) << @sighting_bits) | u64(row.sighting)
+  }
 
   inline fn row(self, record: u64) -> Row {
     key = record >> @sighting_bits
@@ -100,6 +199,7 @@ pub Narrow is Format {
   }
 
   inline fn winner(self, first: u64, second: u64) -> u64 {
+    proof lower_word_wins(self, first, second)
     is_same = (first ^ second) >> @sighting_bits == 0
     min(second, first | (u64(is_same) -% 1))
   }
@@ -112,6 +212,9 @@ pub Wide is Format {
   Record = Row
 
   spec fn meaning(self, record: Row) -> Row { record }
+  spec fn rank(self, record: Row) -> u64 { @order.rank(record) }
+  spec fn ordering(self) -> Keys { @order }
+  spec fn fits(self, row: Row) -> Bool { @order.fits(row) }
 
   inline fn keys(self) -> Keys { @order }
   inline fn blank(self) -> Row { Row { day: 0, species: 0, sighting: 0 } }
@@ -120,6 +223,10 @@ pub Wide is Format {
   inline fn row(self, record: Row) -> Row { record }
 
   inline fn winner(self, first: Row, second: Row) -> Row {
+    proof if is_valid(self, first) and is_valid(self, second) {
+      keys_keep_order(self, first, second)
+    }
+
     is_same = (first.day == second.day) & (first.species == second.species)
     Row {
       ..second,
