@@ -37,7 +37,7 @@ pub type Keys {
 }
 
 pub spec fn Keys.rank(self, row: Row) -> u64 {
-  (u64(max(row.day - @first_day, 0)) <<% @species_bits) | u64(row.species)
+  (u64(u32(row.day) -% u32(@first_day)) <<% @species_bits) | u64(row.species)
 }
 
 pub spec fn Keys.fits(self, row: Row) -> Bool {
@@ -71,7 +71,7 @@ pub fn Keys.new(extent: Extent) -> Keys {
 inline fn Keys.of(self, row: Row) -> u64 {
   claim result == @rank(row)
 
-  (u64(row.day - @first_day) << @species_bits) | u64(row.species)
+  (u64(u32(row.day) -% u32(@first_day)) <<% @species_bits) | u64(row.species)
 }
 
 pub trait Format: Plain {

@@ -1,4 +1,5 @@
 // Finds the first appearance of each species in a range of rows, from the shape of their notes.
+import ../succinct/bits { lowest_bit }
 import ../succinct/forest as forests {
   Forest, at_bit_before, at_close, at_open, closed_rises, closes_in_order, inside_brackets,
   opens_in_order, slots_in_order,

@@ -48,3 +48,20 @@ pub proof fn reverses_bits(word: u64, shift: Int) {
       == (bit + shift < 64 and not has_bit(word, 63 - shift - bit))
   } by bits
 }
+
+pub proof fn lowest_bit(word: u64) {
+  spec lowest = word.trailing_zeros()
+
+  claim (word == 0) != has_bit(word, lowest) by bits
+  claim every bit in 0..64 { bit >= lowest or not has_bit(word, bit) } by bits
+  claim every bit in 0..64 {
+    has_bit(word & (word -% 1), bit) == (has_bit(word, bit) and bit != lowest)
+  } by bits
+}
+
+pub proof fn sets_one(word: u64, bit: Int) {
+  require 0 <= bit < 64
+  claim every other in 0..64 {
+    has_bit(word | (u64(1) << bit), other) == (has_bit(word, other) or other == bit)
+  } by bits
+}

@@ -275,16 +275,6 @@ proof fn over_closes(forest: Forest, from: Int, to: Int) {
   }
 }
 
-proof fn lowest_bit(opens: u64) {
-  spec lowest = opens.trailing_zeros()
-
-  claim (opens == 0) != has_bit(opens, lowest) by bits
-  claim every step in 0..64 { step >= lowest or not has_bit(opens, step) } by bits
-  claim every step in 0..64 {
-    has_bit(opens & (opens -% 1), step) == (has_bit(opens, step) and step != lowest)
-  } by bits
-}
-
 proof fn next_open(opens: u64, forest: Forest, bit: Int, next: Int) {
   require are_opens_left(opens, forest, bit, next)
 
