@@ -95,7 +95,13 @@ fn places_of<F: Format>(
   regions: Map<RegionId, List<SiteId>>,
   is_sensitive: [Bool],
 ) -> Places {
-  Places.new(format, by_site.sorted(format, sightings, survey), survey.sites, regions, is_sensitive)
+  Places.new(
+    format,
+    by_site.sorted(format, proof_only(sightings), survey),
+    survey.sites,
+    regions,
+    is_sensitive,
+  )
 }
 
 // Lists each species that was seen at a place in a period, with its earliest sighting there.

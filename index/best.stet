@@ -33,6 +33,12 @@ pub proof fn piece_is_joined<T: Exact>(pieces: [[T]], at: Int) {
   joined_grows(pieces, at + 1, pieces.size)
 }
 
+pub proof fn one_piece<T: Exact>(piece: [T]) {
+  claim identical(joined([piece]), piece)
+
+  unfold joined_up_to([piece], 1) 2
+}
+
 pub proof fn joined_size<T: Exact>(pieces: [[T]], count: Int) {
   require 0 <= count <= pieces.size
   claim joined_up_to(pieces, count).size == pieces[..count].sum(piece => piece.size)

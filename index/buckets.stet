@@ -131,6 +131,14 @@ proof fn Buckets.all_counted(self, items: Int) {
   }
 }
 
+pub proof fn Buckets.bucket_is_within(self, bucket: Int) {
+  require @are_valid(), 0 <= bucket < @count
+  claim @start(bucket + 1) <= @of.size
+
+  @starts_rise(bucket + 1, @count)
+  @all_counted(@of.size)
+}
+
 pub proof fn Buckets.target_is_in_bucket(self, item: Int) {
   require @are_valid(), 0 <= item < @of.size
   claim 0 <= @start(@of[item]) <= @target(item) < @start(@of[item] + 1) <= @of.size
@@ -138,8 +146,7 @@ pub proof fn Buckets.target_is_in_bucket(self, item: Int) {
   unfold @target(item)
   @tally_rises(item, @of.size, @of[item])
   @start_next(@of[item])
-  @starts_rise(@of[item] + 1, @count)
-  @all_counted(@of.size)
+  @bucket_is_within(@of[item])
 }
 
 // Items go in order of bucket, and otherwise keep the order that they had.
@@ -199,6 +206,19 @@ pub spec fn Buckets.source(self, place: Int) -> Int {
   @source_before(@count, place)
 }
 
+// The next free place in an item's bucket is its target, and is no earlier item's.
+pub proof fn Buckets.place_one(self, item: Int) {
+  require @are_valid(), 0 <= item < @of.size
+  claim @target(item) == @start(@of[item]) + @tally(item, @of[item]) and @target(item) < @of.size
+  claim every earlier in 0..item { @target(earlier) != @target(item) }
+
+  unfold @target(item)
+  @target_is_in_bucket(item)
+  prove every earlier in 0..item { @target(earlier) != @target(item) } by {
+    @targets_in_order(earlier, item)
+  }
+}
+
 // The first few items are in their places, and `next` has each bucket's next free one.
 pub spec fn Buckets.are_dealt<T: Exact>(
   self,
@@ -231,10 +251,6 @@ pub proof fn Buckets.deal_one<T: Exact>(self, items: [T], item: Int, out: [T], n
       next.with_item_at(@of[item], place + 1),
     )
 
-  unfold @target(item)
-  @target_is_in_bucket(item)
+  @place_one(item)
   @tally_next(item)
-  prove every earlier in 0..item { @target(earlier) != place } by {
-    @targets_in_order(earlier, item)
-  }
 }

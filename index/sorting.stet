@@ -108,7 +108,7 @@ fn radix_sort<F: Format>(
 
     // The records go back and forth, and end up in `out`.
     shift = low + pass * width
-    proof one_piece(sorted)
+    proof best.one_piece(sorted)
     match (pass == 0, (passes - pass) % 2 == 1) {
       (true, true) => deal(format, pieces, proof_only(low), shift, width, edit out)
       (true, false) => deal(format, pieces, proof_only(low), shift, width, edit spare)
@@ -359,7 +359,7 @@ pub fn merged<F: Format>(format: F, pieces: [[F.Record]], bits: Int) -> List<Lis
     var records = List.filled(size, format.blank())
     records.truncate(sort_into(format, pieces, bits, edit records))
     records.shrink_to_fit()
-    proof one_piece(records)
+    proof best.one_piece(records)
     return [records]
   }
 
@@ -410,8 +410,8 @@ fn split<F: Format>(
       unfold joined_up_to(pieces, done + 1)
       best.joined_lists(lower, [piece[..half]], 1)
       best.joined_lists(upper, [piece[half..]], 1)
-      one_piece(piece[..half])
-      one_piece(piece[half..])
+      best.one_piece(piece[..half])
+      best.one_piece(piece[half..])
     }
 
     if half > 0 { lower.push(piece[..half]) }

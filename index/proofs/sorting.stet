@@ -215,12 +215,6 @@ proof fn best_of_same_members<F: Format>(
   unfold is_best_of(format, kept, b)
 }
 
-proof fn one_piece<T: Exact>(piece: [T]) {
-  claim identical(joined([piece]), piece)
-
-  unfold joined_up_to([piece], 1) 2
-}
-
 // The next record in order either follows the last one that's kept, or competes with it.
 proof fn keeps_one<F: Format>(
   format: F,

@@ -1,0 +1,127 @@
+// Says how the index's rows stand for the caller's sightings. None of this is compiled.
+import ../checklists { Sighting }
+import ./best { are_valid, is_best_of, joined, keys_rise }
+import ./days { day_of }
+import ./numbering { Numbering, are_rising }
+import ./rows { Format, Row, is_in_order, is_valid, keys_keep_order, rows_in }
+
+// Some sightings, and the numbers that their sites and species have been given.
+pub spec data Reports { sightings: List<Sighting>, sites: Numbering, species: Numbering }
+
+pub spec fn Reports.site_of(self, sighting: Sighting) -> Int { @sites.number(u32(sighting.site)) }
+
+pub spec fn Reports.row_of(self, sighting: Sighting) -> Row {
+  Row {
+    day: day_of(sighting.date),
+    species: u32.of(@species.number(u32(sighting.species))) else 0,
+    sighting: Int(sighting.id),
+  }
+}
+
+// The numbered sites are just those that have sightings. Every species that was seen has a number,
+// and those are in the order of the ids.
+pub spec fn Reports.are_numbered(self) -> Bool {
+  are_rising(@species.ids)
+    and (every sighting in @sightings {
+      @sites.ids.has(u32(sighting.site)) and @species.ids.has(u32(sighting.species))
+    })
+    and every id in @sites.ids {
+      any sighting in @sightings { u32(sighting.site) == id }
+    }
+}
+
+// One row has the day and species of another, and a sighting that's no higher.
+pub spec fn covers(row: Row, other: Row) -> Bool {
+  row.day == other.day and row.species == other.species and row.sighting <= other.sighting
+}
+
+// The rows have the lowest sighting of each species on each day at some sites, in order. Any
+// species that's true in `hidden` is left out.
+pub spec fn Reports.come_to(self, rows: [Row], sites: [Int], hidden: [Bool]) -> Bool {
+  opaque
+
+  is_in_order(rows, 0, rows.size)
+    and (every row in rows {
+      hidden.get(row.species) != true and any sighting in @sightings {
+        sites.has(@site_of(sighting)) and @row_of(sighting) == row
+      }
+    })
+    and every sighting in @sightings {
+      if sites.has(@site_of(sighting)) and hidden.get(@row_of(sighting).species) != true {
+        any row in rows { covers(row, @row_of(sighting)) }
+      }
+    }
+}
+
+// The records are those of one site's sightings among these, in any order.
+pub spec fn Reports.are_records<F: Format>(
+  self,
+  format: F,
+  records: [F.Record],
+  sightings: [Sighting],
+  site: Int,
+) -> Bool {
+  opaque
+
+  (every record in records {
+    is_valid(format, record) and any sighting in sightings {
+      @site_of(sighting) == site and @row_of(sighting) == format.meaning(record)
+    }
+  })
+    and every sighting in sightings {
+      if @site_of(sighting) == site {
+        any record in records { @row_of(sighting) == format.meaning(record) }
+      }
+    }
+}
+
+// The records are the best of one site's, in order.
+pub spec fn Reports.are_sorted<F: Format>(self, format: F, records: [F.Record], site: Int) -> Bool {
+  are_valid(format, records)
+    and keys_rise(format, records)
+    and @come_to(rows_in(format, records), [site], [])
+}
+
+// What's best among records is best among their rows.
+pub proof fn best_rows<F: Format>(format: F, kept: [F.Record], source: [F.Record]) {
+  require is_best_of(format, kept, source), are_valid(format, source)
+
+  spec rows = rows_in(format, kept)
+
+  claim are_valid(format, kept) and keys_rise(format, kept) and is_in_order(rows, 0, rows.size)
+  claim every row in rows {
+    any record in source { format.meaning(record) == row }
+  }
+
+  claim every record in source {
+    any row in rows { covers(row, format.meaning(record)) }
+  }
+
+  unfold is_best_of(format, kept, source)
+  prove every later in 0..rows.size {
+    every earlier in 0..later { rows[earlier].is_before(rows[later]) }
+  } by {
+    keys_keep_order(format, kept[earlier], kept[later])
+  }
+
+  prove every record in source {
+    any row in rows { covers(row, format.meaning(record)) }
+  } by {
+    prove every at, other in kept {
+      format.rank(other) != format.rank(record)
+        or (rows[at].day == format.meaning(record).day
+          and rows[at].species == format.meaning(record).species)
+    } by {
+      keys_keep_order(format, other, record)
+    }
+  }
+}
+
+pub proof fn valid_keys_are_short<F: Format>(format: F, records: [F.Record]) {
+  require are_valid(format, records)
+  claim best.differ_below(format, records, format.ordering().bits)
+
+  prove every record in records { format.rank(record) >> format.ordering().bits == 0 } by {
+    keys_keep_order(format, record, record)
+  }
+}
