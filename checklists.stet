@@ -6,8 +6,10 @@ pub module
 import time { Date }
 import ./index/by_site { Survey }
 import ./index/days { date_of, day_of }
+import ./index/given { Given }
 import ./index/numbering { Numbering }
 import ./index/places { Places }
+import ./index/reports { Source }
 import ./index/rows { Format, Keys, Narrow, Row, Wide }
 import ./index/timeline { Stretch, Timeline }
 
@@ -62,6 +64,11 @@ pub type Index {
   // For each species' number, whether it's sensitive.
   is_sensitive: List<Bool>,
 }
+  claim identical(@species, @places.source.reports.species)
+    and @is_sensitive == @places.source.is_sensitive
+
+// What the index was built from. Its claims are about that, in the words of index/given.stet.
+spec fn Index.given(self) -> Given { @places.source.given }
 
 // Builds an index of sightings, which may be in any order. The sensitive species are left out of
 // each single site's answers. Regions may overlap, and each takes room for its own sightings. A
@@ -71,18 +78,23 @@ pub fn Index.new(
   sensitive: [SpeciesId],
   regions: Map<RegionId, List<SiteId>> = Map(),
 ) -> Index {
-  claim result.is_sensitive.size == result.species.ids.size
-  claim every number, id in result.species.ids {
-    result.is_sensitive[number] == sensitive.has(SpeciesId(id))
-  }
+  claim identical(result.given(), Given { sightings, sensitive, regions })
 
   var survey = Survey.new(sightings)
   hidden = Set.of(sensitive)
   is_sensitive = survey.species.ids.map(id => hidden.has(SpeciesId(id)))
+  source: ProofOnly<Source> = proof_only(
+    Source {
+      given: Given { sightings, sensitive, regions },
+      reports: survey.reports(sightings),
+      is_sensitive,
+    }
+  )
+
   places = match Narrow.of(survey.extent) {
-    some(narrow) => places_of(narrow, sightings, survey, regions, is_sensitive)
+    some(narrow) => places_of(narrow, survey, regions, is_sensitive, source)
     none =>
-      places_of(Wide { order: Keys.new(survey.extent) }, sightings, survey, regions, is_sensitive)
+      places_of(Wide { order: Keys.new(survey.extent) }, survey, regions, is_sensitive, source)
   }
 
   Index { places, species: take survey.species, is_sensitive }
@@ -90,23 +102,30 @@ pub fn Index.new(
 
 fn places_of<F: Format>(
   format: F,
-  sightings: [Sighting],
   survey: Survey,
   regions: Map<RegionId, List<SiteId>>,
   is_sensitive: [Bool],
+  source: ProofOnly<Source>,
 ) -> Places {
-  Places.new(
-    format,
-    by_site.sorted(format, proof_only(sightings), survey),
-    survey.sites,
-    regions,
-    is_sensitive,
-  )
+  spec sightings = source.given.sightings
+
+  proved require survey.is_of(sightings) and identical(source.reports, survey.reports(sightings))
+  proved require source.is_valid()
+    and identical(regions, source.given.regions)
+    and is_sensitive == source.is_sensitive
+  proved require every row: Row {
+    if survey.extent.holds(row) { format.fits(row) }
+  }
+
+  claim identical(result.source, source)
+
+  sorted = by_site.sorted(format, proof_only(sightings), survey)
+  Places.new(format, sorted, survey.sites, regions, is_sensitive, source)
 }
 
 // Lists each species that was seen at a place in a period, with its earliest sighting there.
 pub fn Index.checklist(self, place: Place, period: Period) -> Checklist fails UnknownRegion {
-  claim fails == (place is :region(region) and not @places.has_region(region))
+  claim fails != @given().knows(place)
   tested claim if succeeds { result.probes <= 2 * result.entries.size + 1 }
   tested claim if succeeds {
     every i, entry in result.entries {

@@ -3,7 +3,7 @@ import parallel
 import ../checklists { Sighting }
 import ./best { are_valid, is_best_of, joined }
 import ./buckets { Buckets, count_up }
-import ./days { Day, day_of }
+import ./days { Day, day_for, day_of }
 import ./numbering { IdTable, Numbering, are_rising }
 import ./reports { Reports }
 import ./rows { Extent, Format, Row, is_valid }
@@ -71,7 +71,7 @@ type Tally {
   claim every sighting in @chunk {
     @species.get(u32(sighting.species)) > 0
       and Int(sighting.id) <= @largest_sighting
-      and @first_day <= day_of(sighting.date) <= @last_day
+      and @first_day <= day_for(sighting.date) <= @last_day
   }
 
 pub fn Survey.new(sightings: [Sighting]) -> Survey {
@@ -158,7 +158,7 @@ simd fn tally_of(chunk: [Sighting]) -> Tally {
     invariant every seen in chunk[..done] {
       species.get(u32(seen.species)) > 0
         and Int(seen.id) <= largest_sighting
-        and first_day <= day_of(seen.date) <= last_day
+        and first_day <= day_for(seen.date) <= last_day
     }
 
     sites.add(u32(sighting.site), 1)

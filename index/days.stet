@@ -4,17 +4,23 @@ import time { Date }
 // Every month gets 32 numbers, so that neither direction needs to know how long a month is.
 pub type Day = u32 where it < 10_000 * 12 * 32
 
-pub inline fn day_of(date: Date) -> Day { Day((date.year * 12 + date.month - 1) * 32 + date.day) }
+pub spec fn day_for(date: Date) -> Day { Day((date.year * 12 + date.month - 1) * 32 + date.day) }
+
+pub inline fn day_of(date: Date) -> Day {
+  claim result == day_for(date)
+
+  Day((date.year * 12 + date.month - 1) * 32 + date.day)
+}
 
 pub proof fn days_keep_order(a: Date, b: Date) {
-  claim (day_of(a) < day_of(b)) == (a < b)
-  claim (day_of(a) == day_of(b)) == (a == b)
+  claim (day_for(a) < day_for(b)) == (a < b)
+  claim (day_for(a) == day_for(b)) == (a == b)
 }
 
 const shortest_months: [u8; 12] = [31, 28, 31, 30, 31, 30, 31, 31, 30, 31, 30, 31]
 
 pub inline fn date_of(number: Day) -> Date {
-  claim day_of(result) == number
+  claim day_for(result) == number
 
   months = number >> 5
   (year, month, day) = (Int(months / 12), Int(months % 12), Int(number & 31))

@@ -1,11 +1,16 @@
 // Gives every place its rows, and shares the places out among timelines that are built at once.
 import parallel
 import ../checklists { Place, RegionId, SiteId, UnknownRegion }
-import ./by_site { BySite }
+import ./best { are_valid, is_best_of, joined, joined_up_to }
+import ./by_site { BySite, holds_reports }
+import ./firsts { Span }
 import ./numbering { Numbering }
-import ./rows { Format }
+import ./reports { Reports, Source, covers, hidden_at }
+import ./rows { Format, is_in_order, rows_in }
 import ./sorting
 import ./timeline { Timeline }
+
+part proofs/places
 
 // Small places share a timeline until it has about this many rows.
 const least_rows = 1 << 16
@@ -20,7 +25,18 @@ pub type Places {
   addresses: List<Address>,
   regions: Map<RegionId, Int>,
   sites: Numbering,
+  pub readonly source: ProofOnly<Source>,
+
+  // The numbers of each place's sites.
+  members: ProofOnly<List<List<Int>>>,
 }
+  claim @source.is_valid() and identical(@sites, @source.reports.sites)
+  claim @addresses.size == @members.size and are_members(@members, @regions, @source)
+  claim every number, address in @addresses {
+    0 <= address.timeline < @timelines.size
+      and 0 <= address.section < @timelines[address.timeline].place_count()
+      and @source.comes_to(@timelines[address.timeline].span(address.section), @members[number])
+  }
 
 // `is_sensitive` has an item for each species' number.
 pub fn Places.new<F: Format>(
@@ -29,20 +45,156 @@ pub fn Places.new<F: Format>(
   take sites: Numbering,
   regions: Map<RegionId, List<SiteId>>,
   is_sensitive: [Bool],
+  source: ProofOnly<Source>,
 ) -> Places {
+  proved require source.is_valid() and holds_reports(format, by_site, source.reports)
+  proved require identical(sites, source.reports.sites) and identical(regions, source.given.regions)
+  proved require is_sensitive == source.is_sensitive
+  claim identical(result.source, source)
+
   all_sites = List.filled_by(sites.ids.size, site => site)
-  region_sites = regions.map((_, ids) => with_sightings(ids, sites))
-  var places: List<[Int]> = [all_sites], region_places = Map<RegionId, Int>()
-  for region, _ in regions { region_places[region] = region_places.size + 1 }
-  for members in region_sites { places.push(members) }
-  for site in all_sites.chunks(1) { places.push(site) }
-  places.push(all_sites[..0])
+  (region_places, region_sites) = regions_of(regions, sites)
+  places = places_of(all_sites, region_sites)
+  (bounds, addresses) = addresses_of(places, by_site, is_sensitive.size)
+  timelines = parallel.filled_by(bounds.size - 1, i => {
+    timeline_of(format, places[bounds[i]..bounds[i + 1]], by_site, is_sensitive, source)
+  })
+
+  prove every number, address in addresses {
+    places[bounds[address.timeline]..bounds[address.timeline + 1]][address.section]
+      == places[number]
+  }
+
+  Places {
+    timelines,
+    addresses,
+    regions: region_places,
+    sites,
+    source,
+    members: proof_only(places),
+  }
+}
+
+// Numbers the regions from 1, and lists their sites in that order.
+fn regions_of(
+  regions: Map<RegionId, List<SiteId>>,
+  sites: Numbering,
+) -> (Map<RegionId, Int>, List<List<Int>>) {
+  claim result.0.size == result.1.size
+    and every region: RegionId { result.0.has(region) == regions.has(region) }
+  claim every members in result.1 { are_sites(members, sites) }
+  claim every region, number in result.0 {
+    1 <= number <= result.1.size
+      and regions.get(region) is some(ids)
+      and are_numbers_of(result.1[number - 1], ids, sites)
+  }
+
+  var numbers = Map<RegionId, Int>(), region_sites = List<List<Int>>()
+  for region, ids in regions {
+    invariant numbers.size == region_sites.size
+      and every members in region_sites { are_sites(members, sites) }
+    invariant every other: RegionId {
+      numbers.has(other) == (regions.has(other) and not _rest.has(other))
+    }
+
+    invariant every other, number in numbers {
+      1 <= number <= region_sites.size
+        and regions.get(other) is some(theirs)
+        and are_numbers_of(region_sites[number - 1], theirs, sites)
+    }
+
+    region_sites.push(with_sightings(ids, sites))
+    numbers[region] = region_sites.size
+  }
+
+  (numbers, region_sites)
+}
+
+// The numbers of those of a region's sites that have sightings, once each.
+fn with_sightings(ids: [SiteId], sites: Numbering) -> List<Int> {
+  claim are_sites(result, sites) and are_numbers_of(result, ids, sites)
+
+  var numbers = List<Int>()
+  for done, id in ids {
+    invariant are_sites(numbers, sites)
+    invariant every number in numbers {
+      any at in 0..done { sites.number(u32(ids[at])) == number }
+    }
+
+    invariant every at in 0..done {
+      sites.number(u32(ids[at])) < 0 or numbers.has(sites.number(u32(ids[at])))
+    }
+
+    if sites.number_of(u32(id)) is some(number) { numbers.push(number) }
+  }
+
+  numbers.sort()
+  numbers.dedup()
+  numbers
+}
+
+// Each place's sites, in the order of the addresses.
+fn places_of(all_sites: [Int], region_sites: [List<Int>]) -> List<[Int]> {
+  spec first_site = 1 + region_sites.size
+
+  claim result.size == first_site + all_sites.size + 1
+  claim every number, sites in result {
+    sites
+      == if number == 0 {
+        all_sites
+      } else if number < first_site {
+        region_sites[number - 1]
+      } else if number < result.size - 1 {
+        [all_sites[number - first_site]]
+      } else {
+        []
+      }
+  }
+
+  List.filled_by(region_sites.size + all_sites.size + 2, number => {
+    site = number - 1 - region_sites.size
+    if number == 0 {
+      all_sites
+    } else if site < 0 {
+      region_sites[number - 1][..]
+    } else {
+      all_sites[site..min(site + 1, all_sites.size)]
+    }
+  })
+}
+
+// Shares the places out among timelines, and returns each one's first place and each place's
+// address.
+fn addresses_of<R: Plain>(
+  places: [[Int]],
+  by_site: BySite<R>,
+  species_count: Size,
+) -> (List<Int>, List<Address>) {
+  claim result.0.size >= 2 and result.1.size == places.size
+  claim every at in 1..result.0.size { 0 <= result.0[at - 1] <= result.0[at] <= places.size }
+  claim every number, address in result.1 {
+    0 <= address.timeline < result.0.size - 1
+      and 0 <= address.section
+      and number == result.0[address.timeline] + address.section
+      and number < result.0[address.timeline + 1]
+  }
 
   // A timeline's build has a table of all species, so it should have at least as many rows.
   var bounds: List<Int> = [0], addresses = List<Address>(), size = 0
   addresses.reserve_exact(places.size)
   for number, members in places {
-    if size >= max(least_rows, is_sensitive.size) {
+    invariant bounds.size >= 1
+      and addresses.size == number
+      and every bound in bounds { 0 <= bound <= number }
+    invariant every at in 1..bounds.size { bounds[at - 1] <= bounds[at] }
+    invariant every done, address in addresses {
+      0 <= address.timeline < bounds.size
+        and 0 <= address.section
+        and done == bounds[address.timeline] + address.section
+        and (address.timeline == bounds.size - 1 or done < bounds[address.timeline + 1])
+    }
+
+    if size >= max(least_rows, species_count) {
       bounds.push(number)
       size = 0
     }
@@ -52,18 +204,7 @@ pub fn Places.new<F: Format>(
   }
 
   bounds.push(places.size)
-  timelines = parallel.filled_by(bounds.size - 1, i => {
-    timeline_of(format, places[bounds[i]..bounds[i + 1]], by_site, is_sensitive)
-  })
-
-  Places { timelines, addresses, regions: region_places, sites }
-}
-
-// The numbers of those of a region's sites that have sightings, once each.
-fn with_sightings(ids: [SiteId], sites: Numbering) -> List<Int> {
-  var numbers = ids.filter_map(id => sites.number_of(u32(id))).map(number => Int(number)).sorted()
-  numbers.dedup()
-  numbers
+  (bounds, addresses)
 }
 
 fn timeline_of<F: Format>(
@@ -71,46 +212,112 @@ fn timeline_of<F: Format>(
   places: [[Int]],
   by_site: BySite<F.Record>,
   is_sensitive: [Bool],
+  source: ProofOnly<Source>,
 ) -> Timeline {
+  proved require holds_reports(format, by_site, source.reports)
+    and is_sensitive == source.is_sensitive
+  proved require every sites in places { are_sites(sites, source.reports.sites) }
+  claim result.place_count() == places.size
+  claim every place, sites in places { source.comes_to(result.span(place), sites) }
+
   var all = List<F.Record>(), bounds: List<Int> = [0]
   all.reserve_exact(places.sum(sites => if sites is [only] { by_site.site(only).size } else { 0 }))
-  for sites in places {
-    add_visible(format, sites.map(site => by_site.site(site)), is_sensitive, edit all)
+  for place, sites in places {
+    invariant bounds.size == place + 1 and bounds[0] == 0 and bounds[place] == all.size
+    invariant every done in 0..place {
+      source.comes_to(
+        Span { rows: rows_in(format, all), from: bounds[done], to: bounds[done + 1] },
+        places[done],
+      )
+    }
+
+    spec before = rows_in(format, all)
+
+    // With only one site that has sightings, a place has a single site's list, whatever it's
+    // called.
+    if sites.size >= 2 {
+      add_merged(format, sites, by_site, edit all, proof_only(source.reports))
+    } else if sites.first() is some(only) {
+      records = by_site.site(only)
+      add_visible(format, records, is_sensitive, edit all)
+      prove sites == [only] and all[before.size..] == without_hidden(format, records, is_sensitive)
+      proof hides_species(format, records, source.reports, only, is_sensitive)
+    } else {
+      proof unfold source.reports.come_to(rows_in(format, all[before.size..]), sites, is_sensitive)
+    }
+
+    prove rows_in(format, all)[before.size..] == rows_in(format, all[before.size..])
+    prove every done in 0..place {
+      rows_in(format, all)[bounds[done]..bounds[done + 1]] == before[bounds[done]..bounds[done + 1]]
+    }
+
     bounds.push(all.size)
+  }
+
+  prove every place in 0..places.size {
+    is_in_order(rows_in(format, all), bounds[place], bounds[place + 1])
+  } by {
+    comes_in_order(
+      source,
+      Span { rows: rows_in(format, all), from: bounds[place], to: bounds[place + 1] },
+      places[place],
+    )
   }
 
   Timeline.new(format, all, bounds, by_site.extent)
 }
 
-// Adds the rows that may be shown for a place, given those of each of its sites that has sightings.
-// With only one such site it has a single site's list, whatever it's called. Sensitive rows are
-// dropped before they're indexed, and not as they're found, so that even the number of probes says
-// nothing of them.
+// Adds the rows of a place that has several sites with sightings.
+fn add_merged<F: Format>(
+  format: F,
+  sites: [Int],
+  by_site: BySite<F.Record>,
+  edit all: List<F.Record>,
+  reports: ProofOnly<Reports>,
+) {
+  proved require holds_reports(format, by_site, reports) and are_sites(sites, reports.sites)
+  claim (old all).is_prefix_of(all)
+    and reports.come_to(rows_in(format, all[old all.size..]), sites, [])
+
+  pieces = sites.map(site => by_site.site(site))
+  proof pieces_are_valid(format, pieces)
+  series = sorting.merged(format, pieces, format.keys().bits)
+  all.reserve(series.sum(records => records.size))
+  proof best.joined_grows(series, 0, 0)
+  for done, records in series {
+    invariant all == old all + joined_up_to(series, done)
+
+    proof unfold joined_up_to(series, done + 1)
+    all.extend(records)
+  }
+
+  proof merges_sites(format, all[old all.size..], pieces, reports, sites)
+}
+
+// Adds the rows of a single site. Sensitive rows are dropped before they're indexed, and not as
+// they're found, so that even the number of probes says nothing of them.
 simd fn add_visible<F: Format>(
   format: F,
-  sites: [[F.Record]],
+  records: [F.Record],
   is_sensitive: [Bool],
   edit all: List<F.Record>,
 ) {
-  claim if sites.size < 2 {
-    every at in old all.size..all.size { is_sensitive.get(format.row(all[at]).species) == false }
-  }
+  claim all == old all + without_hidden(format, records, is_sensitive)
 
-  if sites.size >= 2 {
-    series = sorting.merged(format, sites, format.keys().bits)
-    all.reserve(series.sum(records => records.size))
-    for records in series { all.extend(records) }
-    return
-  }
+  for done, record in records {
+    invariant all == old all + without_hidden(format, records[..done], is_sensitive)
 
-  only = sites.first() else return
-  for record in only {
     if not is_sensitive[format.row(record).species] { all.push(record) }
   }
 }
 
 // A place's timeline, and its section there.
 pub inline fn Places.find(self, place: Place) -> (read Timeline, Int) fails UnknownRegion {
+  claim fails != @source.given.knows(place)
+  claim if succeeds {
+    0 <= result.1 < result.0.place_count() and @source.is_shown_by(result.0.span(result.1), place)
+  }
+
   number = match place {
     :everywhere => 0
     :region(region) => @regions.get(region) else fail UnknownRegion { region }
@@ -122,7 +329,12 @@ pub inline fn Places.find(self, place: Place) -> (read Timeline, Int) fails Unkn
     }
   }
 
+  proof finds_members(self, place, number)
+  proof shows_place(
+    @source,
+    @timelines[@addresses[number].timeline].span(@addresses[number].section),
+    @members[number],
+    place,
+  )
   (@timelines[@addresses[number].timeline], @addresses[number].section)
 }
-
-pub fn Places.has_region(self, region: RegionId) -> Bool { @regions.has(region) }

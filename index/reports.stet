@@ -1,7 +1,9 @@
 // Says how the index's rows stand for the caller's sightings. None of this is compiled.
-import ../checklists { Sighting }
+import ../checklists { Place, Sighting, SpeciesId }
 import ./best { are_valid, is_best_of, joined, keys_rise }
-import ./days { day_of }
+import ./days { day_for }
+import ./firsts { Span }
+import ./given { Given }
 import ./numbering { Numbering, are_rising }
 import ./rows { Format, Row, is_in_order, is_valid, keys_keep_order, rows_in }
 
@@ -12,7 +14,7 @@ pub spec fn Reports.site_of(self, sighting: Sighting) -> Int { @sites.number(u32
 
 pub spec fn Reports.row_of(self, sighting: Sighting) -> Row {
   Row {
-    day: day_of(sighting.date),
+    day: day_for(sighting.date),
     species: u32.of(@species.number(u32(sighting.species))) else 0,
     sighting: Int(sighting.id),
   }
@@ -80,6 +82,42 @@ pub spec fn Reports.are_sorted<F: Format>(self, format: F, records: [F.Record], 
   are_valid(format, records)
     and keys_rise(format, records)
     and @come_to(rows_in(format, records), [site], [])
+}
+
+// What an index was built from, both as it was given and as it's numbered.
+pub spec data Source { given: Given, reports: Reports, is_sensitive: List<Bool> }
+
+pub spec fn Source.is_valid(self) -> Bool {
+  @reports.sightings == @given.sightings
+    and @reports.are_numbered()
+    and @is_sensitive == @reports.species.ids.map(id => @given.sensitive.has(SpeciesId(id)))
+}
+
+// What's hidden at a place that has some sites with sightings.
+pub spec fn hidden_at(sites: [Int], is_sensitive: [Bool]) -> [Bool] {
+  if sites.size < 2 { is_sensitive } else { [] }
+}
+
+pub spec fn Source.comes_to(self, span: Span, sites: [Int]) -> Bool {
+  0 <= span.from <= span.to <= span.rows.size
+    and @reports.come_to(span.rows[span.from..span.to], sites, hidden_at(sites, @is_sensitive))
+}
+
+// A span has the lowest sighting of each species on each day that a place shows, in order.
+pub spec fn Source.is_shown_by(self, span: Span, place: Place) -> Bool {
+  opaque
+
+  is_in_order(span.rows, span.from, span.to)
+    and (every at in span.from..span.to {
+      any sighting in @given.sightings {
+        @given.shows(sighting, place) and @reports.row_of(sighting) == span.rows[at]
+      }
+    })
+    and every sighting in @given.sightings {
+      if @given.shows(sighting, place) {
+        any at in span.from..span.to { covers(span.rows[at], @reports.row_of(sighting)) }
+      }
+    }
 }
 
 // What's best among records is best among their rows.

@@ -2,7 +2,7 @@
 // lowest sighting, since no stretch of whole days could have another as its earliest.
 import masks { bitmask_x64 }
 import parallel
-import ../succinct/bits { lowest_bit }
+import ../succinct/bits { lowest_bit, sets_one }
 import ./best {
   are_valid, differ_below, have_same_members, is_beaten, is_best_of, joined, joined_up_to,
   keys_rise,
@@ -345,13 +345,26 @@ inline fn drop_repeats<F: Format>(format: F, edit sorted: [F.Record]) -> Size {
   last + 1
 }
 
+// Pieces that are each in order, and whose keys differ only in the lowest `bits`.
+type Merge<F: Format> { format: F, pieces: [[F.Record]], bits: Int }
+  claim differ_below(@format, joined(@pieces), @bits)
+  claim every piece in @pieces { keys_rise(@format, piece) }
+
 // Merges pieces that are each in order, and returns the records as a series of lists.
 pub fn merged<F: Format>(format: F, pieces: [[F.Record]], bits: Int) -> List<List<F.Record>> {
   require 0 <= bits < 64
-  decreases bits
   proved require differ_below(format, joined(pieces), bits)
     and every piece in pieces { keys_rise(format, piece) }
   claim is_best_of(format, joined(result), joined(pieces))
+
+  series_of(Merge { format, pieces, bits })
+}
+
+fn series_of<F: Format>(merge: Merge<F>) -> List<List<F.Record>> {
+  decreases merge.bits
+  claim is_best_of(merge.format, joined(result), joined(merge.pieces))
+
+  (format, pieces, bits) = (merge.format, merge.pieces, merge.bits)
 
   // A split searches every piece, so it only pays while they're long.
   size = pieces.sum(piece => piece.size)
@@ -365,7 +378,11 @@ pub fn merged<F: Format>(format: F, pieces: [[F.Record]], bits: Int) -> List<Lis
 
   (lower, upper) = split(format, pieces, bits - 1)
   proof halves_differ_below(format, joined(pieces), joined(lower), joined(upper), bits - 1)
-  var halves = parallel.map([lower[..], upper[..]], half => merged(format, half, bits - 1))
+  merges = [
+    Merge { format, pieces: lower, bits: bits - 1 },
+    Merge { format, pieces: upper, bits: bits - 1 },
+  ]
+  var halves = parallel.filled_by(2, half => series_of(merges[half]))
   second = halves.remove(1)
   var series = halves.remove(0)
   proof {

@@ -360,7 +360,7 @@ proof fn tables_one<F: Format>(
 
   claim is_tabled(format, after, source, at + 1)
 
-  bits.sets_one(before.lines, cell / 64)
+  sets_one(before.lines, cell / 64)
   unfold is_tabled(format, before, source, at)
   unfold is_tabled(format, after, source, at + 1)
 }

@@ -1,0 +1,186 @@
+// Why each place has the rows that it may show, and no others.
+part of places
+
+spec fn are_sites(numbers: [Int], sites: Numbering) -> Bool {
+  every number in numbers { 0 <= number < sites.ids.size }
+}
+
+// The numbers are those of the sites that have these ids and have sightings, once each.
+spec fn are_numbers_of(numbers: [Int], ids: [SiteId], sites: Numbering) -> Bool {
+  opaque
+
+  (every at in 1..numbers.size { numbers[at - 1] < numbers[at] })
+    and (every number in numbers {
+      0 <= number and any id in ids { sites.number(u32(id)) == number }
+    })
+    and every id in ids {
+      sites.number(u32(id)) < 0 or numbers.has(sites.number(u32(id)))
+    }
+}
+
+// The places are everywhere, each region and each site, and then one with no sites.
+spec fn are_members(members: [[Int]], regions: Map<RegionId, Int>, source: Source) -> Bool {
+  spec sites = source.reports.sites
+
+  members.size == regions.size + sites.ids.size + 2
+    and members[members.size - 1].size == 0
+    and members[0] == range_list(0, sites.ids.size)
+    and (every site in 0..sites.ids.size { members[1 + regions.size + site] == [site] })
+    and (every region: RegionId { regions.has(region) == source.given.regions.has(region) })
+    and every region, number in regions {
+      1 <= number <= regions.size
+        and source.given.regions.get(region) is some(ids)
+        and are_numbers_of(members[number], ids, sites)
+    }
+}
+
+// The numbers are those of a place's sites that have sightings, and the first two aren't the same.
+spec fn is_place(numbers: [Int], source: Source, place: Place) -> Bool {
+  are_sites(numbers, source.reports.sites)
+    and (numbers.size < 2 or numbers[0] != numbers[1])
+    and every sighting in source.given.sightings {
+      numbers.has(source.reports.site_of(sighting)) == source.given.is_at(sighting.site, place)
+    }
+}
+
+proof fn finds_members(places: Places, place: Place, number: Int) {
+  require match place {
+    :everywhere => number == 0
+    :region(region) => places.regions.get(region) == number
+    :site(site) => number
+      == if places.sites.number(u32(site)) < 0 {
+        places.members.size - 1
+      } else {
+        1 + places.regions.size + places.sites.number(u32(site))
+      }
+  }
+
+  claim 0 <= number < places.members.size and is_place(places.members[number], places.source, place)
+
+  if place is :region(region) and places.source.given.regions.get(region) is some(ids) {
+    unfold are_numbers_of(places.members[number], ids, places.sites)
+  }
+
+  if place is :everywhere {
+    prove every sighting in places.source.given.sightings {
+      places.members[0][places.source.reports.site_of(sighting)]
+        == places.source.reports.site_of(sighting)
+    }
+  }
+}
+
+// A place counts as a single site exactly when fewer than two of its sites have sightings.
+proof fn counts_sites(numbers: [Int], source: Source, place: Place) {
+  require source.is_valid(), is_place(numbers, source, place)
+  claim (numbers.size < 2) == source.given.is_single_site(place)
+
+  if numbers.size >= 2 {
+    sites = source.reports.sites
+    sites.reads_back(numbers[0])
+    sites.reads_back(numbers[1])
+    prove any sighting in source.given.sightings { u32(sighting.site) == sites.ids[numbers[0]] }
+    prove any sighting in source.given.sightings { u32(sighting.site) == sites.ids[numbers[1]] }
+  }
+}
+
+proof fn comes_in_order(source: Source, span: Span, sites: [Int]) {
+  require source.comes_to(span, sites)
+  claim is_in_order(span.rows, span.from, span.to)
+
+  own = span.rows[span.from..span.to]
+  unfold source.reports.come_to(own, sites, hidden_at(sites, source.is_sensitive))
+  prove every at in span.from..span.to { span.rows[at] == own[at - span.from] }
+}
+
+proof fn shows_place(source: Source, span: Span, sites: [Int], place: Place) {
+  require source.is_valid(), is_place(sites, source, place), source.comes_to(span, sites)
+  claim source.is_shown_by(span, place)
+
+  counts_sites(sites, source, place)
+  comes_in_order(source, span, sites)
+  (own, hidden) = (span.rows[span.from..span.to], hidden_at(sites, source.is_sensitive))
+  prove every sighting in source.given.sightings {
+    source.given.shows(sighting, place)
+      == (sites.has(source.reports.site_of(sighting))
+        and hidden.get(source.reports.row_of(sighting).species) != true)
+  }
+
+  unfold source.reports.come_to(own, sites, hidden)
+  prove every at in span.from..span.to { span.rows[at] == own[at - span.from] }
+  prove every at, row in own { span.rows[span.from + at] == row }
+  unfold source.is_shown_by(span, place)
+}
+
+proof fn pieces_are_valid<F: Format>(format: F, pieces: [[F.Record]]) {
+  require every piece in pieces { are_valid(format, piece) }
+  claim best.differ_below(format, joined(pieces), format.ordering().bits)
+
+  best.joined_members(pieces, pieces.size)
+  reports.valid_keys_are_short(format, joined(pieces))
+}
+
+// The best of several sites' best records are the best of all their sightings.
+proof fn merges_sites<F: Format>(
+  format: F,
+  kept: [F.Record],
+  pieces: [[F.Record]],
+  given: Reports,
+  sites: [Int],
+) {
+  require pieces.size == sites.size, is_best_of(format, kept, joined(pieces))
+  require every at, site in sites { given.are_sorted(format, pieces[at], site) }
+
+  spec merged = rows_in(format, kept)
+
+  claim given.come_to(merged, sites, [])
+
+  best.joined_members(pieces, pieces.size)
+  reports.best_rows(format, kept, joined(pieces))
+  prove every at, site in sites {
+    (every record in pieces[at] {
+      any sighting in given.sightings {
+        given.site_of(sighting) == site and given.row_of(sighting) == format.meaning(record)
+      }
+    })
+      and every sighting in given.sightings {
+        if given.site_of(sighting) == site {
+          any record in joined(pieces) { covers(format.meaning(record), given.row_of(sighting)) }
+        }
+      }
+  } by {
+    unfold given.come_to(rows_in(format, pieces[at]), [site], [])
+    prove every place, record in pieces[at] {
+      rows_in(format, pieces[at])[place] == format.meaning(record)
+    }
+  }
+
+  unfold given.come_to(merged, sites, [])
+}
+
+spec fn without_hidden<F: Format>(
+  format: F,
+  records: [F.Record],
+  hidden: [Bool],
+) -> List<F.Record> {
+  records.filter(record => hidden.get(format.meaning(record).species) != true)
+}
+
+proof fn hides_species<F: Format>(
+  format: F,
+  records: [F.Record],
+  given: Reports,
+  site: Int,
+  hidden: [Bool],
+) {
+  require given.are_sorted(format, records, site)
+
+  spec (all, shown) =
+    (rows_in(format, records), rows_in(format, without_hidden(format, records, hidden)))
+
+  claim given.come_to(shown, [site], hidden)
+
+  unfold given.come_to(all, [site], [])
+  prove shown == all.filter(row => hidden.get(row.species) != true)
+  prove is_in_order(shown, 0, shown.size)
+  unfold given.come_to(shown, [site], hidden)
+}
