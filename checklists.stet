@@ -5,13 +5,17 @@ pub module
 
 import time { Date }
 import ./index/by_site { Survey }
-import ./index/days { date_of, day_of }
-import ./index/given { Given }
+import ./index/days { Day, date_for, date_of, day_for, day_of }
+import ./index/firsts { Span, first_rows }
+import ./index/given { Given, has_entry }
 import ./index/numbering { Numbering }
 import ./index/places { Places }
 import ./index/reports { Source }
 import ./index/rows { Format, Keys, Narrow, Row, Wide }
+import ./index/species { SpeciesSet }
 import ./index/timeline { Stretch, Timeline }
+
+part index/proofs/checklists
 
 // These are the caller's own numbers, and needn't be small or consecutive.
 pub type SiteId = distinct u32
@@ -32,6 +36,8 @@ UnknownRegion is Shown {
 
 // A run of days, which includes both its first and its last.
 pub type Period { pub readonly first: Date, pub readonly last: Date }
+  claim @first <= @last
+
 pub Period is Equal
 
 pub data BackwardPeriod { first: Date, last: Date }
@@ -126,31 +132,25 @@ fn places_of<F: Format>(
 // Lists each species that was seen at a place in a period, with its earliest sighting there.
 pub fn Index.checklist(self, place: Place, period: Period) -> Checklist fails UnknownRegion {
   claim fails != @given().knows(place)
-  tested claim if succeeds { result.probes <= 2 * result.entries.size + 1 }
-  tested claim if succeeds {
-    every i, entry in result.entries {
-      every j in 0..i { result.entries[j].species != entry.species }
-    }
+  claim if succeeds { @given().is_checklist(result.entries, place, period) }
+  claim if succeeds {
+    result.entries.size <= result.probes <= 2 * result.entries.size
   }
 
-  claim if succeeds {
-    every entry in result.entries {
-      any number, id in @species.ids {
-        id == u32(entry.species) and @is_sensitive.get(number) == (entry.sighting is none)
-      }
-    }
-  }
+  claim if succeeds { @given().is_discreet(result.entries, place) }
 
   (timeline, section) = @places.find(place)
-  listing = timeline.listing(stretch_of(timeline, section, period))
+  stretch = stretch_of(timeline, section, period)
+  listing = timeline.listing(stretch)
+  proof @lists_period(timeline.span(section), stretch.from, stretch.to, place, period)
+  proof firsts.two_probes_each(timeline.rows, stretch.from, stretch.to)
   Checklist { entries: @entries(listing.rows()), probes: listing.probes }
 }
 
 // How many species are on a checklist.
 pub fn Index.count(self, place: Place, period: Period) -> Size fails UnknownRegion {
-  tested claim if @checklist(place, period) returns list {
-    succeeds and result == list.entries.size
-  }
+  claim fails != @given().knows(place)
+  claim if @checklist(place, period) returns list { succeeds and result == list.entries.size }
 
   (timeline, section) = @places.find(place)
   timeline.count(stretch_of(timeline, section, period))
@@ -159,30 +159,43 @@ pub fn Index.count(self, place: Place, period: Period) -> Size fails UnknownRegi
 // The date that a checklist gives for one species, or none if it isn't on that list.
 pub fn Index.first_date(self, place: Place, period: Period, species: SpeciesId) -> Date?
     fails UnknownRegion {
-  tested claim if @checklist(place, period) returns list {
+  claim fails != @given().knows(place)
+  claim if succeeds { @given().is_first_date(result, species, place, period) }
+  claim if @checklist(place, period) returns list {
     succeeds and result == list.entries.first_where(entry => entry.species == species)?.first_date
   }
 
   (timeline, section) = @places.find(place)
   number = try @species.number_of(u32(species))
-  date_of(try timeline.first_day(stretch_of(timeline, section, period), number))
+  stretch = stretch_of(timeline, section, period)
+  day = timeline.first_day(stretch, number)
+  proof @finds_date(timeline.span(section), stretch.from, stretch.to, place, period, species, day)
+  date_of(try day)
 }
 
 // The entries of a period's checklist whose species weren't seen there in an earlier period. It
 // takes the probes of both periods' checklists.
 pub fn Index.new_since(self, place: Place, period: Period, earlier: Period) -> Checklist
     fails UnknownRegion {
-  tested claim if @checklist(place, period) returns now
-      and @checklist(place, earlier) returns then {
-    succeeds and result.probes == now.probes + then.probes and every entry: Entry {
-      result.entries.has(entry)
-        == (now.entries.has(entry) and every seen in then.entries { seen.species != entry.species })
-    }
+  claim fails != @given().knows(place)
+  claim if succeeds { @given().is_discreet(result.entries, place) }
+  claim if @checklist(place, period) returns now and @checklist(place, earlier) returns then {
+    succeeds
+      and result.probes == now.probes + then.probes
+      and result.entries == now.entries.filter(entry => not has_entry(then.entries, entry.species))
   }
 
   (timeline, section) = @places.find(place)
-  before = timeline.census(stretch_of(timeline, section, earlier))
-  now = timeline.listing_except(stretch_of(timeline, section, period), before.species)
+  (old_stretch, stretch) =
+    (stretch_of(timeline, section, earlier), stretch_of(timeline, section, period))
+  before = timeline.census(old_stretch)
+  now = timeline.listing_except(stretch, before.species)
+  proof {
+    @lists_period(timeline.span(section), old_stretch.from, old_stretch.to, place, earlier)
+    @lists_period(timeline.span(section), stretch.from, stretch.to, place, period)
+    @leaves_out(timeline.first_rows(stretch), timeline.first_rows(old_stretch), before.species)
+  }
+
   Checklist { entries: @entries(now.rows()), probes: now.probes + before.probes }
 }
 
@@ -199,6 +212,8 @@ fn stretch_of(timeline: Timeline, section: Int, period: Period) -> Stretch {
 }
 
 simd fn Index.entries(self, rows: [Row]) -> List<Entry> {
+  claim result == @entries_for(rows)
+
   rows.map(row => Entry {
     species: SpeciesId(@species.ids[row.species]),
     first_date: date_of(row.day),

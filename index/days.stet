@@ -19,8 +19,22 @@ pub proof fn days_keep_order(a: Date, b: Date) {
 
 const shortest_months: [u8; 12] = [31, 28, 31, 30, 31, 30, 31, 31, 30, 31, 30, 31]
 
+// Some numbers aren't those of any date, but no row has one.
+pub spec fn date_for(number: Day) -> Date {
+  opaque
+
+  Date.of(number / 32 / 12, number / 32 % 12 + 1, number % 32)
+    else Date { year: 0, month: 1, day: 1 }
+}
+
+pub proof fn date_comes_back(date: Date) {
+  claim date_for(day_for(date)) == date
+
+  unfold date_for(day_for(date))
+}
+
 pub inline fn date_of(number: Day) -> Date {
-  claim day_for(result) == number
+  claim result == date_for(number)
 
   months = number >> 5
   (year, month, day) = (Int(months / 12), Int(months % 12), Int(number & 31))

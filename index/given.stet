@@ -1,5 +1,6 @@
 // Says what the answers have to be, in terms of just what the caller gave. The claims in
 // checklists.stet are made of these words, which share no code with the index. None is compiled.
+import time { Date }
 import ../checklists { Entry, Period, Place, RegionId, Sighting, SiteId, SpeciesId }
 
 // The arguments of `Index.new`.
@@ -37,4 +38,91 @@ pub spec fn Given.hides(self, species: SpeciesId, place: Place) -> Bool {
 
 pub spec fn Given.shows(self, sighting: Sighting, place: Place) -> Bool {
   @is_at(sighting.site, place) and not @hides(sighting.species, place)
+}
+
+// A sighting counts toward a checklist.
+pub spec fn Given.counts(self, sighting: Sighting, place: Place, period: Period) -> Bool {
+  @shows(sighting, place) and period.first <= sighting.date <= period.last
+}
+
+pub spec fn Given.has_seen(self, species: SpeciesId, place: Place, period: Period) -> Bool {
+  any sighting in @sightings {
+    sighting.species == species and @counts(sighting, place, period)
+  }
+}
+
+// A sighting counts, and no other of its species that counts is earlier, or on the same day with a
+// lower id.
+pub spec fn Given.is_earliest(self, sighting: Sighting, place: Place, period: Period) -> Bool {
+  @counts(sighting, place, period) and every other in @sightings {
+    if other.species == sighting.species and @counts(other, place, period) {
+      sighting.date < other.date or (sighting.date == other.date and sighting.id <= other.id)
+    }
+  }
+}
+
+// An entry is that of its species' earliest sighting. It has the id unless the species is
+// sensitive.
+pub spec fn Given.is_entry(self, entry: Entry, place: Place, period: Period) -> Bool {
+  any sighting in @sightings {
+    @is_earliest(sighting, place, period)
+      and entry.species == sighting.species
+      and entry.first_date == sighting.date
+      and if @sensitive.has(entry.species) {
+        entry.sighting is none
+      } else {
+        entry.sighting == sighting.id
+      }
+  }
+}
+
+pub spec fn has_entry(entries: [Entry], species: SpeciesId) -> Bool {
+  any entry in entries { entry.species == species }
+}
+
+// No species comes twice, and the entries are in order of date and then of species.
+pub spec fn are_listed_once(entries: [Entry]) -> Bool {
+  every at, entry in entries {
+    every earlier in entries[..at] {
+      earlier.species != entry.species
+        and (earlier.first_date < entry.first_date
+          or (earlier.first_date == entry.first_date and earlier.species < entry.species))
+    }
+  }
+}
+
+// Each species that was seen is listed once, with its earliest sighting, and nothing else is.
+pub spec fn Given.is_checklist(self, entries: [Entry], place: Place, period: Period) -> Bool {
+  are_listed_once(entries)
+    and (every entry in entries { @is_entry(entry, place, period) })
+    and every sighting in @sightings {
+      if @counts(sighting, place, period) { has_entry(entries, sighting.species) }
+    }
+}
+
+// A date is that of a species' earliest sighting, or none if no sighting of it counts.
+pub spec fn Given.is_first_date(
+  self,
+  date: Date?,
+  species: SpeciesId,
+  place: Place,
+  period: Period,
+) -> Bool {
+  if date is some(first) {
+    any sighting in @sightings {
+      sighting.species == species
+        and sighting.date == first
+        and @is_earliest(sighting, place, period)
+    }
+  } else {
+    not @has_seen(species, place, period)
+  }
+}
+
+// The harm to rule out, said without the words above: a list never points to the sighting of a
+// sensitive species, and a site's list never has one at all.
+pub spec fn Given.is_discreet(self, entries: [Entry], place: Place) -> Bool {
+  every entry in entries {
+    if @sensitive.has(entry.species) { entry.sighting is none and place is not :site(_) }
+  }
 }
