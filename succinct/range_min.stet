@@ -12,6 +12,7 @@
 // is only needed to skip what isn't wanted. A value's *slot* is how many open before it.
 //
 // Long skips use a tree with the smallest depth in each word, each 16 words, each 256 and so on.
+import cost
 import masks { bitmask_x16 }
 import ./bits { bit_at, reverses_bits, shifts_bits }
 import ./forest {
@@ -60,7 +61,7 @@ pub type Shape {
   pub readonly forest: ProofOnly<Forest>,
 }
   claim @size == @forest.size() and has_brackets(@bytes, @forest)
-  claim has_lows(@lows, @dips, @forest)
+  claim has_lows(@lows, @dips, @forest) and @upper_lows.size <= 12
   claim every height, level in @upper_lows {
     is_above(level, if height == 0 { @lows } else { @upper_lows[height - 1] })
   }
@@ -200,6 +201,7 @@ simd fn with_lows(
 
   var upper_lows = List<List<Depth>>(), level = level_above(lows)
   while level.size > fan_out + 1 {
+    invariant upper_lows.size <= 12 and level.size - fan_out <= 1 << (48 - 4 * upper_lows.size)
     invariant is_padded(level) and is_above(level, upper_lows.last() else lows)
     invariant every height, upper in upper_lows {
       is_above(upper, if height == 0 { lows } else { upper_lows[height - 1] })
@@ -278,6 +280,7 @@ inline fn Shape.opens_before(self, bit: Int) -> u64 {
 inline fn Shape.cut_before(self, index: Int) -> Cut {
   require 0 <= index <= @size
   claim result.is_in(@forest) and result.index == index and result.bit == @forest.bit_before(index)
+  claim cost.steps() <= 70
 
   proof one_more_bit(@forest, 0)
   if index == 0 { return Cut { index, bit: 0 } }
@@ -296,6 +299,7 @@ inline fn Shape.cut_before(self, index: Int) -> Cut {
 pub inline fn Shape.skip(self, cut: Cut) -> Cut {
   proved require cut.is_in(@forest)
   claim result.is_in(@forest) and @forest.skips_to(cut.bit, result.bit)
+  claim cost.steps() <= 460
 
   closes = @closes_from(cut.bit)
   near = fall(closes, 1)
@@ -317,6 +321,7 @@ inline fn Shape.enclosing(self, cut: Cut) -> Cut {
   require cut.depth() > 0
   proved require cut.is_in(@forest)
   claim result.is_in(@forest) and @forest.encloses(result.bit, cut.bit)
+  claim cost.steps() <= 460
 
   depth = cut.depth()
   opens = @opens_before(cut.bit)
@@ -358,8 +363,13 @@ pub spec fn Piece.is_floored(self, forest: Forest, end: Int) -> Bool {
 
 pub spec fn Piece.follows(self, cut: Cut) -> Bool {
   cut.index == @from.index
+    and @from.index < @to.index
     and cut.bit < @from.bit
     and @from.bit - 2 * @from.index == @to.bit - 2 * @to.index
+}
+
+pub spec fn are_rising(indexes: [Int]) -> Bool {
+  every at in 1..indexes.size { indexes[at - 1] < indexes[at] }
 }
 
 // Outlines the values from one index up to another.
@@ -368,7 +378,9 @@ pub simd fn Shape.outline(self, from_index: Int, to_index: Int) -> Outline {
   spec start = @forest.bit_before(from_index)
   spec end = @forest.bit_before(to_index)
 
-  claim are_pieces(result.pieces, @forest, start, end)
+  claim are_pieces(result.pieces, @forest, start, end) and are_rising(result.outer)
+  claim result.outer.size == @forest.depth(start) - @forest.depth(result.pieces[0].to.bit)
+  claim cost.steps() <= 150 + 470 * (result.pieces.size + result.outer.size) + @forest.depth(end)
   claim every index in result.outer {
     from_index <= index < to_index and @forest.open(index) < start
   }
@@ -380,11 +392,14 @@ pub simd fn Shape.outline(self, from_index: Int, to_index: Int) -> Outline {
   from = @cut_before(from_index)
   var to = @cut_before(to_index), pieces = List<Piece>()
 
+  proof if to_index > 0 { at_close(@forest, to_index - 1) }
   proof if from_index < to_index { closes_in_order(@forest, to_index - 1, start) }
 
   // A bracket that's still open at the end is that of a value after the range, so it's cut out.
   while to.depth() > 0 and to.bit > from.bit {
     invariant to.is_in(@forest) and start <= to.bit <= end
+    invariant to.bit == start or @forest.is_close(to.bit - 1)
+    invariant cost.steps() <= 140 + 465 * pieces.size + @forest.depth(end) - @forest.depth(to.bit)
     invariant @forest.stays_above(to.bit, end, @forest.depth(to.bit))
     invariant every piece in pieces { start <= piece.from.bit and piece.is_floored(@forest, end) }
     invariant every at in 1..pieces.size { pieces[at - 1].follows(pieces[at].to) }
@@ -397,11 +412,14 @@ pub simd fn Shape.outline(self, from_index: Int, to_index: Int) -> Outline {
     open = @enclosing(to)
     if open.bit < from.bit { break }
     proof one_more_bit(@forest, open.bit)
+    proof one_more_bit(@forest, to.bit - 1)
+    proof closed_rises(@forest, open.bit, to.bit - 1)
     pieces.push(Piece { from: Cut { ..open, bit: open.bit + 1 }, to })
     to = Cut { ..open, bit: @start_of_opens(open.bit, from.bit) }
     proof over_opens(@forest, to.bit, open.bit)
   }
 
+  proof between_closes(@forest, to.bit)
   proof if to.depth() <= 0 { never_below_zero(@forest, start, end) }
   prove @forest.stays_above(start, end, @forest.depth(to.bit))
   pieces.push(Piece { from, to })
@@ -419,12 +437,16 @@ inline fn Shape.closes_down_to(self, from: Cut, to: Cut, end: ProofOnly<Int>) ->
     and Piece { from, to }.is_floored(@forest, @forest.bit_before(end))
   claim every index in result { from.index <= index < end and @forest.open(index) < from.bit }
   claim every index in from.index..end { @forest.open(index) >= from.bit or result.has(index) }
+  claim result.size == from.depth() - to.depth() and are_rising(result)
+  claim cost.steps() <= 465 * result.size
 
   var indexes = List<Int>(), inner = from
   count = from.depth() - to.depth()
   indexes.reserve_exact(count)
   for closed in 0..count {
     invariant inner.is_in(@forest) and from.bit <= inner.bit <= to.bit and from.index <= inner.index
+    invariant indexes.size == closed and cost.steps() <= 465 * closed
+    invariant are_rising(indexes) and (closed == 0 or indexes[closed - 1] < inner.index)
     invariant @forest.depth(inner.bit) == @forest.depth(from.bit) - closed
     invariant @forest.stays_above(from.bit, inner.bit, @forest.depth(inner.bit))
     invariant every index in indexes {
@@ -449,9 +471,12 @@ inline fn Shape.closes_down_to(self, from: Cut, to: Cut, end: ProofOnly<Int>) ->
 inline fn Shape.start_of_opens(self, bit: Int, limit: Int) -> Int {
   claim limit <= result <= max(bit, limit)
   claim every passed in result..bit { not @forest.is_close(passed) }
+  claim limit < 0 or result == limit or @forest.is_close(result - 1)
+  claim cost.steps() <= max(bit - result, 0) + 1
 
   var start = bit
   while start > limit {
+    invariant cost.steps() <= max(bit - max(start, limit), 0)
     invariant start <= bit and every passed in start..bit { not @forest.is_close(passed) }
 
     before = @opens_before(start)
@@ -466,6 +491,8 @@ inline fn Shape.start_of_opens(self, bit: Int, limit: Int) -> Int {
 
 // Starts to load what's kept about the values from one index up to another.
 pub inline fn Shape.prefetch(self, from: Size, to: Size) {
+  claim cost.steps() <= 10 + max(to - from, 0) / 64
+
   (first, last) = (from / 32, to / 32 + 1)
   for at in first..last + 8 by 8 { @bytes.prefetch(at * 8) }
   for at in first..last + 16 by 16 { @lows.prefetch(at) }
@@ -494,12 +521,13 @@ inline fn Shape.level(self, height: Int) -> [Depth] {
 inline fn Shape.next_word_below(self, first: Int, depth: Depth) -> Int {
   claim 0 <= first <= result < @dips.size and @lows[result] < depth
   claim every word in first..result { @lows[word] >= depth }
+  claim cost.steps() <= 450
 
   var at = first, height = 0, found = below(@lows, at, depth)
   proof starts_at_words(self, first, depth)
   while found == 0 {
     invariant 0 <= height <= @upper_lows.size and 0 <= at
-    invariant is_scanned(@lows_at(height), at, depth, found)
+    invariant is_scanned(@lows_at(height), at, depth, found) and cost.steps() <= 17 * (height + 1)
     invariant @is_passed_before(first, height, at, depth)
 
     proof passes_forward(self, first, height, at, at + fan_out, depth)
@@ -513,7 +541,7 @@ inline fn Shape.next_word_below(self, first: Int, depth: Depth) -> Int {
   at += found.trailing_zeros()
   for lower in reverse 0..height {
     invariant 0 <= at < @lows_at(lower).size and @lows_at(lower)[at] < depth
-    invariant @is_passed_before(first, lower, at, depth)
+    invariant @is_passed_before(first, lower, at, depth) and cost.steps() <= 17 * (26 - lower)
 
     lane = below(@level(lower), at * fan_out, depth).trailing_zeros()
     proof has_child_below(self, lower, at, depth)
@@ -530,11 +558,13 @@ inline fn Shape.next_word_below(self, first: Int, depth: Depth) -> Int {
 inline fn Shape.last_word_below(self, last: Int, depth: Depth) -> Int {
   claim 0 <= result <= last and result < @dips.size and @lows[result] < depth
   claim every word in result + 1..min(last + 1, @dips.size) { @lows[word] >= depth }
+  claim cost.steps() <= 450
 
   var at = last, height = 0
   proof starts_at_words(self, last, depth)
   loop {
-    invariant 0 <= height and @is_passed_after(last, height, at, depth)
+    invariant 0 <= height <= 13 and @is_passed_after(last, height, at, depth)
+    invariant cost.steps() <= 17 * height
 
     first = at & -fan_out
     lanes = below(@level(height), first, depth)
@@ -553,7 +583,7 @@ inline fn Shape.last_word_below(self, last: Int, depth: Depth) -> Int {
 
   for lower in reverse 0..height {
     invariant 0 <= at < @lows_at(lower).size and @lows_at(lower)[at] < depth
-    invariant @is_passed_after(last, lower, at, depth)
+    invariant @is_passed_after(last, lower, at, depth) and cost.steps() <= 17 * (26 - lower)
 
     lanes = below(@level(lower), at * fan_out, depth)
     child = at * fan_out + 15 - lanes.leading_zeros()
@@ -570,7 +600,7 @@ inline fn Shape.last_word_below(self, last: Int, depth: Depth) -> Int {
 
 // Has a bit for each of 16 lows, which is set if it's below a depth.
 inline fn below(lows: [Depth], first: Int, depth: Depth) -> u16 {
-  claim is_scanned(lows, first, depth, result)
+  claim is_scanned(lows, first, depth, result) and cost.steps() <= 16
 
   row = lows[first..first + fan_out]
   lanes = bitmask_x16(lane => row[lane] < depth)

@@ -9,7 +9,9 @@ proof fn run_of_opens(forest: Forest, opens: u64, bit: Int) {
   spec count = (~opens).trailing_zeros()
 
   claim every passed in bit - count..bit { not forest.is_close(passed) }
+  claim count >= read_before(bit) or forest.is_close(bit - count - 1)
 
+  prove count == 64 or not has_bit(opens, count) by bits
   prove every step in 0..64 { step >= count or has_bit(opens, step) } by bits
   prove every passed in bit - count..bit { not forest.is_close(passed) } by {
     prove has_bit(opens, bit - 1 - passed)
