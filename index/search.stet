@@ -1,4 +1,5 @@
 // Finds the first appearance of each species in a range of rows, from the shape of their notes.
+import cost
 import ../succinct/bits { lowest_bit }
 import ../succinct/forest as forests {
   Forest, at_bit_before, at_close, at_open, closed_rises, closes_in_order, inside_brackets,
@@ -9,7 +10,7 @@ import ./firsts { are_notes, has_species, is_first, probes_for }
 import ./rows { Row }
 import ./species { Columns, Marks, Orders, SpeciesSet, Stored }
 
-part proofs/search
+part proofs/search, proofs/search_cost
 
 // How many rows ahead of a search its species and shape are loaded.
 pub const rows_ahead = 512
@@ -85,6 +86,8 @@ pub fn first_appearances(
     seen.holds(species) == has_species(rows, range.from, range.to, species)
   }
 
+  claim cost.steps() <= 1200 + 1901 * result.size + shape.forest.level(range.to - 1)
+
   gaps = match columns {
     :few(orders) => if edit seen is :few(marks) {
       gaps_in(shape, orders, range, rows, edit marks, after_gap)
@@ -100,6 +103,7 @@ pub fn first_appearances(
 
   size = range.to - range.from - gaps.sum(gap => gap.to - gap.from)
   proof after_last_gap(gaps, rows, range.from, range.to)
+  proof firsts.two_probes_each(rows, range.from, range.to)
   Appearances { range, gaps, size, rows }
 }
 
@@ -124,15 +128,28 @@ simd fn gaps_in<S: Stored, M: Marks>(
     seen.holds(number) == has_species(rows, range.from, range.to, number)
   }
 
+  claim cost.steps() <= 1200 + 1900 * goal.firsts().size + forest.level(range.to - 1)
+
   by_slot = species.by_slot[..]
   for slot in range.from..min(range.to, range.from + rows_ahead) + 32 by 32 {
+    invariant 32 * cost.steps() <= slot - range.from
+
     by_slot.prefetch(slot)
   }
 
   outline = shape.outline(range.from, range.to)
+  spec start_up =
+    170 + 470 * outline.pieces.size + 472 * outline.outer.size + forest.level(range.to - 1) + 1
+  proof {
+    forests.one_more_bit(forest, 0)
+    if range.to > 0 { at_close(forest, range.to - 1) }
+    outer_rows_are_few(goal, outline.outer, outline.outer.size)
+    pieces_are_few(goal, outline.pieces)
+  }
 
   // These are first appearances, since their notes are below that of the row before the range.
   for done, position in outline.outer {
+    invariant cost.steps() + 2 * outline.outer.size <= start_up + done
     invariant every number: u32 {
       seen.holds(number) == any at in outline.outer[..done] { rows[at].species == number }
     }
@@ -150,8 +167,13 @@ simd fn gaps_in<S: Stored, M: Marks>(
     invariant goal.is_marked(seen, forest.opened(last.bit))
       and goal.is_skipped(gaps, forest.opened(last.bit))
 
+    // Each find pays for its own step, and for passing its close.
+    invariant cost.steps() + (if done == 0 { outline.outer.size } else { 0 })
+      <= start_up + done + 3 * goal.met(range.to, forest.opened(last.bit)) + 465 * gaps.size
+
     proof if done > 0 {
       between_pieces(goal, last, piece)
+      meets_more(goal, range.to, forest.opened(last.bit), forest.opened(piece.from.bit), -1)
       search_passes(goal, gaps, seen, forest.opened(last.bit), forest.opened(piece.from.bit))
     }
 
@@ -159,18 +181,27 @@ simd fn gaps_in<S: Stored, M: Marks>(
     slots = by_slot[..piece.to.slot()]
     var bit = Size(piece.from.bit), slot = Size(piece.from.slot())
     while slot < slots.size {
-      invariant piece.from.bit <= bit and slot == forest.opened(bit) and slot <= slots.size
+      invariant piece.from.bit <= bit <= piece.to.bit
+        and slot == forest.opened(bit)
+        and slot <= slots.size
+      invariant cost.steps() + forest.depth(bit) - forest.depth(piece.to.bit)
+        <= start_up + done + 1 + 3 * goal.met(range.to, slot) + 465 * gaps.size
       invariant goal.is_marked(seen, slot) and goal.is_skipped(gaps, slot)
 
       var opens = shape.opens_from(bit)
       spec var next = Int(bit)
+      spec (first_slot, paid) =
+        (slot, start_up + done + 2 + 3 * goal.met(range.to, slot) + 465 * gaps.size)
       prove are_opens_left(opens, forest, bit, next) by {
         unfold are_opens_left(opens, forest, bit, next)
       }
 
       while opens != 0 and slot < slots.size and not seen.has(slots[slot].number()) {
         invariant are_opens_left(opens, forest, bit, next)
-        invariant slot == forest.opened(next) and slot <= slots.size
+        invariant slot == forest.opened(next) and first_slot <= slot <= slots.size
+        invariant goal.met(range.to, slot) >= goal.met(range.to, first_slot) + slot - first_slot
+        invariant cost.steps() + forest.depth(bit) - forest.depth(piece.to.bit)
+          <= paid + slot - first_slot
         invariant goal.is_marked(seen, slot) and goal.is_skipped(gaps, slot)
 
         spec (open, before) = (bit + opens.trailing_zeros(), seen)
@@ -180,6 +211,7 @@ simd fn gaps_in<S: Stored, M: Marks>(
           opens_in_piece(goal, piece, open)
           probe_tells(goal, before, forest.opener(open))
           search_finds(goal, gaps, before, seen, forest.opener(open))
+          meets_more(goal, range.to, slot, slot + 1, forest.opener(open))
         }
 
         spec next = open + 1
@@ -191,6 +223,7 @@ simd fn gaps_in<S: Stored, M: Marks>(
       if slot == slots.size { break }
       if opens == 0 {
         bit = (bit & ~7) + 64
+        proof if bit > piece.to.bit { closed_rises(forest, piece.to.bit, bit) }
         continue
       }
 
@@ -205,11 +238,14 @@ simd fn gaps_in<S: Stored, M: Marks>(
       proof probe_tells(goal, seen, forest.opener(bit))
       proof search_skips(goal, gaps, seen, forest.opener(bit), end.bit, gap)
       gaps.push(gap)
+      proof closed_rises(forest, bit, end.bit)
+      proof meets_more(goal, range.to, slot, forest.opened(end.bit), -1)
 
       // If the row's parent is after the range, the rest of the range has been skipped.
       if end.bit >= piece.to.bit {
         proof forests.one_more_bit(forest, end.bit)
         proof search_ends(goal, gaps, seen, end.bit)
+        proof gaps_are_few(goal, gaps)
         return gaps
       }
 
@@ -219,12 +255,14 @@ simd fn gaps_in<S: Stored, M: Marks>(
   }
 
   proof search_ends(goal, gaps, seen, forest.bit_before(range.to))
+  proof gaps_are_few(goal, gaps)
   gaps
 }
 
 // The positions of the first appearances, in order.
 pub simd fn Appearances.positions(self) -> List<Int> {
   claim result == firsts.firsts(@rows, @range.from, @range.to)
+  claim cost.steps() <= 20 + 15 * @size
 
   proof firsts.none_in_no_rows(@rows, @range.from)
 
@@ -233,6 +271,7 @@ pub simd fn Appearances.positions(self) -> List<Int> {
   var positions = List.filled(@size + 8, 0), listed = 0, from = @range.from
   for done, gap in @gaps {
     invariant from == end_of(@gaps, done, @range.from) and 0 <= listed <= positions.size
+    invariant cost.steps() <= @size + 8 + 2 * listed + 10 * done
     invariant positions[..listed] == firsts.firsts(@rows, @range.from, from)
 
     proof after_one_gap(@gaps, @rows, @range.from, @range.to, done)
@@ -242,6 +281,7 @@ pub simd fn Appearances.positions(self) -> List<Int> {
   }
 
   proof after_last_gap(@gaps, @rows, @range.from, @range.to)
+  proof firsts.two_probes_each(@rows, @range.from, @range.to)
   write_run(edit positions[listed..], from, @range.to - from)
   positions.truncate(@size)
   positions
@@ -250,8 +290,11 @@ pub simd fn Appearances.positions(self) -> List<Int> {
 inline fn write_run(edit positions: [Int], from: Size, size: Size) {
   claim size <= positions.size and every at in 0..size { positions[at] == from + at }
 
+  claim cost.steps() <= 9 + 2 * size
+
   var at = 0
   loop {
+    invariant at <= size and cost.steps() <= 2 * at
     invariant 0 <= at and every done in 0..at { positions[done] == from + done }
 
     edit row = positions[at..at + 8]

@@ -1,0 +1,205 @@
+// Why a search's work goes by the species that it finds, and not by its rows.
+part of search
+
+spec fn Goal.firsts(self) -> List<Int> { firsts.firsts(@rows, @from, @to) }
+
+// Where a first appearance is among the others.
+spec fn Goal.rank(self, at: Int) -> Int { firsts.firsts(@rows, @from, at).size }
+
+// How many of the first appearances before `end` have been met by some slot.
+spec fn Goal.met(self, end: Int, slot: Int) -> Int {
+  opaque
+
+  decreases end
+  claim 0 <= result <= firsts.firsts(@rows, @from, end).size
+
+  if end <= max(@from, 0) or end > @forest.size() { return 0 }
+  proof unfold firsts.firsts(@rows, @from, end)
+  @met(end - 1, slot) + Int(is_first(@rows, @from, end - 1) and @forest.slot(end - 1) < slot)
+}
+
+// `at` may be a first appearance whose slot is between the two.
+proof fn meets_more(goal: Goal, end: Int, slot: Int, later: Int, at: Int) {
+  require goal.is_valid(), slot <= later, goal.from <= end <= goal.to
+
+  spec is_met = goal.from <= at < end
+    and is_first(goal.rows, goal.from, at)
+    and slot <= goal.forest.slot(at) < later
+
+  claim goal.met(end, slot) + Int(is_met) <= goal.met(end, later)
+
+  unfold goal.met(end, slot)
+  unfold goal.met(end, later)
+  if end > goal.from { meets_more(goal, end - 1, slot, later, at) }
+}
+
+proof fn outer_rows_are_few(goal: Goal, outer: [Int], count: Int) {
+  require goal.is_valid(), range_min.are_rising(outer), 0 <= count <= outer.size
+  require every at in outer {
+    goal.from <= at < goal.to and goal.forest.open(at) < goal.forest.bit_before(goal.from)
+  }
+
+  claim count == 0 or count <= goal.rank(outer[count - 1]) + 1 <= goal.firsts().size
+
+  if count > 0 {
+    at = outer[count - 1]
+    outer_is_first(goal, at)
+    firsts.first_is_listed(goal.rows, goal.from, goal.to, at)
+    outer_rows_are_few(goal, outer, count - 1)
+    if count > 1 {
+      outer_is_first(goal, outer[count - 2])
+      firsts.first_is_listed(goal.rows, goal.from, at, outer[count - 2])
+    }
+  }
+}
+
+proof fn outer_is_first(goal: Goal, at: Int) {
+  require goal.is_valid(), goal.from <= at < goal.to
+  require goal.forest.open(at) < goal.forest.bit_before(goal.from)
+  claim is_first(goal.rows, goal.from, at)
+
+  at_bit_before(goal.forest, goal.from, at)
+  goal.by_note(at)
+  firsts.first_by_note(goal.rows, 0, goal.from - 1, goal.forest.values[goal.from - 1])
+}
+
+// A piece that isn't the first comes just after the open of this row, which is after the range.
+spec fn Goal.row_before(self, pieces: [Piece], at: Int) -> Int {
+  opaque
+
+  require @is_valid(), @is_outlined(pieces), 0 < at < pieces.size
+  claim @to <= result < @forest.size() and @forest.start(result) == pieces[at].from.index
+  claim @from <= pieces[at].from.index < @to
+
+  (piece, last) = (pieces[at], pieces[at - 1].to)
+  open = piece.from.bit - 1
+  proof {
+    prove piece.follows(last) and pieces[at - 1].is_floored(@forest, @forest.bit_before(@to))
+    closed_rises(@forest, last.bit, open)
+    forests.one_more_bit(@forest, open)
+  }
+
+  row = @forest.opener(open)
+  proof {
+    at_bit_before(@forest, @from, row)
+    at_bit_before(@forest, @to, row)
+    at_close(@forest, row)
+    closes_in_order(@forest, row, open)
+    closed_rises(@forest, piece.to.bit, @forest.bit_before(@to))
+  }
+
+  row
+}
+
+spec fn Goal.is_outlined(self, pieces: [Piece]) -> Bool {
+  range_min.are_pieces(pieces, @forest, @forest.bit_before(@from), @forest.bit_before(@to))
+}
+
+// Each such piece is charged to a first appearance, in one of two ways. Either the row before the
+// piece is one, or the row after the range has a species that's in it.
+spec fn Goal.charge(self, pieces: [Piece], at: Int) -> Int {
+  opaque
+
+  require @is_valid(), @is_outlined(pieces), 0 < at < pieces.size
+  claim 0 <= result <= 2 * @firsts().size
+
+  count = @firsts().size
+  row = @row_before(pieces, at)
+  (start, note) = (@forest.start(row), @forest.values[row])
+  if start == @from { return 2 * count }
+  proof @by_note(start - 1)
+  proof @by_note(@to - 1)
+  first = if note < @from { start - 1 } else { firsts.first_like(@rows, @from, note) }
+  proof firsts.first_is_listed(@rows, @from, @to, first)
+  if note < @from { @rank(first) } else { count + @rank(first) }
+}
+
+proof fn pieces_rise(goal: Goal, pieces: [Piece], at: Int, later: Int) {
+  require goal.is_outlined(pieces), 0 < at < later < pieces.size
+  claim pieces[at].from.index < pieces[later].from.index
+
+  prove pieces[later].follows(pieces[later - 1].to)
+    and pieces[later - 1].follows(pieces[later - 2].to)
+
+  if at < later - 1 { pieces_rise(goal, pieces, at, later - 1) }
+}
+
+proof fn charges_differ(goal: Goal, pieces: [Piece], at: Int, later: Int) {
+  require goal.is_valid(), goal.is_outlined(pieces), 0 < at < later < pieces.size
+  claim goal.charge(pieces, at) != goal.charge(pieces, later)
+
+  (rows, forest, from) = (goal.rows, goal.forest, goal.from)
+  (a, b) = (goal.row_before(pieces, at), goal.row_before(pieces, later))
+  pieces_rise(goal, pieces, at, later)
+  unfold goal.charge(pieces, at)
+  unfold goal.charge(pieces, later)
+  goal.by_note(goal.to - 1)
+  unfold firsts.is_note(rows, a, forest.values[a])
+  unfold firsts.is_note(rows, b, forest.values[b])
+  prove a != b and forest.values[a] < goal.to and forest.values[b] < goal.to
+  prove rows[a].species != rows[b].species
+  prove every row in [a, b] {
+    if forest.start(row) > from {
+      spec first = if forest.values[row] < from {
+        forest.start(row) - 1
+      } else {
+        firsts.first_like(rows, from, forest.values[row])
+      }
+
+      goal.rank(first) < goal.firsts().size and goal.firsts()[goal.rank(first)] == first
+    }
+  } by {
+    note = forest.values[row]
+    goal.by_note(forest.start(row) - 1)
+    first = if note < from { forest.start(row) - 1 } else { firsts.first_like(rows, from, note) }
+    firsts.first_is_listed(rows, from, goal.to, first)
+  }
+}
+
+proof fn pieces_are_few(goal: Goal, pieces: [Piece]) {
+  require goal.is_valid(), goal.is_outlined(pieces)
+  claim pieces.size <= 2 * goal.firsts().size + 2
+
+  charges = range_list(1, pieces.size).map(at => goal.charge(pieces, at))
+  prove every later in 0..charges.size {
+    every earlier in 0..later { charges[earlier] != charges[later] }
+  } by {
+    charges_differ(goal, pieces, earlier + 1, later + 1)
+  }
+
+  pigeonhole_in_range(charges, charge => charge, 0, 2 * goal.firsts().size + 1)
+}
+
+proof fn gaps_are_few(goal: Goal, gaps: [Run]) {
+  require goal.is_valid(), are_all_gaps(gaps, goal.rows, goal.from, goal.to)
+  claim gaps.size <= goal.firsts().size
+
+  after_last_gap(gaps, goal.rows, goal.from, goal.to)
+  firsts.two_probes_each(goal.rows, goal.from, goal.to)
+}
+
+// A row and its ancestors are all first appearances from that row on.
+proof fn ancestors_are_firsts(rows: [Row], forest: Forest, from: Int, at: Int) {
+  require are_notes(rows, forest.values), 0 <= from <= at < rows.size, forest.values[at] < from
+  decreases rows.size - at
+  claim firsts.firsts(rows, from, at).size + forest.level(at)
+    < firsts.firsts(rows, from, rows.size).size
+
+  firsts.first_by_note(rows, from, at, forest.values[at])
+  unfold forest.level(at)
+  firsts.first_is_listed(rows, from, forest.parent(at), at)
+  if forest.parent(at) < rows.size { ancestors_are_firsts(rows, forest, from, forest.parent(at)) }
+}
+
+// So the shape is no deeper than there are species.
+pub proof fn shape_is_shallow(rows: [Row], forest: Forest, species_count: Int, at: Int) {
+  require are_notes(rows, forest.values), 0 <= species_count
+  require every row in rows { row.species < species_count }
+  claim forest.level(at) < species_count
+
+  if 0 <= at < rows.size {
+    firsts.first_by_note(rows, at, at, forest.values[at])
+    ancestors_are_firsts(rows, forest, at, at)
+    firsts.firsts_are_few(rows, at, rows.size, species_count)
+  }
+}
