@@ -3,6 +3,7 @@
 
 pub module
 
+import cost
 import time { Date }
 import ./index/by_site { Survey }
 import ./index/days { Day, date_for, date_of, day_for, day_of }
@@ -76,6 +77,10 @@ pub type Index {
 // What the index was built from. Its claims are about that, in the words of index/given.stet.
 spec fn Index.given(self) -> Given { @places.source.given }
 
+// A limit on the steps of a question that finds some species. It has a part for the species in the
+// whole index, but none for the sightings. A step is about one pass of a loop.
+spec fn Index.steps_for(self, found: Int) -> Int { 2000 * (found + 1) + 2 * @species.ids.size }
+
 // Builds an index of sightings, which may be in any order. The sensitive species are left out of
 // each single site's answers. Regions may overlap, and each takes room for its own sightings. A
 // large index is built on all cores.
@@ -138,6 +143,7 @@ pub fn Index.checklist(self, place: Place, period: Period) -> Checklist fails Un
   }
 
   claim if succeeds { @given().is_discreet(result.entries, place) }
+  claim if succeeds { cost.steps() <= @steps_for(result.entries.size) }
 
   (timeline, section) = @places.find(place)
   stretch = stretch_of(timeline, section, period)
@@ -152,6 +158,11 @@ pub fn Index.count(self, place: Place, period: Period) -> Size fails UnknownRegi
   claim fails != @given().knows(place)
   claim if @checklist(place, period) returns list { succeeds and result == list.entries.size }
 
+  // A direct scan may add up its marks once for each species that it finds.
+  claim if succeeds {
+    cost.steps() <= @steps_for(result) + (result + 2) * (min(@species.ids.size, 16_384) + 49)
+  }
+
   (timeline, section) = @places.find(place)
   timeline.count(stretch_of(timeline, section, period))
 }
@@ -163,6 +174,10 @@ pub fn Index.first_date(self, place: Place, period: Period, species: SpeciesId) 
   claim if succeeds { @given().is_first_date(result, species, place, period) }
   claim if @checklist(place, period) returns list {
     succeeds and result == list.entries.first_where(entry => entry.species == species)?.first_date
+  }
+
+  claim if @checklist(place, period) returns list {
+    cost.steps() <= @steps_for(list.entries.size) + 16_384
   }
 
   (timeline, section) = @places.find(place)
@@ -183,6 +198,10 @@ pub fn Index.new_since(self, place: Place, period: Period, earlier: Period) -> C
     succeeds
       and result.probes == now.probes + then.probes
       and result.entries == now.entries.filter(entry => not has_entry(then.entries, entry.species))
+  }
+
+  claim if @checklist(place, period) returns now and @checklist(place, earlier) returns then {
+    cost.steps() <= @steps_for(now.entries.size) + @steps_for(then.entries.size)
   }
 
   (timeline, section) = @places.find(place)
@@ -213,6 +232,7 @@ fn stretch_of(timeline: Timeline, section: Int, period: Period) -> Stretch {
 
 simd fn Index.entries(self, rows: [Row]) -> List<Entry> {
   claim result == @entries_for(rows)
+  claim cost.steps() <= rows.size
 
   rows.map(row => Entry {
     species: SpeciesId(@species.ids[row.species]),

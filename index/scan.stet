@@ -1,5 +1,6 @@
 // Shortcuts for questions that don't need a list. Where a range is short, reading its species in a
 // row is quicker than probing for them. Each gives up before its work could grow with the range.
+import cost
 import ./firsts { Span, has_species }
 
 // Marking this many rows takes about as long as a search takes to find one species.
@@ -15,26 +16,40 @@ pub simd fn count(rows: [u16], most: Size, species_count: Size, span: ProofOnly<
   proved require every at, species in rows { species == span.rows[span.from + at].species }
   claim if result is some(count) { count == firsts.firsts(span.rows, span.from, span.to).size }
 
+  // The numbers here are written out, so that raising a limit above breaks the proof.
+  claim cost.steps()
+    <= 400 + (firsts.firsts(span.rows, span.from, span.to).size + 2) * (species_count + 49)
+
   if rows.size > rows_per_species * most { return none }
 
   var marks = List<u8>.filled(species_count, 0), read = 0, found = 0
   proof firsts.none_in_no_rows(span.rows, span.from)
+  spec all = firsts.firsts(span.rows, span.from, span.to).size
+  spec var rounds = 0
   while read < rows.size {
+    invariant read <= 48 * (found + 8)
+    invariant marks.size == species_count and 0 <= rounds <= all + 1 and read <= 48 * (all + 8)
+    invariant read == rows.size or rounds == 0 or (read % 48 == 0 and rounds <= read / 48 - 7)
+    invariant cost.steps() <= species_count + 1 + read + rounds * (species_count + 1)
     invariant 0 <= read <= rows.size and are_marked(marks, span, read)
     invariant found == marks.count(mark => mark != 0)
 
+    proof firsts.firsts_grow(span.rows, span.from, span.from + read, span.to)
     allowed = min(rows.size, rows_per_species * (found + 8))
     if allowed == read { return none }
     for done, species in rows[read..allowed] {
-      invariant are_marked(marks, span, read + done)
+      invariant are_marked(marks, span, read + done) and marks.size == species_count
+      invariant cost.steps() <= species_count + 2 + read + done + rounds * (species_count + 1)
 
       spec before = marks
       marks[species] = 1
       proof marks_one(before, marks, span, read + done)
     }
 
+    proof firsts.firsts_grow(span.rows, span.from, span.from + read, span.from + allowed)
     found = marks.count(mark => mark != 0)
     read = allowed
+    spec rounds += 1
   }
 
   found
@@ -68,6 +83,7 @@ pub type Sought = at(Int) | absent | too_far
 pub fn seek(rows: [u16], species: u16) -> Sought {
   claim if result is :at(row) { rows.find(species) == row }
   claim if result is :absent { not rows.has(species) }
+  claim cost.steps() <= 16_384
 
   if rows.first_items(most_compared).find_unit(species) is some(row) { return :at(row) }
   if rows.size <= most_compared { :absent } else { :too_far }
