@@ -107,6 +107,9 @@ pub fn first_appearances(
   Appearances { range, gaps, size, rows }
 }
 
+// A probe is a look at one row's species.
+inline fn probe<S: Stored>(species: [S], at: Int) -> u32 { species[at].number() }
+
 // Probes each row as it opens. If its species isn't new, nothing that it's the minimum of is a
 // first appearance, so all that is a gap. That's only so because the parts are met from left to
 // right, so that whatever first appeared before a part is known.
@@ -128,6 +131,8 @@ simd fn gaps_in<S: Stored, M: Marks>(
     seen.holds(number) == has_species(rows, range.from, range.to, number)
   }
 
+  // It looks at no more rows than the probes that are reported.
+  claim if succeeds { probe.calls.size <= probes_for(rows, range.from, range.to) }
   claim cost.steps() <= 1200 + 1900 * goal.firsts().size + forest.level(range.to - 1)
 
   by_slot = species.by_slot[..]
@@ -143,18 +148,18 @@ simd fn gaps_in<S: Stored, M: Marks>(
   proof {
     forests.one_more_bit(forest, 0)
     if range.to > 0 { at_close(forest, range.to - 1) }
-    outer_rows_are_few(goal, outline.outer, outline.outer.size)
+    outer_rows_are_met(goal, outline.outer, outline.outer.size, range.to)
     pieces_are_few(goal, outline.pieces)
   }
 
   // These are first appearances, since their notes are below that of the row before the range.
   for done, position in outline.outer {
-    invariant cost.steps() + 2 * outline.outer.size <= start_up + done
+    invariant cost.steps() + 2 * outline.outer.size <= start_up + done and probe.calls.size == done
     invariant every number: u32 {
       seen.holds(number) == any at in outline.outer[..done] { rows[at].species == number }
     }
 
-    seen.add(species.by_position[position].number())
+    seen.add(probe(species.by_position, position))
   }
 
   proof search_starts(goal, outline.outer, seen)
@@ -166,6 +171,8 @@ simd fn gaps_in<S: Stored, M: Marks>(
 
     invariant goal.is_marked(seen, forest.opened(last.bit))
       and goal.is_skipped(gaps, forest.opened(last.bit))
+
+    invariant probe.calls.size <= goal.met(range.to, forest.opened(last.bit)) + gaps.size
 
     // Each find pays for its own step, and for passing its close.
     invariant cost.steps() + (if done == 0 { outline.outer.size } else { 0 })
@@ -187,6 +194,7 @@ simd fn gaps_in<S: Stored, M: Marks>(
       invariant cost.steps() + forest.depth(bit) - forest.depth(piece.to.bit)
         <= start_up + done + 1 + 3 * goal.met(range.to, slot) + 465 * gaps.size
       invariant goal.is_marked(seen, slot) and goal.is_skipped(gaps, slot)
+      invariant probe.calls.size <= goal.met(range.to, slot) + gaps.size
 
       var opens = shape.opens_from(bit)
       spec var next = Int(bit)
@@ -196,7 +204,8 @@ simd fn gaps_in<S: Stored, M: Marks>(
         unfold are_opens_left(opens, forest, bit, next)
       }
 
-      while opens != 0 and slot < slots.size and not seen.has(slots[slot].number()) {
+      while opens != 0 and slot < slots.size {
+        invariant probe.calls.size <= goal.met(range.to, slot) + gaps.size
         invariant are_opens_left(opens, forest, bit, next)
         invariant slot == forest.opened(next) and first_slot <= slot <= slots.size
         invariant goal.met(range.to, slot) >= goal.met(range.to, first_slot) + slot - first_slot
@@ -204,8 +213,10 @@ simd fn gaps_in<S: Stored, M: Marks>(
           <= paid + slot - first_slot
         invariant goal.is_marked(seen, slot) and goal.is_skipped(gaps, slot)
 
+        number = probe(slots, slot)
+        if seen.has(number) { break }
         spec (open, before) = (bit + opens.trailing_zeros(), seen)
-        seen.add(slots[slot].number())
+        seen.add(number)
         proof {
           next_open(opens, forest, bit, next)
           opens_in_piece(goal, piece, open)

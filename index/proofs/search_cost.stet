@@ -33,23 +33,32 @@ proof fn meets_more(goal: Goal, end: Int, slot: Int, later: Int, at: Int) {
   if end > goal.from { meets_more(goal, end - 1, slot, later, at) }
 }
 
-proof fn outer_rows_are_few(goal: Goal, outer: [Int], count: Int) {
-  require goal.is_valid(), range_min.are_rising(outer), 0 <= count <= outer.size
-  require every at in outer {
-    goal.from <= at < goal.to and goal.forest.open(at) < goal.forest.bit_before(goal.from)
-  }
+proof fn meets_further(goal: Goal, end: Int, further: Int, slot: Int) {
+  require goal.is_valid(), goal.from <= end <= further <= goal.to
+  claim goal.met(end, slot) <= goal.met(further, slot)
 
-  claim count == 0 or count <= goal.rank(outer[count - 1]) + 1 <= goal.firsts().size
+  unfold goal.met(further, slot)
+  if end < further { meets_further(goal, end, further - 1, slot) }
+}
+
+// The rows that opened before the range have been met by its first slot.
+proof fn outer_rows_are_met(goal: Goal, outer: [Int], count: Int, end: Int) {
+  spec bit = goal.forest.bit_before(goal.from)
+
+  require goal.is_valid(), range_min.are_rising(outer), 0 <= count <= outer.size
+  require every at in outer { goal.from <= at < goal.to and goal.forest.open(at) < bit }
+  require end <= goal.to, count == 0 or outer[count - 1] < end
+  decreases count
+
+  claim count <= goal.met(end, goal.forest.opened(bit))
 
   if count > 0 {
     at = outer[count - 1]
+    outer_rows_are_met(goal, outer, count - 1, at)
     outer_is_first(goal, at)
-    firsts.first_is_listed(goal.rows, goal.from, goal.to, at)
-    outer_rows_are_few(goal, outer, count - 1)
-    if count > 1 {
-      outer_is_first(goal, outer[count - 2])
-      firsts.first_is_listed(goal.rows, goal.from, at, outer[count - 2])
-    }
+    opens_in_order(goal.forest, at, bit)
+    unfold goal.met(at + 1, goal.forest.opened(bit))
+    meets_further(goal, at + 1, end, goal.forest.opened(bit))
   }
 }
 
@@ -173,6 +182,7 @@ proof fn pieces_are_few(goal: Goal, pieces: [Piece]) {
 proof fn gaps_are_few(goal: Goal, gaps: [Run]) {
   require goal.is_valid(), are_all_gaps(gaps, goal.rows, goal.from, goal.to)
   claim gaps.size <= goal.firsts().size
+  claim probes_for(goal.rows, goal.from, goal.to) == goal.firsts().size + gaps.size
 
   after_last_gap(gaps, goal.rows, goal.from, goal.to)
   firsts.two_probes_each(goal.rows, goal.from, goal.to)
