@@ -210,7 +210,6 @@ pub fn Index.new_since(self, place: Place, period: Period, earlier: Period) -> C
   before = timeline.census(old_stretch)
   now = timeline.listing_except(stretch, before.species)
   proof {
-    @lists_period(timeline.span(section), old_stretch.from, old_stretch.to, place, earlier)
     @lists_period(timeline.span(section), stretch.from, stretch.to, place, period)
     @leaves_out(timeline.first_rows(stretch), timeline.first_rows(old_stretch), before.species)
   }

@@ -15,8 +15,6 @@ pub proof fn joined_grows<T: Exact>(pieces: [[T]], count: Int, more: Int) {
   claim joined_up_to(pieces, count).is_prefix_of(joined_up_to(pieces, more))
   claim joined_up_to(pieces, 0).size == 0
 
-  unfold joined_up_to(pieces, 0)
-  unfold joined_up_to(pieces, more)
   if count < more { joined_grows(pieces, count, more - 1) }
 }
 
@@ -29,21 +27,15 @@ pub proof fn piece_is_joined<T: Exact>(pieces: [[T]], at: Int) {
   claim to == from + pieces[at].size and to <= joined(pieces).size
   claim identical(joined(pieces)[from..to], pieces[at])
 
-  unfold joined_up_to(pieces, at + 1)
   joined_grows(pieces, at + 1, pieces.size)
 }
 
-pub proof fn one_piece<T: Exact>(piece: [T]) {
-  claim identical(joined([piece]), piece)
-
-  unfold joined_up_to([piece], 1) 2
-}
+pub proof fn one_piece<T: Exact>(piece: [T]) { claim identical(joined([piece]), piece) }
 
 pub proof fn joined_size<T: Exact>(pieces: [[T]], count: Int) {
   require 0 <= count <= pieces.size
   claim joined_up_to(pieces, count).size == pieces[..count].sum(piece => piece.size)
 
-  unfold joined_up_to(pieces, count)
   if count > 0 { joined_size(pieces, count - 1) }
 }
 
@@ -54,22 +46,7 @@ pub proof fn joined_lists<T: Exact>(first: [[T]], second: [[T]], count: Int) {
     joined(first) + joined_up_to(second, count),
   )
 
-  unfold joined_up_to(second, count)
-  if count == 0 {
-    joined_starts(first, second, first.size)
-  } else {
-    unfold joined_up_to(first + second, first.size + count)
-    joined_lists(first, second, count - 1)
-  }
-}
-
-proof fn joined_starts<T: Exact>(first: [[T]], second: [[T]], count: Int) {
-  require 0 <= count <= first.size
-  claim identical(joined_up_to(first + second, count), joined_up_to(first, count))
-
-  unfold joined_up_to(first, count)
-  unfold joined_up_to(first + second, count)
-  if count > 0 { joined_starts(first, second, count - 1) }
+  if count > 0 { joined_lists(first, second, count - 1) }
 }
 
 pub proof fn joined_members<T: Exact>(pieces: [[T]], count: Int) {
@@ -85,7 +62,6 @@ pub proof fn joined_members<T: Exact>(pieces: [[T]], count: Int) {
     every item in pieces[at] { all.has(item) }
   }
 
-  unfold joined_up_to(pieces, count)
   if count > 0 { joined_members(pieces, count - 1) }
 }
 

@@ -7,14 +7,9 @@ pub inline fn count_up(edit next: [Size], buckets: ProofOnly<Buckets>) {
   claim every bucket, start in next { start == buckets.start(bucket) }
 
   var start = 0
-  proof buckets.start_next(0)
   for bucket in 0..next.size {
     invariant start == buckets.start(bucket)
-    invariant every other, number in next {
-      number == if other < bucket { buckets.start(other) } else { buckets.size_of(other) }
-    }
 
-    proof buckets.start_next(bucket)
     start += replace(edit next[bucket], start)
   }
 }
@@ -57,8 +52,6 @@ pub spec fn Buckets.target(self, item: Int) -> Int {
 
 pub proof fn Buckets.tally_none(self) {
   claim every bucket in 0..@count { @tally(0, bucket) == 0 }
-
-  prove every bucket in 0..@count { @tally(0, bucket) == 0 } by { unfold @tally(0, bucket) }
 }
 
 pub proof fn Buckets.tally_next(self, item: Int) {
@@ -66,66 +59,32 @@ pub proof fn Buckets.tally_next(self, item: Int) {
   claim every bucket in 0..@count {
     @tally(item + 1, bucket) == @tally(item, bucket) + Int(@of[item] == bucket)
   }
-
-  prove every bucket in 0..@count {
-    @tally(item + 1, bucket) == @tally(item, bucket) + Int(@of[item] == bucket)
-  } by {
-    unfold @tally(item + 1, bucket)
-  }
 }
 
 pub proof fn Buckets.start_next(self, bucket: Int) {
   require 0 <= bucket
   claim @start(0) == 0 and @start(bucket + 1) == @start(bucket) + @size_of(bucket)
-
-  unfold @before(@of.size, 0)
-  unfold @before(@of.size, bucket + 1)
-}
-
-proof fn Buckets.tally_rises(self, items: Int, more: Int, bucket: Int) {
-  require 0 <= items < more <= @of.size
-  claim @tally(items, bucket) + Int(@of[items] == bucket) <= @tally(more, bucket)
-
-  unfold @tally(more, bucket)
-  if items + 1 < more { @tally_rises(items, more - 1, bucket) }
 }
 
 pub proof fn Buckets.starts_rise(self, bucket: Int, later: Int) {
   require 0 <= bucket <= later
   claim @start(bucket) <= @start(later)
 
-  if bucket < later {
-    @starts_rise(bucket, later - 1)
-    @start_next(later - 1)
-  }
+  if bucket < later { @starts_rise(bucket, later - 1) }
 }
 
 proof fn Buckets.before_next(self, item: Int, bucket: Int) {
   require @are_valid(), 0 <= item < @of.size, 0 <= bucket
   claim @before(item + 1, bucket) == @before(item, bucket) + Int(@of[item] < bucket)
 
-  unfold @before(item + 1, bucket)
-  unfold @before(item, bucket)
-  unfold @tally(item + 1, bucket - 1)
   if bucket > 0 { @before_next(item, bucket - 1) }
-}
-
-proof fn Buckets.before_none(self, bucket: Int) {
-  decreases bucket
-  claim @before(0, bucket) == 0
-
-  unfold @before(0, bucket)
-  unfold @tally(0, bucket - 1)
-  if bucket > 0 { @before_none(bucket - 1) }
 }
 
 proof fn Buckets.all_counted(self, items: Int) {
   require @are_valid(), 0 <= items <= @of.size
   claim @before(items, @count) == items
 
-  if items == 0 {
-    @before_none(@count)
-  } else {
+  if items > 0 {
     @all_counted(items - 1)
     @before_next(items - 1, @count)
   }
@@ -135,7 +94,6 @@ pub proof fn Buckets.bucket_is_within(self, bucket: Int) {
   require @are_valid(), 0 <= bucket < @count
   claim @start(bucket + 1) <= @of.size
 
-  @starts_rise(bucket + 1, @count)
   @all_counted(@of.size)
 }
 
@@ -143,9 +101,6 @@ pub proof fn Buckets.target_is_in_bucket(self, item: Int) {
   require @are_valid(), 0 <= item < @of.size
   claim 0 <= @start(@of[item]) <= @target(item) < @start(@of[item] + 1) <= @of.size
 
-  unfold @target(item)
-  @tally_rises(item, @of.size, @of[item])
-  @start_next(@of[item])
   @bucket_is_within(@of[item])
 }
 
@@ -159,13 +114,6 @@ pub proof fn Buckets.targets_in_order(self, item: Int, later: Int) {
   }
 
   @target_is_in_bucket(item)
-  @target_is_in_bucket(later)
-  unfold @target(item)
-  unfold @target(later)
-  @tally_rises(item, later, @of[item])
-  if @of[item] != @of[later] {
-    @starts_rise(min(@of[item], @of[later]) + 1, max(@of[item], @of[later]))
-  }
 }
 
 // The item that has some others before it in its bucket.
@@ -212,11 +160,8 @@ pub proof fn Buckets.place_one(self, item: Int) {
   claim @target(item) == @start(@of[item]) + @tally(item, @of[item]) and @target(item) < @of.size
   claim every earlier in 0..item { @target(earlier) != @target(item) }
 
-  unfold @target(item)
   @target_is_in_bucket(item)
-  prove every earlier in 0..item { @target(earlier) != @target(item) } by {
-    @targets_in_order(earlier, item)
-  }
+  prove every earlier in 0..item { @target(earlier) != @target(item) }
 }
 
 // The first few items are in their places, and `next` has each bucket's next free one.
@@ -252,5 +197,4 @@ pub proof fn Buckets.deal_one<T: Exact>(self, items: [T], item: Int, out: [T], n
     )
 
   @place_one(item)
-  @tally_next(item)
 }

@@ -20,13 +20,8 @@ fn chunks_of(sightings: [Sighting]) -> List<[Sighting]> {
 
   size = max(least_chunk_size, sightings.size.ceil_div(most_chunks))
   var chunks = List<[Sighting]>(), from = 0
-  proof best.joined_grows(chunks, 0, 0)
   while from < sightings.size {
-    invariant 0 <= from <= sightings.size and joined(chunks) == sightings[..from]
-
     to = min(from + size, sightings.size)
-    proof best.joined_lists(chunks, [sightings[from..to]], 1)
-    proof best.one_piece(sightings[from..to])
     chunks.push(sightings[from..to])
     from = to
   }
@@ -107,7 +102,6 @@ pub fn Survey.new(sightings: [Sighting]) -> Survey {
 
   prove every sighting in sightings { species.ids.has(u32(sighting.species)) }
   survey = Survey { sites: Numbering.new(sites), species, extent, tallies }
-  prove survey.reports(sightings).are_numbered()
   survey
 }
 
@@ -150,18 +144,7 @@ simd fn tally_of(chunk: [Sighting]) -> Tally {
 
   var sites = IdTable.new(), species = IdTable.new()
   var first_day = day_of(chunk[0].date), last_day = first_day, largest_sighting = 0
-  for done, sighting in chunk {
-    invariant every id: u32 {
-      sites.get(id) == chunk[..done].count(seen => u32(seen.site) == id)
-    }
-
-    invariant every id: u32 { species.get(id) >= 0 }
-    invariant every seen in chunk[..done] {
-      species.get(u32(seen.species)) > 0
-        and Int(seen.id) <= largest_sighting
-        and first_day <= day_for(seen.date) <= last_day
-    }
-
+  for sighting in chunk {
     sites.add(u32(sighting.site), 1)
     species.add(u32(sighting.species), 1)
     day = day_of(sighting.date)
@@ -215,14 +198,11 @@ simd fn deal<F: Format>(format: F, tally: Tally, survey: Survey) -> Dealt<F.Reco
   count_up(edit next, proof_only(buckets))
 
   var records = List.filled(tally.chunk.size, format.blank())
-  proof buckets.tally_none()
   for done, sighting in tally.chunk {
-    invariant records.size == tally.chunk.size and next.size == buckets.count
     invariant every site, place in next { place == buckets.start(site) + buckets.tally(done, site) }
     invariant are_placed(format, records, reports, buckets, done)
 
     proof buckets.place_one(done)
-    proof buckets.tally_next(done)
     edit at = next[counted(survey.sites, u32(sighting.site))]
     species = counted(survey.species, u32(sighting.species))
     row = Row { day: day_of(sighting.date), species, sighting: Int(sighting.id) }
@@ -253,7 +233,6 @@ fn sizes_by_site(tally: Tally, sites: Numbering) -> List<Size> {
         or (size == 0 and every at in 0..done { items[at].id != sites.ids[site] })
     }
 
-    prove every site, id in sites.ids { sites.number(id) == site } by { sites.reads_back(site) }
     sizes[counted(sites, item.id)] = item.number
   }
 
@@ -341,7 +320,6 @@ fn batches_of<R: Plain>(dealt: [Dealt<R>], site_count: Size) -> (List<Int>, List
     invariant bounds.size >= 1
       and batch_of.size == site
       and every bound in bounds { 0 <= bound <= site }
-    invariant site < site_count or bounds[bounds.size - 1] == site
     invariant every done, batch in batch_of {
       0 <= batch < bounds.size
         and bounds[batch] <= done
@@ -400,8 +378,6 @@ fn sorted_batch<F: Format>(
     at += sorting.sort_into(format, pieces, format.keys().bits, edit batch.records[at..at + room])
     batch.ends.push(at)
     proof site_is_sorted(format, batch.records[from..at], joined(pieces), reports, site)
-    prove batch.of_site(site - first) == batch.records[from..at]
-    prove every done in first..site { batch.of_site(done - first) == before.of_site(done - first) }
   }
 
   batch

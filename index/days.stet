@@ -27,11 +27,7 @@ pub spec fn date_for(number: Day) -> Date {
     else Date { year: 0, month: 1, day: 1 }
 }
 
-pub proof fn date_comes_back(date: Date) {
-  claim date_for(day_for(date)) == date
-
-  unfold date_for(day_for(date))
-}
+pub proof fn date_comes_back(date: Date) { claim date_for(day_for(date)) == date }
 
 pub inline fn date_of(number: Day) -> Date {
   claim result == date_for(number)

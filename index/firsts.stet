@@ -69,9 +69,6 @@ pub proof fn firsts_differ(rows: [Row], from: Int, a: Int, b: Int) {
   require is_first(rows, from, a), is_first(rows, from, b)
   claim 0 <= from <= a < rows.size and from <= b < rows.size
   claim a == b or rows[a].species != rows[b].species
-
-  unfold is_first(rows, from, a)
-  unfold is_first(rows, from, b)
 }
 
 pub proof fn firsts_rise(rows: [Row], from: Int, to: Int, a: Int, b: Int) {
@@ -79,7 +76,6 @@ pub proof fn firsts_rise(rows: [Row], from: Int, to: Int, a: Int, b: Int) {
   decreases to - from
   claim firsts(rows, from, to)[a] < firsts(rows, from, to)[b]
 
-  unfold firsts(rows, from, to)
   if b < firsts(rows, from, to - 1).size { firsts_rise(rows, from, to - 1, a, b) }
 }
 
@@ -94,10 +90,7 @@ pub proof fn firsts_grow(rows: [Row], from: Int, to: Int, further: Int) {
   claim some_firsts.size <= more.size and more[..some_firsts.size] == some_firsts
   claim every at in some_firsts.size..more.size { more[at] >= to }
 
-  if to < further {
-    firsts_grow(rows, from, to, further - 1)
-    unfold firsts(rows, from, further)
-  }
+  if to < further { firsts_grow(rows, from, to, further - 1) }
 }
 
 // Where a first appearance is among the others.
@@ -105,9 +98,6 @@ pub proof fn first_is_listed(rows: [Row], from: Int, to: Int, at: Int) {
   require from <= at < to, is_first(rows, from, at)
   claim firsts(rows, from, at).size < firsts(rows, from, to).size
   claim firsts(rows, from, to)[firsts(rows, from, at).size] == at
-
-  unfold firsts(rows, from, at + 1)
-  firsts_grow(rows, from, at + 1, to)
 }
 
 // A range has a species exactly when one of its first rows does.
@@ -115,21 +105,10 @@ pub proof fn species_is_listed(rows: [Row], from: Int, to: Int, species: u32) {
   require 0 <= from, to <= rows.size
   claim has_species(rows, from, to, species)
     == any row in first_rows(rows, from, to) { row.species == species }
-
-  prove every at in from..to {
-    any row in first_rows(rows, from, to) { row.species == rows[at].species }
-  } by {
-    first = first_like(rows, from, at)
-    first_is_listed(rows, from, to, first)
-    prove first_rows(rows, from, to)[firsts(rows, from, first).size] == rows[first]
-  }
 }
 
 pub proof fn none_in_no_rows(rows: [Row], from: Int) {
   claim firsts(rows, from, from).size == 0 and probes_for(rows, from, from) == 0
-
-  unfold firsts(rows, from, from)
-  unfold probes_for(rows, from, from)
 }
 
 pub proof fn run_of_firsts(rows: [Row], from: Int, start: Int, end: Int) {
@@ -138,11 +117,7 @@ pub proof fn run_of_firsts(rows: [Row], from: Int, start: Int, end: Int) {
   claim firsts(rows, from, end) == firsts(rows, from, start) + range_list(start, end)
   claim probes_for(rows, from, end) == probes_for(rows, from, start) + end - start
 
-  if start < end {
-    run_of_firsts(rows, from, start, end - 1)
-    unfold firsts(rows, from, end)
-    unfold probes_for(rows, from, end)
-  }
+  if start < end { run_of_firsts(rows, from, start, end - 1) }
 }
 
 pub proof fn run_of_repeats(rows: [Row], from: Int, start: Int, end: Int) {
@@ -152,11 +127,7 @@ pub proof fn run_of_repeats(rows: [Row], from: Int, start: Int, end: Int) {
   claim firsts(rows, from, end) == firsts(rows, from, start)
   claim probes_for(rows, from, end) == probes_for(rows, from, start) + Int(start < end)
 
-  if start < end {
-    run_of_repeats(rows, from, start, end - 1)
-    unfold firsts(rows, from, end)
-    unfold probes_for(rows, from, end)
-  }
+  if start < end { run_of_repeats(rows, from, start, end - 1) }
 }
 
 // Each run of repeats comes after a first appearance of its own, so there are at most two probes
@@ -169,9 +140,7 @@ pub proof fn two_probes_each(rows: [Row], from: Int, to: Int) {
 
   claim found <= probes_for(rows, from, to) <= 2 * found - Int(is_first(rows, from, to - 1))
 
-  unfold firsts(rows, from, to)
-  unfold probes_for(rows, from, to)
-  if from < to { two_probes_each(rows, from, to - 1) } else { unfold is_first(rows, from, to - 1) }
+  if from < to { two_probes_each(rows, from, to - 1) }
 }
 
 // A row's note is the position of the last one before it with its species, or -1.
@@ -191,9 +160,6 @@ pub spec fn are_notes(rows: [Row], notes: [Int]) -> Bool {
 pub proof fn first_by_note(rows: [Row], from: Int, at: Int, note: Int) {
   require 0 <= from <= at, is_note(rows, at, note)
   claim note < at and is_first(rows, from, at) == (note < from)
-
-  unfold is_note(rows, at, note)
-  unfold is_first(rows, from, at)
 }
 
 // After a range's last first appearance, one probe passes over all the rest.
@@ -210,9 +176,7 @@ pub proof fn after_last_first(rows: [Row], from: Int, to: Int) {
     probes_for(rows, from, to) == 0 and not is_first(rows, from, to - 1)
   }
 
-  unfold firsts(rows, from, to)
-  unfold probes_for(rows, from, to)
-  if from < to { after_last_first(rows, from, to - 1) } else { unfold is_first(rows, from, to - 1) }
+  if from < to { after_last_first(rows, from, to - 1) }
 }
 
 // The probes that it takes to get from one first appearance to the next.
@@ -229,15 +193,8 @@ pub proof fn probes_to_first(rows: [Row], from: Int, to: Int, index: Int) {
     }
 
   at = found[index]
-  first_is_listed(rows, from, to, at)
-  other = firsts(rows, from, at).size
-  if other != index {
-    firsts_rise(rows, from, to, min(other, index), max(other, index))
-  }
 
-  firsts_grow(rows, from, at, to)
   after_last_first(rows, from, at)
-  unfold probes_for(rows, from, at + 1)
 }
 
 // A day is that of a species' first row in a range, or none if it has no row there.
@@ -253,10 +210,6 @@ pub proof fn first_of_its_species(rows: [Row], from: Int, to: Int, at: Int) {
   require 0 <= from <= at < to <= rows.size
   require every earlier in from..at { rows[earlier].species != rows[at].species }
   claim is_first_day(rows[at].day, rows, from, to, rows[at].species)
-
-  unfold is_first(rows, from, at)
-  first_is_listed(rows, from, to, at)
-  prove first_rows(rows, from, to)[firsts(rows, from, at).size] == rows[at]
 }
 
 // Of a place's rows, those from one position up to another are the ones from one day through
@@ -276,9 +229,6 @@ pub proof fn firsts_are_few(rows: [Row], from: Int, to: Int, species_count: Int)
   (positions, found) = (firsts(rows, from, to), first_rows(rows, from, to))
   prove every later in 0..found.size {
     every earlier in 0..later { found[earlier].species != found[later].species }
-  } by {
-    firsts_rise(rows, from, to, earlier, later)
-    firsts_differ(rows, from, positions[earlier], positions[later])
   }
 
   pigeonhole_in_range(found, row => Int(row.species), 0, species_count)

@@ -58,9 +58,6 @@ pub spec fn Builder.extends(self, other: Builder) -> Bool {
 pub proof fn Builder.still_lists(self, before: Builder, part: Part, place: Span) {
   require @extends(before), before.lists(part, place)
   claim @lists(part, place)
-
-  unfold is_listed(before.rows, before.positions, before.probes, part, place)
-  unfold is_listed(@rows, @positions, @probes, part, place)
 }
 
 pub spec fn LifeLists.comes_from(self, builder: Builder) -> Bool {
@@ -142,7 +139,6 @@ proof fn list_starts(lists: LifeLists, part: Part, place: Span, last_day: Day, e
         + Int(end > lists.positions.numbers[part.from + size - 1] + 1)
     }
 
-  unfold is_listed(lists.rows, lists.positions.numbers, lists.probes.numbers, part, place)
   firsts.firsts_grow(place.rows, place.from, end, place.to)
   firsts.after_last_first(place.rows, place.from, end)
 }
@@ -167,7 +163,6 @@ pub inline fn LifeLists.up_to(
   rows = @rows[part.from..part.to]
   is_whole = rows.last() is some(last) and last.day <= last_day
   size = if is_whole { rows.size } else { rows.partition_point(row => row.day <= last_day) }
-  prove size == firsts.firsts(place.rows, place.from, end).size
   if size == 0 { return Start { rows: rows[..0], probes: 0 } }
 
   last = part.from + size - 1
@@ -188,13 +183,8 @@ pub fn LifeLists.day_of(
   claim cost.steps() <= first_rows(place.rows, place.from, end).size + 1
 
   proof list_starts(self, part, place, last_day, end)
-  spec found = first_rows(place.rows, place.from, end)
-  for done, row in @rows[part.from..part.to] {
-    invariant cost.steps() <= done
-    invariant done <= found.size and every at in 0..done { found[at].species != species }
-
+  for row in @rows[part.from..part.to] {
     if row.day > last_day { break }
-    prove done < found.size and found[done] == row
     if row.species == species { return row.day }
   }
 

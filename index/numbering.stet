@@ -43,7 +43,6 @@ pub fn IdTable.items(self) -> List<Item> {
 
   var items = List<Item>()
   for id, number in @listed {
-    invariant every item in items { item.number != 0 and item.number == @get(item.id) }
     invariant every done: u32 {
       done >= id or @get(done) == 0 or any item in items { item.id == done }
     }
@@ -52,7 +51,6 @@ pub fn IdTable.items(self) -> List<Item> {
   }
 
   for id, number in @hashed {
-    invariant every item in items { item.number != 0 and item.number == @get(item.id) }
     invariant every done: u32 {
       _rest.has(done) or @get(done) == 0 or any item in items { item.id == done }
     }
@@ -103,8 +101,6 @@ pub spec fn Numbering.number(self, id: u32) -> Int {
 pub proof fn Numbering.reads_back(self, number: Int) {
   require 0 <= number < @ids.size
   claim @number(@ids[number]) == number
-
-  unfold @number(@ids[number])
 }
 
 // Numbers some different ids from 0.
@@ -115,7 +111,6 @@ pub fn Numbering.new(take ids: List<u32>) -> Numbering {
   proof pigeonhole_in_range(ids, id => Int(id), 0, 1 << 32)
   var numbers_from_one = IdTable.new()
   for number, id in ids {
-    invariant every done in 0..number { numbers_from_one.get(ids[done]) == done + 1 }
     invariant every other: u32 { numbers_from_one.get(other) == 0 or ids[..number].has(other) }
 
     numbers_from_one.add(id, number + 1)

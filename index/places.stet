@@ -93,16 +93,8 @@ fn regions_of(
 
   var numbers = Map<RegionId, Int>(), region_sites = List<List<Int>>()
   for region, ids in regions {
-    invariant numbers.size == region_sites.size
-      and every members in region_sites { are_sites(members, sites) }
     invariant every other: RegionId {
       numbers.has(other) == (regions.has(other) and not _rest.has(other))
-    }
-
-    invariant every other, number in numbers {
-      1 <= number <= region_sites.size
-        and regions.get(other) is some(theirs)
-        and are_numbers_of(region_sites[number - 1], theirs, sites)
     }
 
     region_sites.push(with_sightings(ids, sites))
@@ -244,8 +236,6 @@ fn timeline_of<F: Format>(
       add_visible(format, records, is_sensitive, edit all)
       prove sites == [only] and all[before.size..] == without_hidden(format, records, is_sensitive)
       proof hides_species(format, records, source.reports, only, is_sensitive)
-    } else {
-      proof unfold source.reports.come_to(rows_in(format, all[before.size..]), sites, is_sensitive)
     }
 
     prove rows_in(format, all)[before.size..] == rows_in(format, all[before.size..])
@@ -258,12 +248,6 @@ fn timeline_of<F: Format>(
 
   prove every place in 0..places.size {
     is_in_order(rows_in(format, all), bounds[place], bounds[place + 1])
-  } by {
-    comes_in_order(
-      source,
-      Span { rows: rows_in(format, all), from: bounds[place], to: bounds[place + 1] },
-      places[place],
-    )
   }
 
   Timeline.new(format, all, bounds, by_site.extent)
@@ -285,11 +269,9 @@ fn add_merged<F: Format>(
   proof pieces_are_valid(format, pieces)
   series = sorting.merged(format, pieces, format.keys().bits)
   all.reserve(series.sum(records => records.size))
-  proof best.joined_grows(series, 0, 0)
   for done, records in series {
     invariant all == old all + joined_up_to(series, done)
 
-    proof unfold joined_up_to(series, done + 1)
     all.extend(records)
   }
 
@@ -306,9 +288,7 @@ simd fn add_visible<F: Format>(
 ) {
   claim all == old all + without_hidden(format, records, is_sensitive)
 
-  for done, record in records {
-    invariant all == old all + without_hidden(format, records[..done], is_sensitive)
-
+  for record in records {
     if not is_sensitive[format.row(record).species] { all.push(record) }
   }
 }

@@ -135,13 +135,6 @@ pub proof fn best_rows<F: Format>(format: F, kept: [F.Record], source: [F.Record
     any row in rows { covers(row, format.meaning(record)) }
   }
 
-  unfold is_best_of(format, kept, source)
-  prove every later in 0..rows.size {
-    every earlier in 0..later { rows[earlier].is_before(rows[later]) }
-  } by {
-    keys_keep_order(format, kept[earlier], kept[later])
-  }
-
   prove every record in source {
     any row in rows { covers(row, format.meaning(record)) }
   } by {
@@ -158,8 +151,4 @@ pub proof fn best_rows<F: Format>(format: F, kept: [F.Record], source: [F.Record
 pub proof fn valid_keys_are_short<F: Format>(format: F, records: [F.Record]) {
   require are_valid(format, records)
   claim best.differ_below(format, records, format.ordering().bits)
-
-  prove every record in records { format.rank(record) >> format.ordering().bits == 0 } by {
-    keys_keep_order(format, record, record)
-  }
 }

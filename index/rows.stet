@@ -129,7 +129,6 @@ pub proof fn keys_keep_order<F: Format>(format: F, a: F.Record, b: F.Record) {
   unfold is_valid(format, a)
   unfold is_valid(format, b)
   ranks_keep_order(format.ordering(), format.meaning(a), format.meaning(b))
-  ranks_keep_order(format.ordering(), format.meaning(b), format.meaning(a))
 }
 
 pub spec fn rows_in<F: Format>(format: F, records: [F.Record]) -> List<Row> {
@@ -149,11 +148,6 @@ pub fn Narrow.of(extent: Extent) -> Narrow? {
 
   order = Keys.new(extent)
   sighting_bits = u64(extent.largest_sighting).bit_width()
-  prove every sighting: Number {
-    if sighting <= extent.largest_sighting { u64(sighting) >> sighting_bits == 0 }
-  } by {
-    below_width(u64(sighting), u64(extent.largest_sighting))
-  }
 
   if order.bits + sighting_bits <= 64 { Narrow { order, sighting_bits } } else { none }
 }

@@ -23,12 +23,8 @@ pub simd fn count(rows: [u16], most: Size, species_count: Size, span: ProofOnly<
   if rows.size > rows_per_species * most { return none }
 
   var marks = List<u8>.filled(species_count, 0), read = 0, found = 0
-  proof firsts.none_in_no_rows(span.rows, span.from)
-  spec all = firsts.firsts(span.rows, span.from, span.to).size
   spec var rounds = 0
   while read < rows.size {
-    invariant read <= 48 * (found + 8)
-    invariant marks.size == species_count and 0 <= rounds <= all + 1 and read <= 48 * (all + 8)
     invariant read == rows.size or rounds == 0 or (read % 48 == 0 and rounds <= read / 48 - 7)
     invariant cost.steps() <= species_count + 1 + read + rounds * (species_count + 1)
     invariant 0 <= read <= rows.size and are_marked(marks, span, read)
@@ -38,9 +34,6 @@ pub simd fn count(rows: [u16], most: Size, species_count: Size, span: ProofOnly<
     allowed = min(rows.size, rows_per_species * (found + 8))
     if allowed == read { return none }
     for done, species in rows[read..allowed] {
-      invariant are_marked(marks, span, read + done) and marks.size == species_count
-      invariant cost.steps() <= species_count + 2 + read + done + rounds * (species_count + 1)
-
       spec before = marks
       marks[species] = 1
       proof marks_one(before, marks, span, read + done)
@@ -71,10 +64,6 @@ proof fn marks_one(before: [u8], marks: [u8], span: Span, read: Int) {
   require marks == before.with_item_at(span.rows[at].species, 1)
 
   claim are_marked(marks, span, read + 1)
-
-  unfold firsts.firsts(span.rows, span.from, at + 1)
-  unfold firsts.is_first(span.rows, span.from, at)
-  count_with(before, span.rows[at].species, 1, mark => mark != 0)
 }
 
 pub type Sought = at(Int) | absent | too_far

@@ -64,7 +64,6 @@ pub fn all_of(range: Run, rows: ProofOnly<List<Row>>) -> Appearances {
   proved require every at in range.from..range.to { is_first(rows, range.from, at) }
   claim result.range == range and result.rows == rows
 
-  proof after_last_gap([], rows, range.from, range.to)
   Appearances { range, gaps: [], size: range.to - range.from, rows }
 }
 
@@ -275,8 +274,6 @@ pub simd fn Appearances.positions(self) -> List<Int> {
   claim result == firsts.firsts(@rows, @range.from, @range.to)
   claim cost.steps() <= 20 + 15 * @size
 
-  proof firsts.none_in_no_rows(@rows, @range.from)
-
   // Runs of finds are short and come in no pattern, so each is written as a whole number of rows of
   // eight, and the next writes over the excess.
   var positions = List.filled(@size + 8, 0), listed = 0, from = @range.from
@@ -305,7 +302,6 @@ inline fn write_run(edit positions: [Int], from: Size, size: Size) {
 
   var at = 0
   loop {
-    invariant at <= size and cost.steps() <= 2 * at
     invariant 0 <= at and every done in 0..at { positions[done] == from + done }
 
     edit row = positions[at..at + 8]

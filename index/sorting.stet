@@ -61,7 +61,6 @@ inline fn compare_sort<F: Format>(format: F, pieces: [[F.Record]], edit out: [F.
   claim is_sorted_above(format, out, 0) and are_valid(format, out)
 
   var at = 0
-  proof best.joined_grows(pieces, 0, 0)
   for done, piece in pieces {
     invariant at == joined_up_to(pieces, done).size
       and at <= out.size
@@ -72,9 +71,7 @@ inline fn compare_sort<F: Format>(format: F, pieces: [[F.Record]], edit out: [F.
     at += piece.size
   }
 
-  prove out == joined(pieces)
   out.sort_by(record => format.key(record))
-  proof unfold have_same_members(out, joined(pieces))
 }
 
 // Copies records in order of their keys' bits from `low` up to `high`.
@@ -97,8 +94,6 @@ fn radix_sort<F: Format>(
   width = (high - low).ceil_div(passes)
   var spare = List.filled(if passes > 1 { out.size } else { 0 }, format.blank())
   spec var sorted = source
-  proof sorted_by_no_bits(format, source, low)
-  prove 0 < passes and high <= low + passes * width < 128
   for pass in 0..passes {
     invariant passes == 1 or spare.size == out.size
     invariant sorted
@@ -144,7 +139,6 @@ simd fn deal<F: Format>(
   mask = (u64(1) << width) - 1
   var next = List<Size>.filled(1 << width, 0)
   spec buckets = buckets_for(format, source, shift, width)
-  proof best.joined_grows(pieces, 0, 0)
   proof buckets.tally_none()
   for done, piece in pieces {
     spec first = joined_up_to(pieces, done).size
@@ -156,7 +150,6 @@ simd fn deal<F: Format>(
       invariant every bucket, size in next { size == buckets.tally(first + at, bucket) }
 
       prove record == source[first + at]
-      proof buckets.tally_next(first + at)
       next[Int((format.key(record) >> shift) & mask)] += 1
     }
   }
@@ -165,13 +158,10 @@ simd fn deal<F: Format>(
   for done, piece in pieces {
     spec first = joined_up_to(pieces, done).size
 
-    invariant buckets.are_dealt(source, first, out, next)
-
     proof best.piece_is_joined(pieces, done)
     for at, record in piece {
       invariant buckets.are_dealt(source, first + at, out, next)
 
-      prove record == source[first + at]
       proof buckets.deal_one(source, first + at, out, next)
       edit place = next[Int((format.key(record) >> shift) & mask)]
       out[place] = record
@@ -194,7 +184,6 @@ simd fn sort_by_table<F: Format>(format: F, edit records: [F.Record]) -> Size {
   var cells = [records[0]; 1 << table_bits], marks = [[u8(0); 64]; 64]
   var read = 0, kept = 0
   spec var limit = 0
-  proof unfold is_kept_below(format, records[..0], source, 0)
   while read < records.size {
     invariant 0 <= kept <= read <= records.size and records[read..] == source[read..]
     invariant is_kept_below(format, records[..kept], source, limit) and limit % 4096 == 0
@@ -204,18 +193,13 @@ simd fn sort_by_table<F: Format>(format: F, edit records: [F.Record]) -> Size {
     group = format.key(records[read]) >> table_bits
     var marked_lines = u64(0)
     spec base = group * 4096
-    prove records[read] == source[read]
     proof passes_keys(format, records[..kept], source, limit, base)
-    proof unfold is_tabled(format, Table { cells, marks, lines: marked_lines, base }, source, read)
     spec first = read
     while read < records.size and format.key(records[read]) >> table_bits == group {
       spec before = Table { cells, marks, lines: marked_lines, base }
 
       invariant first <= read <= records.size and is_tabled(format, before, source, read)
-      invariant every at in first..read { format.rank(source[at]) < base + 4096 }
-      invariant every cell in cells { source.has(cell) }
 
-      prove records[read] == source[read]
       cell = Int(format.key(records[read]) % (1 << table_bits))
       cells[cell] = format.winner(cells[cell], records[read])
       marks[cell / 64][cell % 64] = 1
@@ -231,7 +215,6 @@ simd fn sort_by_table<F: Format>(format: F, edit records: [F.Record]) -> Size {
     }
 
     spec table = Table { cells, marks, lines: marked_lines, base }
-    prove read == records.size or records[read] == source[read]
     kept = read_out(
       format,
       cells,
@@ -244,7 +227,6 @@ simd fn sort_by_table<F: Format>(format: F, edit records: [F.Record]) -> Size {
     spec limit = base + 4096
   }
 
-  proof kept_them_all(format, records[..kept], source, limit)
   kept
 }
 
@@ -277,10 +259,7 @@ inline fn read_out<F: Format>(
       has_bit(marked_lines, other) == (other >= next_line and has_bit(lines, other))
     }
 
-    invariant is_kept_below(format, out[..kept], source, table.base + next_line * 64)
-
     line = marked_lines.trailing_zeros()
-    proof lowest_bit(marked_lines)
     prove next_line <= line < 64 and every other in next_line..line { not has_bit(lines, other) }
     proof passes_cells(format, table, out[..kept], source, reading.count, next_line * 64, line * 64)
     marked_lines &= marked_lines - 1
@@ -288,33 +267,24 @@ inline fn read_out<F: Format>(
     marks[line] = [0; 64]
     spec var next = line * 64
     while marked != 0 {
-      invariant line * 64 <= next <= line * 64 + 64 and kept <= out.size
       invariant every cell in line * 64..line * 64 + 64 {
         has_bit(marked, cell - line * 64) == (cell >= next and table.is_marked(cell))
       }
 
-      invariant is_kept_below(format, out[..kept], source, table.base + next)
-
       cell = line * 64 + marked.trailing_zeros()
       proof lowest_bit(marked)
-      prove next <= cell and table.is_marked(cell)
       proof passes_cells(format, table, out[..kept], source, reading.count, next, cell)
       proof keeps_cell(format, table, out[..kept], source, reading.count, cell)
-      spec before = out[..kept]
       out[kept] = cells[cell]
       kept += 1
-      prove out[..kept] == before + [table.cells[cell]]
       marked &= marked - 1
       spec next = cell + 1
     }
 
-    proof zero_has_no_bits()
     proof passes_cells(format, table, out[..kept], source, reading.count, next, line * 64 + 64)
     spec next_line = line + 1
   }
 
-  proof zero_has_no_bits()
-  proof passes_cells(format, table, out[..kept], source, reading.count, next_line * 64, 4096)
   kept
 }
 
@@ -325,17 +295,13 @@ inline fn drop_repeats<F: Format>(format: F, edit sorted: [F.Record]) -> Size {
   proved require is_sorted_above(format, source, 0) and are_valid(format, source)
   claim result <= sorted.size and is_best_of(format, sorted[..result], source)
 
-  proof unfold is_best_of(format, sorted[..min(sorted.size, 1)], source[..min(sorted.size, 1)])
-  prove is_best_of(format, sorted[..min(sorted.size, 1)], source[..min(sorted.size, 1)])
   var kept = copy (sorted.first() else return 0), last = 0
   for at in 1..sorted.size {
     invariant 0 <= last < at and sorted[at..] == source[at..] and sorted[last] == kept
     invariant format.rank(kept) == format.rank(source[at - 1]) and rows.is_valid(format, kept)
-    invariant is_best_of(format, sorted[..last + 1], source[..at])
 
     spec before = sorted[..last + 1]
     record = sorted[at]
-    prove record == source[at]
     last += Int(format.key(record) != format.key(kept))
     kept = format.winner(kept, record)
     sorted[last] = kept
@@ -372,7 +338,6 @@ fn series_of<F: Format>(merge: Merge<F>) -> List<List<F.Record>> {
     var records = List.filled(size, format.blank())
     records.truncate(sort_into(format, pieces, bits, edit records))
     records.shrink_to_fit()
-    proof best.one_piece(records)
     return [records]
   }
 
@@ -416,15 +381,12 @@ fn split<F: Format>(
 
   var lower = List<[F.Record]>(), upper = List<[F.Record]>()
   proof best.joined_grows(pieces, 0, 0)
-  proof best.joined_grows(lower, 0, 0)
   for done, piece in pieces {
-    invariant is_half(format, lower, joined_up_to(pieces, done), bit, 0)
     invariant is_half(format, upper, joined_up_to(pieces, done), bit, 1)
 
     half = piece.partition_point(record => (format.key(record) >> bit) & 1 == 0)
     proof {
       splits_piece(format, pieces, done, bit, half)
-      unfold joined_up_to(pieces, done + 1)
       best.joined_lists(lower, [piece[..half]], 1)
       best.joined_lists(upper, [piece[half..]], 1)
       best.one_piece(piece[..half])

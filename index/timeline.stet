@@ -140,7 +140,6 @@ fn sections_of<F: Format>(format: F, records: [F.Record], bounds: [Int]) -> List
     first_day = if from < to { format.row(records[from]).day } else { 0 }
     last_day = if from < to { format.row(records[to - 1]).day } else { 0 }
     sections.push(Section { from, to, offset: time - Int(first_day), first_day, last_day })
-    prove sections[place].is_within_days(rows)
     time += Int(last_day - first_day)
   }
 
@@ -170,13 +169,6 @@ simd fn times_of<F: Format>(format: F, records: [F.Record], sections: [Section])
     section = sections[place_of(position, sections, places[position / 8])]
     Int(format.row(records[position]).day) + section.offset
   })
-
-  prove every position in 0..rows.size {
-    any section in sections {
-      section.from <= position < section.to
-        and times.number(position) == rows[position].day + section.offset
-    }
-  }
 
   proof times_rise(times, sections, rows)
   times
@@ -242,21 +234,12 @@ fn notes_of(
   for place in 0..sections.size {
     spec noted = if place == 0 { 0 } else { (old sections)[place - 1].to }
 
-    invariant every other, section in sections { section.is_like((old sections)[other]) }
-    invariant every done in 0..place {
-      life_lists.lists(sections[done].life_list, sections[done].span(rows))
-    }
-
     invariant notes.size == rows.size and is_noted(notes, last_seen, rows, noted)
-    invariant last_seen.size == species_count
 
     section = copy sections[place]
     found.clear()
-    proof firsts.none_in_no_rows(rows, section.from)
     for position in section.from..section.to {
       invariant notes.size == rows.size and is_noted(notes, last_seen, rows, position)
-      invariant last_seen.size == species_count
-      invariant found == firsts.firsts(rows, section.from, position)
 
       spec (notes_before, seen_before) = (notes, last_seen)
       note = replace(edit last_seen[table.species.at(position)], position)
@@ -477,7 +460,6 @@ pub fn Timeline.census(self, stretch: Stretch) -> Census {
   if stretch.is_on_life_list() {
     start = @life_list_up_to(stretch)
     for done, row in start.rows {
-      invariant cost.steps() <= 65 + @species_count + done
       invariant every species: u32 {
         seen.holds(species) == any earlier in start.rows[..done] { earlier.species == species }
       }
@@ -533,7 +515,6 @@ pub fn Timeline.first_day(self, stretch: Stretch, wanted: u32) -> Day? {
   if @species is :few(orders) {
     match scan.seek(orders.by_position[stretch.from..stretch.to], u16(wanted)) {
       :at(row) => {
-        prove every at in stretch.from..stretch.from + row { @rows[at].species != wanted }
         proof firsts.first_of_its_species(@rows, stretch.from, stretch.to, stretch.from + row)
         return Day(@times.get(stretch.from + row) - stretch.section.offset)
       }

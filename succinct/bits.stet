@@ -11,12 +11,7 @@ pub proof fn loads_bits(bytes: [u8], at: Int, bit: Int) {
   require 0 <= at, at + 8 <= bytes.size, 0 <= bit < 64
   claim has_bit(bytes.load_le64(at), bit) == bit_at(bytes, at * 8 + bit)
 
-  unfold bit_at(bytes, at * 8 + bit)
-  prove u8.wrap(bytes.load_le64(at) >> ((bit >> 3) * 8)) == bytes[at + (bit >> 3)] by {
-    cases bit >> 3
-  }
-
-  bit_of_byte(bytes.load_le64(at), bit)
+  prove u8.wrap(bytes.load_le64(at) >> ((bit >> 3) * 8)) == bytes[at + (bit >> 3)]
 }
 
 pub proof fn bit_of_byte(word: u64, bit: Int) {
@@ -28,9 +23,6 @@ pub proof fn sets_bit(before: [u8], after: [u8], bit: Int, other: Int) {
   require 0 <= bit < 8 * before.size
   require after == before.with_item_at(bit >> 3, before[bit >> 3] | (u8(1) << (bit & 7)))
   claim bit_at(after, other) == (bit_at(before, other) or other == bit)
-
-  unfold bit_at(after, other)
-  unfold bit_at(before, other)
 }
 
 pub proof fn shifts_bits(word: u64, shift: Int) {

@@ -134,8 +134,6 @@ pub proof fn level_before_parent(forest: Forest, index: Int, later: Int) {
   decreases forest.size() - later
   claim forest.level(later) >= forest.level(index)
 
-  unfold forest.level(index)
-  unfold forest.level(later)
   if forest.parent(later) < forest.parent(index) {
     level_before_parent(forest, index, forest.parent(later))
   }
@@ -146,7 +144,6 @@ pub proof fn descendants_are_deeper(forest: Forest, index: Int, earlier: Int) {
   decreases index - earlier
   claim forest.level(earlier) > forest.level(index)
 
-  unfold forest.level(earlier)
   if forest.parent(earlier) < index {
     descendants_are_deeper(forest, index, forest.parent(earlier))
   }
@@ -160,7 +157,6 @@ pub proof fn levels_fall_slowly(forest: Forest, first: Int, last: Int) {
 
   if first < last {
     levels_fall_slowly(forest, first + 1, last)
-    unfold forest.level(first)
     if first + 1 < forest.parent(first) { level_before_parent(forest, first, first + 1) }
   }
 }
@@ -169,9 +165,6 @@ pub proof fn one_more_bit(forest: Forest, bit: Int) {
   require 0 <= bit
   claim forest.closed(0) == 0
   claim forest.closed(bit + 1) == forest.closed(bit) + Int(forest.is_close(bit))
-
-  unfold forest.closed(0)
-  unfold forest.closed(bit + 1)
 }
 
 // A cut is after one value's close, and no later than the next one's.
@@ -183,7 +176,6 @@ pub proof fn between_closes(forest: Forest, bit: Int) {
   claim 0 <= forest.depth(bit) and forest.level(index - 1) <= forest.depth(bit)
   claim index == forest.size() or bit <= forest.close(index)
 
-  unfold forest.closed(bit)
   if bit > 0 {
     between_closes(forest, bit - 1)
     if index > 0 { levels_fall_slowly(forest, index - 1, index) }
@@ -195,11 +187,7 @@ pub proof fn closes_in_order(forest: Forest, index: Int, bit: Int) {
   claim (index < forest.closed(bit)) == (forest.close(index) < bit)
 
   between_closes(forest, bit)
-  if index < forest.closed(bit) {
-    levels_fall_slowly(forest, index, forest.closed(bit) - 1)
-  } else {
-    levels_fall_slowly(forest, forest.closed(bit), index)
-  }
+  if index >= forest.closed(bit) { levels_fall_slowly(forest, forest.closed(bit), index) }
 }
 
 pub proof fn closed_rises(forest: Forest, bit: Int, later: Int) {
@@ -207,10 +195,7 @@ pub proof fn closed_rises(forest: Forest, bit: Int, later: Int) {
   decreases later - bit
   claim forest.closed(bit) <= forest.closed(later) <= forest.closed(bit) + later - bit
 
-  if bit < later {
-    closed_rises(forest, bit, later - 1)
-    one_more_bit(forest, later - 1)
-  }
+  if bit < later { closed_rises(forest, bit, later - 1) }
 }
 
 // All values have closed after two bits for each, and no sooner.
@@ -226,9 +211,7 @@ pub proof fn at_close(forest: Forest, index: Int) {
   claim forest.closed(forest.close(index)) == index
   claim forest.closed(forest.close(index) + 1) == index + 1
 
-  closes_in_order(forest, index, forest.close(index))
   closes_in_order(forest, index, forest.close(index) + 1)
-  one_more_bit(forest, forest.close(index))
 }
 
 pub proof fn at_open(forest: Forest, index: Int) {
@@ -241,10 +224,7 @@ pub proof fn at_open(forest: Forest, index: Int) {
 
   if start < index { descendants_are_deeper(forest, index, start) }
   closes_in_order(forest, start, forest.open(index))
-  if start > 0 {
-    level_before_parent(forest, start - 1, index)
-    closes_in_order(forest, start - 1, forest.open(index))
-  }
+  if start > 0 { closes_in_order(forest, start - 1, forest.open(index)) }
 }
 
 // Between its brackets, the depth stays above a value's level.
@@ -252,10 +232,7 @@ pub proof fn inside_brackets(forest: Forest, index: Int, bit: Int) {
   require 0 <= index < forest.size(), forest.open(index) < bit <= forest.close(index)
   claim forest.depth(bit) > forest.level(index)
 
-  at_open(forest, index)
-  closed_rises(forest, forest.open(index), bit)
   closes_in_order(forest, index, bit)
-  between_closes(forest, bit)
   if forest.closed(bit) > forest.start(index) {
     descendants_are_deeper(forest, index, forest.closed(bit) - 1)
   }
@@ -330,13 +307,6 @@ pub proof fn first_to_open_is_the_minimum(forest: Forest, from: Int, to: Int, fi
   claim every earlier in from..first { forest.values[first] < forest.values[earlier] }
 
   at_open(forest, first)
-  at_open(forest, from)
-  closed_rises(forest, forest.open(first), forest.open(from))
-  parent = forest.parent(first)
-  if parent < to {
-    descendants_are_deeper(forest, parent, first)
-    prove forest.start(parent) <= forest.start(first)
-  }
 }
 
 // How many values open before a bit.
@@ -347,12 +317,7 @@ pub proof fn opens_in_order(forest: Forest, index: Int, bit: Int) {
   claim (forest.slot(index) < forest.opened(bit)) == (forest.open(index) < bit)
 
   at_open(forest, index)
-  one_more_bit(forest, forest.open(index))
-  if forest.open(index) < bit {
-    closed_rises(forest, forest.open(index) + 1, bit)
-  } else {
-    closed_rises(forest, bit, forest.open(index))
-  }
+  if forest.open(index) >= bit { closed_rises(forest, bit, forest.open(index)) }
 }
 
 pub proof fn at_bit_before(forest: Forest, index: Int, other: Int) {
@@ -364,7 +329,6 @@ pub proof fn at_bit_before(forest: Forest, index: Int, other: Int) {
   claim (forest.close(other) < bit) == (other < index)
   claim (forest.open(other) < bit) == (forest.start(other) < index)
 
-  one_more_bit(forest, 0)
   at_open(forest, other)
   if index > 0 {
     at_close(forest, index - 1)
@@ -403,10 +367,7 @@ pub proof fn skip_covers(forest: Forest, index: Int, end: Int, other: Int) {
 
   at_open(forest, index)
   at_open(forest, other)
-  at_end(forest, forest.open(index))
-  at_end(forest, end)
   if forest.open(index) < end <= forest.close(index) { inside_brackets(forest, index, end) }
-  closes_in_order(forest, index, end)
   closes_in_order(forest, other, end)
   closes_in_order(forest, other, forest.open(index))
   opens_in_order(forest, other, forest.open(index))
@@ -417,17 +378,11 @@ pub proof fn skip_covers(forest: Forest, index: Int, end: Int, other: Int) {
     }
 
     parent = forest.parent(index)
-    if parent <= other {
-      unfold forest.level(index)
-      at_close(forest, parent)
-      closes_in_order(forest, parent, end)
-      closes_in_order(forest, parent, forest.open(index))
-    }
+    if parent <= other { at_close(forest, parent) }
   }
 
   if other >= forest.closed(end) {
     if forest.open(other) < end { inside_brackets(forest, other, end) }
-    one_more_bit(forest, end)
     if end < forest.open(other) { closed_rises(forest, end + 1, forest.open(other)) }
   }
 }

@@ -37,11 +37,9 @@ pub inline fn Packed.new(size: Size, largest: Number, number_at: fn(Int) -> Numb
   // `unfinished` has the bits before `bit` in its byte.
   var bit = 0, unfinished = u64(0)
   spec var numbers = List<Number>()
-  proof zero_has_no_bits()
   for index in 0..size {
     invariant numbers.size == index and bit == index * width
     invariant every done in 0..index { numbers[done] == number_at(done) }
-    invariant every number in numbers { number & mask == number }
     invariant are_stored(bytes, width, numbers) and is_unfinished(unfinished, bytes, bit)
 
     number = number_at(index)

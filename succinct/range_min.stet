@@ -180,8 +180,6 @@ simd fn with_lows(
   proved require size == forest.size() and has_closes_from(bytes, forest, 0)
   claim result.forest == forest
 
-  prove has_brackets(bytes, forest)
-  proof one_more_bit(forest, 0)
   words = bytes.size / 8
   var lows = List<Depth>.filled(words + fan_out, Depth.max_value())
   var dips = List<u8>.filled(words, 0), depth = 0
@@ -189,7 +187,6 @@ simd fn with_lows(
     invariant depth == forest.depth(at * 64) and lows.size == words + fan_out and dips.size == words
     invariant every done in 0..at { is_low(forest, done, lows[done]) }
     invariant every done in 0..at { lows[done] + dips[done] == forest.depth(done * 64) }
-    invariant every rest in at..lows.size { lows[rest] == Depth.max_value() }
 
     word = bytes.load_le64(at * 8)
     dip = dip_of(word)
@@ -203,9 +200,6 @@ simd fn with_lows(
   while level.size > fan_out + 1 {
     invariant upper_lows.size <= 12 and level.size - fan_out <= 1 << (48 - 4 * upper_lows.size)
     invariant is_padded(level) and is_above(level, upper_lows.last() else lows)
-    invariant every height, upper in upper_lows {
-      is_above(upper, if height == 0 { lows } else { upper_lows[height - 1] })
-    }
 
     above = level_above(level)
     upper_lows.push(replace(edit level, above))
@@ -220,15 +214,7 @@ fn level_above(lows: [Depth]) -> List<Depth> {
 
   var above =
     List<Depth>.filled((lows.size - fan_out).ceil_div(fan_out) + fan_out, Depth.max_value())
-  for at in 0..lows.size - fan_out {
-    invariant every done in 0..at { above[done / fan_out] <= lows[done] }
-    invariant every group, low in above {
-      low == Depth.max_value()
-        or any done in 0..at { done / fan_out == group and lows[done] == low }
-    }
-
-    above[at / fan_out] = min(above[at / fan_out], lows[at])
-  }
+  for at in 0..lows.size - fan_out { above[at / fan_out] = min(above[at / fan_out], lows[at]) }
 
   above
 }
@@ -258,7 +244,6 @@ inline fn Shape.closes_from(self, bit: Int) -> u64 {
 
   loaded = @bytes.load_le64(bit >> 3)
   proof word_has_brackets(@bytes, @forest, bit >> 3)
-  proof shifts_bits(loaded, bit & 7)
   loaded >> (bit & 7)
 }
 
@@ -282,7 +267,6 @@ inline fn Shape.cut_before(self, index: Int) -> Cut {
   claim result.is_in(@forest) and result.index == index and result.bit == @forest.bit_before(index)
   claim cost.steps() <= 70
 
-  proof one_more_bit(@forest, 0)
   if index == 0 { return Cut { index, bit: 0 } }
 
   // A close's bit is twice its index plus the depth, so only a few words can hold it.
@@ -397,7 +381,6 @@ pub simd fn Shape.outline(self, from_index: Int, to_index: Int) -> Outline {
 
   // A bracket that's still open at the end is that of a value after the range, so it's cut out.
   while to.depth() > 0 and to.bit > from.bit {
-    invariant to.is_in(@forest) and start <= to.bit <= end
     invariant to.bit == start or @forest.is_close(to.bit - 1)
     invariant cost.steps() <= 140 + 465 * pieces.size + @forest.depth(end) - @forest.depth(to.bit)
     invariant @forest.stays_above(to.bit, end, @forest.depth(to.bit))
@@ -412,20 +395,14 @@ pub simd fn Shape.outline(self, from_index: Int, to_index: Int) -> Outline {
     open = @enclosing(to)
     if open.bit < from.bit { break }
     proof one_more_bit(@forest, open.bit)
-    proof one_more_bit(@forest, to.bit - 1)
-    proof closed_rises(@forest, open.bit, to.bit - 1)
     pieces.push(Piece { from: Cut { ..open, bit: open.bit + 1 }, to })
     to = Cut { ..open, bit: @start_of_opens(open.bit, from.bit) }
     proof over_opens(@forest, to.bit, open.bit)
   }
 
-  proof between_closes(@forest, to.bit)
   proof if to.depth() <= 0 { never_below_zero(@forest, start, end) }
-  prove @forest.stays_above(start, end, @forest.depth(to.bit))
   pieces.push(Piece { from, to })
-  spec backward_pieces = pieces
   pieces.reverse()
-  proof pieces_reversed(backward_pieces, pieces, @forest, start, end)
 
   Outline { outer: @closes_down_to(from, to, proof_only(to_index)), pieces }
 }
@@ -444,14 +421,9 @@ inline fn Shape.closes_down_to(self, from: Cut, to: Cut, end: ProofOnly<Int>) ->
   count = from.depth() - to.depth()
   indexes.reserve_exact(count)
   for closed in 0..count {
-    invariant inner.is_in(@forest) and from.bit <= inner.bit <= to.bit and from.index <= inner.index
     invariant indexes.size == closed and cost.steps() <= 465 * closed
     invariant are_rising(indexes) and (closed == 0 or indexes[closed - 1] < inner.index)
     invariant @forest.depth(inner.bit) == @forest.depth(from.bit) - closed
-    invariant @forest.stays_above(from.bit, inner.bit, @forest.depth(inner.bit))
-    invariant every index in indexes {
-      from.index <= index < end and @forest.open(index) < from.bit
-    }
 
     invariant every index in from.index..inner.index {
       @forest.open(index) >= from.bit or indexes.has(index)
@@ -476,12 +448,8 @@ inline fn Shape.start_of_opens(self, bit: Int, limit: Int) -> Int {
 
   var start = bit
   while start > limit {
-    invariant cost.steps() <= max(bit - max(start, limit), 0)
-    invariant start <= bit and every passed in start..bit { not @forest.is_close(passed) }
-
     before = @opens_before(start)
     opens = (~before).trailing_zeros()
-    proof run_of_opens(@forest, before, start)
     start -= opens
     if opens < brackets_read { break }
   }
@@ -524,11 +492,9 @@ inline fn Shape.next_word_below(self, first: Int, depth: Depth) -> Int {
   claim cost.steps() <= 450
 
   var at = first, height = 0, found = below(@lows, at, depth)
-  proof starts_at_words(self, first, depth)
   while found == 0 {
     invariant 0 <= height <= @upper_lows.size and 0 <= at
     invariant is_scanned(@lows_at(height), at, depth, found) and cost.steps() <= 17 * (height + 1)
-    invariant @is_passed_before(first, height, at, depth)
 
     proof passes_forward(self, first, height, at, at + fan_out, depth)
     proof groups_nest(self, height)
@@ -540,7 +506,6 @@ inline fn Shape.next_word_below(self, first: Int, depth: Depth) -> Int {
   proof passes_forward(self, first, height, at, at + found.trailing_zeros(), depth)
   at += found.trailing_zeros()
   for lower in reverse 0..height {
-    invariant 0 <= at < @lows_at(lower).size and @lows_at(lower)[at] < depth
     invariant @is_passed_before(first, lower, at, depth) and cost.steps() <= 17 * (26 - lower)
 
     lane = below(@level(lower), at * fan_out, depth).trailing_zeros()
@@ -561,11 +526,7 @@ inline fn Shape.last_word_below(self, last: Int, depth: Depth) -> Int {
   claim cost.steps() <= 450
 
   var at = last, height = 0
-  proof starts_at_words(self, last, depth)
   loop {
-    invariant 0 <= height <= 13 and @is_passed_after(last, height, at, depth)
-    invariant cost.steps() <= 17 * height
-
     first = at & -fan_out
     lanes = below(@level(height), first, depth)
     found = lanes <<% (15 - (at & 15))
@@ -582,7 +543,6 @@ inline fn Shape.last_word_below(self, last: Int, depth: Depth) -> Int {
   }
 
   for lower in reverse 0..height {
-    invariant 0 <= at < @lows_at(lower).size and @lows_at(lower)[at] < depth
     invariant @is_passed_after(last, lower, at, depth) and cost.steps() <= 17 * (26 - lower)
 
     lanes = below(@level(lower), at * fan_out, depth)

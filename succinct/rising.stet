@@ -43,8 +43,6 @@ pub spec fn Rising.never_falls(self) -> Bool {
 proof fn block_starts(rising: Rising, block: Int) {
   require 0 <= block < rising.firsts.size
   claim rising.number(block * block_size) == rising.firsts[block]
-
-  unfold rising.number(block * block_size)
 }
 
 proof fn firsts_rise(rising: Rising) {
@@ -53,12 +51,6 @@ proof fn firsts_rise(rising: Rising) {
   spec firsts = rising.firsts
 
   claim every first in firsts { firsts[0] <= first <= firsts[firsts.size - 1] }
-
-  prove every block, first in firsts { firsts[0] <= first <= firsts[firsts.size - 1] } by {
-    block_starts(rising, 0)
-    block_starts(rising, block)
-    block_starts(rising, firsts.size - 1)
-  }
 }
 
 // The first few blocks start below a sign, and the next one doesn't.
@@ -91,10 +83,6 @@ pub inline fn Rising.new(size: Size, number_at: fn(Int) -> Number) -> Rising {
   span = Number((firsts.last() else 0) - lowest)
   sign_shift = u64(span / (firsts.size / blocks_per_sign + 1)).bit_width()
   signs = signs_of(firsts, lowest, sign_shift, (span >> sign_shift) + 2)
-  spec last = signs.numbers[signs.size - 1]
-  proof if last < firsts.size and lowest <= firsts[last] <= lowest + span {
-    shift_keeps_order(firsts[last] - lowest, span, sign_shift)
-  }
 
   Rising { firsts, distances, signs, lowest, sign_shift }
 }

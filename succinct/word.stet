@@ -112,7 +112,7 @@ spec fn lowest_step(byte: u8) -> Int {
 proof fn walks_are_right(byte: u8) {
   claim byte_walks[byte].rise == height_after(byte, 8)
   claim every steps in 0..9 { height_after(byte, steps) >= -byte_walks[byte].dip }
-  claim any steps in 0..9 { height_after(byte, steps) == -byte_walks[byte].dip } by { cases byte }
+  claim any steps in 0..9 { height_after(byte, steps) == -byte_walks[byte].dip }
 }
 
 proof fn walk_from_byte(word: u64, byte: Int, steps: Int) {
@@ -131,7 +131,6 @@ pub inline fn dip_of(word: u64) -> Int {
   for byte in 0..8 {
     invariant height == height_after(word, byte * 8)
     invariant every steps in 0..byte * 8 + 1 { height_after(word, steps) >= -dip }
-    invariant 0 <= lowest <= 64 and height_after(word, lowest) == -dip
 
     walk = byte_walks[u8.wrap(word >> (byte * 8))]
     spec bits = u8.wrap(word >> (byte * 8))

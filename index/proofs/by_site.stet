@@ -25,14 +25,6 @@ proof fn finds_sites(tallies: [Tally], sightings: [Sighting]) {
     (any tally in tallies { tally.sites.get(id) > 0 })
       == any sighting in sightings { u32(sighting.site) == id }
   }
-
-  prove every id: u32 {
-    every tally in tallies {
-      (tally.sites.get(id) > 0) == any sighting in tally.chunk { u32(sighting.site) == id }
-    }
-  } by {
-    count_range(tally.chunk, sighting => u32(sighting.site) == id)
-  }
 }
 
 spec fn buckets_by_site(reports: Reports) -> Buckets {
@@ -47,26 +39,10 @@ spec fn buckets_by_site(reports: Reports) -> Buckets {
   }
 }
 
-proof fn tallies_site(reports: Reports, site: Int, count: Int) {
-  require 0 <= site < reports.sites.ids.size, 0 <= count <= reports.sightings.size
-  claim buckets_by_site(reports).tally(count, site)
-    == reports.sightings[..count].count(sighting => u32(sighting.site) == reports.sites.ids[site])
-
-  reports.sites.reads_back(site)
-  unfold buckets_by_site(reports).tally(count, site)
-  if count > 0 { tallies_site(reports, site, count - 1) }
-}
-
 proof fn tallies_sites(tally: Tally, reports: Reports) {
   require reports.sightings == tally.chunk
   claim every site, id in reports.sites.ids {
     buckets_by_site(reports).size_of(site) == tally.sites.get(id)
-  }
-
-  prove every site, id in reports.sites.ids {
-    buckets_by_site(reports).size_of(site) == tally.sites.get(id)
-  } by {
-    tallies_site(reports, site, tally.chunk.size)
   }
 }
 
@@ -97,10 +73,7 @@ proof fn site_is_dealt<F: Format>(format: F, dealt: Dealt<F.Record>, reports: Re
   claim reports.are_records(format, dealt.of_site(site), sightings, site)
 
   buckets.start_next(site)
-  buckets.start_next(max(site - 1, 0))
-  buckets.bucket_is_within(site)
   (from, records) = (buckets.start(site), dealt.of_site(site))
-  prove records == dealt.records[from..buckets.start(site + 1)]
   prove every at, record in records {
     is_valid(format, record) and any sighting in sightings {
       reports.site_of(sighting) == site and reports.row_of(sighting) == format.meaning(record)
@@ -110,17 +83,6 @@ proof fn site_is_dealt<F: Format>(format: F, dealt: Dealt<F.Record>, reports: Re
     buckets.target_is_in_bucket(item)
     other = buckets.of[item]
     if other != site { buckets.starts_rise(min(other, site) + 1, max(other, site)) }
-    prove reports.site_of(sightings[item]) == site
-      and reports.row_of(sightings[item]) == format.meaning(record)
-  }
-
-  prove every item, sighting in sightings {
-    if reports.site_of(sighting) == site {
-      any record in records { reports.row_of(sighting) == format.meaning(record) }
-    }
-  } by {
-    buckets.target_is_in_bucket(item)
-    prove reports.row_of(sighting) == format.meaning(records[buckets.target(item) - from])
   }
 
   unfold reports.are_records(format, records, sightings, site)
@@ -164,9 +126,6 @@ proof fn chunks_add_up<F: Format>(
 proof fn records_are_valid<F: Format>(format: F, records: [F.Record], given: Reports, site: Int) {
   require given.are_records(format, records, given.sightings, site)
   claim best.differ_below(format, records, format.ordering().bits)
-
-  unfold given.are_records(format, records, given.sightings, site)
-  reports.valid_keys_are_short(format, records)
 }
 
 proof fn site_is_sorted<F: Format>(
@@ -179,7 +138,5 @@ proof fn site_is_sorted<F: Format>(
   require given.are_records(format, source, given.sightings, site), is_best_of(format, kept, source)
   claim given.are_sorted(format, kept, site)
 
-  unfold given.are_records(format, source, given.sightings, site)
   reports.best_rows(format, kept, source)
-  unfold given.come_to(rows.rows_in(format, kept), [site], [])
 }

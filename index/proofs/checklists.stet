@@ -41,10 +41,6 @@ proof fn Index.row_is_true(self, sighting: Sighting, period: Period) {
 
   claim (period.first <= sighting.date <= period.last)
     == (day_for(period.first) <= row.day <= day_for(period.last))
-
-  days.date_comes_back(sighting.date)
-  days.days_keep_order(sighting.date, period.first)
-  days.days_keep_order(period.last, sighting.date)
 }
 
 // A sighting that counts has a row in the period, which has its day and no higher an id.
@@ -124,12 +120,6 @@ proof fn Index.first_is_earliest(
     if other.species == sighting.species and @given().counts(other, place, period) {
       sighting.date < other.date or (sighting.date == other.date and sighting.id <= other.id)
     }
-  } by {
-    if other.species == sighting.species and @given().counts(other, place, period) {
-      later = @row_for(span, from, to, place, period, other)
-      prove later == at or span.rows[at].day < span.rows[later].day
-      days.days_keep_order(sighting.date, other.date)
-    }
   }
 }
 
@@ -157,8 +147,6 @@ proof fn Index.firsts_in_order(
     @sighting_for(span, from, to, place, period, b),
   )
   @row_is_true(earlier, period)
-  @row_is_true(later, period)
-  days.days_keep_order(earlier.date, later.date)
   firsts.firsts_differ(span.rows, from, a, b)
 }
 
@@ -194,7 +182,6 @@ proof fn Index.lists_period(self, span: Span, from: Int, to: Int, place: Place, 
   } by {
     first = firsts.first_like(span.rows, from, @row_for(span, from, to, place, period, sighting))
     firsts.first_is_listed(span.rows, from, to, first)
-    @row_is_true(sighting, period)
     prove entries[firsts.firsts(span.rows, from, first).size].species == sighting.species
   }
 }
@@ -222,12 +209,6 @@ proof fn Index.finds_date(
   }
 
   @lists_period(span, from, to, place, period)
-  found = first_rows(span.rows, from, to)
-  prove every at, row in found {
-    (@entries_for(found)[at].species == species) == (row.species == number)
-  } by {
-    @species.reads_back(row.species)
-  }
 }
 
 // Leaving out the rows of known species leaves out the entries of known species.
@@ -245,9 +226,5 @@ proof fn Index.leaves_out(self, found: [Row], earlier: [Row], known: SpeciesSet)
 
   prove every row in found {
     known.holds(row.species) == has_entry(then, @entry_for(row).species)
-  } by {
-    prove every at, other in earlier {
-      (then[at].species == @entry_for(row).species) == (other.species == row.species)
-    }
   }
 }

@@ -60,13 +60,6 @@ proof fn finds_members(places: Places, place: Place, number: Int) {
   if place is :region(region) and places.source.given.regions.get(region) is some(ids) {
     unfold are_numbers_of(places.members[number], ids, places.sites)
   }
-
-  if place is :everywhere {
-    prove every sighting in places.source.given.sightings {
-      places.members[0][places.source.reports.site_of(sighting)]
-        == places.source.reports.site_of(sighting)
-    }
-  }
 }
 
 // A place counts as a single site exactly when fewer than two of its sites have sightings.
@@ -78,18 +71,7 @@ proof fn counts_sites(numbers: [Int], source: Source, place: Place) {
     sites = source.reports.sites
     sites.reads_back(numbers[0])
     sites.reads_back(numbers[1])
-    prove any sighting in source.given.sightings { u32(sighting.site) == sites.ids[numbers[0]] }
-    prove any sighting in source.given.sightings { u32(sighting.site) == sites.ids[numbers[1]] }
   }
-}
-
-proof fn comes_in_order(source: Source, span: Span, sites: [Int]) {
-  require source.comes_to(span, sites)
-  claim is_in_order(span.rows, span.from, span.to)
-
-  own = span.rows[span.from..span.to]
-  unfold source.reports.come_to(own, sites, hidden_at(sites, source.is_sensitive))
-  prove every at in span.from..span.to { span.rows[at] == own[at - span.from] }
 }
 
 proof fn shows_place(source: Source, span: Span, sites: [Int], place: Place) {
@@ -97,18 +79,6 @@ proof fn shows_place(source: Source, span: Span, sites: [Int], place: Place) {
   claim source.is_shown_by(span, place)
 
   counts_sites(sites, source, place)
-  comes_in_order(source, span, sites)
-  (own, hidden) = (span.rows[span.from..span.to], hidden_at(sites, source.is_sensitive))
-  prove every sighting in source.given.sightings {
-    source.given.shows(sighting, place)
-      == (sites.has(source.reports.site_of(sighting))
-        and hidden.get(source.reports.row_of(sighting).species) != true)
-  }
-
-  unfold source.reports.come_to(own, sites, hidden)
-  prove every at in span.from..span.to { span.rows[at] == own[at - span.from] }
-  prove every at, row in own { span.rows[span.from + at] == row }
-  unfold source.is_shown_by(span, place)
 }
 
 proof fn pieces_are_valid<F: Format>(format: F, pieces: [[F.Record]]) {
@@ -116,7 +86,6 @@ proof fn pieces_are_valid<F: Format>(format: F, pieces: [[F.Record]]) {
   claim best.differ_below(format, joined(pieces), format.ordering().bits)
 
   best.joined_members(pieces, pieces.size)
-  reports.valid_keys_are_short(format, joined(pieces))
 }
 
 // The best of several sites' best records are the best of all their sightings.
@@ -153,8 +122,6 @@ proof fn merges_sites<F: Format>(
       rows_in(format, pieces[at])[place] == format.meaning(record)
     }
   }
-
-  unfold given.come_to(merged, sites, [])
 }
 
 spec fn without_hidden<F: Format>(

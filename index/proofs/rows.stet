@@ -1,10 +1,6 @@
 // Why a record keeps its row, and its key keeps the rows' order.
 part of rows
 
-proof fn below_width(number: u64, largest: u64) {
-  claim if number <= largest <= Int.max_value() { number >> largest.bit_width() == 0 } by bits
-}
-
 proof fn key_fits(day: u32, last_day: u32, species: u32, last_species: u32) {
   require day <= last_day < 1 << 22, species <= last_species
 
@@ -58,8 +54,6 @@ proof fn narrow_reads_back(format: Narrow, row: Row) {
 
   comes_apart(keys.rank(row), u64(row.sighting), format.sighting_bits, keys.bits)
   comes_apart(u64(row.day - keys.first_day), row.species, keys.species_bits, 22)
-  unfold format.meaning(record)
-  unfold is_valid(format, record)
 }
 
 proof fn lower_word_wins(format: Narrow, first: u64, second: u64) {
@@ -68,7 +62,5 @@ proof fn lower_word_wins(format: Narrow, first: u64, second: u64) {
   claim beats(format, first, second) == (is_same and first <= second)
 
   unfold format.meaning(first)
-  unfold format.meaning(second)
   high_part_first(first, second, format.sighting_bits)
-  high_part_first(second, first, format.sighting_bits)
 }

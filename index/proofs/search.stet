@@ -35,8 +35,6 @@ spec fn Goal.is_skipped(self, gaps: [Run], slot: Int) -> Bool {
 proof fn Goal.by_note(self, at: Int) {
   require @is_valid(), @from <= at < @to
   claim @forest.values[at] < at and is_first(@rows, @from, at) == (@forest.values[at] < @from)
-
-  firsts.first_by_note(@rows, @from, at, @forest.values[at])
 }
 
 // The rows that opened before the range are first appearances.
@@ -64,23 +62,7 @@ proof fn search_starts<M: Marks>(goal: Goal, outer: [Int], seen: M) {
   } by {
     at_bit_before(forest, from, at)
     opens_in_order(forest, at, bit)
-    goal.by_note(at)
-    goal.by_note(from)
-    if from > 0 {
-      firsts.first_by_note(rows, 0, from - 1, forest.values[from - 1])
-    }
   }
-
-  prove every at in from..goal.to {
-    if is_first(rows, from, at) and seen.holds(rows[at].species) { forest.open(at) < bit }
-  } by {
-    prove every other in outer { other == at or rows[other].species != rows[at].species } by {
-      firsts.firsts_differ(rows, from, at, other)
-    }
-  }
-
-  unfold goal.is_marked(seen, forest.opened(bit))
-  unfold goal.is_skipped([], forest.opened(bit))
 }
 
 // Nothing changes over slots that have no first appearance, and no repeat that's still to be met.
@@ -88,11 +70,6 @@ proof fn search_passes<M: Marks>(goal: Goal, gaps: [Run], seen: M, slot: Int, ne
   require goal.is_valid(), goal.is_marked(seen, slot), goal.is_skipped(gaps, slot), slot <= next
   require every at in goal.from..goal.to { not (slot <= goal.forest.slot(at) < next) }
   claim goal.is_marked(seen, next) and goal.is_skipped(gaps, next)
-
-  unfold goal.is_marked(seen, slot)
-  unfold goal.is_skipped(gaps, slot)
-  unfold goal.is_marked(seen, next)
-  unfold goal.is_skipped(gaps, next)
 }
 
 proof fn between_pieces(goal: Goal, before: Cut, piece: Piece) {
@@ -111,13 +88,11 @@ proof fn between_pieces(goal: Goal, before: Cut, piece: Piece) {
     not (forest.opened(before.bit) <= forest.slot(at) < forest.opened(piece.from.bit))
   } by {
     opens_in_order(forest, at, before.bit)
-    opens_in_order(forest, at, piece.from.bit)
     at_bit_before(forest, goal.to, at)
     at_close(forest, at)
     at_open(forest, at)
     if before.bit <= forest.open(at) < piece.from.bit {
       closed_rises(forest, before.bit, forest.open(at))
-      closed_rises(forest, forest.open(at), piece.from.bit)
       closes_in_order(forest, at, piece.from.bit)
     }
   }
@@ -137,7 +112,6 @@ proof fn opens_in_piece(goal: Goal, piece: Piece, bit: Int) {
   claim forest.slot(forest.opener(bit)) == forest.opened(bit)
 
   if piece.to.bit <= bit { closed_rises(forest, piece.to.bit, bit) }
-  prove bit < piece.to.bit
   at = forest.opener(bit)
   at_bit_before(forest, goal.from, at)
   at_bit_before(forest, goal.to, at)
@@ -153,15 +127,10 @@ proof fn probe_tells<M: Marks>(goal: Goal, seen: M, at: Int) {
 
   claim seen.holds(goal.rows[at].species) != is_first(goal.rows, goal.from, at)
 
-  unfold goal.is_marked(seen, forest.slot(at))
   if not is_first(goal.rows, goal.from, at) {
     first = firsts.first_like(goal.rows, goal.from, at)
-    goal.by_note(first)
-    goal.by_note(at)
-    prove first < forest.start(at)
     at_open(forest, at)
     closes_in_order(forest, first, forest.open(at))
-    at_open(forest, first)
     slots_in_order(forest, first, at)
   }
 }
@@ -184,13 +153,7 @@ proof fn search_finds<M: Marks>(goal: Goal, gaps: [Run], before: M, seen: M, at:
         and (rows[other].species != rows[at].species or not is_first(rows, goal.from, other)))
   } by {
     slots_in_order(forest, at, other)
-    if is_first(rows, goal.from, other) { firsts.firsts_differ(rows, goal.from, at, other) }
   }
-
-  unfold goal.is_marked(before, slot)
-  unfold goal.is_skipped(gaps, slot)
-  unfold goal.is_marked(seen, slot + 1)
-  unfold goal.is_skipped(gaps, slot + 1)
 }
 
 // Nothing that a repeat is the minimum of is a first appearance, so all of that is a gap.
@@ -206,10 +169,7 @@ proof fn search_skips<M: Marks>(goal: Goal, gaps: [Run], seen: M, at: Int, end: 
 
   claim goal.is_marked(seen, next) and goal.is_skipped(gaps + [gap], next)
 
-  forests.skip_covers(forest, at, end, at)
   goal.by_note(at)
-  unfold goal.is_marked(seen, slot)
-  unfold goal.is_skipped(gaps, slot)
   prove gap.from > end_of(gaps, gaps.size, from) >= from by {
     gaps_are_within(gaps, rows, from, goal.to, gaps.size)
   }
@@ -224,7 +184,6 @@ proof fn search_skips<M: Marks>(goal: Goal, gaps: [Run], seen: M, at: Int, end: 
     }
   } by {
     forests.skip_covers(forest, at, end, other)
-    goal.by_note(other)
   }
 }
 
@@ -240,17 +199,9 @@ proof fn search_ends<M: Marks>(goal: Goal, gaps: [Run], seen: M, bit: Int) {
     seen.holds(species) == has_species(rows, from, goal.to, species)
   }
 
-  unfold goal.is_marked(seen, forest.opened(bit))
-  unfold goal.is_skipped(gaps, forest.opened(bit))
-  gaps_are_within(gaps, rows, from, goal.to, gaps.size)
   prove every at in from..goal.to { forest.slot(at) < forest.opened(bit) } by {
     at_bit_before(forest, goal.to, at)
-    at_open(forest, at)
     opens_in_order(forest, at, bit)
-  }
-
-  prove every at in from..goal.to { seen.holds(rows[at].species) } by {
-    prove is_first(rows, from, firsts.first_like(rows, from, at))
   }
 }
 
@@ -269,10 +220,7 @@ proof fn over_closes(forest: Forest, from: Int, to: Int) {
   decreases to - from
   claim forest.opened(to) == forest.opened(from)
 
-  if from < to {
-    over_closes(forest, from, to - 1)
-    forests.one_more_bit(forest, to - 1)
-  }
+  if from < to { over_closes(forest, from, to - 1) }
 }
 
 proof fn next_open(opens: u64, forest: Forest, bit: Int, next: Int) {
@@ -289,15 +237,9 @@ proof fn next_open(opens: u64, forest: Forest, bit: Int, next: Int) {
 
   unfold are_opens_left(opens, forest, bit, next)
   lowest_bit(opens)
-  prove every passed in next..open { forest.is_close(passed) } by {
-    prove not has_bit(opens, passed - bit)
-  }
 
   over_closes(forest, next, open)
   forests.one_more_bit(forest, open)
-  if opens != 0 {
-    unfold are_opens_left(opens & (opens - 1), forest, bit, open + 1)
-  }
 }
 
 proof fn gaps_are_within(gaps: [Run], rows: [Row], from: Int, to: Int, count: Int) {
@@ -317,7 +259,6 @@ proof fn after_one_gap(gaps: [Run], rows: [Row], from: Int, to: Int, at: Int) {
     == firsts.firsts(rows, from, start) + range_list(start, gap.from)
   claim probes_for(rows, from, gap.to) == probes_for(rows, from, start) + gap.from - start + 1
 
-  gaps_are_within(gaps, rows, from, to, at)
   firsts.run_of_firsts(rows, from, start, gap.from)
   firsts.run_of_repeats(rows, from, gap.from, gap.to)
 }
@@ -334,8 +275,6 @@ proof fn counts_by_gaps(gaps: [Run], rows: [Row], from: Int, to: Int, count: Int
   if count > 0 {
     counts_by_gaps(gaps, rows, from, to, count - 1)
     after_one_gap(gaps, rows, from, to, count - 1)
-  } else {
-    firsts.none_in_no_rows(rows, from)
   }
 }
 
@@ -348,7 +287,5 @@ proof fn after_last_gap(gaps: [Run], rows: [Row], from: Int, to: Int) {
   claim all.size == to - from - gaps.sum(gap => gap.to - gap.from)
   claim probes_for(rows, from, to) == all.size + gaps.size
 
-  gaps_are_within(gaps, rows, from, to, gaps.size)
   counts_by_gaps(gaps, rows, from, to, gaps.size)
-  firsts.run_of_firsts(rows, from, end, to)
 }

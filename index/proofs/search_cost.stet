@@ -28,17 +28,7 @@ proof fn meets_more(goal: Goal, end: Int, slot: Int, later: Int, at: Int) {
 
   claim goal.met(end, slot) + Int(is_met) <= goal.met(end, later)
 
-  unfold goal.met(end, slot)
-  unfold goal.met(end, later)
   if end > goal.from { meets_more(goal, end - 1, slot, later, at) }
-}
-
-proof fn meets_further(goal: Goal, end: Int, further: Int, slot: Int) {
-  require goal.is_valid(), goal.from <= end <= further <= goal.to
-  claim goal.met(end, slot) <= goal.met(further, slot)
-
-  unfold goal.met(further, slot)
-  if end < further { meets_further(goal, end, further - 1, slot) }
 }
 
 // The rows that opened before the range have been met by its first slot.
@@ -57,8 +47,6 @@ proof fn outer_rows_are_met(goal: Goal, outer: [Int], count: Int, end: Int) {
     outer_rows_are_met(goal, outer, count - 1, at)
     outer_is_first(goal, at)
     opens_in_order(goal.forest, at, bit)
-    unfold goal.met(at + 1, goal.forest.opened(bit))
-    meets_further(goal, at + 1, end, goal.forest.opened(bit))
   }
 }
 
@@ -68,8 +56,6 @@ proof fn outer_is_first(goal: Goal, at: Int) {
   claim is_first(goal.rows, goal.from, at)
 
   at_bit_before(goal.forest, goal.from, at)
-  goal.by_note(at)
-  firsts.first_by_note(goal.rows, 0, goal.from - 1, goal.forest.values[goal.from - 1])
 }
 
 // A piece that isn't the first comes just after the open of this row, which is after the range.
@@ -127,9 +113,6 @@ proof fn pieces_rise(goal: Goal, pieces: [Piece], at: Int, later: Int) {
   require goal.is_outlined(pieces), 0 < at < later < pieces.size
   claim pieces[at].from.index < pieces[later].from.index
 
-  prove pieces[later].follows(pieces[later - 1].to)
-    and pieces[later - 1].follows(pieces[later - 2].to)
-
   if at < later - 1 { pieces_rise(goal, pieces, at, later - 1) }
 }
 
@@ -140,13 +123,8 @@ proof fn charges_differ(goal: Goal, pieces: [Piece], at: Int, later: Int) {
   (rows, forest, from) = (goal.rows, goal.forest, goal.from)
   (a, b) = (goal.row_before(pieces, at), goal.row_before(pieces, later))
   pieces_rise(goal, pieces, at, later)
-  unfold goal.charge(pieces, at)
-  unfold goal.charge(pieces, later)
   goal.by_note(goal.to - 1)
   unfold firsts.is_note(rows, a, forest.values[a])
-  unfold firsts.is_note(rows, b, forest.values[b])
-  prove a != b and forest.values[a] < goal.to and forest.values[b] < goal.to
-  prove rows[a].species != rows[b].species
   prove every row in [a, b] {
     if forest.start(row) > from {
       spec first = if forest.values[row] < from {
@@ -159,7 +137,6 @@ proof fn charges_differ(goal: Goal, pieces: [Piece], at: Int, later: Int) {
     }
   } by {
     note = forest.values[row]
-    goal.by_note(forest.start(row) - 1)
     first = if note < from { forest.start(row) - 1 } else { firsts.first_like(rows, from, note) }
     firsts.first_is_listed(rows, from, goal.to, first)
   }
@@ -195,8 +172,6 @@ proof fn ancestors_are_firsts(rows: [Row], forest: Forest, from: Int, at: Int) {
   claim firsts.firsts(rows, from, at).size + forest.level(at)
     < firsts.firsts(rows, from, rows.size).size
 
-  firsts.first_by_note(rows, from, at, forest.values[at])
-  unfold forest.level(at)
   firsts.first_is_listed(rows, from, forest.parent(at), at)
   if forest.parent(at) < rows.size { ancestors_are_firsts(rows, forest, from, forest.parent(at)) }
 }
@@ -208,7 +183,6 @@ pub proof fn shape_is_shallow(rows: [Row], forest: Forest, species_count: Int, a
   claim forest.level(at) < species_count
 
   if 0 <= at < rows.size {
-    firsts.first_by_note(rows, at, at, forest.values[at])
     ancestors_are_firsts(rows, forest, at, at)
     firsts.firsts_are_few(rows, at, rows.size, species_count)
   }

@@ -56,10 +56,6 @@ proof fn digit_comes_first(a: u64, b: u64, low: Int, shift: Int, width: Int) {
       and bits_of(a, low, shift) <= bits_of(b, low, shift))
   claim bits_of(a, low, shift + width) <= bits_of(b, low, shift + width)
 
-  unfold bits_of(a, low, shift)
-  unfold bits_of(b, low, shift)
-  unfold bits_of(a, low, shift + width)
-  unfold bits_of(b, low, shift + width)
   digit_is_on_top(a, shift, width)
   digit_is_on_top(b, shift, width)
   top_comes_first(bits_below(a, shift + width), bits_below(b, shift + width), low, shift)
@@ -100,8 +96,6 @@ proof fn after_dealing<F: Format>(
   claim have_same_members(out, source) and is_sorted_by(format, out, low, shift + width)
 
   prove every place, record in out { record == source[buckets.source(place)] }
-  prove every at, record in source { record == out[buckets.target(at)] }
-  unfold have_same_members(out, source)
   prove every later, record in out {
     every earlier in 0..later {
       bits_of(format.rank(out[earlier]), low, shift + width)
@@ -110,29 +104,8 @@ proof fn after_dealing<F: Format>(
   } by {
     (a, b) = (buckets.source(earlier), buckets.source(later))
     buckets.targets_in_order(min(a, b), max(a, b))
-    unfold is_sorted_by(format, source, low, shift)
     digit_comes_first(format.rank(source[a]), format.rank(source[b]), low, shift, width)
   }
-
-  unfold is_sorted_by(format, out, low, shift + width)
-}
-
-proof fn sorted_by_no_bits<F: Format>(format: F, records: [F.Record], low: Int) {
-  require 0 <= low < 64
-  claim is_sorted_by(format, records, low, low) and have_same_members(records, records)
-
-  prove every record in records { bits_of(format.rank(record), low, low) == 0 } by {
-    unfold bits_of(format.rank(record), low, low)
-    no_bits_left(format.rank(record), low)
-  }
-
-  unfold is_sorted_by(format, records, low, low)
-  unfold have_same_members(records, records)
-}
-
-proof fn no_bits_left(key: u64, low: Int) {
-  require 0 <= low < 64
-  claim bits_below(key, low) >> low == 0 by bits
 }
 
 proof fn same_top(a: u64, b: u64, low: Int, high: Int, top: Int) {
@@ -142,7 +115,6 @@ proof fn same_top(a: u64, b: u64, low: Int, high: Int, top: Int) {
 
   same_above(a, b, high, top)
   shifts_in_parts(a, low, top)
-  shifts_in_parts(b, low, top)
 }
 
 proof fn same_above(a: u64, b: u64, high: Int, top: Int) {
@@ -180,7 +152,6 @@ proof fn sorted_by_all_bits<F: Format>(
   claim is_sorted_above(format, records, low) and are_valid(format, records)
 
   unfold have_same_members(records, source)
-  unfold is_sorted_by(format, records, low, top)
   prove every later, record in records {
     every earlier in 0..later {
       format.rank(records[earlier]) >> low <= format.rank(record) >> low
@@ -195,10 +166,6 @@ proof fn sorted_by_all_bits<F: Format>(
 proof fn members_carry_over<T: Exact>(a: [T], b: [T], c: [T]) {
   require have_same_members(a, b), have_same_members(b, c)
   claim have_same_members(a, c)
-
-  unfold have_same_members(a, b)
-  unfold have_same_members(b, c)
-  unfold have_same_members(a, c)
 }
 
 proof fn best_of_same_members<F: Format>(
@@ -209,10 +176,6 @@ proof fn best_of_same_members<F: Format>(
 ) {
   require is_best_of(format, kept, a), have_same_members(a, b)
   claim is_best_of(format, kept, b)
-
-  unfold have_same_members(a, b)
-  unfold is_best_of(format, kept, a)
-  unfold is_best_of(format, kept, b)
 }
 
 // The next record in order either follows the last one that's kept, or competes with it.
@@ -241,16 +204,6 @@ proof fn keeps_one<F: Format>(
   claim is_best_of(format, after, source[..at + 1])
 
   unfold is_best_of(format, before, source[..at])
-  prove every done in 0..at + 1 { is_beaten(format, source[done], after) } by {
-    if done < at {
-      prove is_beaten(format, source[..at][done], before)
-      prove every place, other in before { beats(format, after[place], other) }
-    } else {
-      prove beats(format, after[after.size - 1], record)
-    }
-  }
-
-  unfold is_best_of(format, after, source[..at + 1])
 }
 
 // The best records have been kept for all the keys below a limit.
@@ -279,28 +232,6 @@ proof fn passes_keys<F: Format>(
   require is_kept_below(format, kept, source, limit), limit <= next
   require every record in source { not (limit <= format.rank(record) < next) }
   claim is_kept_below(format, kept, source, next)
-
-  unfold is_kept_below(format, kept, source, limit)
-  unfold is_kept_below(format, kept, source, next)
-}
-
-proof fn keeps_key<F: Format>(format: F, kept: [F.Record], source: [F.Record], best: F.Record) {
-  require is_kept_below(format, kept, source, format.rank(best)), source.has(best)
-  require every record in source {
-    format.rank(record) != format.rank(best) or beats(format, best, record)
-  }
-
-  claim is_kept_below(format, kept + [best], source, format.rank(best) + 1)
-
-  unfold is_kept_below(format, kept, source, format.rank(best))
-  prove every record in source {
-    format.rank(record) > format.rank(best) or is_beaten(format, record, kept + [best])
-  } by {
-    prove (kept + [best])[kept.size] == best
-    prove every at, other in kept { (kept + [best])[at] == other }
-  }
-
-  unfold is_kept_below(format, kept + [best], source, format.rank(best) + 1)
 }
 
 // What `sort_by_table` holds for the 4,096 keys from `base` on.
@@ -359,10 +290,6 @@ proof fn tables_one<F: Format>(
   require after.lines == before.lines | (u64(1) << (cell / 64))
 
   claim is_tabled(format, after, source, at + 1)
-
-  sets_one(before.lines, cell / 64)
-  unfold is_tabled(format, before, source, at)
-  unfold is_tabled(format, after, source, at + 1)
 }
 
 // The table has all the records of its group.
@@ -390,9 +317,6 @@ proof fn passes_cells<F: Format>(
   require is_kept_below(format, kept, source, table.base + from)
   require every cell in from..to { not table.is_marked(cell) }
   claim is_kept_below(format, kept, source, table.base + to)
-
-  unfold is_tabled(format, table, source, count)
-  passes_keys(format, kept, source, table.base + from, table.base + to)
 }
 
 proof fn keeps_cell<F: Format>(
@@ -406,24 +330,12 @@ proof fn keeps_cell<F: Format>(
   require is_full(format, table, source, count), table.is_marked(cell), table.cells.size == 4096
   require is_kept_below(format, kept, source, table.base + cell)
   claim is_kept_below(format, kept + [table.cells[cell]], source, table.base + cell + 1)
-
-  unfold is_tabled(format, table, source, count)
-  keeps_key(format, kept, source, table.cells[cell])
 }
 
 spec fn is_cleared(marks: [[u8; 64]], from: Int, to: Int) -> Bool {
   0 <= from and to <= marks.size and every line in from..to {
     every lane in 0..64 { marks[line][lane] == 0 }
   }
-}
-
-proof fn kept_them_all<F: Format>(format: F, kept: [F.Record], source: [F.Record], limit: Int) {
-  require is_kept_below(format, kept, source, limit), are_valid(format, source)
-  require every record in source { format.rank(record) < limit }
-  claim is_best_of(format, kept, source)
-
-  unfold is_kept_below(format, kept, source, limit)
-  unfold is_best_of(format, kept, source)
 }
 
 // A table that has the first few of some records.
@@ -441,7 +353,6 @@ proof fn marked_lines_are_known<F: Format>(
     has_bit(table.lines, line) or every lane in 0..64 { table.marks[line][lane] == 0 }
   }
 
-  unfold is_tabled(format, table, source, count)
   prove every line in 0..64 {
     every lane in 0..64 { has_bit(table.lines, line) or table.marks[line][lane] == 0 }
   } by {
@@ -541,19 +452,10 @@ proof fn best_of_halves<F: Format>(
   require is_best_of(format, first, lower), is_best_of(format, second, upper)
   claim is_best_of(format, first + second, source)
 
-  unfold is_best_of(format, first, lower)
-  unfold is_best_of(format, second, upper)
   prove every a in first {
     every b in second { format.rank(a) < format.rank(b) }
   } by {
     prove lower.has(a) and upper.has(b)
     top_bit_decides(format.rank(a), format.rank(b), bit)
   }
-
-  prove every record in source { is_beaten(format, record, first + second) } by {
-    prove lower.has(record) or upper.has(record)
-    prove is_beaten(format, record, first) or is_beaten(format, record, second)
-  }
-
-  unfold is_best_of(format, first + second, source)
 }

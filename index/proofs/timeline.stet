@@ -91,20 +91,10 @@ proof fn notes_one(
     } else {
       firsts.firsts(rows, from, at)
     }
-
-  unfold is_note(rows, at, note)
-  firsts.first_by_note(rows, from, at, note)
-  unfold firsts.firsts(rows, from, at + 1)
 }
 
 proof fn one_day_repeats_nothing(rows: [Row], from: Int, to: Int) {
   require is_in_order(rows, from, to), to - from < 2 or rows[from].day == rows[to - 1].day
   claim every at in from..to { is_first(rows, from, at) }
   claim firsts.firsts(rows, from, to).size == to - from
-
-  prove every at in from..to { rows[at].day == rows[from].day }
-  prove every at in from..to { is_first(rows, from, at) } by { unfold is_first(rows, from, at) }
-
-  firsts.none_in_no_rows(rows, from)
-  firsts.run_of_firsts(rows, from, from, to)
 }

@@ -31,23 +31,6 @@ proof fn mask_covers(largest: Number, number: Number) {
   claim u64(mask) >> needed == 0 by bits
 }
 
-proof fn joins_bits(unfinished: u64, number: Number, shift: Int, width: Width, mask: Number) {
-  require 0 <= shift < 8, is_mask(mask, width), number & mask == number, width < 64 or shift == 0
-
-  spec word = unfinished | (u64(number) <<% shift)
-
-  claim every bit in 0..64 {
-    has_bit(word, bit) == (has_bit(unfinished, bit) or has_bit(u64(number), bit - shift))
-  } by bits
-
-  claim every bit in 0..64 { bit < width or not has_bit(u64(number), bit) } by bits
-}
-
-proof fn drops_bytes(word: u64, shift: Int) {
-  require 0 <= shift < 64
-  claim every bit in 0..64 { has_bit(word >> shift, bit) == has_bit(word, bit + shift) } by bits
-}
-
 proof fn stores_number(
   before: [u8],
   after: [u8],
@@ -74,21 +57,8 @@ proof fn stores_number(
   )
 
   first = (at >> 3) * 8
-  joins_bits(unfinished, number, at & 7, width, mask)
   prove every bit in first..first + 64 { bit_at(after, bit) == has_bit(word, bit - first) } by {
     bits.loads_bits(after, at >> 3, bit - first)
-  }
-
-  prove every bit in 0..first { bit_at(after, bit) == bit_at(before, bit) } by {
-    unfold bit_at(after, bit)
-    unfold bit_at(before, bit)
-  }
-
-  unfold is_stored(after, at, width, number)
-  zero_has_no_bits()
-  if width < 64 {
-    prove ((at & 7) + width) & 56 == ((at + width) >> 3) * 8 - first
-    drops_bytes(word, ((at & 7) + width) & 56)
   }
 }
 
@@ -96,21 +66,6 @@ proof fn keeps_numbers(before: [u8], after: [u8], width: Width, numbers: [Number
   require are_stored(before, width, numbers)
   require every bit in 0..numbers.size * width { bit_at(after, bit) == bit_at(before, bit) }
   claim are_stored(after, width, numbers)
-
-  prove every index, number in numbers { is_stored(after, index * width, width, number) } by {
-    prove 0 <= index * width and index * width + width <= numbers.size * width
-    unfold is_stored(before, index * width, width, number)
-    unfold is_stored(after, index * width, width, number)
-  }
-}
-
-proof fn same_under_mask(word: u64, number: Number, width: Width, mask: Number) {
-  require is_mask(mask, width), number & mask == number
-  require every bit in 0..64 {
-    bit >= width or has_bit(word, bit) == has_bit(u64(number), bit)
-  }
-
-  claim word & u64(mask) == u64(number) by bits
 }
 
 proof fn reads_number(bytes: [u8], at: Int, width: Width, mask: Number, number: Number) {
@@ -121,11 +76,7 @@ proof fn reads_number(bytes: [u8], at: Int, width: Width, mask: Number, number: 
 
   claim word & u64(mask) == u64(number)
 
-  unfold is_stored(bytes, at, width, number)
-  drops_bytes(bytes.load_le64(at >> 3), at & 7)
   prove every bit in 0..width { has_bit(word, bit) == has_bit(u64(number), bit) } by {
     bits.loads_bits(bytes, at >> 3, bit + (at & 7))
   }
-
-  same_under_mask(word, number, width, mask)
 }

@@ -16,8 +16,6 @@ spec fn has_closes_from(bytes: [u8], forest: Forest, index: Int) -> Bool {
 proof fn starts_blank(bytes: [u8], forest: Forest) {
   require bytes.size == (forest.size() / 32 + 2) * 8, every byte in bytes { byte == 0 }
   claim has_closes_from(bytes, forest, forest.size())
-
-  prove every bit in 0..8 * bytes.size { not bit_at(bytes, bit) } by { unfold bit_at(bytes, bit) }
 }
 
 proof fn writes_close(before: [u8], after: [u8], forest: Forest, index: Int) {
@@ -30,11 +28,6 @@ proof fn writes_close(before: [u8], after: [u8], forest: Forest, index: Int) {
   claim has_closes_from(after, forest, index)
 
   at_close(forest, index)
-  prove every bit in 0..8 * after.size {
-    bit_at(after, bit) == (bit_at(before, bit) or bit == close)
-  } by {
-    bits.sets_bit(before, after, close, bit)
-  }
 }
 
 // A stack starts with the items of a value's ancestors, and then has its own.
@@ -62,7 +55,6 @@ proof fn stacks_value<T: Exact>(before: [T], after: [T], forest: Forest, index: 
 
   claim is_stacked(after, depth + 1, forest, index, items)
 
-  unfold forest.ancestor(index, depth)
   prove every level in 0..depth {
     forest.ancestor(index, level) == forest.ancestor(index + 1, level)
   } by {
@@ -112,7 +104,6 @@ proof fn labels_opens<T: Exact>(
     opener = forest.ancestor(index, level)
     if forest.start(opener) < index { descendants_are_deeper(forest, opener, index - 1) }
     slots_in_order(forest, opener, other)
-    prove identical(after[index + level], stack[level])
   }
 }
 
@@ -156,22 +147,13 @@ proof fn walks_forward(forest: Forest, walk: u64, bit: Int, steps: Int) {
   claim height_after(walk, steps) == forest.depth(bit + steps) - forest.depth(bit)
 
   word.one_more_step(walk, max(steps - 1, 0))
-  if steps > 0 {
-    walks_forward(forest, walk, bit, steps - 1)
-    one_more_bit(forest, bit + steps - 1)
-  }
+  if steps > 0 { walks_forward(forest, walk, bit, steps - 1) }
 }
 
 proof fn word_has_brackets(bytes: [u8], forest: Forest, byte: Int) {
   require has_brackets(bytes, forest), 0 <= byte, byte + 8 <= bytes.size
   claim every step in 0..64 {
     has_bit(bytes.load_le64(byte), step) == forest.is_close(byte * 8 + step)
-  }
-
-  prove every step in 0..64 {
-    has_bit(bytes.load_le64(byte), step) == forest.is_close(byte * 8 + step)
-  } by {
-    bits.loads_bits(bytes, byte, step)
   }
 }
 
@@ -180,7 +162,6 @@ proof fn word_walks(bytes: [u8], forest: Forest, at: Int, steps: Int) {
   claim height_after(bytes.load_le64(at * 8), steps)
     == forest.depth(at * 64 + steps) - forest.depth(at * 64)
 
-  word_has_brackets(bytes, forest, at * 8)
   walks_forward(forest, bytes.load_le64(at * 8), at * 64, steps)
 }
 
@@ -195,14 +176,9 @@ proof fn word_low(bytes: [u8], forest: Forest, at: Int, dip: Int) {
   claim is_low(forest, at, forest.depth(at * 64) - dip)
   claim height_after(loaded, 64) == forest.depth(at * 64 + 64) - forest.depth(at * 64)
 
-  unfold is_low(forest, at, forest.depth(at * 64) - dip)
   prove every steps in 0..65 {
     height_after(loaded, steps) == forest.depth(at * 64 + steps) - forest.depth(at * 64)
   } by {
     word_walks(bytes, forest, at, steps)
-  }
-
-  prove every bit in at * 64..at * 64 + 65 { forest.depth(bit) >= forest.depth(at * 64) - dip } by {
-    word_walks(bytes, forest, at, bit - at * 64)
   }
 }

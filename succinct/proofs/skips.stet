@@ -10,10 +10,7 @@ proof fn walks_backward(forest: Forest, walk: u64, bit: Int, steps: Int) {
   claim height_after(walk, steps) == forest.depth(bit - steps) - forest.depth(bit)
 
   word.one_more_step(walk, max(steps - 1, 0))
-  if steps > 0 {
-    walks_backward(forest, walk, bit, steps - 1)
-    one_more_bit(forest, bit - steps)
-  }
+  if steps > 0 { walks_backward(forest, walk, bit, steps - 1) }
 }
 
 // A walk stays above its drop until the step that `fall` returns, which is one down.
@@ -27,7 +24,6 @@ proof fn first_fall(walk: u64, drop: Int, steps: Int) {
 
   word.falls_no_sooner(walk, drop)
   word.one_more_step(walk, max(steps - 1, 0))
-  if steps > 1 { word.one_more_step(walk, steps - 2) }
   if falls { word.one_more_step(walk, fall(walk, drop)) }
 }
 
@@ -43,7 +39,6 @@ proof fn finds_close(shape: Shape, at: Int, step: Int, index: Int) {
 
   word_has_brackets(shape.bytes, forest, at * 8)
   word_walks(shape.bytes, forest, at, step)
-  one_more_bit(forest, at * 64 + step)
 }
 
 proof fn skips_near(forest: Forest, closes: u64, bit: Int) {
@@ -67,10 +62,7 @@ proof fn skips_near(forest: Forest, closes: u64, bit: Int) {
     walks_forward(forest, closes, bit, cut - bit)
   }
 
-  if near < 63 {
-    walks_forward(forest, closes, bit, near + 1)
-    one_more_bit(forest, bit + near)
-  }
+  if near < 63 { walks_forward(forest, closes, bit, near + 1) }
 }
 
 proof fn skips_all(forest: Forest, bit: Int) {
@@ -79,20 +71,12 @@ proof fn skips_all(forest: Forest, bit: Int) {
   claim if forest.depth(bit) == 0 { forest.skips_to(bit, 2 * forest.size()) }
 
   at_end(forest, 2 * forest.size())
-  prove every cut in bit..2 * forest.size() + 1 { forest.depth(cut) >= 0 } by {
-    between_closes(forest, cut)
-  }
 }
 
 proof fn words_stay_above(shape: Shape, first: Int, end: Int, depth: Int) {
   require 0 <= first < end <= shape.dips.size
   require every at in first..end { shape.lows[at] >= depth }
   claim shape.forest.stays_above(first * 64, end * 64, depth)
-
-  prove every bit in first * 64..end * 64 + 1 { shape.forest.depth(bit) >= depth } by {
-    at = min(bit >> 6, end - 1)
-    unfold is_low(shape.forest, at, shape.lows[at])
-  }
 }
 
 proof fn skips_far(shape: Shape, bit: Int, at: Int) {
@@ -126,7 +110,6 @@ proof fn skips_far(shape: Shape, bit: Int, at: Int) {
   }
 
   prove forest.depth(end + 1) == depth - 1
-  one_more_bit(forest, end)
 }
 
 proof fn encloses_near(forest: Forest, opens: u64, bit: Int) {
@@ -184,8 +167,6 @@ proof fn encloses_far(shape: Shape, bit: Int, at: Int) {
   } by {
     first_fall(walk, drop, end - cut)
   }
-
-  prove forest.depth(open) == depth - 1
 }
 
 // The rest is about the tree of lows.
@@ -205,11 +186,7 @@ proof fn covers_word(shape: Shape, at: Int, height: Int) {
   claim 0 <= group_of(at, height) < shape.lows_at(height).size - fan_out
   claim shape.lows_at(height)[group_of(at, height)] <= shape.lows[at]
 
-  unfold group_of(at, height)
-  if height > 0 {
-    covers_word(shape, at, height - 1)
-    unfold is_above(shape.lows_at(height), shape.lows_at(height - 1))
-  }
+  if height > 0 { covers_word(shape, at, height - 1) }
 }
 
 proof fn has_child_below(shape: Shape, height: Int, at: Int, depth: Depth) {
@@ -268,26 +245,12 @@ spec fn Shape.is_passed_after(self, last: Int, height: Int, at: Int, depth: Int)
   }
 }
 
-proof fn starts_at_words(shape: Shape, at: Int, depth: Int) {
-  claim shape.is_passed_before(at, 0, at, depth) and shape.is_passed_after(at, 0, at, depth)
-
-  prove every other in 0..shape.dips.size { group_of(other, 0) == other } by {
-    unfold group_of(other, 0)
-  }
-}
-
 proof fn ends_at_words(shape: Shape, start: Int, at: Int, depth: Depth) {
   require 0 <= at < shape.lows.size, shape.lows[at] < depth
   claim at < shape.dips.size
   claim every other in 0..shape.dips.size { group_of(other, 0) == other }
   claim if shape.is_passed_before(start, 0, at, depth) { start <= at }
   claim if shape.is_passed_after(start, 0, at, depth) { at <= start }
-
-  prove every other in 0..shape.dips.size { group_of(other, 0) == other } by {
-    unfold group_of(other, 0)
-  }
-
-  unfold group_of(at, 0)
 }
 
 proof fn passes_forward(shape: Shape, first: Int, height: Int, from: Int, to: Int, depth: Int) {
@@ -320,12 +283,5 @@ proof fn groups_nest(shape: Shape, height: Int) {
   require 0 <= height <= shape.upper_lows.size
   claim every at in 0..shape.dips.size {
     0 <= group_of(at, height) and group_of(at, height + 1) == group_of(at, height) / fan_out
-  }
-
-  prove every at in 0..shape.dips.size {
-    0 <= group_of(at, height) and group_of(at, height + 1) == group_of(at, height) / fan_out
-  } by {
-    covers_word(shape, at, height)
-    unfold group_of(at, height + 1)
   }
 }
