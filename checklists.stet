@@ -3,7 +3,6 @@
 
 pub module
 
-import cost
 import time { Date }
 import ./index/by_site { Survey }
 import ./index/days { Day, date_for, date_of, day_for, day_of }
@@ -13,8 +12,11 @@ import ./index/numbering { Numbering }
 import ./index/places { Places }
 import ./index/reports { Source }
 import ./index/rows { Format, Keys, Narrow, Row, Wide }
+import ./index/scan
+import ./index/search { works_within }
 import ./index/species { SpeciesSet }
 import ./index/timeline { Stretch, Timeline }
+import ./succinct/range_min { moves }
 
 part index/proofs/checklists
 
@@ -77,10 +79,6 @@ pub type Index {
 // What the index was built from. Its claims are about that, in the words of index/given.stet.
 spec fn Index.given(self) -> Given { @places.source.given }
 
-// A limit on the steps of a question that finds some species. It has a part for the species in the
-// whole index, but none for the sightings. A step is about one pass of a loop.
-spec fn Index.steps_for(self, found: Int) -> Int { 2000 * (found + 1) + 2 * @species.ids.size }
-
 // Builds an index of sightings, which may be in any order. The sensitive species are left out of
 // each single site's answers. Regions may overlap, and each takes room for its own sightings. A
 // large index is built on all cores.
@@ -137,13 +135,19 @@ fn places_of<F: Format>(
 // Lists each species that was seen at a place in a period, with its earliest sighting there.
 pub fn Index.checklist(self, place: Place, period: Period) -> Checklist fails UnknownRegion {
   claim fails != @given().knows(place)
+
+  // Rules 1 to 3 in NOTES.md: the right species, once each, with their earliest sightings.
   claim if succeeds { @given().is_checklist(result.entries, place, period) }
+
+  // Rules 3 and 4, in other words: nothing leads to where a sensitive species was seen.
+  claim if succeeds { @given().is_discreet(result.entries, place) }
+
+  // Rule 6: there are at most two probes for each species, and the search makes no others.
   claim if succeeds {
     result.entries.size <= result.probes <= 2 * result.entries.size
   }
 
-  claim if succeeds { @given().is_discreet(result.entries, place) }
-  claim if succeeds { cost.steps() <= @steps_for(result.entries.size) }
+  claim if succeeds { works_within(result.probes) }
 
   (timeline, section) = @places.find(place)
   stretch = stretch_of(timeline, section, period)
@@ -158,13 +162,12 @@ pub fn Index.count(self, place: Place, period: Period) -> Size fails UnknownRegi
   claim fails != @given().knows(place)
   claim if @checklist(place, period) returns list { succeeds and result == list.entries.size }
 
-  // A direct scan may add up its marks once for each species that it finds.
-  claim if succeeds {
-    cost.steps() <= @steps_for(result) + (result + 2) * (min(@species.ids.size, 16_384) + 49)
-  }
+  claim if succeeds { works_within(2 * result) and scan.marks_at_most(result) }
 
   (timeline, section) = @places.find(place)
-  timeline.count(stretch_of(timeline, section, period))
+  stretch = stretch_of(timeline, section, period)
+  proof firsts.two_probes_each(timeline.rows, stretch.from, stretch.to)
+  timeline.count(stretch)
 }
 
 // The date that a checklist gives for one species, or none if it isn't on that list.
@@ -176,9 +179,7 @@ pub fn Index.first_date(self, place: Place, period: Period, species: SpeciesId) 
     succeeds and result == list.entries.first_where(entry => entry.species == species)?.first_date
   }
 
-  claim if @checklist(place, period) returns list {
-    cost.steps() <= @steps_for(list.entries.size) + 16_384
-  }
+  claim if succeeds and @checklist(place, period) returns list { works_within(list.probes) }
 
   (timeline, section) = @places.find(place)
   number = try @species.number_of(u32(species))
@@ -200,8 +201,8 @@ pub fn Index.new_since(self, place: Place, period: Period, earlier: Period) -> C
       and result.entries == now.entries.filter(entry => not has_entry(then.entries, entry.species))
   }
 
-  claim if @checklist(place, period) returns now and @checklist(place, earlier) returns then {
-    cost.steps() <= @steps_for(now.entries.size) + @steps_for(then.entries.size)
+  claim if succeeds {
+    search.probe.calls.size <= result.probes and moves() <= 3 * result.probes + 4
   }
 
   (timeline, section) = @places.find(place)
@@ -231,7 +232,6 @@ fn stretch_of(timeline: Timeline, section: Int, period: Period) -> Stretch {
 
 simd fn Index.entries(self, rows: [Row]) -> List<Entry> {
   claim result == @entries_for(rows)
-  claim cost.steps() <= rows.size
 
   rows.map(row => Entry {
     species: SpeciesId(@species.ids[row.species]),

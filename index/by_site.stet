@@ -45,8 +45,7 @@ pub spec fn Survey.reports(self, sightings: [Sighting]) -> Reports {
 
 // The sites are just those with sightings, and every sighting's row is within the extent.
 pub spec fn Survey.is_of(self, sightings: [Sighting]) -> Bool {
-  @extent.species_count == @species.ids.size
-    and are_chunks(@tallies, sightings)
+  are_chunks(@tallies, sightings)
     and @reports(sightings).are_numbered()
     and every sighting in sightings { @extent.holds(@reports(sightings).row_of(sighting)) }
 }
@@ -263,10 +262,9 @@ pub spec fn holds_reports<F: Format>(
   by_site: BySite<F.Record>,
   reports: Reports,
 ) -> Bool {
-  by_site.extent.species_count == reports.species.ids.size
-    and every site in 0..reports.sites.ids.size {
-      reports.are_sorted(format, by_site.of_site(site), site)
-    }
+  every site in 0..reports.sites.ids.size {
+    reports.are_sorted(format, by_site.of_site(site), site)
+  }
 }
 
 pub fn sorted<F: Format>(

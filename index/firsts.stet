@@ -221,15 +221,3 @@ pub spec fn is_period(place: Span, from: Int, to: Int, first: Day, last: Day) ->
       (from <= at < to) == (first <= place.rows[at].day <= last)
     }
 }
-
-pub proof fn firsts_are_few(rows: [Row], from: Int, to: Int, species_count: Int) {
-  require 0 <= species_count, every row in rows { row.species < species_count }
-  claim firsts(rows, from, to).size <= species_count
-
-  (positions, found) = (firsts(rows, from, to), first_rows(rows, from, to))
-  prove every later in 0..found.size {
-    every earlier in 0..later { found[earlier].species != found[later].species }
-  }
-
-  pigeonhole_in_range(found, row => Int(row.species), 0, species_count)
-}

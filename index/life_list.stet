@@ -1,6 +1,5 @@
 // A place's life list is each species' first row there, ever. Any period that starts before the
 // place's first row has the start of that list as its answer, so it's worked out only once.
-import cost
 import ../succinct/packed { Number, Packed }
 import ./days { Day }
 import ./firsts { Span, first_rows, is_first_day, probes_for }
@@ -157,7 +156,6 @@ pub inline fn LifeLists.up_to(
   proved require @reaches(part, place, last_day, end)
   claim result.rows == first_rows(place.rows, place.from, end)
   claim result.probes == probes_for(place.rows, place.from, end)
-  claim cost.steps() <= 64
 
   proof list_starts(self, part, place, last_day, end)
   rows = @rows[part.from..part.to]
@@ -180,7 +178,6 @@ pub fn LifeLists.day_of(
 ) -> Day? {
   proved require @reaches(part, place, last_day, end)
   claim is_first_day(result, place.rows, place.from, end, species)
-  claim cost.steps() <= first_rows(place.rows, place.from, end).size + 1
 
   proof list_starts(self, part, place, last_day, end)
   for row in @rows[part.from..part.to] {

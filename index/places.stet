@@ -1,5 +1,4 @@
 // Gives every place its rows, and shares the places out among timelines that are built at once.
-import cost
 import parallel
 import ../checklists { Place, RegionId, SiteId, UnknownRegion }
 import ./best { are_valid, is_best_of, joined, joined_up_to }
@@ -32,7 +31,6 @@ pub type Places {
   members: ProofOnly<List<List<Int>>>,
 }
   claim @source.is_valid() and identical(@sites, @source.reports.sites)
-  claim every timeline in @timelines { timeline.species_count == @source.reports.species.ids.size }
   claim @addresses.size == @members.size and are_members(@members, @regions, @source)
   claim every number, address in @addresses {
     0 <= address.timeline < @timelines.size
@@ -211,7 +209,7 @@ fn timeline_of<F: Format>(
   proved require holds_reports(format, by_site, source.reports)
     and is_sensitive == source.is_sensitive
   proved require every sites in places { are_sites(sites, source.reports.sites) }
-  claim result.place_count() == places.size and result.species_count == by_site.extent.species_count
+  claim result.place_count() == places.size
   claim every place, sites in places { source.comes_to(result.span(place), sites) }
 
   var all = List<F.Record>(), bounds: List<Int> = [0]
@@ -296,8 +294,6 @@ simd fn add_visible<F: Format>(
 // A place's timeline, and its section there.
 pub inline fn Places.find(self, place: Place) -> (read Timeline, Int) fails UnknownRegion {
   claim fails != @source.given.knows(place)
-  claim if succeeds { result.0.species_count == @source.reports.species.ids.size }
-  claim cost.steps() == 0
   claim if succeeds {
     0 <= result.1 < result.0.place_count() and @source.is_shown_by(result.0.span(result.1), place)
   }

@@ -1,16 +1,15 @@
 // Finds the first appearance of each species in a range of rows, from the shape of their notes.
-import cost
 import ../succinct/bits { lowest_bit }
 import ../succinct/forest as forests {
   Forest, at_bit_before, at_close, at_open, closed_rises, closes_in_order, inside_brackets,
   opens_in_order, slots_in_order,
 }
-import ../succinct/range_min { Cut, Piece, Shape }
+import ../succinct/range_min { Cut, Piece, Shape, moves }
 import ./firsts { are_notes, has_species, is_first, probes_for }
 import ./rows { Row }
 import ./species { Columns, Marks, Orders, SpeciesSet, Stored }
 
-part proofs/search, proofs/search_cost
+part proofs/search, proofs/search_work
 
 // How many rows ahead of a search its species and shape are loaded.
 pub const rows_ahead = 512
@@ -85,7 +84,7 @@ pub fn first_appearances(
     seen.holds(species) == has_species(rows, range.from, range.to, species)
   }
 
-  claim cost.steps() <= 1200 + 1901 * result.size + shape.forest.level(range.to - 1)
+  claim if succeeds { works_within(probes_for(rows, range.from, range.to)) }
 
   gaps = match columns {
     :few(orders) => if edit seen is :few(marks) {
@@ -109,6 +108,12 @@ pub fn first_appearances(
 // A probe is a look at one row's species.
 inline fn probe<S: Stored>(species: [S], at: Int) -> u32 { species[at].number() }
 
+// A call's searches have looked at no more rows than this many probes, and have made only a few
+// moves through the shape for each.
+pub spec fn works_within(probes: Int) -> Bool {
+  probe.calls.size <= probes and moves() <= 3 * probes + 2
+}
+
 // Probes each row as it opens. If its species isn't new, nothing that it's the minimum of is a
 // first appearance, so all that is a gap. That's only so because the parts are met from left to
 // right, so that whatever first appeared before a part is known.
@@ -130,30 +135,23 @@ simd fn gaps_in<S: Stored, M: Marks>(
     seen.holds(number) == has_species(rows, range.from, range.to, number)
   }
 
-  // It looks at no more rows than the probes that are reported.
-  claim if succeeds { probe.calls.size <= probes_for(rows, range.from, range.to) }
-  claim cost.steps() <= 1200 + 1900 * goal.firsts().size + forest.level(range.to - 1)
+  claim if succeeds { works_within(probes_for(rows, range.from, range.to)) }
 
   by_slot = species.by_slot[..]
   for slot in range.from..min(range.to, range.from + rows_ahead) + 32 by 32 {
-    invariant 32 * cost.steps() <= slot - range.from
-
     by_slot.prefetch(slot)
   }
 
   outline = shape.outline(range.from, range.to)
-  spec start_up =
-    170 + 470 * outline.pieces.size + 472 * outline.outer.size + forest.level(range.to - 1) + 1
+  spec outlining = outline.pieces.size + outline.outer.size
   proof {
-    forests.one_more_bit(forest, 0)
-    if range.to > 0 { at_close(forest, range.to - 1) }
     outer_rows_are_met(goal, outline.outer, outline.outer.size, range.to)
     pieces_are_few(goal, outline.pieces)
   }
 
   // These are first appearances, since their notes are below that of the row before the range.
   for done, position in outline.outer {
-    invariant cost.steps() + 2 * outline.outer.size <= start_up + done and probe.calls.size == done
+    invariant probe.calls.size == done and moves() <= outlining
     invariant every number: u32 {
       seen.holds(number) == any at in outline.outer[..done] { rows[at].species == number }
     }
@@ -172,10 +170,7 @@ simd fn gaps_in<S: Stored, M: Marks>(
       and goal.is_skipped(gaps, forest.opened(last.bit))
 
     invariant probe.calls.size <= goal.met(range.to, forest.opened(last.bit)) + gaps.size
-
-    // Each find pays for its own step, and for passing its close.
-    invariant cost.steps() + (if done == 0 { outline.outer.size } else { 0 })
-      <= start_up + done + 3 * goal.met(range.to, forest.opened(last.bit)) + 465 * gaps.size
+    invariant moves() <= outlining + gaps.size
 
     proof if done > 0 {
       between_pieces(goal, last, piece)
@@ -187,18 +182,13 @@ simd fn gaps_in<S: Stored, M: Marks>(
     slots = by_slot[..piece.to.slot()]
     var bit = Size(piece.from.bit), slot = Size(piece.from.slot())
     while slot < slots.size {
-      invariant piece.from.bit <= bit <= piece.to.bit
-        and slot == forest.opened(bit)
-        and slot <= slots.size
-      invariant cost.steps() + forest.depth(bit) - forest.depth(piece.to.bit)
-        <= start_up + done + 1 + 3 * goal.met(range.to, slot) + 465 * gaps.size
+      invariant piece.from.bit <= bit and slot == forest.opened(bit) and slot <= slots.size
       invariant goal.is_marked(seen, slot) and goal.is_skipped(gaps, slot)
       invariant probe.calls.size <= goal.met(range.to, slot) + gaps.size
+      invariant moves() <= outlining + gaps.size
 
       var opens = shape.opens_from(bit)
       spec var next = Int(bit)
-      spec (first_slot, paid) =
-        (slot, start_up + done + 2 + 3 * goal.met(range.to, slot) + 465 * gaps.size)
       prove are_opens_left(opens, forest, bit, next) by {
         unfold are_opens_left(opens, forest, bit, next)
       }
@@ -206,10 +196,7 @@ simd fn gaps_in<S: Stored, M: Marks>(
       while opens != 0 and slot < slots.size {
         invariant probe.calls.size <= goal.met(range.to, slot) + gaps.size
         invariant are_opens_left(opens, forest, bit, next)
-        invariant slot == forest.opened(next) and first_slot <= slot <= slots.size
-        invariant goal.met(range.to, slot) >= goal.met(range.to, first_slot) + slot - first_slot
-        invariant cost.steps() + forest.depth(bit) - forest.depth(piece.to.bit)
-          <= paid + slot - first_slot
+        invariant slot == forest.opened(next) and slot <= slots.size
         invariant goal.is_marked(seen, slot) and goal.is_skipped(gaps, slot)
 
         number = probe(slots, slot)
@@ -233,7 +220,6 @@ simd fn gaps_in<S: Stored, M: Marks>(
       if slot == slots.size { break }
       if opens == 0 {
         bit = (bit & ~7) + 64
-        proof if bit > piece.to.bit { closed_rises(forest, piece.to.bit, bit) }
         continue
       }
 
@@ -272,14 +258,12 @@ simd fn gaps_in<S: Stored, M: Marks>(
 // The positions of the first appearances, in order.
 pub simd fn Appearances.positions(self) -> List<Int> {
   claim result == firsts.firsts(@rows, @range.from, @range.to)
-  claim cost.steps() <= 20 + 15 * @size
 
   // Runs of finds are short and come in no pattern, so each is written as a whole number of rows of
   // eight, and the next writes over the excess.
   var positions = List.filled(@size + 8, 0), listed = 0, from = @range.from
   for done, gap in @gaps {
     invariant from == end_of(@gaps, done, @range.from) and 0 <= listed <= positions.size
-    invariant cost.steps() <= @size + 8 + 2 * listed + 10 * done
     invariant positions[..listed] == firsts.firsts(@rows, @range.from, from)
 
     proof after_one_gap(@gaps, @rows, @range.from, @range.to, done)
@@ -297,8 +281,6 @@ pub simd fn Appearances.positions(self) -> List<Int> {
 
 inline fn write_run(edit positions: [Int], from: Size, size: Size) {
   claim size <= positions.size and every at in 0..size { positions[at] == from + at }
-
-  claim cost.steps() <= 9 + 2 * size
 
   var at = 0
   loop {

@@ -1,5 +1,4 @@
 // Lists and sets of species' numbers, in one form for the usual few species and one for any number.
-import cost
 import ../succinct/forest { Forest }
 import ../succinct/range_min { Shape, has_labels_from }
 import ./rows { Row }
@@ -57,7 +56,6 @@ pub spec fn Columns.holds(self, rows: [Row], forest: Forest) -> Bool {
 
 // Starts with just the rows' own order.
 pub simd fn Columns.new(species_count: Size, size: Size, species_at: fn(Int) -> u32) -> Columns {
-  claim result is :many(_) or species_count <= 16_384
   claim result.size() == size and every at in 0..size { result.number(at) == species_at(at) }
 
   if are_few(species_count) {
@@ -71,7 +69,6 @@ pub simd fn Columns.new(species_count: Size, size: Size, species_at: fn(Int) -> 
 pub fn Columns.add_slots(edit self, notes: [Int], rows: ProofOnly<List<Row>>) -> Shape {
   proved require @has_positions(rows)
   claim result.forest.values == notes and @holds(rows, result.forest)
-  claim (self is :few(_)) == (old self is :few(_))
 
   match edit self {
     :few(orders) => orders.add_slots(notes)
@@ -149,7 +146,6 @@ pub spec fn SpeciesSet.holds(self, species: u32) -> Bool {
 
 pub fn SpeciesSet.new(species_count: Size) -> SpeciesSet {
   claim every species: u32 { not result.holds(species) }
-  claim cost.steps() <= 1 + min(species_count, 16_384) / 16
 
   if not are_few(species_count) { return :many(Hashed { marks: Set() }) }
   :few(Bytes { marks: List.filled(species_count, 0) })

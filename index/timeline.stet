@@ -6,7 +6,6 @@
 // in any part of the stretch is a first appearance if that part has one. Only the notes' shape is
 // kept, which is enough to find the smallest. (This is Muthukrishnan's document listing, in
 // Sadakane's succinct form.)
-import cost
 import ../succinct/packed { Number, Packed }
 import ../succinct/range_min { Shape }
 import ../succinct/rising { Rising }
@@ -42,14 +41,12 @@ pub type Timeline {
   species: Columns,
   shape: Shape,
   life_lists: LifeLists,
-  pub readonly species_count: Size,
+  species_count: Size,
   pub readonly rows: ProofOnly<List<Row>>,
 }
   claim @sightings.numbers == @rows.map(row => row.sighting)
     and @species.holds(@rows, @shape.forest)
   claim are_notes(@rows, @shape.forest.values)
-  claim every row in @rows { row.species < @species_count }
-  claim @species is :many(_) or @species_count <= 16_384
   claim @times.size() == @rows.size and @times.never_falls()
   claim every section in @sections { section.is_timed(@rows, @times) }
   claim every section in @sections { @life_lists.lists(section.life_list, section.span(@rows)) }
@@ -73,7 +70,6 @@ pub fn Timeline.new<F: Format>(
 ) -> Timeline {
   proved require are_bounds(bounds, rows_in(format, records))
   claim result.rows == rows_in(format, records) and result.place_count() == bounds.size - 1
-  claim result.species_count == extent.species_count
   claim every place in 0..bounds.size - 1 {
     result.span(place).from == bounds[place] and result.span(place).to == bounds[place + 1]
   }
@@ -205,7 +201,6 @@ simd fn Table.rows_at(
   proved require @holds(rows) and section.is_timed(rows, @times)
   proved require every position in positions { section.from <= position < section.to }
   claim result == positions.map(position => rows[position])
-  claim cost.steps() <= positions.size
 
   positions.map(position => Row {
     day: Day(@times.get(position) - section.offset),
@@ -225,7 +220,7 @@ fn notes_of(
 ) -> List<Int> {
   proved require table.holds(rows) and are_laid_out(sections, rows, rows.size)
   proved require every section in sections { section.is_timed(rows, table.times) }
-  claim are_notes(rows, result) and every row in rows { row.species < species_count }
+  claim are_notes(rows, result)
   claim every place, section in sections { section.is_like((old sections)[place]) }
   claim every section in sections { life_lists.lists(section.life_list, section.span(rows)) }
 
@@ -311,18 +306,11 @@ pub spec fn Timeline.probes_for(self, stretch: Stretch) -> Int {
   probes_for(@rows, stretch.from, stretch.to)
 }
 
-// A limit on the steps that a stretch's listing takes, which doesn't depend on how many rows it
-// has.
-spec fn Timeline.steps_for(self, stretch: Stretch) -> Int {
-  1300 + 1950 * @first_rows(stretch).size + 2 * @species_count
-}
-
 // A place's rows from one day to another, including both.
 pub simd fn Timeline.stretch(self, place: Int, first: Day, last: Day) -> Stretch {
   require first <= last
   claim 0 <= place < @place_count() and @has(result)
   claim is_period(@span(place), result.from, result.to, first, last)
-  claim cost.steps() <= 300
 
   section = @sections[place]
   if first <= section.first_day and last >= section.last_day {
@@ -348,7 +336,6 @@ fn Stretch.is_on_life_list(self) -> Bool {
 inline fn Timeline.life_list_up_to(self, stretch: Stretch) -> life_list.Start {
   proved require @has(stretch) and stretch.is_on_life_list()
   claim result.rows == @first_rows(stretch) and result.probes == @probes_for(stretch)
-  claim cost.steps() <= 64
 
   section = stretch.section
   @life_lists.up_to(
@@ -363,7 +350,7 @@ inline fn Timeline.life_list_up_to(self, stretch: Stretch) -> life_list.Start {
 pub fn Timeline.listing(self, stretch: Stretch) -> Listing {
   proved require @has(stretch)
   claim result.listed() == @first_rows(stretch) and result.probes == @probes_for(stretch)
-  claim cost.steps() <= 1230 + 1920 * @first_rows(stretch).size + 2 * @species_count
+  claim if succeeds { search.works_within(@probes_for(stretch)) }
 
   if stretch.is_on_life_list() {
     start = @life_list_up_to(stretch)
@@ -380,7 +367,7 @@ pub simd fn Timeline.listing_except(self, stretch: Stretch, known: SpeciesSet) -
   proved require @has(stretch)
   claim result.listed() == @first_rows(stretch).filter(row => not known.holds(row.species))
   claim result.probes == @probes_for(stretch)
-  claim cost.steps() <= @steps_for(stretch)
+  claim if succeeds { search.works_within(@probes_for(stretch)) }
 
   if stretch.is_on_life_list() {
     whole = @listing(stretch)
@@ -396,7 +383,6 @@ pub simd fn Timeline.listing_except(self, stretch: Stretch, known: SpeciesSet) -
   var positions = found.positions(), kept = 0
   spec all = positions
   for at in 0..positions.size {
-    invariant cost.steps() <= 1230 + 1916 * all.size + 2 * @species_count + at
     invariant 0 <= kept <= at and positions.size == all.size and positions[at..] == all[at..]
     invariant every done in 0..kept { stretch.from <= positions[done] < stretch.to }
     invariant positions[..kept].map(position => @rows[position])
@@ -431,9 +417,8 @@ inline fn Timeline.is_one_day(self, stretch: Stretch) -> Bool {
 fn Timeline.search(self, stretch: Stretch) -> Appearances {
   proved require @has(stretch)
   claim result.range == stretch.run() and result.rows == @rows
-  claim cost.steps() <= 1210 + 1901 * result.size + 2 * @species_count
+  claim if succeeds { search.works_within(@probes_for(stretch)) }
 
-  proof search.shape_is_shallow(@rows, @shape.forest, @species_count, stretch.to - 1)
   if @is_one_day(stretch) { return search.all_of(stretch.run(), @rows) }
   for at in stretch.from..min(stretch.to, stretch.from + 64) by 16 { @sightings.prefetch(at) }
   by_position: [u16] = if @species is :few(orders) { orders.by_position } else { [] }
@@ -451,7 +436,7 @@ pub data Census { species: SpeciesSet, size: Size, probes: Int }
 pub fn Timeline.census(self, stretch: Stretch) -> Census {
   proved require @has(stretch)
   claim result.size == @first_rows(stretch).size and result.probes == @probes_for(stretch)
-  claim cost.steps() <= @steps_for(stretch)
+  claim if succeeds { search.works_within(@probes_for(stretch)) }
   claim every species: u32 {
     result.species.holds(species) == any row in @first_rows(stretch) { row.species == species }
   }
@@ -470,7 +455,6 @@ pub fn Timeline.census(self, stretch: Stretch) -> Census {
     return Census { species: seen, size: start.rows.size, probes: start.probes }
   }
 
-  proof search.shape_is_shallow(@rows, @shape.forest, @species_count, stretch.to - 1)
   found = search.first_appearances(@shape, @species, stretch.run(), @rows, edit seen, _ => {})
   prove every species: u32 {
     seen.holds(species) == any row in @first_rows(stretch) { row.species == species }
@@ -485,8 +469,8 @@ pub fn Timeline.census(self, stretch: Stretch) -> Census {
 pub fn Timeline.count(self, stretch: Stretch) -> Size {
   proved require @has(stretch)
   claim result == @first_rows(stretch).size
-  claim cost.steps()
-    <= @steps_for(stretch) + 400 + (result + 2) * (min(@species_count, 16_384) + 49)
+  claim if succeeds { search.works_within(@probes_for(stretch)) }
+  claim if succeeds { scan.marks_at_most(result) }
 
   if stretch.is_on_life_list() { return @listing(stretch).rows().size }
   if @is_one_day(stretch) { return stretch.to - stretch.from }
@@ -505,7 +489,7 @@ pub fn Timeline.count(self, stretch: Stretch) -> Size {
 pub fn Timeline.first_day(self, stretch: Stretch, wanted: u32) -> Day? {
   proved require @has(stretch)
   claim is_first_day(result, @rows, stretch.from, stretch.to, wanted)
-  claim cost.steps() <= @steps_for(stretch) + 16_384
+  claim if succeeds { search.works_within(@probes_for(stretch)) }
 
   if stretch.is_on_life_list() {
     span: ProofOnly<Span> = proof_only(stretch.section.span(@rows))

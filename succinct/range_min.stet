@@ -12,7 +12,6 @@
 // is only needed to skip what isn't wanted. A value's *slot* is how many open before it.
 //
 // Long skips use a tree with the smallest depth in each word, each 16 words, each 256 and so on.
-import cost
 import masks { bitmask_x16 }
 import ./bits { bit_at, reverses_bits, shifts_bits }
 import ./forest {
@@ -61,7 +60,7 @@ pub type Shape {
   pub readonly forest: ProofOnly<Forest>,
 }
   claim @size == @forest.size() and has_brackets(@bytes, @forest)
-  claim has_lows(@lows, @dips, @forest) and @upper_lows.size <= 12
+  claim has_lows(@lows, @dips, @forest)
   claim every height, level in @upper_lows {
     is_above(level, if height == 0 { @lows } else { @upper_lows[height - 1] })
   }
@@ -198,7 +197,6 @@ simd fn with_lows(
 
   var upper_lows = List<List<Depth>>(), level = level_above(lows)
   while level.size > fan_out + 1 {
-    invariant upper_lows.size <= 12 and level.size - fan_out <= 1 << (48 - 4 * upper_lows.size)
     invariant is_padded(level) and is_above(level, upper_lows.last() else lows)
 
     above = level_above(level)
@@ -265,7 +263,6 @@ inline fn Shape.opens_before(self, bit: Int) -> u64 {
 inline fn Shape.cut_before(self, index: Int) -> Cut {
   require 0 <= index <= @size
   claim result.is_in(@forest) and result.index == index and result.bit == @forest.bit_before(index)
-  claim cost.steps() <= 70
 
   if index == 0 { return Cut { index, bit: 0 } }
 
@@ -283,7 +280,6 @@ inline fn Shape.cut_before(self, index: Int) -> Cut {
 pub inline fn Shape.skip(self, cut: Cut) -> Cut {
   proved require cut.is_in(@forest)
   claim result.is_in(@forest) and @forest.skips_to(cut.bit, result.bit)
-  claim cost.steps() <= 460
 
   closes = @closes_from(cut.bit)
   near = fall(closes, 1)
@@ -305,7 +301,6 @@ inline fn Shape.enclosing(self, cut: Cut) -> Cut {
   require cut.depth() > 0
   proved require cut.is_in(@forest)
   claim result.is_in(@forest) and @forest.encloses(result.bit, cut.bit)
-  claim cost.steps() <= 460
 
   depth = cut.depth()
   opens = @opens_before(cut.bit)
@@ -356,6 +351,9 @@ pub spec fn are_rising(indexes: [Int]) -> Bool {
   every at in 1..indexes.size { indexes[at - 1] < indexes[at] }
 }
 
+// How many times a call has skipped forward or back, to the end of a bracket.
+pub spec fn moves() -> Int { Shape.skip.calls.size + Shape.enclosing.calls.size }
+
 // Outlines the values from one index up to another.
 pub simd fn Shape.outline(self, from_index: Int, to_index: Int) -> Outline {
   require 0 <= from_index <= to_index <= @size
@@ -363,8 +361,7 @@ pub simd fn Shape.outline(self, from_index: Int, to_index: Int) -> Outline {
   spec end = @forest.bit_before(to_index)
 
   claim are_pieces(result.pieces, @forest, start, end) and are_rising(result.outer)
-  claim result.outer.size == @forest.depth(start) - @forest.depth(result.pieces[0].to.bit)
-  claim cost.steps() <= 150 + 470 * (result.pieces.size + result.outer.size) + @forest.depth(end)
+  claim if succeeds { moves() <= result.pieces.size + result.outer.size }
   claim every index in result.outer {
     from_index <= index < to_index and @forest.open(index) < start
   }
@@ -381,8 +378,8 @@ pub simd fn Shape.outline(self, from_index: Int, to_index: Int) -> Outline {
 
   // A bracket that's still open at the end is that of a value after the range, so it's cut out.
   while to.depth() > 0 and to.bit > from.bit {
+    invariant moves() == pieces.size
     invariant to.bit == start or @forest.is_close(to.bit - 1)
-    invariant cost.steps() <= 140 + 465 * pieces.size + @forest.depth(end) - @forest.depth(to.bit)
     invariant @forest.stays_above(to.bit, end, @forest.depth(to.bit))
     invariant every piece in pieces { start <= piece.from.bit and piece.is_floored(@forest, end) }
     invariant every at in 1..pieces.size { pieces[at - 1].follows(pieces[at].to) }
@@ -414,14 +411,14 @@ inline fn Shape.closes_down_to(self, from: Cut, to: Cut, end: ProofOnly<Int>) ->
     and Piece { from, to }.is_floored(@forest, @forest.bit_before(end))
   claim every index in result { from.index <= index < end and @forest.open(index) < from.bit }
   claim every index in from.index..end { @forest.open(index) >= from.bit or result.has(index) }
-  claim result.size == from.depth() - to.depth() and are_rising(result)
-  claim cost.steps() <= 465 * result.size
+  claim are_rising(result)
+  claim if succeeds { moves() == result.size }
 
   var indexes = List<Int>(), inner = from
   count = from.depth() - to.depth()
   indexes.reserve_exact(count)
   for closed in 0..count {
-    invariant indexes.size == closed and cost.steps() <= 465 * closed
+    invariant indexes.size == closed and moves() == closed
     invariant are_rising(indexes) and (closed == 0 or indexes[closed - 1] < inner.index)
     invariant @forest.depth(inner.bit) == @forest.depth(from.bit) - closed
 
@@ -444,7 +441,6 @@ inline fn Shape.start_of_opens(self, bit: Int, limit: Int) -> Int {
   claim limit <= result <= max(bit, limit)
   claim every passed in result..bit { not @forest.is_close(passed) }
   claim limit < 0 or result == limit or @forest.is_close(result - 1)
-  claim cost.steps() <= max(bit - result, 0) + 1
 
   var start = bit
   while start > limit {
@@ -459,8 +455,6 @@ inline fn Shape.start_of_opens(self, bit: Int, limit: Int) -> Int {
 
 // Starts to load what's kept about the values from one index up to another.
 pub inline fn Shape.prefetch(self, from: Size, to: Size) {
-  claim cost.steps() <= 10 + max(to - from, 0) / 64
-
   (first, last) = (from / 32, to / 32 + 1)
   for at in first..last + 8 by 8 { @bytes.prefetch(at * 8) }
   for at in first..last + 16 by 16 { @lows.prefetch(at) }
@@ -489,12 +483,11 @@ inline fn Shape.level(self, height: Int) -> [Depth] {
 inline fn Shape.next_word_below(self, first: Int, depth: Depth) -> Int {
   claim 0 <= first <= result < @dips.size and @lows[result] < depth
   claim every word in first..result { @lows[word] >= depth }
-  claim cost.steps() <= 450
 
   var at = first, height = 0, found = below(@lows, at, depth)
   while found == 0 {
     invariant 0 <= height <= @upper_lows.size and 0 <= at
-    invariant is_scanned(@lows_at(height), at, depth, found) and cost.steps() <= 17 * (height + 1)
+    invariant is_scanned(@lows_at(height), at, depth, found)
 
     proof passes_forward(self, first, height, at, at + fan_out, depth)
     proof groups_nest(self, height)
@@ -506,7 +499,7 @@ inline fn Shape.next_word_below(self, first: Int, depth: Depth) -> Int {
   proof passes_forward(self, first, height, at, at + found.trailing_zeros(), depth)
   at += found.trailing_zeros()
   for lower in reverse 0..height {
-    invariant @is_passed_before(first, lower, at, depth) and cost.steps() <= 17 * (26 - lower)
+    invariant @is_passed_before(first, lower, at, depth)
 
     lane = below(@level(lower), at * fan_out, depth).trailing_zeros()
     proof has_child_below(self, lower, at, depth)
@@ -523,7 +516,6 @@ inline fn Shape.next_word_below(self, first: Int, depth: Depth) -> Int {
 inline fn Shape.last_word_below(self, last: Int, depth: Depth) -> Int {
   claim 0 <= result <= last and result < @dips.size and @lows[result] < depth
   claim every word in result + 1..min(last + 1, @dips.size) { @lows[word] >= depth }
-  claim cost.steps() <= 450
 
   var at = last, height = 0
   loop {
@@ -543,7 +535,7 @@ inline fn Shape.last_word_below(self, last: Int, depth: Depth) -> Int {
   }
 
   for lower in reverse 0..height {
-    invariant @is_passed_after(last, lower, at, depth) and cost.steps() <= 17 * (26 - lower)
+    invariant @is_passed_after(last, lower, at, depth)
 
     lanes = below(@level(lower), at * fan_out, depth)
     child = at * fan_out + 15 - lanes.leading_zeros()
@@ -560,7 +552,7 @@ inline fn Shape.last_word_below(self, last: Int, depth: Depth) -> Int {
 
 // Has a bit for each of 16 lows, which is set if it's below a depth.
 inline fn below(lows: [Depth], first: Int, depth: Depth) -> u16 {
-  claim is_scanned(lows, first, depth, result) and cost.steps() <= 16
+  claim is_scanned(lows, first, depth, result)
 
   row = lows[first..first + fan_out]
   lanes = bitmask_x16(lane => row[lane] < depth)

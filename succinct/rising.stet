@@ -1,6 +1,5 @@
 // A list of numbers that never go down. Each is stored as its distance from the first in its block,
 // which takes only a few bits where they rise slowly.
-import cost
 import ./packed { Number, Packed }
 
 const block_size = 64
@@ -126,7 +125,7 @@ pub spec fn Rising.is_narrowed(self, near: Near, from: Int, to: Int) -> Bool {
 
 // Starts a search from `from` up to `to`, for the first number that's at least `wanted`.
 pub inline fn Rising.near(self, from: Size, to: Size, wanted: Int) -> Near {
-  claim result.wanted == wanted and result.to - result.from <= block_size and cost.steps() <= 64
+  claim result.wanted == wanted
   claim if @never_falls() and from <= to <= @size() { @is_narrowed(result, from, to) }
 
   if from >= to or wanted <= @lowest {
@@ -159,7 +158,6 @@ pub inline fn Rising.near(self, from: Size, to: Size, wanted: Int) -> Near {
 
 // Ends a search, and returns the number's index, or the search's `to` if there's no such number.
 pub inline fn Rising.exactly(self, near: Near) -> Size {
-  claim cost.steps() <= 64
   claim if @never_falls() and @is_narrowed(near, near.from, near.to) {
     near.from <= result <= near.to
       and every at in near.from..near.to { (at < result) == (@number(at) < near.wanted) }

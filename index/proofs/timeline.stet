@@ -57,9 +57,7 @@ spec fn Table.holds(self, rows: [Row]) -> Bool {
 // The first few rows have their notes, and `last_seen` has each species' last position among them.
 spec fn is_noted(notes: [Int], last_seen: [Int], rows: [Row], count: Int) -> Bool {
   0 <= count <= min(rows.size, notes.size)
-    and (every at in 0..count {
-      is_note(rows, at, notes[at]) and rows[at].species < last_seen.size
-    })
+    and (every at in 0..count { is_note(rows, at, notes[at]) })
     and every species, last in last_seen {
       -1 <= last < count
         and (last == -1 or rows[last].species == species)

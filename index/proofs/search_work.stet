@@ -164,26 +164,3 @@ proof fn gaps_are_few(goal: Goal, gaps: [Run]) {
   after_last_gap(gaps, goal.rows, goal.from, goal.to)
   firsts.two_probes_each(goal.rows, goal.from, goal.to)
 }
-
-// A row and its ancestors are all first appearances from that row on.
-proof fn ancestors_are_firsts(rows: [Row], forest: Forest, from: Int, at: Int) {
-  require are_notes(rows, forest.values), 0 <= from <= at < rows.size, forest.values[at] < from
-  decreases rows.size - at
-  claim firsts.firsts(rows, from, at).size + forest.level(at)
-    < firsts.firsts(rows, from, rows.size).size
-
-  firsts.first_is_listed(rows, from, forest.parent(at), at)
-  if forest.parent(at) < rows.size { ancestors_are_firsts(rows, forest, from, forest.parent(at)) }
-}
-
-// So the shape is no deeper than there are species.
-pub proof fn shape_is_shallow(rows: [Row], forest: Forest, species_count: Int, at: Int) {
-  require are_notes(rows, forest.values), 0 <= species_count
-  require every row in rows { row.species < species_count }
-  claim forest.level(at) < species_count
-
-  if 0 <= at < rows.size {
-    ancestors_are_firsts(rows, forest, at, at)
-    firsts.firsts_are_few(rows, at, rows.size, species_count)
-  }
-}
