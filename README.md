@@ -55,7 +55,8 @@ species that it has already found (index/search.stet). The notes aren't kept, ju
 (succinct/range_min.stet). That's written in the order of the search, so the row after a find is
 simply the next. Skipping the rows after a wasted probe takes one step for up to about 30 rows, and
 one or two more each time that the distance grows 16 times. Apart from its probes, a query makes two
-short searches for its days, and with up to 16,384 species it clears a byte for each.
+short searches for its days, and with up to 16,384 species it clears a byte for each. At worst
+it also passes over a bracket for each species in the index, about 60 at a time.
 
 There are three shortcuts, which don't change any answer.
 - A place with at least four rows for each species keeps its *life list*, which is each species'
@@ -70,7 +71,7 @@ The build uses four cores, and takes about three times as long on one. A query u
 this kind of shared machine vary by a quarter or more.
 
 Indexing ten million sightings takes 0.3 s, and 200,000 mixed questions then take 1.1 s. The program
-peaks at 630 MB, of which 380 MB is its own list of sightings and 120 MB is the index. That's
+peaks at 640 MB, of which 380 MB is its own list of sightings and 120 MB is the index. That's
 bench/load.stet. bench/unusual.stet times forums of other kinds, and this table is from
 `stet build bench/main.stet -o tmp/bench && tmp/bench 10000000`.
 
@@ -85,21 +86,41 @@ about 60 bytes for each sighting, including the caller's list of them. It takes 
 species and an id don't fit in 64 bits together.
 
 ## What's proved
-These hold for every call that returns.
-- A checklist has a sighting id for every entry except those of sensitive species, which never do.
-- The rows that are picked for a place with fewer than two sites have no species that's marked as
-  sensitive. Counting a place's sites, and that the index then stores and searches just those rows,
-  are only tested.
+These hold for any sightings, sensitive species and regions, and for every call that returns. They're
+proved from the arguments of `Index.new` through to the answer, whether that comes from a search, a
+life list, a single day or a direct scan. The claims are in checklists.stet, and their words are
+defined in index/given.stet, which shares no code with the index.
+- A checklist has every species that was seen at its place in its period, apart from those that the
+  place hides, and no others. Each comes once, in order, with its earliest sighting there.
+- A place hides its sensitive species exactly when all of its sightings are from one site. So a
+  site's list, count, first dates and new birds never have one.
+- An entry has its sighting's id unless its species is sensitive, and then it never does.
+- `first_date` is the date of the species' earliest sighting that the place shows, or none.
+- `count` is the length of the checklist, and `first_date` agrees with that list. `new_since` is one
+  checklist without the species of the other, and has the probes of both. These comparisons cover
+  the cases in which those checklists return.
+- A question is refused only if its region wasn't declared, and then it always is.
+- A checklist of k species reports at most 2k probes. Its search makes no more probes than it
+  reports, and at most three skips through the shape for each, plus two. The searches of the other
+  questions keep within the limits of the checklists that they stand for.
+- A direct scan marks at most 48 rows for each species in the count, plus 384. It takes a date, or
+  the lack of one, from the first 16,384 rows at most.
+- The shape has its notes' brackets, and the first row of a range to open there has the range's
+  smallest note (succinct/forest.stet).
+
+The proofs take Stet's standard library as correct. Their longer lemmas are in index/proofs and
+succinct/proofs, and nothing that's `spec`, `proof` or `ProofOnly` is compiled.
 
 ## What's only tested
-- That a checklist has each species of its place and period once and no others, and gives the
-  earliest sighting; that `count` and `first_date` agree with it; that it takes at most 2k probes
-  for k species; and that `new_since` is the difference of two lists, with the probes of both. These
-  are compared with a plain scan, on generated forums and on up to three million sightings. Those
-  that checklists.stet marks `tested claim` are waiting for proofs.
-- That a site's answers, and their probes, are the same as if its sensitive sightings had never
-  happened.
-- The sorting, the packed columns, the range-minimum structure, and that its shape takes under four
-  bits a row once there are thousands of rows.
+- That a call returns at all. Indexes and arithmetic that the compiler couldn't show to be safe are
+  checked at run time, so a slip there would be a panic and not a wrong answer. Every answer is
+  compared with a plain scan, on generated forums and on up to three million sightings.
+- That time doesn't grow with the sightings. The proofs count probes, skips and marks, and not the
+  steps within a skip, or rows that are read in some other way. So index/search.tests makes every
+  row that needn't be probed unreadable, index/scan.tests checks where a scan gives up, and
+  test/steady_work.stet times each question on two forums, one 500 times the size of the other.
+- That a site's `probes` are the same as if its sensitive sightings had never happened. Its lists,
+  counts and dates are proved to be.
+- `footprint`, and that the shape takes under four bits a row once there are thousands of rows.
 
-Indexes and arithmetic that the compiler couldn't show to be safe are checked at run time.
+Nothing covers what someone could learn by comparing wider lists (NOTES.md), or by timing calls.
