@@ -40,7 +40,7 @@ fn expect_only_probes_read(species: [u32], range: Run) {
   by_position =
     List.filled_by(species.size, at => Watched { species: species[at], is_needed: needed.has(at) })
   (shape, by_slot) = Shape.new(notes, by_position)
-  :few(marks) = SpeciesSet.new(5) else panic("five species are few")
+  :few(marks) = SpeciesSet.new(200) else panic("these are few")
   var seen = copy marks
   gaps = gaps_in(shape, Orders { by_position, by_slot }, range, proof_only([]), edit seen, _ => {})
   found = range.to - range.from - gaps.sum(gap => gap.to - gap.from)
@@ -58,4 +58,13 @@ test "a search reads one row of each long run of repeats" {
   species =
     List.filled_by(3000, at => u32(if at == 1000 { 3 } else if at == 2500 { 4 } else { at % 3 }))
   expect_only_probes_read(species, Run { from: each(0, 7, 1001), to: each(2400, 3000) })
+}
+
+test "a run of finds may be longer than a word of brackets" {
+  is_falling = each(false, true)
+  species = List.filled_by(
+    800,
+    at => u32(if is_falling and at / 200 % 2 == 1 { 199 - at % 200 } else { at % 200 }),
+  )
+  expect_only_probes_read(species, Run { from: each(0, 200, 250), to: each(400, 650) })
 }

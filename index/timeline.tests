@@ -5,6 +5,8 @@ import ./sorting
 fn sighted(day: Day, species: u32, sighting: Number) -> Row { Row { day, species, sighting } }
 
 fn timeline_of(places: [List<Row>], species_count: Size = 8) -> Timeline {
+  require places.all(place => place.all(row => row.day <= 2000 and row.species < species_count))
+
   extent = Extent { first_day: 0, last_day: 2000, species_count, largest_sighting: 6000 }
   format = Wide { order: Keys.new(extent) }
   var all = List<Row>(), bounds: List<Int> = [0]
@@ -94,4 +96,13 @@ test "a count and a first day are the listing's, however many rows each species 
         == firsts.first_where(row => row.species == species)?.day
     }
   }
+}
+
+test "a listing leaves out the species of a census, with or without a life list" {
+  var rows = List.filled_by(40, i => sighted(Day(i / 2), u32(i % 2), i))
+  rows.push(sighted(15, 2, 40))
+  timeline = timeline_of([rows], each(8, 100_000))
+  known = timeline.census(timeline.stretch(0, each(Day(0), Day(1)), 9)).species
+  listing = timeline.listing_except(timeline.stretch(0, each(Day(0), Day(10)), 19), known)
+  expect listing.rows() == [sighted(15, 2, 40)]
 }
