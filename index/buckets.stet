@@ -161,7 +161,6 @@ pub proof fn Buckets.place_one(self, item: Int) {
   claim every earlier in 0..item { @target(earlier) != @target(item) }
 
   @target_is_in_bucket(item)
-  prove every earlier in 0..item { @target(earlier) != @target(item) }
 }
 
 // The first few items are in their places, and `next` has each bucket's next free one.

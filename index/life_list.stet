@@ -54,11 +54,6 @@ pub spec fn Builder.extends(self, other: Builder) -> Bool {
     and other.probes.is_prefix_of(@probes)
 }
 
-pub proof fn Builder.still_lists(self, before: Builder, part: Part, place: Span) {
-  require @extends(before), before.lists(part, place)
-  claim @lists(part, place)
-}
-
 pub spec fn LifeLists.comes_from(self, builder: Builder) -> Bool {
   @rows == builder.rows
     and @positions.numbers == builder.positions

@@ -43,10 +43,6 @@ pub fn IdTable.items(self) -> List<Item> {
 
   var items = List<Item>()
   for id, number in @listed {
-    invariant every done: u32 {
-      done >= id or @get(done) == 0 or any item in items { item.id == done }
-    }
-
     if number != 0 { items.push(Item { id: u32(id), number }) }
   }
 

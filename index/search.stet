@@ -101,7 +101,6 @@ pub fn first_appearances(
 
   size = range.to - range.from - gaps.sum(gap => gap.to - gap.from)
   proof after_last_gap(gaps, rows, range.from, range.to)
-  proof firsts.two_probes_each(rows, range.from, range.to)
   Appearances { range, gaps, size, rows }
 }
 
@@ -273,7 +272,6 @@ pub simd fn Appearances.positions(self) -> List<Int> {
   }
 
   proof after_last_gap(@gaps, @rows, @range.from, @range.to)
-  proof firsts.two_probes_each(@rows, @range.from, @range.to)
   write_run(edit positions[listed..], from, @range.to - from)
   positions.truncate(@size)
   positions

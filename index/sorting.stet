@@ -143,8 +143,6 @@ simd fn deal<F: Format>(
   for done, piece in pieces {
     spec first = joined_up_to(pieces, done).size
 
-    invariant every bucket, size in next { size == buckets.tally(first, bucket) }
-
     proof best.piece_is_joined(pieces, done)
     for at, record in piece {
       invariant every bucket, size in next { size == buckets.tally(first + at, bucket) }
@@ -298,7 +296,6 @@ inline fn drop_repeats<F: Format>(format: F, edit sorted: [F.Record]) -> Size {
   var kept = copy (sorted.first() else return 0), last = 0
   for at in 1..sorted.size {
     invariant 0 <= last < at and sorted[at..] == source[at..] and sorted[last] == kept
-    invariant format.rank(kept) == format.rank(source[at - 1]) and rows.is_valid(format, kept)
 
     spec before = sorted[..last + 1]
     record = sorted[at]

@@ -243,7 +243,6 @@ fn notes_of(
       proof notes_one(notes_before, seen_before, notes, last_seen, rows, section.from, position)
     }
 
-    spec before = life_lists
     life_list = if is_worth_keeping(section.to - section.from, found.size) {
       life_lists.add(table.rows_at(found, section, rows), found, proof_only(section.span(rows)))
     } else {
@@ -252,8 +251,6 @@ fn notes_of(
 
     prove every done in 0..place {
       life_lists.lists(sections[done].life_list, sections[done].span(rows))
-    } by {
-      life_lists.still_lists(before, sections[done].life_list, sections[done].span(rows))
     }
 
     sections[place] = Section { ..section, species_count: found.size, life_list }
@@ -444,13 +441,7 @@ pub fn Timeline.census(self, stretch: Stretch) -> Census {
   var seen = SpeciesSet.new(@species_count)
   if stretch.is_on_life_list() {
     start = @life_list_up_to(stretch)
-    for done, row in start.rows {
-      invariant every species: u32 {
-        seen.holds(species) == any earlier in start.rows[..done] { earlier.species == species }
-      }
-
-      seen.add(row.species)
-    }
+    for row in start.rows { seen.add(row.species) }
 
     return Census { species: seen, size: start.rows.size, probes: start.probes }
   }

@@ -232,7 +232,6 @@ pub proof fn inside_brackets(forest: Forest, index: Int, bit: Int) {
   require 0 <= index < forest.size(), forest.open(index) < bit <= forest.close(index)
   claim forest.depth(bit) > forest.level(index)
 
-  closes_in_order(forest, index, bit)
   if forest.closed(bit) > forest.start(index) {
     descendants_are_deeper(forest, index, forest.closed(bit) - 1)
   }
@@ -383,6 +382,5 @@ pub proof fn skip_covers(forest: Forest, index: Int, end: Int, other: Int) {
 
   if other >= forest.closed(end) {
     if forest.open(other) < end { inside_brackets(forest, other, end) }
-    if end < forest.open(other) { closed_rises(forest, end + 1, forest.open(other)) }
   }
 }

@@ -31,7 +31,6 @@ pub inline fn Packed.new(size: Size, largest: Number, number_at: fn(Int) -> Numb
   needed = u64(largest).bit_width()
   width = if needed <= 56 { needed } else { 64 }
   mask = Int.max_value() >> (63 - needed)
-  proof mask_covers(largest, 0)
   var bytes = List<u8>.filled(size * width / 8 + 8, 0)
 
   // `unfinished` has the bits before `bit` in its byte.
@@ -40,6 +39,9 @@ pub inline fn Packed.new(size: Size, largest: Number, number_at: fn(Int) -> Numb
   for index in 0..size {
     invariant numbers.size == index and bit == index * width
     invariant every done in 0..index { numbers[done] == number_at(done) }
+
+    // The prover can do without this one, but it's why the loop works: a write spoils no earlier
+    // number, because `unfinished` puts back the bits of the byte that they share.
     invariant are_stored(bytes, width, numbers) and is_unfinished(unfinished, bytes, bit)
 
     number = number_at(index)

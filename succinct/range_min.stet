@@ -197,8 +197,6 @@ simd fn with_lows(
 
   var upper_lows = List<List<Depth>>(), level = level_above(lows)
   while level.size > fan_out + 1 {
-    invariant is_padded(level) and is_above(level, upper_lows.last() else lows)
-
     above = level_above(level)
     upper_lows.push(replace(edit level, above))
   }
@@ -486,11 +484,9 @@ inline fn Shape.next_word_below(self, first: Int, depth: Depth) -> Int {
 
   var at = first, height = 0, found = below(@lows, at, depth)
   while found == 0 {
-    invariant 0 <= height <= @upper_lows.size and 0 <= at
     invariant is_scanned(@lows_at(height), at, depth, found)
 
     proof passes_forward(self, first, height, at, at + fan_out, depth)
-    proof groups_nest(self, height)
     at = at / fan_out + 1
     height += 1
     found = below(@level(height), at, depth)
@@ -555,7 +551,5 @@ inline fn below(lows: [Depth], first: Int, depth: Depth) -> u16 {
   claim is_scanned(lows, first, depth, result)
 
   row = lows[first..first + fan_out]
-  lanes = bitmask_x16(lane => row[lane] < depth)
-  proof first_lane(lanes)
-  lanes
+  bitmask_x16(lane => row[lane] < depth)
 }

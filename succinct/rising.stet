@@ -60,11 +60,6 @@ spec fn is_sign(below: Int, sign: Int, firsts: [Number], lowest: Number, shift: 
     and (below == firsts.size or (firsts[below] - lowest) >> shift >= sign)
 }
 
-proof fn shift_keeps_order(a: Int, b: Int, shift: Int) {
-  require 0 <= a <= b <= Int.max_value(), 0 <= shift <= 63
-  claim a >> shift <= b >> shift
-}
-
 // Keeps `number_at(0)` and those after it.
 pub inline fn Rising.new(size: Size, number_at: fn(Int) -> Number) -> Rising {
   claim result.size() == size
@@ -138,18 +133,8 @@ pub inline fn Rising.near(self, from: Size, to: Size, wanted: Int) -> Near {
   below = low + @firsts[low..@signs.get(sign + 1)].partition_point(first => first < wanted)
   proof if @never_falls() and @firsts.size > 0 {
     firsts_rise(self)
-    if low > 0 and @firsts[low - 1] >= wanted {
-      shift_keeps_order(wanted - @lowest, @firsts[low - 1] - @lowest, @sign_shift)
-    }
-
-    if below < @firsts.size and @firsts[below] < wanted {
-      shift_keeps_order(@firsts[below] - @lowest, wanted - @lowest, @sign_shift)
-    }
-
     block_starts(self, below - 1)
     if below < @firsts.size { block_starts(self, below) }
-    prove @number((below - 1) * block_size) < wanted
-    prove below == @firsts.size or @number(below * block_size) >= wanted
   }
 
   start = (below - 1) * block_size

@@ -84,8 +84,6 @@ proof fn site_is_dealt<F: Format>(format: F, dealt: Dealt<F.Record>, reports: Re
     other = buckets.of[item]
     if other != site { buckets.starts_rise(min(other, site) + 1, max(other, site)) }
   }
-
-  unfold reports.are_records(format, records, sightings, site)
 }
 
 proof fn chunks_add_up<F: Format>(

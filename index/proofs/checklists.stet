@@ -182,7 +182,6 @@ proof fn Index.lists_period(self, span: Span, from: Int, to: Int, place: Place, 
   } by {
     first = firsts.first_like(span.rows, from, @row_for(span, from, to, place, period, sighting))
     firsts.first_is_listed(span.rows, from, to, first)
-    prove entries[firsts.firsts(span.rows, from, first).size].species == sighting.species
   }
 }
 

@@ -56,10 +56,6 @@ proof fn finds_members(places: Places, place: Place, number: Int) {
   }
 
   claim 0 <= number < places.members.size and is_place(places.members[number], places.source, place)
-
-  if place is :region(region) and places.source.given.regions.get(region) is some(ids) {
-    unfold are_numbers_of(places.members[number], ids, places.sites)
-  }
 }
 
 // A place counts as a single site exactly when fewer than two of its sites have sightings.

@@ -61,6 +61,5 @@ proof fn lower_word_wins(format: Narrow, first: u64, second: u64) {
 
   claim beats(format, first, second) == (is_same and first <= second)
 
-  unfold format.meaning(first)
   high_part_first(first, second, format.sighting_bits)
 }

@@ -202,8 +202,6 @@ proof fn keeps_one<F: Format>(
     }
 
   claim is_best_of(format, after, source[..at + 1])
-
-  unfold is_best_of(format, before, source[..at])
 }
 
 // The best records have been kept for all the keys below a limit.

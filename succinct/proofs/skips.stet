@@ -195,8 +195,6 @@ proof fn has_child_below(shape: Shape, height: Int, at: Int, depth: Depth) {
   claim any child in at * fan_out..at * fan_out + fan_out {
     child < shape.lows_at(height).size and shape.lows_at(height)[child] < depth
   }
-
-  unfold is_above(shape.lows_at(height + 1), shape.lows_at(height))
 }
 
 // `lanes` has a bit for each of 16 lows that's below a depth.
@@ -205,11 +203,6 @@ spec fn is_scanned(lows: [Depth], first: Int, depth: Depth, lanes: u16) -> Bool 
     and (every at in first..first + fan_out { has_bit(lanes, at - first) == (lows[at] < depth) })
     and (every at in first..first + lanes.trailing_zeros() { lows[at] >= depth })
     and (lanes == 0 or lows[first + lanes.trailing_zeros()] < depth)
-}
-
-proof fn first_lane(lanes: u16) {
-  claim (lanes == 0) != has_bit(lanes, lanes.trailing_zeros()) by bits
-  claim every lane in 0..16 { lane >= lanes.trailing_zeros() or not has_bit(lanes, lane) } by bits
 }
 
 proof fn last_lane(lows: [Depth], first: Int, top: Int, depth: Depth, lanes: u16) {
