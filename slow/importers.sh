@@ -1,7 +1,7 @@
 #!/bin/sh
-# Releases the README's example as a user would, in a project of its own. Such a release proves the
-# package's claims again, without proofs/found, so it can fail where the package's own passes.
-# Run it from the project's top. It takes a few minutes.
+# Releases programs as a user would, in a project of their own. Such a release proves the package's
+# claims again, for the calls that it makes and without proofs/found, so it can fail where the
+# package's own passes. Run this from the project's top. It takes a few minutes.
 set -eu
 
 package=$PWD
@@ -11,6 +11,16 @@ trap 'rm -rf "$work"' EXIT
 cd "$work"
 stet new . tool empty
 stet add "$package" birds/checklists
+
 sed -n '/^```stet$/,/^```$/{/^```/!p;}' "$package/README.md" > src/main.stet
 stet release
 test "$(out/main)" = "species 10 on 2026-05-02"
+
+# Between them, the benchmarks call everything that the package offers.
+borrow() { sed 's|^import checklists|import birds/checklists|' "$package/bench/$1.stet"; }
+
+borrow forum > src/forum.stet
+for program in load main; do
+  borrow $program > src/main.stet
+  stet release
+done
