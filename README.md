@@ -3,7 +3,9 @@ An index of bird sightings that lists the species seen at a place between two da
 earliest sighting there. A query's work is proportional to the species that it finds, however many
 sightings there were.
 
-Add it to a program with `stet add PATH_TO_THIS_FOLDER birds/checklists`.
+Add it to a program with `stet add PATH_TO_THIS_FOLDER birds/checklists`. Your program's first
+`stet prove` or `stet release` then proves the claims that the index relies on, which takes a minute
+or two.
 
 ```stet
 import time { Date }

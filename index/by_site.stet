@@ -281,7 +281,8 @@ pub fn sorted<F: Format>(
 
   claim holds_reports(format, result, reports)
 
-  dealt = parallel.map(survey.tallies, tally => deal(format, tally, survey))
+  // With `parallel.map`, an importer's release can't prove what `deal` requires.
+  dealt = parallel.filled_by(survey.tallies.size, at => deal(format, survey.tallies[at], survey))
   prove every site in 0..survey.sites.ids.size {
     reports.are_records(format, joined(dealt.map(chunk => chunk.of_site(site))), sightings, site)
   } by {

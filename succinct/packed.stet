@@ -23,10 +23,16 @@ pub type Packed {
   claim @bytes.size == @size * @width / 8 + 8
   claim is_mask(@mask, @width) and every number in @numbers { number & @mask == number }
 
+// A claim can say that this returns, and can't say so of a closure. An importer's release has to be
+// told, since it won't assume it as the package's own does.
+pub inline fn fetch(number_at: fn(Int) -> Number, index: Int) -> Number { number_at(index) }
+
 // Packs `number_at(0)` and those after it, none of which may be above `largest`.
 pub inline fn Packed.new(size: Size, largest: Number, number_at: fn(Int) -> Number) -> Packed {
   claim result.size == size
-  claim every index in 0..size { result.numbers[index] == number_at(index) }
+  claim every index in 0..size {
+    fetch(number_at, index) returns _ and result.numbers[index] == fetch(number_at, index)
+  }
 
   needed = u64(largest).bit_width()
   width = if needed <= 56 { needed } else { 64 }
@@ -38,13 +44,15 @@ pub inline fn Packed.new(size: Size, largest: Number, number_at: fn(Int) -> Numb
   spec var numbers = List<Number>()
   for index in 0..size {
     invariant numbers.size == index and bit == index * width
-    invariant every done in 0..index { numbers[done] == number_at(done) }
+    invariant every done in 0..index {
+      fetch(number_at, done) returns _ and numbers[done] == fetch(number_at, done)
+    }
 
     // The prover can do without this one, but it's why the loop works: a write spoils no earlier
     // number, because `unfinished` puts back the bits of the byte that they share.
     invariant are_stored(bytes, width, numbers) and is_unfinished(unfinished, bytes, bit)
 
-    number = number_at(index)
+    number = fetch(number_at, index)
     if number > largest { panic("a number is above the largest") }
     word = unfinished | (u64(number) <<% (bit & 7))
     spec before = bytes

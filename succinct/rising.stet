@@ -1,6 +1,6 @@
 // A list of numbers that never go down. Each is stored as its distance from the first in its block,
 // which takes only a few bits where they rise slowly.
-import ./packed { Number, Packed }
+import ./packed { Number, Packed, fetch }
 
 const block_size = 64
 
@@ -63,7 +63,9 @@ spec fn is_sign(below: Int, sign: Int, firsts: [Number], lowest: Number, shift: 
 // Keeps `number_at(0)` and those after it.
 pub inline fn Rising.new(size: Size, number_at: fn(Int) -> Number) -> Rising {
   claim result.size() == size
-  claim every at in 0..size { result.number(at) == number_at(at) }
+  claim every at in 0..size {
+    fetch(number_at, at) returns _ and result.number(at) == fetch(number_at, at)
+  }
 
   firsts = List.filled_by(size.ceil_div(block_size), block => number_at(block * block_size))
   var largest = 0
