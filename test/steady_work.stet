@@ -1,5 +1,5 @@
-// Times each kind of question on two forums with the same birds, one with 500 times the sightings.
-// The proofs count steps in a model of the machine, and this looks at the built code.
+// Times each kind of question on pairs of forums that give it the same answer, one far larger than
+// the other. The proofs count probes and skips, and this looks at all the work of the built code.
 import checklists { Index, Period, Place, Sighting, SightingId, SpeciesId }
 import ../bench/forum
 
@@ -8,38 +8,58 @@ type Question = checklist | count | first_date | new_since
 // Reading every row would take hundreds of times as long, and a search takes under three times.
 const most_slowdown = 30
 
-const rarity = SpeciesId(9)
+const rarity = SpeciesId(0)
 
 fn main() {
-  (short, long) = (4000, 2_000_000)
-  (small, large) = (index_of(short), index_of(long))
+  compare("sightings", daily_birds(4000), daily_birds(2_000_000))
+  compare("other species", among_others(1000), among_others(1_000_000))
+}
+
+fn compare(what: Str, small: Forum, large: Forum) {
   for question in Question.all {
-    (quick, slow) = (best_time(small, question, short), best_time(large, question, long))
-    Log.line("{question}: {quick} and {slow}")
-    if slow > quick * most_slowdown { panic("{question} slows down with the sightings") }
+    (quick, slow) = (best_time(small, question), best_time(large, question))
+    Log.line("{what}, {question}: {quick} and {slow}")
+    if slow > quick * most_slowdown { panic("{question} slows down with the {what}") }
   }
 }
 
-// Three birds are seen every day, and a rare one on the last.
-fn index_of(days: Int) -> Index {
-  sightings = List.filled_by(3 * days + 1, id => Sighting {
-    id: SightingId(id),
-    site: 0,
-    species: if id < 3 * days { SpeciesId(id % 3) } else { rarity },
-    date: forum.day(min(id / 3, days - 1)),
-  })
+// The questions are about a run of days, in which three birds are seen daily, and a rare one on the
+// last.
+data Forum { index: Index, first_day: Int, days: Int }
 
-  Index.new(sightings, [])
+fn daily_birds(days: Int) -> Forum {
+  Forum { index: Index.new(usual_birds(0, days), []), first_day: 0, days }
+}
+
+// Many other species are seen one a day before those days, and again after them in reverse.
+fn among_others(count: Int) -> Forum {
+  before = List.filled_by(count, i => seen(SpeciesId(10 + i), i))
+  after = List.filled_by(count, i => seen(SpeciesId(9 + count - i), count + 200 + i))
+  Forum {
+    index: Index.new(before + usual_birds(count, 200) + after, []),
+    first_day: count,
+    days: 200,
+  }
+}
+
+fn usual_birds(first_day: Int, days: Int) -> List<Sighting> {
+  List.filled_by(3 * days, i => seen(SpeciesId(1 + i % 3), first_day + i / 3))
+    + [seen(rarity, first_day + days - 1)]
+}
+
+fn seen(species: SpeciesId, day: Int) -> Sighting {
+  Sighting { id: SightingId(day), site: 0, species, date: forum.day(day) }
 }
 
 // The best of many tries isn't thrown off by whatever else the machine is doing.
-fn best_time(index: Index, question: Question, days: Int) -> Duration {
+fn best_time(asked: Forum, question: Question) -> Duration {
+  last = asked.first_day + asked.days - 1
   times = List.filled_by(50, _ => {
     start = Clock.monotonic()
 
     // A period from the first day would be answered from the life list.
-    for first in 1..=100 {
-      ask(index, question, days_from(first, days - 1), days_from(first, days - 2))
+    for first in asked.first_day + 1..=asked.first_day + 100 {
+      ask(asked.index, question, days_from(first, last), days_from(first, last - 1))
     }
 
     Clock.monotonic() - start
