@@ -360,6 +360,9 @@ pub simd fn Shape.outline(self, from_index: Int, to_index: Int) -> Outline {
 
   claim are_pieces(result.pieces, @forest, start, end) and are_rising(result.outer)
   claim if succeeds { moves() <= result.pieces.size + result.outer.size }
+
+  // However many brackets are between the pieces, it doesn't read its way through them.
+  claim if succeeds { Shape.opens_before.calls.size <= result.pieces.size }
   claim every index in result.outer {
     from_index <= index < to_index and @forest.open(index) < start
   }
@@ -376,7 +379,7 @@ pub simd fn Shape.outline(self, from_index: Int, to_index: Int) -> Outline {
 
   // A bracket that's still open at the end is that of a value after the range, so it's cut out.
   while to.depth() > 0 and to.bit > from.bit {
-    invariant moves() == pieces.size
+    invariant moves() == pieces.size and Shape.opens_before.calls.size == pieces.size
     invariant to.bit == start or @forest.is_close(to.bit - 1)
     invariant @forest.stays_above(to.bit, end, @forest.depth(to.bit))
     invariant every piece in pieces { start <= piece.from.bit and piece.is_floored(@forest, end) }

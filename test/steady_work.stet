@@ -12,7 +12,13 @@ const rarity = SpeciesId(0)
 
 fn main() {
   compare("sightings", daily_birds(4000), daily_birds(2_000_000))
-  compare("other species", among_others(1000), among_others(1_000_000))
+  for timing in Timing.all {
+    for is_reversed in [false, true] {
+      (few, many) =
+        (among_others(1000, timing, is_reversed), among_others(1_000_000, timing, is_reversed))
+      compare("other species", few, many)
+    }
+  }
 }
 
 fn compare(what: Str, small: Forum, large: Forum) {
@@ -31,15 +37,22 @@ fn daily_birds(days: Int) -> Forum {
   Forum { index: Index.new(usual_birds(0, days), []), first_day: 0, days }
 }
 
-// Many other species are seen one a day before those days, and again after them in reverse.
-fn among_others(count: Int) -> Forum {
-  before = List.filled_by(count, i => seen(SpeciesId(10 + i), i))
-  after = List.filled_by(count, i => seen(SpeciesId(9 + count - i), count + 200 + i))
-  Forum {
-    index: Index.new(before + usual_birds(count, 200) + after, []),
-    first_day: count,
-    days: 200,
-  }
+// Other species are seen one a day in two rounds, and the second may be in reverse. The days that
+// are asked about come before, between or after those rounds.
+table Timing | rounds_before: Int {
+  before     | 0
+  between    | 1
+  after      | 2
+}
+
+fn among_others(count: Int, timing: Timing, is_reversed: Bool) -> Forum {
+  (first_day, days) = (timing.rounds_before * count, 200)
+  others = List.filled_by(2 * count, i => {
+    number = if is_reversed and i >= count { 2 * count - 1 - i } else { i % count }
+    seen(SpeciesId(10 + number), if i < first_day { i } else { i + days })
+  })
+
+  Forum { index: Index.new(others + usual_birds(first_day, days), []), first_day, days }
 }
 
 fn usual_birds(first_day: Int, days: Int) -> List<Sighting> {
