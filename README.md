@@ -57,8 +57,7 @@ species that it has already found (index/search.stet). The notes aren't kept, ju
 (succinct/range_min.stet). That's written in the order of the search, so the row after a find is
 simply the next. Skipping the rows after a wasted probe takes one step for up to about 30 rows, and
 one or two more each time that the distance grows 16 times. Apart from its probes, a query makes two
-short searches for its days, and with up to 16,384 species it clears a byte for each. At worst
-it also passes over a bracket for each species in the index, about 60 at a time.
+short searches for its days, and with up to 16,384 species it clears a byte for each.
 
 There are three shortcuts, which don't change any answer.
 - A place with at least four rows for each species keeps its *life list*, which is each species'
@@ -117,10 +116,11 @@ succinct/proofs, and nothing that's `spec`, `proof` or `ProofOnly` is compiled.
 - That a call returns at all. Indexes and arithmetic that the compiler couldn't show to be safe are
   checked at run time, so a slip there would be a panic and not a wrong answer. Every answer is
   compared with a plain scan, on generated forums and on up to three million sightings.
-- That time doesn't grow with the sightings. The proofs count probes, skips and marks, and not the
-  steps within a skip, or rows that are read in some other way. So index/search.tests makes every
-  row that needn't be probed unreadable, index/scan.tests checks where a scan gives up, and
-  test/steady_work.stet times each question on two forums, one 500 times the size of the other.
+- That time doesn't grow with the sightings, or with species that aren't found. The proofs count
+  probes, skips and marks, and not the steps within a skip, or rows and brackets that are read in
+  some other way. So index/search.tests makes every row that needn't be probed unreadable,
+  index/scan.tests checks where a scan gives up, and test/steady_work.stet times each question on
+  pairs of forums, one with 500 times the sightings or 1,000 times the other species.
 - That a site's `probes` are the same as if its sensitive sightings had never happened. Its lists,
   counts and dates are proved to be.
 - `footprint`, and that the shape takes under four bits a row once there are thousands of rows.

@@ -217,10 +217,8 @@ fn level_above(lows: [Depth]) -> List<Depth> {
 
 inline fn Shape.word(self, at: Int) -> u64 { @bytes.load_le64(at * 8) }
 
-// Any read of the brackets beside a cut gets at least this many, and reaches the edge of its word.
-const brackets_read = 57
-
-// Has a bit for each of the brackets after a cut, which is set if it opens.
+// Has a bit for each of the brackets after a cut, which is set if it opens. Any such read gets at
+// least 57 brackets, and reaches the edge of the cut's word.
 pub inline fn Shape.opens_from(self, bit: Int) -> u64 {
   claim every step in 0..64 {
     has_bit(result, step) == (step < 64 - (bit & 7) and not @forest.is_close(bit + step))
@@ -394,8 +392,10 @@ pub simd fn Shape.outline(self, from_index: Int, to_index: Int) -> Outline {
     if open.bit < from.bit { break }
     proof one_more_bit(@forest, open.bit)
     pieces.push(Piece { from: Cut { ..open, bit: open.bit + 1 }, to })
-    to = Cut { ..open, bit: @start_of_opens(open.bit, from.bit) }
-    proof over_opens(@forest, to.bit, open.bit)
+
+    // Any number of them may open together, so the close before them is looked up by its index.
+    to = @cut_before(open.index)
+    proof over_opens(@forest, from_index, open.bit)
   }
 
   proof if to.depth() <= 0 { never_below_zero(@forest, start, end) }
@@ -435,23 +435,6 @@ inline fn Shape.closes_down_to(self, from: Cut, to: Cut, end: ProofOnly<Int>) ->
 
   proof closes_no_more(@forest, from.bit, inner.bit, end)
   indexes
-}
-
-// Goes back from a bit over a run of opens, but not past `limit`.
-inline fn Shape.start_of_opens(self, bit: Int, limit: Int) -> Int {
-  claim limit <= result <= max(bit, limit)
-  claim every passed in result..bit { not @forest.is_close(passed) }
-  claim limit < 0 or result == limit or @forest.is_close(result - 1)
-
-  var start = bit
-  while start > limit {
-    before = @opens_before(start)
-    opens = (~before).trailing_zeros()
-    start -= opens
-    if opens < brackets_read { break }
-  }
-
-  max(start, limit)
 }
 
 // Starts to load what's kept about the values from one index up to another.

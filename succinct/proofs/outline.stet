@@ -1,12 +1,28 @@
 // Why an outline has the open of each value in its range.
 part of range_min
 
-proof fn over_opens(forest: Forest, from: Int, to: Int) {
-  require 0 <= from <= to, every bit in from..to { not forest.is_close(bit) }
-  decreases to - from
-  claim every bit in from..to + 1 { forest.closed(bit) == forest.closed(to) }
+// Only opens are between a cut and the last close before it, which is no earlier than the range.
+proof fn over_opens(forest: Forest, from_index: Int, cut: Int) {
+  require 0 <= from_index <= forest.size(), forest.bit_before(from_index) <= cut
 
-  if from < to { over_opens(forest, from + 1, to) }
+  spec index = forest.closed(cut)
+  spec start = forest.bit_before(index)
+
+  claim forest.bit_before(from_index) <= start <= cut
+  claim start == forest.bit_before(from_index) or forest.is_close(start - 1)
+  claim every bit in start..cut + 1 { forest.closed(bit) == index }
+
+  if from_index > 0 { closes_in_order(forest, from_index - 1, cut) }
+  if index > 0 {
+    at_close(forest, index - 1)
+    closes_in_order(forest, index - 1, cut)
+    if from_index > 0 { closes_in_order(forest, from_index - 1, start) }
+  }
+
+  prove every bit in start..cut + 1 { forest.closed(bit) == index } by {
+    closed_rises(forest, start, bit)
+    closed_rises(forest, bit, cut)
+  }
 }
 
 proof fn never_below_zero(forest: Forest, from: Int, to: Int) {
