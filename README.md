@@ -101,6 +101,7 @@ defined in index/given.stet, which shares no code with the index.
   checklist without the species of the other, and has the probes of both. These comparisons cover
   the cases in which those checklists return.
 - A question is refused only if its region wasn't declared, and then it always is.
+- A period has the two dates that it was given, and is refused exactly when they're backward.
 - A checklist of k species reports at most 2k probes. Its search makes no more probes than it
   reports, and at most three skips through the shape for each, plus two. The searches of the other
   questions keep within the limits of the checklists that they stand for.

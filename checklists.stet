@@ -50,6 +50,9 @@ BackwardPeriod is Shown {
 }
 
 pub fn Period.new(first: Date, last: Date) -> Period fails BackwardPeriod {
+  claim fails == (last < first)
+  claim if succeeds { result.first == first and result.last == last }
+
   if last < first { fail BackwardPeriod { first, last } }
   Period { first, last }
 }
