@@ -44,8 +44,8 @@ a species was seen several times on its first date, the entry has the lowest sig
 doesn't change, so build a new one to add sightings or to mark another species as sensitive.
 
 **Sensitive species** are left out of all of a single site's answers. A wider list has them, with a
-date but no sighting id. Someone who compares lists may still work out the site, so read NOTES.md
-before you choose regions.
+date but no sighting id. Someone who compares lists may still work out the site, above all in a
+region of very few sites, so read NOTES.md before you choose regions.
 
 demo/main.stet is a longer example: `stet build demo/main.stet -o tmp/demo && tmp/demo`.
 
@@ -64,7 +64,9 @@ There are three shortcuts, which don't change any answer.
   first row ever. That answers any period that starts with the place's records, or before them.
 - A stretch within one day repeats no species.
 - `count` and `first_date` read a short stretch's species directly. They give up and search after
-  about 48 rows for each species that's been counted, or 16,384 rows for a date.
+  about 48 rows for each species that's been counted, or 16,384 rows for a date. That doesn't always
+  pay. A date can take 5 µs where its list of a few birds takes 0.3, and among 16,000 species a count
+  can take four times as long as its list.
 
 ## Speed
 These times are for made-up sightings of 600 species at 2,000 sites in 20 regions, over 30 years.
