@@ -139,7 +139,6 @@ simd fn deal<F: Format>(
   mask = (u64(1) << width) - 1
   var next = List<Size>.filled(1 << width, 0)
   spec buckets = buckets_for(format, source, shift, width)
-  proof buckets.tally_none()
   for done, piece in pieces {
     spec first = joined_up_to(pieces, done).size
 

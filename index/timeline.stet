@@ -229,11 +229,13 @@ fn notes_of(
   for place in 0..sections.size {
     spec noted = if place == 0 { 0 } else { (old sections)[place - 1].to }
 
+    // `last_seen` isn't reset between places, so a note may point into an earlier one.
     invariant notes.size == rows.size and is_noted(notes, last_seen, rows, noted)
 
     section = copy sections[place]
     found.clear()
     for position in section.from..section.to {
+      // Every row so far has its note, and `last_seen` has each species' latest row.
       invariant notes.size == rows.size and is_noted(notes, last_seen, rows, position)
 
       spec (notes_before, seen_before) = (notes, last_seen)

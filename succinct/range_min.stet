@@ -184,6 +184,8 @@ simd fn with_lows(
   var dips = List<u8>.filled(words, 0), depth = 0
   for at in 0..words {
     invariant depth == forest.depth(at * 64) and lows.size == words + fan_out and dips.size == words
+
+    // Each word so far has its lowest depth, and how far its start is above that.
     invariant every done in 0..at { is_low(forest, done, lows[done]) }
     invariant every done in 0..at { lows[done] + dips[done] == forest.depth(done * 64) }
 

@@ -12,16 +12,9 @@ proof fn over_opens(forest: Forest, from_index: Int, cut: Int) {
   claim start == forest.bit_before(from_index) or forest.is_close(start - 1)
   claim every bit in start..cut + 1 { forest.closed(bit) == index }
 
-  if from_index > 0 { closes_in_order(forest, from_index - 1, cut) }
-  if index > 0 {
-    at_close(forest, index - 1)
-    closes_in_order(forest, index - 1, cut)
-    if from_index > 0 { closes_in_order(forest, from_index - 1, start) }
-  }
-
-  prove every bit in start..cut + 1 { forest.closed(bit) == index } by {
-    closed_rises(forest, start, bit)
-    closed_rises(forest, bit, cut)
+  if from_index > 0 {
+    closes_in_order(forest, from_index - 1, cut)
+    closes_in_order(forest, from_index - 1, start)
   }
 }
 
