@@ -9,17 +9,17 @@
   caller chooses the regions, and can leave a species out of the input to hide it altogether. Should
   the package withhold more?
 - **Should a site with only sensitive sightings make its region a wider place?** Here it does, and
-  that can give the site away. Take a region of a marsh, which has robins, and a nest site, which has
-  no ordinary birds. The region lists a harrier only if a sensitive bird was seen at the nest, since
-  otherwise it counts as a single site. Counting just the sites that have ordinary birds would stop
-  that, but would drop the harrier from this region's list. One ordinary sighting from any year also
-  counts, so a region's list may in effect be one site's for the period that's asked about.
+  that can give the site away. Take a region of a marsh, which has robins, and a nest site, which
+  has no ordinary birds. The region lists a harrier only if a sensitive bird was seen at the nest,
+  since otherwise it counts as a single site. Counting just the sites that have ordinary birds would
+  stop that, but would drop the harrier from this region's list. One ordinary sighting from any year
+  also counts, so a region's list may in effect be one site's for the period that's asked about.
 - **What's "new since an earlier period"?** Here it's a species that was seen at the place in the
   period, and wasn't seen there in the earlier one. What was seen between the two doesn't count.
 - **Which species are "found" by a question that isn't a checklist?** Here it's those on the
-  checklists that it stands for. So `new_since` takes both periods' probes even if no bird is new, and
-  `first_date` may cost as much as the whole list. Work in proportion to just the new birds would need
-  more than the shape to be kept.
+  checklists that it stands for. So `new_since` takes both periods' probes even if no bird is new,
+  and `first_date` may cost as much as the whole list. Work in proportion to just the new birds
+  would need more than the shape to be kept.
 
 ## Rules that must always hold
 1. Every species that was seen at the place in the period is on my checklist, once, and nothing else

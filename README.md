@@ -65,8 +65,8 @@ There are three shortcuts, which don't change any answer.
 - A stretch within one day repeats no species.
 - `count` and `first_date` read a short stretch's species directly. They give up and search after
   about 48 rows for each species that's been counted, or 16,384 rows for a date. That doesn't always
-  pay. A date can take 5 µs where its list of a few birds takes 0.3, and among 16,000 species a count
-  can take four times as long as its list.
+  pay. A date can take 5 µs where its list of a few birds takes 0.3, and among 16,000 species a
+  count can take four times as long as its list.
 
 ## Speed
 These times are for made-up sightings of 600 species at 2,000 sites in 20 regions, over 30 years.
@@ -127,5 +127,7 @@ succinct/proofs, and nothing that's `spec`, `proof` or `ProofOnly` is compiled.
 - That a site's `probes` are the same as if its sensitive sightings had never happened. Its lists,
   counts and dates are proved to be.
 - `footprint`, and that the shape takes under four bits a row once there are thousands of rows.
+- That a program which imports the package can be released. That's slow/importers.sh, which the gate
+  doesn't run, so run it after any change to the code or its proofs.
 
 Nothing covers what someone could learn by comparing wider lists (NOTES.md), or by timing calls.
