@@ -143,7 +143,7 @@ pub fn Index.checklist(self, place: Place, period: Period) -> Checklist fails Un
   claim if succeeds { @given().is_checklist(result.entries, place, period) }
 
   // Rules 3 and 4, in other words: nothing leads to where a sensitive species was seen.
-  claim if succeeds { @given().is_discreet(result.entries, place) }
+  claim if succeeds { @given().is_discreet(result.entries, place, period) }
 
   // Rule 6: there are at most two probes for each species, and the search makes no others.
   claim if succeeds {
@@ -197,7 +197,7 @@ pub fn Index.first_date(self, place: Place, period: Period, species: SpeciesId) 
 pub fn Index.new_since(self, place: Place, period: Period, earlier: Period) -> Checklist
     fails UnknownRegion {
   claim fails != @given().knows(place)
-  claim if succeeds { @given().is_discreet(result.entries, place) }
+  claim if succeeds { @given().is_discreet(result.entries, place, period) }
   claim if @checklist(place, period) returns now and @checklist(place, earlier) returns then {
     succeeds
       and result.probes == now.probes + then.probes

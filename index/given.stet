@@ -119,10 +119,24 @@ pub spec fn Given.is_first_date(
   }
 }
 
-// The harm to rule out, said without the words above: a list never points to the sighting of a
-// sensitive species, and a site's list never has one at all.
-pub spec fn Given.is_discreet(self, entries: [Entry], place: Place) -> Bool {
+// The harm to rule out, said without the rule for hiding: a list never points to the sighting of a
+// sensitive species, and a site's list never has one at all. Nor does any list that could be one
+// site's under another name, so whichever site is suspected, another sent in ordinary birds too.
+pub spec fn Given.is_discreet(self, entries: [Entry], place: Place, period: Period) -> Bool {
   every entry in entries {
-    if @sensitive.has(entry.species) { entry.sighting is none and place is not :site(_) }
+    if @sensitive.has(entry.species) {
+      entry.sighting is none
+        and place is not :site(_)
+        and every suspect: SiteId { @has_other_site(suspect, place, period) }
+    }
+  }
+}
+
+pub spec fn Given.has_other_site(self, suspect: SiteId, place: Place, period: Period) -> Bool {
+  any other in @sightings {
+    other.site != suspect
+      and @is_at(other.site, place)
+      and not @sensitive.has(other.species)
+      and period.first <= other.date <= period.last
   }
 }

@@ -67,8 +67,10 @@ fn expect_agreement(forum: Forum, index: Index, place: Place, period: Period, ea
 fn day(number: Int) -> Date { Date.from_day_number(20_000 + number) }
 fn between(a: Int, b: Int) -> Period { Period.new(day(min(a, b)), day(max(a, b))) }
 
+fn wider_places() -> List<Place> { [:region(0), :region(1), :everywhere] }
+
 fn places() -> List<Place> {
-  List.filled_by(5, i => Place.site(SiteId(i))) + [:region(0), :region(1), :everywhere]
+  List.filled_by(5, i => Place.site(SiteId(i))) + wider_places()
 }
 
 // With so few of each, ties and repeats are common.
@@ -118,6 +120,66 @@ test "a site's answers don't change if its sensitive sightings never happened" (
   expect index.checklist(place, period) == without.checklist(place, period)
   expect index.count(place, period) == without.count(place, period)
   expect index.new_since(place, period, earlier) == without.new_since(place, period, earlier)
+}
+
+// These two don't use it either. Each asks about every period, since few periods are borderline.
+test "a place with ordinary birds at under two sites answers as if it had no others" (
+  reports: List<Report>,
+  sensitive: List<Few>,
+  regions: [List<Few>; 2],
+) {
+  forum = small_forum(reports, sensitive, regions)
+  ordinary = forum.sightings.filter(seen => not forum.sensitive.has(seen.species))
+  index = Index.new(forum.sightings, forum.sensitive, forum.regions)
+  without = Index.new(ordinary, [], forum.regions)
+  for place in wider_places() {
+    for period in small_periods() {
+      then = ordinary.filter(seen => {
+        forum.is_in(seen.site, place) and period.first <= seen.date <= period.last
+      })
+
+      if Set.of(then.map(seen => seen.site)).size < 2 {
+        expect_same_answers(index, without, place, period)
+      }
+    }
+  }
+}
+
+test "a place's answers don't depend on which of its sites had each sensitive sighting" (
+  reports: List<Report>,
+  sensitive: List<Few>,
+  regions: [List<Few>; 2],
+  seed: u64,
+) {
+  var rng = random.new(seed)
+  forum = small_forum(reports, sensitive, regions)
+  index = Index.new(forum.sightings, forum.sensitive, forum.regions)
+  for place in wider_places() {
+    sites = List.filled_by(5, i => SiteId(i)).filter(site => forum.is_in(site, place))
+    moved_sightings = forum.sightings.map(seen => {
+      is_moved = forum.sensitive.has(seen.species) and sites.has(seen.site)
+      Sighting { ..seen, site: if is_moved { sites[rng.below(sites.size)] } else { seen.site } }
+    })
+
+    moved = Index.new(moved_sightings, forum.sensitive, forum.regions)
+    for period in small_periods() {
+      expect_same_answers(index, moved, place, period)
+      earlier = between(rng.below(8), rng.below(8))
+      expect index.new_since(place, period, earlier) == moved.new_since(place, period, earlier)
+    }
+  }
+}
+
+fn small_periods() -> List<Period> {
+  List.filled_by(8, last => List.filled_by(last + 1, first => between(first, last))).join([])
+}
+
+fn expect_same_answers(index: Index, other: Index, place: Place, period: Period) {
+  expect index.checklist(place, period) == other.checklist(place, period)
+  expect index.count(place, period) == other.count(place, period)
+  for species in List.filled_by(4, i => SpeciesId(i)) {
+    expect index.first_date(place, period, species) == other.first_date(place, period, species)
+  }
 }
 
 // Generated lists are too short to fill the shape's blocks.

@@ -156,7 +156,8 @@ proof fn Index.lists_period(self, span: Span, from: Int, to: Int, place: Place, 
   spec (positions, found) = (firsts.firsts(span.rows, from, to), first_rows(span.rows, from, to))
   spec entries = @entries_for(found)
 
-  claim @given().is_checklist(entries, place, period) and @given().is_discreet(entries, place)
+  claim @given().is_checklist(entries, place, period)
+    and @given().is_discreet(entries, place, period)
   claim every row in found { row.species < @species.ids.size }
 
   prove every at, row in found {
