@@ -66,7 +66,8 @@ pub data Entry { species: SpeciesId, first_date: Date, sighting: SightingId? }
 pub data Checklist { entries: List<Entry>, probes: Int }
 
 // An index has a row for each species on each day at each place. `shape_bits` is the size of the
-// range-minimum structure, and `table_bits` that of the rows and the life lists.
+// range-minimum structure, and `table_bits` that of the rows, the life lists and the record of
+// which sites had ordinary birds when.
 pub data Footprint { rows: Size, shape_bits: Int, table_bits: Int }
 
 pub type Index {
@@ -83,8 +84,8 @@ pub type Index {
 spec fn Index.given(self) -> Given { @places.source.given }
 
 // Builds an index of sightings, which may be in any order. The sensitive species are left out of
-// each single site's answers. Regions may overlap, and each takes room for its own sightings. A
-// large index is built on all cores.
+// a place's answers for a period, unless two of its sites had other species then. Regions may
+// overlap, and each takes room for its own sightings. A large index is built on all cores.
 pub fn Index.new(
   sightings: [Sighting],
   sensitive: [SpeciesId],
@@ -152,7 +153,7 @@ pub fn Index.checklist(self, place: Place, period: Period) -> Checklist fails Un
 
   claim if succeeds { works_within(result.probes) }
 
-  (timeline, section) = @places.find(place)
+  (timeline, section) = @places.find(place, period)
   stretch = stretch_of(timeline, section, period)
   listing = timeline.listing(stretch)
   proof @lists_period(timeline.span(section), stretch.from, stretch.to, place, period)
@@ -167,7 +168,7 @@ pub fn Index.count(self, place: Place, period: Period) -> Size fails UnknownRegi
 
   claim if succeeds { works_within(2 * result) and scan.marks_at_most(result) }
 
-  (timeline, section) = @places.find(place)
+  (timeline, section) = @places.find(place, period)
   stretch = stretch_of(timeline, section, period)
   proof firsts.two_probes_each(timeline.rows, stretch.from, stretch.to)
   timeline.count(stretch)
@@ -184,7 +185,7 @@ pub fn Index.first_date(self, place: Place, period: Period, species: SpeciesId) 
 
   claim if succeeds and @checklist(place, period) returns list { works_within(list.probes) }
 
-  (timeline, section) = @places.find(place)
+  (timeline, section) = @places.find(place, period)
   number = try @species.number_of(u32(species))
   stretch = stretch_of(timeline, section, period)
   day = timeline.first_day(stretch, number)
@@ -192,8 +193,8 @@ pub fn Index.first_date(self, place: Place, period: Period, species: SpeciesId) 
   date_of(try day)
 }
 
-// The entries of a period's checklist whose species weren't seen there in an earlier period. It
-// takes the probes of both periods' checklists.
+// The entries of a period's checklist whose species aren't on an earlier period's. It takes the
+// probes of both checklists.
 pub fn Index.new_since(self, place: Place, period: Period, earlier: Period) -> Checklist
     fails UnknownRegion {
   claim fails != @given().knows(place)
@@ -208,14 +209,15 @@ pub fn Index.new_since(self, place: Place, period: Period, earlier: Period) -> C
     search.probe.calls.size <= result.probes and moves() <= 3 * result.probes + 4
   }
 
-  (timeline, section) = @places.find(place)
+  (old_timeline, old_section) = @places.find(place, earlier)
+  (timeline, section) = @places.find(place, period)
   (old_stretch, stretch) =
-    (stretch_of(timeline, section, earlier), stretch_of(timeline, section, period))
-  before = timeline.census(old_stretch)
+    (stretch_of(old_timeline, old_section, earlier), stretch_of(timeline, section, period))
+  before = old_timeline.census(old_stretch)
   now = timeline.listing_except(stretch, before.species)
   proof {
     @lists_period(timeline.span(section), stretch.from, stretch.to, place, period)
-    @leaves_out(timeline.first_rows(stretch), timeline.first_rows(old_stretch), before.species)
+    @leaves_out(timeline.first_rows(stretch), old_timeline.first_rows(old_stretch), before.species)
   }
 
   Checklist { entries: @entries(now.rows()), probes: now.probes + before.probes }
@@ -225,7 +227,7 @@ pub fn Index.footprint(self) -> Footprint {
   Footprint {
     rows: @places.timelines.sum(timeline => timeline.size()),
     shape_bits: @places.timelines.sum(timeline => timeline.shape_bits()),
-    table_bits: @places.timelines.sum(timeline => timeline.table_bits()),
+    table_bits: @places.timelines.sum(timeline => timeline.table_bits()) + @places.rota_bits(),
   }
 }
 

@@ -105,7 +105,8 @@ test "a region that wasn't declared is refused, and an empty one isn't" {
 
 test "a wider list has a sensitive species, but reads the same whichever site it was at" {
   sighting = seen(each(0, 7), each(marsh, wood), harrier, 9)
-  index = Index.new(spring() + [sighting], [harrier], valley_of([marsh, wood]))
+  sightings = spring() + [seen(8, wood, wren, 9), sighting]
+  index = Index.new(sightings, [harrier], valley_of([marsh, wood]))
   expect index.checklist(each(Place.region(valley), Place.everywhere), in_may(9, 9)) == Checklist {
     entries: [entry(robin, 9, 1), entry(harrier, 9, none), entry(wren, 9, 5)],
     probes: 3,

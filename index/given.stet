@@ -22,27 +22,27 @@ pub spec fn Given.is_at(self, site: SiteId, place: Place) -> Bool {
   }
 }
 
-// A place counts as a single site, whatever it's called, if all its sightings are from one.
-pub spec fn Given.is_single_site(self, place: Place) -> Bool {
-  every a in @sightings {
-    every b in @sightings {
-      if @is_at(a.site, place) and @is_at(b.site, place) { a.site == b.site }
+// A sighting is of an ordinary species, at the place and in the period.
+pub spec fn Given.is_ordinary(self, sighting: Sighting, place: Place, period: Period) -> Bool {
+  not @sensitive.has(sighting.species)
+    and @is_at(sighting.site, place)
+    and period.first <= sighting.date <= period.last
+}
+
+// A place shows its sensitive species for a period if two of its sites had ordinary birds then.
+pub spec fn Given.shows_sensitive(self, place: Place, period: Period) -> Bool {
+  any a in @sightings {
+    any b in @sightings {
+      a.site != b.site and @is_ordinary(a, place, period) and @is_ordinary(b, place, period)
     }
   }
 }
 
-// A single site hides its sensitive species.
-pub spec fn Given.hides(self, species: SpeciesId, place: Place) -> Bool {
-  @sensitive.has(species) and @is_single_site(place)
-}
-
-pub spec fn Given.shows(self, sighting: Sighting, place: Place) -> Bool {
-  @is_at(sighting.site, place) and not @hides(sighting.species, place)
-}
-
 // A sighting counts toward a checklist.
 pub spec fn Given.counts(self, sighting: Sighting, place: Place, period: Period) -> Bool {
-  @shows(sighting, place) and period.first <= sighting.date <= period.last
+  @is_at(sighting.site, place)
+    and period.first <= sighting.date <= period.last
+    and (not @sensitive.has(sighting.species) or @shows_sensitive(place, period))
 }
 
 pub spec fn Given.has_seen(self, species: SpeciesId, place: Place, period: Period) -> Bool {

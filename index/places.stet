@@ -1,11 +1,13 @@
 // Gives every place its rows, and shares the places out among timelines that are built at once.
 import parallel
-import ../checklists { Place, RegionId, SiteId, UnknownRegion }
+import ../checklists { Period, Place, RegionId, SiteId, UnknownRegion }
 import ./best { are_valid, is_best_of, joined, joined_up_to }
 import ./by_site { BySite, holds_reports }
+import ./days { day_for, day_of }
 import ./firsts { Span }
 import ./numbering { Numbering }
 import ./reports { Reports, Source, covers, hidden_at }
+import ./rota { Rota, Visit }
 import ./rows { Format, is_in_order, rows_in }
 import ./sorting
 import ./timeline { Timeline }
@@ -23,6 +25,9 @@ data Address { timeline: Int, section: Int }
 pub type Places {
   pub readonly timelines: List<Timeline>,
   addresses: List<Address>,
+
+  // Everywhere and each region have a rota, at the same address as their rows.
+  rotas: List<List<Rota>>,
   regions: Map<RegionId, Int>,
   sites: Numbering,
   pub readonly source: ProofOnly<Source>,
@@ -36,6 +41,13 @@ pub type Places {
     0 <= address.timeline < @timelines.size
       and 0 <= address.section < @timelines[address.timeline].place_count()
       and @source.comes_to(@timelines[address.timeline].span(address.section), @members[number])
+  }
+  claim @rotas.size == @timelines.size and every number in 0..=@regions.size {
+    @addresses[number].section < @rotas[@addresses[number].timeline].size
+      and @source.are_visits(
+        @rotas[@addresses[number].timeline][@addresses[number].section].visits,
+        @members[number],
+      )
   }
 
 // `is_sensitive` has an item for each species' number.
@@ -60,6 +72,12 @@ pub fn Places.new<F: Format>(
     timeline_of(format, places[bounds[i]..bounds[i + 1]], by_site, is_sensitive, source)
   })
 
+  wider_count = 1 + region_sites.size
+  rotas = parallel.filled_by(bounds.size - 1, i => {
+    wider = places[min(bounds[i], wider_count)..min(bounds[i + 1], wider_count)]
+    rotas_of(format, wider, by_site, is_sensitive, source)
+  })
+
   prove every number, address in addresses {
     places[bounds[address.timeline]..bounds[address.timeline + 1]][address.section]
       == places[number]
@@ -68,6 +86,7 @@ pub fn Places.new<F: Format>(
   Places {
     timelines,
     addresses,
+    rotas,
     regions: region_places,
     sites,
     source,
@@ -225,8 +244,7 @@ fn timeline_of<F: Format>(
 
     spec before = rows_in(format, all)
 
-    // With only one site that has sightings, a place has a single site's list, whatever it's
-    // called.
+    // With only one site that has sightings, a place never shows a sensitive species.
     if sites.size >= 2 {
       add_merged(format, sites, by_site, edit all, proof_only(source.reports))
     } else if sites.first() is some(only) {
@@ -291,30 +309,79 @@ simd fn add_visible<F: Format>(
   }
 }
 
-// A place's timeline, and its section there.
-pub inline fn Places.find(self, place: Place) -> (read Timeline, Int) fails UnknownRegion {
+fn rotas_of<F: Format>(
+  format: F,
+  places: [[Int]],
+  by_site: BySite<F.Record>,
+  is_sensitive: [Bool],
+  source: ProofOnly<Source>,
+) -> List<Rota> {
+  proved require holds_reports(format, by_site, source.reports)
+    and is_sensitive == source.is_sensitive
+    and source.is_valid()
+  proved require every sites in places { are_sites(sites, source.reports.sites) }
+  claim result.size == places.size
+  claim every place, sites in places { source.are_visits(result[place].visits, sites) }
+
+  var rotas = List<Rota>()
+  for sites in places {
+    var visits = List<Visit>()
+    for site in sites {
+      for record in by_site.site(site) {
+        row = format.row(record)
+        if not is_sensitive[row.species] { visits.push(Visit { day: row.day, site }) }
+      }
+    }
+
+    rotas.push(Rota.new(visits))
+  }
+
+  rotas
+}
+
+// The timeline and section whose rows answer for a place in a period.
+pub inline fn Places.find(self, place: Place, period: Period) -> (read Timeline, Int)
+    fails UnknownRegion {
   claim fails != @source.given.knows(place)
   claim if succeeds {
-    0 <= result.1 < result.0.place_count() and @source.is_shown_by(result.0.span(result.1), place)
+    0 <= result.1 < result.0.place_count()
+      and @source.is_shown_by(result.0.span(result.1), place, period)
   }
 
   number = match place {
-    :everywhere => 0
-    :region(region) => @regions.get(region) else fail UnknownRegion { region }
+    :everywhere => @stand_in(0, period)
+    :region(region) => @stand_in(@regions.get(region) else fail UnknownRegion { region }, period)
 
     // An unknown site isn't refused, since that would single out those with only sensitive birds.
     :site(site) => match @sites.number_of(u32(site)) {
-      some(known) => 1 + @regions.size + Int(known)
-      none => @addresses.size - 1
+      some(known) => @site_place(Int(known))
+      none => @empty_place()
     }
   }
 
-  proof finds_members(self, place, number)
   proof shows_place(
     @source,
     @timelines[@addresses[number].timeline].span(@addresses[number].section),
     @members[number],
     place,
+    period,
   )
   (@timelines[@addresses[number].timeline], @addresses[number].section)
 }
+
+// The place that answers for a wider one in a period. If all its ordinary birds were at one site,
+// then its list without the sensitive ones is that site's list, probes and all.
+fn Places.stand_in(self, wider: Int, period: Period) -> Int {
+  address = @addresses[wider]
+  rota = @rotas[address.timeline][address.section]
+  match rota.visited(day_of(period.first), day_of(period.last)) {
+    :several => wider
+    :at_most(site) => @site_place(site)
+    :nowhere => @empty_place()
+  }
+}
+
+fn Places.site_place(self, site: Int) -> Int { 1 + @regions.size + site }
+fn Places.empty_place(self) -> Int { @addresses.size - 1 }
+
+pub fn Places.rota_bits(self) -> Int { @rotas.sum(rotas => rotas.sum(rota => rota.bits())) }

@@ -1,10 +1,11 @@
 // Says how the index's rows stand for the caller's sightings. None of this is compiled.
-import ../checklists { Place, Sighting, SpeciesId }
+import ../checklists { Period, Place, Sighting, SpeciesId }
 import ./best { are_valid, is_best_of, joined, keys_rise }
 import ./days { day_for }
 import ./firsts { Span }
 import ./given { Given }
 import ./numbering { Numbering, are_rising }
+import ./rota { Visit }
 import ./rows { Format, Row, is_in_order, is_valid, keys_keep_order, rows_in }
 
 // Some sightings, and the numbers that their sites and species have been given.
@@ -103,18 +104,45 @@ pub spec fn Source.comes_to(self, span: Span, sites: [Int]) -> Bool {
     and @reports.come_to(span.rows[span.from..span.to], sites, hidden_at(sites, @is_sensitive))
 }
 
-// A span has the lowest sighting of each species on each day that a place shows, in order.
-pub spec fn Source.is_shown_by(self, span: Span, place: Place) -> Bool {
+// A sighting is of an ordinary species, at one of some sites.
+pub spec fn Source.is_ordinary_at(self, sighting: Sighting, sites: [Int]) -> Bool {
+  sites.has(@reports.site_of(sighting))
+    and @is_sensitive.get(@reports.row_of(sighting).species) != true
+}
+
+pub spec fn Source.is_visit_of(self, visit: Visit, sighting: Sighting) -> Bool {
+  visit.day == day_for(sighting.date) and visit.site == @reports.site_of(sighting)
+}
+
+// The visits are those of some sites' ordinary sightings.
+pub spec fn Source.are_visits(self, visits: [Visit], sites: [Int]) -> Bool {
+  (every visit in visits {
+    any sighting in @given.sightings {
+      @is_ordinary_at(sighting, sites) and @is_visit_of(visit, sighting)
+    }
+  })
+    and every sighting in @given.sightings {
+      if @is_ordinary_at(sighting, sites) {
+        any visit in visits { @is_visit_of(visit, sighting) }
+      }
+    }
+}
+
+// A span is in order, and on a period's days it has the lowest sighting of each species that counts
+// toward a place's checklist.
+pub spec fn Source.is_shown_by(self, span: Span, place: Place, period: Period) -> Bool {
   opaque
 
   is_in_order(span.rows, span.from, span.to)
     and (every at in span.from..span.to {
-      any sighting in @given.sightings {
-        @given.shows(sighting, place) and @reports.row_of(sighting) == span.rows[at]
+      if day_for(period.first) <= span.rows[at].day <= day_for(period.last) {
+        any sighting in @given.sightings {
+          @given.counts(sighting, place, period) and @reports.row_of(sighting) == span.rows[at]
+        }
       }
     })
     and every sighting in @given.sightings {
-      if @given.shows(sighting, place) {
+      if @given.counts(sighting, place, period) {
         any at in span.from..span.to { covers(span.rows[at], @reports.row_of(sighting)) }
       }
     }

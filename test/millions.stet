@@ -79,18 +79,23 @@ fn check_answers(sightings: [Sighting], index: Index, place: Place, period: Peri
 }
 
 fn scan(sightings: [Sighting], place: Place, period: Period) -> List<Entry> {
-  var earliest = Map<SpeciesId, Sighting>()
+  var earliest = Map<SpeciesId, Sighting>(), ordinary_sites = Set<SiteId>()
   for sighting in sightings {
-    is_shown = match place {
-      :site(site) => sighting.site == site and not forum.sensitive.has(sighting.species)
+    is_there = match place {
+      :site(site) => sighting.site == site
       :region(region) => forum.region_of(sighting.site) == region
       :everywhere => true
     }
 
-    if is_shown and period.first <= sighting.date <= period.last {
+    if is_there and period.first <= sighting.date <= period.last {
+      if not forum.sensitive.has(sighting.species) { ordinary_sites.add(sighting.site) }
       edit best = earliest.get_or_insert(sighting.species, sighting)
       if (sighting.date, sighting.id) < (best.date, best.id) { best = sighting }
     }
+  }
+
+  if ordinary_sites.size < 2 {
+    earliest.retain((species, _) => not forum.sensitive.has(species))
   }
 
   earliest.values().sorted_by(first => (first.date, first.species)).map(first => Entry {

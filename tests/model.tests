@@ -22,15 +22,16 @@ fn Forum.is_in(self, site: SiteId, place: Place) -> Bool {
 // The search takes a probe for each species, and one for each run of rows that repeat a species.
 fn Forum.plain_checklist(self, place: Place, period: Period) -> Checklist {
   there = @sightings.filter(sighting => @is_in(sighting.site, place))
-  is_single_site = there.all(sighting => sighting.site == there[0].site)
   var then = there.filter(sighting => period.first <= sighting.date <= period.last)
+  ordinary = then.filter(sighting => not @sensitive.has(sighting.species))
+  shows_sensitive = Set.of(ordinary.map(sighting => sighting.site)).size >= 2
   then.sort_by(sighting => (sighting.date, sighting.species, sighting.id))
   then.dedup_by(sighting => (sighting.date, sighting.species))
 
   var entries = List<Entry>(), probes = 0, was_repeat = false
   for sighting in then {
     is_sensitive = @sensitive.has(sighting.species)
-    if is_sensitive and is_single_site { continue }
+    if is_sensitive and not shows_sensitive { continue }
     is_repeat = entries.any(entry => entry.species == sighting.species)
     if not (is_repeat and was_repeat) { probes += 1 }
     was_repeat = is_repeat

@@ -22,7 +22,7 @@ spec fn Index.is_period(
   place: Place,
   period: Period,
 ) -> Bool {
-  @places.source.is_shown_by(span, place)
+  @places.source.is_shown_by(span, place, period)
     and firsts.is_period(span, from, to, day_for(period.first), day_for(period.last))
 }
 
@@ -59,7 +59,7 @@ spec fn Index.row_for(
   require @given().sightings.has(sighting), @given().counts(sighting, place, period)
   claim from <= result < to and reports.covers(span.rows[result], @row_of(sighting))
 
-  proof unfold @places.source.is_shown_by(span, place)
+  proof unfold @places.source.is_shown_by(span, place, period)
   proof @row_is_true(sighting, period)
   prove any at in from..to { reports.covers(span.rows[at], @row_of(sighting)) }
   prove every at in from..to { span.rows[from..to][at - from] == span.rows[at] }
@@ -83,11 +83,11 @@ spec fn Index.sighting_for(
   claim @given().sightings.has(result) and @given().counts(result, place, period)
   claim @row_of(result) == span.rows[at]
 
-  proof unfold @places.source.is_shown_by(span, place)
+  proof unfold @places.source.is_shown_by(span, place, period)
 
   sightings = @given().sightings
   found = sightings.find_where(
-    sighting => @given().shows(sighting, place) and @row_of(sighting) == span.rows[at]
+    sighting => @given().counts(sighting, place, period) and @row_of(sighting) == span.rows[at]
   )
   sighting = sightings[found else 0]
   proof @row_is_true(sighting, period)

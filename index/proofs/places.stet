@@ -58,23 +58,23 @@ proof fn finds_members(places: Places, place: Place, number: Int) {
   claim 0 <= number < places.members.size and is_place(places.members[number], places.source, place)
 }
 
-// A place counts as a single site exactly when fewer than two of its sites have sightings.
-proof fn counts_sites(numbers: [Int], source: Source, place: Place) {
-  require source.is_valid(), is_place(numbers, source, place)
-  claim (numbers.size < 2) == source.given.is_single_site(place)
-
-  if numbers.size >= 2 {
-    sites = source.reports.sites
-    sites.reads_back(numbers[0])
-    sites.reads_back(numbers[1])
+// In a period, the rows of some sites stand for just the sightings that count toward a checklist.
+spec fn stand_for(sites: [Int], source: Source, place: Place, period: Period) -> Bool {
+  every sighting in source.given.sightings {
+    if period.first <= sighting.date <= period.last {
+      source.given.counts(sighting, place, period)
+        == if sites.size < 2 {
+          source.is_ordinary_at(sighting, sites)
+        } else {
+          sites.has(source.reports.site_of(sighting))
+        }
+    }
   }
 }
 
-proof fn shows_place(source: Source, span: Span, sites: [Int], place: Place) {
-  require source.is_valid(), is_place(sites, source, place), source.comes_to(span, sites)
-  claim source.is_shown_by(span, place)
-
-  counts_sites(sites, source, place)
+proof fn shows_place(source: Source, span: Span, sites: [Int], place: Place, period: Period) {
+  require source.is_valid(), stand_for(sites, source, place, period), source.comes_to(span, sites)
+  claim source.is_shown_by(span, place, period)
 }
 
 proof fn pieces_are_valid<F: Format>(format: F, pieces: [[F.Record]]) {
