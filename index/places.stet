@@ -4,6 +4,7 @@ import ../checklists { Period, Place, RegionId, SiteId, UnknownRegion }
 import ./best { are_valid, is_best_of, joined, joined_up_to }
 import ./by_site { BySite, holds_reports }
 import ./days { day_for, day_of }
+import ./diary { Diary, accounts_for }
 import ./firsts { Span }
 import ./numbering { Numbering }
 import ./reports { Reports, Source, covers, hidden_at }
@@ -75,7 +76,7 @@ pub fn Places.new<F: Format>(
   wider_count = 1 + region_sites.size
   rotas = parallel.filled_by(bounds.size - 1, i => {
     wider = places[min(bounds[i], wider_count)..min(bounds[i + 1], wider_count)]
-    rotas_of(format, wider, by_site, is_sensitive, source)
+    List.filled_by(wider.size, at => rota_of(format, wider[at], by_site, is_sensitive, source))
   })
 
   prove every number, address in addresses {
@@ -309,34 +310,39 @@ simd fn add_visible<F: Format>(
   }
 }
 
-fn rotas_of<F: Format>(
+// The rota of some sites' ordinary sightings.
+fn rota_of<F: Format>(
   format: F,
-  places: [[Int]],
+  sites: [Int],
   by_site: BySite<F.Record>,
   is_sensitive: [Bool],
   source: ProofOnly<Source>,
-) -> List<Rota> {
+) -> Rota {
   proved require holds_reports(format, by_site, source.reports)
     and is_sensitive == source.is_sensitive
-    and source.is_valid()
-  proved require every sites in places { are_sites(sites, source.reports.sites) }
-  claim result.size == places.size
-  claim every place, sites in places { source.are_visits(result[place].visits, sites) }
+  proved require source.is_valid() and are_sites(sites, source.reports.sites)
+  claim source.are_visits(result.visits, sites)
 
-  var rotas = List<Rota>()
-  for sites in places {
-    var visits = List<Visit>()
-    for site in sites {
-      for record in by_site.site(site) {
-        row = format.row(record)
-        if not is_sensitive[row.species] { visits.push(Visit { day: row.day, site }) }
-      }
-    }
-
-    rotas.push(Rota.new(visits))
+  days = Int(by_site.extent.last_day - by_site.extent.first_day)
+  var diary = Diary.new(min(days, sites.sum(site => by_site.site(site).size)))
+  for site in sites {
+    add_visits(format, by_site.site(site), u32(site), is_sensitive, edit diary)
   }
 
-  rotas
+  Rota.new(diary.visits)
+}
+
+simd fn add_visits<F: Format>(
+  format: F,
+  records: [F.Record],
+  site: u32,
+  is_sensitive: [Bool],
+  edit diary: Diary,
+) {
+  for record in records {
+    row = format.row(record)
+    if not is_sensitive[row.species] { diary.add(Visit { day: row.day, site }) }
+  }
 }
 
 // The timeline and section whose rows answer for a place in a period.
@@ -376,7 +382,7 @@ fn Places.stand_in(self, wider: Int, period: Period) -> Int {
   rota = @rotas[address.timeline][address.section]
   match rota.visited(day_of(period.first), day_of(period.last)) {
     :several => wider
-    :at_most(site) => @site_place(site)
+    :at_most(site) => @site_place(Int(site))
     :nowhere => @empty_place()
   }
 }

@@ -2,6 +2,7 @@
 import ../checklists { Period, Place, Sighting, SpeciesId }
 import ./best { are_valid, is_best_of, joined, keys_rise }
 import ./days { day_for }
+import ./diary { accounts_for }
 import ./firsts { Span }
 import ./given { Given }
 import ./numbering { Numbering, are_rising }
@@ -110,21 +111,21 @@ pub spec fn Source.is_ordinary_at(self, sighting: Sighting, sites: [Int]) -> Boo
     and @is_sensitive.get(@reports.row_of(sighting).species) != true
 }
 
-pub spec fn Source.is_visit_of(self, visit: Visit, sighting: Sighting) -> Bool {
-  visit.day == day_for(sighting.date) and visit.site == @reports.site_of(sighting)
+pub spec fn Source.visit_of(self, sighting: Sighting) -> Visit {
+  Visit { day: day_for(sighting.date), site: u32.of(@reports.site_of(sighting)) else 0 }
 }
 
-// The visits are those of some sites' ordinary sightings.
+// The visits are those of some sites' ordinary sightings, apart from any that a rota doesn't need.
 pub spec fn Source.are_visits(self, visits: [Visit], sites: [Int]) -> Bool {
+  opaque
+
   (every visit in visits {
     any sighting in @given.sightings {
-      @is_ordinary_at(sighting, sites) and @is_visit_of(visit, sighting)
+      @is_ordinary_at(sighting, sites) and @visit_of(sighting) == visit
     }
   })
     and every sighting in @given.sightings {
-      if @is_ordinary_at(sighting, sites) {
-        any visit in visits { @is_visit_of(visit, sighting) }
-      }
+      if @is_ordinary_at(sighting, sites) { accounts_for(visits, @visit_of(sighting)) }
     }
 }
 

@@ -7,9 +7,9 @@ import ../succinct/rising { Rising }
 import ./days { Day }
 
 // A day on which a site had a sighting of an ordinary species.
-pub data Visit { day: Day, site: Size }
+pub data Visit { day: Day, site: u32 }
 
-data Stint { site: Size, first_day: Day, last_day: Day }
+data Stint { site: u32, first_day: Day, last_day: Day }
 
 // The stints are kept a column at a time.
 pub type Rota {
@@ -86,7 +86,7 @@ fn stints_of(visits: [Visit]) -> List<Stint> {
 }
 
 // Which sites had visits in a period. The one that `at_most` names may have had none in it.
-pub type Visited = nowhere | at_most(Size) | several
+pub type Visited = nowhere | at_most(u32) | several
 
 pub spec fn Visited.is_true_of(self, visits: [Visit], first: Day, last: Day) -> Bool {
   match self {
@@ -110,7 +110,7 @@ pub fn Rota.visited(self, first: Day, last: Day) -> Visited {
   at = @last_days.exactly(@last_days.near(0, count, Int(first)))
   if at == count { return :nowhere }
   if at + 1 < count and @first_days.get(at + 1) <= last { return :several }
-  :at_most(@sites.get(at))
+  :at_most(u32(@sites.get(at)))
 }
 
 // The memory that the stints take.

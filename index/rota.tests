@@ -1,6 +1,6 @@
 import random
 
-fn visit(day: Day, site: Size) -> Visit { Visit { day, site } }
+fn visit(day: Day, site: u32) -> Visit { Visit { day, site } }
 
 test "a period has several sites once it reaches from one stint to the next" {
   rota = Rota.new([visit(9, 2), visit(3, 1), visit(5, 1), visit(12, 2)])
@@ -20,7 +20,7 @@ test "two sites on one day are several, and one site twice isn't" {
 test "a rota agrees with a reading of the period's visits" (seed: u64) {
   var rng = random.new(seed)
   (days, sites) = (1 << rng.below(12), 1 + rng.below(4))
-  visits = List.filled_by(rng.below(600), _ => visit(Day(rng.below(days)), rng.below(sites)))
+  visits = List.filled_by(rng.below(600), _ => visit(Day(rng.below(days)), u32(rng.below(sites))))
   rota = Rota.new(visits)
   for _ in 0..20 {
     first = Day(rng.below(days))
