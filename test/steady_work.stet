@@ -1,6 +1,6 @@
 // Times each kind of question on pairs of forums that give it the same answer, one far larger than
 // the other. The proofs count probes and skips, and this looks at all the work of the built code.
-import checklists { Index, Period, Place, Sighting, SightingId, SpeciesId }
+import checklists { Index, Period, Place, RegionId, Sighting, SightingId, SiteId, SpeciesId }
 import ../bench/forum
 
 type Question = checklist | count | first_date | new_since
@@ -9,9 +9,12 @@ type Question = checklist | count | first_date | new_since
 const most_slowdown = 30
 
 const rarity = SpeciesId(0)
+const harrier = SpeciesId(4)
 
 fn main() {
   compare("sightings", daily_birds(4000), daily_birds(2_000_000))
+  compare("withheld sightings", beside_a_nest(2000), beside_a_nest(1_000_000))
+  compare("sites", among_sites(1000), among_sites(1_000_000))
   for timing in Timing.all {
     for is_reversed in [false, true] {
       (few, many) =
@@ -31,10 +34,37 @@ fn compare(what: Str, small: Forum, large: Forum) {
 
 // The questions are about a run of days, in which three birds are seen daily, and a rare one on the
 // last.
-data Forum { index: Index, first_day: Int, days: Int }
+data Forum { index: Index, first_day: Int, days: Int, place: Place = :site(0) }
 
 fn daily_birds(days: Int) -> Forum {
   Forum { index: Index.new(usual_birds(0, days), []), first_day: 0, days }
+}
+
+// A second site has a harrier every day, and nothing else.
+fn beside_a_nest(days: Int) -> Forum {
+  harriers = List.filled_by(days, day => Sighting { ..seen(harrier, day), site: 1 })
+  index = Index.new(usual_birds(0, days) + harriers, [harrier])
+  Forum { index, first_day: 0, days, place: :everywhere }
+}
+
+// A region's other sites each have an ordinary bird before the days that are asked about, a harrier
+// during them, and an ordinary bird after them.
+fn among_sites(count: Int) -> Forum {
+  (first_day, days) = (count, 200)
+  others = List.filled_by(3 * count, i => {
+    number = i / 3
+    sighting = match i % 3 {
+      0 => seen(rarity, number)
+      1 => seen(harrier, first_day + number % days)
+      else => seen(rarity, first_day + days + number)
+    }
+
+    Sighting { ..sighting, site: SiteId(1 + number) }
+  })
+
+  regions = Map.of_pairs([(RegionId(0), List.filled_by(count + 1, site => SiteId(site)))])
+  index = Index.new(others + usual_birds(first_day, days), [harrier], regions)
+  Forum { index, first_day, days, place: :region(0) }
 }
 
 // Other species are seen one a day in two rounds, and the second may be in reverse. The days that
@@ -72,7 +102,7 @@ fn best_time(asked: Forum, question: Question) -> Duration {
 
     // A period from the first day would be answered from the life list.
     for first in asked.first_day + 1..=asked.first_day + 100 {
-      ask(asked.index, question, days_from(first, last), days_from(first, last - 1))
+      ask(asked, question, days_from(first, last), days_from(first, last - 1))
     }
 
     Clock.monotonic() - start
@@ -83,8 +113,8 @@ fn best_time(asked: Forum, question: Question) -> Duration {
 
 fn days_from(first: Int, last: Int) -> Period { Period.new(forum.day(first), forum.day(last)) }
 
-fn ask(index: Index, question: Question, period: Period, earlier: Period) {
-  place = Place.site(0)
+fn ask(asked: Forum, question: Question, period: Period, earlier: Period) {
+  (index, place) = (asked.index, asked.place)
   is_right = match question {
     :checklist => index.checklist(place, period).entries.size == 4
     :count => index.count(place, period) == 4
