@@ -31,6 +31,8 @@ pub spec fn Given.is_ordinary(self, sighting: Sighting, place: Place, period: Pe
 
 // A place shows its sensitive species for a period if two of its sites had ordinary birds then.
 pub spec fn Given.shows_sensitive(self, place: Place, period: Period) -> Bool {
+  opaque
+
   any a in @sightings {
     any b in @sightings {
       a.site != b.site and @is_ordinary(a, place, period) and @is_ordinary(b, place, period)

@@ -8,8 +8,8 @@ import ./diary { Diary, accounts_for }
 import ./firsts { Span }
 import ./numbering { Numbering }
 import ./reports { Reports, Source, covers, hidden_at }
-import ./rota { Rota, Visit }
-import ./rows { Format, is_in_order, rows_in }
+import ./rota { Rota, Visit, Visited }
+import ./rows { Format, Row, is_in_order, rows_in }
 import ./sorting
 import ./timeline { Timeline }
 
@@ -26,12 +26,12 @@ data Address { timeline: Int, section: Int }
 pub type Places {
   pub readonly timelines: List<Timeline>,
   addresses: List<Address>,
-
-  // Everywhere and each region have a rota, at the same address as their rows.
-  rotas: List<List<Rota>>,
   regions: Map<RegionId, Int>,
   sites: Numbering,
   pub readonly source: ProofOnly<Source>,
+
+  // When each site of everywhere, and then of each region, had ordinary birds.
+  rotas: List<Rota>,
 
   // The numbers of each place's sites.
   members: ProofOnly<List<List<Int>>>,
@@ -43,13 +43,8 @@ pub type Places {
       and 0 <= address.section < @timelines[address.timeline].place_count()
       and @source.comes_to(@timelines[address.timeline].span(address.section), @members[number])
   }
-  claim @rotas.size == @timelines.size and every number in 0..=@regions.size {
-    @addresses[number].section < @rotas[@addresses[number].timeline].size
-      and @source.are_visits(
-        @rotas[@addresses[number].timeline][@addresses[number].section].visits,
-        @members[number],
-      )
-  }
+  claim @rotas.size == 1 + @regions.size
+    and every number, rota in @rotas { @source.are_visits(rota.visits, @members[number]) }
 
 // `is_sensitive` has an item for each species' number.
 pub fn Places.new<F: Format>(
@@ -68,16 +63,19 @@ pub fn Places.new<F: Format>(
   all_sites = List.filled_by(sites.ids.size, site => site)
   (region_places, region_sites) = regions_of(regions, sites)
   places = places_of(all_sites, region_sites)
+  prove every members in places { are_sites(members, sites) }
   (bounds, addresses) = addresses_of(places, by_site, is_sensitive.size)
   timelines = parallel.filled_by(bounds.size - 1, i => {
     timeline_of(format, places[bounds[i]..bounds[i + 1]], by_site, is_sensitive, source)
   })
 
+  // An index that's small enough for one timeline starts no threads.
   wider_count = 1 + region_sites.size
-  rotas = parallel.filled_by(bounds.size - 1, i => {
-    wider = places[min(bounds[i], wider_count)..min(bounds[i + 1], wider_count)]
-    List.filled_by(wider.size, at => rota_of(format, wider[at], by_site, is_sensitive, source))
-  })
+  rotas = if timelines.size == 1 {
+    List.filled_by(wider_count, i => rota_of(format, places[i], by_site, is_sensitive, source))
+  } else {
+    parallel.filled_by(wider_count, i => rota_of(format, places[i], by_site, is_sensitive, source))
+  }
 
   prove every number, address in addresses {
     places[bounds[address.timeline]..bounds[address.timeline + 1]][address.section]
@@ -87,10 +85,10 @@ pub fn Places.new<F: Format>(
   Places {
     timelines,
     addresses,
-    rotas,
     regions: region_places,
     sites,
     source,
+    rotas,
     members: proof_only(places),
   }
 }
@@ -325,11 +323,28 @@ fn rota_of<F: Format>(
 
   days = Int(by_site.extent.last_day - by_site.extent.first_day)
   var diary = Diary.new(min(days, sites.sum(site => by_site.site(site).size)))
-  for site in sites {
-    add_visits(format, by_site.site(site), u32(site), is_sensitive, edit diary)
+  proof unfold source.are_visits(diary.visits, sites[..0])
+  for done, site in sites {
+    invariant source.are_visits(diary.visits, sites[..done])
+
+    spec before = diary.visits
+    records = by_site.site(site)
+    add_visits(format, records, u32(site), is_sensitive, edit diary)
+    proof visits_site(
+      rows_in(format, records),
+      before,
+      diary.visits,
+      sites[..done],
+      u32(site),
+      source,
+    )
+    prove sites[..done + 1] == sites[..done] + [site]
   }
 
-  Rota.new(diary.visits)
+  spec visits = diary.visits
+  rota = Rota.new(diary.visits)
+  proof same_visits(visits, rota.visits, sites, source)
+  rota
 }
 
 simd fn add_visits<F: Format>(
@@ -339,8 +354,15 @@ simd fn add_visits<F: Format>(
   is_sensitive: [Bool],
   edit diary: Diary,
 ) {
-  for record in records {
+  spec rows = rows_in(format, records)
+
+  claim are_added(old diary.visits, diary.visits, rows, site, is_sensitive)
+
+  for done, record in records {
+    invariant are_added(old diary.visits, diary.visits, rows[..done], site, is_sensitive)
+
     row = format.row(record)
+    prove row == rows[done]
     if not is_sensitive[row.species] { diary.add(Visit { day: row.day, site }) }
   }
 }
@@ -354,17 +376,7 @@ pub inline fn Places.find(self, place: Place, period: Period) -> (read Timeline,
       and @source.is_shown_by(result.0.span(result.1), place, period)
   }
 
-  number = match place {
-    :everywhere => @stand_in(0, period)
-    :region(region) => @stand_in(@regions.get(region) else fail UnknownRegion { region }, period)
-
-    // An unknown site isn't refused, since that would single out those with only sensitive birds.
-    :site(site) => match @sites.number_of(u32(site)) {
-      some(known) => @site_place(Int(known))
-      none => @empty_place()
-    }
-  }
-
+  number = @stand_in(place, period)
   proof shows_place(
     @source,
     @timelines[@addresses[number].timeline].span(@addresses[number].section),
@@ -375,13 +387,36 @@ pub inline fn Places.find(self, place: Place, period: Period) -> (read Timeline,
   (@timelines[@addresses[number].timeline], @addresses[number].section)
 }
 
-// The place that answers for a wider one in a period. If all its ordinary birds were at one site,
-// then its list without the sensitive ones is that site's list, probes and all.
-fn Places.stand_in(self, wider: Int, period: Period) -> Int {
-  address = @addresses[wider]
-  rota = @rotas[address.timeline][address.section]
-  match rota.visited(day_of(period.first), day_of(period.last)) {
-    :several => wider
+// The number of the place that answers for this one in a period. If a wider place's ordinary birds
+// were all at one site, then its list without the sensitive ones is that site's, probes and all.
+inline fn Places.stand_in(self, place: Place, period: Period) -> Int fails UnknownRegion {
+  claim fails != @source.given.knows(place)
+  claim if succeeds {
+    0 <= result < @members.size and stand_for(@members[result], @source, place, period)
+  }
+
+  number = match place {
+    :everywhere => 0
+    :region(region) => @regions.get(region) else fail UnknownRegion { region }
+
+    // An unknown site isn't refused, since that would single out those with only sensitive birds.
+    :site(site) => match @sites.number_of(u32(site)) {
+      some(known) => @site_place(Int(known))
+      none => @empty_place()
+    }
+  }
+
+  proof finds_members(self, place, number)
+  if place is :site(_) {
+    proof one_site_stands(@members[number], @members[number], @source, place, period)
+    return number
+  }
+
+  rota = @rotas[number]
+  visited = rota.visited(day_of(period.first), day_of(period.last))
+  proof visits_decide(visited, rota.visits, @members[number], @source, place, period)
+  match visited {
+    :several => number
     :at_most(site) => @site_place(Int(site))
     :nowhere => @empty_place()
   }
@@ -390,4 +425,4 @@ fn Places.stand_in(self, wider: Int, period: Period) -> Int {
 fn Places.site_place(self, site: Int) -> Int { 1 + @regions.size + site }
 fn Places.empty_place(self) -> Int { @addresses.size - 1 }
 
-pub fn Places.rota_bits(self) -> Int { @rotas.sum(rotas => rotas.sum(rota => rota.bits())) }
+pub fn Places.rota_bits(self) -> Int { @rotas.sum(rota => rota.bits()) }

@@ -86,6 +86,11 @@ spec fn Index.sighting_for(
   proof unfold @places.source.is_shown_by(span, place, period)
 
   sightings = @given().sightings
+  prove day_for(period.first) <= span.rows[at].day <= day_for(period.last)
+  prove any sighting in sightings {
+    @given().counts(sighting, place, period) and @row_of(sighting) == span.rows[at]
+  }
+
   found = sightings.find_where(
     sighting => @given().counts(sighting, place, period) and @row_of(sighting) == span.rows[at]
   )

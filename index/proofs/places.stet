@@ -34,13 +34,11 @@ spec fn are_members(members: [[Int]], regions: Map<RegionId, Int>, source: Sourc
     }
 }
 
-// The numbers are those of a place's sites that have sightings, and the first two aren't the same.
+// The numbers are those of a place's sites that have sightings.
 spec fn is_place(numbers: [Int], source: Source, place: Place) -> Bool {
-  are_sites(numbers, source.reports.sites)
-    and (numbers.size < 2 or numbers[0] != numbers[1])
-    and every sighting in source.given.sightings {
-      numbers.has(source.reports.site_of(sighting)) == source.given.is_at(sighting.site, place)
-    }
+  are_sites(numbers, source.reports.sites) and every sighting in source.given.sightings {
+    numbers.has(source.reports.site_of(sighting)) == source.given.is_at(sighting.site, place)
+  }
 }
 
 proof fn finds_members(places: Places, place: Place, number: Int) {
@@ -60,6 +58,8 @@ proof fn finds_members(places: Places, place: Place, number: Int) {
 
 // In a period, the rows of some sites stand for just the sightings that count toward a checklist.
 spec fn stand_for(sites: [Int], source: Source, place: Place, period: Period) -> Bool {
+  opaque
+
   every sighting in source.given.sightings {
     if period.first <= sighting.date <= period.last {
       source.given.counts(sighting, place, period)
@@ -72,9 +72,129 @@ spec fn stand_for(sites: [Int], source: Source, place: Place, period: Period) ->
   }
 }
 
+// A sighting's numbers say what its ids and its date do.
+proof fn numbers_are_true(source: Source, period: Period) {
+  require source.is_valid()
+
+  spec (given, numbered) = (source.given, source.reports)
+
+  claim every sighting in given.sightings {
+    (source.is_sensitive.get(numbered.row_of(sighting).species) == true)
+      == given.sensitive.has(sighting.species)
+  }
+
+  claim every sighting in given.sightings {
+    source.visit_of(sighting).site == numbered.site_of(sighting)
+      and numbered.sites.ids[numbered.site_of(sighting)] == u32(sighting.site)
+  }
+
+  claim every sighting in given.sightings {
+    (period.first <= sighting.date <= period.last)
+      == (day_for(period.first) <= day_for(sighting.date) <= day_for(period.last))
+  }
+}
+
+// If a place's ordinary birds were all at one of its sites, or there were none, then that site's
+// rows stand for it, or no rows do.
+proof fn one_site_stands(only: [Int], sites: [Int], source: Source, place: Place, period: Period) {
+  require source.is_valid(), is_place(sites, source, place)
+  require only.size < 2, every site in only { sites.has(site) }
+  require every sighting in source.given.sightings {
+    if source.is_ordinary_at(sighting, sites) and period.first <= sighting.date <= period.last {
+      only.has(source.reports.site_of(sighting))
+    }
+  }
+
+  claim stand_for(only, source, place, period)
+
+  numbers_are_true(source, period)
+  prove not source.given.shows_sensitive(place, period)
+  unfold stand_for(only, source, place, period)
+}
+
+// What a place's rota says of a period decides whose rows stand for it.
+proof fn visits_decide(
+  visited: Visited,
+  visits: [Visit],
+  sites: [Int],
+  source: Source,
+  place: Place,
+  period: Period,
+) {
+  require source.is_valid(), is_place(sites, source, place), source.are_visits(visits, sites)
+  require visited.is_true_of(visits, day_for(period.first), day_for(period.last))
+  claim match visited {
+    :several => stand_for(sites, source, place, period)
+    :at_most(site) =>
+      site < source.reports.sites.ids.size and stand_for([Int(site)], source, place, period)
+    :nowhere => stand_for([], source, place, period)
+  }
+
+  numbers_are_true(source, period)
+  unfold source.are_visits(visits, sites)
+  match visited {
+    :several => {
+      prove sites.size >= 2
+      prove source.given.shows_sensitive(place, period)
+      unfold stand_for(sites, source, place, period)
+    }
+    :at_most(site) => one_site_stands([Int(site)], sites, source, place, period)
+    :nowhere => one_site_stands([], sites, source, place, period)
+  }
+}
+
 proof fn shows_place(source: Source, span: Span, sites: [Int], place: Place, period: Period) {
   require source.is_valid(), stand_for(sites, source, place, period), source.comes_to(span, sites)
   claim source.is_shown_by(span, place, period)
+
+  numbers_are_true(source, period)
+  unfold stand_for(sites, source, place, period)
+}
+
+// Some visits have grown by those of a site's ordinary rows, apart from any that aren't needed.
+spec fn are_added(
+  before: [Visit],
+  visits: [Visit],
+  rows: [Row],
+  site: u32,
+  hidden: [Bool],
+) -> Bool {
+  (every visit in before { visits.has(visit) })
+    and (every visit in visits {
+      before.has(visit) or any row in rows {
+        hidden.get(row.species) != true and visit == Visit { day: row.day, site }
+      }
+    })
+    and every row in rows {
+      if hidden.get(row.species) != true { accounts_for(visits, Visit { day: row.day, site }) }
+    }
+}
+
+proof fn visits_site(
+  rows: [Row],
+  before: [Visit],
+  visits: [Visit],
+  sites: [Int],
+  site: u32,
+  source: Source,
+) {
+  require source.is_valid(), source.reports.come_to(rows, [Int(site)], [])
+  require source.are_visits(before, sites),
+    are_added(before, visits, rows, site, source.is_sensitive)
+  claim source.are_visits(visits, sites + [Int(site)])
+
+  unfold source.reports.come_to(rows, [Int(site)], [])
+  unfold source.are_visits(before, sites)
+  unfold source.are_visits(visits, sites + [Int(site)])
+}
+
+proof fn same_visits(visits: [Visit], sorted: [Visit], sites: [Int], source: Source) {
+  require source.are_visits(visits, sites)
+  require every visit: Visit { sorted.has(visit) == visits.has(visit) }
+  claim source.are_visits(sorted, sites)
+
+  unfold source.are_visits(visits, sites)
+  unfold source.are_visits(sorted, sites)
 }
 
 proof fn pieces_are_valid<F: Format>(format: F, pieces: [[F.Record]]) {
