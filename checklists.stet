@@ -18,7 +18,7 @@ import ./index/species { SpeciesSet }
 import ./index/timeline { Stretch, Timeline }
 import ./succinct/range_min { moves }
 
-part index/proofs/checklists
+part index/proofs/checklists, index/proofs/secrecy
 
 // These are the caller's own numbers, and needn't be small or consecutive.
 pub type SiteId = distinct u32
@@ -221,6 +221,36 @@ pub fn Index.new_since(self, place: Place, period: Period, earlier: Period) -> C
   }
 
   Checklist { entries: @entries(now.rows()), probes: now.probes + before.probes }
+}
+
+// Rule 3: without ordinary birds at two sites, a list is as if no sensitive species had been seen.
+pub proof fn withholding_leaves_no_trace(
+  index: Index,
+  without: Index,
+  place: Place,
+  period: Period,
+) {
+  require index.given().is_stripped_to(without.given())
+  require not index.given().shows_sensitive(place, period)
+  claim if index.checklist(place, period) returns list
+      and without.checklist(place, period) returns other {
+    list.entries == other.entries
+  }
+
+  stripping_keeps_counted(index.given(), without.given(), place, period)
+  lists_agree(index, without, place, period)
+}
+
+// Rule 8: a list doesn't depend on which of its place's sites had each sensitive sighting.
+pub proof fn moving_leaves_no_trace(index: Index, moved: Index, place: Place, period: Period) {
+  require index.given().is_moved_to(moved.given(), place)
+  claim if index.checklist(place, period) returns list
+      and moved.checklist(place, period) returns other {
+    list.entries == other.entries
+  }
+
+  moving_keeps_counted(index.given(), moved.given(), place, period)
+  lists_agree(index, moved, place, period)
 }
 
 pub fn Index.footprint(self) -> Footprint {

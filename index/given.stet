@@ -142,3 +142,26 @@ pub spec fn Given.has_other_site(self, suspect: SiteId, place: Place, period: Pe
       and period.first <= other.date <= period.last
   }
 }
+
+// Another forum has the same regions and ordinary sightings, and no sensitive sightings at all.
+pub spec fn Given.is_stripped_to(self, other: Given) -> Bool {
+  identical(other.regions, @regions)
+    and other.sightings == @sightings.filter(sighting => not @sensitive.has(sighting.species))
+    and every species in other.sensitive { @sensitive.has(species) }
+}
+
+// Another forum is the same, except that sensitive sightings may have moved among a place's sites.
+pub spec fn Given.is_moved_to(self, other: Given, place: Place) -> Bool {
+  identical(other.regions, @regions)
+    and other.sensitive == @sensitive
+    and other.sightings.size == @sightings.size
+    and every at, sighting in @sightings { @may_become(sighting, other.sightings[at], place) }
+}
+
+pub spec fn Given.may_become(self, sighting: Sighting, moved: Sighting, place: Place) -> Bool {
+  moved == sighting
+    or (moved == Sighting { ..sighting, site: moved.site }
+      and @sensitive.has(sighting.species)
+      and @is_at(sighting.site, place)
+      and @is_at(moved.site, place))
+}
