@@ -237,7 +237,6 @@ pub proof fn withholding_leaves_no_trace(
     list.entries == other.entries
   }
 
-  stripping_keeps_counted(index.given(), without.given(), place, period)
   lists_agree(index, without, place, period)
 }
 

@@ -323,8 +323,8 @@ fn rota_of<F: Format>(
 
   days = Int(by_site.extent.last_day - by_site.extent.first_day)
   var diary = Diary.new(min(days, sites.sum(site => by_site.site(site).size)))
-  proof unfold source.are_visits(diary.visits, sites[..0])
   for done, site in sites {
+    // The diary accounts for every ordinary sighting at the sites so far, and makes none up.
     invariant source.are_visits(diary.visits, sites[..done])
 
     spec before = diary.visits
@@ -338,7 +338,6 @@ fn rota_of<F: Format>(
       u32(site),
       source,
     )
-    prove sites[..done + 1] == sites[..done] + [site]
   }
 
   spec visits = diary.visits
@@ -362,7 +361,6 @@ simd fn add_visits<F: Format>(
     invariant are_added(old diary.visits, diary.visits, rows[..done], site, is_sensitive)
 
     row = format.row(record)
-    prove row == rows[done]
     if not is_sensitive[row.species] { diary.add(Visit { day: row.day, site }) }
   }
 }

@@ -73,6 +73,8 @@ fn stints_of(visits: [Visit]) -> List<Stint> {
 
   var stints = List<Stint>()
   for done, visit in visits {
+    // No visit is earlier than those before it, so it can only lengthen the last stint or follow
+    // it.
     invariant are_stints(stints, visits[..done])
 
     if edit stints.last() is some(stint) and stint.site == visit.site {

@@ -106,10 +106,6 @@ proof fn one_site_stands(only: [Int], sites: [Int], source: Source, place: Place
   }
 
   claim stand_for(only, source, place, period)
-
-  numbers_are_true(source, period)
-  prove not source.given.shows_sensitive(place, period)
-  unfold stand_for(only, source, place, period)
 }
 
 // What a place's rota says of a period decides whose rows stand for it.
@@ -131,13 +127,8 @@ proof fn visits_decide(
   }
 
   numbers_are_true(source, period)
-  unfold source.are_visits(visits, sites)
   match visited {
-    :several => {
-      prove sites.size >= 2
-      prove source.given.shows_sensitive(place, period)
-      unfold stand_for(sites, source, place, period)
-    }
+    :several => {}
     :at_most(site) => one_site_stands([Int(site)], sites, source, place, period)
     :nowhere => one_site_stands([], sites, source, place, period)
   }
@@ -146,9 +137,6 @@ proof fn visits_decide(
 proof fn shows_place(source: Source, span: Span, sites: [Int], place: Place, period: Period) {
   require source.is_valid(), stand_for(sites, source, place, period), source.comes_to(span, sites)
   claim source.is_shown_by(span, place, period)
-
-  numbers_are_true(source, period)
-  unfold stand_for(sites, source, place, period)
 }
 
 // Some visits have grown by those of a site's ordinary rows, apart from any that aren't needed.
@@ -182,10 +170,6 @@ proof fn visits_site(
   require source.are_visits(before, sites),
     are_added(before, visits, rows, site, source.is_sensitive)
   claim source.are_visits(visits, sites + [Int(site)])
-
-  unfold source.reports.come_to(rows, [Int(site)], [])
-  unfold source.are_visits(before, sites)
-  unfold source.are_visits(visits, sites + [Int(site)])
 }
 
 proof fn same_visits(visits: [Visit], sorted: [Visit], sites: [Int], source: Source) {
@@ -194,7 +178,6 @@ proof fn same_visits(visits: [Visit], sorted: [Visit], sites: [Int], source: Sou
   claim source.are_visits(sorted, sites)
 
   unfold source.are_visits(visits, sites)
-  unfold source.are_visits(sorted, sites)
 }
 
 proof fn pieces_are_valid<F: Format>(format: F, pieces: [[F.Record]]) {

@@ -17,19 +17,9 @@ spec fn count_alike(one: Given, other: Given, place: Place, period: Period) -> B
   counts_in_both(one, other, place, period) and counts_in_both(other, one, place, period)
 }
 
-proof fn stripping_keeps_counted(given: Given, without: Given, place: Place, period: Period) {
-  require given.is_stripped_to(without), not given.shows_sensitive(place, period)
-  claim count_alike(given, without, place, period)
-}
-
 proof fn moving_keeps_counted(given: Given, moved: Given, place: Place, period: Period) {
   require given.is_moved_to(moved, place)
   claim count_alike(given, moved, place, period)
-
-  prove given.shows_sensitive(place, period) == moved.shows_sensitive(place, period) by {
-    unfold given.shows_sensitive(place, period)
-    unfold moved.shows_sensitive(place, period)
-  }
 }
 
 proof fn entries_carry_over(
