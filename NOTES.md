@@ -32,7 +32,8 @@ exactly when at least two of its sites each have a sighting of an ordinary speci
   more steps than a short one.
 - A site that the index has never heard of has an empty checklist, just like one that has only had
   sensitive species. A region that wasn't declared is refused.
-- Regions may overlap, and may name a site that has no sightings. One that's named twice counts once.
+- Regions may overlap, and may name a site that has no sightings. One that's named twice counts
+  once.
 - `probes` is one for each species, and one for each run of rows that only repeat a species. A list
   that needs no search, because it's on a life list or within one day, reports that same number.
 - Sightings' ids are only handed back, so nothing checks that they're unique.

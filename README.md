@@ -43,9 +43,15 @@ A place is `:site(id)`, `:region(id)` or `:everywhere`. A period includes its fi
 a species was seen several times on its first date, the entry has the lowest sighting id. An index
 doesn't change, so build a new one to add sightings or to mark another species as sensitive.
 
-**Sensitive species** are left out of all of a single site's answers. A wider list has them, with a
-date but no sighting id. Someone who compares lists may still work out the site, above all in a
-region of very few sites, so read NOTES.md before you choose regions.
+**Sensitive species** are left out of all of a single site's answers. A region, or everywhere, shows
+them for a period only if at least two of its sites each had an *ordinary* species, one that isn't
+sensitive, in that period. Each then has its first date, but no sighting id. Otherwise they're left
+out of the checklist, count and first dates alike, and nothing says that any were. `new_since`
+judges its two periods separately, so a bird that was withheld in the earlier one can be new.
+
+**No rule can stop every inference.** Someone may still work out a sensitive bird's site by
+comparing overlapping regions, or by taking its date from a longer list and looking up which sites
+reported that day. To hide a species altogether, leave its sightings out of the index.
 
 demo/main.stet is a longer example: `stet build demo/main.stet -o tmp/demo && tmp/demo`.
 
@@ -58,6 +64,11 @@ species that it has already found (index/search.stet). The notes aren't kept, ju
 simply the next. Skipping the rows after a wasted probe takes one step for up to about 30 rows, and
 one or two more each time that the distance grows 16 times. Apart from its probes, a query makes two
 short searches for its days, and with up to 16,384 species it clears a byte for each.
+
+Everywhere and each region also have a *rota*, which has the runs of days on which one site after
+another had ordinary birds (index/rota.stet). One more short search of that says whether a period
+has two such sites. If it has just one, the answer comes from that site's own rows, which never had
+the sensitive species.
 
 There are three shortcuts, which don't change any answer.
 - A place with at least four rows for each species keeps its *life list*, which is each species'
@@ -73,16 +84,16 @@ These times are for made-up sightings of 600 species at 2,000 sites in 20 region
 The build uses four cores, and takes about three times as long on one. A query uses one. Times on
 this kind of shared machine vary by a quarter or more.
 
-Indexing ten million sightings takes 0.3 s, and 200,000 mixed questions then take 1.1 s. The program
-peaks at 640 MB, of which 380 MB is its own list of sightings and 120 MB is the index. That's
+Indexing ten million sightings takes 0.35 s, and 200,000 mixed questions then take 1.1 s. The program
+peaks at 650 MB, of which 380 MB is its own list of sightings and 120 MB is the index. That's
 bench/load.stet. bench/unusual.stet times forums of other kinds, and this table is from
 `stet build bench/main.stet -o tmp/bench && tmp/bench 10000000`.
 
 | Sightings | Build | Rows | Shape, per row | The rest, per row | A site's year | Everywhere, a year | Everywhere, 30 years |
 |-|-|-|-|-|-|-|-|
-| 100,000 | 0.008 s | 273,000 | 3.3 bits | 66 bits | 20 species, 2 µs | 255 species, 9 µs | 539 species, 2 µs |
-| 10 million | 0.3 s | 14.7 million | 3.3 bits | 67 bits | 193 species, 11 µs | 580 species, 25 µs | 600 species, 3 µs |
-| 100 million | 2.3 s | 83.5 million | 3.3 bits | 66 bits | 349 species, 21 µs | 598 species, 18 µs | 600 species, 2 µs |
+| 100,000 | 0.01 s | 273,000 | 3.3 bits | 76 bits | 20 species, 2 µs | 255 species, 9 µs | 539 species, 2 µs |
+| 10 million | 0.35 s | 14.7 million | 3.3 bits | 67 bits | 193 species, 11 µs | 580 species, 25 µs | 600 species, 3 µs |
+| 100 million | 2.6 s | 83.5 million | 3.3 bits | 66 bits | 349 species, 21 µs | 598 species, 18 µs | 600 species, 2 µs |
 
 A sighting can have a row for its site, for each of its regions and for everywhere. Building peaks at
 about 60 bytes for each sighting, including the caller's list of them. It takes more if a date, a
@@ -95,8 +106,10 @@ life list, a single day or a direct scan. The claims are in checklists.stet, and
 defined in index/given.stet, which shares no code with the index.
 - A checklist has every species that was seen at its place in its period, apart from those that the
   place hides, and no others. Each comes once, in order, with its earliest sighting there.
-- A place hides its sensitive species exactly when all of its sightings are from one site. So a
-  site's list, count, first dates and new birds never have one.
+- A place hides its sensitive species for a period exactly when fewer than two of its sites had
+  ordinary birds in it. So a site's list, count, first dates and new birds never have one.
+- A list that hides them has the same entries as in an index with no sensitive sightings at all. And
+  a place's entries stay the same if sensitive sightings are moved among its sites.
 - An entry has its sighting's id unless its species is sensitive, and then it never does.
 - `first_date` is the date of the species' earliest sighting that the place shows, or none.
 - `count` is the length of the checklist, and `first_date` agrees with that list. `new_since` is one
@@ -119,15 +132,16 @@ succinct/proofs, and nothing that's `spec`, `proof` or `ProofOnly` is compiled.
 - That a call returns at all. Indexes and arithmetic that the compiler couldn't show to be safe are
   checked at run time, so a slip there would be a panic and not a wrong answer. Every answer is
   compared with a plain scan, on generated forums and on up to three million sightings.
-- That time doesn't grow with the sightings, or with species that aren't found. The proofs count
-  probes, skips and marks, and not the steps within a skip, or rows and brackets that are read in
-  some other way. So index/search.tests makes every row that needn't be probed unreadable,
-  index/scan.tests checks where a scan gives up, and test/steady_work.stet times each question on
-  pairs of forums, one with 500 times the sightings or 1,000 times the other species.
-- That a site's `probes` are the same as if its sensitive sightings had never happened. Its lists,
-  counts and dates are proved to be.
+- That time doesn't grow with the sightings, the sites, or species that aren't found. The proofs
+  count probes, skips and marks, and not the search of a rota, the steps within a skip, or rows and
+  brackets that are read in some other way. So index/search.tests makes every row that needn't be
+  probed unreadable, index/scan.tests checks where a scan gives up, and test/steady_work.stet times
+  each question on pairs of forums, one with 500 times the sightings, or 1,000 times the sites or
+  the other species.
+- That `probes` are the same as if hidden sightings had never happened, and don't change when a
+  sensitive sighting is moved among the place's sites. The lists, counts and dates are proved.
 - `footprint`, and that the shape takes under four bits a row once there are thousands of rows.
 - That a program which imports the package can be released. That's slow/importers.sh, which the gate
   doesn't run, so run it after any change to the code or its proofs.
 
-Nothing covers what someone could learn by comparing wider lists (NOTES.md), or by timing calls.
+Nothing covers what someone could learn by comparing wider lists, or by timing calls.
