@@ -84,9 +84,9 @@ These times are for made-up sightings of 600 species at 2,000 sites in 20 region
 The build uses four cores, and takes about three times as long on one. A query uses one. Times on
 this kind of shared machine vary by a quarter or more.
 
-Indexing ten million sightings takes 0.35 s, and 200,000 mixed questions then take 1.1 s. The program
-peaks at 650 MB, of which 380 MB is its own list of sightings and 120 MB is the index. That's
-bench/load.stet. bench/unusual.stet times forums of other kinds, and this table is from
+Indexing ten million sightings takes 0.35 s, and 200,000 mixed questions then take 1.1 s. The
+program peaks at 650 MB, of which 380 MB is its own list of sightings and 120 MB is the index.
+That's bench/load.stet. bench/unusual.stet times forums of other kinds, and this table is from
 `stet build bench/main.stet -o tmp/bench && tmp/bench 10000000`.
 
 | Sightings | Build | Rows | Shape, per row | The rest, per row | A site's year | Everywhere, a year | Everywhere, 30 years |

@@ -73,8 +73,7 @@ fn stints_of(visits: [Visit]) -> List<Stint> {
 
   var stints = List<Stint>()
   for done, visit in visits {
-    // No visit is earlier than those before it, so it can only lengthen the last stint or follow
-    // it.
+    // The visits are in order, so each one either lengthens the last stint or follows it.
     invariant are_stints(stints, visits[..done])
 
     if edit stints.last() is some(stint) and stint.site == visit.site {
