@@ -6,6 +6,7 @@ None.
 ## Rules that must always hold
 A species is *ordinary* if it isn't sensitive. A place *shows* its sensitive species for a period
 exactly when at least two of its sites each have a sighting of an ordinary species in that period.
+The same goes for a season, taking all of its years together.
 
 1. Every species that was seen at the place in the period is on my checklist, once, and nothing else
    is, apart from what rule 3 hides.
@@ -13,20 +14,32 @@ exactly when at least two of its sites each have a sighting of an ordinary speci
 3. If fewer than two of a place's sites had ordinary birds in a period, its checklist (probes
    included), count and first dates are as if no sensitive species had ever been seen. So a site's
    answers always are.
-4. A wider list never points to the sighting of a sensitive species.
-5. A bird is called new exactly when it's on this period's checklist and not on the earlier one's.
-6. A checklist takes at most two probes for each species on it, however many sightings there were.
-   Deciding whether to withhold doesn't go through the period's sightings or the place's sites.
+4. A wider list never points to the sighting of a sensitive species, and a season's never gives its
+   year.
+5. A bird is called new exactly when it's on the first list and not on the second. Either may be a
+   period's or a season's.
+6. A period's checklist takes at most two probes for each species on it, however many sightings
+   there were. Deciding whether to withhold, for a period or a season, doesn't go through its
+   sightings or the place's sites.
 7. The notes of where each species last appeared aren't kept. Their shape takes a few bits for each
    sighting.
 8. Moving a sensitive sighting from one of a place's sites to another never changes that place's
    answers.
+9. A season's list has every species that the place shows on its days, once, and nothing else. Each
+   has the sighting that's earliest in the season by month and day, then by year, and then by id.
+10. If fewer than two of a place's sites had ordinary birds in a season, its answers (probes
+    included) are as if no sensitive species had ever been seen. Moving a sensitive sighting to the
+    same day in another of the season's years never changes that season's entries.
+11. Over every year, a season's list takes at most two probes for each species on it, or four over
+    New Year. With chosen years, it takes at most two for each species, times the number of years.
+12. A program that doesn't ask for seasons pays no time or memory for them, and can't get a wrong
+    answer about one. Asking takes at most three times the time and room, at ten million sightings.
 
 ## Other rules
 - Two sites count as two even if they saw only the same species on the same day.
 - A wider list that shows a sensitive species gives its exact first date, and no id.
-- "New" means absent from the earlier period's list, whatever was seen in between. Each period is
-  judged by itself, so a sensitive bird that was withheld in the earlier one can be new.
+- "New" means absent from the earlier period's list, whatever was seen in between. Each period or
+  season is judged by itself, so a sensitive bird that was withheld in the earlier one can be new.
 - `new_since` may cost both periods' lists even if no bird is new, and `first_date` may cost one.
 - The direct scans stay, within their caps, though they don't always pay. A long skip may cost a few
   more steps than a short one.
@@ -38,3 +51,8 @@ exactly when at least two of its sites each have a sighting of an ordinary speci
   that needs no search, because it's on a life list or within one day, reports that same number.
 - Sightings' ids are only handed back, so nothing checks that they're unique.
 - `new_since` accepts any two periods, even if they overlap or the "earlier" one is later.
+- Over every year, a season over New Year includes the start of year 0, though that belongs to a
+  year that can't be chosen. The one that starts in 9999 ends with the calendar.
+- A season's count, or one species' earliest day in it, costs as much as its list.
+- With chosen years, a season's probes may depend on which of those years had a sensitive bird that
+  it shows.
