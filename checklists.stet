@@ -3,7 +3,7 @@
 
 pub module
 
-import time { Date }
+import time { Date, Year }
 import ./index/by_site { Survey }
 import ./index/days { Day, date_for, date_of, day_for, day_of }
 import ./index/firsts { Span, first_rows }
@@ -18,7 +18,7 @@ import ./index/species { SpeciesSet }
 import ./index/timeline { Stretch, Timeline }
 import ./succinct/range_min { moves }
 
-part index/proofs/checklists, index/proofs/secrecy
+part seasons, index/proofs/checklists, index/proofs/secrecy
 
 // These are the caller's own numbers, and needn't be small or consecutive.
 pub type SiteId = distinct u32
