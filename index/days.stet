@@ -12,6 +12,12 @@ pub inline fn day_of(date: Date) -> Day {
   Day((date.year * 12 + date.month - 1) * 32 + date.day)
 }
 
+// So every year has this many numbers, and a month and day are at the same place in each.
+pub const year_size = 12 * 32
+
+// Folding lays all years over year 0, which has every day that any year has.
+pub inline fn fold(day: Day) -> Day { day % year_size }
+
 pub proof fn days_keep_order(a: Date, b: Date) {
   claim (day_for(a) < day_for(b)) == (a < b)
   claim (day_for(a) == day_for(b)) == (a == b)
