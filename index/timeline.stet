@@ -209,6 +209,22 @@ simd fn Table.rows_at(
   })
 }
 
+// How many places there are, and where one's rows are.
+pub fn Timeline.places(self) -> Size { @sections.size }
+
+pub fn Timeline.run(self, place: Int) -> Run {
+  Run { from: @sections[place].from, to: @sections[place].to }
+}
+
+// One of a place's rows.
+pub inline fn Timeline.row(self, place: Int, position: Int) -> Row {
+  Row {
+    day: Day(@times.get(position) - @sections[place].offset),
+    species: @species.at(position),
+    sighting: @sightings.get(position),
+  }
+}
+
 // Notes where each row's species last appeared, or -1. The rows whose notes are before their place
 // are its life list.
 fn notes_of(
