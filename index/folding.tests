@@ -1,22 +1,5 @@
 import random
-
-fn sighted(year: Int, day: Int, species: u32) -> Row {
-  Row { day: Day(year * year_size + day), species, sighting: 7 }
-}
-
-fn dated_of(places: [List<Row>]) -> Timeline {
-  extent = Extent { first_day: 0, last_day: 20 * year_size, species_count: 8, largest_sighting: 7 }
-  format = Wide { order: Keys.new(extent) }
-  var all = List<Row>(), bounds: List<Int> = [0]
-  for place in places {
-    var sorted = place.sorted_by(row => (row.day, row.species))
-    sorted.dedup()
-    all.append(sorted)
-    bounds.push(all.size)
-  }
-
-  Timeline.new(format, all, bounds, extent)
-}
+import ./helpers { dated_of, sighted }
 
 fn rows_of(timeline: Timeline, place: Int) -> List<Row> {
   run = timeline.run(place)

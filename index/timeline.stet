@@ -216,6 +216,11 @@ pub fn Timeline.run(self, place: Int) -> Run {
   Run { from: @sections[place].from, to: @sections[place].to }
 }
 
+// The days that a place's rows are within.
+pub fn Timeline.days(self, place: Int) -> (Day, Day) {
+  (@sections[place].first_day, @sections[place].last_day)
+}
+
 // One of a place's rows.
 pub inline fn Timeline.row(self, place: Int, position: Int) -> Row {
   Row {

@@ -1,0 +1,33 @@
+import ../checklists { Years }
+import ./folding
+import ./helpers { dated_of, sighted }
+
+// From near the end of a year to near the start of the next.
+fn winter(years: Years? = none) -> Cycle { Cycle { start: 380, length: 13, years } }
+
+fn earliest_of(rows: List<Row>, cycle: Cycle) -> Finds {
+  dated = dated_of([[sighted(1, 381, 7)], rows])
+  History { dated, folded: folding.folded(dated, 8), place: 1 }.earliest(cycle)
+}
+
+test "the earliest day in the season wins, and then the earliest year" {
+  rows = [sighted(1, 2, 1), sighted(6, 382, 1), sighted(5, 382, 1), sighted(2, 3, 0)]
+  expect earliest_of(rows, winter(each(none, some(Years(0, 9999))))).rows
+    == [sighted(5, 382, 1), sighted(2, 3, 0)]
+  expect earliest_of(rows, winter(Years(0, 1))).rows == [sighted(1, 2, 1), sighted(2, 3, 0)]
+}
+
+test "a species that's seen every year takes a probe for each chosen year, or one for all" {
+  rows = List.filled_by(10, year => sighted(year, 381, 1))
+  expect earliest_of(rows, winter()).probes == 1
+  expect earliest_of(rows, winter(Years(2, 5))).probes == 4
+}
+
+test "a window has rows only if one is on its own days" {
+  dated = dated_of([[sighted(1, 9, 0), sighted(3, 20, 0)]])
+  history = History { dated, folded: folding.folded(dated, 8), place: 0 }
+  expect history.has_rows(Window { first: 9, last: 9, is_folded: true })
+  expect not history.has_rows(Window { first: 10, last: 19, is_folded: true })
+  expect not history.has_rows(Window { first: 9, last: 9, is_folded: false })
+  expect history.has_rows(Window { first: 9, last: sighted(1, 9, 0).day, is_folded: false })
+}
