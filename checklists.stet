@@ -9,13 +9,14 @@ import ./index/days { Day, date_for, date_of, day_for, day_of }
 import ./index/firsts { Span, first_rows }
 import ./index/given { Given, has_entry }
 import ./index/numbering { Numbering }
-import ./index/places { Places }
+import ./index/places { Folds, Places }
 import ./index/reports { Source }
 import ./index/rows { Format, Keys, Narrow, Row, Wide }
 import ./index/scan
 import ./index/search { works_within }
 import ./index/species { SpeciesSet }
 import ./index/timeline { Stretch, Timeline }
+import ./index/windows { Cycle }
 import ./succinct/range_min { moves }
 
 part seasons, index/proofs/checklists, index/proofs/secrecy

@@ -51,3 +51,44 @@ pub fn Years.new(first: Int, last: Int) -> Years fails BadYears {
 // The days from `first` to `last`, including both. If `last` comes before `first`, the season runs
 // over New Year, and belongs to the year in which it starts. With no `years`, it covers them all.
 pub data Season { first: MonthDay, last: MonthDay, years: Years? = none }
+
+// A species and the sighting that's earliest in the season, by month and day. Ties go to the
+// earliest year, and then the lowest id. `year` is that of the sighting's own date. A sensitive
+// species has neither a year nor an id, since either could lead to its site.
+pub data SeasonEntry { species: SpeciesId, first_day: MonthDay, year: Year?, sighting: SightingId? }
+
+// The entries are in order of day in the season, and then of species.
+pub data SeasonList { entries: List<SeasonEntry>, probes: Int }
+
+// An index that can be asked about seasons too. Ask `index` about periods.
+pub type Almanac { pub readonly index: Index, folds: Folds }
+
+// Builds an index as `Index.new` does, and adds what seasons need.
+pub fn Almanac.new(
+  sightings: [Sighting],
+  sensitive: [SpeciesId],
+  regions: Map<RegionId, List<SiteId>> = Map(),
+) -> Almanac {
+  index = Index.new(sightings, sensitive, regions)
+  folds = index.places.folds(regions, index.species.ids.size)
+  Almanac { index, folds }
+}
+
+// Lists each species that was seen at a place in a season, with its earliest sighting in that
+// season. The sensitive species are left out, unless two of the place's sites had other species on
+// the season's days, taking all its years together.
+pub fn Almanac.checklist(self, place: Place, season: Season) -> SeasonList fails UnknownRegion {
+  cycle = Cycle.of(season)
+  found = @index.places.find_season(@folds, place, cycle).earliest(cycle)
+  SeasonList { entries: found.rows.map(row => @index.season_entry(row)), probes: found.probes }
+}
+
+fn Index.season_entry(self, row: Row) -> SeasonEntry {
+  (date, is_sensitive) = (date_of(row.day), @is_sensitive[row.species])
+  SeasonEntry {
+    species: SpeciesId(@species.ids[row.species]),
+    first_day: MonthDay { month: date.month, day: date.day },
+    year: if is_sensitive { none } else { date.year },
+    sighting: if is_sensitive { none } else { SightingId(row.sighting) },
+  }
+}

@@ -3,17 +3,20 @@ import parallel
 import ../checklists { Period, Place, RegionId, SiteId, UnknownRegion }
 import ./best { are_valid, is_best_of, joined, joined_up_to }
 import ./by_site { BySite, holds_reports }
-import ./days { day_for, day_of }
+import ./days { day_for, day_of, year_size }
 import ./diary { Diary, accounts_for }
 import ./firsts { Span }
+import ./folding
+import ./history { History }
 import ./numbering { Numbering }
 import ./reports { Reports, Source, covers, hidden_at }
 import ./rota { Rota, Visit, Visited }
 import ./rows { Format, Row, is_in_order, rows_in }
 import ./sorting
 import ./timeline { Timeline }
+import ./windows { Cycle, Window }
 
-part proofs/places
+part folds, proofs/places
 
 // Small places share a timeline until it has about this many rows.
 const least_rows = 1 << 16
@@ -393,18 +396,7 @@ inline fn Places.stand_in(self, place: Place, period: Period) -> Int fails Unkno
     0 <= result < @members.size and stand_for(@members[result], @source, place, period)
   }
 
-  number = match place {
-    :everywhere => 0
-    :region(region) => @regions.get(region) else fail UnknownRegion { region }
-
-    // An unknown site isn't refused, since that would single out those with only sensitive birds.
-    :site(site) => match @sites.number_of(u32(site)) {
-      some(known) => @site_place(Int(known))
-      none => @empty_place()
-    }
-  }
-
-  proof finds_members(self, place, number)
+  number = @number_of(place)
   if place is :site(_) {
     proof one_site_stands(@members[number], @members[number], @source, place, period)
     return number
@@ -418,6 +410,28 @@ inline fn Places.stand_in(self, place: Place, period: Period) -> Int fails Unkno
     :at_most(site) => @site_place(Int(site))
     :nowhere => @empty_place()
   }
+}
+
+// A place's own number.
+inline fn Places.number_of(self, place: Place) -> Int fails UnknownRegion {
+  claim fails != @source.given.knows(place)
+  claim if succeeds {
+    0 <= result < @members.size and is_place(@members[result], @source, place)
+  }
+
+  number = match place {
+    :everywhere => 0
+    :region(region) => @regions.get(region) else fail UnknownRegion { region }
+
+    // An unknown site isn't refused, since that would single out those with only sensitive birds.
+    :site(site) => match @sites.number_of(u32(site)) {
+      some(known) => @site_place(Int(known))
+      none => @empty_place()
+    }
+  }
+
+  proof finds_members(self, place, number)
+  number
 }
 
 fn Places.site_place(self, site: Int) -> Int { 1 + @regions.size + site }
