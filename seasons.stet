@@ -83,6 +83,56 @@ pub fn Almanac.checklist(self, place: Place, season: Season) -> SeasonList fails
   SeasonList { entries: found.rows.map(row => @index.season_entry(row)), probes: found.probes }
 }
 
+// How many species are on a season's list.
+pub fn Almanac.count(self, place: Place, season: Season) -> Size fails UnknownRegion {
+  @checklist(place, season).entries.size
+}
+
+// One species' entry on a season's list, or none if it isn't on that list.
+pub fn Almanac.earliest(self, place: Place, season: Season, species: SpeciesId) -> SeasonEntry?
+    fails UnknownRegion {
+  @checklist(place, season).entries.first_where(entry => entry.species == species)
+}
+
+// What a list of new birds is compared with.
+pub type When = period(Period) | season(Season)
+
+// The entries of a season's list whose species aren't on another list. It takes the probes of both.
+pub fn Almanac.new_in_season(self, place: Place, season: Season, without: When) -> SeasonList
+    fails UnknownRegion {
+  (list, known) = (@checklist(place, season), @known(place, without))
+  SeasonList {
+    entries: list.entries.filter(entry => not known.species.has(entry.species)),
+    probes: list.probes + known.probes,
+  }
+}
+
+// The same, for a period's checklist.
+pub fn Almanac.new_in_period(self, place: Place, period: Period, without: When) -> Checklist
+    fails UnknownRegion {
+  (list, known) = (@index.checklist(place, period), @known(place, without))
+  Checklist {
+    entries: list.entries.filter(entry => not known.species.has(entry.species)),
+    probes: list.probes + known.probes,
+  }
+}
+
+// The species on a list, and its probes.
+data Known { species: Set<SpeciesId>, probes: Int }
+
+fn Almanac.known(self, place: Place, when: When) -> Known fails UnknownRegion {
+  match when {
+    :period(period) => {
+      list = @index.checklist(place, period)
+      Known { species: Set.of(list.entries.map(entry => entry.species)), probes: list.probes }
+    }
+    :season(season) => {
+      list = @checklist(place, season)
+      Known { species: Set.of(list.entries.map(entry => entry.species)), probes: list.probes }
+    }
+  }
+}
+
 fn Index.season_entry(self, row: Row) -> SeasonEntry {
   (date, is_sensitive) = (date_of(row.day), @is_sensitive[row.species])
   SeasonEntry {

@@ -1,7 +1,7 @@
 // What a place has at some time of year.
 import checklists {
-  Almanac, BadYears, MonthDay, NoSuchDay, Place, RegionId, Season, SeasonEntry, SeasonList,
-  Sighting, SightingId, SiteId, SpeciesId, UnknownRegion, Years,
+  Almanac, BadYears, Entry, MonthDay, NoSuchDay, Period, Place, RegionId, Season, SeasonEntry,
+  SeasonList, Sighting, SightingId, SiteId, SpeciesId, UnknownRegion, Years,
 }
 import time { Date, Year }
 
@@ -198,4 +198,56 @@ test "a site that only reported on both sides of a window isn't a second site" {
 
   winter = season((1, 12), (31, 1), each(none, some(Years(2025, 2027))))
   expect almanac.checklist(region, winter).entries == [entry(robin, 2, 12, 2025, 1)]
+}
+
+test "a count and a species' earliest day agree with the list" {
+  almanac = some_mays()
+  expect almanac.count(at_marsh, may()) == 3
+  expect almanac.earliest(at_marsh, may(), swift) == entry(swift, 3, 5, 2025, 3)
+  expect almanac.earliest(at_marsh, may(), each(wren, SpeciesId(99))) is none
+
+  shown = with_harrier([seen(harrier, 6, 5, 2026)])
+  expect shown.earliest(region, may(), harrier) == vague(harrier, 6, 5)
+  expect shown.earliest(at_marsh, may(), harrier) is none
+  expect shown.count(region, may()) == 3 and shown.count(at_marsh, may()) == 1
+}
+
+fn early_may() -> Period { Period.new(date(1, 5, 2026), date(10, 5, 2026)) }
+
+test "new birds take a season on either side or both, and each side is judged by itself" {
+  almanac = almanac_of([
+    seen(swift, 4, 5, 2024),
+    seen(robin, 2, 5, 2025),
+    seen(harrier, 6, 5, 2025),
+    seen(redwing, 10, 12, 2025),
+    seen(robin, 3, 5, 2026),
+    seen(redwing, 5, 5, 2026),
+    seen(harrier, 7, 5, 2026),
+    seen(wren, 8, 5, 2025, wood),
+  ])
+
+  (mays, december) = (may(Years(2024, 2025)), season((1, 12), (31, 12)))
+  both =
+    almanac.checklist(region, mays).probes + almanac.index.checklist(region, early_may()).probes
+  to_come = almanac.new_in_season(region, mays, without: :period(early_may()))
+  expect to_come.entries
+    == [entry(swift, 4, 5, 2024, 1), vague(harrier, 6, 5), entry(wren, 8, 5, 2025, 8)]
+  expect to_come.probes == both
+
+  strays = almanac.new_in_period(region, early_may(), without: :season(mays))
+  expect strays.entries == [Entry { species: redwing, first_date: date(5, 5, 2026), sighting: 6 }]
+  expect strays.probes == both
+
+  summer = almanac.new_in_season(region, may(), without: :season(december))
+  expect summer.entries == [entry(robin, 2, 5, 2025, 2)] + to_come.entries
+  expect summer.probes
+    == almanac.checklist(region, may()).probes + almanac.checklist(region, december).probes
+}
+
+test "every question about a season refuses an undeclared region" {
+  (almanac, unknown) = (some_mays(), Place.region(2))
+  expect almanac.count(unknown, may()) fails UnknownRegion { .. }
+  expect almanac.earliest(unknown, may(), SpeciesId(99)) fails UnknownRegion { .. }
+  expect almanac.new_in_season(unknown, may(), :season(may())) fails UnknownRegion { .. }
+  expect almanac.new_in_period(unknown, early_may(), :season(may())) fails UnknownRegion { .. }
 }
