@@ -253,11 +253,13 @@ pub proof fn moving_leaves_no_trace(index: Index, moved: Index, place: Place, pe
   lists_agree(index, moved, place, period)
 }
 
-pub fn Index.footprint(self) -> Footprint {
+pub fn Index.footprint(self) -> Footprint { footprint_of(@places.timelines, @places.rota_bits()) }
+
+fn footprint_of(timelines: [Timeline], rota_bits: Int) -> Footprint {
   Footprint {
-    rows: @places.timelines.sum(timeline => timeline.size()),
-    shape_bits: @places.timelines.sum(timeline => timeline.shape_bits()),
-    table_bits: @places.timelines.sum(timeline => timeline.table_bits()) + @places.rota_bits(),
+    rows: timelines.sum(timeline => timeline.size()),
+    shape_bits: timelines.sum(timeline => timeline.shape_bits()),
+    table_bits: timelines.sum(timeline => timeline.table_bits()) + rota_bits,
   }
 }
 

@@ -133,6 +133,16 @@ fn Almanac.known(self, place: Place, when: When) -> Known fails UnknownRegion {
   }
 }
 
+// The size of the index and of what seasons add to it, together.
+pub fn Almanac.footprint(self) -> Footprint {
+  (dated, folded) = (@index.footprint(), footprint_of(@folds.timelines, @folds.rota_bits()))
+  Footprint {
+    rows: dated.rows + folded.rows,
+    shape_bits: dated.shape_bits + folded.shape_bits,
+    table_bits: dated.table_bits + folded.table_bits,
+  }
+}
+
 fn Index.season_entry(self, row: Row) -> SeasonEntry {
   (date, is_sensitive) = (date_of(row.day), @is_sensitive[row.species])
   SeasonEntry {

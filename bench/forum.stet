@@ -1,5 +1,8 @@
 // Makes up a forum's sightings, at any scale. A few sites are busy, and a few birds are common.
-import checklists { Index, Period, Place, RegionId, Sighting, SightingId, SiteId, SpeciesId }
+import checklists {
+  Almanac, Index, MonthDay, Period, Place, RegionId, Season, Sighting, SightingId, SiteId,
+  SpeciesId, Years,
+}
 import random { Rng }
 import time { Date }
 
@@ -22,13 +25,16 @@ pub fn sightings(count: Size) -> List<Sighting> {
   })
 }
 
-pub fn index_of(all: [Sighting]) -> Index {
+pub fn index_of(all: [Sighting]) -> Index { Index.new(all, sensitive, all_regions()) }
+pub fn almanac_of(all: [Sighting]) -> Almanac { Almanac.new(all, sensitive, all_regions()) }
+
+fn all_regions() -> Map<RegionId, List<SiteId>> {
   var regions = Map<RegionId, List<SiteId>>()
   for site in 0..site_count {
     regions.get_or_insert(region_of(SiteId(site)), []).push(SiteId(site))
   }
 
-  Index.new(all, sensitive, regions)
+  regions
 }
 
 pub type Scope = site | region | everywhere
@@ -44,6 +50,16 @@ pub fn some_place(edit rng: Rng, scope: Scope) -> Place {
 pub fn some_period(edit rng: Rng, days: Int) -> Period {
   first = rng.between(0, day_count - days)
   Period.new(day(first), day(first + days - 1)) catch _ { panic("a period has at least one day") }
+}
+
+// A season of about this many days, which may run over New Year.
+pub fn some_season(edit rng: Rng, days: Int, years: Years?) -> Season {
+  period = some_period(edit rng, days)
+  Season { first: month_day(period.first), last: month_day(period.last), years }
+}
+
+pub fn month_day(date: Date) -> MonthDay {
+  MonthDay.new(date.month, date.day) catch _ { panic("a date's day is in some year") }
 }
 
 pub fn year_before(period: Period) -> Period {

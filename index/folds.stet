@@ -91,3 +91,5 @@ fn Places.history(self, folds: Folds, number: Int) -> History {
     place: address.section,
   }
 }
+
+pub fn Folds.rota_bits(self) -> Int { @rotas.sum(rota => rota.bits()) }
