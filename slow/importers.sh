@@ -20,7 +20,7 @@ test "$(out/main)" = "species 10 on 2026-05-02"
 borrow() { sed 's|^import checklists|import birds/checklists|' "$package/bench/$1.stet"; }
 
 borrow forum > src/forum.stet
-for program in load main; do
+for program in load main seasons; do
   borrow $program > src/main.stet
   stet release
 done

@@ -1,6 +1,9 @@
 // Indexes forums that are large enough to be built in many parts, and checks their answers against
 // a scan of all the sightings.
-import checklists { Entry, Index, Period, Place, RegionId, Sighting, SightingId, SiteId, SpeciesId }
+import checklists {
+  Almanac, Entry, Index, Period, Place, RegionId, Season, SeasonEntry, Sighting, SightingId, SiteId,
+  SpeciesId, Years,
+}
 import random { Rng }
 import ../bench/forum
 
@@ -56,6 +59,8 @@ fn check(sightings: [Sighting], edit rng: Rng) {
       check_answers(sightings, index, place, forum.some_period(edit rng, days))
     }
   }
+
+  check_seasons(sightings, size.shape_bits + size.table_bits)
 }
 
 fn check_answers(sightings: [Sighting], index: Index, place: Place, period: Period) {
@@ -81,13 +86,7 @@ fn check_answers(sightings: [Sighting], index: Index, place: Place, period: Peri
 fn scan(sightings: [Sighting], place: Place, period: Period) -> List<Entry> {
   var earliest = Map<SpeciesId, Sighting>(), ordinary_sites = Set<SiteId>()
   for sighting in sightings {
-    is_there = match place {
-      :site(site) => sighting.site == site
-      :region(region) => forum.region_of(sighting.site) == region
-      :everywhere => true
-    }
-
-    if is_there and period.first <= sighting.date <= period.last {
+    if is_at(sighting, place) and period.first <= sighting.date <= period.last {
       if not forum.sensitive.has(sighting.species) { ordinary_sites.add(sighting.site) }
       edit best = earliest.get_or_insert(sighting.species, sighting)
       if (sighting.date, sighting.id) < (best.date, best.id) { best = sighting }
@@ -103,4 +102,81 @@ fn scan(sightings: [Sighting], place: Place, period: Period) -> List<Entry> {
     first_date: first.date,
     sighting: if forum.sensitive.has(first.species) { none } else { first.id },
   })
+}
+
+fn is_at(sighting: Sighting, place: Place) -> Bool {
+  match place {
+    :site(site) => sighting.site == site
+    :region(region) => forum.region_of(sighting.site) == region
+    :everywhere => true
+  }
+}
+
+fn check_seasons(sightings: [Sighting], index_bits: Int) {
+  var rng = random.new(4)
+  almanac = forum.almanac_of(sightings)
+  size = almanac.footprint()
+  if size.shape_bits >= 4 * size.rows { panic("an almanac's shape takes four bits or more a row") }
+  if size.shape_bits + size.table_bits > 3 * index_bits { panic("seasons take too much room") }
+
+  choices: List<Years?> = [none, Years(2005, 2012)]
+  for years in choices {
+    for days in [1, 30, 300] {
+      other = forum.some_place(edit rng, :site)
+      for place in [:site(0), other, forum.some_place(edit rng, :region), :everywhere] {
+        check_season(sightings, almanac, place, forum.some_season(edit rng, days, years))
+      }
+    }
+  }
+}
+
+fn check_season(sightings: [Sighting], almanac: Almanac, place: Place, season: Season) {
+  first = (season.first.month, season.first.day)
+  last = (season.last.month, season.last.day)
+  question = "{place} from {first} to {last}"
+  expected = scan_season(sightings, place, season)
+  list = almanac.checklist(place, season)
+  if list.entries != expected { panic("wrong list for {question}") }
+
+  parts = if season.years is some(years) {
+    years.last - years.first + 1
+  } else {
+    1 + Int(last < first)
+  }
+
+  if list.probes > 2 * parts * expected.size { panic("too many probes for {question}") }
+}
+
+fn scan_season(sightings: [Sighting], place: Place, season: Season) -> List<SeasonEntry> {
+  last = order_in(season, season.last.month, season.last.day)
+  var earliest = Map<SpeciesId, Sighting>(), ordinary_sites = Set<SiteId>()
+  for sighting in sightings {
+    order = order_in(season, sighting.date.month, sighting.date.day)
+    year = sighting.date.year - order.0
+    is_chosen = if season.years is some(years) { years.first <= year <= years.last } else { true }
+    if is_at(sighting, place) and order <= last and is_chosen {
+      if not forum.sensitive.has(sighting.species) { ordinary_sites.add(sighting.site) }
+      edit best = earliest.get_or_insert(sighting.species, sighting)
+      best_order = order_in(season, best.date.month, best.date.day)
+      if (order, sighting.date, sighting.id) < (best_order, best.date, best.id) { best = sighting }
+    }
+  }
+
+  if ordinary_sites.size < 2 {
+    earliest.retain((species, _) => not forum.sensitive.has(species))
+  }
+
+  var firsts = earliest.values()
+  firsts.sort_by(first => (order_in(season, first.date.month, first.date.day), first.species))
+  firsts.map(first => SeasonEntry {
+    species: first.species,
+    first_day: forum.month_day(first.date),
+    year: if forum.sensitive.has(first.species) { none } else { first.date.year },
+    sighting: if forum.sensitive.has(first.species) { none } else { first.id },
+  })
+}
+
+// How many New Years come between a season's start and a day, and then that day.
+fn order_in(season: Season, month: Int, day: Int) -> (Int, Int, Int) {
+  (Int((month, day) < (season.first.month, season.first.day)), month, day)
 }

@@ -1,0 +1,90 @@
+// Asks about seasons over two thousand years, and checks that it's no slower than over four.
+import checklists {
+  Almanac, MonthDay, Period, Place, RegionId, Season, Sighting, SightingId, SiteId, SpeciesId,
+}
+import time { Date }
+
+type Question = checklist | count | earliest | new_in_season | new_in_period
+
+// A search of each year would take hundreds of times as long. The rest is for a busy machine.
+const most_slowdown = 5
+
+const region = Place.region(1)
+const robin = SpeciesId(10)
+const harrier = SpeciesId(11)
+const wren = SpeciesId(12)
+const swift = SpeciesId(14)
+
+fn main() {
+  may = Season { first: MonthDay(5, 1), last: MonthDay(5, 31) }
+  winter = Season { first: MonthDay(11, 1), last: MonthDay(2, 28) }
+  (short, long) = (daily_from(2996, wren), daily_from(1000, wren))
+  expect_list(long, may, ["10 1000-5-1", "12 1000-5-1", "14 2999-5-31"], most_probes: 6)
+  expect_list(long, winter, ["10 1000-11-1", "12 1000-11-1"], most_probes: 8)
+  for season in [may, winter] { compare(short, long, season) }
+
+  // Here the wood has only a sensitive bird, which is withheld.
+  (short_nest, long_nest) = (daily_from(2996, harrier), daily_from(1000, harrier))
+  expect_list(long_nest, winter, ["10 1000-11-1"], most_probes: 4)
+  compare(short_nest, long_nest, winter)
+}
+
+fn date(year: Int, month: Int, day: Int) -> Date { Date.of(year, month, day) else panic("no date") }
+
+// The marsh has a robin every day, and the wood has another bird. The marsh has one swift too.
+fn daily_from(year: Int, in_the_wood: SpeciesId) -> Almanac {
+  var sightings = List<Sighting>()
+  for day in date(year, 1, 1).through(date(2999, 12, 31)) {
+    add(edit sightings, 1, robin, day)
+    add(edit sightings, 2, in_the_wood, day)
+  }
+
+  add(edit sightings, 1, swift, date(2999, 5, 31))
+  Almanac.new(sightings, [harrier], Map.of_pairs([(RegionId(1), [SiteId(1), SiteId(2)])]))
+}
+
+fn add(edit sightings: List<Sighting>, site: SiteId, species: SpeciesId, day: Date) {
+  sightings.push(Sighting { id: SightingId(sightings.size + 1), site, species, date: day })
+}
+
+fn expect_list(almanac: Almanac, season: Season, expected: List<Text>, most_probes: Int) {
+  list = almanac.checklist(region, season)
+  lines = list.entries.map(entry => {
+    "{entry.species} {entry.year else -1}-{entry.first_day.month}-{entry.first_day.day}"
+  })
+
+  if lines != expected { panic("expected {expected}, and got {lines}") }
+  if list.probes > most_probes { panic("{expected} took {list.probes} probes") }
+}
+
+fn compare(short: Almanac, long: Almanac, season: Season) {
+  for question in Question.all {
+    // The best of many tries, taken in turn, isn't thrown off by what else the machine is doing.
+    var quick = time_of(short, season, question), slow = time_of(long, season, question)
+    for _ in 0..100 {
+      quick = min(quick, time_of(short, season, question))
+      slow = min(slow, time_of(long, season, question))
+    }
+
+    Log.line("from month {season.first.month}, {question}: {quick} and {slow}")
+    if slow > quick * most_slowdown { panic("{question} slows down with the years") }
+  }
+}
+
+fn time_of(almanac: Almanac, season: Season, question: Question) -> Duration {
+  week = Period.new(date(2998, 7, 1), date(2998, 7, 7))
+  start = Clock.monotonic()
+  for _ in 0..100 {
+    is_right = match question {
+      :checklist => almanac.checklist(region, season).entries.size > 0
+      :count => almanac.count(region, season) > 0
+      :earliest => almanac.earliest(region, season, robin) is not none
+      :new_in_season => almanac.new_in_season(region, season, :period(week)).entries.size <= 1
+      :new_in_period => almanac.new_in_period(region, week, :season(season)).entries.size == 0
+    }
+
+    if not is_right { panic("wrong answer to {question}") }
+  }
+
+  Clock.monotonic() - start
+}
