@@ -4,13 +4,46 @@
 // A place keeps one folded row for each species on each day of the year. Its `sighting` is the
 // position of a row in the *dated* timeline that it was folded from. Those are in order of date, so
 // the lowest, which is the one that sorting keeps, has the earliest year.
+import ../succinct/packed { Number }
+import ./best { are_valid, is_best_of }
 import ./days { Day, fold, year_size }
-import ./rows { Extent, Format, Keys, Narrow, Row, Wide }
+import ./firsts { Span }
+import ./reports { covers }
+import ./rows { Extent, Format, Keys, Narrow, Row, Wide, is_in_order, rows_in }
 import ./sorting
 import ./timeline { Timeline }
 
+// What a dated row is folded to.
+pub spec fn folded_row(dated: [Row], at: Int) -> Row {
+  require 0 <= at < dated.size
+
+  Row { day: fold(dated[at].day), species: dated[at].species, sighting: Number.of(at) else 0 }
+}
+
+// Some rows are in order, and lead to a span's first row of each species on each day of the year.
+pub spec fn is_fold(rows: [Row], dated: Span) -> Bool {
+  opaque
+
+  is_in_order(rows, 0, rows.size)
+    and 0 <= dated.from <= dated.to <= dated.rows.size
+    and (every row in rows {
+      dated.from <= row.sighting < dated.to and row == folded_row(dated.rows, row.sighting)
+    })
+    and every at in dated.from..dated.to {
+      any row in rows { covers(row, folded_row(dated.rows, at)) }
+    }
+}
+
+pub spec fn is_fold_of(timeline: Timeline, dated: Timeline) -> Bool {
+  timeline.place_count() == dated.place_count() and every place in 0..dated.place_count() {
+    is_fold(timeline.rows_of(place), dated.span(place))
+  }
+}
+
 // The folded timeline has the same places, with the same numbers.
 pub fn folded(dated: Timeline, species_count: Size) -> Timeline {
+  claim is_fold_of(result, dated)
+
   extent = Extent {
     first_day: 0,
     last_day: year_size - 1,
@@ -24,27 +57,117 @@ pub fn folded(dated: Timeline, species_count: Size) -> Timeline {
   }
 }
 
+// A format can hold any folded row of a timeline.
+spec fn has_room<F: Format>(format: F, dated: Timeline, species_count: Size) -> Bool {
+  every row: Row {
+    if row.day < year_size and row.species < species_count and row.sighting <= dated.rows.size {
+      format.fits(row)
+    }
+  }
+}
+
 fn folded_as<F: Format>(format: F, dated: Timeline, extent: Extent) -> Timeline {
+  proved require has_room(format, dated, extent.species_count)
+  claim is_fold_of(result, dated)
+
   var all = List<F.Record>(), bounds: List<Int> = [0]
   for place in 0..dated.places() {
-    all.append(best_of(format, records_of(format, dated, place)))
+    invariant bounds.size == place + 1 and bounds[0] == 0 and bounds[place] == all.size
+    invariant every done in 0..place {
+      0 <= bounds[done] <= bounds[done + 1] <= all.size
+        and is_fold(rows_in(format, all)[bounds[done]..bounds[done + 1]], dated.span(done))
+    }
+
+    spec before = rows_in(format, all)
+    records = folded_place(format, dated, place, extent.species_count)
+    all.extend(records)
+    prove rows_in(format, all)[before.size..] == rows_in(format, records)
+    prove every done in 0..place {
+      rows_in(format, all)[bounds[done]..bounds[done + 1]] == before[bounds[done]..bounds[done + 1]]
+    }
+
     bounds.push(all.size)
+  }
+
+  prove every place in 0..dated.place_count() {
+    is_in_order(rows_in(format, all), bounds[place], bounds[place + 1])
+  } by {
+    fold_is_in_order(rows_in(format, all), bounds[place], bounds[place + 1], dated.span(place))
   }
 
   Timeline.new(format, all, bounds, extent)
 }
 
-// A record for each of a place's dated rows.
-simd fn records_of<F: Format>(format: F, dated: Timeline, place: Int) -> List<F.Record> {
+fn folded_place<F: Format>(
+  format: F,
+  dated: Timeline,
+  place: Int,
+  species_count: Size,
+) -> List<F.Record> {
+  proved require has_room(format, dated, species_count) and 0 <= place < dated.place_count()
+  claim is_fold(rows_in(format, result), dated.span(place))
+
+  records = records_of(format, dated, place, species_count)
+  proof best.one_piece(records)
+  proof reports.valid_keys_are_short(format, records)
+  var kept = List.filled(records.size, format.blank())
+  kept.truncate(sorting.sort_into(format, [records[..]], format.keys().bits, edit kept))
+  proof best_are_fold(format, kept, records, dated.span(place))
+  kept
+}
+
+// There's a record for each of a span's rows, in the same order.
+spec fn are_records<F: Format>(format: F, records: [F.Record], dated: Span) -> Bool {
+  0 <= dated.from <= dated.to <= min(dated.rows.size, Int.max_value())
+    and records.size == dated.to - dated.from
+    and are_valid(format, records)
+    and every at, record in records {
+      format.meaning(record) == folded_row(dated.rows, dated.from + at)
+    }
+}
+
+simd fn records_of<F: Format>(
+  format: F,
+  dated: Timeline,
+  place: Int,
+  species_count: Size,
+) -> List<F.Record> {
+  proved require has_room(format, dated, species_count) and 0 <= place < dated.place_count()
+  claim are_records(format, result, dated.span(place))
+
   run = dated.run(place)
   List.filled_by(run.to - run.from, at => {
-    row = dated.row(place, run.from + at)
-    format.record(Row { day: fold(row.day), species: row.species, sighting: run.from + at })
+    format.record(folded_at(dated, place, run.from + at, species_count))
   })
 }
 
-fn best_of<F: Format>(format: F, records: [F.Record]) -> List<F.Record> {
-  var kept = List.filled(records.size, format.blank())
-  kept.truncate(sorting.sort_into(format, [records], format.keys().bits, edit kept))
-  kept
+inline fn folded_at(dated: Timeline, place: Int, at: Int, species_count: Size) -> Row {
+  proved require 0 <= place < dated.place_count()
+    and dated.span(place).from <= at < dated.span(place).to
+  claim 0 <= at < dated.rows.size and result == folded_row(dated.rows, at)
+  claim result.day < year_size and result.species < species_count and result.sighting == at
+
+  row = dated.row(place, at)
+  if row.species >= species_count { panic("a species' number is below the count") }
+  Row { day: fold(row.day), species: row.species, sighting: at }
+}
+
+proof fn best_are_fold<F: Format>(format: F, kept: [F.Record], records: [F.Record], dated: Span) {
+  require are_records(format, records, dated), is_best_of(format, kept, records)
+  claim is_fold(rows_in(format, kept), dated)
+
+  reports.best_rows(format, kept, records)
+  prove every at in dated.from..dated.to {
+    format.meaning(records[at - dated.from]) == folded_row(dated.rows, at)
+  }
+
+  unfold is_fold(rows_in(format, kept), dated)
+}
+
+proof fn fold_is_in_order(rows: [Row], from: Int, to: Int, dated: Span) {
+  require 0 <= from <= to <= rows.size, is_fold(rows[from..to], dated)
+  claim is_in_order(rows, from, to)
+
+  unfold is_fold(rows[from..to], dated)
+  prove every at in from..to { rows[from..to][at - from] == rows[at] }
 }

@@ -60,6 +60,10 @@ pub spec fn Timeline.span(self, place: Int) -> Span {
   @sections[place].span(@rows)
 }
 
+pub spec fn Timeline.rows_of(self, place: Int) -> [Row] {
+  if 0 <= place < @place_count() { @rows[@span(place).from..@span(place).to] } else { [] }
+}
+
 // Indexes the rows of some places, which are numbered from 0. Each place's rows are in order, and
 // run from one of the bounds up to the next.
 pub fn Timeline.new<F: Format>(
@@ -210,19 +214,33 @@ simd fn Table.rows_at(
 }
 
 // How many places there are, and where one's rows are.
-pub fn Timeline.places(self) -> Size { @sections.size }
+pub fn Timeline.places(self) -> Size {
+  claim result == @place_count()
+
+  @sections.size
+}
 
 pub fn Timeline.run(self, place: Int) -> Run {
+  claim 0 <= place < @place_count()
+  claim result.from == @span(place).from and result.to == @span(place).to
+  claim is_in_order(@rows, result.from, result.to)
+
   Run { from: @sections[place].from, to: @sections[place].to }
 }
 
 // The days that a place's rows are within.
 pub fn Timeline.days(self, place: Int) -> (Day, Day) {
+  claim 0 <= place < @place_count()
+  claim every row in @rows_of(place) { result.0 <= row.day <= result.1 }
+
   (@sections[place].first_day, @sections[place].last_day)
 }
 
 // One of a place's rows.
 pub inline fn Timeline.row(self, place: Int, position: Int) -> Row {
+  proved require 0 <= place < @place_count() and @span(place).from <= position < @span(place).to
+  claim position < @rows.size and result == @rows[position]
+
   Row {
     day: Day(@times.get(position) - @sections[place].offset),
     species: @species.at(position),

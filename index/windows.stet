@@ -6,6 +6,13 @@ import ./days { Day, fold, year_size }
 // The days from one to another, including both. If they're folded, it has those of every year.
 pub data Window { first: Day, last: Day, is_folded: Bool } where first <= last
 
+// A day's number in the timeline that a window is for.
+pub spec fn Window.key(self, day: Day) -> Day {
+  if @is_folded { fold(day) } else { day }
+}
+
+pub spec fn Window.has(self, day: Day) -> Bool { @first <= @key(day) <= @last }
+
 // A number within one year.
 type Offset = Int where 0 <= it < year_size
 
@@ -25,9 +32,46 @@ pub inline fn Cycle.rank(self, day: Day) -> Offset {
   (Int(fold(day)) + year_size - @start) % year_size
 }
 
+pub spec fn Cycle.has(self, day: Day) -> Bool {
+  @rank(day) <= @length
+    and if @years is some(years) {
+      years.first * year_size + @start <= day <= years.last * year_size + @start + @length
+    } else {
+      true
+    }
+}
+
+// A window has only days of the season, and has them in the season's order.
+pub spec fn Cycle.is_window(self, window: Window) -> Bool {
+  opaque
+
+  window.is_folded == (@years is none) and every day: Day {
+    if window.has(day) {
+      @has(day) and @rank(day) - @rank(window.first) == Int(window.key(day)) - window.first
+    }
+  }
+}
+
+pub spec fn is_in(windows: [Window], day: Day) -> Bool {
+  any window in windows { window.has(day) }
+}
+
+pub spec fn Cycle.most_windows(self) -> Int {
+  if @years is some(years) {
+    years.last - years.first + 1
+  } else {
+    1 + Int(@start + @length >= year_size)
+  }
+}
+
 // Over every year, a season is one folded window, or two over New Year. Otherwise it has one for
 // each year, apart from those that are well before `first` or after `last`.
 pub fn Cycle.windows(self, first: Day, last: Day) -> List<Window> {
+  claim result.size <= @most_windows() and every window in result { @is_window(window) }
+  claim every day: Day {
+    if first <= day <= last and @has(day) { is_in(result, day) }
+  }
+
   end = @start + @length
   years = @years else {
     if end < year_size { return [folded(@start, end)] }
@@ -37,7 +81,15 @@ pub fn Cycle.windows(self, first: Day, last: Day) -> List<Window> {
   // The season that has `first` may have started in the year before.
   from = max(years.first, Int(first) / year_size - 1)
   to = min(years.last, Int(last) / year_size) + 1
-  List.filled_by(max(to - from, 0), i => @in_year(from + i))
+  windows = List.filled_by(max(to - from, 0), i => @in_year(from + i))
+  prove every day: Day {
+    if first <= day <= last and @has(day) {
+      from <= (Int(day) - @start) / year_size < to
+        and windows[(Int(day) - @start) / year_size - from].has(day)
+    }
+  }
+
+  windows
 }
 
 fn folded(first: Offset, last: Offset) -> Window {
