@@ -1,55 +1,152 @@
 // Finds the row of each species that's earliest in a season, by searching the season's windows.
-import ./rows { Row }
+import ../succinct/range_min { moves }
+import ./days { Day }
+import ./firsts { Span, first_rows, is_period }
+import ./folding { folded_row, is_fold, is_fold_of }
+import ./rows { Row, is_in_order }
+import ./search
 import ./timeline { Timeline }
-import ./windows { Cycle, Window }
+import ./windows { Cycle, Window, is_in }
+
+part proofs/history
 
 // One place's rows, both by date and folded.
 pub data History { dated: read Timeline, folded: read Timeline, place: Int }
+
+pub spec fn History.is_valid(self) -> Bool {
+  0 <= @place < @dated.place_count() and is_fold_of(@folded, @dated)
+}
+
+pub spec fn History.rows(self) -> [Row] { @dated.rows_of(@place) }
 
 // Some dated rows, each of a different species, and the probes that it took to find them.
 pub data Finds { rows: List<Row>, probes: Int }
 
 // The windows in which the place may have rows.
 pub fn History.windows(self, cycle: Cycle) -> List<Window> {
+  claim result.size <= cycle.most_windows() and every window in result { cycle.is_window(window) }
+  claim every row in @rows() {
+    if cycle.has(row.day) { is_in(result, row.day) }
+  }
+
   (first, last) = @dated.days(@place)
   cycle.windows(first, last)
 }
 
 // Whether the place has any row in a window. This takes no probes.
 pub fn History.has_rows(self, window: Window) -> Bool {
+  proved require @is_valid()
+  claim result == any row in @rows() { window.has(row.day) }
+
   timeline = if window.is_folded { @folded } else { @dated }
   stretch = timeline.stretch(@place, window.first, window.last)
+  proof {
+    period_has_rows(timeline.span(@place), stretch.from, stretch.to, window.first, window.last)
+    if window.is_folded {
+      fold_has_days(@folded.rows_of(@place), @dated.span(@place), window)
+    }
+  }
+
   stretch.from < stretch.to
+}
+
+// One day is earlier in a season than another, or is the same day of a year that's no later.
+pub spec fn is_no_later(cycle: Cycle, day: Day, other: Day) -> Bool {
+  cycle.rank(day) < cycle.rank(other) or (cycle.rank(day) == cycle.rank(other) and day <= other)
+}
+
+// Of a place's rows, these are each species' earliest in a season, in the order of its list.
+pub spec fn are_earliest(found: [Row], rows: [Row], cycle: Cycle) -> Bool {
+  opaque
+
+  (every row in found { rows.has(row) and cycle.has(row.day) })
+    and (every other in rows {
+      if cycle.has(other.day) {
+        any row in found {
+          row.species == other.species and is_no_later(cycle, row.day, other.day)
+        }
+      }
+    })
+    and every at, row in found {
+      every earlier in found[..at] {
+        earlier.species != row.species
+          and (cycle.rank(earlier.day) < cycle.rank(row.day)
+            or (cycle.rank(earlier.day) == cycle.rank(row.day) and earlier.species < row.species))
+      }
+    }
+}
+
+// Some searches have looked at no more rows than this many probes, and have made only a few moves
+// through the shape for each.
+pub spec fn searches_within(searches: Int, probes: Int) -> Bool {
+  search.probe.calls.size <= probes and moves() <= 3 * probes + 2 * searches
 }
 
 // Each species' earliest row in a season, in order of day in the season and then of species.
 pub fn History.earliest(self, cycle: Cycle) -> Finds {
+  proved require @is_valid()
+  claim are_earliest(result.rows, @rows(), cycle)
+  claim result.rows.size <= result.probes <= 2 * result.rows.size * cycle.most_windows()
+  claim if succeeds { searches_within(cycle.most_windows(), result.probes) }
+
   var best = Map<u32, Row>(), probes = 0
-  for window in @windows(cycle) {
+  searched = @windows(cycle)
+  for done, window in searched {
+    invariant are_best(best, @rows(), searched[..done], cycle)
+    invariant best.size <= probes <= 2 * best.size * done
+    invariant searches_within(done, probes)
+
+    spec before = best
     found = @firsts(window)
     keep_earliest(edit best, found.rows, cycle)
+    proof {
+      adds_window(before, best, found.rows, @rows(), searched[..done], window, cycle)
+      pigeonhole(found.rows, row => row.species, best.keys())
+    }
+
     probes += found.probes
   }
 
   var rows = best.values()
   rows.sort_by(row => (cycle.rank(row.day), row.species))
+  proof best_are_earliest(best, rows, @rows(), searched, cycle)
   Finds { rows, probes }
 }
 
 // Each species' first row in a window.
 fn History.firsts(self, window: Window) -> Finds {
-  if window.is_folded {
-    listing = @folded.listing(@folded.stretch(@place, window.first, window.last))
-    rows = listing.rows().map(row => @dated.row(@place, row.sighting))
-    return Finds { rows, probes: listing.probes }
+  proved require @is_valid()
+  claim are_firsts(result.rows, @rows(), window)
+  claim result.rows.size <= result.probes <= 2 * result.rows.size
+  claim if succeeds { search.works_within(result.probes) }
+
+  timeline = if window.is_folded { @folded } else { @dated }
+  stretch = timeline.stretch(@place, window.first, window.last)
+  listing = timeline.listing(stretch)
+  proof {
+    firsts.two_probes_each(timeline.rows, stretch.from, stretch.to)
+    lists_firsts(timeline.span(@place), stretch.from, stretch.to, window.first, window.last)
   }
 
-  listing = @dated.listing(@dated.stretch(@place, window.first, window.last))
-  Finds { rows: listing.rows(), probes: listing.probes }
+  if not window.is_folded {
+    return Finds { rows: listing.rows(), probes: listing.probes }
+  }
+
+  proof unfolds_firsts(listing.listed(), @folded.rows_of(@place), @dated.span(@place), window)
+  Finds {
+    rows: listing.rows().map(row => @dated.row(@place, row.sighting)),
+    probes: listing.probes,
+  }
 }
 
 fn keep_earliest(edit best: Map<u32, Row>, rows: [Row], cycle: Cycle) {
-  for row in rows {
+  claim are_kept(old best, best, rows, cycle)
+  claim old best.size <= best.size <= old best.size + rows.size
+
+  for done, row in rows {
+    invariant are_kept(old best, best, rows[..done], cycle)
+    invariant old best.size <= best.size <= old best.size + done
+
     edit kept = best.get_or_insert(row.species, row)
     if (cycle.rank(row.day), row.day) < (cycle.rank(kept.day), kept.day) { kept = row }
   }

@@ -1,0 +1,165 @@
+// Why the first rows of a season's windows have its earliest ones.
+part of history
+
+// Of a place's rows, these are each species' first in a window.
+spec fn are_firsts(found: [Row], rows: [Row], window: Window) -> Bool {
+  found.all_distinct(row => row.species)
+    and (every row in found { rows.has(row) and window.has(row.day) })
+    and every other in rows {
+      if window.has(other.day) {
+        any row in found {
+          row.species == other.species and leads(window, row.day, other.day)
+        }
+      }
+    }
+}
+
+// One day is earlier in a window than another, or is the same day of a year that's no later.
+spec fn leads(window: Window, day: Day, other: Day) -> Bool {
+  window.key(day) < window.key(other) or (window.key(day) == window.key(other) and day <= other)
+}
+
+proof fn period_has_rows(span: Span, from: Int, to: Int, first: Day, last: Day) {
+  require is_period(span, from, to, first, last)
+
+  spec rows = span.rows[span.from..span.to]
+
+  claim (from < to) == any row in rows { first <= row.day <= last }
+
+  prove every at in span.from..span.to { rows[at - span.from] == span.rows[at] }
+  prove if from < to { first <= rows[from - span.from].day <= last }
+}
+
+proof fn fold_has_days(folded: [Row], dated: Span, window: Window) {
+  require window.is_folded, is_fold(folded, dated)
+  claim 0 <= dated.from <= dated.to <= dated.rows.size
+  claim (any row in folded { window.first <= row.day <= window.last })
+    == any row in dated.rows[dated.from..dated.to] { window.has(row.day) }
+
+  unfold is_fold(folded, dated)
+  prove every at in dated.from..dated.to {
+    dated.rows[dated.from..dated.to][at - dated.from] == dated.rows[at]
+  }
+}
+
+proof fn lists_firsts(span: Span, from: Int, to: Int, first: Day, last: Day) {
+  require first <= last, is_period(span, from, to, first, last)
+
+  spec (found, rows) = (first_rows(span.rows, from, to), span.rows[span.from..span.to])
+
+  claim are_firsts(found, rows, Window { first, last, is_folded: false })
+
+  positions = firsts.firsts(span.rows, from, to)
+  prove every at in span.from..span.to { rows[at - span.from] == span.rows[at] }
+  prove every at, row in found {
+    every earlier in 0..at { found[earlier].species != row.species }
+  } by {
+    firsts.firsts_rise(span.rows, from, to, earlier, at)
+    firsts.firsts_differ(span.rows, from, positions[earlier], positions[at])
+  }
+
+  prove every at in from..to {
+    any row in found {
+      row.species == span.rows[at].species and row.day <= span.rows[at].day
+    }
+  } by {
+    firsts.first_is_listed(span.rows, from, to, firsts.first_like(span.rows, from, at))
+  }
+}
+
+// The first folded rows lead to the first dated ones.
+proof fn unfolds_firsts(found: [Row], folded: [Row], dated: Span, window: Window) {
+  require window.is_folded, is_fold(folded, dated), is_in_order(dated.rows, dated.from, dated.to)
+  require are_firsts(found, folded, Window { ..window, is_folded: false })
+
+  spec rows = dated.rows[dated.from..dated.to]
+
+  claim every row in found { dated.from <= row.sighting < dated.to }
+  claim are_firsts(found.map(row => dated.rows[row.sighting]), rows, window)
+
+  unfold is_fold(folded, dated)
+  prove every row in found {
+    dated.from <= row.sighting < dated.to and row == folded_row(dated.rows, row.sighting)
+  }
+
+  unfolded = found.map(row => dated.rows[row.sighting])
+  prove every at in dated.from..dated.to { rows[at - dated.from] == dated.rows[at] }
+  prove unfolded.all_distinct(row => row.species)
+  prove every row in unfolded { rows.has(row) and window.has(row.day) }
+  prove every at in dated.from..dated.to {
+    if window.has(dated.rows[at].day) {
+      any row in found {
+        row.species == dated.rows[at].species
+          and leads(window, dated.rows[row.sighting].day, dated.rows[at].day)
+      }
+    }
+  }
+}
+
+// Each species keeps the earliest of the row that it had and its new ones.
+spec fn are_kept(before: Map<u32, Row>, best: Map<u32, Row>, rows: [Row], cycle: Cycle) -> Bool {
+  (every species, row in best {
+    before.get(species) == row or (row.species == species and rows.has(row))
+  })
+    and (every species, row in before {
+      best.get(species) is some(kept) and is_no_later(cycle, kept.day, row.day)
+    })
+    and every row in rows {
+      best.get(row.species) is some(kept) and is_no_later(cycle, kept.day, row.day)
+    }
+}
+
+// Each species has a row in the season, which is no later than any of its rows in some windows.
+spec fn are_best(best: Map<u32, Row>, rows: [Row], windows: [Window], cycle: Cycle) -> Bool {
+  (every species, row in best {
+    row.species == species and rows.has(row) and cycle.has(row.day)
+  })
+    and every row in rows {
+      if is_in(windows, row.day) {
+        best.get(row.species) is some(kept) and is_no_later(cycle, kept.day, row.day)
+      }
+    }
+}
+
+proof fn adds_window(
+  before: Map<u32, Row>,
+  best: Map<u32, Row>,
+  found: [Row],
+  rows: [Row],
+  windows: [Window],
+  window: Window,
+  cycle: Cycle,
+) {
+  require are_best(before, rows, windows, cycle), are_kept(before, best, found, cycle)
+  require cycle.is_window(window), are_firsts(found, rows, window)
+  claim are_best(best, rows, windows + [window], cycle)
+
+  unfold cycle.is_window(window)
+}
+
+proof fn best_are_earliest(
+  best: Map<u32, Row>,
+  found: [Row],
+  rows: [Row],
+  windows: [Window],
+  cycle: Cycle,
+) {
+  require are_best(best, rows, windows, cycle), is_permutation(found, best.values())
+  require every row in rows {
+    if cycle.has(row.day) { is_in(windows, row.day) }
+  }
+
+  require every at, row in found {
+    every earlier in found[..at] {
+      cycle.rank(earlier.day) < cycle.rank(row.day)
+        or (cycle.rank(earlier.day) == cycle.rank(row.day) and earlier.species <= row.species)
+    }
+  }
+
+  claim are_earliest(found, rows, cycle) and found.size == best.size
+
+  prove best.values().all_distinct(row => row.species)
+  prove found.all_distinct(row => row.species)
+
+  unfold are_earliest(found, rows, cycle)
+}
