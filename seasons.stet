@@ -62,6 +62,7 @@ pub data SeasonList { entries: List<SeasonEntry>, probes: Int }
 
 // An index that can be asked about seasons too. Ask `index` about periods.
 pub type Almanac { pub readonly index: Index, folds: Folds }
+  claim @folds.are_of(@index.places)
 
 // Builds an index as `Index.new` does, and adds what seasons need.
 pub fn Almanac.new(
@@ -69,6 +70,8 @@ pub fn Almanac.new(
   sensitive: [SpeciesId],
   regions: Map<RegionId, List<SiteId>> = Map(),
 ) -> Almanac {
+  claim identical(result.index.given(), Given { sightings, sensitive, regions })
+
   index = Index.new(sightings, sensitive, regions)
   folds = index.places.folds(regions, index.species.ids.size)
   Almanac { index, folds }
@@ -79,7 +82,7 @@ pub fn Almanac.new(
 // the season's days, taking all its years together.
 pub fn Almanac.checklist(self, place: Place, season: Season) -> SeasonList fails UnknownRegion {
   cycle = Cycle.of(season)
-  found = @index.places.find_season(@folds, place, cycle).earliest(cycle)
+  found = @index.places.find_season(@folds, place, cycle, proof_only(season)).earliest(cycle)
   SeasonList { entries: found.rows.map(row => @index.season_entry(row)), probes: found.probes }
 }
 

@@ -9,11 +9,29 @@ pub type Folds {
   rotas: List<Rota>,
 }
 
+pub spec fn Folds.are_of(self, places: Places) -> Bool {
+  places.are_folded_to(@timelines)
+    and @rotas.size >= 1
+    and are_visits_to(@rotas[0].visits, places.source, :everywhere, is_folded: true)
+    and (every region: RegionId {
+      @regions.has(region) == places.source.given.regions.has(region)
+    })
+    and every region, number in @regions {
+      0 <= number < @rotas.size
+        and are_visits_to(@rotas[number].visits, places.source, :region(region), is_folded: true)
+    }
+}
+
 // The places don't keep their regions' sites, so they have to be given the same regions again.
 pub fn Places.folds(self, regions: Map<RegionId, List<SiteId>>, species_count: Size) -> Folds {
+  proved require identical(regions, @source.given.regions)
+  claim result.are_of(self)
+
   timelines = parallel.filled_by(@timelines.size, i => folding.folded(@timelines[i], species_count))
   (numbers, region_sites) = regions_of(regions, @sites)
   wider = [List.filled_by(@sites.ids.size, site => site)] + region_sites
+
+  prove every members in wider { are_sites(members, @sites) }
 
   // An index that's small enough for one timeline starts no threads.
   rotas = if timelines.size == 1 {
@@ -22,42 +40,114 @@ pub fn Places.folds(self, regions: Map<RegionId, List<SiteId>>, species_count: S
     parallel.filled_by(wider.size, i => @folded_rota(timelines, wider[i]))
   }
 
+  proof folded_visits_are_to(rotas[0].visits, wider[0], @source, :everywhere)
+  prove every region, number in numbers {
+    are_visits_to(rotas[number].visits, @source, :region(region), is_folded: true)
+  } by {
+    region_is_place(wider[number], @source, region)
+    folded_visits_are_to(rotas[number].visits, wider[number], @source, :region(region))
+  }
+
   Folds { timelines, regions: numbers, rotas }
 }
 
 // A site's own rows are those of its ordinary birds, so each is a visit.
 fn Places.folded_rota(self, folded: [Timeline], sites: [Int]) -> Rota {
+  proved require @are_folded_to(folded) and are_sites(sites, @sites)
+  claim are_folded_visits(result.visits, @source, sites)
+
   var diary = Diary.new(year_size)
-  for site in sites {
+  for done, site in sites {
+    invariant are_folded_visits(diary.visits, @source, sites[..done])
+
+    spec before = diary.visits
     address = @addresses[@site_place(site)]
     add_rows(folded[address.timeline], address.section, u32(site), edit diary)
+    proof visits_folded_site(
+      folded[address.timeline].rows_of(address.section),
+      @timelines[address.timeline].span(address.section),
+      before,
+      diary.visits,
+      sites[..done],
+      u32(site),
+      @source,
+    )
   }
 
-  Rota.new(diary.visits)
+  spec visits = diary.visits
+  rota = Rota.new(diary.visits)
+  proof same_folded_visits(visits, rota.visits, sites, @source)
+  rota
 }
 
 simd fn add_rows(timeline: Timeline, section: Int, site: u32, edit diary: Diary) {
+  claim are_added(old diary.visits, diary.visits, timeline.rows_of(section), site, [])
+
   run = timeline.run(section)
   for at in run.from..run.to {
+    invariant are_added(old diary.visits, diary.visits, timeline.rows[run.from..at], site, [])
+
     diary.add(Visit { day: timeline.row(section, at).day, site })
   }
 }
 
 // The rows that answer for a place in a season. As in a period, they're a site's if only that one
 // had ordinary birds.
-pub fn Places.find_season(self, folds: Folds, place: Place, cycle: Cycle) -> History
-    fails UnknownRegion {
-  number = @number_of(place)
-  if place is :site(_) { return @history(folds, number) }
+pub fn Places.find_season(
+  self,
+  folds: Folds,
+  place: Place,
+  cycle: Cycle,
+  season: ProofOnly<Season>,
+) -> History fails UnknownRegion {
+  proved require folds.are_of(self) and cycle.is_of(season)
+  claim fails != @source.given.knows(place)
+  claim if succeeds {
+    result.is_valid() and @source.is_shown_in(result.rows(), place, season, cycle)
+  }
 
-  rota = if cycle.years is none { folds.rota(place) } else { @rotas[number] }
-  stand_in = match @visited_in(folds, rota, @history(folds, number).windows(cycle)) {
+  number = @stand_in_season(folds, place, cycle, season)
+  proof shows_season(@source, @rows_of(number), @members[number], place, season, cycle)
+  @history(folds, number)
+}
+
+fn Places.stand_in_season(
+  self,
+  folds: Folds,
+  place: Place,
+  cycle: Cycle,
+  season: ProofOnly<Season>,
+) -> Int fails UnknownRegion {
+  proved require folds.are_of(self) and cycle.is_of(season)
+  claim fails != @source.given.knows(place)
+  claim if succeeds {
+    0 <= result < @members.size and stand_for_season(@members[result], @source, place, season)
+  }
+
+  number = @number_of(place)
+  if place is :site(_) {
+    proof site_stands_in_season(@members[number], @members[number], @source, place, season)
+    return number
+  }
+
+  is_folded = cycle.years is none
+  rota = if is_folded { folds.rota(place) } else { @rotas[number] }
+  searched = @history(folds, number).windows(cycle)
+  proof {
+    if not is_folded {
+      dated_visits_are_to(rota.visits, @members[number], @source, place)
+    }
+
+    windows_are_season(searched, @rows_of(number), @members[number], @source, place, season, cycle)
+  }
+
+  visited = @visited_in(folds, rota, searched, proof_only(place), proof_only(is_folded))
+  proof windows_decide(visited, searched, @members[number], @source, place, season)
+  match visited {
     :several => number
     :at_most(site) => @site_place(Int(site))
     :nowhere => @empty_place()
   }
-
-  @history(folds, stand_in)
 }
 
 fn Folds.rota(self, place: Place) -> read Rota {
@@ -65,25 +155,69 @@ fn Folds.rota(self, place: Place) -> read Rota {
 }
 
 // Which sites had visits in some windows, taken together.
-fn Places.visited_in(self, folds: Folds, rota: Rota, windows: [Window]) -> Visited {
-  var visited = Visited.nowhere
-  for window in windows {
-    match rota.visited(window.first, window.last) {
-      :several => return :several
-      :nowhere => {}
+fn Places.visited_in(
+  self,
+  folds: Folds,
+  rota: Rota,
+  windows: [Window],
+  place: ProofOnly<Place>,
+  is_folded: ProofOnly<Bool>,
+) -> Visited {
+  proved require @are_folded_to(folds.timelines)
+  proved require are_visits_to(rota.visits, @source, place, is_folded)
+  proved require every window in windows { window.is_folded == is_folded }
+  claim is_true_in(result, windows, @source, place)
 
+  var visited = Visited.nowhere
+  proof none_in_no_windows(@source, place)
+  for done, window in windows {
+    invariant visited is not :several and is_true_in(visited, windows[..done], @source, place)
+
+    said = rota.visited(window.first, window.last)
+    proof rota_tells(said, rota.visits, window, @source, place)
+    found: Visited = match said {
       // The window may fall between two of that site's visits, and then it mustn't count.
-      :at_most(site) => if @history(folds, @site_place(Int(site))).has_rows(window) {
-        if visited is :at_most(other) and other != site { return :several }
-        visited = :at_most(site)
-      }
+      :at_most(site) => if @had_visit(folds, site, window) { said } else { :nowhere }
+      else => said
+    }
+
+    prove is_true_in(found, [window], @source, place) by {
+      unfold is_true_in(found, [window], @source, place)
+    }
+
+    proof visits_add_up(visited, found, windows[..done], window, @source, place)
+    visited = together(visited, found)
+    if visited is :several {
+      proof several_stay(windows[..done + 1], windows, @source, place)
+      break
     }
   }
 
   visited
 }
 
+table together(one: Visited, other: Visited) -> Visited {
+  :nowhere | _        => other
+  _        | :nowhere => one
+  _        | _        => if one == other { one } else { :several }
+}
+
+// Whether a site had an ordinary bird in a window.
+fn Places.had_visit(self, folds: Folds, site: u32, window: Window) -> Bool {
+  proved require @are_folded_to(folds.timelines) and site < @sites.ids.size
+  claim result == any sighting in @source.given.sightings {
+    @source.is_ordinary_at(sighting, [Int(site)]) and window.has(day_for(sighting.date))
+  }
+
+  number = @site_place(Int(site))
+  proof site_has_days(@rows_of(number), @source, Int(site), window)
+  @history(folds, number).has_rows(window)
+}
+
 fn Places.history(self, folds: Folds, number: Int) -> History {
+  proved require @are_folded_to(folds.timelines)
+  claim result.is_valid() and result.rows() == @rows_of(number)
+
   address = @addresses[number]
   History {
     dated: @timelines[address.timeline],

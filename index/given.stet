@@ -1,7 +1,11 @@
 // Says what the answers have to be, in terms of just what the caller gave. The claims in
 // checklists.stet are made of these words, which share no code with the index. None is compiled.
 import time { Date }
-import ../checklists { Entry, Period, Place, RegionId, Sighting, SiteId, SpeciesId }
+import ../checklists {
+  Entry, Period, Place, RegionId, Season, SeasonEntry, Sighting, SiteId, SpeciesId,
+}
+
+part given_seasons
 
 // The arguments of `Index.new`.
 pub spec data Given {

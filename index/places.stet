@@ -1,12 +1,13 @@
 // Gives every place its rows, and shares the places out among timelines that are built at once.
 import parallel
-import ../checklists { Period, Place, RegionId, SiteId, UnknownRegion }
+import ../checklists { Period, Place, RegionId, Season, Sighting, SiteId, UnknownRegion }
 import ./best { are_valid, is_best_of, joined, joined_up_to }
 import ./by_site { BySite, holds_reports }
-import ./days { day_for, day_of, year_size }
+import ./days { day_for, day_of, fold, year_size }
 import ./diary { Diary, accounts_for }
 import ./firsts { Span }
-import ./folding
+import ./folding { is_fold, is_fold_of }
+import ./given { is_in_season }
 import ./history { History }
 import ./numbering { Numbering }
 import ./reports { Reports, Source, covers, hidden_at }
@@ -14,9 +15,9 @@ import ./rota { Rota, Visit, Visited }
 import ./rows { Format, Row, is_in_order, rows_in }
 import ./sorting
 import ./timeline { Timeline }
-import ./windows { Cycle, Window }
+import ./windows { Cycle, Window, is_in }
 
-part folds, proofs/places
+part folds, proofs/places, proofs/folds
 
 // Small places share a timeline until it has about this many rows.
 const least_rows = 1 << 16

@@ -1,5 +1,5 @@
 // Says how the index's rows stand for the caller's sightings. None of this is compiled.
-import ../checklists { Period, Place, Sighting, SpeciesId }
+import ../checklists { Period, Place, Season, Sighting, SpeciesId }
 import ./best { are_valid, is_best_of, joined, keys_rise }
 import ./days { day_for }
 import ./diary { accounts_for }
@@ -8,6 +8,7 @@ import ./given { Given }
 import ./numbering { Numbering, are_rising }
 import ./rota { Visit }
 import ./rows { Format, Row, is_in_order, is_valid, keys_keep_order, rows_in }
+import ./windows { Cycle }
 
 // Some sightings, and the numbers that their sites and species have been given.
 pub spec data Reports { sightings: List<Sighting>, sites: Numbering, species: Numbering }
@@ -145,6 +146,32 @@ pub spec fn Source.is_shown_by(self, span: Span, place: Place, period: Period) -
     and every sighting in @given.sightings {
       if @given.counts(sighting, place, period) {
         any at in span.from..span.to { covers(span.rows[at], @reports.row_of(sighting)) }
+      }
+    }
+}
+
+// On a season's days, some rows have the lowest sighting of each species that counts toward a
+// place's list.
+pub spec fn Source.is_shown_in(
+  self,
+  rows: [Row],
+  place: Place,
+  season: Season,
+  cycle: Cycle,
+) -> Bool {
+  opaque
+
+  is_in_order(rows, 0, rows.size)
+    and (every row in rows {
+      if cycle.has(row.day) {
+        any sighting in @given.sightings {
+          @given.counts_in(sighting, place, season) and @reports.row_of(sighting) == row
+        }
+      }
+    })
+    and every sighting in @given.sightings {
+      if @given.counts_in(sighting, place, season) {
+        any row in rows { covers(row, @reports.row_of(sighting)) }
       }
     }
 }

@@ -1,7 +1,8 @@
 // Divides a season into *windows*, each of which is an unbroken run of days in some timeline.
-import time { Year }
+import time { Date, Year }
 import ../checklists { MonthDay, Season, Years }
-import ./days { Day, fold, year_size }
+import ./days { Day, day_for, fold, year_size }
+import ./given { is_in_season, order_in, rounds_in }
 
 // The days from one to another, including both. If they're folded, it has those of every year.
 pub data Window { first: Day, last: Day, is_folded: Bool } where first <= last
@@ -20,7 +21,15 @@ type Offset = Int where 0 <= it < year_size
 // that no date has, such as most years' 29 February, simply have no rows.
 pub data Cycle { start: Offset, length: Offset, years: Years? }
 
+pub spec fn Cycle.is_of(self, season: Season) -> Bool {
+  @start == offset_of(season.first)
+    and @length == (offset_of(season.last) + year_size - @start) % year_size
+    and @years == season.years
+}
+
 pub fn Cycle.of(season: Season) -> Cycle {
+  claim result.is_of(season) and result.most_windows() == rounds_in(season)
+
   (start, end) = (offset_of(season.first), offset_of(season.last))
   Cycle { start, length: (end + year_size - start) % year_size, years: season.years }
 }
@@ -39,6 +48,25 @@ pub spec fn Cycle.has(self, day: Day) -> Bool {
     } else {
       true
     }
+}
+
+pub proof fn Cycle.has_date(self, season: Season, date: Date) {
+  require @is_of(season)
+  claim @has(day_for(date)) == is_in_season(date, season)
+
+  prove fold(day_for(date)) == (date.month - 1) * 32 + date.day
+
+  unfold is_in_season(date, season)
+}
+
+pub proof fn Cycle.keeps_order(self, season: Season, a: Date, b: Date) {
+  require @is_of(season)
+  claim (@rank(day_for(a)) < @rank(day_for(b)))
+    == (order_in(season, a.month, a.day) < order_in(season, b.month, b.day))
+  claim (@rank(day_for(a)) == @rank(day_for(b))) == (a.month == b.month and a.day == b.day)
+
+  prove fold(day_for(a)) == (a.month - 1) * 32 + a.day
+  prove fold(day_for(b)) == (b.month - 1) * 32 + b.day
 }
 
 // A window has only days of the season, and has them in the season's order.

@@ -1,0 +1,142 @@
+// Says the same of seasons. These words share no code with the almanac either.
+part of given
+
+// A month and day come after New Year in a season, since they're before those that it starts on.
+pub spec fn is_next_year(season: Season, month: Int, day: Int) -> Bool {
+  month < season.first.month or (month == season.first.month and day < season.first.day)
+}
+
+// Puts months and days in a season's order. 5 January is 105, or 1305 if it's after New Year.
+pub spec fn order_in(season: Season, month: Int, day: Int) -> Int {
+  100 * (if is_next_year(season, month, day) { month + 12 } else { month }) + day
+}
+
+pub spec fn is_in_season(date: Date, season: Season) -> Bool {
+  opaque
+  spec year = date.year - Int(is_next_year(season, date.month, date.day))
+
+  order_in(season, date.month, date.day) <= order_in(season, season.last.month, season.last.day)
+    and if season.years is some(years) { years.first <= year <= years.last } else { true }
+}
+
+pub spec fn Given.is_ordinary_in(self, sighting: Sighting, place: Place, season: Season) -> Bool {
+  not @sensitive.has(sighting.species)
+    and @is_at(sighting.site, place)
+    and is_in_season(sighting.date, season)
+}
+
+// A place shows its sensitive species for a season if two of its sites had ordinary birds in it,
+// whether or not in the same year.
+pub spec fn Given.shows_sensitive_in(self, place: Place, season: Season) -> Bool {
+  opaque
+
+  any a in @sightings {
+    any b in @sightings {
+      a.site != b.site and @is_ordinary_in(a, place, season) and @is_ordinary_in(b, place, season)
+    }
+  }
+}
+
+// A sighting counts toward a season's list.
+pub spec fn Given.counts_in(self, sighting: Sighting, place: Place, season: Season) -> Bool {
+  @is_at(sighting.site, place)
+    and is_in_season(sighting.date, season)
+    and (not @sensitive.has(sighting.species) or @shows_sensitive_in(place, season))
+}
+
+// A sighting is earlier in a season than another, or else in an earlier year, or else its id is no
+// higher.
+pub spec fn comes_first(sighting: Sighting, other: Sighting, season: Season) -> Bool {
+  spec (date, then) = (sighting.date, other.date)
+
+  order_in(season, date.month, date.day) < order_in(season, then.month, then.day)
+    or (date.month == then.month and date.day == then.day and date.year < then.year)
+    or (date == then and sighting.id <= other.id)
+}
+
+pub spec fn Given.is_earliest_in(self, sighting: Sighting, place: Place, season: Season) -> Bool {
+  @counts_in(sighting, place, season) and every other in @sightings {
+    if other.species == sighting.species and @counts_in(other, place, season) {
+      comes_first(sighting, other, season)
+    }
+  }
+}
+
+// An entry has a sighting's species, month and day. It has its year and id too, unless the species
+// is sensitive.
+pub spec fn Given.describes(self, entry: SeasonEntry, sighting: Sighting) -> Bool {
+  entry.species == sighting.species
+    and entry.first_day.month == sighting.date.month
+    and entry.first_day.day == sighting.date.day
+    and if @sensitive.has(entry.species) {
+      entry.year is none and entry.sighting is none
+    } else {
+      entry.year == sighting.date.year and entry.sighting == sighting.id
+    }
+}
+
+pub spec fn Given.is_entry_in(self, entry: SeasonEntry, place: Place, season: Season) -> Bool {
+  any sighting in @sightings {
+    @is_earliest_in(sighting, place, season) and @describes(entry, sighting)
+  }
+}
+
+pub spec fn has_season_entry(entries: [SeasonEntry], species: SpeciesId) -> Bool {
+  any entry in entries { entry.species == species }
+}
+
+// Entries are in order of day in the season, and then of species.
+pub spec fn is_listed_before(entry: SeasonEntry, other: SeasonEntry, season: Season) -> Bool {
+  spec order = order_in(season, entry.first_day.month, entry.first_day.day)
+  spec others = order_in(season, other.first_day.month, other.first_day.day)
+
+  order < others or (order == others and entry.species < other.species)
+}
+
+// Each species that was seen is listed once, in order, with its earliest sighting in the season,
+// and nothing else is.
+pub spec fn Given.is_season_list(
+  self,
+  entries: [SeasonEntry],
+  place: Place,
+  season: Season,
+) -> Bool {
+  (every at, entry in entries {
+    every earlier in entries[..at] {
+      earlier.species != entry.species and is_listed_before(earlier, entry, season)
+    }
+  })
+    and (every entry in entries { @is_entry_in(entry, place, season) })
+    and every sighting in @sightings {
+      if @counts_in(sighting, place, season) { has_season_entry(entries, sighting.species) }
+    }
+}
+
+// The harm to rule out, said without the rule for hiding: a list never gives a sensitive species'
+// sighting or year, a site's never has one at all, and whichever site is suspected of it, another
+// sent in ordinary birds in the season too.
+pub spec fn Given.is_discreet_in(
+  self,
+  entries: [SeasonEntry],
+  place: Place,
+  season: Season,
+) -> Bool {
+  every entry in entries {
+    if @sensitive.has(entry.species) {
+      entry.sighting is none
+        and entry.year is none
+        and place is not :site(_)
+        and every suspect: SiteId {
+          any other in @sightings {
+            other.site != suspect and @is_ordinary_in(other, place, season)
+          }
+        }
+    }
+  }
+}
+
+// A season's list may take two probes for each species, this many times over.
+pub spec fn rounds_in(season: Season) -> Int {
+  if season.years is some(years) { return years.last - years.first + 1 }
+  if is_next_year(season, season.last.month, season.last.day) { 2 } else { 1 }
+}

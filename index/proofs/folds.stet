@@ -1,0 +1,383 @@
+// Why the rows that answer for a place in a season are those that it may show.
+part of places
+
+spec fn Places.are_folded_to(self, folded: [Timeline]) -> Bool {
+  folded.size == @timelines.size
+    and every at, timeline in folded { is_fold_of(timeline, @timelines[at]) }
+}
+
+// The rows of the place with this number.
+spec fn Places.rows_of(self, number: Int) -> [Row] {
+  address = @addresses.get(number) else return []
+  @timelines[address.timeline].rows_of(address.section)
+}
+
+// The rows are those that a place with these sites keeps.
+spec fn are_rows_of(rows: [Row], sites: [Int], source: Source) -> Bool {
+  source.reports.come_to(rows, sites, hidden_at(sites, source.is_sensitive))
+}
+
+// A sighting is of an ordinary species at a place.
+spec fn is_visit_to(sighting: Sighting, source: Source, place: Place) -> Bool {
+  not source.given.sensitive.has(sighting.species) and source.given.is_at(sighting.site, place)
+}
+
+spec fn visit_for(sighting: Sighting, source: Source, is_folded: Bool) -> Visit {
+  spec visit = source.visit_of(sighting)
+
+  Visit { ..visit, day: if is_folded { fold(visit.day) } else { visit.day } }
+}
+
+// The visits are those of some sites' ordinary sightings, folded, apart from any that a rota
+// doesn't need.
+spec fn are_folded_visits(visits: [Visit], source: Source, sites: [Int]) -> Bool {
+  opaque
+
+  (every visit in visits {
+    any sighting in source.given.sightings {
+      source.is_ordinary_at(sighting, sites) and visit_for(sighting, source, true) == visit
+    }
+  })
+    and every sighting in source.given.sightings {
+      if source.is_ordinary_at(sighting, sites) {
+        accounts_for(visits, visit_for(sighting, source, true))
+      }
+    }
+}
+
+// The same of a place's visits, whether they're folded or not.
+spec fn are_visits_to(visits: [Visit], source: Source, place: Place, is_folded: Bool) -> Bool {
+  opaque
+
+  (every visit in visits {
+    any sighting in source.given.sightings {
+      is_visit_to(sighting, source, place) and visit_for(sighting, source, is_folded) == visit
+    }
+  })
+    and every sighting in source.given.sightings {
+      if is_visit_to(sighting, source, place) {
+        accounts_for(visits, visit_for(sighting, source, is_folded))
+      }
+    }
+}
+
+// A sighting's numbers say what its ids do.
+proof fn ids_are_true(source: Source) {
+  require source.is_valid()
+
+  spec (given, numbered) = (source.given, source.reports)
+
+  claim every sighting in given.sightings {
+    (source.is_sensitive.get(numbered.row_of(sighting).species) == true)
+      == given.sensitive.has(sighting.species)
+  }
+
+  claim every sighting in given.sightings {
+    source.visit_of(sighting).site == numbered.site_of(sighting)
+      and 0 <= numbered.site_of(sighting) < numbered.sites.ids.size
+      and numbered.sites.ids[numbered.site_of(sighting)] == u32(sighting.site)
+  }
+}
+
+proof fn region_is_place(sites: [Int], source: Source, region: RegionId) {
+  require source.is_valid(), are_sites(sites, source.reports.sites)
+  require source.given.regions.get(region) is some(ids)
+    and are_numbers_of(sites, ids, source.reports.sites)
+  claim is_place(sites, source, :region(region))
+}
+
+proof fn folded_visits_are_to(visits: [Visit], sites: [Int], source: Source, place: Place) {
+  require source.is_valid(),
+    is_place(sites, source, place),
+    are_folded_visits(visits, source, sites)
+  claim are_visits_to(visits, source, place, is_folded: true)
+
+  ids_are_true(source)
+  unfold are_folded_visits(visits, source, sites)
+}
+
+proof fn dated_visits_are_to(visits: [Visit], sites: [Int], source: Source, place: Place) {
+  require source.is_valid(), is_place(sites, source, place), source.are_visits(visits, sites)
+  claim are_visits_to(visits, source, place, is_folded: false)
+
+  ids_are_true(source)
+  unfold source.are_visits(visits, sites)
+}
+
+// A site's folded rows have just the days of the year on which it had ordinary birds.
+proof fn folded_site_has_days(rows: [Row], dated: Span, site: Int, source: Source) {
+  require source.is_valid(), source.comes_to(dated, [site]), is_fold(rows, dated)
+  claim every row in rows {
+    any sighting in source.given.sightings {
+      source.is_ordinary_at(sighting, [site]) and fold(day_for(sighting.date)) == row.day
+    }
+  }
+
+  claim every sighting in source.given.sightings {
+    if source.is_ordinary_at(sighting, [site]) {
+      any row in rows { fold(day_for(sighting.date)) == row.day }
+    }
+  }
+
+  own = dated.rows[dated.from..dated.to]
+  prove every row in rows {
+    any other in own { fold(other.day) == row.day }
+  } by {
+    unfold is_fold(rows, dated)
+    prove own[row.sighting - dated.from] == dated.rows[row.sighting]
+  }
+
+  prove every at, other in own {
+    any row in rows { fold(other.day) == row.day }
+  } by {
+    unfold is_fold(rows, dated)
+    prove other == dated.rows[dated.from + at]
+  }
+
+  unfold source.reports.come_to(own, [site], source.is_sensitive)
+}
+
+proof fn visits_folded_site(
+  rows: [Row],
+  dated: Span,
+  before: [Visit],
+  visits: [Visit],
+  sites: [Int],
+  site: u32,
+  source: Source,
+) {
+  require source.is_valid(), source.comes_to(dated, [Int(site)]), is_fold(rows, dated)
+  require are_folded_visits(before, source, sites), are_added(before, visits, rows, site, [])
+  claim are_folded_visits(visits, source, sites + [Int(site)])
+
+  folded_site_has_days(rows, dated, Int(site), source)
+  unfold are_folded_visits(before, source, sites)
+}
+
+proof fn same_folded_visits(visits: [Visit], sorted: [Visit], sites: [Int], source: Source) {
+  require are_folded_visits(visits, source, sites)
+  require every visit: Visit { sorted.has(visit) == visits.has(visit) }
+  claim are_folded_visits(sorted, source, sites)
+
+  unfold are_folded_visits(visits, source, sites)
+}
+
+proof fn site_has_days(rows: [Row], source: Source, site: Int, window: Window) {
+  require source.is_valid(), are_rows_of(rows, [site], source)
+  claim (any row in rows { window.has(row.day) }) == any sighting in source.given.sightings {
+    source.is_ordinary_at(sighting, [site]) and window.has(day_for(sighting.date))
+  }
+
+  unfold source.reports.come_to(rows, [site], source.is_sensitive)
+}
+
+spec fn is_visit_in(sighting: Sighting, windows: [Window], source: Source, place: Place) -> Bool {
+  is_visit_to(sighting, source, place) and is_in(windows, day_for(sighting.date))
+}
+
+// Which of a place's sites had ordinary birds in some windows. The one that `at_most` names did.
+spec fn is_true_in(visited: Visited, windows: [Window], source: Source, place: Place) -> Bool {
+  opaque
+  spec sightings = source.given.sightings
+
+  match visited {
+    :nowhere => every sighting in sightings { not is_visit_in(sighting, windows, source, place) }
+    :at_most(site) => (any sighting in sightings { is_visit_in(sighting, windows, source, place) })
+      and every sighting in sightings {
+        if is_visit_in(sighting, windows, source, place) {
+          source.reports.site_of(sighting) == site
+        }
+      }
+    :several => any a in sightings {
+      any b in sightings {
+        source.reports.site_of(a) != source.reports.site_of(b)
+          and is_visit_in(a, windows, source, place)
+          and is_visit_in(b, windows, source, place)
+      }
+    }
+  }
+}
+
+proof fn none_in_no_windows(source: Source, place: Place) {
+  claim is_true_in(:nowhere, [], source, place)
+}
+
+// If a rota names a site, then the place's visits in the window are just that site's.
+proof fn rota_tells(said: Visited, visits: [Visit], window: Window, source: Source, place: Place) {
+  require source.is_valid(), are_visits_to(visits, source, place, window.is_folded)
+  require said.is_true_of(visits, window.first, window.last)
+  claim match said {
+    :at_most(site) => site < source.reports.sites.ids.size
+      and every sighting in source.given.sightings {
+        is_visit_in(sighting, [window], source, place)
+          == (source.is_ordinary_at(sighting, [Int(site)]) and window.has(day_for(sighting.date)))
+      }
+    else => is_true_in(said, [window], source, place)
+  }
+
+  ids_are_true(source)
+  unfold are_visits_to(visits, source, place, window.is_folded)
+  prove every sighting in source.given.sightings {
+    is_in([window], day_for(sighting.date))
+      == (window.first <= visit_for(sighting, source, window.is_folded).day <= window.last)
+  }
+}
+
+proof fn visits_add_up(
+  visited: Visited,
+  found: Visited,
+  windows: [Window],
+  window: Window,
+  source: Source,
+  place: Place,
+) {
+  require is_true_in(visited, windows, source, place), is_true_in(found, [window], source, place)
+  claim is_true_in(together(visited, found), windows + [window], source, place)
+
+  prove every sighting in source.given.sightings {
+    is_visit_in(sighting, windows + [window], source, place)
+      == (is_visit_in(sighting, windows, source, place)
+        or is_visit_in(sighting, [window], source, place))
+  }
+
+  unfold is_true_in(visited, windows, source, place)
+  unfold is_true_in(found, [window], source, place)
+}
+
+proof fn several_stay(windows: [Window], more: [Window], source: Source, place: Place) {
+  require windows.is_prefix_of(more), is_true_in(:several, windows, source, place)
+  claim is_true_in(:several, more, source, place)
+
+  unfold is_true_in(:several, windows, source, place)
+}
+
+// A place's ordinary sightings are in some windows exactly when they're in a season.
+spec fn are_season(windows: [Window], source: Source, place: Place, season: Season) -> Bool {
+  every sighting in source.given.sightings {
+    is_visit_in(sighting, windows, source, place)
+      == source.given.is_ordinary_in(sighting, place, season)
+  }
+}
+
+proof fn windows_are_season(
+  windows: [Window],
+  rows: [Row],
+  sites: [Int],
+  source: Source,
+  place: Place,
+  season: Season,
+  cycle: Cycle,
+) {
+  require source.is_valid(), is_place(sites, source, place), are_rows_of(rows, sites, source)
+  require cycle.is_of(season), every window in windows { cycle.is_window(window) }
+  require every row in rows {
+    if cycle.has(row.day) { is_in(windows, row.day) }
+  }
+
+  claim are_season(windows, source, place, season)
+  claim every window in windows { window.is_folded == (cycle.years is none) }
+
+  ids_are_true(source)
+  prove every sighting in source.given.sightings {
+    if is_visit_to(sighting, source, place) {
+      any row in rows { row.day == day_for(sighting.date) }
+    }
+  } by {
+    unfold source.reports.come_to(rows, sites, hidden_at(sites, source.is_sensitive))
+  }
+
+  prove every sighting in source.given.sightings {
+    cycle.has(day_for(sighting.date)) == is_in_season(sighting.date, season)
+  } by {
+    cycle.has_date(season, sighting.date)
+  }
+}
+
+// In a season, the rows of some sites stand for just the sightings that count toward a list.
+spec fn stand_for_season(sites: [Int], source: Source, place: Place, season: Season) -> Bool {
+  opaque
+
+  every sighting in source.given.sightings {
+    if is_in_season(sighting.date, season) {
+      source.given.counts_in(sighting, place, season)
+        == if sites.size < 2 {
+          source.is_ordinary_at(sighting, sites)
+        } else {
+          sites.has(source.reports.site_of(sighting))
+        }
+    }
+  }
+}
+
+// If a place's ordinary birds were all at one of its sites, or there were none, then that site's
+// rows stand for it, or no rows do.
+proof fn site_stands_in_season(
+  only: [Int],
+  sites: [Int],
+  source: Source,
+  place: Place,
+  season: Season,
+) {
+  require source.is_valid(), is_place(sites, source, place)
+  require only.size < 2, every site in only { sites.has(site) }
+  require every sighting in source.given.sightings {
+    if source.given.is_ordinary_in(sighting, place, season) {
+      only.has(source.reports.site_of(sighting))
+    }
+  }
+
+  claim stand_for_season(only, source, place, season)
+
+  ids_are_true(source)
+  prove not source.given.shows_sensitive_in(place, season)
+}
+
+proof fn windows_decide(
+  visited: Visited,
+  windows: [Window],
+  sites: [Int],
+  source: Source,
+  place: Place,
+  season: Season,
+) {
+  require source.is_valid(), is_place(sites, source, place)
+  require are_season(windows, source, place, season), is_true_in(visited, windows, source, place)
+  claim match visited {
+    :several => stand_for_season(sites, source, place, season)
+    :at_most(site) =>
+      site < source.reports.sites.ids.size and stand_for_season([Int(site)], source, place, season)
+    :nowhere => stand_for_season([], source, place, season)
+  }
+
+  ids_are_true(source)
+  unfold is_true_in(visited, windows, source, place)
+  match visited {
+    :several => {
+      prove sites.size >= 2 and source.given.shows_sensitive_in(place, season)
+    }
+    :at_most(site) => site_stands_in_season([Int(site)], sites, source, place, season)
+    :nowhere => site_stands_in_season([], sites, source, place, season)
+  }
+}
+
+proof fn shows_season(
+  source: Source,
+  rows: [Row],
+  sites: [Int],
+  place: Place,
+  season: Season,
+  cycle: Cycle,
+) {
+  require source.is_valid(), cycle.is_of(season)
+  require stand_for_season(sites, source, place, season), are_rows_of(rows, sites, source)
+  claim source.is_shown_in(rows, place, season, cycle)
+
+  prove every sighting in source.given.sightings {
+    cycle.has(day_for(sighting.date)) == is_in_season(sighting.date, season)
+  } by {
+    cycle.has_date(season, sighting.date)
+  }
+
+  unfold stand_for_season(sites, source, place, season)
+  unfold source.reports.come_to(rows, sites, hidden_at(sites, source.is_sensitive))
+}
