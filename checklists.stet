@@ -7,7 +7,8 @@ import time { Date, Year }
 import ./index/by_site { Survey }
 import ./index/days { Day, date_for, date_of, day_for, day_of }
 import ./index/firsts { Span, first_rows }
-import ./index/given { Given, has_entry }
+import ./index/given { Given, has_entry, has_season_entry, rounds_in }
+import ./index/history { are_earliest, searches_within }
 import ./index/numbering { Numbering }
 import ./index/places { Folds, Places }
 import ./index/reports { Source }
@@ -19,7 +20,7 @@ import ./index/timeline { Stretch, Timeline }
 import ./index/windows { Cycle }
 import ./succinct/range_min { moves }
 
-part seasons, index/proofs/checklists, index/proofs/secrecy
+part seasons, index/proofs/checklists, index/proofs/secrecy, index/proofs/seasons
 
 // These are the caller's own numbers, and needn't be small or consecutive.
 pub type SiteId = distinct u32

@@ -64,13 +64,15 @@ pub data SeasonList { entries: List<SeasonEntry>, probes: Int }
 pub type Almanac { pub readonly index: Index, folds: Folds }
   claim @folds.are_of(@index.places)
 
+spec fn Almanac.given(self) -> Given { @index.given() }
+
 // Builds an index as `Index.new` does, and adds what seasons need.
 pub fn Almanac.new(
   sightings: [Sighting],
   sensitive: [SpeciesId],
   regions: Map<RegionId, List<SiteId>> = Map(),
 ) -> Almanac {
-  claim identical(result.index.given(), Given { sightings, sensitive, regions })
+  claim identical(result.given(), Given { sightings, sensitive, regions })
 
   index = Index.new(sightings, sensitive, regions)
   folds = index.places.folds(regions, index.species.ids.size)
@@ -81,19 +83,44 @@ pub fn Almanac.new(
 // season. The sensitive species are left out, unless two of the place's sites had other species on
 // the season's days, taking all its years together.
 pub fn Almanac.checklist(self, place: Place, season: Season) -> SeasonList fails UnknownRegion {
+  claim fails != @given().knows(place)
+
+  // Rule 9 in NOTES.md: the right species, once each, with their earliest sightings in the season.
+  claim if succeeds { @given().is_season_list(result.entries, place, season) }
+
+  // Rules 4 and 10, in other words: nothing leads to where a sensitive species was seen.
+  claim if succeeds { @given().is_discreet_in(result.entries, place, season) }
+
+  // Rule 11: the probes are limited by the species and the chosen years, and there are no others.
+  claim if succeeds {
+    result.entries.size <= result.probes <= 2 * result.entries.size * rounds_in(season)
+  }
+
+  claim if succeeds { searches_within(rounds_in(season), result.probes) }
+
   cycle = Cycle.of(season)
-  found = @index.places.find_season(@folds, place, cycle, proof_only(season)).earliest(cycle)
+  records = @index.places.find_season(@folds, place, cycle, proof_only(season))
+  found = records.earliest(cycle)
+  proof @index.lists_season(found.rows, records.rows(), place, season, cycle)
   SeasonList { entries: found.rows.map(row => @index.season_entry(row)), probes: found.probes }
 }
 
 // How many species are on a season's list.
 pub fn Almanac.count(self, place: Place, season: Season) -> Size fails UnknownRegion {
+  claim fails != @given().knows(place)
+  claim if @checklist(place, season) returns list { succeeds and result == list.entries.size }
+
   @checklist(place, season).entries.size
 }
 
 // One species' entry on a season's list, or none if it isn't on that list.
 pub fn Almanac.earliest(self, place: Place, season: Season, species: SpeciesId) -> SeasonEntry?
     fails UnknownRegion {
+  claim fails != @given().knows(place)
+  claim if @checklist(place, season) returns list {
+    succeeds and result == list.entries.first_where(entry => entry.species == species)
+  }
+
   @checklist(place, season).entries.first_where(entry => entry.species == species)
 }
 
@@ -103,27 +130,52 @@ pub type When = period(Period) | season(Season)
 // The entries of a season's list whose species aren't on another list. It takes the probes of both.
 pub fn Almanac.new_in_season(self, place: Place, season: Season, without: When) -> SeasonList
     fails UnknownRegion {
-  (list, known) = (@checklist(place, season), @known(place, without))
-  SeasonList {
-    entries: list.entries.filter(entry => not known.species.has(entry.species)),
-    probes: list.probes + known.probes,
+  claim fails != @given().knows(place)
+  claim if succeeds { @given().is_discreet_in(result.entries, place, season) }
+  claim if @checklist(place, season) returns now and @known(place, without) returns then {
+    succeeds
+      and result.probes == now.probes + then.probes
+      and result.entries == now.entries.filter(entry => not then.species.has(entry.species))
   }
+
+  (list, known) = (@checklist(place, season), @known(place, without))
+  entries = list.entries.filter(entry => not known.species.has(entry.species))
+  SeasonList { entries, probes: list.probes + known.probes }
 }
 
 // The same, for a period's checklist.
 pub fn Almanac.new_in_period(self, place: Place, period: Period, without: When) -> Checklist
     fails UnknownRegion {
-  (list, known) = (@index.checklist(place, period), @known(place, without))
-  Checklist {
-    entries: list.entries.filter(entry => not known.species.has(entry.species)),
-    probes: list.probes + known.probes,
+  claim fails != @given().knows(place)
+  claim if succeeds { @given().is_discreet(result.entries, place, period) }
+  claim if @index.checklist(place, period) returns now and @known(place, without) returns then {
+    succeeds
+      and result.probes == now.probes + then.probes
+      and result.entries == now.entries.filter(entry => not then.species.has(entry.species))
   }
+
+  (list, known) = (@index.checklist(place, period), @known(place, without))
+  entries = list.entries.filter(entry => not known.species.has(entry.species))
+  Checklist { entries, probes: list.probes + known.probes }
 }
 
 // The species on a list, and its probes.
 data Known { species: Set<SpeciesId>, probes: Int }
 
 fn Almanac.known(self, place: Place, when: When) -> Known fails UnknownRegion {
+  claim fails != @given().knows(place)
+  claim if when is :period(period) and @index.checklist(place, period) returns list {
+    succeeds and result.probes == list.probes and every species: SpeciesId {
+      result.species.has(species) == has_entry(list.entries, species)
+    }
+  }
+
+  claim if when is :season(season) and @checklist(place, season) returns list {
+    succeeds and result.probes == list.probes and every species: SpeciesId {
+      result.species.has(species) == has_season_entry(list.entries, species)
+    }
+  }
+
   match when {
     :period(period) => {
       list = @index.checklist(place, period)
@@ -147,6 +199,8 @@ pub fn Almanac.footprint(self) -> Footprint {
 }
 
 fn Index.season_entry(self, row: Row) -> SeasonEntry {
+  claim result == @season_entry_for(row)
+
   (date, is_sensitive) = (date_of(row.day), @is_sensitive[row.species])
   SeasonEntry {
     species: SpeciesId(@species.ids[row.species]),
