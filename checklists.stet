@@ -20,7 +20,11 @@ import ./index/timeline { Stretch, Timeline }
 import ./index/windows { Cycle }
 import ./succinct/range_min { moves }
 
-part seasons, index/proofs/checklists, index/proofs/secrecy, index/proofs/seasons
+part seasons
+part index/proofs/checklists
+part index/proofs/secrecy
+part index/proofs/seasons
+part index/proofs/season_secrecy
 
 // These are the caller's own numbers, and needn't be small or consecutive.
 pub type SiteId = distinct u32

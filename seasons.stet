@@ -188,6 +188,59 @@ fn Almanac.known(self, place: Place, when: When) -> Known fails UnknownRegion {
   }
 }
 
+// Rule 10: without ordinary birds at two sites, a season's list is as if no sensitive species had
+// been seen.
+pub proof fn withholding_leaves_no_trace_in_season(
+  almanac: Almanac,
+  without: Almanac,
+  place: Place,
+  season: Season,
+) {
+  require almanac.given().is_stripped_to(without.given())
+  require not almanac.given().shows_sensitive_in(place, season)
+  claim if almanac.checklist(place, season) returns list
+      and without.checklist(place, season) returns other {
+    list.entries == other.entries
+  }
+
+  stripping_keeps_season(almanac.given(), without.given(), place, season)
+  season_lists_agree(almanac, without, place, season)
+}
+
+// Rule 10: a season's list doesn't depend on which of its years had each sensitive sighting.
+pub proof fn redating_leaves_no_trace(
+  almanac: Almanac,
+  moved: Almanac,
+  place: Place,
+  season: Season,
+) {
+  require almanac.given().is_redated_to(moved.given(), season)
+  claim if almanac.checklist(place, season) returns list
+      and moved.checklist(place, season) returns other {
+    list.entries == other.entries
+  }
+
+  redating_keeps_season(almanac.given(), moved.given(), place, season)
+  season_lists_agree(almanac, moved, place, season)
+}
+
+// Rule 8: nor does it depend on which of its place's sites did.
+pub proof fn moving_leaves_no_trace_in_season(
+  almanac: Almanac,
+  moved: Almanac,
+  place: Place,
+  season: Season,
+) {
+  require almanac.given().is_moved_to(moved.given(), place)
+  claim if almanac.checklist(place, season) returns list
+      and moved.checklist(place, season) returns other {
+    list.entries == other.entries
+  }
+
+  moving_keeps_season(almanac.given(), moved.given(), place, season)
+  season_lists_agree(almanac, moved, place, season)
+}
+
 // The size of the index and of what seasons add to it, together.
 pub fn Almanac.footprint(self) -> Footprint {
   (dated, folded) = (@index.footprint(), footprint_of(@folds.timelines, @folds.rota_bits()))

@@ -140,3 +140,27 @@ pub spec fn rounds_in(season: Season) -> Int {
   if season.years is some(years) { return years.last - years.first + 1 }
   if is_next_year(season, season.last.month, season.last.day) { 2 } else { 1 }
 }
+
+// Another forum is the same, except that a season's sensitive sightings may have moved to the same
+// day in others of its years.
+pub spec fn Given.is_redated_to(self, other: Given, season: Season) -> Bool {
+  identical(other.regions, @regions)
+    and other.sensitive == @sensitive
+    and other.sightings.size == @sightings.size
+    and every at, sighting in @sightings { @may_be_redated(sighting, other.sightings[at], season) }
+}
+
+pub spec fn Given.may_be_redated(
+  self,
+  sighting: Sighting,
+  moved: Sighting,
+  season: Season,
+) -> Bool {
+  moved == sighting
+    or (moved == Sighting { ..sighting, date: moved.date }
+      and @sensitive.has(sighting.species)
+      and moved.date.month == sighting.date.month
+      and moved.date.day == sighting.date.day
+      and is_in_season(sighting.date, season)
+      and is_in_season(moved.date, season))
+}
