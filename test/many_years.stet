@@ -1,6 +1,8 @@
-// Asks about seasons over two thousand years, and checks that it's no slower than over four.
+// Asks about seasons over two thousand years, and checks that it's no slower than over four. Nor
+// may it be slower among a thousand times the sites.
 import checklists {
   Almanac, MonthDay, Period, Place, RegionId, Season, Sighting, SightingId, SiteId, SpeciesId,
+  Years,
 }
 import time { Date }
 
@@ -27,6 +29,12 @@ fn main() {
   (short_nest, long_nest) = (daily_from(2996, harrier), daily_from(1000, harrier))
   expect_list(long_nest, winter, ["10 1000-11-1"], most_probes: 4)
   compare(short_nest, long_nest, winter)
+
+  (few, many) = (among_sites(200), among_sites(200_000))
+  for season in [winter, Season { ..winter, years: Years(2996, 2999) }] {
+    expect_list(many, season, ["10 2998-11-1"], most_probes: 4)
+    compare(few, many, season)
+  }
 }
 
 fn date(year: Int, month: Int, day: Int) -> Date { Date.of(year, month, day) else panic("no date") }
@@ -41,6 +49,21 @@ fn daily_from(year: Int, in_the_wood: SpeciesId) -> Almanac {
 
   add(edit sightings, 1, swift, date(2999, 5, 31))
   Almanac.new(sightings, [harrier], Map.of_pairs([(RegionId(1), [SiteId(1), SiteId(2)])]))
+}
+
+// Only the marsh has an ordinary bird in winter. The region's other sites have a harrier then, and
+// a wren in summer.
+fn among_sites(count: Int) -> Almanac {
+  var sightings = List<Sighting>()
+  add(edit sightings, 0, robin, date(2998, 7, 1))
+  add(edit sightings, 0, robin, date(2998, 11, 1))
+  for site in 1..count {
+    add(edit sightings, SiteId(site), wren, date(2996 + site % 4, 6, 1 + site % 30))
+    add(edit sightings, SiteId(site), harrier, date(2996 + site % 4, 12, 1 + site % 30))
+  }
+
+  sites = List.filled_by(count, site => SiteId(site))
+  Almanac.new(sightings, [harrier], Map.of_pairs([(RegionId(1), sites)]))
 }
 
 fn add(edit sightings: List<Sighting>, site: SiteId, species: SpeciesId, day: Date) {
@@ -67,7 +90,7 @@ fn compare(short: Almanac, long: Almanac, season: Season) {
     }
 
     Log.line("from month {season.first.month}, {question}: {quick} and {slow}")
-    if slow > quick * most_slowdown { panic("{question} slows down with the years") }
+    if slow > quick * most_slowdown { panic("{question} slows down in the larger forum") }
   }
 }
 
