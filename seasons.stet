@@ -203,7 +203,6 @@ pub proof fn withholding_leaves_no_trace_in_season(
     list.entries == other.entries
   }
 
-  stripping_keeps_season(almanac.given(), without.given(), place, season)
   season_lists_agree(almanac, without, place, season)
 }
 

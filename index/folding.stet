@@ -91,8 +91,6 @@ fn folded_as<F: Format>(format: F, dated: Timeline, extent: Extent) -> Timeline 
 
   prove every place in 0..dated.place_count() {
     is_in_order(rows_in(format, all), bounds[place], bounds[place + 1])
-  } by {
-    fold_is_in_order(rows_in(format, all), bounds[place], bounds[place + 1], dated.span(place))
   }
 
   Timeline.new(format, all, bounds, extent)
@@ -157,17 +155,4 @@ proof fn best_are_fold<F: Format>(format: F, kept: [F.Record], records: [F.Recor
   claim is_fold(rows_in(format, kept), dated)
 
   reports.best_rows(format, kept, records)
-  prove every at in dated.from..dated.to {
-    format.meaning(records[at - dated.from]) == folded_row(dated.rows, at)
-  }
-
-  unfold is_fold(rows_in(format, kept), dated)
-}
-
-proof fn fold_is_in_order(rows: [Row], from: Int, to: Int, dated: Span) {
-  require 0 <= from <= to <= rows.size, is_fold(rows[from..to], dated)
-  claim is_in_order(rows, from, to)
-
-  unfold is_fold(rows[from..to], dated)
-  prove every at in from..to { rows[from..to][at - from] == rows[at] }
 }

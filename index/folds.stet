@@ -58,6 +58,7 @@ fn Places.folded_rota(self, folded: [Timeline], sites: [Int]) -> Rota {
 
   var diary = Diary.new(year_size)
   for done, site in sites {
+    // The diary accounts for every ordinary sighting at the sites so far, and makes none up.
     invariant are_folded_visits(diary.visits, @source, sites[..done])
 
     spec before = diary.visits
@@ -169,7 +170,6 @@ fn Places.visited_in(
   claim is_true_in(result, windows, @source, place)
 
   var visited = Visited.nowhere
-  proof none_in_no_windows(@source, place)
   for done, window in windows {
     invariant visited is not :several and is_true_in(visited, windows[..done], @source, place)
 

@@ -55,8 +55,6 @@ pub proof fn Cycle.has_date(self, season: Season, date: Date) {
   claim @has(day_for(date)) == is_in_season(date, season)
 
   prove fold(day_for(date)) == (date.month - 1) * 32 + date.day
-
-  unfold is_in_season(date, season)
 }
 
 pub proof fn Cycle.keeps_order(self, season: Season, a: Date, b: Date) {
@@ -65,6 +63,7 @@ pub proof fn Cycle.keeps_order(self, season: Season, a: Date, b: Date) {
     == (order_in(season, a.month, a.day) < order_in(season, b.month, b.day))
   claim (@rank(day_for(a)) == @rank(day_for(b))) == (a.month == b.month and a.day == b.day)
 
+  // Folding leaves just a date's month and day.
   prove fold(day_for(a)) == (a.month - 1) * 32 + a.day
   prove fold(day_for(b)) == (b.month - 1) * 32 + b.day
 }

@@ -61,24 +61,6 @@ spec fn are_visits_to(visits: [Visit], source: Source, place: Place, is_folded: 
     }
 }
 
-// A sighting's numbers say what its ids do.
-proof fn ids_are_true(source: Source) {
-  require source.is_valid()
-
-  spec (given, numbered) = (source.given, source.reports)
-
-  claim every sighting in given.sightings {
-    (source.is_sensitive.get(numbered.row_of(sighting).species) == true)
-      == given.sensitive.has(sighting.species)
-  }
-
-  claim every sighting in given.sightings {
-    source.visit_of(sighting).site == numbered.site_of(sighting)
-      and 0 <= numbered.site_of(sighting) < numbered.sites.ids.size
-      and numbered.sites.ids[numbered.site_of(sighting)] == u32(sighting.site)
-  }
-}
-
 proof fn region_is_place(sites: [Int], source: Source, region: RegionId) {
   require source.is_valid(), are_sites(sites, source.reports.sites)
   require source.given.regions.get(region) is some(ids)
@@ -91,17 +73,11 @@ proof fn folded_visits_are_to(visits: [Visit], sites: [Int], source: Source, pla
     is_place(sites, source, place),
     are_folded_visits(visits, source, sites)
   claim are_visits_to(visits, source, place, is_folded: true)
-
-  ids_are_true(source)
-  unfold are_folded_visits(visits, source, sites)
 }
 
 proof fn dated_visits_are_to(visits: [Visit], sites: [Int], source: Source, place: Place) {
   require source.is_valid(), is_place(sites, source, place), source.are_visits(visits, sites)
   claim are_visits_to(visits, source, place, is_folded: false)
-
-  ids_are_true(source)
-  unfold source.are_visits(visits, sites)
 }
 
 // A site's folded rows have just the days of the year on which it had ordinary birds.
@@ -118,23 +94,6 @@ proof fn folded_site_has_days(rows: [Row], dated: Span, site: Int, source: Sourc
       any row in rows { fold(day_for(sighting.date)) == row.day }
     }
   }
-
-  own = dated.rows[dated.from..dated.to]
-  prove every row in rows {
-    any other in own { fold(other.day) == row.day }
-  } by {
-    unfold is_fold(rows, dated)
-    prove own[row.sighting - dated.from] == dated.rows[row.sighting]
-  }
-
-  prove every at, other in own {
-    any row in rows { fold(other.day) == row.day }
-  } by {
-    unfold is_fold(rows, dated)
-    prove other == dated.rows[dated.from + at]
-  }
-
-  unfold source.reports.come_to(own, [site], source.is_sensitive)
 }
 
 proof fn visits_folded_site(
@@ -151,7 +110,6 @@ proof fn visits_folded_site(
   claim are_folded_visits(visits, source, sites + [Int(site)])
 
   folded_site_has_days(rows, dated, Int(site), source)
-  unfold are_folded_visits(before, source, sites)
 }
 
 proof fn same_folded_visits(visits: [Visit], sorted: [Visit], sites: [Int], source: Source) {
@@ -167,8 +125,6 @@ proof fn site_has_days(rows: [Row], source: Source, site: Int, window: Window) {
   claim (any row in rows { window.has(row.day) }) == any sighting in source.given.sightings {
     source.is_ordinary_at(sighting, [site]) and window.has(day_for(sighting.date))
   }
-
-  unfold source.reports.come_to(rows, [site], source.is_sensitive)
 }
 
 spec fn is_visit_in(sighting: Sighting, windows: [Window], source: Source, place: Place) -> Bool {
@@ -198,10 +154,6 @@ spec fn is_true_in(visited: Visited, windows: [Window], source: Source, place: P
   }
 }
 
-proof fn none_in_no_windows(source: Source, place: Place) {
-  claim is_true_in(:nowhere, [], source, place)
-}
-
 // If a rota names a site, then the place's visits in the window are just that site's.
 proof fn rota_tells(said: Visited, visits: [Visit], window: Window, source: Source, place: Place) {
   require source.is_valid(), are_visits_to(visits, source, place, window.is_folded)
@@ -215,8 +167,6 @@ proof fn rota_tells(said: Visited, visits: [Visit], window: Window, source: Sour
     else => is_true_in(said, [window], source, place)
   }
 
-  ids_are_true(source)
-  unfold are_visits_to(visits, source, place, window.is_folded)
   prove every sighting in source.given.sightings {
     is_in([window], day_for(sighting.date))
       == (window.first <= visit_for(sighting, source, window.is_folded).day <= window.last)
@@ -233,22 +183,11 @@ proof fn visits_add_up(
 ) {
   require is_true_in(visited, windows, source, place), is_true_in(found, [window], source, place)
   claim is_true_in(together(visited, found), windows + [window], source, place)
-
-  prove every sighting in source.given.sightings {
-    is_visit_in(sighting, windows + [window], source, place)
-      == (is_visit_in(sighting, windows, source, place)
-        or is_visit_in(sighting, [window], source, place))
-  }
-
-  unfold is_true_in(visited, windows, source, place)
-  unfold is_true_in(found, [window], source, place)
 }
 
 proof fn several_stay(windows: [Window], more: [Window], source: Source, place: Place) {
   require windows.is_prefix_of(more), is_true_in(:several, windows, source, place)
   claim is_true_in(:several, more, source, place)
-
-  unfold is_true_in(:several, windows, source, place)
 }
 
 // A place's ordinary sightings are in some windows exactly when they're in a season.
@@ -276,15 +215,6 @@ proof fn windows_are_season(
 
   claim are_season(windows, source, place, season)
   claim every window in windows { window.is_folded == (cycle.years is none) }
-
-  ids_are_true(source)
-  prove every sighting in source.given.sightings {
-    if is_visit_to(sighting, source, place) {
-      any row in rows { row.day == day_for(sighting.date) }
-    }
-  } by {
-    unfold source.reports.come_to(rows, sites, hidden_at(sites, source.is_sensitive))
-  }
 
   prove every sighting in source.given.sightings {
     cycle.has(day_for(sighting.date)) == is_in_season(sighting.date, season)
@@ -327,9 +257,6 @@ proof fn site_stands_in_season(
   }
 
   claim stand_for_season(only, source, place, season)
-
-  ids_are_true(source)
-  prove not source.given.shows_sensitive_in(place, season)
 }
 
 proof fn windows_decide(
@@ -349,12 +276,8 @@ proof fn windows_decide(
     :nowhere => stand_for_season([], source, place, season)
   }
 
-  ids_are_true(source)
-  unfold is_true_in(visited, windows, source, place)
   match visited {
-    :several => {
-      prove sites.size >= 2 and source.given.shows_sensitive_in(place, season)
-    }
+    :several => {}
     :at_most(site) => site_stands_in_season([Int(site)], sites, source, place, season)
     :nowhere => site_stands_in_season([], sites, source, place, season)
   }
@@ -371,13 +294,4 @@ proof fn shows_season(
   require source.is_valid(), cycle.is_of(season)
   require stand_for_season(sites, source, place, season), are_rows_of(rows, sites, source)
   claim source.is_shown_in(rows, place, season, cycle)
-
-  prove every sighting in source.given.sightings {
-    cycle.has(day_for(sighting.date)) == is_in_season(sighting.date, season)
-  } by {
-    cycle.has_date(season, sighting.date)
-  }
-
-  unfold stand_for_season(sites, source, place, season)
-  unfold source.reports.come_to(rows, sites, hidden_at(sites, source.is_sensitive))
 }

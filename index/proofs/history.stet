@@ -25,9 +25,6 @@ proof fn period_has_rows(span: Span, from: Int, to: Int, first: Day, last: Day) 
   spec rows = span.rows[span.from..span.to]
 
   claim (from < to) == any row in rows { first <= row.day <= last }
-
-  prove every at in span.from..span.to { rows[at - span.from] == span.rows[at] }
-  prove if from < to { first <= rows[from - span.from].day <= last }
 }
 
 proof fn fold_has_days(folded: [Row], dated: Span, window: Window) {
@@ -35,11 +32,6 @@ proof fn fold_has_days(folded: [Row], dated: Span, window: Window) {
   claim 0 <= dated.from <= dated.to <= dated.rows.size
   claim (any row in folded { window.first <= row.day <= window.last })
     == any row in dated.rows[dated.from..dated.to] { window.has(row.day) }
-
-  unfold is_fold(folded, dated)
-  prove every at in dated.from..dated.to {
-    dated.rows[dated.from..dated.to][at - dated.from] == dated.rows[at]
-  }
 }
 
 proof fn lists_firsts(span: Span, from: Int, to: Int, first: Day, last: Day) {
@@ -49,21 +41,8 @@ proof fn lists_firsts(span: Span, from: Int, to: Int, first: Day, last: Day) {
 
   claim are_firsts(found, rows, Window { first, last, is_folded: false })
 
-  positions = firsts.firsts(span.rows, from, to)
-  prove every at in span.from..span.to { rows[at - span.from] == span.rows[at] }
   prove every at, row in found {
     every earlier in 0..at { found[earlier].species != row.species }
-  } by {
-    firsts.firsts_rise(span.rows, from, to, earlier, at)
-    firsts.firsts_differ(span.rows, from, positions[earlier], positions[at])
-  }
-
-  prove every at in from..to {
-    any row in found {
-      row.species == span.rows[at].species and row.day <= span.rows[at].day
-    }
-  } by {
-    firsts.first_is_listed(span.rows, from, to, firsts.first_like(span.rows, from, at))
   }
 }
 
@@ -76,24 +55,6 @@ proof fn unfolds_firsts(found: [Row], folded: [Row], dated: Span, window: Window
 
   claim every row in found { dated.from <= row.sighting < dated.to }
   claim are_firsts(found.map(row => dated.rows[row.sighting]), rows, window)
-
-  unfold is_fold(folded, dated)
-  prove every row in found {
-    dated.from <= row.sighting < dated.to and row == folded_row(dated.rows, row.sighting)
-  }
-
-  unfolded = found.map(row => dated.rows[row.sighting])
-  prove every at in dated.from..dated.to { rows[at - dated.from] == dated.rows[at] }
-  prove unfolded.all_distinct(row => row.species)
-  prove every row in unfolded { rows.has(row) and window.has(row.day) }
-  prove every at in dated.from..dated.to {
-    if window.has(dated.rows[at].day) {
-      any row in found {
-        row.species == dated.rows[at].species
-          and leads(window, dated.rows[row.sighting].day, dated.rows[at].day)
-      }
-    }
-  }
 }
 
 // Each species keeps the earliest of the row that it had and its new ones.
@@ -133,8 +94,6 @@ proof fn adds_window(
   require are_best(before, rows, windows, cycle), are_kept(before, best, found, cycle)
   require cycle.is_window(window), are_firsts(found, rows, window)
   claim are_best(best, rows, windows + [window], cycle)
-
-  unfold cycle.is_window(window)
 }
 
 proof fn best_are_earliest(
@@ -157,9 +116,4 @@ proof fn best_are_earliest(
   }
 
   claim are_earliest(found, rows, cycle) and found.size == best.size
-
-  prove best.values().all_distinct(row => row.species)
-  prove found.all_distinct(row => row.species)
-
-  unfold are_earliest(found, rows, cycle)
 }

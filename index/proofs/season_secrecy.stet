@@ -27,37 +27,14 @@ spec fn are_twins(one: Given, other: Given, place: Place, season: Season) -> Boo
   has_twins(one, other, place, season) and has_twins(other, one, place, season)
 }
 
-proof fn stripping_keeps_season(forum: Given, without: Given, place: Place, season: Season) {
-  require forum.is_stripped_to(without), not forum.shows_sensitive_in(place, season)
-  claim are_twins(forum, without, place, season)
-}
-
 proof fn redating_keeps_season(forum: Given, moved: Given, place: Place, season: Season) {
   require forum.is_redated_to(moved, season)
   claim are_twins(forum, moved, place, season)
-
-  prove forum.shows_sensitive_in(place, season) == moved.shows_sensitive_in(place, season)
 }
 
 proof fn moving_keeps_season(forum: Given, moved: Given, place: Place, season: Season) {
   require forum.is_moved_to(moved, place)
   claim are_twins(forum, moved, place, season)
-
-  prove forum.shows_sensitive_in(place, season) == moved.shows_sensitive_in(place, season)
-}
-
-// Each forum's earliest sighting is no later than the twin of the other's.
-proof fn season_entries_agree(
-  one: Given,
-  other: Given,
-  entry: SeasonEntry,
-  same: SeasonEntry,
-  place: Place,
-  season: Season,
-) {
-  require are_twins(one, other, place, season), entry.species == same.species
-  require one.is_entry_in(entry, place, season), other.is_entry_in(same, place, season)
-  claim entry == same
 }
 
 proof fn season_entries_carry_over(
@@ -72,13 +49,10 @@ proof fn season_entries_carry_over(
   require one.is_season_list(entries, place, season), other.is_season_list(others, place, season)
   claim every entry in entries { others.has(entry) }
 
-  prove every entry in entries { has_season_entry(others, entry.species) }
   prove every entry in entries {
     every same in others {
       if entry.species == same.species { entry == same }
     }
-  } by {
-    season_entries_agree(one, other, entry, same, place, season)
   }
 }
 

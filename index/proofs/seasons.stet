@@ -21,7 +21,6 @@ proof fn Index.season_row_is_true(self, sighting: Sighting, season: Season, cycl
   claim @given().describes(@season_entry_for(row), sighting)
   claim cycle.has(row.day) == given.is_in_season(sighting.date, season)
 
-  @row_is_true(sighting, Period { first: sighting.date, last: sighting.date })
   cycle.has_date(season, sighting.date)
 }
 
@@ -92,9 +91,6 @@ proof fn Index.finds_sighting(
   }
 
   @season_row_is_true(sighting, season, cycle)
-  unfold @places.source.is_shown_in(rows, place, season, cycle)
-  unfold are_earliest(found, rows, cycle)
-  prove any row in rows { reports.covers(row, own) }
 }
 
 proof fn Index.found_is_earliest(
@@ -111,9 +107,6 @@ proof fn Index.found_is_earliest(
 
   sighting = @sighting_in(found, rows, place, season, cycle, at)
   @season_row_is_true(sighting, season, cycle)
-  prove every row in found { row.species != found[at].species or row == found[at] } by {
-    unfold are_earliest(found, rows, cycle)
-  }
 
   prove every other in @given().sightings {
     if other.species == sighting.species and @given().counts_in(other, place, season) {
@@ -122,10 +115,7 @@ proof fn Index.found_is_earliest(
   } by {
     @finds_sighting(found, rows, place, season, cycle, other)
     cycle.keeps_order(season, sighting.date, other.date)
-    days.days_keep_order(sighting.date, other.date)
   }
-
-  prove @given().is_earliest_in(sighting, place, season)
 }
 
 proof fn Index.found_in_order(
@@ -149,7 +139,6 @@ proof fn Index.found_in_order(
   @season_row_is_true(earlier, season, cycle)
   @season_row_is_true(later, season, cycle)
   cycle.keeps_order(season, earlier.date, later.date)
-  unfold are_earliest(found, rows, cycle)
   prove found[..b][a] == found[a]
 }
 
@@ -185,6 +174,5 @@ proof fn Index.lists_season(
     if @given().counts_in(sighting, place, season) { has_season_entry(entries, sighting.species) }
   } by {
     @finds_sighting(found, rows, place, season, cycle, sighting)
-    @season_row_is_true(sighting, season, cycle)
   }
 }
