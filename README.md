@@ -1,7 +1,7 @@
 # checklists
 An index of bird sightings that lists the species seen at a place between two dates, each with its
 earliest sighting there. A query's work is proportional to the species that it finds, however many
-sightings there were.
+sightings there were. An *almanac* does the same for a season, such as May in any year.
 
 Add it to a program with `stet add PATH_TO_THIS_FOLDER birds/checklists`. Your program's first
 `stet prove` or `stet release` then proves the claims that the index relies on, which takes a minute
@@ -55,6 +55,61 @@ reported that day. To hide a species altogether, leave its sightings out of the 
 
 demo/main.stet is a longer example: `stet build demo/main.stet -o tmp/demo && tmp/demo`.
 
+## Seasons
+To ask what's seen at some time of year, build an `Almanac` in place of an `Index`. It takes the
+same arguments, and its `index` answers the questions above. A plain index has no questions about
+seasons, and pays nothing for them.
+
+```stet
+import time { Date }
+import birds/checklists { Almanac, MonthDay, Season, Sighting, SiteId, SpeciesId, Years }
+
+fn may(day: Int, year: Int) -> Date { Date.of(year, 5, day) else panic("not a day in May") }
+
+fn main() {
+  marsh = SiteId(1)
+  swift = SpeciesId(14)
+  sightings = [
+    Sighting { id: 1, site: marsh, species: swift, date: may(9, 2024) },
+    Sighting { id: 2, site: marsh, species: swift, date: may(3, 2025) },
+  ]
+
+  almanac = Almanac.new(sightings, sensitive: [])
+  mays = Season { first: MonthDay(5, 1), last: MonthDay(5, 31) }
+  for season in [mays, Season { ..mays, years: Years(2001, 2024) }] {
+    for entry in almanac.checklist(:site(marsh), season).entries {
+      Console.print("species {entry.species} by {entry.first_day.day} May")  // 3 May, then 9 May
+    }
+  }
+}
+```
+
+| Call | What it gives |
+|-|-|
+| `checklist(place, season)` | Each species once, in order of day in the season and then of species, and how many probes that took. |
+| `count(place, season)` | How many species are on that list. It costs as much as the list. |
+| `earliest(place, season, species)` | One species' entry on that list, if it's there. It costs as much as the list. |
+| `new_in_season(place, season, without)` | The list's entries whose species aren't on that of `without`, which is `:season(s)` or `:period(p)`. It has the probes of both. |
+| `new_in_period(place, period, without)` | The same, for a period's checklist. |
+| `footprint()` | The almanac's size, including its index. |
+
+A season includes its first and last days. If the last comes before the first, it runs over New
+Year, and belongs to the year in which it starts. It covers every year unless it has `years`, which
+include both ends. 29 February lies between 28 February and 1 March, and other years simply lack it.
+`MonthDay` refuses a day that no year has, and `Years` those that are backward or outside 0 to 9999.
+
+An entry has the month, day, year and id of the sighting that's earliest in the season by month and
+day. Ties go to the earliest year, and then the lowest id. Over every year, a list takes at most two
+probes for each species, or four over New Year. With chosen years it may take two for each species
+in each of them, so leave `years` out unless you mean to narrow them.
+
+A place shows its **sensitive species** for a season only if at least two of its sites each had an
+ordinary species on the season's days, taking all of its years together. Each then has its month and
+day, but no year and no id. Each side of a comparison is judged separately. There are two more
+limits to what that hides.
+- **Narrowing the years can reveal a year,** since a bird is only listed while its year is chosen.
+- **One false report can supply the second site,** for a season or for a period.
+
 ## How it works
 Each place's sightings are sorted by date, and only one *row* is kept for a species on a day. Each
 row is noted with where its species last appeared, so the smallest note in a stretch is at a first
@@ -79,6 +134,12 @@ There are three shortcuts, which don't change any answer.
   pay. A date can take 5 µs where its list of a few birds takes 0.3, and among 16,000 species a
   count can take four times as long as its list.
 
+An almanac also has each place's rows *folded* onto one year, with one row for a species on a day of
+the year, which leads to its earliest year's row (index/folding.stet). Those get the same shape and
+the same search, and the rotas are folded too. A season is then one run of folded days, or two over
+New Year, or with chosen years one run of ordinary days for each (index/windows.stet). Its list has
+the earliest of what those runs' searches find (index/history.stet).
+
 ## Speed
 These times are for made-up sightings of 600 species at 2,000 sites in 20 regions, over 30 years.
 The build uses four cores, and takes about three times as long on one. A query uses one. Times on
@@ -98,6 +159,12 @@ That's bench/load.stet. bench/unusual.stet times forums of other kinds, and this
 A sighting can have a row for its site, for each of its regions and for everywhere. Building peaks at
 about 60 bytes for each sighting, including the caller's list of them. It takes more if a date, a
 species and an id don't fit in 64 bits together.
+
+An almanac of the ten million takes 0.5 s to build and 180 MB to keep, which is about 1.4 times the
+index, and the program's peak is no higher. Everywhere's Mays have 594 species, and take 689 probes.
+A month's list takes 20 to 60 µs over every year, and 100 to 500 µs for thirty chosen ones. That's
+bench/seasons.stet. A forum with only one year has nothing to fold away, and takes up to about twice
+the time and 2.3 times the room.
 
 ## What's proved
 These hold for any sightings, sensitive species and regions, and for every call that returns. They're
@@ -125,6 +192,23 @@ defined in index/given.stet, which shares no code with the index.
 - The shape has its notes' brackets, and the first row of a range to open there has the range's
   smallest note (succinct/forest.stet).
 
+Seasons are proved in the same way, from the arguments of `Almanac.new`, and its `index` has all the
+above. Their claims are in seasons.stet, and their words in index/given_seasons.stet.
+- A season's list has every species that its place shows on its days, and no others. Each comes
+  once, in order, with its earliest sighting in the season.
+- A place hides its sensitive species for a season exactly when fewer than two of its sites had
+  ordinary birds in it. An entry has its year and id unless its species is sensitive, and then it
+  never does.
+- A list that hides them has the same entries as in an almanac with no sensitive sightings at all.
+  And a list's entries stay the same if sensitive sightings are moved among its place's sites, or to
+  the same day in others of its season's years.
+- `count` and `earliest` agree with the list. The new birds are one list without the species of the
+  other, and have the probes of both. These cover the cases in which those lists return.
+- A question is refused exactly when its region wasn't declared. A `MonthDay` or `Years` has the
+  numbers that it was given, and is refused exactly as said above.
+- A season's list of k species reports at most 2k probes over every year, or 4k over New Year, or 2k
+  times the number of chosen years. Its searches make no more probes than it reports.
+
 The proofs take Stet's standard library as correct. Their longer lemmas are in index/proofs and
 succinct/proofs, and nothing that's `spec`, `proof` or `ProofOnly` is compiled.
 
@@ -137,10 +221,13 @@ succinct/proofs, and nothing that's `spec`, `proof` or `ProofOnly` is compiled.
   brackets that are read in some other way. So index/search.tests makes every row that needn't be
   probed unreadable, index/scan.tests checks where a scan gives up, and test/steady_work.stet times
   each question on pairs of forums, one with 500 times the sightings, or 1,000 times the sites or
-  the other species.
+  the other species. test/many_years.stet does so for seasons, with 500 times the years over every
+  year, or 1,000 times the sites.
 - That `probes` are the same as if hidden sightings had never happened, and don't change when a
-  sensitive sighting is moved among the place's sites. The lists, counts and dates are proved.
-- `footprint`, and that the shape takes under four bits a row once there are thousands of rows.
+  sensitive sighting is moved among the place's sites. That goes for periods and seasons. The lists,
+  counts and dates are proved.
+- `footprint`, that the shape takes under four bits a row once there are thousands of rows, and that
+  an almanac takes at most three times an index's room. Its time to build is only measured, by hand.
 - That a program which imports the package can be released. That's slow/importers.sh, which the gate
   doesn't run, so run it after any change to the code or its proofs.
 

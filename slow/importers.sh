@@ -12,9 +12,19 @@ cd "$work"
 stet new . tool empty
 stet add "$package" birds/checklists
 
-sed -n '/^```stet$/,/^```$/{/^```/!p;}' "$package/README.md" > src/main.stet
+example() {
+  awk -v wanted="$1" '/^```$/ { on = 0 } on { print } /^```stet$/ { on = ++seen == wanted }' \
+    "$package/README.md"
+}
+
+example 1 > src/main.stet
 stet release
 test "$(out/main)" = "species 10 on 2026-05-02"
+
+example 2 > src/main.stet
+stet release
+test "$(out/main)" = "species 14 by 3 May
+species 14 by 9 May"
 
 # Between them, the benchmarks call everything that the package offers.
 borrow() { sed 's|^import checklists|import birds/checklists|' "$package/bench/$1.stet"; }
