@@ -1,7 +1,11 @@
 # Notes
 
 ## Open questions
-None.
+- **Should a sensitive bird have a table of arrivals?** The ticket gives every bird on a season's
+  list its years, dates and ids, and doesn't mention sensitive ones. Rules 4 and 10 forbid that: an
+  id leads to the site, and so does a year in which only one site reported. So a sensitive bird's
+  table is always empty, even where the list shows it. Lines for just the years that had two sites
+  would give away no more than asking year by year does, but rules 4 and 10 would have to change.
 
 ## Rules that must always hold
 A species is *ordinary* if it isn't sensitive. A place *shows* its sensitive species for a period
@@ -34,6 +38,14 @@ The same goes for a season, taking all of its years together.
     New Year. With chosen years, it takes at most two for each species, times the number of years.
 12. A program that doesn't ask for seasons pays no time or memory for them, and can't get a wrong
     answer about one. Asking takes at most three times the time and room, at ten million sightings.
+13. An ordinary bird's table of arrivals has one line for each of the season's years in which it was
+    seen at the place on the season's days, oldest first, and no others. Each line is its earliest
+    sighting there in that year's season, and then the one with the lowest id.
+14. A bird that isn't on a season's list has an empty table. An ordinary one that's on it has the
+    entry of the line that's earliest in the season, or the oldest of those that tie.
+15. A sensitive bird's table is empty, and no table depends on any sensitive sighting.
+16. A table costs about a checklist for each year from the place's first record to its last, however
+    many sightings those had. Building takes no time or room for tables.
 
 ## Other rules
 - Two sites count as two even if they saw only the same species on the same day.
@@ -52,7 +64,8 @@ The same goes for a season, taking all of its years together.
 - Sightings' ids are only handed back, so nothing checks that they're unique.
 - `new_since` accepts any two periods, even if they overlap or the "earlier" one is later.
 - Over every year, a season over New Year includes the start of year 0, though that belongs to a
-  year that can't be chosen. The one that starts in 9999 ends with the calendar.
+  year that can't be chosen, which a table calls -1. The one that starts in 9999 ends with the
+  calendar.
 - A season's count, or one species' earliest day in it, costs as much as its list.
 - With chosen years, a season's probes may depend on which of those years had a sensitive bird that
   it shows.
