@@ -1,5 +1,5 @@
 // Divides a season into *windows*, each of which is an unbroken run of days in some timeline.
-import time { Date, Year }
+import time { Date }
 import ../checklists { MonthDay, Season, Years }
 import ./days { Day, day_for, fold, year_size }
 import ./given { is_in_season, order_in, rounds_in }
@@ -99,15 +99,13 @@ pub fn Cycle.windows(self, first: Day, last: Day) -> List<Window> {
     if first <= day <= last and @has(day) { is_in(result, day) }
   }
 
-  end = @start + @length
-  years = @years else {
+  if @years is none {
+    end = @start + @length
     if end < year_size { return [folded(@start, end)] }
     return [folded(@start, year_size - 1), folded(0, end - year_size)]
   }
 
-  // The season that has `first` may have started in the year before.
-  from = max(years.first, Int(first) / year_size - 1)
-  to = min(years.last, Int(last) / year_size) + 1
+  (from, to) = @years_near(first, last)
   windows = List.filled_by(max(to - from, 0), i => @in_year(from + i))
   prove every day: Day {
     if first <= day <= last and @has(day) {
@@ -123,9 +121,21 @@ fn folded(first: Offset, last: Offset) -> Window {
   Window { first: Day(first), last: Day(last), is_folded: true }
 }
 
-// The season that starts in 9999 may be cut short by the end of the calendar.
-fn Cycle.in_year(self, year: Year) -> Window {
-  first = year * year_size + @start
-  last = min(first + @length, 10_000 * year_size - 1)
-  Window { first: Day(first), last: Day(last), is_folded: false }
+// The season's years from one up to another, apart from those that are well before `first` or after
+// `last`. Over every year, a season over New Year has the year -1, which ends in year 0.
+pub fn Cycle.years_near(self, first: Day, last: Day) -> (Int, Int) {
+  (oldest, newest) = match @years {
+    some(years) => (Int(years.first), Int(years.last))
+    none => (if @start + @length < year_size { 0 } else { -1 }, 9999)
+  }
+
+  // The season that has `first` may have started in the year before.
+  (max(oldest, Int(first) / year_size - 1), min(newest, Int(last) / year_size) + 1)
+}
+
+// The season that starts in one of those years. Either end of the calendar may cut it short.
+pub fn Cycle.in_year(self, year: Int) -> Window {
+  start = year * year_size + @start
+  last = min(start + @length, 10_000 * year_size - 1)
+  Window { first: Day(max(start, 0)), last: Day(last), is_folded: false }
 }

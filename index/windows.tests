@@ -32,6 +32,19 @@ test "years that can't reach a place's days get no windows" {
   expect cycle((5, 1), (5, 31), Years(0, 1999)).windows(day(2026, 1, 5), day(2026, 1, 9)) == []
 }
 
+test "over every year, only a season over New Year has the year -1" {
+  (may, winter) = (cycle((5, 1), (5, 31)), cycle((11, 1), (2, 28)))
+  (first, last) = (day(0, 1, 1), day(9999, 12, 31))
+  expect may.years_near(first, last) == (0, 10_000)
+  expect winter.years_near(first, last) == (-1, 10_000)
+  expect winter.in_year(-1) == dated(0, day(0, 2, 28))
+  expect cycle((11, 1), (2, 28), Years(0, 9999)).years_near(first, last) == (0, 10_000)
+}
+
+test "over every year, a place's days still limit the years" {
+  expect cycle((11, 1), (2, 28)).years_near(day(2020, 1, 5), day(2026, 1, 9)) == (2019, 2027)
+}
+
 test "a day's rank ignores its year, and goes on rising over New Year" {
   winter = cycle((11, 1), (3, 1))
   days = [day(2030, 11, 1), day(5, 12, 31), day(9999, 1, 1), day(2024, 2, 29), day(2023, 3, 1)]
