@@ -124,6 +124,31 @@ pub fn Almanac.earliest(self, place: Place, season: Season, species: SpeciesId) 
   @checklist(place, season).entries.first_where(entry => entry.species == species)
 }
 
+// A species' earliest sighting in one year's season. Of several on that date, it's the one with the
+// lowest id. `season_year` is the year in which that season starts, which may be the one before the
+// date's, and so may be -1.
+pub data Arrival { season_year: Int, first_date: Date, sighting: SightingId }
+
+// A species' arrival in each of a season's years in which it was seen at a place, oldest first. It
+// takes about a checklist for each year that the place's records span. A sensitive species has no
+// arrivals, even if it's on the season's list, since a year or an id could lead to its site.
+pub fn Almanac.arrivals(self, place: Place, season: Season, species: SpeciesId) -> List<Arrival>
+    fails UnknownRegion {
+  cycle = Cycle.of(season)
+  records = @index.places.find_season(@folds, place, cycle, proof_only(season))
+  number = @index.species.number_of(u32(species)) else return []
+  if @index.is_sensitive[number] { return [] }
+  records.arrivals(cycle, number).map(row => arrival_of(row, cycle))
+}
+
+fn arrival_of(row: Row, cycle: Cycle) -> Arrival {
+  Arrival {
+    season_year: cycle.year_of(row.day),
+    first_date: date_of(row.day),
+    sighting: SightingId(row.sighting),
+  }
+}
+
 // What a list of new birds is compared with.
 pub type When = period(Period) | season(Season)
 

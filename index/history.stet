@@ -1,4 +1,5 @@
-// Finds the row of each species that's earliest in a season, by searching the season's windows.
+// Finds the row of each species that's earliest in a season, by searching the season's windows, or
+// one species' first row in each of its years.
 import ../succinct/range_min { moves }
 import ./days { Day }
 import ./firsts { Span, first_rows, is_period }
@@ -111,6 +112,21 @@ pub fn History.earliest(self, cycle: Cycle) -> Finds {
   rows.sort_by(row => (cycle.rank(row.day), row.species))
   proof best_are_earliest(best, rows, @rows(), searched, cycle)
   Finds { rows, probes }
+}
+
+// One species' first row in each of a season's years that has one, oldest first.
+pub fn History.arrivals(self, cycle: Cycle, species: u32) -> List<Row> {
+  proved require @is_valid()
+
+  (first, last) = @dated.days(@place)
+  (from, to) = cycle.years_near(first, last)
+  var arrivals = List<Row>()
+  for year in from..to {
+    found = @firsts(cycle.in_year(year))
+    if found.rows.first_where(row => row.species == species) is some(row) { arrivals.push(row) }
+  }
+
+  arrivals
 }
 
 // Each species' first row in a window.

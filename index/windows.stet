@@ -41,6 +41,9 @@ pub inline fn Cycle.rank(self, day: Day) -> Offset {
   (Int(fold(day)) + year_size - @start) % year_size
 }
 
+// The year in which a day's season starts.
+pub fn Cycle.year_of(self, day: Day) -> Int { (Int(day) + year_size - @start) / year_size - 1 }
+
 pub spec fn Cycle.has(self, day: Day) -> Bool {
   @rank(day) <= @length
     and if @years is some(years) {

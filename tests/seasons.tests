@@ -1,7 +1,7 @@
 // What a place has at some time of year.
 import checklists {
-  Almanac, BadYears, Entry, MonthDay, NoSuchDay, Period, Place, RegionId, Season, SeasonEntry,
-  SeasonList, Sighting, SightingId, SiteId, SpeciesId, UnknownRegion, Years,
+  Almanac, Arrival, BadYears, Entry, MonthDay, NoSuchDay, Period, Place, RegionId, Season,
+  SeasonEntry, SeasonList, Sighting, SightingId, SiteId, SpeciesId, UnknownRegion, Years,
 }
 import time { Date, Year }
 
@@ -250,4 +250,104 @@ test "every question about a season refuses an undeclared region" {
   expect almanac.earliest(unknown, may(), SpeciesId(99)) fails UnknownRegion { .. }
   expect almanac.new_in_season(unknown, may(), :season(may())) fails UnknownRegion { .. }
   expect almanac.new_in_period(unknown, early_may(), :season(may())) fails UnknownRegion { .. }
+}
+
+fn line(season_year: Int, first_date: Date, sighting: SightingId) -> Arrival {
+  Arrival { season_year, first_date, sighting }
+}
+
+test "a bird's table has its earliest sighting in each year that it came, oldest first" {
+  almanac = almanac_of([
+    seen(swift, 9, 5, 2024),
+    seen(swift, 3, 5, 2026),
+    seen(swift, 3, 5, 2025),
+    seen(swift, 3, 5, 2025),
+    seen(swift, 20, 5, 2024),
+    seen(swift, 30, 4, 2023),
+    seen(robin, 2, 5, 2022),
+  ])
+
+  later: List<Arrival> = [line(2025, date(3, 5, 2025), 3), line(2026, date(3, 5, 2026), 2)]
+  expect almanac.arrivals(at_marsh, may(), swift) == [line(2024, date(9, 5, 2024), 1)] + later
+  expect almanac.arrivals(at_marsh, may(Years(2025, 9999)), swift) == later
+  expect almanac.arrivals(at_marsh, may(Years(2000, 2023)), swift) == []
+  expect almanac.arrivals(at_marsh, may(), robin) == [line(2022, date(2, 5, 2022), 7)]
+  expect almanac.arrivals(at_marsh, may(), wren) == []
+}
+
+test "an arrival after New Year is on the line of the year before" {
+  almanac = almanac_of([
+    seen(redwing, 5, 1, 2020),
+    seen(redwing, 20, 12, 2025),
+    seen(redwing, 2, 1, 2026),
+    seen(redwing, 1, 11, 2026),
+    seen(redwing, 1, 3, 2022),
+  ])
+
+  in_2025 = line(2025, date(20, 12, 2025), 2)
+  expect almanac.arrivals(at_marsh, season((1, 11), (28, 2)), redwing)
+    == [line(2019, date(5, 1, 2020), 1), in_2025, line(2026, date(1, 11, 2026), 4)]
+  expect almanac.arrivals(at_marsh, season((1, 11), (28, 2), Years(2020, 2025)), redwing)
+    == [in_2025]
+}
+
+test "a table's season may start or end on 29 February" {
+  almanac = almanac_of([
+    seen(swift, 1, 3, 2023),
+    seen(swift, 1, 3, 2024),
+    seen(swift, 29, 2, 2024),
+    seen(swift, 28, 2, 2025),
+  ])
+
+  (in_2023, on_leap_day) = (line(2023, date(1, 3, 2023), 1), line(2024, date(29, 2, 2024), 3))
+  expect almanac.arrivals(at_marsh, season((29, 2), (1, 3)), swift) == [in_2023, on_leap_day]
+  expect almanac.arrivals(at_marsh, season((29, 2), (29, 2)), swift) == [on_leap_day]
+  expect almanac.arrivals(at_marsh, season((1, 3), (29, 2)), swift)
+    == [in_2023, line(2024, date(1, 3, 2024), 2)]
+}
+
+test "a wider place's table has the earliest of its sites, and an undeclared region is refused" {
+  almanac = almanac_of([
+    seen(swift, 9, 5, 2024),
+    seen(swift, 4, 5, 2024, wood),
+    seen(swift, 1, 5, 2024, hill),
+    seen(swift, 7, 5, 2025, hill),
+    seen(swift, 12, 5, 2026, wood),
+    seen(swift, 12, 5, 2026),
+  ])
+
+  in_2026 = line(2026, date(12, 5, 2026), 5)
+  expect almanac.arrivals(at_marsh, may(), swift)
+    == [line(2024, date(9, 5, 2024), 1), line(2026, date(12, 5, 2026), 6)]
+  expect almanac.arrivals(region, may(), swift) == [line(2024, date(4, 5, 2024), 2), in_2026]
+  expect almanac.arrivals(:everywhere, may(), swift)
+    == [line(2024, date(1, 5, 2024), 3), line(2025, date(7, 5, 2025), 4), in_2026]
+  expect almanac.arrivals(:site(9), may(), swift) == []
+  expect almanac.arrivals(:region(2), may(), each(swift, wren)) fails UnknownRegion { region: 2 }
+}
+
+test "a table reaches both ends of the calendar" {
+  almanac = almanac_of([seen(redwing, 5, 1, 0), seen(redwing, 31, 12, 9999)])
+  last = line(9999, date(31, 12, 9999), 2)
+  expect almanac.arrivals(at_marsh, season((1, 11), (28, 2)), redwing)
+    == [line(-1, date(5, 1, 0), 1), last]
+  expect almanac.arrivals(at_marsh, season((1, 11), (28, 2), Years(0, 9999)), redwing) == [last]
+}
+
+// Only the marsh reported in 2026, so that year would lead to the harrier, as its id would.
+test "a sensitive bird's table is empty, even where the season's list shows it" {
+  almanac = with_harrier([seen(harrier, 6, 5, 2026)])
+  asked = each(may(), may(Years(1999, 2026)))
+  expect almanac.earliest(region, asked, harrier) == vague(harrier, 6, 5)
+  expect almanac.arrivals(each(at_marsh, region, Place.everywhere), asked, harrier) == []
+  expect almanac.arrivals(region, asked, robin) == [line(2026, date(2, 5, 2026), 1)]
+  expect almanac.arrivals(:region(2), asked, harrier) fails UnknownRegion { region: 2 }
+}
+
+test "a sensitive bird's table is empty even in a year when two sites reported" {
+  almanac =
+    almanac_of([seen(robin, 2, 5, 2026), seen(harrier, 6, 5, 2026), seen(wren, 9, 5, 2026, wood)])
+  asked = each(may(), may(only(2026)))
+  expect almanac.earliest(region, asked, harrier) == vague(harrier, 6, 5)
+  expect almanac.arrivals(region, asked, harrier) == []
 }
