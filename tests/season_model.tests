@@ -1,8 +1,8 @@
 // Compares an almanac with a plain version that reads every sighting for every question, and with
 // the almanacs of forums that it mustn't be possible to tell from it.
 import checklists {
-  Almanac, MonthDay, Period, Place, RegionId, Season, SeasonEntry, Sighting, SightingId, SiteId,
-  SpeciesId, Years,
+  Almanac, Arrival, MonthDay, Period, Place, RegionId, Season, SeasonEntry, Sighting, SightingId,
+  SiteId, SpeciesId, Years,
 }
 import random { Rng }
 import time { Date }
@@ -79,6 +79,23 @@ fn plain_entries(sightings: [Sighting], place: Place, season: Season) -> List<Se
   }
 
   entries
+}
+
+fn plain_arrivals(
+  sightings: [Sighting],
+  place: Place,
+  season: Season,
+  species: SpeciesId,
+) -> List<Arrival> {
+  then = ordinary(seen_in(sightings, place, season)).filter(seen => seen.species == species)
+  var lines = then.sorted_by(seen => (seen.date, seen.id)).map(seen => Arrival {
+    season_year: seen.date.year - Int(is_after_new_year(season, seen.date)),
+    first_date: seen.date,
+    sighting: seen.id,
+  })
+
+  lines.dedup_by(line => line.season_year)
+  lines
 }
 
 fn most_probes_each(season: Season) -> Int {
@@ -228,5 +245,45 @@ test "a season's entries don't depend on which of its years had a sensitive sigh
   (almanac, other) = (almanac_of(sightings), almanac_of(moved))
   for place in places() {
     expect almanac.checklist(place, season).entries == other.checklist(place, season).entries
+  }
+}
+
+test "a bird's table is the plain version's, and agrees with the season's list" (seed: u64) {
+  var draw = Draw.new(seed)
+  sightings = draw.sightings()
+  almanac = almanac_of(sightings)
+  for place in places() {
+    season = draw.season()
+    for number in 0..5 {
+      species = SpeciesId(number)
+      lines = almanac.arrivals(place, season, species)
+      expect lines == plain_arrivals(sightings, place, season, species)
+      if sensitive.has(species) { continue }
+
+      earliest = lines.min_by(line => {
+        date = line.first_date
+        (is_after_new_year(season, date), date.month, date.day, line.season_year)
+      })
+
+      expect almanac.earliest(place, season, species) == earliest.map(line => SeasonEntry {
+        species,
+        first_day: MonthDay(line.first_date.month, line.first_date.day),
+        year: line.first_date.year,
+        sighting: line.sighting,
+      })
+    }
+  }
+}
+
+test "every table is as if no sensitive species had been seen" (seed: u64) {
+  var draw = Draw.new(seed)
+  sightings = draw.sightings()
+  (almanac, without) = (almanac_of(sightings), almanac_of(ordinary(sightings)))
+  for place in places() {
+    season = draw.season()
+    for number in 0..5 {
+      species = SpeciesId(number)
+      expect almanac.arrivals(place, season, species) == without.arrivals(place, season, species)
+    }
   }
 }
