@@ -49,9 +49,12 @@ fn time_questions(almanac: Almanac, scope: Scope, title: Str, years: Years?) {
       + almanac.new_in_period(place, week, :season(season)).entries.size
   }
 
+  asked = Clock.monotonic()
+  lines = questions.sum(((place, season)) => almanac.arrivals(place, season, 100).size)
   Console.print(
     "{scope.name.pad_end(10)} {title.pad_end(10)}: {species / queries} species,"
       + " {probes / queries} probes, {(listed - start).micros() / queries} us a list,"
-      + " {(Clock.monotonic() - listed).micros() / queries} us for the other four (checksum {sum})"
+      + " {(asked - listed).micros() / queries} us for the other four (checksum {sum}),"
+      + " {(Clock.monotonic() - asked).micros() / queries} us a table of {lines / queries} lines"
   )
 }

@@ -1,8 +1,8 @@
 // Indexes forums that are large enough to be built in many parts, and checks their answers against
 // a scan of all the sightings.
 import checklists {
-  Almanac, Entry, Index, Period, Place, RegionId, Season, SeasonEntry, Sighting, SightingId, SiteId,
-  SpeciesId, Years,
+  Almanac, Arrival, Entry, Index, Period, Place, RegionId, Season, SeasonEntry, Sighting,
+  SightingId, SiteId, SpeciesId, Years,
 }
 import random { Rng }
 import ../bench/forum
@@ -145,16 +145,43 @@ fn check_season(sightings: [Sighting], almanac: Almanac, place: Place, season: S
   }
 
   if list.probes > 2 * parts * expected.size { panic("too many probes for {question}") }
+
+  // These are a common bird, a rarer one and a sensitive one.
+  for species in [SpeciesId(0), SpeciesId(49), forum.sensitive[0]] {
+    if almanac.arrivals(place, season, species)
+        != scan_arrivals(sightings, place, season, species) {
+      panic("wrong table of species {species} for {question}")
+    }
+  }
+}
+
+fn scan_arrivals(
+  sightings: [Sighting],
+  place: Place,
+  season: Season,
+  species: SpeciesId,
+) -> List<Arrival> {
+  if forum.sensitive.has(species) { return [] }
+  var earliest = Map<Int, Sighting>()
+  for sighting in sightings {
+    if sighting.species == species
+        and is_at(sighting, place)
+        and year_in(season, sighting) is some(year) {
+      edit best = earliest.get_or_insert(year, sighting)
+      if (sighting.date, sighting.id) < (best.date, best.id) { best = sighting }
+    }
+  }
+
+  earliest
+    .map((year, first) => Arrival { season_year: year, first_date: first.date, sighting: first.id })
+    .sorted_by(line => line.season_year)
 }
 
 fn scan_season(sightings: [Sighting], place: Place, season: Season) -> List<SeasonEntry> {
-  last = order_in(season, season.last.month, season.last.day)
   var earliest = Map<SpeciesId, Sighting>(), ordinary_sites = Set<SiteId>()
   for sighting in sightings {
     order = order_in(season, sighting.date.month, sighting.date.day)
-    year = sighting.date.year - order.0
-    is_chosen = if season.years is some(years) { years.first <= year <= years.last } else { true }
-    if is_at(sighting, place) and order <= last and is_chosen {
+    if is_at(sighting, place) and year_in(season, sighting) is not none {
       if not forum.sensitive.has(sighting.species) { ordinary_sites.add(sighting.site) }
       edit best = earliest.get_or_insert(sighting.species, sighting)
       best_order = order_in(season, best.date.month, best.date.day)
@@ -174,6 +201,18 @@ fn scan_season(sightings: [Sighting], place: Place, season: Season) -> List<Seas
     year: if forum.sensitive.has(first.species) { none } else { first.date.year },
     sighting: if forum.sensitive.has(first.species) { none } else { first.id },
   })
+}
+
+// Which of a season's years a sighting is in, if any.
+fn year_in(season: Season, sighting: Sighting) -> Int? {
+  order = order_in(season, sighting.date.month, sighting.date.day)
+  year = sighting.date.year - order.0
+  is_chosen = if season.years is some(years) { years.first <= year <= years.last } else { true }
+  if is_chosen and order <= order_in(season, season.last.month, season.last.day) {
+    year
+  } else {
+    none
+  }
 }
 
 // How many New Years come between a season's start and a day, and then that day.
