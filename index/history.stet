@@ -114,14 +114,34 @@ pub fn History.earliest(self, cycle: Cycle) -> Finds {
   Finds { rows, probes }
 }
 
+// Of a place's rows, these are one species' first in each of a season's years before `end`.
+pub spec fn are_arrivals(found: [Row], rows: [Row], cycle: Cycle, species: u32, end: Int) -> Bool {
+  (every row in found {
+    rows.has(row) and row.species == species and cycle.has(row.day) and cycle.year_of(row.day) < end
+  })
+    and (every other in rows {
+      if other.species == species and cycle.has(other.day) and cycle.year_of(other.day) < end {
+        any row in found {
+          cycle.year_of(row.day) == cycle.year_of(other.day) and row.day <= other.day
+        }
+      }
+    })
+    and every at, row in found {
+      every earlier in 0..at { cycle.year_of(found[earlier].day) < cycle.year_of(row.day) }
+    }
+}
+
 // One species' first row in each of a season's years that has one, oldest first.
 pub fn History.arrivals(self, cycle: Cycle, species: u32) -> List<Row> {
   proved require @is_valid()
+  claim are_arrivals(result, @rows(), cycle, species, end: 10_000)
 
   (first, last) = @dated.days(@place)
   (from, to) = cycle.years_near(first, last)
   var arrivals = List<Row>()
   for year in from..to {
+    invariant are_arrivals(arrivals, @rows(), cycle, species, end: year)
+
     found = @firsts(cycle.in_year(year))
     if found.rows.first_where(row => row.species == species) is some(row) { arrivals.push(row) }
   }

@@ -124,9 +124,21 @@ fn folded(first: Offset, last: Offset) -> Window {
   Window { first: Day(first), last: Day(last), is_folded: true }
 }
 
+// One of the season's years, which has some day of the calendar.
+pub spec fn Cycle.has_year(self, year: Int) -> Bool {
+  year <= 9999
+    and year * year_size + @start + @length >= 0
+    and if @years is some(years) { years.first <= year <= years.last } else { true }
+}
+
 // The season's years from one up to another, apart from those that are well before `first` or after
 // `last`. Over every year, a season over New Year has the year -1, which ends in year 0.
 pub fn Cycle.years_near(self, first: Day, last: Day) -> (Int, Int) {
+  claim every year in result.0..result.1 { @has_year(year) }
+  claim every day: Day {
+    if first <= day <= last and @has(day) { result.0 <= @year_of(day) < result.1 }
+  }
+
   (oldest, newest) = match @years {
     some(years) => (Int(years.first), Int(years.last))
     none => (if @start + @length < year_size { 0 } else { -1 }, 9999)
@@ -138,6 +150,10 @@ pub fn Cycle.years_near(self, first: Day, last: Day) -> (Int, Int) {
 
 // The season that starts in one of those years. Either end of the calendar may cut it short.
 pub fn Cycle.in_year(self, year: Int) -> Window {
+  proved require @has_year(year)
+  claim not result.is_folded
+    and every day: Day { result.has(day) == (@has(day) and @year_of(day) == year) }
+
   start = year * year_size + @start
   last = min(start + @length, 10_000 * year_size - 1)
   Window { first: Day(max(start, 0)), last: Day(last), is_folded: false }
