@@ -8,7 +8,7 @@ import ./index/by_site { Survey }
 import ./index/days { Day, date_for, date_of, day_for, day_of }
 import ./index/firsts { Span, first_rows }
 import ./index/given { Given, has_entry, has_season_entry, rounds_in }
-import ./index/history { are_earliest, searches_within }
+import ./index/history { are_arrivals, are_earliest, searches_within }
 import ./index/numbering { Numbering }
 import ./index/places { Folds, Places }
 import ./index/reports { Source }
@@ -25,6 +25,7 @@ part index/proofs/checklists
 part index/proofs/secrecy
 part index/proofs/seasons
 part index/proofs/season_secrecy
+part index/proofs/arrivals
 
 // These are the caller's own numbers, and needn't be small or consecutive.
 pub type SiteId = distinct u32

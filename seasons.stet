@@ -134,14 +134,26 @@ pub data Arrival { season_year: Int, first_date: Date, sighting: SightingId }
 // arrivals, even if it's on the season's list, since a year or an id could lead to its site.
 pub fn Almanac.arrivals(self, place: Place, season: Season, species: SpeciesId) -> List<Arrival>
     fails UnknownRegion {
+  claim fails != @given().knows(place)
+
+  // Rule 13 in NOTES.md: the right years, once each, with their earliest sightings.
+  claim if succeeds { @given().is_table(result, place, season, species) }
+
+  // Rules 4 and 15: nothing gives a sensitive species' year or sighting.
+  claim if succeeds and @given().sensitive.has(species) { result.is_empty() }
+
   cycle = Cycle.of(season)
   records = @index.places.find_season(@folds, place, cycle, proof_only(season))
   number = @index.species.number_of(u32(species)) else return []
   if @index.is_sensitive[number] { return [] }
-  records.arrivals(cycle, number).map(row => arrival_of(row, cycle))
+  found = records.arrivals(cycle, number)
+  proof @index.lists_arrivals(found, records.rows(), place, season, cycle, number)
+  found.map(row => arrival_of(row, cycle))
 }
 
 fn arrival_of(row: Row, cycle: Cycle) -> Arrival {
+  claim result == arrival_for(row, cycle)
+
   Arrival {
     season_year: cycle.year_of(row.day),
     first_date: date_of(row.day),

@@ -2,7 +2,7 @@
 // checklists.stet are made of these words, which share no code with the index. None is compiled.
 import time { Date }
 import ../checklists {
-  Entry, Period, Place, RegionId, Season, SeasonEntry, Sighting, SiteId, SpeciesId,
+  Arrival, Entry, Period, Place, RegionId, Season, SeasonEntry, Sighting, SiteId, SpeciesId,
 }
 
 part given_seasons

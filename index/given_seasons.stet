@@ -164,3 +164,58 @@ pub spec fn Given.may_be_redated(
       and is_in_season(sighting.date, season)
       and is_in_season(moved.date, season))
 }
+
+// The year in which a date's season starts.
+pub spec fn year_in(season: Season, date: Date) -> Int {
+  date.year - Int(is_next_year(season, date.month, date.day))
+}
+
+// A sighting counts toward a species' table of arrivals. A sensitive species' never do.
+pub spec fn Given.is_for_table(
+  self,
+  sighting: Sighting,
+  place: Place,
+  season: Season,
+  species: SpeciesId,
+) -> Bool {
+  sighting.species == species and @is_ordinary_in(sighting, place, season)
+}
+
+// A line has a sighting's date and id, and its season's year.
+pub spec fn is_line_for(line: Arrival, sighting: Sighting, season: Season) -> Bool {
+  line.season_year == year_in(season, sighting.date)
+    and line.first_date == sighting.date
+    and line.sighting == sighting.id
+}
+
+// A line is for a sighting's year, and has an earlier date, or the same one and an id that's no
+// higher.
+pub spec fn is_line_by(line: Arrival, sighting: Sighting, season: Season) -> Bool {
+  line.season_year == year_in(season, sighting.date)
+    and (line.first_date < sighting.date
+      or (line.first_date == sighting.date and line.sighting <= sighting.id))
+}
+
+// The years rise, so none comes twice. Each line is a sighting that counts, and each such
+// sighting's year has a line that's no later than it.
+pub spec fn Given.is_table(
+  self,
+  lines: [Arrival],
+  place: Place,
+  season: Season,
+  species: SpeciesId,
+) -> Bool {
+  (every at, line in lines {
+    every earlier in 0..at { lines[earlier].season_year < line.season_year }
+  })
+    and (every line in lines {
+      any sighting in @sightings {
+        @is_for_table(sighting, place, season, species) and is_line_for(line, sighting, season)
+      }
+    })
+    and every sighting in @sightings {
+      if @is_for_table(sighting, place, season, species) {
+        any line in lines { is_line_by(line, sighting, season) }
+      }
+    }
+}

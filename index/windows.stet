@@ -2,7 +2,7 @@
 import time { Date }
 import ../checklists { MonthDay, Season, Years }
 import ./days { Day, day_for, fold, year_size }
-import ./given { is_in_season, order_in, rounds_in }
+import ./given { is_in_season, order_in, rounds_in, year_in }
 
 // The days from one to another, including both. If they're folded, it has those of every year.
 pub data Window { first: Day, last: Day, is_folded: Bool } where first <= last
@@ -58,6 +58,11 @@ pub proof fn Cycle.has_date(self, season: Season, date: Date) {
   claim @has(day_for(date)) == is_in_season(date, season)
 
   prove fold(day_for(date)) == (date.month - 1) * 32 + date.day
+}
+
+pub proof fn Cycle.keeps_year(self, season: Season, date: Date) {
+  require @is_of(season)
+  claim @year_of(day_for(date)) == year_in(season, date)
 }
 
 pub proof fn Cycle.keeps_order(self, season: Season, a: Date, b: Date) {

@@ -1,0 +1,53 @@
+// Why a species' first row in each of a season's years is its table.
+part of checklists
+
+spec fn arrival_for(row: Row, cycle: Cycle) -> Arrival {
+  Arrival {
+    season_year: cycle.year_of(row.day),
+    first_date: date_for(row.day),
+    sighting: SightingId(row.sighting),
+  }
+}
+
+proof fn Index.arrival_is_true(self, sighting: Sighting, season: Season, cycle: Cycle) {
+  require @given().sightings.has(sighting), cycle.is_of(season)
+
+  spec row = @row_of(sighting)
+
+  claim row.species == @species.number(u32(sighting.species))
+  claim given.is_line_for(arrival_for(row, cycle), sighting, season)
+  claim cycle.has(row.day) == given.is_in_season(sighting.date, season)
+
+  @season_row_is_true(sighting, season, cycle)
+  cycle.keeps_year(season, sighting.date)
+  days.date_comes_back(sighting.date)
+}
+
+proof fn Index.lists_arrivals(
+  self,
+  found: [Row],
+  rows: [Row],
+  place: Place,
+  season: Season,
+  cycle: Cycle,
+  number: u32,
+) {
+  require cycle.is_of(season), @places.source.is_shown_in(rows, place, season, cycle)
+  require number < @species.ids.size, not @is_sensitive[number]
+  require are_arrivals(found, rows, cycle, number, end: 10_000)
+
+  spec species = SpeciesId(@species.ids[number])
+  spec lines = found.map(row => arrival_for(row, cycle))
+
+  claim @given().is_table(lines, place, season, species)
+
+  unfold @places.source.is_shown_in(rows, place, season, cycle)
+  @species.reads_back(number)
+  prove every sighting in @given().sightings {
+    @row_of(sighting).species == @species.number(u32(sighting.species))
+      and given.is_line_for(arrival_for(@row_of(sighting), cycle), sighting, season)
+      and cycle.has(@row_of(sighting).day) == given.is_in_season(sighting.date, season)
+  } by {
+    @arrival_is_true(sighting, season, cycle)
+  }
+}
