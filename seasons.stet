@@ -277,6 +277,46 @@ pub proof fn moving_leaves_no_trace_in_season(
   season_lists_agree(almanac, moved, place, season)
 }
 
+// Rule 14: a table agrees with the season's list.
+pub proof fn table_agrees_with_list(
+  almanac: Almanac,
+  place: Place,
+  season: Season,
+  species: SpeciesId,
+) {
+  claim if almanac.arrivals(place, season, species) returns lines
+      and almanac.checklist(place, season) returns list {
+    almanac.given().agrees(lines, list.entries, season, species)
+  }
+
+  if almanac.arrivals(place, season, species) returns lines
+      and almanac.checklist(place, season) returns list {
+    lines_agree(almanac.given(), lines, list.entries, place, season, species)
+  }
+}
+
+// Rule 15: no table changes if sensitive sightings are added, taken away, moved or redated.
+pub proof fn sensitive_birds_leave_no_trace_on_table(
+  almanac: Almanac,
+  other: Almanac,
+  place: Place,
+  season: Season,
+  species: SpeciesId,
+) {
+  require almanac.given().has_ordinary_of(other.given())
+  claim if almanac.arrivals(place, season, species) returns lines
+      and other.arrivals(place, season, species) returns same {
+    lines == same
+  }
+
+  if almanac.arrivals(place, season, species) returns lines
+      and other.arrivals(place, season, species) returns same {
+    tables_carry_over(almanac.given(), other.given(), lines, same, place, season, species)
+    tables_carry_over(other.given(), almanac.given(), same, lines, place, season, species)
+    same_members_sorted(lines, same, (a, b) => a.season_year < b.season_year)
+  }
+}
+
 // The size of the index and of what seasons add to it, together.
 pub fn Almanac.footprint(self) -> Footprint {
   (dated, folded) = (@index.footprint(), footprint_of(@folds.timelines, @folds.rota_bits()))

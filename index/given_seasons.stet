@@ -219,3 +219,43 @@ pub spec fn Given.is_table(
       }
     }
 }
+
+// An entry is that of the line which is earliest in the season, or the oldest of those that tie.
+pub spec fn is_earliest_line(entry: SeasonEntry, lines: [Arrival], season: Season) -> Bool {
+  spec order = order_in(season, entry.first_day.month, entry.first_day.day)
+
+  any line in lines {
+    entry.first_day.month == line.first_date.month
+      and entry.first_day.day == line.first_date.day
+      and entry.year == line.first_date.year
+      and entry.sighting == line.sighting
+      and every other in lines {
+        order < order_in(season, other.first_date.month, other.first_date.day)
+          or (order == order_in(season, other.first_date.month, other.first_date.day)
+            and line.season_year <= other.season_year)
+      }
+  }
+}
+
+// A species that isn't on a list has no lines, and an ordinary one that is has its earliest line's
+// entry.
+pub spec fn Given.agrees(
+  self,
+  lines: [Arrival],
+  entries: [SeasonEntry],
+  season: Season,
+  species: SpeciesId,
+) -> Bool {
+  (has_season_entry(entries, species) or lines.is_empty()) and every entry in entries {
+    if entry.species == species and not @sensitive.has(species) {
+      is_earliest_line(entry, lines, season)
+    }
+  }
+}
+
+// Another forum has the same regions and ordinary sightings, and any sensitive ones at all.
+pub spec fn Given.has_ordinary_of(self, other: Given) -> Bool {
+  identical(other.regions, @regions)
+    and other.sightings.filter(sighting => not other.sensitive.has(sighting.species))
+      == @sightings.filter(sighting => not @sensitive.has(sighting.species))
+}

@@ -51,3 +51,47 @@ proof fn Index.lists_arrivals(
     @arrival_is_true(sighting, season, cycle)
   }
 }
+
+proof fn lines_agree(
+  forum: Given,
+  lines: [Arrival],
+  entries: [SeasonEntry],
+  place: Place,
+  season: Season,
+  species: SpeciesId,
+) {
+  require forum.is_table(lines, place, season, species)
+  require forum.is_season_list(entries, place, season)
+  claim forum.agrees(lines, entries, season, species)
+}
+
+// Each sighting that counts toward a table in one forum also does in the other.
+spec fn are_in_both(
+  one: Given,
+  other: Given,
+  place: Place,
+  season: Season,
+  species: SpeciesId,
+) -> Bool {
+  every sighting in one.sightings {
+    if one.is_for_table(sighting, place, season, species) {
+      other.sightings.has(sighting) and other.is_for_table(sighting, place, season, species)
+    }
+  }
+}
+
+proof fn tables_carry_over(
+  one: Given,
+  other: Given,
+  lines: [Arrival],
+  others: [Arrival],
+  place: Place,
+  season: Season,
+  species: SpeciesId,
+) {
+  require are_in_both(one, other, place, season, species)
+  require are_in_both(other, one, place, season, species)
+  require one.is_table(lines, place, season, species)
+  require other.is_table(others, place, season, species)
+  claim every line in lines { others.has(line) }
+}
