@@ -311,6 +311,7 @@ pub proof fn sensitive_birds_leave_no_trace_on_table(
 
   if almanac.arrivals(place, season, species) returns lines
       and other.arrivals(place, season, species) returns same {
+    // Each table has the other's lines, and both are in order of year.
     tables_carry_over(almanac.given(), other.given(), lines, same, place, season, species)
     tables_carry_over(other.given(), almanac.given(), same, lines, place, season, species)
     same_members_sorted(lines, same, (a, b) => a.season_year < b.season_year)

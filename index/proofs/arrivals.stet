@@ -18,9 +18,8 @@ proof fn Index.arrival_is_true(self, sighting: Sighting, season: Season, cycle: 
   claim given.is_line_for(arrival_for(row, cycle), sighting, season)
   claim cycle.has(row.day) == given.is_in_season(sighting.date, season)
 
-  @season_row_is_true(sighting, season, cycle)
+  // The year that's worked out from a row's day is the one in which its date's season starts.
   cycle.keeps_year(season, sighting.date)
-  days.date_comes_back(sighting.date)
 }
 
 proof fn Index.lists_arrivals(
