@@ -89,6 +89,7 @@ fn main() {
 | `checklist(place, season)` | Each species once, in order of day in the season and then of species, and how many probes that took. |
 | `count(place, season)` | How many species are on that list. It costs as much as the list. |
 | `earliest(place, season, species)` | One species' entry on that list, if it's there. It costs as much as the list. |
+| `arrivals(place, season, species)` | One species' earliest sighting in each of the season's years. It costs about a checklist for each year that the place's records span. |
 | `new_in_season(place, season, without)` | The list's entries whose species aren't on that of `without`, which is `:season(s)` or `:period(p)`. It has the probes of both. |
 | `new_in_period(place, period, without)` | The same, for a period's checklist. |
 | `footprint()` | The almanac's size, including its index. |
@@ -103,10 +104,17 @@ day. Ties go to the earliest year, and then the lowest id. Over every year, a li
 probes for each species, or four over New Year. With chosen years it may take two for each species
 in each of them, so leave `years` out unless you mean to narrow them.
 
+A bird's **table of arrivals** tells a regular from a stray. It has a line for each of the season's
+years in which the bird came, oldest first. Above, `almanac.arrivals(:site(marsh), mays, swift)` has
+two. A line has its `season_year`, and the `first_date` and `sighting` id of that year's earliest
+sighting, with ties going to the lowest id. A winter bird in January 2020 is on the line for 2019,
+and one in January of year 0 on that for -1. An unknown site or species has an empty table.
+
 A place shows its **sensitive species** for a season only if at least two of its sites each had an
 ordinary species on the season's days, taking all of its years together. Each then has its month and
-day, but no year and no id. Each side of a comparison is judged separately. There are two more
-limits to what that hides.
+day, but no year and no id. So **its table of arrivals is always empty,** even while it's on the
+list, where its entry's missing year tells it apart. Each side of a comparison is judged separately.
+There are two more limits to what that hides.
 - **Narrowing the years can reveal a year,** since a bird is only listed while its year is chosen.
 - **One false report can supply the second site,** for a season or for a period.
 
@@ -138,7 +146,8 @@ An almanac also has each place's rows *folded* onto one year, with one row for a
 the year, which leads to its earliest year's row (index/folding.stet). Those get the same shape and
 the same search, and the rotas are folded too. A season is then one run of folded days, or two over
 New Year, or with chosen years one run of ordinary days for each (index/windows.stet). Its list has
-the earliest of what those runs' searches find (index/history.stet).
+the earliest of what those runs' searches find (index/history.stet). A table of arrivals searches
+one run of ordinary days for each year, and keeps the one species' row, so nothing is built for it.
 
 ## Speed
 These times are for made-up sightings of 600 species at 2,000 sites in 20 regions, over 30 years.
@@ -162,9 +171,9 @@ species and an id don't fit in 64 bits together.
 
 An almanac of the ten million takes 0.5 s to build and 180 MB to keep, which is about 1.4 times the
 index, and the program's peak is no higher. Everywhere's Mays have 594 species, and take 689 probes.
-A month's list takes 20 to 60 µs over every year, and 100 to 500 µs for thirty chosen ones. That's
-bench/seasons.stet. A forum with only one year has nothing to fold away, and takes up to about twice
-the time and 2.3 times the room.
+A month's list takes 20 to 60 µs over every year, and 100 to 500 µs for thirty chosen ones. A bird's
+table for a month of all thirty takes 70 to 340 µs. That's bench/seasons.stet. A forum with only one
+year has nothing to fold away, and takes up to about twice the time and 2.3 times the room.
 
 ## What's proved
 These hold for any sightings, sensitive species and regions, and for every call that returns. They're
@@ -208,6 +217,14 @@ above. Their claims are in seasons.stet, and their words in index/given_seasons.
   numbers that it was given, and is refused exactly as said above.
 - A season's list of k species reports at most 2k probes over every year, or 4k over New Year, or 2k
   times the number of chosen years. Its searches make no more probes than it reports.
+- An ordinary bird's table has a line for each of the season's years in which it was seen at the
+  place on the season's days, and no others. Each year comes once, oldest first, with the bird's
+  earliest sighting in that year's season.
+- A bird that isn't on the season's list has an empty table. An ordinary one that's on it has the
+  entry of the line that's earliest in the season, or the oldest of those that tie. These cover the
+  cases in which that list returns.
+- A sensitive bird's table is empty. Every table stays the same if sensitive sightings are added,
+  taken away, or moved to other sites or dates.
 
 The proofs take Stet's standard library as correct. Their longer lemmas are in index/proofs and
 succinct/proofs, and nothing that's `spec`, `proof` or `ProofOnly` is compiled.
@@ -223,6 +240,8 @@ succinct/proofs, and nothing that's `spec`, `proof` or `ProofOnly` is compiled.
   each question on pairs of forums, one with 500 times the sightings, or 1,000 times the sites or
   the other species. test/many_years.stet does so for seasons, with 500 times the years over every
   year, or 1,000 times the sites.
+- What a table of arrivals costs. test/arrivals.stet times one against a checklist for each of its
+  years, in a forum with a 150th of the sightings.
 - That `probes` are the same as if hidden sightings had never happened, and don't change when a
   sensitive sighting is moved among the place's sites. That goes for periods and seasons. The lists,
   counts and dates are proved.
