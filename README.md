@@ -116,6 +116,7 @@ day, but no year and no id. So **its table of arrivals is always empty,** even w
 list, where its entry's missing year tells it apart. Each side of a comparison is judged separately.
 There are two more limits to what that hides.
 - **Narrowing the years can reveal a year,** since a bird is only listed while its year is chosen.
+  So can the `probes` of a list with chosen years.
 - **One false report can supply the second site,** for a season or for a period.
 
 ## How it works
@@ -176,58 +177,60 @@ table for a month of all thirty takes 70 to 340 µs. That's bench/seasons.stet. 
 year has nothing to fold away, and takes up to about twice the time and 2.3 times the room.
 
 ## What's proved
-These hold for any sightings, sensitive species and regions, and for every call that returns. They're
-proved from the arguments of `Index.new` through to the answer, whether that comes from a search, a
-life list, a single day or a direct scan. The claims are in checklists.stet, and their words are
-defined in index/given.stet, which shares no code with the index.
-- A checklist has every species that was seen at its place in its period, apart from those that the
-  place hides, and no others. Each comes once, in order, with its earliest sighting there.
-- A place hides its sensitive species for a period exactly when fewer than two of its sites had
-  ordinary birds in it. So a site's list, count, first dates and new birds never have one.
-- A list that hides them has the same entries as in an index with no sensitive sightings at all. And
-  a place's entries stay the same if sensitive sightings are moved among its sites.
-- An entry has its sighting's id unless its species is sensitive, and then it never does.
-- `first_date` is the date of the species' earliest sighting that the place shows, or none.
-- `count` is the length of the checklist, and `first_date` agrees with that list. `new_since` is one
-  checklist without the species of the other, and has the probes of both. These comparisons cover
-  the cases in which those checklists return.
-- A question is refused only if its region wasn't declared, and then it always is.
-- A period has the two dates that it was given, and is refused exactly when they're backward.
-- A checklist of k species reports at most 2k probes. Its search makes no more probes than it
-  reports, and at most three skips through the shape for each, plus two. The searches of the other
-  questions keep within the limits of the checklists that they stand for.
-- A direct scan marks at most 48 rows for each species in the count, plus 384. It takes a date, or
-  the lack of one, from the first 16,384 rows at most.
-- The shape has its notes' brackets, and the first row of a range to open there has the range's
-  smallest note (succinct/forest.stet).
+These rules hold for any sightings, sensitive species and regions, from the arguments of `Index.new`
+or `Almanac.new` through to the answer. A *list* is the checklist of a period or of a season. The
+rules share three limits.
+- **They cover the calls that return.** That none panics or hangs is only tested. A rule that
+  compares two answers assumes that both calls return.
+- **They say what an answer leaves out, and not that a site stays secret.** Someone can still work
+  out a sensitive bird's site or year from what the lists do give, as described above. Nothing
+  covers that, or what could be learned by timing calls.
+- **They limit counted steps, and not time.** How long a call takes is only tested.
 
-Seasons are proved in the same way, from the arguments of `Almanac.new`, and its `index` has all the
-above. Their claims are in seasons.stet, and their words in index/given_seasons.stet.
-- A season's list has every species that its place shows on its days, and no others. Each comes
-  once, in order, with its earliest sighting in the season.
-- A place hides its sensitive species for a season exactly when fewer than two of its sites had
-  ordinary birds in it. An entry has its year and id unless its species is sensitive, and then it
-  never does.
-- A list that hides them has the same entries as in an almanac with no sensitive sightings at all.
-  And a list's entries stay the same if sensitive sightings are moved among its place's sites, or to
-  the same day in others of its season's years.
-- `count` and `earliest` agree with the list. The new birds are one list without the species of the
-  other, and have the probes of both. These cover the cases in which those lists return.
-- A question is refused exactly when its region wasn't declared. A `MonthDay` or `Years` has the
-  numbers that it was given, and is refused exactly as said above.
-- A season's list of k species reports at most 2k probes over every year, or 4k over New Year, or 2k
-  times the number of chosen years. Its searches make no more probes than it reports.
+**Answers**
+- A list has every species that was seen at its place on its days, apart from those that the place
+  hides, and no others. Each comes once, in order, with its earliest sighting there.
+- `count`, `first_date` and `earliest` agree with the list.
+- The new birds are the entries of one list whose species aren't on the other.
+- A question is refused exactly when its region wasn't declared.
+- A `Period`, `MonthDay` or `Years` keeps what it was given. It's refused exactly when it's
+  backward, is a day that no year has, or has a year outside 0 to 9999.
+
+**Tables of arrivals**
 - An ordinary bird's table has a line for each of the season's years in which it was seen at the
   place on the season's days, and no others. Each year comes once, oldest first, with the bird's
   earliest sighting in that year's season.
-- A bird that isn't on the season's list has an empty table. An ordinary one that's on it has the
-  entry of the line that's earliest in the season, or the oldest of those that tie. These cover the
-  cases in which that list returns.
-- A sensitive bird's table is empty. Every table stays the same if sensitive sightings are added,
-  taken away, or moved to other sites or dates.
+- A bird that isn't on the season's list has an empty table.
+- An ordinary bird's entry on that list matches its line that's earliest in the season, or the
+  oldest of those that tie.
 
-The proofs take Stet's standard library as correct. Their longer lemmas are in index/proofs and
-succinct/proofs, and nothing that's `spec`, `proof` or `ProofOnly` is compiled.
+**Sensitive species**
+- A place hides them exactly when fewer than two of its sites had ordinary birds in the period or
+  season. So a single site's answers never have one.
+- A sensitive bird's entry never has a sighting id, or on a season's list a year. An ordinary bird's
+  always does.
+- A list that hides them has the same entries as if they had never been seen.
+- A list's entries stay the same if sensitive sightings are moved among its place's sites. For this
+  rule and the one before, it's only tested that `probes` stays the same too.
+- A season's entries stay the same if sensitive sightings are moved to the same day in others of its
+  years. With chosen years its `probes` can change, and so can give a year away.
+- A sensitive bird's table is empty, and no sensitive sighting changes any other table.
+
+**Work**
+- A period's list of k species reports at most 2k probes. A season's reports at most 2k over every
+  year, or 4k if it runs over New Year. With chosen years, the limit is 2k times their number.
+- A list's search makes no more probes than it reports. For a period, it also makes at most three
+  skips for each probe, plus two.
+- A period's `count`, `first_date` and `new_since` keep within the same limits as the lists that
+  they're about. The work of an almanac's questions, other than `checklist`, is only tested.
+- New birds report the probes of both lists, added together.
+- When `count` reads rows directly, it marks at most 48 for each species that it counts, plus 384.
+  When `first_date` does, it gives up and searches unless the first 16,384 rows settle the answer.
+
+The claims are in checklists.stet and seasons.stet. Their words are defined in index/given.stet and
+index/given_seasons.stet, which share no code with the index. The longer lemmas are in index/proofs
+and succinct/proofs, and nothing that's `spec`, `proof` or `ProofOnly` is compiled. The proofs take
+Stet's standard library as correct.
 
 ## What's only tested
 - That a call returns at all. Indexes and arithmetic that the compiler couldn't show to be safe are
@@ -249,5 +252,3 @@ succinct/proofs, and nothing that's `spec`, `proof` or `ProofOnly` is compiled.
   an almanac takes at most three times an index's room. Its time to build is only measured, by hand.
 - That a program which imports the package can be released. That's slow/importers.sh, which the gate
   doesn't run, so run it after any change to the code or its proofs.
-
-Nothing covers what someone could learn by comparing wider lists, or by timing calls.
