@@ -44,3 +44,46 @@ year is given.
 5. **A listed sensitive bird has an empty table of arrivals,** where the ticket says that the table
    agrees with the list. With the sightings of 1, the region's Mays list the harrier, and its table
    is empty, just like that of a bird that never came. This is the open question in NOTES.md.
+
+## 2027-01-07, of commit 6859656
+**No bug found.** This review looked where the one above didn't.
+
+### What I tried
+- Other builds. One program compared every kind of question with a plain model of my own, as a
+  development build, a plain one, one without AVX-512 and an importer's release (5,000 small forums,
+  and 120 of up to 225,000 sightings), and as JavaScript and Wasm (1,000 and 15). All agreed with
+  the model, and gave the same total of probes. ARM couldn't be built here.
+- Other importers. I released programs that use just `count`, `first_date`, `arrivals`, `footprint`
+  or `Period`, one with a claim of its own about probes, a package, and a server. All passed, as did
+  an importer's `stet prove deps` and the package's own `stet release`.
+- That server, with 16 callers asking and building at once, and some hanging up. All 1,000 answers
+  were right.
+- Builds that are interrupted. One in a canceled task gave the usual answer, and so did the build
+  after each of 23 that a limit on CPU or memory had stopped part way.
+- 300 rebuilds in a row, of a million sightings. The peak was 135 MB, against 107 MB for ten.
+- Ten million sightings with up to a million regions, or two million sites. The slowest build took
+  8 s, and rule 12 held. README.md's 60 bytes a sighting is for its own forum only: with 200 regions
+  that each have half of the sites, the peak is 230.
+- README.md's figures for 100 million sightings and for seasons, and the demo. They hold, within
+  about a quarter. The worst forum that I made for `count`'s direct scan took 4.6 times its list.
+
+### For the owner to decide
+These follow the five above, which are still open. README.md warns that no rule stops every
+inference, so none is a bug, but it doesn't mention the ids in 6. The harrier is sensitive.
+
+6. **A gap in the ids points to a sensitive bird's site,** if a forum numbers its sightings as they
+   come in. On 6 May, the marsh sends a robin, a harrier and a wren (ids 1 to 3), and the wood a
+   robin and a wren (4 and 5). Everywhere's list for that day has the harrier, with no id. The
+   marsh's has ids 1 and 3, and the wood's 4 and 5, so the missing one came in with the marsh's.
+   Should README.md tell callers to use random ids, or to keep them from members?
+7. **A bird that stays gives its site away, even where many sites report each day.** This widens 1,
+   and needs no regions. From April to June, each of 200 sites has a robin on a random third of the
+   days, and one has a harrier on half of its days. Ask everywhere's `first_date` for the harrier,
+   keep the sites whose `count` for that day isn't 0, and ask again from the next day. That left just
+   the right site in 100 forums of 100, after six dates on average. So asking for more than two sites
+   wouldn't cure it. Should a wider list give only the month, or members choose only whole months?
+8. **A call's time shows that a bird was withheld, and about when.** The marsh has a robin on 6 May
+   2026, and the wood one on 6 June. Their region's Mays of 1900 to 2026 take 0.15 µs. With a harrier
+   at the marsh on 6 May 2016 they take 0.5 µs, and with one in 1996, 1.1 µs. The list has one entry
+   and one probe each time. It needs a bird from outside the years of the place's other records, and
+   very fine timing, so it matters least.
