@@ -80,7 +80,7 @@ test "sensitive birds at two sites don't show each other" {
   expect index.checklist(each(region, Place.everywhere), in_may(1, 31)) == no_birds()
 }
 
-test "a bird that was withheld in the earlier period can be new" {
+test "a bird that was withheld in the earlier period is listed, but isn't new" {
   index = index_of(
     marsh_pair() + [
       seen(3, robin, marsh, date(2026, 6, 1)),
@@ -90,8 +90,10 @@ test "a bird that was withheld in the earlier period can be new" {
   )
 
   june = Period.new(date(2026, 6, 1), date(2026, 6, 30))
-  expect index.new_since(region, june, earlier: in_may(1, 31)).entries
-    == [entry(wren, date(2026, 6, 2), 4), entry(harrier, date(2026, 6, 3), none)]
+  the_wren = entry(wren, date(2026, 6, 2), 4)
+  expect index.checklist(region, june).entries
+    == [entry(robin, date(2026, 6, 1), 3), the_wren, entry(harrier, date(2026, 6, 3), none)]
+  expect index.new_since(region, june, earlier: in_may(1, 31)).entries == [the_wren]
   expect index.new_since(region, in_may(1, 31), earlier: june).entries == []
 }
 
