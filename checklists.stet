@@ -206,6 +206,10 @@ pub fn Index.new_since(self, place: Place, period: Period, earlier: Period) -> C
     fails UnknownRegion {
   claim fails != @given().knows(place)
   claim if succeeds { @given().is_discreet(result.entries, place, period) }
+  claim if succeeds {
+    every entry in result.entries { @given().was_absent(entry.species, place, :period(earlier)) }
+  }
+
   claim if @checklist(place, period) returns now and @checklist(place, earlier) returns then {
     succeeds
       and result.probes == now.probes + then.probes

@@ -169,6 +169,10 @@ pub fn Almanac.new_in_season(self, place: Place, season: Season, without: When) 
     fails UnknownRegion {
   claim fails != @given().knows(place)
   claim if succeeds { @given().is_discreet_in(result.entries, place, season) }
+  claim if succeeds {
+    every entry in result.entries { @given().was_absent(entry.species, place, without) }
+  }
+
   claim if @checklist(place, season) returns now and @known(place, without) returns then {
     succeeds
       and result.probes == now.probes + then.probes
@@ -185,6 +189,10 @@ pub fn Almanac.new_in_period(self, place: Place, period: Period, without: When) 
     fails UnknownRegion {
   claim fails != @given().knows(place)
   claim if succeeds { @given().is_discreet(result.entries, place, period) }
+  claim if succeeds {
+    every entry in result.entries { @given().was_absent(entry.species, place, without) }
+  }
+
   claim if @index.checklist(place, period) returns now and @known(place, without) returns then {
     succeeds
       and result.probes == now.probes + then.probes

@@ -2,7 +2,7 @@
 // checklists.stet are made of these words, which share no code with the index. None is compiled.
 import time { Date }
 import ../checklists {
-  Arrival, Entry, Period, Place, RegionId, Season, SeasonEntry, Sighting, SiteId, SpeciesId,
+  Arrival, Entry, Period, Place, RegionId, Season, SeasonEntry, Sighting, SiteId, SpeciesId, When,
 }
 
 part given_seasons
@@ -144,6 +144,23 @@ pub spec fn Given.has_other_site(self, suspect: SiteId, place: Place, period: Pe
       and @is_at(other.site, place)
       and not @sensitive.has(other.species)
       and period.first <= other.date <= period.last
+  }
+}
+
+spec fn is_during(date: Date, when: When) -> Bool {
+  match when {
+    :period(period) => period.first <= date <= period.last
+    :season(season) => is_in_season(date, season)
+  }
+}
+
+// What members take "new" to mean, said without the rule for hiding: nobody saw the species at the
+// place on some other days.
+pub spec fn Given.was_absent(self, species: SpeciesId, place: Place, when: When) -> Bool {
+  every sighting in @sightings {
+    if sighting.species == species and @is_at(sighting.site, place) {
+      not is_during(sighting.date, when)
+    }
   }
 }
 

@@ -2,7 +2,7 @@
 // the almanacs of forums that it mustn't be possible to tell from it.
 import checklists {
   Almanac, Arrival, MonthDay, Period, Place, RegionId, Season, SeasonEntry, Sighting, SightingId,
-  SiteId, SpeciesId, Years,
+  SiteId, SpeciesId, When, Years,
 }
 import random { Rng }
 import time { Date }
@@ -50,6 +50,15 @@ fn is_in(season: Season, date: Date) -> Bool {
 fn seen_in(sightings: [Sighting], place: Place, season: Season) -> List<Sighting> {
   sites = sites_of(place)
   sightings.filter(seen => sites.has(seen.site) and is_in(season, seen.date))
+}
+
+fn seen_during(sightings: [Sighting], place: Place, when: When) -> List<Sighting> {
+  sites = sites_of(place)
+  match when {
+    :season(season) => seen_in(sightings, place, season)
+    :period(period) =>
+      sightings.filter(seen => sites.has(seen.site) and period.first <= seen.date <= period.last)
+  }
 }
 
 fn ordinary(sightings: [Sighting]) -> List<Sighting> {
@@ -199,6 +208,20 @@ test "new birds are one list without the other's species" (seed: u64) {
     earlier = draw.period()
     expect almanac.new_in_period(place, period, :period(earlier))
       == almanac.index.new_since(place, period, earlier)
+  }
+}
+
+test "no bird that's called new was seen at the place on the other side's days" (seed: u64) {
+  var draw = Draw.new(seed)
+  sightings = draw.sightings()
+  almanac = almanac_of(sightings)
+  for place in places() {
+    (season, period) = (draw.season(), draw.period())
+    for other in [When.season(draw.season()), When.period(draw.period())] {
+      there = Set.of(seen_during(sightings, place, other).map(seen => seen.species))
+      expect almanac.new_in_season(place, season, other).entries.all(a => not there.has(a.species))
+      expect almanac.new_in_period(place, period, other).entries.all(a => not there.has(a.species))
+    }
   }
 }
 
