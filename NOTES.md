@@ -20,8 +20,9 @@ The same goes for a season, taking all of its years together.
    answers always are.
 4. A wider list never points to the sighting of a sensitive species, and a season's never gives its
    year.
-5. A bird is called new exactly when it's on the first list and not on the second. Either may be a
-   period's or a season's.
+5. A bird is called new exactly when it's on the first list and not on the second, and is either
+   ordinary or the place shows its sensitive species for both sides. Either side may be a period or
+   a season.
 6. A period's checklist takes at most two probes for each species on it, however many sightings
    there were. Deciding whether to withhold, for a period or a season, doesn't go through its
    sightings or the place's sites.
@@ -46,12 +47,12 @@ The same goes for a season, taking all of its years together.
 15. A sensitive bird's table is empty, and no table depends on any sensitive sighting.
 16. A table costs about a checklist for each year from the place's first record to its last, however
     many sightings those had. Building takes no time or room for tables.
+17. A bird that's called new was never seen at that place on the other side's days.
 
 ## Other rules
 - Two sites count as two even if they saw only the same species on the same day.
 - A wider list that shows a sensitive species gives its exact first date, and no id.
-- "New" means absent from the earlier period's list, whatever was seen in between. Each period or
-  season is judged by itself, so a sensitive bird that was withheld in the earlier one can be new.
+- A bird is new if it was absent from the earlier period, whatever was seen in between.
 - `new_since` may cost both periods' lists even if no bird is new, and `first_date` may cost one.
 - The direct scans stay, within their caps, though they don't always pay. A long skip may cost a few
   more steps than a short one.

@@ -36,7 +36,7 @@ fn main() {
 | `checklist(place, period)` | Each species once, in order of first date and then of species, and how many probes that took. |
 | `count(place, period)` | How many species are on that list. |
 | `first_date(place, period, species)` | One species' date on that list, if it's there. It's usually much quicker than the list. |
-| `new_since(place, period, earlier)` | The entries whose species aren't on the earlier period's list. It costs as much as both lists. |
+| `new_since(place, period, earlier)` | The entries whose species were absent from the earlier period. It costs as much as both lists. |
 | `footprint()` | The index's size, apart from its tables of places and species. |
 
 A place is `:site(id)`, `:region(id)` or `:everywhere`. A period includes its first and last days. If
@@ -46,8 +46,9 @@ doesn't change, so build a new one to add sightings or to mark another species a
 **Sensitive species** are left out of all of a single site's answers. A region, or everywhere, shows
 them for a period only if at least two of its sites each had an *ordinary* species, one that isn't
 sensitive, in that period. Each then has its first date, but no sighting id. Otherwise they're left
-out of the checklist, count and first dates alike, and nothing says that any were. `new_since`
-judges its two periods separately, so a bird that was withheld in the earlier one can be new.
+out of the checklist, count and first dates alike, and nothing says that any were. A sensitive
+bird is only new if the place shows them for both periods. If either withholds them, none is new,
+even one that really was absent, and again nothing says so.
 
 **No rule can stop every inference.** Someone may still work out a sensitive bird's site by
 comparing overlapping regions, or by taking its date from a longer list and looking up which sites
@@ -90,7 +91,7 @@ fn main() {
 | `count(place, season)` | How many species are on that list. It costs as much as the list. |
 | `earliest(place, season, species)` | One species' entry on that list, if it's there. It costs as much as the list. |
 | `arrivals(place, season, species)` | One species' earliest sighting in each of the season's years. It costs about a checklist for each year that the place's records span. |
-| `new_in_season(place, season, without)` | The list's entries whose species aren't on that of `without`, which is `:season(s)` or `:period(p)`. It has the probes of both. |
+| `new_in_season(place, season, without)` | The list's entries whose species were absent from `without`, which is `:season(s)` or `:period(p)`. It has the probes of both. |
 | `new_in_period(place, period, without)` | The same, for a period's checklist. |
 | `footprint()` | The almanac's size, including its index. |
 
@@ -113,8 +114,8 @@ and one in January of year 0 on that for -1. An unknown site or species has an e
 A place shows its **sensitive species** for a season only if at least two of its sites each had an
 ordinary species on the season's days, taking all of its years together. Each then has its month and
 day, but no year and no id. So **its table of arrivals is always empty,** even while it's on the
-list, where its entry's missing year tells it apart. Each side of a comparison is judged separately.
-There are two more limits to what that hides.
+list, where its entry's missing year tells it apart. As with periods, it's only new if the place
+shows them for both sides of the comparison. There are two more limits to what that hides.
 - **Narrowing the years can reveal a year,** since a bird is only listed while its year is chosen.
   So can the `probes` of a list with chosen years.
 - **One false report can supply the second site,** for a season or for a period.
@@ -191,7 +192,9 @@ rules share three limits.
 - A list has every species that was seen at its place on its days, apart from those that the place
   hides, and no others. Each comes once, in order, with its earliest sighting there.
 - `count`, `first_date` and `earliest` agree with the list.
-- The new birds are the entries of one list whose species aren't on the other.
+- The new birds are the entries of one list whose species aren't on the other, leaving out the
+  sensitive ones unless the place shows them for both sides.
+- A bird that's called new was never seen at that place on the other side's days.
 - A question is refused exactly when its region wasn't declared.
 - A `Period`, `MonthDay` or `Years` keeps what it was given. It's refused exactly when it's
   backward, is a day that no year has, or has a year outside 0 to 9999.

@@ -26,6 +26,7 @@ part index/proofs/secrecy
 part index/proofs/seasons
 part index/proofs/season_secrecy
 part index/proofs/arrivals
+part index/proofs/new_birds
 
 // These are the caller's own numbers, and needn't be small or consecutive.
 pub type SiteId = distinct u32
@@ -160,7 +161,7 @@ pub fn Index.checklist(self, place: Place, period: Period) -> Checklist fails Un
 
   claim if succeeds { works_within(result.probes) }
 
-  (timeline, section) = @places.find(place, period)
+  (timeline, section, _) = @places.find(place, period)
   stretch = stretch_of(timeline, section, period)
   listing = timeline.listing(stretch)
   proof @lists_period(timeline.span(section), stretch.from, stretch.to, place, period)
@@ -175,7 +176,7 @@ pub fn Index.count(self, place: Place, period: Period) -> Size fails UnknownRegi
 
   claim if succeeds { works_within(2 * result) and scan.marks_at_most(result) }
 
-  (timeline, section) = @places.find(place, period)
+  (timeline, section, _) = @places.find(place, period)
   stretch = stretch_of(timeline, section, period)
   proof firsts.two_probes_each(timeline.rows, stretch.from, stretch.to)
   timeline.count(stretch)
@@ -192,7 +193,7 @@ pub fn Index.first_date(self, place: Place, period: Period, species: SpeciesId) 
 
   claim if succeeds and @checklist(place, period) returns list { works_within(list.probes) }
 
-  (timeline, section) = @places.find(place, period)
+  (timeline, section, _) = @places.find(place, period)
   number = try @species.number_of(u32(species))
   stretch = stretch_of(timeline, section, period)
   day = timeline.first_day(stretch, number)
@@ -200,28 +201,32 @@ pub fn Index.first_date(self, place: Place, period: Period, species: SpeciesId) 
   date_of(try day)
 }
 
-// The entries of a period's checklist whose species aren't on an earlier period's. It takes the
-// probes of both checklists.
+// The entries of a period's checklist whose species aren't on an earlier period's. If that one
+// withholds sensitive species, any of them may have been there, so none is new. It takes the probes
+// of both checklists.
 pub fn Index.new_since(self, place: Place, period: Period, earlier: Period) -> Checklist
     fails UnknownRegion {
   claim fails != @given().knows(place)
   claim if succeeds { @given().is_discreet(result.entries, place, period) }
+
+  // Rule 17: a new bird really wasn't there.
   claim if succeeds {
     every entry in result.entries { @given().was_absent(entry.species, place, :period(earlier)) }
   }
 
+  // Rule 5: just which birds are new.
   claim if @checklist(place, period) returns now and @checklist(place, earlier) returns then {
     succeeds
       and result.probes == now.probes + then.probes
-      and result.entries == now.entries.filter(entry => not has_entry(then.entries, entry.species))
+      and result.entries == @given().new_among(now.entries, then.entries, place, period, earlier)
   }
 
   claim if succeeds {
     search.probe.calls.size <= result.probes and moves() <= 3 * result.probes + 4
   }
 
-  (old_timeline, old_section) = @places.find(place, earlier)
-  (timeline, section) = @places.find(place, period)
+  (old_timeline, old_section, showed_sensitive) = @places.find(place, earlier)
+  (timeline, section, _) = @places.find(place, period)
   (old_stretch, stretch) =
     (stretch_of(old_timeline, old_section, earlier), stretch_of(timeline, section, period))
   before = old_timeline.census(old_stretch)
@@ -229,9 +234,23 @@ pub fn Index.new_since(self, place: Place, period: Period, earlier: Period) -> C
   proof {
     @lists_period(timeline.span(section), stretch.from, stretch.to, place, period)
     @leaves_out(timeline.first_rows(stretch), old_timeline.first_rows(old_stretch), before.species)
+    @lists_period(old_timeline.span(old_section), old_stretch.from, old_stretch.to, place, earlier)
+    listed = @entries_for(timeline.first_rows(stretch))
+    old_listed = @entries_for(old_timeline.first_rows(old_stretch))
+    unlisted_were_absent(@given(), old_listed, place, earlier)
+    keeps_new(@given(), listed, old_listed, place, period, earlier)
   }
 
-  Checklist { entries: @entries(now.rows()), probes: now.probes + before.probes }
+  var entries = @entries(now.rows())
+  if not showed_sensitive { entries.retain(entry => entry.sighting is not none) }
+  prove entries == @given().new_among(
+    @entries_for(timeline.first_rows(stretch)),
+    @entries_for(old_timeline.first_rows(old_stretch)),
+    place,
+    period,
+    earlier,
+  )
+  Checklist { entries, probes: now.probes + before.probes }
 }
 
 // Rule 3: without ordinary birds at two sites, a list is as if no sensitive species had been seen.

@@ -99,7 +99,7 @@ pub fn Almanac.checklist(self, place: Place, season: Season) -> SeasonList fails
   claim if succeeds { searches_within(rounds_in(season), result.probes) }
 
   cycle = Cycle.of(season)
-  records = @index.places.find_season(@folds, place, cycle, proof_only(season))
+  (records, _) = @index.places.find_season(@folds, place, cycle, proof_only(season))
   found = records.earliest(cycle)
   proof @index.lists_season(found.rows, records.rows(), place, season, cycle)
   SeasonList { entries: found.rows.map(row => @index.season_entry(row)), probes: found.probes }
@@ -143,7 +143,7 @@ pub fn Almanac.arrivals(self, place: Place, season: Season, species: SpeciesId) 
   claim if succeeds and @given().sensitive.has(species) { result.is_empty() }
 
   cycle = Cycle.of(season)
-  records = @index.places.find_season(@folds, place, cycle, proof_only(season))
+  (records, _) = @index.places.find_season(@folds, place, cycle, proof_only(season))
   number = @index.species.number_of(u32(species)) else return []
   if @index.is_sensitive[number] { return [] }
   found = records.arrivals(cycle, number)
@@ -164,7 +164,8 @@ fn arrival_of(row: Row, cycle: Cycle) -> Arrival {
 // What a list of new birds is compared with.
 pub type When = period(Period) | season(Season)
 
-// The entries of a season's list whose species aren't on another list. It takes the probes of both.
+// The entries of a season's list whose species aren't on another list. If that one withholds
+// sensitive species, none of them is new. It takes the probes of both.
 pub fn Almanac.new_in_season(self, place: Place, season: Season, without: When) -> SeasonList
     fails UnknownRegion {
   claim fails != @given().knows(place)
@@ -176,11 +177,14 @@ pub fn Almanac.new_in_season(self, place: Place, season: Season, without: When) 
   claim if @checklist(place, season) returns now and @known(place, without) returns then {
     succeeds
       and result.probes == now.probes + then.probes
-      and result.entries == now.entries.filter(entry => not then.species.has(entry.species))
+      and result.entries == now.entries.filter(entry => {
+        not then.species.has(entry.species)
+          and @given().may_be_new(entry.species, place, :season(season), without)
+      })
   }
 
   (list, known) = (@checklist(place, season), @known(place, without))
-  entries = list.entries.filter(entry => not known.species.has(entry.species))
+  entries = list.entries.filter(entry => known.rules_out(entry.species, entry.sighting))
   SeasonList { entries, probes: list.probes + known.probes }
 }
 
@@ -196,19 +200,40 @@ pub fn Almanac.new_in_period(self, place: Place, period: Period, without: When) 
   claim if @index.checklist(place, period) returns now and @known(place, without) returns then {
     succeeds
       and result.probes == now.probes + then.probes
-      and result.entries == now.entries.filter(entry => not then.species.has(entry.species))
+      and result.entries == now.entries.filter(entry => {
+        not then.species.has(entry.species)
+          and @given().may_be_new(entry.species, place, :period(period), without)
+      })
   }
 
   (list, known) = (@index.checklist(place, period), @known(place, without))
-  entries = list.entries.filter(entry => not known.species.has(entry.species))
+  entries = list.entries.filter(entry => known.rules_out(entry.species, entry.sighting))
   Checklist { entries, probes: list.probes + known.probes }
 }
 
-// The species on a list, and its probes.
-data Known { species: Set<SpeciesId>, probes: Int }
+// The species on a list, whether it would have had any sensitive ones, and its probes.
+data Known { species: Set<SpeciesId>, shows_sensitive: Bool, probes: Int }
+
+// Whether the list shows that an entry's bird wasn't there. Only a sensitive bird's entry has no
+// sighting.
+fn Known.rules_out(self, species: SpeciesId, sighting: SightingId?) -> Bool {
+  not @species.has(species) and (@shows_sensitive or sighting is not none)
+}
 
 fn Almanac.known(self, place: Place, when: When) -> Known fails UnknownRegion {
   claim fails != @given().knows(place)
+  claim if succeeds {
+    result.shows_sensitive == @given().shows_sensitive_during(place, when)
+  }
+
+  claim if succeeds {
+    every species: SpeciesId {
+      result.species.has(species)
+        or (@given().sensitive.has(species) and not result.shows_sensitive)
+        or @given().was_absent(species, place, when)
+    }
+  }
+
   claim if when is :period(period) and @index.checklist(place, period) returns list {
     succeeds and result.probes == list.probes and every species: SpeciesId {
       result.species.has(species) == has_entry(list.entries, species)
@@ -223,14 +248,46 @@ fn Almanac.known(self, place: Place, when: When) -> Known fails UnknownRegion {
 
   match when {
     :period(period) => {
-      list = @index.checklist(place, period)
-      Known { species: Set.of(list.entries.map(entry => entry.species)), probes: list.probes }
+      (timeline, section, shows_sensitive) = @index.places.find(place, period)
+      stretch = stretch_of(timeline, section, period)
+      listing = timeline.listing(stretch)
+      proof {
+        @index.lists_period(timeline.span(section), stretch.from, stretch.to, place, period)
+        unlisted_were_absent(@given(), @index.entries_for(listing.listed()), place, period)
+      }
+
+      Known { species: @index.species_of(listing.rows()), shows_sensitive, probes: listing.probes }
     }
     :season(season) => {
-      list = @checklist(place, season)
-      Known { species: Set.of(list.entries.map(entry => entry.species)), probes: list.probes }
+      cycle = Cycle.of(season)
+      (records, shows_sensitive) =
+        @index.places.find_season(@folds, place, cycle, proof_only(season))
+      found = records.earliest(cycle)
+      proof {
+        @index.lists_season(found.rows, records.rows(), place, season, cycle)
+        unlisted_were_absent_in(
+          @given(),
+          found.rows.map(row => @index.season_entry_for(row)),
+          place,
+          season,
+        )
+      }
+
+      Known { species: @index.species_of(found.rows), shows_sensitive, probes: found.probes }
     }
   }
+}
+
+fn Index.species_of(self, rows: [Row]) -> Set<SpeciesId> {
+  claim every species: SpeciesId {
+    result.has(species) == has_entry(@entries_for(rows), species)
+  }
+
+  claim every species: SpeciesId {
+    result.has(species) == has_season_entry(rows.map(row => @season_entry_for(row)), species)
+  }
+
+  Set.of(rows.map(row => SpeciesId(@species.ids[row.species])))
 }
 
 // Rule 10: without ordinary birds at two sites, a season's list is as if no sensitive species had

@@ -92,24 +92,26 @@ simd fn add_rows(timeline: Timeline, section: Int, site: u32, edit diary: Diary)
   }
 }
 
-// The rows that answer for a place in a season. As in a period, they're a site's if only that one
-// had ordinary birds.
+// The rows that answer for a place in a season, and whether it shows its sensitive species then. As
+// in a period, the rows are a site's if only that one had ordinary birds.
 pub fn Places.find_season(
   self,
   folds: Folds,
   place: Place,
   cycle: Cycle,
   season: ProofOnly<Season>,
-) -> History fails UnknownRegion {
+) -> (History, Bool) fails UnknownRegion {
   proved require folds.are_of(self) and cycle.is_of(season)
   claim fails != @source.given.knows(place)
   claim if succeeds {
-    result.is_valid() and @source.is_shown_in(result.rows(), place, season, cycle)
+    result.0.is_valid()
+      and @source.is_shown_in(result.0.rows(), place, season, cycle)
+      and result.1 == @source.given.shows_sensitive_in(place, season)
   }
 
   number = @stand_in_season(folds, place, cycle, season)
   proof shows_season(@source, @rows_of(number), @members[number], place, season, cycle)
-  @history(folds, number)
+  (@history(folds, number), @is_wider(number))
 }
 
 fn Places.stand_in_season(
@@ -123,6 +125,10 @@ fn Places.stand_in_season(
   claim fails != @source.given.knows(place)
   claim if succeeds {
     0 <= result < @members.size and stand_for_season(@members[result], @source, place, season)
+  }
+
+  claim if succeeds {
+    @is_wider(result) == @source.given.shows_sensitive_in(place, season)
   }
 
   number = @number_of(place)

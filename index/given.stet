@@ -147,6 +147,42 @@ pub spec fn Given.has_other_site(self, suspect: SiteId, place: Place, period: Pe
   }
 }
 
+pub spec fn Given.shows_sensitive_during(self, place: Place, when: When) -> Bool {
+  match when {
+    :period(period) => @shows_sensitive(place, period)
+    :season(season) => @shows_sensitive_in(place, season)
+  }
+}
+
+// A sensitive species can only be new if the place shows them for both sides of the comparison.
+pub spec fn Given.may_be_new(
+  self,
+  species: SpeciesId,
+  place: Place,
+  now: When,
+  then: When,
+) -> Bool {
+  not @sensitive.has(species)
+    or (@shows_sensitive_during(place, now) and @shows_sensitive_during(place, then))
+}
+
+// The entries of a period's list that are new since an earlier one.
+pub spec fn Given.new_among(
+  self,
+  now: [Entry],
+  then: [Entry],
+  place: Place,
+  period: Period,
+  earlier: Period,
+) -> List<Entry> {
+  opaque
+
+  now.filter(entry => {
+    not has_entry(then, entry.species)
+      and @may_be_new(entry.species, place, :period(period), :period(earlier))
+  })
+}
+
 spec fn is_during(date: Date, when: When) -> Bool {
   match when {
     :period(period) => period.first <= date <= period.last

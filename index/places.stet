@@ -369,13 +369,15 @@ simd fn add_visits<F: Format>(
   }
 }
 
-// The timeline and section whose rows answer for a place in a period.
-pub inline fn Places.find(self, place: Place, period: Period) -> (read Timeline, Int)
+// The timeline and section whose rows answer for a place in a period, and whether the place shows
+// its sensitive species then.
+pub inline fn Places.find(self, place: Place, period: Period) -> (read Timeline, Int, Bool)
     fails UnknownRegion {
   claim fails != @source.given.knows(place)
   claim if succeeds {
     0 <= result.1 < result.0.place_count()
       and @source.is_shown_by(result.0.span(result.1), place, period)
+      and result.2 == @source.given.shows_sensitive(place, period)
   }
 
   number = @stand_in(place, period)
@@ -386,7 +388,7 @@ pub inline fn Places.find(self, place: Place, period: Period) -> (read Timeline,
     place,
     period,
   )
-  (@timelines[@addresses[number].timeline], @addresses[number].section)
+  (@timelines[@addresses[number].timeline], @addresses[number].section, @is_wider(number))
 }
 
 // The number of the place that answers for this one in a period. If a wider place's ordinary birds
@@ -395,6 +397,10 @@ inline fn Places.stand_in(self, place: Place, period: Period) -> Int fails Unkno
   claim fails != @source.given.knows(place)
   claim if succeeds {
     0 <= result < @members.size and stand_for(@members[result], @source, place, period)
+  }
+
+  claim if succeeds {
+    @is_wider(result) == @source.given.shows_sensitive(place, period)
   }
 
   number = @number_of(place)
@@ -420,6 +426,8 @@ inline fn Places.number_of(self, place: Place) -> Int fails UnknownRegion {
     0 <= result < @members.size and is_place(@members[result], @source, place)
   }
 
+  claim if succeeds { @is_wider(result) == (place is not :site(_)) }
+
   number = match place {
     :everywhere => 0
     :region(region) => @regions.get(region) else fail UnknownRegion { region }
@@ -435,6 +443,7 @@ inline fn Places.number_of(self, place: Place) -> Int fails UnknownRegion {
   number
 }
 
+fn Places.is_wider(self, number: Int) -> Bool { number <= @regions.size }
 fn Places.site_place(self, site: Int) -> Int { 1 + @regions.size + site }
 fn Places.empty_place(self) -> Int { @addresses.size - 1 }
 

@@ -79,21 +79,36 @@ fn check_answers(sightings: [Sighting], index: Index, place: Place, period: Peri
 
   earlier = forum.year_before(period)
   known = Set.of(scan(sightings, place, earlier).map(entry => entry.species))
-  news = expected.filter(entry => not known.has(entry.species))
+  both_show = [period, earlier].all(side => shows_sensitive(sightings, place, side))
+  news = expected.filter(entry => {
+    not known.has(entry.species) and (both_show or not forum.sensitive.has(entry.species))
+  })
+
   if index.new_since(place, period, earlier).entries != news { panic("wrong news for {question}") }
 }
 
-fn scan(sightings: [Sighting], place: Place, period: Period) -> List<Entry> {
-  var earliest = Map<SpeciesId, Sighting>(), ordinary_sites = Set<SiteId>()
+fn shows_sensitive(sightings: [Sighting], place: Place, period: Period) -> Bool {
+  var ordinary_sites = Set<SiteId>()
   for sighting in sightings {
     if is_at(sighting, place) and period.first <= sighting.date <= period.last {
       if not forum.sensitive.has(sighting.species) { ordinary_sites.add(sighting.site) }
+      if ordinary_sites.size >= 2 { return true }
+    }
+  }
+
+  false
+}
+
+fn scan(sightings: [Sighting], place: Place, period: Period) -> List<Entry> {
+  var earliest = Map<SpeciesId, Sighting>()
+  for sighting in sightings {
+    if is_at(sighting, place) and period.first <= sighting.date <= period.last {
       edit best = earliest.get_or_insert(sighting.species, sighting)
       if (sighting.date, sighting.id) < (best.date, best.id) { best = sighting }
     }
   }
 
-  if ordinary_sites.size < 2 {
+  if not shows_sensitive(sightings, place, period) {
     earliest.retain((species, _) => not forum.sensitive.has(species))
   }
 

@@ -19,12 +19,19 @@ fn Forum.is_in(self, site: SiteId, place: Place) -> Bool {
   }
 }
 
+fn Forum.seen_in(self, place: Place, period: Period) -> List<Sighting> {
+  @sightings.filter(seen => @is_in(seen.site, place) and period.first <= seen.date <= period.last)
+}
+
+fn Forum.shows_sensitive(self, place: Place, period: Period) -> Bool {
+  ordinary = @seen_in(place, period).filter(sighting => not @sensitive.has(sighting.species))
+  Set.of(ordinary.map(sighting => sighting.site)).size >= 2
+}
+
 // The search takes a probe for each species, and one for each run of rows that repeat a species.
 fn Forum.plain_checklist(self, place: Place, period: Period) -> Checklist {
-  there = @sightings.filter(sighting => @is_in(sighting.site, place))
-  var then = there.filter(sighting => period.first <= sighting.date <= period.last)
-  ordinary = then.filter(sighting => not @sensitive.has(sighting.species))
-  shows_sensitive = Set.of(ordinary.map(sighting => sighting.site)).size >= 2
+  var then = @seen_in(place, period)
+  shows_sensitive = @shows_sensitive(place, period)
   then.sort_by(sighting => (sighting.date, sighting.species, sighting.id))
   then.dedup_by(sighting => (sighting.date, sighting.species))
 
@@ -57,8 +64,10 @@ fn expect_agreement(forum: Forum, index: Index, place: Place, period: Period, ea
 
   before = forum.plain_checklist(place, earlier)
   news = index.new_since(place, period, earlier)
+  both_show = forum.shows_sensitive(place, period) and forum.shows_sensitive(place, earlier)
   expect news.entries == expected.entries.filter(entry => {
     before.entries.all(old_one => old_one.species != entry.species)
+      and (both_show or not forum.sensitive.has(entry.species))
   })
 
   expect news.probes == expected.probes + before.probes

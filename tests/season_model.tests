@@ -69,6 +69,12 @@ fn has_two_sites(sightings: [Sighting]) -> Bool {
   Set.of(ordinary(sightings).map(seen => seen.site)).size >= 2
 }
 
+// The species that can't be new, whatever the two lists have.
+fn never_new(sightings: [Sighting], place: Place, now: When, then: When) -> List<SpeciesId> {
+  both_show = [now, then].all(side => has_two_sites(seen_during(sightings, place, side)))
+  if both_show { [] } else { sensitive }
+}
+
 fn plain_entries(sightings: [Sighting], place: Place, season: Season) -> List<SeasonEntry> {
   var then = seen_in(sightings, place, season)
   if not has_two_sites(then) { then = ordinary(then) }
@@ -184,25 +190,32 @@ test "a season's answers are the plain version's" (seed: u64) {
   }
 }
 
-test "new birds are one list without the other's species" (seed: u64) {
+test "new birds aren't on the other list, and are ordinary unless both sides show" (seed: u64) {
   var draw = Draw.new(seed)
-  almanac = almanac_of(draw.sightings())
+  sightings = draw.sightings()
+  almanac = almanac_of(sightings)
   for place in places() {
     (season, other, period) = (draw.season(), draw.season(), draw.period())
     (list, others) = (almanac.checklist(place, season), almanac.checklist(place, other))
     dated = almanac.index.checklist(place, period)
+    barred = never_new(sightings, place, :season(season), :period(period))
 
     news = almanac.new_in_season(place, season, :season(other))
-    expect news.entries == list.entries.filter(a => others.entries.all(b => a.species != b.species))
+    not_new = others.entries.map(entry => entry.species)
+      + never_new(sightings, place, :season(season), :season(other))
+    expect news.entries == list.entries.filter(entry => not not_new.has(entry.species))
     expect news.probes == list.probes + others.probes
 
     to_come = almanac.new_in_season(place, season, :period(period))
-    expect to_come.entries
-      == list.entries.filter(a => dated.entries.all(b => a.species != b.species))
+    expect to_come.entries == list.entries.filter(a => {
+      dated.entries.all(b => a.species != b.species) and not barred.has(a.species)
+    })
 
     strays = almanac.new_in_period(place, period, :season(season))
-    expect strays.entries
-      == dated.entries.filter(a => list.entries.all(b => a.species != b.species))
+    expect strays.entries == dated.entries.filter(a => {
+      list.entries.all(b => a.species != b.species) and not barred.has(a.species)
+    })
+
     expect to_come.probes == list.probes + dated.probes and strays.probes == to_come.probes
 
     earlier = draw.period()

@@ -257,6 +257,7 @@ proof fn site_stands_in_season(
   }
 
   claim stand_for_season(only, source, place, season)
+  claim not source.given.shows_sensitive_in(place, season)
 }
 
 proof fn windows_decide(
@@ -275,6 +276,8 @@ proof fn windows_decide(
       site < source.reports.sites.ids.size and stand_for_season([Int(site)], source, place, season)
     :nowhere => stand_for_season([], source, place, season)
   }
+
+  claim (visited is :several) == source.given.shows_sensitive_in(place, season)
 
   match visited {
     :several => {}

@@ -105,7 +105,7 @@ proof fn one_site_stands(only: [Int], sites: [Int], source: Source, place: Place
     }
   }
 
-  claim stand_for(only, source, place, period)
+  claim stand_for(only, source, place, period) and not source.given.shows_sensitive(place, period)
 }
 
 // What a place's rota says of a period decides whose rows stand for it.
@@ -125,6 +125,8 @@ proof fn visits_decide(
       site < source.reports.sites.ids.size and stand_for([Int(site)], source, place, period)
     :nowhere => stand_for([], source, place, period)
   }
+
+  claim (visited is :several) == source.given.shows_sensitive(place, period)
 
   numbers_are_true(source, period)
   match visited {
