@@ -48,6 +48,8 @@ The same goes for a season, taking all of its years together.
 16. A table costs about a checklist for each year from the place's first record to its last, however
     many sightings those had. Building takes no time or room for tables.
 17. A bird that's called new was never seen at that place on the other side's days.
+18. If the other side withholds sensitive species, the new birds' entries are as if none had ever
+    been seen.
 
 ## Other rules
 - Two sites count as two even if they saw only the same species on the same day.

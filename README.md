@@ -212,7 +212,8 @@ rules share three limits.
   season. So a single site's answers never have one.
 - A sensitive bird's entry never has a sighting id, or on a season's list a year. An ordinary bird's
   always does.
-- A list that hides them has the same entries as if they had never been seen.
+- A list that hides them has the same entries as if they had never been seen. So do the new birds,
+  if the other side hides them. Their `probes` still count the first list's sensitive birds.
 - A list's entries stay the same if sensitive sightings are moved among its place's sites. For this
   rule and the one before, it's only tested that `probes` stays the same too.
 - A season's entries stay the same if sensitive sightings are moved to the same day in others of its

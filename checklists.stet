@@ -214,7 +214,11 @@ pub fn Index.new_since(self, place: Place, period: Period, earlier: Period) -> C
     every entry in result.entries { @given().was_absent(entry.species, place, :period(earlier)) }
   }
 
-  // Rule 5: just which birds are new.
+  // Rule 5: just which birds are new, in terms of the sightings and then of the two lists.
+  claim if succeeds {
+    @given().are_news(result.entries, place, period, :period(earlier))
+  }
+
   claim if @checklist(place, period) returns now and @checklist(place, earlier) returns then {
     succeeds
       and result.probes == now.probes + then.probes
@@ -237,8 +241,9 @@ pub fn Index.new_since(self, place: Place, period: Period, earlier: Period) -> C
     @lists_period(old_timeline.span(old_section), old_stretch.from, old_stretch.to, place, earlier)
     listed = @entries_for(timeline.first_rows(stretch))
     old_listed = @entries_for(old_timeline.first_rows(old_stretch))
-    unlisted_were_absent(@given(), old_listed, place, earlier)
+    lists_species(@given(), old_listed, place, earlier)
     keeps_new(@given(), listed, old_listed, place, period, earlier)
+    lists_news_since(@given(), listed, old_listed, place, period, earlier)
   }
 
   var entries = @entries(now.rows())
@@ -268,6 +273,36 @@ pub proof fn withholding_leaves_no_trace(
   }
 
   lists_agree(index, without, place, period)
+}
+
+// Rule 18: if the earlier period withholds, the new birds are as if no sensitive species had been
+// seen.
+pub proof fn withholding_leaves_no_trace_since(
+  index: Index,
+  without: Index,
+  place: Place,
+  period: Period,
+  earlier: Period,
+) {
+  require index.given().is_stripped_to(without.given())
+  require not index.given().shows_sensitive(place, earlier)
+  claim if index.new_since(place, period, earlier) returns news
+      and without.new_since(place, period, earlier) returns other {
+    news.entries == other.entries
+  }
+
+  if index.new_since(place, period, earlier) returns news
+      and without.new_since(place, period, earlier) returns other {
+    news_agree(
+      index.given(),
+      without.given(),
+      news.entries,
+      other.entries,
+      place,
+      period,
+      :period(earlier),
+    )
+  }
 }
 
 // Rule 8: a list doesn't depend on which of its place's sites had each sensitive sighting.

@@ -174,6 +174,10 @@ pub fn Almanac.new_in_season(self, place: Place, season: Season, without: When) 
     every entry in result.entries { @given().was_absent(entry.species, place, without) }
   }
 
+  claim if succeeds {
+    @given().are_season_news(result.entries, place, season, without)
+  }
+
   claim if @checklist(place, season) returns now and @known(place, without) returns then {
     succeeds
       and result.probes == now.probes + then.probes
@@ -185,6 +189,14 @@ pub fn Almanac.new_in_season(self, place: Place, season: Season, without: When) 
 
   (list, known) = (@checklist(place, season), @known(place, without))
   entries = list.entries.filter(entry => known.rules_out(entry.species, entry.sighting))
+  proof lists_season_news(
+    @given(),
+    list.entries,
+    place,
+    season,
+    without,
+    entry => known.rules_out(entry.species, entry.sighting),
+  )
   SeasonList { entries, probes: list.probes + known.probes }
 }
 
@@ -197,6 +209,7 @@ pub fn Almanac.new_in_period(self, place: Place, period: Period, without: When) 
     every entry in result.entries { @given().was_absent(entry.species, place, without) }
   }
 
+  claim if succeeds { @given().are_news(result.entries, place, period, without) }
   claim if @index.checklist(place, period) returns now and @known(place, without) returns then {
     succeeds
       and result.probes == now.probes + then.probes
@@ -208,6 +221,14 @@ pub fn Almanac.new_in_period(self, place: Place, period: Period, without: When) 
 
   (list, known) = (@index.checklist(place, period), @known(place, without))
   entries = list.entries.filter(entry => known.rules_out(entry.species, entry.sighting))
+  proof lists_news(
+    @given(),
+    list.entries,
+    place,
+    period,
+    without,
+    entry => known.rules_out(entry.species, entry.sighting),
+  )
   Checklist { entries, probes: list.probes + known.probes }
 }
 
@@ -228,9 +249,7 @@ fn Almanac.known(self, place: Place, when: When) -> Known fails UnknownRegion {
 
   claim if succeeds {
     every species: SpeciesId {
-      result.species.has(species)
-        or (@given().sensitive.has(species) and not result.shows_sensitive)
-        or @given().was_absent(species, place, when)
+      result.species.has(species) == is_listed(@given(), species, place, when)
     }
   }
 
@@ -253,7 +272,7 @@ fn Almanac.known(self, place: Place, when: When) -> Known fails UnknownRegion {
       listing = timeline.listing(stretch)
       proof {
         @index.lists_period(timeline.span(section), stretch.from, stretch.to, place, period)
-        unlisted_were_absent(@given(), @index.entries_for(listing.listed()), place, period)
+        lists_species(@given(), @index.entries_for(listing.listed()), place, period)
       }
 
       Known { species: @index.species_of(listing.rows()), shows_sensitive, probes: listing.probes }
@@ -265,7 +284,7 @@ fn Almanac.known(self, place: Place, when: When) -> Known fails UnknownRegion {
       found = records.earliest(cycle)
       proof {
         @index.lists_season(found.rows, records.rows(), place, season, cycle)
-        unlisted_were_absent_in(
+        season_lists_species(
           @given(),
           found.rows.map(row => @index.season_entry_for(row)),
           place,
@@ -306,6 +325,57 @@ pub proof fn withholding_leaves_no_trace_in_season(
   }
 
   season_lists_agree(almanac, without, place, season)
+}
+
+// Rule 18: if the other side withholds, a season's new birds are as if no sensitive species had
+// been seen.
+pub proof fn withholding_leaves_no_trace_in_season_news(
+  almanac: Almanac,
+  without: Almanac,
+  place: Place,
+  season: Season,
+  then: When,
+) {
+  require almanac.given().is_stripped_to(without.given())
+  require not almanac.given().shows_sensitive_during(place, then)
+  claim if almanac.new_in_season(place, season, then) returns news
+      and without.new_in_season(place, season, then) returns other {
+    news.entries == other.entries
+  }
+
+  if almanac.new_in_season(place, season, then) returns news
+      and without.new_in_season(place, season, then) returns other {
+    season_news_agree(
+      almanac.given(),
+      without.given(),
+      news.entries,
+      other.entries,
+      place,
+      season,
+      then,
+    )
+  }
+}
+
+// Rule 18: so are a period's.
+pub proof fn withholding_leaves_no_trace_in_period_news(
+  almanac: Almanac,
+  without: Almanac,
+  place: Place,
+  period: Period,
+  then: When,
+) {
+  require almanac.given().is_stripped_to(without.given())
+  require not almanac.given().shows_sensitive_during(place, then)
+  claim if almanac.new_in_period(place, period, then) returns news
+      and without.new_in_period(place, period, then) returns other {
+    news.entries == other.entries
+  }
+
+  if almanac.new_in_period(place, period, then) returns news
+      and without.new_in_period(place, period, then) returns other {
+    news_agree(almanac.given(), without.given(), news.entries, other.entries, place, period, then)
+  }
 }
 
 // Rule 10: a season's list doesn't depend on which of its years had each sensitive sighting.

@@ -200,6 +200,32 @@ pub spec fn Given.was_absent(self, species: SpeciesId, place: Place, when: When)
   }
 }
 
+pub spec fn Given.is_new(self, species: SpeciesId, place: Place, now: When, then: When) -> Bool {
+  @was_absent(species, place, then) and @may_be_new(species, place, now, then)
+}
+
+// Each new species is listed once, with its earliest sighting, and nothing else is.
+pub spec fn Given.are_news(
+  self,
+  entries: [Entry],
+  place: Place,
+  period: Period,
+  then: When,
+) -> Bool {
+  opaque
+
+  are_listed_once(entries)
+    and (every entry in entries {
+      @is_entry(entry, place, period) and @is_new(entry.species, place, :period(period), then)
+    })
+    and every sighting in @sightings {
+      if @counts(sighting, place, period)
+          and @is_new(sighting.species, place, :period(period), then) {
+        has_entry(entries, sighting.species)
+      }
+    }
+}
+
 // Another forum has the same regions and ordinary sightings, and no sensitive sightings at all.
 pub spec fn Given.is_stripped_to(self, other: Given) -> Bool {
   identical(other.regions, @regions)

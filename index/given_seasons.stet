@@ -112,6 +112,33 @@ pub spec fn Given.is_season_list(
     }
 }
 
+// Each new species is listed once, in order, with its earliest sighting in the season, and nothing
+// else is.
+pub spec fn Given.are_season_news(
+  self,
+  entries: [SeasonEntry],
+  place: Place,
+  season: Season,
+  then: When,
+) -> Bool {
+  opaque
+
+  (every at, entry in entries {
+    every earlier in entries[..at] {
+      earlier.species != entry.species and is_listed_before(earlier, entry, season)
+    }
+  })
+    and (every entry in entries {
+      @is_entry_in(entry, place, season) and @is_new(entry.species, place, :season(season), then)
+    })
+    and every sighting in @sightings {
+      if @counts_in(sighting, place, season)
+          and @is_new(sighting.species, place, :season(season), then) {
+        has_season_entry(entries, sighting.species)
+      }
+    }
+}
+
 // The harm to rule out, said without the rule for hiding: a list never gives a sensitive species'
 // sighting or year, a site's never has one at all, and whichever site is suspected of it, another
 // sent in ordinary birds in the season too.

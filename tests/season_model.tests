@@ -238,6 +238,22 @@ test "no bird that's called new was seen at the place on the other side's days" 
   }
 }
 
+test "if the other side withholds, the new birds are as if nothing were sensitive" (seed: u64) {
+  var draw = Draw.new(seed)
+  sightings = draw.sightings()
+  (almanac, without) = (almanac_of(sightings), almanac_of(ordinary(sightings)))
+  for place in places() {
+    (season, period) = (draw.season(), draw.period())
+    for other in [When.season(draw.season()), When.period(draw.period())] {
+      if has_two_sites(seen_during(sightings, place, other)) { continue }
+      expect almanac.new_in_season(place, season, other).entries
+        == without.new_in_season(place, season, other).entries
+      expect almanac.new_in_period(place, period, other).entries
+        == without.new_in_period(place, period, other).entries
+    }
+  }
+}
+
 test "without two sites, a season's list and probes are as if nothing were sensitive" (seed: u64) {
   var draw = Draw.new(seed)
   sightings = draw.sightings()

@@ -1,27 +1,23 @@
-// Why a bird that's called new wasn't there on the other side's days.
+// Why the birds that are called new are the right ones, and give nothing away that's withheld.
 part of checklists
 
 // A list has each species that was there, unless it's sensitive and the list withholds those.
-proof fn unlisted_were_absent(forum: Given, entries: [Entry], place: Place, period: Period) {
+spec fn is_listed(forum: Given, species: SpeciesId, place: Place, when: When) -> Bool {
+  not forum.was_absent(species, place, when)
+    and (not forum.sensitive.has(species) or forum.shows_sensitive_during(place, when))
+}
+
+proof fn lists_species(forum: Given, entries: [Entry], place: Place, period: Period) {
   require forum.is_checklist(entries, place, period)
   claim every species: SpeciesId {
-    has_entry(entries, species)
-      or (forum.sensitive.has(species) and not forum.shows_sensitive(place, period))
-      or forum.was_absent(species, place, :period(period))
+    has_entry(entries, species) == is_listed(forum, species, place, :period(period))
   }
 }
 
-proof fn unlisted_were_absent_in(
-  forum: Given,
-  entries: [SeasonEntry],
-  place: Place,
-  season: Season,
-) {
+proof fn season_lists_species(forum: Given, entries: [SeasonEntry], place: Place, season: Season) {
   require forum.is_season_list(entries, place, season)
   claim every species: SpeciesId {
-    has_season_entry(entries, species)
-      or (forum.sensitive.has(species) and not forum.shows_sensitive_in(place, season))
-      or forum.was_absent(species, place, :season(season))
+    has_season_entry(entries, species) == is_listed(forum, species, place, :season(season))
   }
 }
 
@@ -69,4 +65,125 @@ proof fn keeps_new(
     entry => not has_entry(then, entry.species)
       and forum.may_be_new(entry.species, place, :period(period), :period(earlier)),
   )
+}
+
+proof fn lists_news(
+  forum: Given,
+  now: [Entry],
+  place: Place,
+  period: Period,
+  then: When,
+  is_kept: fn(Entry) -> Bool,
+) {
+  require forum.is_checklist(now, place, period)
+  require every entry in now {
+    is_kept(entry) == forum.is_new(entry.species, place, :period(period), then)
+  }
+
+  claim forum.are_news(now.filter(is_kept), place, period, then)
+}
+
+proof fn lists_news_since(
+  forum: Given,
+  now: [Entry],
+  then: [Entry],
+  place: Place,
+  period: Period,
+  earlier: Period,
+) {
+  require forum.is_checklist(now, place, period), forum.is_checklist(then, place, earlier)
+  claim forum.are_news(
+    forum.new_among(now, then, place, period, earlier),
+    place,
+    period,
+    :period(earlier),
+  )
+
+  lists_species(forum, then, place, earlier)
+  lists_news(forum, now, place, period, :period(earlier), entry => {
+    not has_entry(then, entry.species)
+      and forum.may_be_new(entry.species, place, :period(period), :period(earlier))
+  })
+}
+
+proof fn lists_season_news(
+  forum: Given,
+  now: [SeasonEntry],
+  place: Place,
+  season: Season,
+  then: When,
+  is_kept: fn(SeasonEntry) -> Bool,
+) {
+  require forum.is_season_list(now, place, season)
+  require every entry in now {
+    is_kept(entry) == forum.is_new(entry.species, place, :season(season), then)
+  }
+
+  claim forum.are_season_news(now.filter(is_kept), place, season, then)
+}
+
+// Against a side that withholds, the new species are the ordinary ones that were absent.
+proof fn same_are_new(forum: Given, stripped: Given, place: Place, now: When, then: When) {
+  require forum.is_stripped_to(stripped), not forum.shows_sensitive_during(place, then)
+  claim every species: SpeciesId {
+    forum.is_new(species, place, now, then)
+      == (not forum.sensitive.has(species) and stripped.is_new(species, place, now, then))
+  }
+}
+
+proof fn news_agree(
+  forum: Given,
+  stripped: Given,
+  news: [Entry],
+  others: [Entry],
+  place: Place,
+  period: Period,
+  then: When,
+) {
+  require forum.is_stripped_to(stripped), not forum.shows_sensitive_during(place, then)
+  require forum.are_news(news, place, period, then), stripped.are_news(others, place, period, then)
+  claim news == others
+
+  same_are_new(forum, stripped, place, :period(period), then)
+  unfold forum.are_news(news, place, period, then)
+  unfold stripped.are_news(others, place, period, then)
+  prove every entry in news { has_entry(others, entry.species) }
+  prove every entry in others { has_entry(news, entry.species) }
+  prove every entry in news {
+    every same in others {
+      if entry.species == same.species { entry == same }
+    }
+  }
+
+  same_members_sorted(news, others, (a, b) => {
+    a.first_date < b.first_date or (a.first_date == b.first_date and a.species < b.species)
+  })
+}
+
+proof fn season_news_agree(
+  forum: Given,
+  stripped: Given,
+  news: [SeasonEntry],
+  others: [SeasonEntry],
+  place: Place,
+  season: Season,
+  then: When,
+) {
+  require forum.is_stripped_to(stripped), not forum.shows_sensitive_during(place, then)
+  require forum.are_season_news(news, place, season, then)
+  require stripped.are_season_news(others, place, season, then)
+  claim news == others
+
+  same_are_new(forum, stripped, place, :season(season), then)
+  unfold forum.are_season_news(news, place, season, then)
+  unfold stripped.are_season_news(others, place, season, then)
+  prove every entry in news { has_season_entry(others, entry.species) }
+  prove every entry in others { has_season_entry(news, entry.species) }
+  prove every entry in news {
+    every same in others {
+      if entry.species == same.species { entry == same }
+    }
+  }
+
+  same_members_sorted(news, others, (a, b) => given.is_listed_before(a, b, season))
 }
