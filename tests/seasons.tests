@@ -350,3 +350,31 @@ test "a sensitive bird's table is empty even in a year when two sites reported" 
   expect almanac.earliest(region, asked, harrier) == vague(harrier, 6, 5)
   expect almanac.arrivals(region, asked, harrier) == []
 }
+
+test "sensitive birds that are far from a place's other years can be withheld" {
+  almanac = almanac_of([
+    seen(robin, 6, 5, 2026),
+    seen(robin, 6, 6, 2026, wood),
+    seen(harrier, 6, 5, 26),
+    seen(owl, 6, 5, 9000, wood),
+  ])
+
+  mays = may(Years(0, 9999))
+  expect almanac.checklist(region, mays)
+    == SeasonList { entries: [entry(robin, 6, 5, 2026, 1)], probes: 1 }
+  expect almanac.arrivals(region, mays, robin) == [line(2026, date(6, 5, 2026), 1)]
+}
+
+test "sensitive birds that are far from a place's other years can be shown" {
+  almanac = almanac_of([
+    seen(robin, 6, 5, 2026),
+    seen(robin, 9, 5, 2026, wood),
+    seen(harrier, 3, 5, 26),
+    seen(owl, 20, 5, 9000, wood),
+  ])
+
+  mays = may(Years(0, 9999))
+  expect almanac.checklist(region, mays).entries
+    == [vague(harrier, 3, 5), entry(robin, 6, 5, 2026, 1), vague(owl, 20, 5)]
+  expect almanac.arrivals(region, mays, each(harrier, owl)) == []
+}
