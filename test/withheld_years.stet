@@ -4,13 +4,23 @@ import checklists {
   Almanac, MonthDay, Period, Place, RegionId, Season, Sighting, SightingId, SiteId, SpeciesId,
   Years,
 }
+import random { Rng }
 import time { Date }
 
-type Question = checklist | count | earliest | arrivals | new_in_season | new_in_period
+type Question =
+  | checklist
+  | count
+  | earliest
+  | arrivals
+  | new_in_season
+  | new_in_period
+  | new_in_other
 
 // Going through the years between would take a hundred times as long. The rest is for a busy
 // machine.
 const most_slowdown = 3
+
+const last_days: [Int; 12] = [31, 29, 31, 30, 31, 30, 31, 31, 30, 31, 30, 31]
 
 const marsh = SiteId(1)
 const wood = SiteId(2)
@@ -18,14 +28,56 @@ const robin = SpeciesId(10)
 const harrier = SpeciesId(11)
 const owl = SpeciesId(13)
 
-// The ordinary sightings are in `year`, which is the period that the season is compared with.
-data Asked { place: Place, season: Season, year: Period }
+// New birds compare the season with the other one, or with the period.
+data Asked { place: Place, season: Season, other: Season, period: Period }
 
 fn main() {
   robins = [seen(1, robin, marsh, 2026, 5, 6), seen(2, robin, wood, 2026, 6, 6)]
   hidden = [seen(3, harrier, marsh, 26, 5, 6), seen(4, owl, wood, 9000, 5, 6)]
-  mays = Season { first: MonthDay(5, 1), last: MonthDay(5, 31), years: Years(0, 9999) }
-  compare(robins, hidden, Asked { place: :region(1), season: mays, year: all_of(2026) })
+  asked = Asked {
+    place: :region(1),
+    season: months(5, 5, Years(0, 9999)),
+    other: months(6, 6, Years(0, 9999)),
+    period: all_of(2026),
+  }
+
+  compare(robins, hidden, asked)
+
+  // Nor does it matter how many of the years between had one.
+  compare(robins, List.filled_by(10_000, year => seen(3 + year, harrier, marsh, year, 5, 6)), asked)
+
+  var rng = random.new(1)
+  for _ in 0..200 { compare_some(edit rng) }
+}
+
+// Draws up to four robins in one year, and a harrier and an owl in any. Each season may show its
+// sensitive birds or withhold them, and may have their days or not.
+fn compare_some(edit rng: Rng) {
+  year = rng.below(10_000)
+  robins = List.filled_by(rng.below(5), id => some_sighting(edit rng, id, robin, year))
+  hidden = [harrier, owl].map(species => some_sighting(edit rng, 9, species, rng.below(10_000)))
+  places: [Place; 3] = [:site(marsh), :region(1), :everywhere]
+  asked = Asked {
+    place: places[rng.below(places.size)],
+    season: some_season(edit rng),
+    other: some_season(edit rng),
+    period: all_of(year),
+  }
+
+  compare(robins, hidden, asked)
+}
+
+fn some_sighting(edit rng: Rng, id: Int, species: SpeciesId, year: Int) -> Sighting {
+  seen(id, species, SiteId(1 + rng.below(3)), year, 1 + rng.below(12), 1 + rng.below(28))
+}
+
+fn some_season(edit rng: Rng) -> Season {
+  years: Years? = if rng.chance(0.7) { Years(rng.below(100), 9999 - rng.below(100)) } else { none }
+  months(1 + rng.below(12), 1 + rng.below(12), years)
+}
+
+fn months(first: Int, last: Int, years: Years?) -> Season {
+  Season { first: MonthDay(first, 1), last: MonthDay(last, last_days[last - 1]), years }
 }
 
 fn date(year: Int, month: Int, day: Int) -> Date { Date.of(year, month, day) else panic("no date") }
@@ -41,28 +93,36 @@ fn almanac_of(sightings: [Sighting]) -> Almanac {
 
 fn compare(ordinary: [Sighting], hidden: [Sighting], asked: Asked) {
   (without, almanac) = (almanac_of(ordinary), almanac_of(ordinary + hidden))
-  for question in Question.all {
-    if answer(almanac, asked, question) != answer(without, asked, question) {
-      panic("the sensitive birds change the answer to {question}")
-    }
+  has_sensitive = almanac.index.count(asked.place, asked.period)
+      > without.index.count(asked.place, asked.period)
+    or [asked.season, asked.other].any(
+      season => almanac.count(asked.place, season) > without.count(asked.place, season)
+    )
+
+  // A bird that's listed isn't withheld, but a table is never about it.
+  for question in Question.all.filter(kind => kind is :arrivals or not has_sensitive) {
+    expected = answer(without, asked, question)
 
     // The best of many tries, taken in turn, isn't thrown off by what else the machine is doing.
-    var quick = time_of(without, asked, question), slow = time_of(almanac, asked, question)
-    for _ in 0..50 {
-      quick = min(quick, time_of(without, asked, question))
-      slow = min(slow, time_of(almanac, asked, question))
+    var quick = time_of(without, asked, question, expected)
+    var slow = time_of(almanac, asked, question, expected)
+    for _ in 0..15 {
+      quick = min(quick, time_of(without, asked, question, expected))
+      slow = min(slow, time_of(almanac, asked, question, expected))
     }
 
-    Log.line("{question}: {quick} and {slow}")
-    if slow > quick * most_slowdown { panic("{question} slows down with the withheld birds") }
+    if slow > quick * most_slowdown {
+      Log.line("{question} from month {asked.season.first.month}: {quick} and {slow}")
+      panic("a question slows down with the withheld birds")
+    }
   }
 }
 
-fn time_of(almanac: Almanac, asked: Asked, question: Question) -> Duration {
-  expected = answer(almanac, asked, question)
+fn time_of(almanac: Almanac, asked: Asked, question: Question, expected: Int) -> Duration {
+  // The quickest answers take nanoseconds, and the clock counts microseconds.
   start = Clock.monotonic()
-  for _ in 0..50 {
-    if answer(almanac, asked, question) != expected { panic("{question} changed its answer") }
+  for _ in 0..500 {
+    if answer(almanac, asked, question) != expected { panic("wrong answer to {question}") }
   }
 
   Clock.monotonic() - start
@@ -70,13 +130,14 @@ fn time_of(almanac: Almanac, asked: Asked, question: Question) -> Duration {
 
 // How many birds or lines a question gives.
 fn answer(almanac: Almanac, asked: Asked, question: Question) -> Int {
-  Asked { place, season, year } = asked
+  Asked { place, season, other, period } = asked
   match question {
     :checklist => almanac.checklist(place, season).entries.size
     :count => almanac.count(place, season)
     :earliest => Int(almanac.earliest(place, season, robin) is not none)
     :arrivals => almanac.arrivals(place, season, robin).size
-    :new_in_season => almanac.new_in_season(place, season, :period(year)).entries.size
-    :new_in_period => almanac.new_in_period(place, year, :season(season)).entries.size
+    :new_in_season => almanac.new_in_season(place, season, :period(period)).entries.size
+    :new_in_period => almanac.new_in_period(place, period, :season(season)).entries.size
+    :new_in_other => almanac.new_in_season(place, other, :season(season)).entries.size
   }
 }
