@@ -139,13 +139,17 @@ fn Places.stand_in_season(
 
   is_folded = cycle.years is none
   rota = if is_folded { folds.rota(place) } else { @rotas[number] }
-  searched = @history(folds, number).windows(cycle)
-  proof {
-    if not is_folded {
-      dated_visits_are_to(rota.visits, @members[number], @source, place)
-    }
 
-    windows_are_season(searched, @rows_of(number), @members[number], @source, place, season, cycle)
+  // The years come from the visits, since the place's rows reach as far as its withheld birds do.
+  searched = if @rotas[number].days() is some((first, last)) {
+    cycle.windows(first, last)
+  } else {
+    []
+  }
+
+  proof {
+    dated_visits_are_to(@rotas[number].visits, @members[number], @source, place)
+    windows_are_season(searched, @rotas[number].visits, @source, place, season, cycle)
   }
 
   visited = @visited_in(folds, rota, searched, proof_only(place), proof_only(is_folded))

@@ -24,7 +24,7 @@ pub spec fn History.rows(self) -> [Row] { @dated.rows_of(@place) }
 pub data Finds { rows: List<Row>, probes: Int }
 
 // The windows in which the place may have rows.
-pub fn History.windows(self, cycle: Cycle) -> List<Window> {
+fn History.windows(self, cycle: Cycle) -> List<Window> {
   claim result.size <= cycle.most_windows() and every window in result { cycle.is_window(window) }
   claim every row in @rows() {
     if cycle.has(row.day) { is_in(result, row.day) }

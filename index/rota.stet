@@ -114,5 +114,16 @@ pub fn Rota.visited(self, first: Day, last: Day) -> Visited {
   :at_most(u32(@sites.get(at)))
 }
 
+// The days of the first visit and the last, if there were any.
+pub fn Rota.days(self) -> (Day, Day)? {
+  claim match result {
+    some((first, last)) => every visit in @visits { first <= visit.day <= last }
+    none => @visits.is_empty()
+  }
+
+  if @sites.size == 0 { return none }
+  (Day(@first_days.get(0)), Day(@last_days.get(@sites.size - 1)))
+}
+
 // The memory that the stints take.
 pub fn Rota.bits(self) -> Int { @sites.bits() + @first_days.bits() + @last_days.bits() }

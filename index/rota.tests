@@ -16,6 +16,11 @@ test "two sites on one day are several, and one site twice isn't" {
   expect Rota.new([]).visited(0, 9) == :nowhere
 }
 
+test "a rota's days run from its first visit to its last" {
+  expect Rota.new([visit(9, 2), visit(3, 1), visit(5, 1), visit(12, 2)]).days() == (3, 12)
+  expect Rota.new([]).days() is none
+}
+
 // There are enough stints to fill several of a column's blocks.
 test "a rota agrees with a reading of the period's visits" (seed: u64) {
   var rng = random.new(seed)

@@ -200,17 +200,16 @@ spec fn are_season(windows: [Window], source: Source, place: Place, season: Seas
 
 proof fn windows_are_season(
   windows: [Window],
-  rows: [Row],
-  sites: [Int],
+  visits: [Visit],
   source: Source,
   place: Place,
   season: Season,
   cycle: Cycle,
 ) {
-  require source.is_valid(), is_place(sites, source, place), are_rows_of(rows, sites, source)
+  require are_visits_to(visits, source, place, is_folded: false)
   require cycle.is_of(season), every window in windows { cycle.is_window(window) }
-  require every row in rows {
-    if cycle.has(row.day) { is_in(windows, row.day) }
+  require every visit in visits {
+    if cycle.has(visit.day) { is_in(windows, visit.day) }
   }
 
   claim are_season(windows, source, place, season)
