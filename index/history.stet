@@ -6,7 +6,7 @@ import ./firsts { Span, first_rows, is_period }
 import ./folding { folded_row, is_fold, is_fold_of }
 import ./rows { Row, is_in_order }
 import ./search
-import ./timeline { Timeline }
+import ./timeline { Stretch, Timeline }
 import ./windows { Cycle, Window, is_in }
 
 part proofs/history
@@ -23,15 +23,58 @@ pub spec fn History.rows(self) -> [Row] { @dated.rows_of(@place) }
 // Some dated rows, each of a different species, and the probes that it took to find them.
 pub data Finds { rows: List<Row>, probes: Int }
 
-// The windows in which the place may have rows.
-fn History.windows(self, cycle: Cycle) -> List<Window> {
-  claim result.size <= cycle.most_windows() and every window in result { cycle.is_window(window) }
-  claim every row in @rows() {
-    if cycle.has(row.day) { is_in(result, row.day) }
-  }
+// A window, and where the place's rows in it are.
+data Piece { window: Window, stretch: Stretch }
+
+inline fn History.timeline(self, window: Window) -> read Timeline {
+  if window.is_folded { @folded } else { @dated }
+}
+
+inline fn History.piece(self, window: Window) -> Piece {
+  proved require @is_valid()
+  claim result.window == window and @has_piece(result)
+
+  Piece { window, stretch: @timeline(window).stretch(@place, window.first, window.last) }
+}
+
+// The pieces of a season in which the place may have rows.
+fn History.pieces(self, cycle: Cycle) -> List<Piece> {
+  proved require @is_valid()
+  claim result.size <= cycle.most_windows() and @are_pieces(result, cycle, end: 10_000)
 
   (first, last) = @dated.days(@place)
-  cycle.windows(first, last)
+  if cycle.years is none {
+    return cycle.windows(first, last).map(window => @piece(window))
+  }
+
+  (from, to) = cycle.years_near(first, last)
+  var pieces = List<Piece>(), year = from
+  while year < to {
+    invariant from <= year and pieces.size <= max(min(year, to) - from, 0)
+    invariant @are_pieces(pieces, cycle, end: year)
+    decreases to - year
+
+    piece = @piece(cycle.in_year(year))
+    if piece.stretch.from < piece.stretch.to { pieces.push(piece) }
+
+    // Going through years that have no rows would tell how far off a sensitive bird was.
+    year = @year_after(year, piece, cycle)
+  }
+
+  pieces
+}
+
+// The next year that may have rows, after one whose piece this is. It's 10,000 if none follow.
+inline fn History.year_after(self, year: Int, piece: Piece, cycle: Cycle) -> Int {
+  proved require @is_valid() and @has_piece(piece) and not piece.window.is_folded and year < 10_000
+  claim year < result and every row in @rows() {
+    if row.day > piece.window.last {
+      cycle.year_of(row.day) <= year or result <= cycle.year_of(row.day)
+    }
+  }
+
+  if piece.stretch.to == @dated.run(@place).to { return 10_000 }
+  max(year + 1, cycle.year_of(@dated.row(@place, piece.stretch.to).day))
 }
 
 // Whether the place has any row in a window. This takes no probes.
@@ -39,7 +82,7 @@ pub fn History.has_rows(self, window: Window) -> Bool {
   proved require @is_valid()
   claim result == any row in @rows() { window.has(row.day) }
 
-  timeline = if window.is_folded { @folded } else { @dated }
+  timeline = @timeline(window)
   stretch = timeline.stretch(@place, window.first, window.last)
   proof {
     period_has_rows(timeline.span(@place), stretch.from, stretch.to, window.first, window.last)
@@ -91,17 +134,18 @@ pub fn History.earliest(self, cycle: Cycle) -> Finds {
   claim if succeeds { searches_within(cycle.most_windows(), result.probes) }
 
   var best = Map<u32, Row>(), probes = 0
-  searched = @windows(cycle)
-  for done, window in searched {
+  pieces = @pieces(cycle)
+  spec searched = pieces.map(piece => piece.window)
+  for done, piece in pieces {
     invariant are_best(best, @rows(), searched[..done], cycle)
     invariant best.size <= probes <= 2 * best.size * done
     invariant searches_within(done, probes)
 
     spec before = best
-    found = @firsts(window)
+    found = @firsts(piece)
     keep_earliest(edit best, found.rows, cycle)
     proof {
-      adds_window(before, best, found.rows, @rows(), searched[..done], window, cycle)
+      adds_window(before, best, found.rows, @rows(), searched[..done], piece.window, cycle)
       pigeonhole(found.rows, row => row.species, best.keys())
     }
 
@@ -142,22 +186,22 @@ pub fn History.arrivals(self, cycle: Cycle, species: u32) -> List<Row> {
   for year in from..to {
     invariant are_arrivals(arrivals, @rows(), cycle, species, end: year)
 
-    found = @firsts(cycle.in_year(year))
+    found = @firsts(@piece(cycle.in_year(year)))
     if found.rows.first_where(row => row.species == species) is some(row) { arrivals.push(row) }
   }
 
   arrivals
 }
 
-// Each species' first row in a window.
-fn History.firsts(self, window: Window) -> Finds {
-  proved require @is_valid()
-  claim are_firsts(result.rows, @rows(), window)
+// Each species' first row in a piece.
+fn History.firsts(self, piece: Piece) -> Finds {
+  proved require @is_valid() and @has_piece(piece)
+  claim are_firsts(result.rows, @rows(), piece.window)
   claim result.rows.size <= result.probes <= 2 * result.rows.size
   claim if succeeds { search.works_within(result.probes) }
 
-  timeline = if window.is_folded { @folded } else { @dated }
-  stretch = timeline.stretch(@place, window.first, window.last)
+  Piece { window, stretch } = piece
+  timeline = @timeline(window)
   listing = timeline.listing(stretch)
   proof {
     firsts.two_probes_each(timeline.rows, stretch.from, stretch.to)

@@ -23,6 +23,14 @@ test "a species that's seen every year takes a probe for each chosen year, or on
   expect earliest_of(rows, winter(Years(2, 5))).probes == 4
 }
 
+test "only the chosen years that have rows in the season are searched" {
+  rows = [sighted(1, 381, 0), sighted(4, 100, 0), sighted(9, 2, 0), sighted(15, 381, 0)]
+  dated = dated_of([rows])
+  history = History { dated, folded: folding.folded(dated, 8), place: 0 }
+  cycle = winter(Years(0, 9999))
+  expect history.pieces(cycle).map(piece => cycle.year_of(piece.window.first)) == [1, 8, 15]
+}
+
 test "a window has rows only if one is on its own days" {
   dated = dated_of([[sighted(1, 9, 0), sighted(3, 20, 0)]])
   history = History { dated, folded: folding.folded(dated, 8), place: 0 }

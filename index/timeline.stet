@@ -335,6 +335,13 @@ pub spec fn Timeline.has(self, stretch: Stretch) -> Bool {
     }
 }
 
+// The place's rows after a stretch are just those after a day, even if the stretch is empty.
+pub spec fn Timeline.ends_at(self, place: Int, stretch: Stretch, last: Day) -> Bool {
+  0 <= place < @place_count() and every at in @span(place).from..@span(place).to {
+    (at < stretch.to) == (@rows[at].day <= last)
+  }
+}
+
 // What a stretch's listing has, and how many probes that takes.
 pub spec fn Timeline.first_rows(self, stretch: Stretch) -> List<Row> {
   first_rows(@rows, stretch.from, stretch.to)
@@ -349,6 +356,7 @@ pub simd fn Timeline.stretch(self, place: Int, first: Day, last: Day) -> Stretch
   require first <= last
   claim 0 <= place < @place_count() and @has(result)
   claim is_period(@span(place), result.from, result.to, first, last)
+  claim @ends_at(place, result, last)
 
   section = @sections[place]
   if first <= section.first_day and last >= section.last_day {

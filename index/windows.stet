@@ -158,6 +158,7 @@ pub fn Cycle.in_year(self, year: Int) -> Window {
   proved require @has_year(year)
   claim not result.is_folded
     and every day: Day { result.has(day) == (@has(day) and @year_of(day) == year) }
+  claim if @years is not none { @is_window(result) }
 
   start = year * year_size + @start
   last = min(start + @length, 10_000 * year_size - 1)

@@ -1,6 +1,25 @@
 // Why the first rows of a season's windows have its earliest ones.
 part of history
 
+spec fn History.has_piece(self, piece: Piece) -> Bool {
+  spec (window, stretch) = (piece.window, piece.stretch)
+  spec timeline = if window.is_folded { @folded } else { @dated }
+
+  timeline.ends_at(@place, stretch, window.last)
+    and timeline.has(stretch)
+    and is_period(timeline.span(@place), stretch.from, stretch.to, window.first, window.last)
+}
+
+// The pieces are a season's, and have all of the place's rows in its years before `end`.
+spec fn History.are_pieces(self, pieces: [Piece], cycle: Cycle, end: Int) -> Bool {
+  (every piece in pieces { @has_piece(piece) and cycle.is_window(piece.window) })
+    and every row in @rows() {
+      if cycle.has(row.day) and cycle.year_of(row.day) < end {
+        any piece in pieces { piece.window.has(row.day) }
+      }
+    }
+}
+
 // Of a place's rows, these are each species' first in a window.
 spec fn are_firsts(found: [Row], rows: [Row], window: Window) -> Bool {
   found.all_distinct(row => row.species)
