@@ -45,11 +45,13 @@ The same goes for a season, taking all of its years together.
 14. A bird that isn't on a season's list has an empty table. An ordinary one that's on it has the
     entry of the line that's earliest in the season, or the oldest of those that tie.
 15. A sensitive bird's table is empty, and no table depends on any sensitive sighting.
-16. A table costs about a checklist for each year from the place's first record to its last, however
-    many sightings those had. Building takes no time or room for tables.
+16. A table costs about a checklist for each year from the place's first ordinary record to its
+    last, however many sightings those had. Building takes no time or room for tables.
 17. A bird that's called new was never seen at that place on the other side's days.
 18. If the other side withholds sensitive species, the new birds' entries are as if none had ever
     been seen.
+19. When a place withholds for a season, a question's work doesn't grow with the years between the
+    withheld sightings and its other records.
 
 ## Other rules
 - Two sites count as two even if they saw only the same species on the same day.

@@ -90,7 +90,7 @@ fn main() {
 | `checklist(place, season)` | Each species once, in order of day in the season and then of species, and how many probes that took. |
 | `count(place, season)` | How many species are on that list. It costs as much as the list. |
 | `earliest(place, season, species)` | One species' entry on that list, if it's there. It costs as much as the list. |
-| `arrivals(place, season, species)` | One species' earliest sighting in each of the season's years. It costs about a checklist for each year that the place's records span. |
+| `arrivals(place, season, species)` | One species' earliest sighting in each of the season's years. It costs about a checklist for each year that the place's ordinary records span. |
 | `new_in_season(place, season, without)` | The list's entries whose species were absent from `without`, which is `:season(s)` or `:period(p)`. It has the probes of both. |
 | `new_in_period(place, period, without)` | The same, for a period's checklist. |
 | `footprint()` | The almanac's size, including its index. |
@@ -148,8 +148,10 @@ An almanac also has each place's rows *folded* onto one year, with one row for a
 the year, which leads to its earliest year's row (index/folding.stet). Those get the same shape and
 the same search, and the rotas are folded too. A season is then one run of folded days, or two over
 New Year, or with chosen years one run of ordinary days for each (index/windows.stet). Its list has
-the earliest of what those runs' searches find (index/history.stet). A table of arrivals searches
-one run of ordinary days for each year, and keeps the one species' row, so nothing is built for it.
+the earliest of what those runs' searches find, and jumps over years that have no rows
+(index/history.stet). A table of arrivals searches one run of ordinary days for each year, and keeps
+the one species' row, so nothing is built for it. A table, and the decision to withhold, only go
+through the years that the place's rota spans, which no sensitive bird can stretch.
 
 ## Speed
 These times are for made-up sightings of 600 species at 2,000 sites in 20 regions, over 30 years.
@@ -247,6 +249,9 @@ Stet's standard library as correct.
   each question on pairs of forums, one with 500 times the sightings, or 1,000 times the sites or
   the other species. test/many_years.stet does so for seasons, with 500 times the years over every
   year, or 1,000 times the sites.
+- That a question about a season doesn't slow with the years between a withheld bird and the place's
+  other records. test/withheld_years.stet times each one with and without such birds, up to 10,000
+  years away. Finer differences in time may remain.
 - What a table of arrivals costs. test/arrivals.stet times one against a checklist for each of its
   years, in a forum with a 150th of the sightings.
 - That `probes` are the same as if hidden sightings had never happened, and don't change when a

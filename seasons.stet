@@ -130,8 +130,8 @@ pub fn Almanac.earliest(self, place: Place, season: Season, species: SpeciesId) 
 pub data Arrival { season_year: Int, first_date: Date, sighting: SightingId }
 
 // A species' arrival in each of a season's years in which it was seen at a place, oldest first. It
-// takes about a checklist for each year that the place's records span. A sensitive species has no
-// arrivals, even if it's on the season's list, since a year or an id could lead to its site.
+// takes about a checklist for each year that the place's ordinary records span. A sensitive species
+// has no arrivals, even if it's on the season's list, since a year or an id could lead to its site.
 pub fn Almanac.arrivals(self, place: Place, season: Season, species: SpeciesId) -> List<Arrival>
     fails UnknownRegion {
   claim fails != @given().knows(place)

@@ -107,6 +107,7 @@ pub fn Places.find_season(
     result.0.is_valid()
       and @source.is_shown_in(result.0.rows(), place, season, cycle)
       and result.1 == @source.given.shows_sensitive_in(place, season)
+      and has_ordinary_days(result.0, @source)
   }
 
   number = @stand_in_season(folds, place, cycle, season)
@@ -227,12 +228,20 @@ fn Places.had_visit(self, folds: Folds, site: u32, window: Window) -> Bool {
 fn Places.history(self, folds: Folds, number: Int) -> History {
   proved require @are_folded_to(folds.timelines)
   claim result.is_valid() and result.rows() == @rows_of(number)
+  claim has_ordinary_days(result, @source)
 
   address = @addresses[number]
+  dated = @timelines[address.timeline]
+  visited_days = if @is_wider(number) { @rotas[number].days() } else { none }
+  proof if @is_wider(number) {
+    rows_are_visits(@rows_of(number), @rotas[number].visits, @members[number], @source)
+  }
+
   History {
-    dated: @timelines[address.timeline],
+    dated,
     folded: folds.timelines[address.timeline],
     place: address.section,
+    ordinary_days: visited_days else dated.days(address.section),
   }
 }
 

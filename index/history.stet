@@ -11,8 +11,13 @@ import ./windows { Cycle, Window, is_in }
 
 part proofs/history
 
-// One place's rows, both by date and folded.
-pub data History { dated: read Timeline, folded: read Timeline, place: Int }
+// One place's rows, both by date and folded, and the days that its ordinary birds' are within.
+pub data History {
+  dated: read Timeline,
+  folded: read Timeline,
+  place: Int,
+  ordinary_days: (Day, Day),
+}
 
 pub spec fn History.is_valid(self) -> Bool {
   0 <= @place < @dated.place_count() and is_fold_of(@folded, @dated)
@@ -175,12 +180,16 @@ pub spec fn are_arrivals(found: [Row], rows: [Row], cycle: Cycle, species: u32, 
     }
 }
 
-// One species' first row in each of a season's years that has one, oldest first.
+// An ordinary species' first row in each of a season's years that has one, oldest first.
 pub fn History.arrivals(self, cycle: Cycle, species: u32) -> List<Row> {
   proved require @is_valid()
+  proved require every row in @rows() {
+    if row.species == species { @ordinary_days.0 <= row.day <= @ordinary_days.1 }
+  }
+
   claim are_arrivals(result, @rows(), cycle, species, end: 10_000)
 
-  (first, last) = @dated.days(@place)
+  (first, last) = @ordinary_days
   (from, to) = cycle.years_near(first, last)
   var arrivals = List<Row>()
   for year in from..to {

@@ -1,5 +1,6 @@
 // Checks that a question about a season takes about as long with withheld birds as without them,
-// however many years lie between those and the place's other records.
+// however many years lie between those and the place's other records. Birds that are
+// shown take their own time, but no more for being far off.
 import checklists {
   Almanac, MonthDay, Period, Place, RegionId, Season, Sighting, SightingId, SiteId, SpeciesId,
   Years,
@@ -24,6 +25,7 @@ const last_days: [Int; 12] = [31, 29, 31, 30, 31, 30, 31, 31, 30, 31, 30, 31]
 
 const marsh = SiteId(1)
 const wood = SiteId(2)
+const hill = SiteId(3)
 const robin = SpeciesId(10)
 const harrier = SpeciesId(11)
 const owl = SpeciesId(13)
@@ -32,7 +34,7 @@ const owl = SpeciesId(13)
 data Asked { place: Place, season: Season, other: Season, period: Period }
 
 fn main() {
-  robins = [seen(1, robin, marsh, 2026, 5, 6), seen(2, robin, wood, 2026, 6, 6)]
+  robins: List<Sighting> = [seen(1, robin, marsh, 2026, 5, 6), seen(2, robin, wood, 2026, 6, 6)]
   hidden = [seen(3, harrier, marsh, 26, 5, 6), seen(4, owl, wood, 9000, 5, 6)]
   asked = Asked {
     place: :region(1),
@@ -41,10 +43,11 @@ fn main() {
     period: all_of(2026),
   }
 
-  compare(robins, hidden, asked)
+  compare(robins, robins + hidden, asked, Question.all)
 
   // Nor does it matter how many of the years between had one.
-  compare(robins, List.filled_by(10_000, year => seen(3 + year, harrier, marsh, year, 5, 6)), asked)
+  yearly = List.filled_by(10_000, year => seen(3 + year, harrier, marsh, year, 5, 6))
+  compare(robins, robins + yearly, asked, Question.all)
 
   var rng = random.new(1)
   for _ in 0..200 { compare_some(edit rng) }
@@ -55,7 +58,7 @@ fn main() {
 fn compare_some(edit rng: Rng) {
   year = rng.below(10_000)
   robins = List.filled_by(rng.below(5), id => some_sighting(edit rng, id, robin, year))
-  hidden = [harrier, owl].map(species => some_sighting(edit rng, 9, species, rng.below(10_000)))
+  far = [harrier, owl].map(species => some_sighting(edit rng, 9, species, rng.below(10_000)))
   places: [Place; 3] = [:site(marsh), :region(1), :everywhere]
   asked = Asked {
     place: places[rng.below(places.size)],
@@ -64,11 +67,33 @@ fn compare_some(edit rng: Rng) {
     period: all_of(year),
   }
 
-  compare(robins, hidden, asked)
+  // A place that shows has the sensitive birds' rows to search, but their distance mustn't matter.
+  near = far.map(bird => Sighting {
+    ..bird,
+    date: date(bird.date.year.clamp(year - 2, year + 2), bird.date.month, bird.date.day),
+  })
+
+  compare(robins + near, robins + far, asked, Question.all)
+  if withholds(robins, asked.place, asked.season) {
+    both_withhold = withholds(robins, asked.place, asked.other)
+    questions = Question.all.filter(question => both_withhold or question is not :new_in_other)
+    compare(robins, robins + far, asked, questions)
+  }
+}
+
+fn withholds(ordinary: [Sighting], place: Place, season: Season) -> Bool {
+  sites: List<SiteId> = match place {
+    :site(site) => [site]
+    :region(_) => [marsh, wood]
+    :everywhere => [marsh, wood, hill]
+  }
+
+  almanac = almanac_of(ordinary)
+  sites.count(site => almanac.count(:site(site), season) > 0) < 2
 }
 
 fn some_sighting(edit rng: Rng, id: Int, species: SpeciesId, year: Int) -> Sighting {
-  seen(id, species, SiteId(1 + rng.below(3)), year, 1 + rng.below(12), 1 + rng.below(28))
+  seen(id, species, [marsh, wood, hill][rng.below(3)], year, 1 + rng.below(12), 1 + rng.below(28))
 }
 
 fn some_season(edit rng: Rng) -> Season {
@@ -91,38 +116,30 @@ fn almanac_of(sightings: [Sighting]) -> Almanac {
   Almanac.new(sightings, [harrier, owl], Map.of_pairs([(RegionId(1), [marsh, wood])]))
 }
 
-fn compare(ordinary: [Sighting], hidden: [Sighting], asked: Asked) {
-  (without, almanac) = (almanac_of(ordinary), almanac_of(ordinary + hidden))
-  has_sensitive = almanac.index.count(asked.place, asked.period)
-      > without.index.count(asked.place, asked.period)
-    or [asked.season, asked.other].any(
-      season => almanac.count(asked.place, season) > without.count(asked.place, season)
-    )
-
-  // A bird that's listed isn't withheld, but a table is never about it.
-  for question in Question.all.filter(kind => kind is :arrivals or not has_sensitive) {
-    expected = answer(without, asked, question)
-
+fn compare(usual: [Sighting], with_far_birds: [Sighting], asked: Asked, questions: [Question]) {
+  (without, almanac) = (almanac_of(usual), almanac_of(with_far_birds))
+  for question in questions {
     // The best of many tries, taken in turn, isn't thrown off by what else the machine is doing.
-    var quick = time_of(without, asked, question, expected)
-    var slow = time_of(almanac, asked, question, expected)
+    var quick = time_of(without, asked, question), slow = time_of(almanac, asked, question)
     for _ in 0..15 {
-      quick = min(quick, time_of(without, asked, question, expected))
-      slow = min(slow, time_of(almanac, asked, question, expected))
+      quick = min(quick, time_of(without, asked, question))
+      slow = min(slow, time_of(almanac, asked, question))
     }
 
     if slow > quick * most_slowdown {
       Log.line("{question} from month {asked.season.first.month}: {quick} and {slow}")
-      panic("a question slows down with the withheld birds")
+      panic("a question slows down with the far-off birds")
     }
   }
 }
 
-fn time_of(almanac: Almanac, asked: Asked, question: Question, expected: Int) -> Duration {
+fn time_of(almanac: Almanac, asked: Asked, question: Question) -> Duration {
+  expected = answer(almanac, asked, question)
+
   // The quickest answers take nanoseconds, and the clock counts microseconds.
   start = Clock.monotonic()
   for _ in 0..500 {
-    if answer(almanac, asked, question) != expected { panic("wrong answer to {question}") }
+    if answer(almanac, asked, question) != expected { panic("{question} changed its answer") }
   }
 
   Clock.monotonic() - start

@@ -127,6 +127,24 @@ proof fn site_has_days(rows: [Row], source: Source, site: Int, window: Window) {
   }
 }
 
+spec fn has_ordinary_days(history: History, source: Source) -> Bool {
+  every row in history.rows() {
+    if source.is_sensitive.get(row.species) != true {
+      history.ordinary_days.0 <= row.day <= history.ordinary_days.1
+    }
+  }
+}
+
+// A rota has a visit on the day of each of its place's ordinary rows.
+proof fn rows_are_visits(rows: [Row], visits: [Visit], sites: [Int], source: Source) {
+  require source.is_valid(), are_rows_of(rows, sites, source), source.are_visits(visits, sites)
+  claim every row in rows {
+    if source.is_sensitive.get(row.species) != true {
+      any visit in visits { visit.day == row.day }
+    }
+  }
+}
+
 spec fn is_visit_in(sighting: Sighting, windows: [Window], source: Source, place: Place) -> Bool {
   is_visit_to(sighting, source, place) and is_in(windows, day_for(sighting.date))
 }
