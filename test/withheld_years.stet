@@ -75,8 +75,13 @@ fn compare_some(edit rng: Rng) {
 
   compare(robins + near, robins + far, asked, Question.all)
   if withholds(robins, asked.place, asked.season) {
-    both_withhold = withholds(robins, asked.place, asked.other)
-    questions = Question.all.filter(question => both_withhold or question is not :new_in_other)
+    questions = Question.all.filter(question => match question {
+      :new_in_other => withholds(robins, asked.place, asked.other)
+      :new_in_season | :new_in_period =>
+        withholds(robins, asked.place, months(1, 12, Years(year, year)))
+      else => true
+    })
+
     compare(robins, robins + far, asked, questions)
   }
 }
