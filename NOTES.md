@@ -1,11 +1,7 @@
 # Notes
 
 ## Open questions
-- **Should a sensitive bird have a table of arrivals?** The ticket gives every bird on a season's
-  list its years, dates and ids, and doesn't mention sensitive ones. Rules 4 and 10 forbid that: an
-  id leads to the site, and so does a year in which only one site reported. So a sensitive bird's
-  table is always empty, even where the list shows it. Lines for just the years that had two sites
-  would give away no more than asking year by year does, but rules 4 and 10 would have to change.
+None.
 
 ## Rules that must always hold
 A species is *ordinary* if it isn't sensitive. A place *shows* its sensitive species for a period
@@ -44,7 +40,8 @@ The same goes for a season, taking all of its years together.
     sighting there in that year's season, and then the one with the lowest id.
 14. A bird that isn't on a season's list has an empty table. An ordinary one that's on it has the
     entry of the line that's earliest in the season, or the oldest of those that tie.
-15. A sensitive bird's table is empty, and no table depends on any sensitive sighting.
+15. A sensitive bird's table is empty, even for years when two sites reported, and no table depends
+    on any sensitive sighting.
 16. A table costs about a checklist for each year from the place's first ordinary record to its
     last, however many sightings those had. Building takes no time or room for tables.
 17. A bird that's called new was never seen at that place on the other side's days.

@@ -50,9 +50,20 @@ out of the checklist, count and first dates alike, and nothing says that any wer
 bird is only new if the place shows them for both periods. If either withholds them, none is new,
 even one that really was absent, and again nothing says so.
 
-**No rule can stop every inference.** Someone may still work out a sensitive bird's site by
-comparing overlapping regions, or by taking its date from a longer list and looking up which sites
-reported that day. To hide a species altogether, leave its sightings out of the index.
+**Marking a species as sensitive doesn't keep its site secret.** It can be found in these ways.
+- **A bird that stays gives its site away,** however many sites report. Wider lists give its exact
+  dates, and anyone can keep just the sites that reported on them all. Among 200 sites that each
+  report on a third of the days, about six dates leave only the right one. **So leave a nesting or
+  roosting bird's sightings out of the index.** Even one date is enough, if only one site reported
+  that day.
+- **A gap in the ids points to the site.** If the marsh's list has sightings 1 and 3, then the
+  hidden one probably came in with them. **Use random ids, or keep them from members.**
+- **The second site's report counts however old it is,** so long as it's in the period or season.
+  One robin in the wood in May 1900 puts the marsh's harrier of May 2026 on their region's list of
+  Mays, and on that for the period from 1900 to 2026. A false report counts too.
+- **Overlapping regions can be compared,** to see which of them have the bird.
+
+To hide a species altogether, leave its sightings out of the index.
 
 demo/main.stet is a longer example: `stet build demo/main.stet -o tmp/demo && tmp/demo`.
 
@@ -115,10 +126,10 @@ A place shows its **sensitive species** for a season only if at least two of its
 ordinary species on the season's days, taking all of its years together. Each then has its month and
 day, but no year and no id. So **its table of arrivals is always empty,** even while it's on the
 list, where its entry's missing year tells it apart. As with periods, it's only new if the place
-shows them for both sides of the comparison. There are two more limits to what that hides.
-- **Narrowing the years can reveal a year,** since a bird is only listed while its year is chosen.
-  So can the `probes` of a list with chosen years.
-- **One false report can supply the second site,** for a season or for a period.
+shows them for both sides of the comparison.
+
+The warnings above go for seasons too. And **narrowing the years can reveal a year,** since a bird
+is only listed while its year is chosen. So can the `probes` of a list with chosen years.
 
 ## How it works
 Each place's sightings are sorted by date, and only one *row* is kept for a species on a day. Each
@@ -147,9 +158,9 @@ There are three shortcuts, which don't change any answer.
 An almanac also has each place's rows *folded* onto one year, with one row for a species on a day of
 the year, which leads to its earliest year's row (index/folding.stet). Those get the same shape and
 the same search, and the rotas are folded too. A season is then one run of folded days, or two over
-New Year, or with chosen years one run of ordinary days for each (index/windows.stet). Its list has
+New Year, or with chosen years one run of unfolded days for each (index/windows.stet). Its list has
 the earliest of what those runs' searches find, and jumps over years that have no rows
-(index/history.stet). A table of arrivals searches one run of ordinary days for each year, and keeps
+(index/history.stet). A table of arrivals searches one run of unfolded days for each year, and keeps
 the one species' row, so nothing is built for it. A table, and the decision to withhold, only go
 through the years that the place's rota spans, which no sensitive bird can stretch.
 
@@ -215,7 +226,7 @@ rules share three limits.
 - A sensitive bird's entry never has a sighting id, or on a season's list a year. An ordinary bird's
   always does.
 - A list that hides them has the same entries as if they had never been seen. So do the new birds,
-  if the other side hides them. Their `probes` still count the first list's sensitive birds.
+  if the other side hides them. Their `probes` are still both lists', so they can differ.
 - A list's entries stay the same if sensitive sightings are moved among its place's sites. For this
   rule and the one before, it's only tested that `probes` stays the same too.
 - A season's entries stay the same if sensitive sightings are moved to the same day in others of its

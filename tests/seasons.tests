@@ -159,6 +159,12 @@ test "two sites in any of a season's years show a sensitive bird, with no year o
     == [entry(robin, 2, 5, 2026, 1), vague(harrier, 6, 5), entry(wren, 20, 5, 1999, 3)]
 }
 
+test "a second site's report counts however old it is" {
+  almanac =
+    almanac_of([seen(robin, 6, 5, 2026), seen(harrier, 6, 5, 2026), seen(robin, 6, 5, 1900, wood)])
+  expect almanac.earliest(region, may(), harrier) == vague(harrier, 6, 5)
+}
+
 test "without a second site in the season, it's as if there were no sensitive bird" {
   (place, asked) =
     each((at_marsh, may()), (region, may(Years(2000, 2026))), (region, season((1, 5), (19, 5))))
