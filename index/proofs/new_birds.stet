@@ -67,6 +67,7 @@ proof fn keeps_new(
   )
 }
 
+// Keeping just the new species of a list gives the new birds.
 proof fn lists_news(
   forum: Given,
   now: [Entry],
@@ -99,6 +100,7 @@ proof fn lists_news_since(
     :period(earlier),
   )
 
+  // Where a species may be new, being off the earlier list means that it was absent.
   lists_species(forum, then, place, earlier)
   lists_news(forum, now, place, period, :period(earlier), entry => {
     not has_entry(then, entry.species)
@@ -145,8 +147,9 @@ proof fn news_agree(
   claim news == others
 
   same_are_new(forum, stripped, place, :period(period), then)
-  unfold forum.are_news(news, place, period, then)
   unfold stripped.are_news(others, place, period, then)
+
+  // Both have the same species, and each has the same entry in both.
   prove every entry in news { has_entry(others, entry.species) }
   prove every entry in others { has_entry(news, entry.species) }
   prove every entry in news {
@@ -175,8 +178,9 @@ proof fn season_news_agree(
   claim news == others
 
   same_are_new(forum, stripped, place, :season(season), then)
-  unfold forum.are_season_news(news, place, season, then)
   unfold stripped.are_season_news(others, place, season, then)
+
+  // Both have the same species, and each has the same entry in both.
   prove every entry in news { has_season_entry(others, entry.species) }
   prove every entry in others { has_season_entry(news, entry.species) }
   prove every entry in news {
