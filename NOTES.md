@@ -71,3 +71,5 @@ The same goes for a season, taking all of its years together.
 - A season's count, or one species' earliest day in it, costs as much as its list.
 - With chosen years, a season's probes may depend on which of those years had a sensitive bird that
   it shows.
+- Where a season with chosen years shows sensitive species, its list takes a little time for each of
+  those years in which the place has any record, even one of a sensitive bird outside the season.
