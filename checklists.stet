@@ -148,13 +148,13 @@ fn places_of<F: Format>(
 pub fn Index.checklist(self, place: Place, period: Period) -> Checklist fails UnknownRegion {
   claim fails != @given().knows(place)
 
-  // Rules 1 to 3 in NOTES.md: the right species, once each, with their earliest sightings.
+  // Rule 1 in NOTES.md: the right species, once each, with their earliest sightings.
   claim if succeeds { @given().is_checklist(result.entries, place, period) }
 
-  // Rules 3 and 4, in other words: nothing leads to where a sensitive species was seen.
+  // Rules 2 and 3, in other words: nothing leads to where a sensitive species was seen.
   claim if succeeds { @given().is_discreet(result.entries, place, period) }
 
-  // Rule 6: there are at most two probes for each species, and the search makes no others.
+  // Rule 7: there are at most two probes for each species, and the search makes no others.
   claim if succeeds {
     result.entries.size <= result.probes <= 2 * result.entries.size
   }
@@ -209,7 +209,7 @@ pub fn Index.new_since(self, place: Place, period: Period, earlier: Period) -> C
   claim fails != @given().knows(place)
   claim if succeeds { @given().is_discreet(result.entries, place, period) }
 
-  // Rule 17: a new bird really wasn't there.
+  // Rule 5, in other words: a new bird really wasn't there.
   claim if succeeds {
     every entry in result.entries { @given().was_absent(entry.species, place, :period(earlier)) }
   }
@@ -258,7 +258,7 @@ pub fn Index.new_since(self, place: Place, period: Period, earlier: Period) -> C
   Checklist { entries, probes: now.probes + before.probes }
 }
 
-// Rule 3: without ordinary birds at two sites, a list is as if no sensitive species had been seen.
+// Rule 2: without ordinary birds at two sites, a list is as if no sensitive species had been seen.
 pub proof fn withholding_leaves_no_trace(
   index: Index,
   without: Index,
@@ -275,7 +275,7 @@ pub proof fn withholding_leaves_no_trace(
   lists_agree(index, without, place, period)
 }
 
-// Rule 18: if the earlier period withholds, the new birds are as if no sensitive species had been
+// Rule 5: if the earlier period withholds, the new birds are as if no sensitive species had been
 // seen.
 pub proof fn withholding_leaves_no_trace_since(
   index: Index,
@@ -305,7 +305,7 @@ pub proof fn withholding_leaves_no_trace_since(
   }
 }
 
-// Rule 8: a list doesn't depend on which of its place's sites had each sensitive sighting.
+// Rule 4: a list doesn't depend on which of its place's sites had each sensitive sighting.
 pub proof fn moving_leaves_no_trace(index: Index, moved: Index, place: Place, period: Period) {
   require index.given().is_moved_to(moved.given(), place)
   claim if index.checklist(place, period) returns list

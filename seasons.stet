@@ -85,13 +85,13 @@ pub fn Almanac.new(
 pub fn Almanac.checklist(self, place: Place, season: Season) -> SeasonList fails UnknownRegion {
   claim fails != @given().knows(place)
 
-  // Rule 9 in NOTES.md: the right species, once each, with their earliest sightings in the season.
+  // Rule 1 in NOTES.md: the right species, once each, with their earliest sightings in the season.
   claim if succeeds { @given().is_season_list(result.entries, place, season) }
 
-  // Rules 4 and 10, in other words: nothing leads to where a sensitive species was seen.
+  // Rules 2 and 3, in other words: nothing leads to where a sensitive species was seen.
   claim if succeeds { @given().is_discreet_in(result.entries, place, season) }
 
-  // Rule 11: the probes are limited by the species and the chosen years, and there are no others.
+  // Rule 7: the probes are limited by the species and the chosen years, and there are no others.
   claim if succeeds {
     result.entries.size <= result.probes <= 2 * result.entries.size * rounds_in(season)
   }
@@ -136,10 +136,10 @@ pub fn Almanac.arrivals(self, place: Place, season: Season, species: SpeciesId) 
     fails UnknownRegion {
   claim fails != @given().knows(place)
 
-  // Rule 13 in NOTES.md: the right years, once each, with their earliest sightings.
+  // Rule 6 in NOTES.md: the right years, once each, with their earliest sightings.
   claim if succeeds { @given().is_table(result, place, season, species) }
 
-  // Rules 4 and 15: nothing gives a sensitive species' year or sighting.
+  // Rule 3: nothing gives a sensitive species' year or sighting.
   claim if succeeds and @given().sensitive.has(species) { result.is_empty() }
 
   cycle = Cycle.of(season)
@@ -309,7 +309,7 @@ fn Index.species_of(self, rows: [Row]) -> Set<SpeciesId> {
   Set.of(rows.map(row => SpeciesId(@species.ids[row.species])))
 }
 
-// Rule 10: without ordinary birds at two sites, a season's list is as if no sensitive species had
+// Rule 2: without ordinary birds at two sites, a season's list is as if no sensitive species had
 // been seen.
 pub proof fn withholding_leaves_no_trace_in_season(
   almanac: Almanac,
@@ -327,7 +327,7 @@ pub proof fn withholding_leaves_no_trace_in_season(
   season_lists_agree(almanac, without, place, season)
 }
 
-// Rule 18: if the other side withholds, a season's new birds are as if no sensitive species had
+// Rule 5: if the other side withholds, a season's new birds are as if no sensitive species had
 // been seen.
 pub proof fn withholding_leaves_no_trace_in_season_news(
   almanac: Almanac,
@@ -357,7 +357,7 @@ pub proof fn withholding_leaves_no_trace_in_season_news(
   }
 }
 
-// Rule 18: so are a period's.
+// Rule 5: so are a period's.
 pub proof fn withholding_leaves_no_trace_in_period_news(
   almanac: Almanac,
   without: Almanac,
@@ -378,7 +378,7 @@ pub proof fn withholding_leaves_no_trace_in_period_news(
   }
 }
 
-// Rule 10: a season's list doesn't depend on which of its years had each sensitive sighting.
+// Rule 4: a season's list doesn't depend on which of its years had each sensitive sighting.
 pub proof fn redating_leaves_no_trace(
   almanac: Almanac,
   moved: Almanac,
@@ -395,7 +395,7 @@ pub proof fn redating_leaves_no_trace(
   season_lists_agree(almanac, moved, place, season)
 }
 
-// Rule 8: nor does it depend on which of its place's sites did.
+// Rule 4: nor does it depend on which of its place's sites did.
 pub proof fn moving_leaves_no_trace_in_season(
   almanac: Almanac,
   moved: Almanac,
@@ -412,7 +412,7 @@ pub proof fn moving_leaves_no_trace_in_season(
   season_lists_agree(almanac, moved, place, season)
 }
 
-// Rule 14: a table agrees with the season's list.
+// Rule 6: a table agrees with the season's list.
 pub proof fn table_agrees_with_list(
   almanac: Almanac,
   place: Place,
@@ -430,7 +430,7 @@ pub proof fn table_agrees_with_list(
   }
 }
 
-// Rule 15: no table changes if sensitive sightings are added, taken away, moved or redated.
+// Rule 4: no table changes if sensitive sightings are added, taken away, moved or redated.
 pub proof fn sensitive_birds_leave_no_trace_on_table(
   almanac: Almanac,
   other: Almanac,
