@@ -18,7 +18,8 @@ fn sites_of(place: Place) -> List<SiteId> {
   }
 }
 
-fn almanac_of(sightings: [Sighting]) -> Almanac {
+// Drawn forums number their species and sites from 0, and have two regions that overlap.
+fn drawn_almanac(sightings: [Sighting]) -> Almanac {
   regions = Map.of([0, 1], i => (RegionId(i), sites_of(:region(RegionId(i)))))
   Almanac.new(sightings, sensitive, regions)
 }
@@ -173,7 +174,7 @@ fn Draw.period(edit self) -> Period {
 test "a season's answers are the plain version's" (seed: u64) {
   var draw = Draw.new(seed)
   sightings = draw.sightings()
-  almanac = almanac_of(sightings)
+  almanac = drawn_almanac(sightings)
   for place in places() {
     for _ in 0..4 {
       season = draw.season()
@@ -193,7 +194,7 @@ test "a season's answers are the plain version's" (seed: u64) {
 test "new birds aren't on the other list, and are ordinary unless both sides show" (seed: u64) {
   var draw = Draw.new(seed)
   sightings = draw.sightings()
-  almanac = almanac_of(sightings)
+  almanac = drawn_almanac(sightings)
   for place in places() {
     (season, other, period) = (draw.season(), draw.season(), draw.period())
     (list, others) = (almanac.checklist(place, season), almanac.checklist(place, other))
@@ -227,7 +228,7 @@ test "new birds aren't on the other list, and are ordinary unless both sides sho
 test "no bird that's called new was seen at the place on the other side's days" (seed: u64) {
   var draw = Draw.new(seed)
   sightings = draw.sightings()
-  almanac = almanac_of(sightings)
+  almanac = drawn_almanac(sightings)
   for place in places() {
     (season, period) = (draw.season(), draw.period())
     for other in [When.season(draw.season()), When.period(draw.period())] {
@@ -241,7 +242,7 @@ test "no bird that's called new was seen at the place on the other side's days" 
 test "if the other side withholds, the new birds are as if nothing were sensitive" (seed: u64) {
   var draw = Draw.new(seed)
   sightings = draw.sightings()
-  (almanac, without) = (almanac_of(sightings), almanac_of(ordinary(sightings)))
+  (almanac, without) = (drawn_almanac(sightings), drawn_almanac(ordinary(sightings)))
   for place in places() {
     (season, period) = (draw.season(), draw.period())
     for other in [When.season(draw.season()), When.period(draw.period())] {
@@ -257,7 +258,7 @@ test "if the other side withholds, the new birds are as if nothing were sensitiv
 test "without two sites, a season's list and probes are as if nothing were sensitive" (seed: u64) {
   var draw = Draw.new(seed)
   sightings = draw.sightings()
-  (almanac, without) = (almanac_of(sightings), almanac_of(ordinary(sightings)))
+  (almanac, without) = (drawn_almanac(sightings), drawn_almanac(ordinary(sightings)))
   for place in places() {
     for _ in 0..8 {
       season = draw.season()
@@ -278,7 +279,7 @@ test "a season's list and probes don't depend on a sensitive sighting's site" (s
     Sighting { ..seen, site: if is_moved { sites[draw.rng.below(sites.size)] } else { seen.site } }
   })
 
-  (almanac, other) = (almanac_of(sightings), almanac_of(moved))
+  (almanac, other) = (drawn_almanac(sightings), drawn_almanac(moved))
   for _ in 0..20 {
     season = draw.season()
     expect almanac.checklist(place, season) == other.checklist(place, season)
@@ -294,7 +295,7 @@ test "a season's entries don't depend on which of its years had a sensitive sigh
     Sighting { ..seen, date: if is_moved { date } else { seen.date } }
   })
 
-  (almanac, other) = (almanac_of(sightings), almanac_of(moved))
+  (almanac, other) = (drawn_almanac(sightings), drawn_almanac(moved))
   for place in places() {
     expect almanac.checklist(place, season).entries == other.checklist(place, season).entries
   }
@@ -303,7 +304,7 @@ test "a season's entries don't depend on which of its years had a sensitive sigh
 test "a bird's table is the plain version's, and agrees with the season's list" (seed: u64) {
   var draw = Draw.new(seed)
   sightings = draw.sightings()
-  almanac = almanac_of(sightings)
+  almanac = drawn_almanac(sightings)
   for place in places() {
     season = draw.season()
     for number in 0..5 {
@@ -330,7 +331,7 @@ test "a bird's table is the plain version's, and agrees with the season's list" 
 test "every table is as if no sensitive species had been seen" (seed: u64) {
   var draw = Draw.new(seed)
   sightings = draw.sightings()
-  (almanac, without) = (almanac_of(sightings), almanac_of(ordinary(sightings)))
+  (almanac, without) = (drawn_almanac(sightings), drawn_almanac(ordinary(sightings)))
   for place in places() {
     season = draw.season()
     for number in 0..5 {

@@ -1,36 +1,9 @@
 // When a region, or everywhere, shows its sensitive species.
-import checklists {
-  Checklist, Entry, Index, Period, Place, RegionId, Sighting, SightingId, SiteId, SpeciesId,
-}
+import checklists { Checklist, Entry, Index, Period, Place, Sighting, SiteId, SpeciesId }
 import time { Date }
-
-const marsh = SiteId(1)
-const wood = SiteId(2)
-const hill = SiteId(3)
-const region = Place.region(1)
-
-const robin = SpeciesId(10)
-const harrier = SpeciesId(11)
-const wren = SpeciesId(12)
-const owl = SpeciesId(13)
-
-fn date(year: Int, month: Int, day: Int) -> Date {
-  Date.of(year, month, day) else panic("the tests use real dates")
-}
-
-fn may(day: Int) -> Date { date(2026, 5, day) }
-fn in_may(first: Int, last: Int) -> Period { Period.new(may(first), may(last)) }
-
-fn seen(id: SightingId, species: SpeciesId, site: SiteId, when: Date) -> Sighting {
-  Sighting { id, site, species, date: when }
-}
-
-fn entry(species: SpeciesId, first_date: Date, sighting: SightingId?) -> Entry {
-  Entry { species, first_date, sighting }
-}
-
-fn index_of(sightings: [Sighting], sites: [SiteId] = [marsh, wood]) -> Index {
-  Index.new(sightings, [harrier, owl], Map.of_pairs([(RegionId(1), copy sites)]))
+import ./birds {
+  date, entry, harrier, hill, in_may, index_of, marsh, may, owl, region, region_of, robin, seen,
+  wood, wren,
 }
 
 fn marsh_pair() -> List<Sighting> {
@@ -111,13 +84,13 @@ test "a million withheld sightings take no probes" {
   sensitive = [harrier] + List.filled_by(9, i => SpeciesId(20 + i))
   var sightings: List<Sighting> = [seen(0, wren, wood, days_on(0))]
   for day in 1..=days {
-    sightings.push(seen(SightingId(sightings.size), robin, marsh, days_on(day)))
+    sightings.push(seen(sightings.size, robin, marsh, days_on(day)))
     for species in sensitive {
-      sightings.push(seen(SightingId(sightings.size), species, wood, days_on(day)))
+      sightings.push(seen(sightings.size, species, wood, days_on(day)))
     }
   }
 
-  index = Index.new(sightings, sensitive, Map.of_pairs([(RegionId(1), [marsh, wood])]))
+  index = Index.new(sightings, sensitive, region_of([marsh, wood]))
   list = index.checklist(region, Period.new(days_on(2), days_on(days)))
   expect list.entries == [entry(robin, days_on(2), 12)] and list.probes <= 2
   expect index.checklist(region, Period.new(days_on(0), days_on(days))).entries.size == 12
