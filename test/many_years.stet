@@ -1,29 +1,23 @@
 // Asks about seasons over two thousand years, and checks that it's no slower than over four. Nor
 // may it be slower among a thousand times the sites.
-import checklists {
-  Almanac, MonthDay, Period, Place, RegionId, Season, Sighting, SightingId, SiteId, SpeciesId,
-  Years,
-}
+import checklists { Almanac, Period, Season, Sighting, SiteId, SpeciesId, Years }
 import time { Date }
+import ../tests/birds {
+  almanac_of, date, harrier, marsh, mays, region, robin, season_of, seen, swift, wood, wren,
+}
+import ../tests/timing { best_times }
 
 type Question = checklist | count | earliest | new_in_season | new_in_period
 
 // A search of each year would take hundreds of times as long. The rest is for a busy machine.
 const most_slowdown = 5
 
-const region = Place.region(1)
-const robin = SpeciesId(10)
-const harrier = SpeciesId(11)
-const wren = SpeciesId(12)
-const swift = SpeciesId(14)
-
 fn main() {
-  may = Season { first: MonthDay(5, 1), last: MonthDay(5, 31) }
-  winter = Season { first: MonthDay(11, 1), last: MonthDay(2, 28) }
+  winter = season_of((11, 1), (2, 28))
   (short, long) = (daily_from(2996, wren), daily_from(1000, wren))
-  expect_list(long, may, ["10 1000-5-1", "12 1000-5-1", "14 2999-5-31"], most_probes: 6)
+  expect_list(long, mays(), ["10 1000-5-1", "12 1000-5-1", "14 2999-5-31"], most_probes: 6)
   expect_list(long, winter, ["10 1000-11-1", "12 1000-11-1"], most_probes: 8)
-  for season in [may, winter] { compare(short, long, season) }
+  for season in [mays(), winter] { compare(short, long, season) }
 
   // Here the wood has only a sensitive bird, which is withheld.
   (short_nest, long_nest) = (daily_from(2996, harrier), daily_from(1000, harrier))
@@ -37,37 +31,34 @@ fn main() {
   }
 }
 
-fn date(year: Int, month: Int, day: Int) -> Date { Date.of(year, month, day) else panic("no date") }
-
 // The marsh has a robin every day, and the wood has another bird. The marsh has one swift too.
 fn daily_from(year: Int, in_the_wood: SpeciesId) -> Almanac {
   var sightings = List<Sighting>()
   for day in date(year, 1, 1).through(date(2999, 12, 31)) {
-    add(edit sightings, 1, robin, day)
-    add(edit sightings, 2, in_the_wood, day)
+    add(edit sightings, robin, marsh, day)
+    add(edit sightings, in_the_wood, wood, day)
   }
 
-  add(edit sightings, 1, swift, date(2999, 5, 31))
-  Almanac.new(sightings, [harrier], Map.of_pairs([(RegionId(1), [SiteId(1), SiteId(2)])]))
+  add(edit sightings, swift, marsh, date(2999, 5, 31))
+  almanac_of(sightings)
 }
 
 // Only the marsh has an ordinary bird in winter. The region's other sites have a harrier then, and
 // a wren in summer.
 fn among_sites(count: Int) -> Almanac {
   var sightings = List<Sighting>()
-  add(edit sightings, 0, robin, date(2998, 7, 1))
-  add(edit sightings, 0, robin, date(2998, 11, 1))
+  add(edit sightings, robin, marsh, date(2998, 7, 1))
+  add(edit sightings, robin, marsh, date(2998, 11, 1))
   for site in 1..count {
-    add(edit sightings, SiteId(site), wren, date(2996 + site % 4, 6, 1 + site % 30))
-    add(edit sightings, SiteId(site), harrier, date(2996 + site % 4, 12, 1 + site % 30))
+    add(edit sightings, wren, SiteId(1 + site), date(2996 + site % 4, 6, 1 + site % 30))
+    add(edit sightings, harrier, SiteId(1 + site), date(2996 + site % 4, 12, 1 + site % 30))
   }
 
-  sites = List.filled_by(count, site => SiteId(site))
-  Almanac.new(sightings, [harrier], Map.of_pairs([(RegionId(1), sites)]))
+  almanac_of(sightings, List.filled_by(count, site => SiteId(1 + site)))
 }
 
-fn add(edit sightings: List<Sighting>, site: SiteId, species: SpeciesId, day: Date) {
-  sightings.push(Sighting { id: SightingId(sightings.size + 1), site, species, date: day })
+fn add(edit sightings: List<Sighting>, species: SpeciesId, site: SiteId, day: Date) {
+  sightings.push(seen(sightings.size + 1, species, site, day))
 }
 
 fn expect_list(almanac: Almanac, season: Season, expected: List<Text>, most_probes: Int) {
@@ -82,21 +73,15 @@ fn expect_list(almanac: Almanac, season: Season, expected: List<Text>, most_prob
 
 fn compare(short: Almanac, long: Almanac, season: Season) {
   for question in Question.all {
-    // The best of many tries, taken in turn, isn't thrown off by what else the machine is doing.
-    var quick = time_of(short, season, question), slow = time_of(long, season, question)
-    for _ in 0..100 {
-      quick = min(quick, time_of(short, season, question))
-      slow = min(slow, time_of(long, season, question))
-    }
-
+    (quick, slow) =
+      best_times(101, () => ask(short, season, question), () => ask(long, season, question))
     Log.line("from month {season.first.month}, {question}: {quick} and {slow}")
     if slow > quick * most_slowdown { panic("{question} slows down in the larger forum") }
   }
 }
 
-fn time_of(almanac: Almanac, season: Season, question: Question) -> Duration {
+fn ask(almanac: Almanac, season: Season, question: Question) {
   week = Period.new(date(2998, 7, 1), date(2998, 7, 7))
-  start = Clock.monotonic()
   for _ in 0..100 {
     is_right = match question {
       :checklist => almanac.checklist(region, season).entries.size > 0
@@ -108,6 +93,4 @@ fn time_of(almanac: Almanac, season: Season, question: Question) -> Duration {
 
     if not is_right { panic("wrong answer to {question}") }
   }
-
-  Clock.monotonic() - start
 }

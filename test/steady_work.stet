@@ -1,7 +1,9 @@
 // Times each kind of question on pairs of forums that give it the same answer, one far larger than
 // the other. The proofs count probes and skips, and this looks at all the work of the built code.
-import checklists { Index, Period, Place, RegionId, Sighting, SightingId, SiteId, SpeciesId }
+import checklists { Index, Period, Place, Sighting, SiteId, SpeciesId }
 import ../bench/forum
+import ../tests/birds { at_marsh, harrier, marsh, region, region_of, seen, wood }
+import ../tests/timing { best_times }
 
 type Question = checklist | count | first_date | new_since
 
@@ -9,7 +11,6 @@ type Question = checklist | count | first_date | new_since
 const most_slowdown = 30
 
 const rarity = SpeciesId(0)
-const harrier = SpeciesId(4)
 
 fn main() {
   compare("sightings", daily_birds(4000), daily_birds(2_000_000))
@@ -26,7 +27,8 @@ fn main() {
 
 fn compare(what: Str, small: Forum, large: Forum) {
   for question in Question.all {
-    (quick, slow) = (best_time(small, question), best_time(large, question))
+    (quick, slow) =
+      best_times(50, () => ask_often(small, question), () => ask_often(large, question))
     Log.line("{what}, {question}: {quick} and {slow}")
     if slow > quick * most_slowdown { panic("{question} slows down with the {what}") }
   }
@@ -34,7 +36,7 @@ fn compare(what: Str, small: Forum, large: Forum) {
 
 // The questions are about a run of days, in which three birds are seen daily, and a rare one on the
 // last.
-data Forum { index: Index, first_day: Int, days: Int, place: Place = :site(0) }
+data Forum { index: Index, first_day: Int, days: Int, place: Place = at_marsh }
 
 fn daily_birds(days: Int) -> Forum {
   Forum { index: Index.new(usual_birds(0, days), []), first_day: 0, days }
@@ -42,7 +44,7 @@ fn daily_birds(days: Int) -> Forum {
 
 // A second site has a harrier every day, and nothing else.
 fn beside_a_nest(days: Int) -> Forum {
-  harriers = List.filled_by(days, day => Sighting { ..seen(harrier, day), site: 1 })
+  harriers = List.filled_by(days, day => on_day(harrier, day, wood))
   index = Index.new(usual_birds(0, days) + harriers, [harrier])
   Forum { index, first_day: 0, days, place: :everywhere }
 }
@@ -54,17 +56,17 @@ fn among_sites(count: Int) -> Forum {
   others = List.filled_by(3 * count, i => {
     number = i / 3
     sighting = match i % 3 {
-      0 => seen(rarity, number)
-      1 => seen(harrier, first_day + number % days)
-      else => seen(rarity, first_day + days + number)
+      0 => on_day(rarity, number)
+      1 => on_day(harrier, first_day + number % days)
+      else => on_day(rarity, first_day + days + number)
     }
 
-    Sighting { ..sighting, site: SiteId(1 + number) }
+    Sighting { ..sighting, site: SiteId(2 + number) }
   })
 
-  regions = Map.of_pairs([(RegionId(0), List.filled_by(count + 1, site => SiteId(site)))])
+  regions = region_of(List.filled_by(count + 1, site => SiteId(1 + site)))
   index = Index.new(others + usual_birds(first_day, days), [harrier], regions)
-  Forum { index, first_day, days, place: :region(0) }
+  Forum { index, first_day, days, place: region }
 }
 
 // Other species are seen one a day in two rounds, and the second may be in reverse. The days that
@@ -79,36 +81,29 @@ fn among_others(count: Int, timing: Timing, is_reversed: Bool) -> Forum {
   (first_day, days) = (timing.rounds_before * count, 200)
   others = List.filled_by(2 * count, i => {
     number = if is_reversed and i >= count { 2 * count - 1 - i } else { i % count }
-    seen(SpeciesId(10 + number), if i < first_day { i } else { i + days })
+    on_day(SpeciesId(10 + number), if i < first_day { i } else { i + days })
   })
 
   Forum { index: Index.new(others + usual_birds(first_day, days), []), first_day, days }
 }
 
 fn usual_birds(first_day: Int, days: Int) -> List<Sighting> {
-  List.filled_by(3 * days, i => seen(SpeciesId(1 + i % 3), first_day + i / 3))
-    + [seen(rarity, first_day + days - 1)]
+  List.filled_by(3 * days, i => on_day(SpeciesId(1 + i % 3), first_day + i / 3))
+    + [on_day(rarity, first_day + days - 1)]
 }
 
-fn seen(species: SpeciesId, day: Int) -> Sighting {
-  Sighting { id: SightingId(day), site: 0, species, date: forum.day(day) }
+// The days are numbered, and a sighting has its day's number for an id.
+fn on_day(species: SpeciesId, day: Int, site: SiteId = marsh) -> Sighting {
+  seen(day, species, site, forum.day(day))
 }
 
-// The best of many tries isn't thrown off by whatever else the machine is doing.
-fn best_time(asked: Forum, question: Question) -> Duration {
+fn ask_often(asked: Forum, question: Question) {
   last = asked.first_day + asked.days - 1
-  times = List.filled_by(50, _ => {
-    start = Clock.monotonic()
 
-    // A period from the first day would be answered from the life list.
-    for first in asked.first_day + 1..=asked.first_day + 100 {
-      ask(asked, question, days_from(first, last), days_from(first, last - 1))
-    }
-
-    Clock.monotonic() - start
-  })
-
-  times.min() else panic("there were some tries")
+  // A period from the first day would be answered from the life list.
+  for first in asked.first_day + 1..=asked.first_day + 100 {
+    ask(asked, question, days_from(first, last), days_from(first, last - 1))
+  }
 }
 
 fn days_from(first: Int, last: Int) -> Period { Period.new(forum.day(first), forum.day(last)) }

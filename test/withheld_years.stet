@@ -1,12 +1,10 @@
 // Checks that a question about a season takes about as long with withheld birds as without them,
 // however many years lie between those and the place's other records. Birds that are
 // shown take their own time, but no more for being far off.
-import checklists {
-  Almanac, MonthDay, Period, Place, RegionId, Season, Sighting, SightingId, SiteId, SpeciesId,
-  Years,
-}
+import checklists { Almanac, MonthDay, Period, Place, Season, Sighting, SiteId, SpeciesId, Years }
 import random { Rng }
-import time { Date }
+import ../tests/birds { all_of, almanac_of, date, harrier, hill, marsh, owl, robin, seen, wood }
+import ../tests/timing { best_times }
 
 type Question =
   | checklist
@@ -23,19 +21,15 @@ const most_slowdown = 3
 
 const last_days: [Int; 12] = [31, 29, 31, 30, 31, 30, 31, 31, 30, 31, 30, 31]
 
-const marsh = SiteId(1)
-const wood = SiteId(2)
-const hill = SiteId(3)
-const robin = SpeciesId(10)
-const harrier = SpeciesId(11)
-const owl = SpeciesId(13)
-
 // New birds compare the season with the other one, or with the period.
 data Asked { place: Place, season: Season, other: Season, period: Period }
 
 fn main() {
-  robins: List<Sighting> = [seen(1, robin, marsh, 2026, 5, 6), seen(2, robin, wood, 2026, 6, 6)]
-  hidden = [seen(3, harrier, marsh, 26, 5, 6), seen(4, owl, wood, 9000, 5, 6)]
+  robins: List<Sighting> = [
+    seen(1, robin, marsh, date(2026, 5, 6)),
+    seen(2, robin, wood, date(2026, 6, 6)),
+  ]
+  hidden = [seen(3, harrier, marsh, date(26, 5, 6)), seen(4, owl, wood, date(9000, 5, 6))]
   asked = Asked {
     place: :region(1),
     season: months(5, 5, Years(0, 9999)),
@@ -46,7 +40,7 @@ fn main() {
   compare(robins, robins + hidden, asked, Question.all)
 
   // Nor does it matter how many of the years between had one.
-  yearly = List.filled_by(10_000, year => seen(3 + year, harrier, marsh, year, 5, 6))
+  yearly = List.filled_by(10_000, year => seen(3 + year, harrier, marsh, date(year, 5, 6)))
   compare(robins, robins + yearly, asked, Question.all)
 
   var rng = random.new(1)
@@ -98,7 +92,12 @@ fn withholds(ordinary: [Sighting], place: Place, season: Season) -> Bool {
 }
 
 fn some_sighting(edit rng: Rng, id: Int, species: SpeciesId, year: Int) -> Sighting {
-  seen(id, species, [marsh, wood, hill][rng.below(3)], year, 1 + rng.below(12), 1 + rng.below(28))
+  seen(
+    id,
+    species,
+    [marsh, wood, hill][rng.below(3)],
+    date(year, 1 + rng.below(12), 1 + rng.below(28)),
+  )
 }
 
 fn some_season(edit rng: Rng) -> Season {
@@ -110,26 +109,15 @@ fn months(first: Int, last: Int, years: Years?) -> Season {
   Season { first: MonthDay(first, 1), last: MonthDay(last, last_days[last - 1]), years }
 }
 
-fn date(year: Int, month: Int, day: Int) -> Date { Date.of(year, month, day) else panic("no date") }
-fn all_of(year: Int) -> Period { Period.new(date(year, 1, 1), date(year, 12, 31)) }
-
-fn seen(id: Int, species: SpeciesId, site: SiteId, year: Int, month: Int, day: Int) -> Sighting {
-  Sighting { id: SightingId(id), site, species, date: date(year, month, day) }
-}
-
-fn almanac_of(sightings: [Sighting]) -> Almanac {
-  Almanac.new(sightings, [harrier, owl], Map.of_pairs([(RegionId(1), [marsh, wood])]))
-}
-
 fn compare(usual: [Sighting], with_far_birds: [Sighting], asked: Asked, questions: [Question]) {
   (without, almanac) = (almanac_of(usual), almanac_of(with_far_birds))
   for question in questions {
-    // The best of many tries, taken in turn, isn't thrown off by what else the machine is doing.
-    var quick = time_of(without, asked, question), slow = time_of(almanac, asked, question)
-    for _ in 0..15 {
-      quick = min(quick, time_of(without, asked, question))
-      slow = min(slow, time_of(almanac, asked, question))
-    }
+    (usual_size, size) = (answer(without, asked, question), answer(almanac, asked, question))
+    (quick, slow) = best_times(
+      16,
+      () => ask_often(without, asked, question, usual_size),
+      () => ask_often(almanac, asked, question, size),
+    )
 
     if slow > quick * most_slowdown {
       Log.line("{question} from month {asked.season.first.month}: {quick} and {slow}")
@@ -138,16 +126,11 @@ fn compare(usual: [Sighting], with_far_birds: [Sighting], asked: Asked, question
   }
 }
 
-fn time_of(almanac: Almanac, asked: Asked, question: Question) -> Duration {
-  expected = answer(almanac, asked, question)
-
-  // The quickest answers take nanoseconds, and the clock counts microseconds.
-  start = Clock.monotonic()
+// The quickest answers take nanoseconds, and the clock counts microseconds.
+fn ask_often(almanac: Almanac, asked: Asked, question: Question, expected: Int) {
   for _ in 0..500 {
     if answer(almanac, asked, question) != expected { panic("{question} changed its answer") }
   }
-
-  Clock.monotonic() - start
 }
 
 // How many birds or lines a question gives.
