@@ -10,7 +10,7 @@ import ./index/firsts { Span, first_rows }
 import ./index/given { Given, has_entry, has_season_entry, rounds_in }
 import ./index/history { are_arrivals, are_earliest, searches_within }
 import ./index/numbering { Numbering }
-import ./index/places { Folds, Places }
+import ./index/places { Folds, PeriodView, Places }
 import ./index/reports { Source }
 import ./index/rows { Format, Keys, Narrow, Row, Wide }
 import ./index/scan
@@ -161,11 +161,11 @@ pub fn Index.checklist(self, place: Place, period: Period) -> Checklist fails Un
 
   claim if succeeds { works_within(result.probes) }
 
-  (timeline, section, _) = @places.find(place, period)
-  stretch = stretch_of(timeline, section, period)
-  listing = timeline.listing(stretch)
-  proof @lists_period(timeline.span(section), stretch.from, stretch.to, place, period)
-  proof firsts.two_probes_each(timeline.rows, stretch.from, stretch.to)
+  view = @places.find(place, period)
+  stretch = stretch_of(view, period)
+  listing = view.timeline.listing(stretch)
+  proof @lists_period(view.span(), stretch.from, stretch.to, place, period)
+  proof firsts.two_probes_each(view.timeline.rows, stretch.from, stretch.to)
   Checklist { entries: @entries(listing.rows()), probes: listing.probes }
 }
 
@@ -176,10 +176,10 @@ pub fn Index.count(self, place: Place, period: Period) -> Size fails UnknownRegi
 
   claim if succeeds { works_within(2 * result) and scan.marks_at_most(result) }
 
-  (timeline, section, _) = @places.find(place, period)
-  stretch = stretch_of(timeline, section, period)
-  proof firsts.two_probes_each(timeline.rows, stretch.from, stretch.to)
-  timeline.count(stretch)
+  view = @places.find(place, period)
+  stretch = stretch_of(view, period)
+  proof firsts.two_probes_each(view.timeline.rows, stretch.from, stretch.to)
+  view.timeline.count(stretch)
 }
 
 // The date that a checklist gives for one species, or none if it isn't on that list.
@@ -193,11 +193,11 @@ pub fn Index.first_date(self, place: Place, period: Period, species: SpeciesId) 
 
   claim if succeeds and @checklist(place, period) returns list { works_within(list.probes) }
 
-  (timeline, section, _) = @places.find(place, period)
+  view = @places.find(place, period)
   number = try @species.number_of(u32(species))
-  stretch = stretch_of(timeline, section, period)
-  day = timeline.first_day(stretch, number)
-  proof @finds_date(timeline.span(section), stretch.from, stretch.to, place, period, species, day)
+  stretch = stretch_of(view, period)
+  day = view.timeline.first_day(stretch, number)
+  proof @finds_date(view.span(), stretch.from, stretch.to, place, period, species, day)
   date_of(try day)
 }
 
@@ -229,28 +229,31 @@ pub fn Index.new_since(self, place: Place, period: Period, earlier: Period) -> C
     search.probe.calls.size <= result.probes and moves() <= 3 * result.probes + 4
   }
 
-  (old_timeline, old_section, showed_sensitive) = @places.find(place, earlier)
-  (timeline, section, _) = @places.find(place, period)
-  (old_stretch, stretch) =
-    (stretch_of(old_timeline, old_section, earlier), stretch_of(timeline, section, period))
-  before = old_timeline.census(old_stretch)
-  now = timeline.listing_except(stretch, before.species)
+  old_view = @places.find(place, earlier)
+  view = @places.find(place, period)
+  (old_stretch, stretch) = (stretch_of(old_view, earlier), stretch_of(view, period))
+  before = old_view.timeline.census(old_stretch)
+  now = view.timeline.listing_except(stretch, before.species)
   proof {
-    @lists_period(timeline.span(section), stretch.from, stretch.to, place, period)
-    @leaves_out(timeline.first_rows(stretch), old_timeline.first_rows(old_stretch), before.species)
-    @lists_period(old_timeline.span(old_section), old_stretch.from, old_stretch.to, place, earlier)
-    listed = @entries_for(timeline.first_rows(stretch))
-    old_listed = @entries_for(old_timeline.first_rows(old_stretch))
+    @lists_period(view.span(), stretch.from, stretch.to, place, period)
+    @leaves_out(
+      view.timeline.first_rows(stretch),
+      old_view.timeline.first_rows(old_stretch),
+      before.species,
+    )
+    @lists_period(old_view.span(), old_stretch.from, old_stretch.to, place, earlier)
+    listed = @entries_for(view.timeline.first_rows(stretch))
+    old_listed = @entries_for(old_view.timeline.first_rows(old_stretch))
     lists_species(@given(), old_listed, place, earlier)
     keeps_new(@given(), listed, old_listed, place, period, earlier)
     lists_news_since(@given(), listed, old_listed, place, period, earlier)
   }
 
   var entries = @entries(now.rows())
-  if not showed_sensitive { entries.retain(entry => entry.sighting is not none) }
+  if not old_view.shows_sensitive { entries.retain(entry => entry.sighting is not none) }
   prove entries == @given().new_among(
-    @entries_for(timeline.first_rows(stretch)),
-    @entries_for(old_timeline.first_rows(old_stretch)),
+    @entries_for(view.timeline.first_rows(stretch)),
+    @entries_for(old_view.timeline.first_rows(old_stretch)),
     place,
     period,
     earlier,
@@ -327,8 +330,8 @@ fn footprint_of(timelines: [Timeline], rota_bits: Int) -> Footprint {
   }
 }
 
-fn stretch_of(timeline: Timeline, section: Int, period: Period) -> Stretch {
-  timeline.stretch(section, day_of(period.first), day_of(period.last))
+fn stretch_of(view: PeriodView, period: Period) -> Stretch {
+  view.timeline.stretch(view.section, day_of(period.first), day_of(period.last))
 }
 
 simd fn Index.entries(self, rows: [Row]) -> List<Entry> {

@@ -99,9 +99,9 @@ pub fn Almanac.checklist(self, place: Place, season: Season) -> SeasonList fails
   claim if succeeds { searches_within(rounds_in(season), result.probes) }
 
   cycle = Cycle.of(season)
-  (records, _) = @index.places.find_season(@folds, place, cycle, proof_only(season))
-  found = records.earliest(cycle)
-  proof @index.lists_season(found.rows, records.rows(), place, season, cycle)
+  view = @index.places.find_season(@folds, place, cycle, proof_only(season))
+  found = view.history.earliest(cycle)
+  proof @index.lists_season(found.rows, view.history.rows(), place, season, cycle)
   SeasonList { entries: found.rows.map(row => @index.season_entry(row)), probes: found.probes }
 }
 
@@ -143,11 +143,11 @@ pub fn Almanac.arrivals(self, place: Place, season: Season, species: SpeciesId) 
   claim if succeeds and @given().sensitive.has(species) { result.is_empty() }
 
   cycle = Cycle.of(season)
-  (records, _) = @index.places.find_season(@folds, place, cycle, proof_only(season))
+  view = @index.places.find_season(@folds, place, cycle, proof_only(season))
   number = @index.species.number_of(u32(species)) else return []
   if @index.is_sensitive[number] { return [] }
-  found = records.arrivals(cycle, number)
-  proof @index.lists_arrivals(found, records.rows(), place, season, cycle, number)
+  found = view.history.arrivals(cycle, number)
+  proof @index.lists_arrivals(found, view.history.rows(), place, season, cycle, number)
   found.map(row => arrival_of(row, cycle))
 }
 
@@ -267,23 +267,26 @@ fn Almanac.known(self, place: Place, when: When) -> Known fails UnknownRegion {
 
   match when {
     :period(period) => {
-      (timeline, section, shows_sensitive) = @index.places.find(place, period)
-      stretch = stretch_of(timeline, section, period)
-      listing = timeline.listing(stretch)
+      view = @index.places.find(place, period)
+      stretch = stretch_of(view, period)
+      listing = view.timeline.listing(stretch)
       proof {
-        @index.lists_period(timeline.span(section), stretch.from, stretch.to, place, period)
+        @index.lists_period(view.span(), stretch.from, stretch.to, place, period)
         lists_species(@given(), @index.entries_for(listing.listed()), place, period)
       }
 
-      Known { species: @index.species_of(listing.rows()), shows_sensitive, probes: listing.probes }
+      Known {
+        species: @index.species_of(listing.rows()),
+        shows_sensitive: view.shows_sensitive,
+        probes: listing.probes,
+      }
     }
     :season(season) => {
       cycle = Cycle.of(season)
-      (records, shows_sensitive) =
-        @index.places.find_season(@folds, place, cycle, proof_only(season))
-      found = records.earliest(cycle)
+      view = @index.places.find_season(@folds, place, cycle, proof_only(season))
+      found = view.history.earliest(cycle)
       proof {
-        @index.lists_season(found.rows, records.rows(), place, season, cycle)
+        @index.lists_season(found.rows, view.history.rows(), place, season, cycle)
         season_lists_species(
           @given(),
           found.rows.map(row => @index.season_entry_for(row)),
@@ -292,7 +295,11 @@ fn Almanac.known(self, place: Place, when: When) -> Known fails UnknownRegion {
         )
       }
 
-      Known { species: @index.species_of(found.rows), shows_sensitive, probes: found.probes }
+      Known {
+        species: @index.species_of(found.rows),
+        shows_sensitive: view.shows_sensitive,
+        probes: found.probes,
+      }
     }
   }
 }

@@ -92,27 +92,28 @@ simd fn add_rows(timeline: Timeline, section: Int, site: u32, edit diary: Diary)
   }
 }
 
-// The rows that answer for a place in a season, and whether it shows its sensitive species then. As
-// in a period, the rows are a site's if only that one had ordinary birds.
+// The rows that answer for a place in a season, and whether it shows its sensitive species then.
+pub data SeasonView { history: History, shows_sensitive: Bool }
+
 pub fn Places.find_season(
   self,
   folds: Folds,
   place: Place,
   cycle: Cycle,
   season: ProofOnly<Season>,
-) -> (History, Bool) fails UnknownRegion {
+) -> SeasonView fails UnknownRegion {
   proved require folds.are_of(self) and cycle.is_of(season)
   claim fails != @source.given.knows(place)
   claim if succeeds {
-    result.0.is_valid()
-      and @source.is_shown_in(result.0.rows(), place, season, cycle)
-      and result.1 == @source.given.shows_sensitive_in(place, season)
-      and has_ordinary_days(result.0, @source)
+    result.history.is_valid()
+      and @source.is_shown_in(result.history.rows(), place, season, cycle)
+      and result.shows_sensitive == @source.given.shows_sensitive_in(place, season)
+      and has_ordinary_days(result.history, @source)
   }
 
   number = @stand_in_season(folds, place, cycle, season)
   proof shows_season(@source, @rows_of(number), @members[number], place, season, cycle)
-  (@history(folds, number), @is_wider(number))
+  SeasonView { history: @history(folds, number), shows_sensitive: @is_wider(number) }
 }
 
 fn Places.stand_in_season(

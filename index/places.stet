@@ -369,26 +369,33 @@ simd fn add_visits<F: Format>(
   }
 }
 
-// The timeline and section whose rows answer for a place in a period, and whether the place shows
-// its sensitive species then.
-pub inline fn Places.find(self, place: Place, period: Period) -> (read Timeline, Int, Bool)
-    fails UnknownRegion {
+// The rows that answer for a place in a period, and whether it shows its sensitive species then.
+pub data PeriodView { timeline: read Timeline, section: Int, shows_sensitive: Bool }
+
+pub spec fn PeriodView.span(self) -> Span {
+  require 0 <= @section < @timeline.place_count()
+
+  @timeline.span(@section)
+}
+
+pub inline fn Places.find(self, place: Place, period: Period) -> PeriodView fails UnknownRegion {
   claim fails != @source.given.knows(place)
   claim if succeeds {
-    0 <= result.1 < result.0.place_count()
-      and @source.is_shown_by(result.0.span(result.1), place, period)
-      and result.2 == @source.given.shows_sensitive(place, period)
+    0 <= result.section < result.timeline.place_count()
+      and @source.is_shown_by(result.span(), place, period)
+      and result.shows_sensitive == @source.given.shows_sensitive(place, period)
   }
 
   number = @stand_in(place, period)
-  proof shows_place(
-    @source,
-    @timelines[@addresses[number].timeline].span(@addresses[number].section),
-    @members[number],
-    place,
-    period,
-  )
-  (@timelines[@addresses[number].timeline], @addresses[number].section, @is_wider(number))
+  address = @addresses[number]
+  view = PeriodView {
+    timeline: @timelines[address.timeline],
+    section: address.section,
+    shows_sensitive: @is_wider(number),
+  }
+
+  proof shows_place(@source, view.span(), @members[number], place, period)
+  view
 }
 
 // The number of the place that answers for this one in a period. If a wider place's ordinary birds
