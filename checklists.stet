@@ -4,6 +4,7 @@
 pub module
 
 import time { Date, Year }
+import ./index/baseline { Baseline }
 import ./index/by_site { Survey }
 import ./index/days { Day, date_for, date_of, day_for, day_of }
 import ./index/firsts { Span, first_rows }
@@ -229,36 +230,40 @@ pub fn Index.new_since(self, place: Place, period: Period, earlier: Period) -> C
     search.probe.calls.size <= result.probes and moves() <= 3 * result.probes + 4
   }
 
-  old_view = @places.find(place, earlier)
-  view = @places.find(place, period)
+  // Finding a stretch starts to load its rows, so both are found before either is searched.
+  (old_view, view) = (@places.find(place, earlier), @places.find(place, period))
   (old_stretch, stretch) = (stretch_of(old_view, earlier), stretch_of(view, period))
-  before = old_view.timeline.census(old_stretch)
-  now = view.timeline.listing_except(stretch, before.species)
+  baseline = @baseline(old_view, old_stretch)
   proof {
+    (found, old_found) =
+      (view.timeline.first_rows(stretch), old_view.timeline.first_rows(old_stretch))
     @lists_period(view.span(), stretch.from, stretch.to, place, period)
-    @leaves_out(
-      view.timeline.first_rows(stretch),
-      old_view.timeline.first_rows(old_stretch),
-      before.species,
-    )
     @lists_period(old_view.span(), old_stretch.from, old_stretch.to, place, earlier)
-    listed = @entries_for(view.timeline.first_rows(stretch))
-    old_listed = @entries_for(old_view.timeline.first_rows(old_stretch))
-    lists_species(@given(), old_listed, place, earlier)
-    keeps_new(@given(), listed, old_listed, place, period, earlier)
-    lists_news_since(@given(), listed, old_listed, place, period, earlier)
+    @period_is_baseline(baseline, old_found, place, earlier)
+    @lists_news(found, baseline, place, period, :period(earlier))
+    news_by_lists(@given(), @entries_for(found), @entries_for(old_found), place, period, earlier)
   }
 
-  var entries = @entries(now.rows())
-  if not old_view.shows_sensitive { entries.retain(entry => entry.sighting is not none) }
-  prove entries == @given().new_among(
-    @entries_for(view.timeline.first_rows(stretch)),
-    @entries_for(old_view.timeline.first_rows(old_stretch)),
-    place,
-    period,
-    earlier,
-  )
-  Checklist { entries, probes: now.probes + before.probes }
+  @news(view, stretch, baseline)
+}
+
+inline fn Index.baseline(self, view: PeriodView, stretch: Stretch) -> Baseline {
+  proved require view.timeline.has(stretch)
+
+  census = view.timeline.census(stretch)
+  Baseline {
+    listed: take census.species,
+    probes: census.probes,
+    shows_sensitive: view.shows_sensitive,
+    is_sensitive: @is_sensitive,
+  }
+}
+
+inline fn Index.news(self, view: PeriodView, stretch: Stretch, baseline: Baseline) -> Checklist {
+  proved require view.timeline.has(stretch)
+
+  listing = view.timeline.new_listing(stretch, baseline)
+  Checklist { entries: @entries(listing.rows()), probes: listing.probes + baseline.probes }
 }
 
 // Rule 2: without ordinary birds at two sites, a list is as if no sensitive species had been seen.

@@ -178,26 +178,27 @@ pub fn Almanac.new_in_season(self, place: Place, season: Season, without: When) 
     @given().are_season_news(result.entries, place, season, without)
   }
 
-  claim if @checklist(place, season) returns now and @known(place, without) returns then {
+  claim if @checklist(place, season) returns now and @baseline(place, without) returns then {
     succeeds
       and result.probes == now.probes + then.probes
-      and result.entries == now.entries.filter(entry => {
-        not then.species.has(entry.species)
-          and @given().may_be_new(entry.species, place, :season(season), without)
-      })
+      and result.entries == @given().season_news_of(now.entries, place, season, without)
   }
 
-  (list, known) = (@checklist(place, season), @known(place, without))
-  entries = list.entries.filter(entry => known.rules_out(entry.species, entry.sighting))
-  proof lists_season_news(
-    @given(),
-    list.entries,
-    place,
-    season,
-    without,
-    entry => known.rules_out(entry.species, entry.sighting),
-  )
-  SeasonList { entries, probes: list.probes + known.probes }
+  cycle = Cycle.of(season)
+  view = @index.places.find_season(@folds, place, cycle, proof_only(season))
+  found = view.history.earliest(cycle)
+  baseline = @baseline(place, without)
+  rows = found.rows.filter(row => baseline.is_new(row.species))
+  prove rows == baseline.new_among(found.rows)
+  proof {
+    @index.lists_season(found.rows, view.history.rows(), place, season, cycle)
+    @index.lists_season_news(found.rows, baseline, place, season, without)
+  }
+
+  SeasonList {
+    entries: rows.map(row => @index.season_entry(row)),
+    probes: found.probes + baseline.probes,
+  }
 }
 
 // The same, for a period's checklist.
@@ -210,58 +211,35 @@ pub fn Almanac.new_in_period(self, place: Place, period: Period, without: When) 
   }
 
   claim if succeeds { @given().are_news(result.entries, place, period, without) }
-  claim if @index.checklist(place, period) returns now and @known(place, without) returns then {
+  claim if @index.checklist(place, period) returns now and @baseline(place, without) returns then {
     succeeds
       and result.probes == now.probes + then.probes
-      and result.entries == now.entries.filter(entry => {
-        not then.species.has(entry.species)
-          and @given().may_be_new(entry.species, place, :period(period), without)
-      })
+      and result.entries == @given().news_of(now.entries, place, period, without)
   }
 
-  (list, known) = (@index.checklist(place, period), @known(place, without))
-  entries = list.entries.filter(entry => known.rules_out(entry.species, entry.sighting))
-  proof lists_news(
-    @given(),
-    list.entries,
-    place,
-    period,
-    without,
-    entry => known.rules_out(entry.species, entry.sighting),
-  )
-  Checklist { entries, probes: list.probes + known.probes }
+  view = @index.places.find(place, period)
+  stretch = stretch_of(view, period)
+  baseline = @baseline(place, without)
+  proof {
+    @index.lists_period(view.span(), stretch.from, stretch.to, place, period)
+    @index.lists_news(view.timeline.first_rows(stretch), baseline, place, period, without)
+  }
+
+  @index.news(view, stretch, baseline)
 }
 
-// The species on a list, whether it would have had any sensitive ones, and its probes.
-data Known { species: Set<SpeciesId>, shows_sensitive: Bool, probes: Int }
-
-// Whether the list shows that an entry's bird wasn't there. Only a sensitive bird's entry has no
-// sighting.
-fn Known.rules_out(self, species: SpeciesId, sighting: SightingId?) -> Bool {
-  not @species.has(species) and (@shows_sensitive or sighting is not none)
-}
-
-fn Almanac.known(self, place: Place, when: When) -> Known fails UnknownRegion {
+fn Almanac.baseline(self, place: Place, when: When) -> Baseline fails UnknownRegion {
   claim fails != @given().knows(place)
-  claim if succeeds {
-    result.shows_sensitive == @given().shows_sensitive_during(place, when)
-  }
-
-  claim if succeeds {
-    every species: SpeciesId {
-      result.species.has(species) == is_listed(@given(), species, place, when)
-    }
-  }
-
+  claim if succeeds { @index.is_baseline(result, place, when) }
   claim if when is :period(period) and @index.checklist(place, period) returns list {
     succeeds and result.probes == list.probes and every species: SpeciesId {
-      result.species.has(species) == has_entry(list.entries, species)
+      has_entry(list.entries, species) == is_listed(@given(), species, place, when)
     }
   }
 
   claim if when is :season(season) and @checklist(place, season) returns list {
     succeeds and result.probes == list.probes and every species: SpeciesId {
-      result.species.has(species) == has_season_entry(list.entries, species)
+      has_season_entry(list.entries, species) == is_listed(@given(), species, place, when)
     }
   }
 
@@ -269,51 +247,41 @@ fn Almanac.known(self, place: Place, when: When) -> Known fails UnknownRegion {
     :period(period) => {
       view = @index.places.find(place, period)
       stretch = stretch_of(view, period)
-      listing = view.timeline.listing(stretch)
+      baseline = @index.baseline(view, stretch)
       proof {
         @index.lists_period(view.span(), stretch.from, stretch.to, place, period)
-        lists_species(@given(), @index.entries_for(listing.listed()), place, period)
+        @index.period_is_baseline(baseline, view.timeline.first_rows(stretch), place, period)
       }
 
-      Known {
-        species: @index.species_of(listing.rows()),
-        shows_sensitive: view.shows_sensitive,
-        probes: listing.probes,
-      }
+      baseline
     }
     :season(season) => {
       cycle = Cycle.of(season)
       view = @index.places.find_season(@folds, place, cycle, proof_only(season))
       found = view.history.earliest(cycle)
-      proof {
-        @index.lists_season(found.rows, view.history.rows(), place, season, cycle)
-        season_lists_species(
-          @given(),
-          found.rows.map(row => @index.season_entry_for(row)),
-          place,
-          season,
-        )
+      baseline = Baseline {
+        listed: species_of(found.rows, @index.species.ids.size),
+        probes: found.probes,
+        shows_sensitive: view.shows_sensitive,
+        is_sensitive: @index.is_sensitive,
       }
 
-      Known {
-        species: @index.species_of(found.rows),
-        shows_sensitive: view.shows_sensitive,
-        probes: found.probes,
+      proof {
+        @index.lists_season(found.rows, view.history.rows(), place, season, cycle)
+        @index.season_is_baseline(baseline, found.rows, place, season)
       }
+
+      baseline
     }
   }
 }
 
-fn Index.species_of(self, rows: [Row]) -> Set<SpeciesId> {
-  claim every species: SpeciesId {
-    result.has(species) == has_entry(@entries_for(rows), species)
-  }
+fn species_of(rows: [Row], species_count: Size) -> SpeciesSet {
+  claim are_species_of(result, rows)
 
-  claim every species: SpeciesId {
-    result.has(species) == has_season_entry(rows.map(row => @season_entry_for(row)), species)
-  }
-
-  Set.of(rows.map(row => SpeciesId(@species.ids[row.species])))
+  var seen = SpeciesSet.new(species_count)
+  for row in rows { seen.add(row.species) }
+  seen
 }
 
 // Rule 2: without ordinary birds at two sites, a season's list is as if no sensitive species had

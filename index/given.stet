@@ -204,6 +204,19 @@ pub spec fn Given.is_new(self, species: SpeciesId, place: Place, now: When, then
   @was_absent(species, place, then) and @may_be_new(species, place, now, then)
 }
 
+// The entries of a period's list whose species are new.
+pub spec fn Given.news_of(
+  self,
+  entries: [Entry],
+  place: Place,
+  period: Period,
+  then: When,
+) -> List<Entry> {
+  opaque
+
+  entries.filter(entry => @is_new(entry.species, place, :period(period), then))
+}
+
 // Each new species is listed once, with its earliest sighting, and nothing else is.
 pub spec fn Given.are_news(
   self,

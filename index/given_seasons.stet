@@ -112,6 +112,19 @@ pub spec fn Given.is_season_list(
     }
 }
 
+// The entries of a season's list whose species are new.
+pub spec fn Given.season_news_of(
+  self,
+  entries: [SeasonEntry],
+  place: Place,
+  season: Season,
+  then: When,
+) -> List<SeasonEntry> {
+  opaque
+
+  entries.filter(entry => @is_new(entry.species, place, :season(season), then))
+}
+
 // Each new species is listed once, in order, with its earliest sighting in the season, and nothing
 // else is.
 pub spec fn Given.are_season_news(

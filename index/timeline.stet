@@ -9,6 +9,7 @@
 import ../succinct/packed { Number, Packed }
 import ../succinct/range_min { Shape }
 import ../succinct/rising { Rising }
+import ./baseline { Baseline }
 import ./days { Day }
 import ./firsts {
   Span, are_notes, first_rows, has_species, is_first, is_period, is_first_day, is_note, probes_for,
@@ -408,10 +409,10 @@ pub fn Timeline.listing(self, stretch: Stretch) -> Listing {
   Listing { probes: found.probes(), source: :made(rows) }
 }
 
-// A stretch's listing without some species.
-pub simd fn Timeline.listing_except(self, stretch: Stretch, known: SpeciesSet) -> Listing {
+// A stretch's listing, with only the species that are new.
+pub simd fn Timeline.new_listing(self, stretch: Stretch, baseline: Baseline) -> Listing {
   proved require @has(stretch)
-  claim result.listed() == @first_rows(stretch).filter(row => not known.holds(row.species))
+  claim result.listed() == baseline.new_among(@first_rows(stretch))
   claim result.probes == @probes_for(stretch)
   claim if succeeds { search.works_within(@probes_for(stretch)) }
 
@@ -419,7 +420,7 @@ pub simd fn Timeline.listing_except(self, stretch: Stretch, known: SpeciesSet) -
     whole = @listing(stretch)
     return Listing {
       probes: whole.probes,
-      source: :made(whole.rows().filter(row => not known.has(row.species))),
+      source: :made(whole.rows().filter(row => baseline.is_new(row.species))),
     }
   }
 
@@ -432,11 +433,11 @@ pub simd fn Timeline.listing_except(self, stretch: Stretch, known: SpeciesSet) -
     invariant 0 <= kept <= at and positions.size == all.size and positions[at..] == all[at..]
     invariant every done in 0..kept { stretch.from <= positions[done] < stretch.to }
     invariant positions[..kept].map(position => @rows[position])
-      == @first_rows(stretch)[..at].filter(row => not known.holds(row.species))
+      == baseline.new_among(@first_rows(stretch)[..at])
 
     position = positions[at]
     positions[kept] = position
-    kept += Int(not known.has(@species.at(position)))
+    kept += Int(baseline.is_new(@species.at(position)))
   }
 
   rows = @table().rows_at(positions[..kept], stretch.section, @rows)

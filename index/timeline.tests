@@ -102,7 +102,8 @@ test "a listing leaves out the species of a census, with or without a life list"
   var rows = List.filled_by(40, i => sighted(Day(i / 2), u32(i % 2), i))
   rows.push(sighted(15, 2, 40))
   timeline = timeline_of([rows], each(8, 100_000))
-  known = timeline.census(timeline.stretch(0, each(Day(0), Day(1)), 9)).species
-  listing = timeline.listing_except(timeline.stretch(0, each(Day(0), Day(10)), 19), known)
+  listed = timeline.census(timeline.stretch(0, each(Day(0), Day(1)), 9)).species
+  baseline = Baseline { listed, probes: 0, shows_sensitive: true, is_sensitive: [false; 3] }
+  listing = timeline.new_listing(timeline.stretch(0, each(Day(0), Day(10)), 19), baseline)
   expect listing.rows() == [sighted(15, 2, 40)]
 }

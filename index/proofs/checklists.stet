@@ -215,21 +215,3 @@ proof fn Index.finds_date(
 
   @lists_period(span, from, to, place, period)
 }
-
-// Leaving out the rows of known species leaves out the entries of known species.
-proof fn Index.leaves_out(self, found: [Row], earlier: [Row], known: SpeciesSet) {
-  require every row in found { row.species < @species.ids.size }
-  require every row in earlier { row.species < @species.ids.size }
-  require every species: u32 {
-    known.holds(species) == any row in earlier { row.species == species }
-  }
-
-  spec then = @entries_for(earlier)
-
-  claim @entries_for(found.filter(row => not known.holds(row.species)))
-    == @entries_for(found).filter(entry => not has_entry(then, entry.species))
-
-  prove every row in found {
-    known.holds(row.species) == has_entry(then, @entry_for(row).species)
-  }
-}

@@ -21,107 +21,152 @@ proof fn season_lists_species(forum: Given, entries: [SeasonEntry], place: Place
   }
 }
 
-proof fn filter_twice(entries: [Entry], first: fn(Entry) -> Bool, second: fn(Entry) -> Bool) {
-  claim entries.filter(first).filter(second)
-    == entries.filter(entry => first(entry) and second(entry))
-
-  if entries.size > 0 { filter_twice(entries[..entries.size - 1], first, second) }
+spec fn are_species_of(species: SpeciesSet, rows: [Row]) -> Bool {
+  every number: u32 {
+    species.holds(number) == any row in rows { row.species == number }
+  }
 }
 
-// Only a sensitive species' entry lacks a sighting, and only a list that shows them has one.
-proof fn keeps_new(
-  forum: Given,
-  now: [Entry],
-  then: [Entry],
+// A baseline has the species of a place's list, and says whether that shows sensitive ones.
+spec fn Index.is_baseline(self, baseline: Baseline, place: Place, when: When) -> Bool {
+  opaque
+
+  baseline.is_sensitive == @is_sensitive
+    and baseline.shows_sensitive == @given().shows_sensitive_during(place, when)
+    and every number, id in @species.ids {
+      baseline.listed.holds(u32(number)) == is_listed(@given(), SpeciesId(id), place, when)
+    }
+}
+
+proof fn Index.period_is_baseline(
+  self,
+  baseline: Baseline,
+  found: [Row],
   place: Place,
   period: Period,
-  earlier: Period,
 ) {
-  require forum.is_checklist(now, place, period)
+  spec entries = @entries_for(found)
 
-  spec unlisted = now.filter(entry => not has_entry(then, entry.species))
-  spec kept = if forum.shows_sensitive(place, earlier) {
-    unlisted
-  } else {
-    unlisted.filter(entry => entry.sighting is not none)
+  require @given().is_checklist(entries, place, period), are_species_of(baseline.listed, found)
+  require every row in found { row.species < @species.ids.size }
+  require baseline.is_sensitive == @is_sensitive
+  require baseline.shows_sensitive == @given().shows_sensitive(place, period)
+
+  claim @is_baseline(baseline, place, :period(period))
+
+  lists_species(@given(), entries, place, period)
+  prove every number, id in @species.ids {
+    baseline.listed.holds(u32(number)) == has_entry(entries, SpeciesId(id))
   }
-
-  claim kept == forum.new_among(now, then, place, period, earlier)
-
-  filter_twice(
-    now,
-    entry => not has_entry(then, entry.species),
-    entry => entry.sighting is not none,
-  )
-  prove every entry in now {
-    (entry.sighting is none) == forum.sensitive.has(entry.species)
-      and (entry.sighting is not none or forum.shows_sensitive(place, period))
-  }
-
-  filter_same(
-    now,
-    entry => not has_entry(then, entry.species)
-      and (forum.shows_sensitive(place, earlier) or entry.sighting is not none),
-    entry => not has_entry(then, entry.species)
-      and forum.may_be_new(entry.species, place, :period(period), :period(earlier)),
-  )
 }
 
-// Keeping just the new species of a list gives the new birds.
-proof fn lists_news(
-  forum: Given,
-  now: [Entry],
+proof fn Index.season_is_baseline(
+  self,
+  baseline: Baseline,
+  found: [Row],
+  place: Place,
+  season: Season,
+) {
+  spec entries = found.map(row => @season_entry_for(row))
+
+  require @given().is_season_list(entries, place, season), are_species_of(baseline.listed, found)
+  require every row in found { row.species < @species.ids.size }
+  require baseline.is_sensitive == @is_sensitive
+  require baseline.shows_sensitive == @given().shows_sensitive_in(place, season)
+
+  claim @is_baseline(baseline, place, :season(season))
+
+  season_lists_species(@given(), entries, place, season)
+  prove every number, id in @species.ids {
+    baseline.listed.holds(u32(number)) == has_season_entry(entries, SpeciesId(id))
+  }
+}
+
+// Of the species on a list, a baseline picks out just the new ones.
+proof fn Index.picks_new(self, baseline: Baseline, place: Place, now: When, then: When) {
+  require @is_baseline(baseline, place, then)
+  claim every number, id in @species.ids {
+    if is_listed(@given(), SpeciesId(id), place, now) {
+      baseline.shows_absent(u32(number)) == @given().is_new(SpeciesId(id), place, now, then)
+    }
+  }
+}
+
+proof fn Index.lists_news(
+  self,
+  found: [Row],
+  baseline: Baseline,
   place: Place,
   period: Period,
   then: When,
-  is_kept: fn(Entry) -> Bool,
 ) {
-  require forum.is_checklist(now, place, period)
-  require every entry in now {
-    is_kept(entry) == forum.is_new(entry.species, place, :period(period), then)
+  spec (entries, news) = (@entries_for(found), @entries_for(baseline.new_among(found)))
+
+  require @given().is_checklist(entries, place, period), @is_baseline(baseline, place, then)
+  require every row in found { row.species < @species.ids.size }
+
+  claim news == @given().news_of(entries, place, period, then)
+  claim @given().are_news(news, place, period, then)
+
+  lists_species(@given(), entries, place, period)
+  @picks_new(baseline, place, :period(period), then)
+  prove every row in found {
+    baseline.shows_absent(row.species)
+      == @given().is_new(@entry_for(row).species, place, :period(period), then)
   }
 
-  claim forum.are_news(now.filter(is_kept), place, period, then)
+  prove news
+    == entries.filter(entry => @given().is_new(entry.species, place, :period(period), then))
 }
 
-proof fn lists_news_since(
-  forum: Given,
-  now: [Entry],
-  then: [Entry],
-  place: Place,
-  period: Period,
-  earlier: Period,
-) {
-  require forum.is_checklist(now, place, period), forum.is_checklist(then, place, earlier)
-  claim forum.are_news(
-    forum.new_among(now, then, place, period, earlier),
-    place,
-    period,
-    :period(earlier),
-  )
-
-  // Where a species may be new, being off the earlier list means that it was absent.
-  lists_species(forum, then, place, earlier)
-  lists_news(forum, now, place, period, :period(earlier), entry => {
-    not has_entry(then, entry.species)
-      and forum.may_be_new(entry.species, place, :period(period), :period(earlier))
-  })
-}
-
-proof fn lists_season_news(
-  forum: Given,
-  now: [SeasonEntry],
+proof fn Index.lists_season_news(
+  self,
+  found: [Row],
+  baseline: Baseline,
   place: Place,
   season: Season,
   then: When,
-  is_kept: fn(SeasonEntry) -> Bool,
 ) {
-  require forum.is_season_list(now, place, season)
-  require every entry in now {
-    is_kept(entry) == forum.is_new(entry.species, place, :season(season), then)
+  spec entries = found.map(row => @season_entry_for(row))
+  spec news = baseline.new_among(found).map(row => @season_entry_for(row))
+
+  require @given().is_season_list(entries, place, season), @is_baseline(baseline, place, then)
+  require every row in found { row.species < @species.ids.size }
+
+  claim news == @given().season_news_of(entries, place, season, then)
+  claim @given().are_season_news(news, place, season, then)
+
+  season_lists_species(@given(), entries, place, season)
+  @picks_new(baseline, place, :season(season), then)
+  prove every row in found {
+    baseline.shows_absent(row.species)
+      == @given().is_new(@season_entry_for(row).species, place, :season(season), then)
   }
 
-  claim forum.are_season_news(now.filter(is_kept), place, season, then)
+  prove news
+    == entries.filter(entry => @given().is_new(entry.species, place, :season(season), then))
+}
+
+// Where a species may be new, it was absent exactly when it's off the earlier list.
+proof fn news_by_lists(
+  forum: Given,
+  now: [Entry],
+  then: [Entry],
+  place: Place,
+  period: Period,
+  earlier: Period,
+) {
+  require forum.is_checklist(then, place, earlier)
+  claim forum.news_of(now, place, period, :period(earlier))
+    == forum.new_among(now, then, place, period, earlier)
+
+  lists_species(forum, then, place, earlier)
+  filter_same(
+    now,
+    entry => forum.is_new(entry.species, place, :period(period), :period(earlier)),
+    entry => not has_entry(then, entry.species)
+      and forum.may_be_new(entry.species, place, :period(period), :period(earlier)),
+  )
 }
 
 // Against a side that withholds, the new species are the ordinary ones that were absent.

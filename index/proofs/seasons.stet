@@ -104,6 +104,7 @@ proof fn Index.found_is_earliest(
 ) {
   require @are_found(found, rows, place, season, cycle), 0 <= at < found.size
   claim @given().is_entry_in(@season_entry_for(found[at]), place, season)
+  claim found[at].species < @species.ids.size
 
   sighting = @sighting_in(found, rows, place, season, cycle, at)
   @season_row_is_true(sighting, season, cycle)
@@ -156,8 +157,11 @@ proof fn Index.lists_season(
 
   claim @given().is_season_list(entries, place, season)
   claim @given().is_discreet_in(entries, place, season)
+  claim every row in found { row.species < @species.ids.size }
 
-  prove every at, entry in entries { @given().is_entry_in(entry, place, season) } by {
+  prove every at, entry in entries {
+    @given().is_entry_in(entry, place, season) and found[at].species < @species.ids.size
+  } by {
     @found_is_earliest(found, rows, place, season, cycle, at)
   }
 
