@@ -9,7 +9,7 @@ import ./index/by_site { Survey }
 import ./index/days { Day, date_for, date_of, day_for, day_of }
 import ./index/firsts { Span, first_rows }
 import ./index/given { Given, has_entry, has_season_entry, rounds_in }
-import ./index/history { are_arrivals, are_earliest, searches_within }
+import ./index/history { Finds, are_arrivals, are_earliest, searches_within }
 import ./index/numbering { Numbering }
 import ./index/places { Folds, PeriodView, Places }
 import ./index/reports { Source }
@@ -17,7 +17,7 @@ import ./index/rows { Format, Keys, Narrow, Row, Wide }
 import ./index/scan
 import ./index/search { works_within }
 import ./index/species { SpeciesSet }
-import ./index/timeline { Stretch, Timeline }
+import ./index/timeline { Listing, Stretch, Timeline }
 import ./index/windows { Cycle }
 import ./succinct/range_min { moves }
 
@@ -162,12 +162,19 @@ pub fn Index.checklist(self, place: Place, period: Period) -> Checklist fails Un
 
   claim if succeeds { works_within(result.probes) }
 
+  found = @period_rows(place, period)
+  Checklist { entries: @entries(found.listing.rows()), probes: found.listing.probes }
+}
+
+// The rows of a period's checklist, and whether the place shows its sensitive species then.
+data PeriodRows { listing: Listing, shows_sensitive: Bool }
+
+inline fn Index.period_rows(self, place: Place, period: Period) -> PeriodRows fails UnknownRegion {
   view = @places.find(place, period)
   stretch = stretch_of(view, period)
-  listing = view.timeline.listing(stretch)
   proof @lists_period(view.span(), stretch.from, stretch.to, place, period)
   proof firsts.two_probes_each(view.timeline.rows, stretch.from, stretch.to)
-  Checklist { entries: @entries(listing.rows()), probes: listing.probes }
+  PeriodRows { listing: view.timeline.listing(stretch), shows_sensitive: view.shows_sensitive }
 }
 
 // How many species are on a checklist.
@@ -233,7 +240,8 @@ pub fn Index.new_since(self, place: Place, period: Period, earlier: Period) -> C
   // Finding a stretch starts to load its rows, so both are found before either is searched.
   (old_view, view) = (@places.find(place, earlier), @places.find(place, period))
   (old_stretch, stretch) = (stretch_of(old_view, earlier), stretch_of(view, period))
-  baseline = @baseline(old_view, old_stretch)
+  census = old_view.timeline.census(old_stretch)
+  baseline = @baseline(take census.species, census.probes, old_view.shows_sensitive)
   proof {
     (found, old_found) =
       (view.timeline.first_rows(stretch), old_view.timeline.first_rows(old_stretch))
@@ -247,18 +255,16 @@ pub fn Index.new_since(self, place: Place, period: Period, earlier: Period) -> C
   @news(view, stretch, baseline)
 }
 
-inline fn Index.baseline(self, view: PeriodView, stretch: Stretch) -> Baseline {
-  proved require view.timeline.has(stretch)
-
-  census = view.timeline.census(stretch)
-  Baseline {
-    listed: take census.species,
-    probes: census.probes,
-    shows_sensitive: view.shows_sensitive,
-    is_sensitive: @is_sensitive,
-  }
+inline fn Index.baseline(
+  self,
+  take listed: SpeciesSet,
+  probes: Int,
+  shows_sensitive: Bool,
+) -> Baseline {
+  Baseline { listed, probes, shows_sensitive, is_sensitive: @is_sensitive }
 }
 
+// The entries of a stretch's checklist whose species are new.
 inline fn Index.news(self, view: PeriodView, stretch: Stretch, baseline: Baseline) -> Checklist {
   proved require view.timeline.has(stretch)
 

@@ -98,11 +98,20 @@ pub fn Almanac.checklist(self, place: Place, season: Season) -> SeasonList fails
 
   claim if succeeds { searches_within(rounds_in(season), result.probes) }
 
+  finds = @season_rows(place, season).finds
+  SeasonList { entries: finds.rows.map(row => @index.season_entry(row)), probes: finds.probes }
+}
+
+// The rows of a season's list, and whether the place shows its sensitive species then.
+data SeasonRows { finds: Finds, shows_sensitive: Bool }
+
+inline fn Almanac.season_rows(self, place: Place, season: Season) -> SeasonRows
+    fails UnknownRegion {
   cycle = Cycle.of(season)
   view = @index.places.find_season(@folds, place, cycle, proof_only(season))
-  found = view.history.earliest(cycle)
-  proof @index.lists_season(found.rows, view.history.rows(), place, season, cycle)
-  SeasonList { entries: found.rows.map(row => @index.season_entry(row)), probes: found.probes }
+  finds = view.history.earliest(cycle)
+  proof @index.lists_season(finds.rows, view.history.rows(), place, season, cycle)
+  SeasonRows { finds, shows_sensitive: view.shows_sensitive }
 }
 
 // How many species are on a season's list.
@@ -184,20 +193,14 @@ pub fn Almanac.new_in_season(self, place: Place, season: Season, without: When) 
       and result.entries == @given().season_news_of(now.entries, place, season, without)
   }
 
-  cycle = Cycle.of(season)
-  view = @index.places.find_season(@folds, place, cycle, proof_only(season))
-  found = view.history.earliest(cycle)
+  finds = @season_rows(place, season).finds
   baseline = @baseline(place, without)
-  rows = found.rows.filter(row => baseline.is_new(row.species))
-  prove rows == baseline.new_among(found.rows)
-  proof {
-    @index.lists_season(found.rows, view.history.rows(), place, season, cycle)
-    @index.lists_season_news(found.rows, baseline, place, season, without)
-  }
-
+  rows = finds.rows.filter(row => baseline.is_new(row.species))
+  prove rows == baseline.new_among(finds.rows)
+  proof @index.lists_season_news(finds.rows, baseline, place, season, without)
   SeasonList {
     entries: rows.map(row => @index.season_entry(row)),
-    probes: found.probes + baseline.probes,
+    probes: finds.probes + baseline.probes,
   }
 }
 
@@ -245,43 +248,24 @@ fn Almanac.baseline(self, place: Place, when: When) -> Baseline fails UnknownReg
 
   match when {
     :period(period) => {
-      view = @index.places.find(place, period)
-      stretch = stretch_of(view, period)
-      baseline = @index.baseline(view, stretch)
-      proof {
-        @index.lists_period(view.span(), stretch.from, stretch.to, place, period)
-        @index.period_is_baseline(baseline, view.timeline.first_rows(stretch), place, period)
-      }
-
+      PeriodRows { listing, shows_sensitive } = @index.period_rows(place, period)
+      baseline = @index.baseline(species_of(listing.rows()), listing.probes, shows_sensitive)
+      proof @index.period_is_baseline(baseline, listing.listed(), place, period)
       baseline
     }
     :season(season) => {
-      cycle = Cycle.of(season)
-      view = @index.places.find_season(@folds, place, cycle, proof_only(season))
-      found = view.history.earliest(cycle)
-      baseline = Baseline {
-        listed: species_of(found.rows, @index.species.ids.size),
-        probes: found.probes,
-        shows_sensitive: view.shows_sensitive,
-        is_sensitive: @index.is_sensitive,
-      }
-
-      proof {
-        @index.lists_season(found.rows, view.history.rows(), place, season, cycle)
-        @index.season_is_baseline(baseline, found.rows, place, season)
-      }
-
+      SeasonRows { finds, shows_sensitive } = @season_rows(place, season)
+      baseline = @index.baseline(species_of(finds.rows), finds.probes, shows_sensitive)
+      proof @index.season_is_baseline(baseline, finds.rows, place, season)
       baseline
     }
   }
 }
 
-fn species_of(rows: [Row], species_count: Size) -> SpeciesSet {
+fn species_of(rows: [Row]) -> SpeciesSet {
   claim are_species_of(result, rows)
 
-  var seen = SpeciesSet.new(species_count)
-  for row in rows { seen.add(row.species) }
-  seen
+  SpeciesSet.of(rows.map(row => row.species))
 }
 
 // Rule 2: without ordinary birds at two sites, a season's list is as if no sensitive species had

@@ -151,6 +151,13 @@ pub fn SpeciesSet.new(species_count: Size) -> SpeciesSet {
   :few(Bytes { marks: List.filled(species_count, 0) })
 }
 
+// A set of just these. Unlike `new`, it takes no time for the species that it doesn't have.
+pub fn SpeciesSet.of(numbers: [u32]) -> SpeciesSet {
+  claim every species: u32 { result.holds(species) == numbers.has(species) }
+
+  :many(Hashed { marks: Set.of(numbers) })
+}
+
 pub inline fn SpeciesSet.has(self, species: u32) -> Bool {
   claim result == @holds(species)
 

@@ -69,8 +69,7 @@ proof fn Index.season_is_baseline(
 ) {
   spec entries = found.map(row => @season_entry_for(row))
 
-  require @given().is_season_list(entries, place, season), are_species_of(baseline.listed, found)
-  require every row in found { row.species < @species.ids.size }
+  require @are_season_rows(found, place, season), are_species_of(baseline.listed, found)
   require baseline.is_sensitive == @is_sensitive
   require baseline.shows_sensitive == @given().shows_sensitive_in(place, season)
 
@@ -130,8 +129,7 @@ proof fn Index.lists_season_news(
   spec entries = found.map(row => @season_entry_for(row))
   spec news = baseline.new_among(found).map(row => @season_entry_for(row))
 
-  require @given().is_season_list(entries, place, season), @is_baseline(baseline, place, then)
-  require every row in found { row.species < @species.ids.size }
+  require @are_season_rows(found, place, season), @is_baseline(baseline, place, then)
 
   claim news == @given().season_news_of(entries, place, season, then)
   claim @given().are_season_news(news, place, season, then)

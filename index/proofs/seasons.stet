@@ -143,6 +143,14 @@ proof fn Index.found_in_order(
   prove found[..b][a] == found[a]
 }
 
+// The entries for some rows are a season's list.
+spec fn Index.are_season_rows(self, found: [Row], place: Place, season: Season) -> Bool {
+  opaque
+
+  @given().is_season_list(found.map(row => @season_entry_for(row)), place, season)
+    and every row in found { row.species < @species.ids.size }
+}
+
 proof fn Index.lists_season(
   self,
   found: [Row],
@@ -157,7 +165,7 @@ proof fn Index.lists_season(
 
   claim @given().is_season_list(entries, place, season)
   claim @given().is_discreet_in(entries, place, season)
-  claim every row in found { row.species < @species.ids.size }
+  claim @are_season_rows(found, place, season)
 
   prove every at, entry in entries {
     @given().is_entry_in(entry, place, season) and found[at].species < @species.ids.size
