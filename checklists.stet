@@ -351,6 +351,6 @@ simd fn Index.entries(self, rows: [Row]) -> List<Entry> {
   rows.map(row => Entry {
     species: SpeciesId(@species.ids[row.species]),
     first_date: date_of(row.day),
-    sighting: if @is_sensitive[row.species] { none } else { SightingId(row.sighting) },
+    sighting: if @is_sensitive[row.species] { none } else { SightingId(row.origin) },
   })
 }

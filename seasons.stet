@@ -166,7 +166,7 @@ fn arrival_of(row: Row, cycle: Cycle) -> Arrival {
   Arrival {
     season_year: cycle.year_of(row.day),
     first_date: date_of(row.day),
-    sighting: SightingId(row.sighting),
+    sighting: SightingId(row.origin),
   }
 }
 
@@ -430,6 +430,6 @@ fn Index.season_entry(self, row: Row) -> SeasonEntry {
     species: SpeciesId(@species.ids[row.species]),
     first_day: MonthDay { month: date.month, day: date.day },
     year: if is_sensitive { none } else { date.year },
-    sighting: if is_sensitive { none } else { SightingId(row.sighting) },
+    sighting: if is_sensitive { none } else { SightingId(row.origin) },
   }
 }

@@ -76,12 +76,12 @@ pub spec fn keys_rise<F: Format>(format: F, records: [F.Record]) -> Bool {
   }
 }
 
-// Some record has this one's key, and a sighting that's no higher.
+// Some record has this one's key, and an origin that's no higher.
 pub spec fn is_beaten<F: Format>(format: F, record: F.Record, kept: [F.Record]) -> Bool {
   any other in kept { beats(format, other, record) }
 }
 
-// For each key that the source has, the record with the lowest sighting is kept, in order of key.
+// For each key that the source has, the record with the lowest origin is kept, in order of key.
 pub spec fn is_best_of<F: Format>(format: F, kept: [F.Record], source: [F.Record]) -> Bool {
   opaque
 

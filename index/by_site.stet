@@ -127,14 +127,14 @@ fn extent_of(tallies: [Tally], species_count: Size) -> Extent {
   claim every tally in tallies {
     result.first_day <= tally.first_day
       and tally.last_day <= result.last_day
-      and tally.largest_sighting <= result.largest_sighting
+      and tally.largest_sighting <= result.largest_origin
   }
 
   Extent {
     first_day: tallies.map(tally => tally.first_day).min() else 0,
     last_day: tallies.map(tally => tally.last_day).max() else 0,
     species_count,
-    largest_sighting: tallies.map(tally => tally.largest_sighting).max() else 0,
+    largest_origin: tallies.map(tally => tally.largest_sighting).max() else 0,
   }
 }
 
@@ -204,7 +204,7 @@ simd fn deal<F: Format>(format: F, tally: Tally, survey: Survey) -> Dealt<F.Reco
     proof buckets.place_one(done)
     edit at = next[counted(survey.sites, u32(sighting.site))]
     species = counted(survey.species, u32(sighting.species))
-    row = Row { day: day_of(sighting.date), species, sighting: Int(sighting.id) }
+    row = Row { day: day_of(sighting.date), species, origin: Int(sighting.id) }
     prove row == reports.row_of(sighting)
     records[at] = format.record(row)
     at += 1

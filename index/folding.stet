@@ -1,7 +1,7 @@
 // Folds a timeline's years onto one, so that a search of it finds each species' first day of the
 // year, however many years there were.
 //
-// A place keeps one folded row for each species on each day of the year. Its `sighting` is the
+// A place keeps one folded row for each species on each day of the year. Its `origin` is the
 // position of a row in the *dated* timeline that it was folded from. Those are in order of date, so
 // the lowest, which is the one that sorting keeps, has the earliest year.
 import ../succinct/packed { Number }
@@ -17,7 +17,7 @@ import ./timeline { Timeline }
 pub spec fn folded_row(dated: [Row], at: Int) -> Row {
   require 0 <= at < dated.size
 
-  Row { day: fold(dated[at].day), species: dated[at].species, sighting: Number.of(at) else 0 }
+  Row { day: fold(dated[at].day), species: dated[at].species, origin: Number.of(at) else 0 }
 }
 
 // Some rows are in order, and lead to a span's first row of each species on each day of the year.
@@ -27,7 +27,7 @@ pub spec fn is_fold(rows: [Row], dated: Span) -> Bool {
   is_in_order(rows, 0, rows.size)
     and 0 <= dated.from <= dated.to <= dated.rows.size
     and (every row in rows {
-      dated.from <= row.sighting < dated.to and row == folded_row(dated.rows, row.sighting)
+      dated.from <= row.origin < dated.to and row == folded_row(dated.rows, row.origin)
     })
     and every at in dated.from..dated.to {
       any row in rows { covers(row, folded_row(dated.rows, at)) }
@@ -48,7 +48,7 @@ pub fn folded(dated: Timeline, species_count: Size) -> Timeline {
     first_day: 0,
     last_day: year_size - 1,
     species_count,
-    largest_sighting: dated.size(),
+    largest_origin: dated.size(),
   }
 
   match Narrow.of(extent) {
@@ -57,10 +57,19 @@ pub fn folded(dated: Timeline, species_count: Size) -> Timeline {
   }
 }
 
+// The dated row that a folded one was made from.
+pub inline fn unfolded(row: Row, dated: Timeline, place: Int) -> Row {
+  proved require 0 <= place < dated.place_count()
+    and dated.span(place).from <= row.origin < dated.span(place).to
+  claim row.origin < dated.rows.size and result == dated.rows[row.origin]
+
+  dated.row(place, position: row.origin)
+}
+
 // A format can hold any folded row of a timeline.
 spec fn has_room<F: Format>(format: F, dated: Timeline, species_count: Size) -> Bool {
   every row: Row {
-    if row.day < year_size and row.species < species_count and row.sighting <= dated.rows.size {
+    if row.day < year_size and row.species < species_count and row.origin <= dated.rows.size {
       format.fits(row)
     }
   }
@@ -143,11 +152,11 @@ inline fn folded_at(dated: Timeline, place: Int, at: Int, species_count: Size) -
   proved require 0 <= place < dated.place_count()
     and dated.span(place).from <= at < dated.span(place).to
   claim 0 <= at < dated.rows.size and result == folded_row(dated.rows, at)
-  claim result.day < year_size and result.species < species_count and result.sighting == at
+  claim result.day < year_size and result.species < species_count and result.origin == at
 
   row = dated.row(place, at)
   if row.species >= species_count { panic("a species' number is below the count") }
-  Row { day: fold(row.day), species: row.species, sighting: at }
+  Row { day: fold(row.day), species: row.species, origin: at }
 }
 
 proof fn best_are_fold<F: Format>(format: F, kept: [F.Record], records: [F.Record], dated: Span) {

@@ -9,10 +9,10 @@ fn rows_of(timeline: Timeline, place: Int) -> List<Row> {
 test "a species keeps one row for each day of the year, which leads to its earliest year" {
   dated = dated_of([[sighted(1, 9, 2)], [], [sighted(3, 9, 2), sighted(4, 9, 2), sighted(5, 1, 2)]])
   timeline = folded(dated, 8)
-  expect rows_of(timeline, 0) == [Row { day: 9, species: 2, sighting: 0 }]
+  expect rows_of(timeline, 0) == [Row { day: 9, species: 2, origin: 0 }]
   expect rows_of(timeline, 1) == []
   expect rows_of(timeline, 2)
-    == [Row { day: 1, species: 2, sighting: 3 }, Row { day: 9, species: 2, sighting: 1 }]
+    == [Row { day: 1, species: 2, origin: 3 }, Row { day: 9, species: 2, origin: 1 }]
 }
 
 // Only a timeline of billions of rows would need the wide format.
@@ -23,12 +23,12 @@ test "both formats keep the first dated row of each day of the year and species"
     sighted(rng.below(20), rng.below(days), u32(rng.below(8)))
   })))
 
-  extent = Extent { first_day: 0, last_day: year_size - 1, species_count: 8, largest_sighting: 600 }
+  extent = Extent { first_day: 0, last_day: year_size - 1, species_count: 8, largest_origin: 600 }
   both = [folded(dated, 8), folded_as(Wide { order: Keys.new(extent) }, dated, extent)]
   for place in 0..3 {
     var expected = rows_of(dated, place)
     for at, edit row in expected {
-      row = Row { ..row, day: row.day % year_size, sighting: dated.run(place).from + at }
+      row = Row { ..row, day: row.day % year_size, origin: dated.run(place).from + at }
     }
 
     expected.sort_by(row => (row.day, row.species))

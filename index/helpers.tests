@@ -4,11 +4,11 @@ import ./rows { Extent, Keys, Row, Wide }
 import ./timeline { Timeline }
 
 pub fn sighted(year: Int, day: Int, species: u32) -> Row {
-  Row { day: Day(year * year_size + day), species, sighting: 7 }
+  Row { day: Day(year * year_size + day), species, origin: 7 }
 }
 
 pub fn dated_of(places: [List<Row>]) -> Timeline {
-  extent = Extent { first_day: 0, last_day: 20 * year_size, species_count: 8, largest_sighting: 7 }
+  extent = Extent { first_day: 0, last_day: 20 * year_size, species_count: 8, largest_origin: 7 }
   format = Wide { order: Keys.new(extent) }
   var all = List<Row>(), bounds: List<Int> = [0]
   for place in places {

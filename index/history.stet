@@ -3,7 +3,7 @@
 import ../succinct/range_min { moves }
 import ./days { Day }
 import ./firsts { Span, first_rows, is_period }
-import ./folding { folded_row, is_fold, is_fold_of }
+import ./folding { folded_row, is_fold, is_fold_of, unfolded }
 import ./rows { Row, is_in_order }
 import ./search
 import ./timeline { Stretch, Timeline }
@@ -222,10 +222,7 @@ fn History.firsts(self, piece: Piece) -> Finds {
   }
 
   proof unfolds_firsts(listing.listed(), @folded.rows_of(@place), @dated.span(@place), window)
-  Finds {
-    rows: listing.rows().map(row => @dated.row(@place, row.sighting)),
-    probes: listing.probes,
-  }
+  Finds { rows: listing.rows().map(row => unfolded(row, @dated, @place)), probes: listing.probes }
 }
 
 fn keep_earliest(edit best: Map<u32, Row>, rows: [Row], cycle: Cycle) {

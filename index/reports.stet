@@ -19,7 +19,7 @@ pub spec fn Reports.row_of(self, sighting: Sighting) -> Row {
   Row {
     day: day_for(sighting.date),
     species: u32.of(@species.number(u32(sighting.species))) else 0,
-    sighting: Int(sighting.id),
+    origin: Int(sighting.id),
   }
 }
 
@@ -35,9 +35,9 @@ pub spec fn Reports.are_numbered(self) -> Bool {
     }
 }
 
-// One row has the day and species of another, and a sighting that's no higher.
+// One row has the day and species of another, and an origin that's no higher.
 pub spec fn covers(row: Row, other: Row) -> Bool {
-  row.day == other.day and row.species == other.species and row.sighting <= other.sighting
+  row.day == other.day and row.species == other.species and row.origin <= other.origin
 }
 
 // The rows have the lowest sighting of each species on each day at some sites, in order. Any

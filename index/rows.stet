@@ -5,8 +5,9 @@ import ./days { Day }
 
 part proofs/rows
 
-// Species are numbered from 0, in the order of their ids.
-pub data Row { day: Day, species: u32, sighting: Number }
+// Species are numbered from 0, in the order of their ids. `origin` leads to what the row was made
+// from. That's a sighting's id, or for a folded row the position of a dated one (folding.stet).
+pub data Row { day: Day, species: u32, origin: Number }
 
 // A place's rows are in order of day and then of species, with no two alike in both.
 pub spec fn Row.is_before(self, other: Row) -> Bool {
@@ -20,12 +21,12 @@ pub spec fn is_in_order(rows: [Row], from: Int, to: Int) -> Bool {
 }
 
 // What all the rows are within.
-pub data Extent { first_day: Day, last_day: Day, species_count: Size, largest_sighting: Number }
+pub data Extent { first_day: Day, last_day: Day, species_count: Size, largest_origin: Number }
 
 pub spec fn Extent.holds(self, row: Row) -> Bool {
   @first_day <= row.day <= @last_day
     and row.species < @species_count
-    and row.sighting <= @largest_sighting
+    and row.origin <= @largest_origin
 }
 
 // A record's key puts it in order of day and then of species. If it were by site or by sighting,
@@ -99,7 +100,7 @@ pub trait Format: Plain {
   key(self, record: Self.Record) -> u64
     claim result == @rank(record)
 
-  // The second of two records, unless the first has the same key and a lower sighting.
+  // The second of two records, unless the first has the same key and a lower origin.
   winner(self, first: Self.Record, second: Self.Record) -> Self.Record
     claim if is_valid(self, first) and is_valid(self, second) {
       result == if beats(self, first, second) { first } else { second }
@@ -114,10 +115,10 @@ pub spec fn is_valid<F: Format>(format: F, record: F.Record) -> Bool {
   format.ordering().fits(row) and format.rank(record) == format.ordering().rank(row)
 }
 
-// One record has the same key as another, and a sighting that's no higher.
+// One record has the same key as another, and an origin that's no higher.
 pub spec fn beats<F: Format>(format: F, first: F.Record, second: F.Record) -> Bool {
   format.rank(first) == format.rank(second)
-    and format.meaning(first).sighting <= format.meaning(second).sighting
+    and format.meaning(first).origin <= format.meaning(second).origin
 }
 
 pub proof fn keys_keep_order<F: Format>(format: F, a: F.Record, b: F.Record) {
@@ -135,8 +136,8 @@ pub spec fn rows_in<F: Format>(format: F, records: [F.Record]) -> List<Row> {
   records.map(record => format.meaning(record))
 }
 
-// A word with the key above the sighting.
-pub type Narrow { order: Keys, sighting_bits: Int where 0 <= it <= 63 }
+// A word with the key above the origin.
+pub type Narrow { order: Keys, origin_bits: Int where 0 <= it <= 63 }
 
 // Returns none if some row wouldn't fit.
 pub fn Narrow.of(extent: Extent) -> Narrow? {
@@ -147,9 +148,9 @@ pub fn Narrow.of(extent: Extent) -> Narrow? {
   }
 
   order = Keys.new(extent)
-  sighting_bits = u64(extent.largest_sighting).bit_width()
+  origin_bits = u64(extent.largest_origin).bit_width()
 
-  if order.bits + sighting_bits <= 64 { Narrow { order, sighting_bits } } else { none }
+  if order.bits + origin_bits <= 64 { Narrow { order, origin_bits } } else { none }
 }
 
 pub Narrow is Format {
@@ -157,44 +158,42 @@ pub Narrow is Format {
 
   spec fn meaning(self, record: u64) -> Row {
     opaque
-    key = record >> @sighting_bits
+    key = record >> @origin_bits
     Row {
       day: Day.of(@order.first_day + (key >> @order.species_bits)) else 0,
       species: u32.wrap(key & ((u64(1) << @order.species_bits) - 1)),
-      sighting: Number.of(record & ((u64(1) << @sighting_bits) - 1)) else 0,
+      origin: Number.of(record & ((u64(1) << @origin_bits) - 1)) else 0,
     }
   }
 
-  spec fn rank(self, record: u64) -> u64 { record >> @sighting_bits }
+  spec fn rank(self, record: u64) -> u64 { record >> @origin_bits }
   spec fn ordering(self) -> Keys { @order }
 
   spec fn fits(self, row: Row) -> Bool {
-    @order.fits(row)
-      and u64(row.sighting) >> @sighting_bits == 0
-      and @order.bits + @sighting_bits <= 64
+    @order.fits(row) and u64(row.origin) >> @origin_bits == 0 and @order.bits + @origin_bits <= 64
   }
 
   inline fn keys(self) -> Keys { @order }
   inline fn blank(self) -> u64 { 0 }
-  inline fn key(self, record: u64) -> u64 { record >> @sighting_bits }
+  inline fn key(self, record: u64) -> u64 { record >> @origin_bits }
 
   inline fn record(self, row: Row) -> u64 {
     proof if @fits(row) { narrow_reads_back(self, row) }
-    (@order.of(row) << @sighting_bits) | u64(row.sighting)
+    (@order.of(row) << @origin_bits) | u64(row.origin)
   }
 
   inline fn row(self, record: u64) -> Row {
-    key = record >> @sighting_bits
+    key = record >> @origin_bits
     Row {
       day: Day(u64(@order.first_day) + (key >> @order.species_bits)),
       species: u32(key & ((u64(1) << @order.species_bits) - 1)),
-      sighting: Int(record & ((u64(1) << @sighting_bits) - 1)),
+      origin: Int(record & ((u64(1) << @origin_bits) - 1)),
     }
   }
 
   inline fn winner(self, first: u64, second: u64) -> u64 {
     proof lower_word_wins(self, first, second)
-    is_same = (first ^ second) >> @sighting_bits == 0
+    is_same = (first ^ second) >> @origin_bits == 0
     min(second, first | (u64(is_same) -% 1))
   }
 }
@@ -211,7 +210,7 @@ pub Wide is Format {
   spec fn fits(self, row: Row) -> Bool { @order.fits(row) }
 
   inline fn keys(self) -> Keys { @order }
-  inline fn blank(self) -> Row { Row { day: 0, species: 0, sighting: 0 } }
+  inline fn blank(self) -> Row { Row { day: 0, species: 0, origin: 0 } }
   inline fn key(self, record: Row) -> u64 { @order.of(record) }
   inline fn record(self, row: Row) -> Row { row }
   inline fn row(self, record: Row) -> Row { record }
@@ -222,9 +221,6 @@ pub Wide is Format {
     }
 
     is_same = (first.day == second.day) & (first.species == second.species)
-    Row {
-      ..second,
-      sighting: min(second.sighting, if is_same { first.sighting } else { second.sighting }),
-    }
+    Row { ..second, origin: min(second.origin, if is_same { first.origin } else { second.origin }) }
   }
 }

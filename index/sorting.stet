@@ -1,5 +1,5 @@
 // Puts a place's records in order of key. Of those with the same key it keeps the one with the
-// lowest sighting, since no stretch of whole days could have another as its earliest.
+// lowest origin, since no stretch of whole days could have another as its earliest.
 import masks { bitmask_x64 }
 import parallel
 import ../succinct/bits { lowest_bit, sets_one }

@@ -3,7 +3,7 @@ import ./days { Day }
 import ./rows { Extent, Keys, Narrow, Row, Wide }
 
 fn plainly_sorted(rows: [Row]) -> List<Row> {
-  var sorted = rows.sorted_by(row => (row.day, row.species, row.sighting))
+  var sorted = rows.sorted_by(row => (row.day, row.species, row.origin))
   sorted.dedup_by(row => (row.day, row.species))
   sorted
 }
@@ -14,7 +14,7 @@ fn some_rows(extent: Extent, size: Size) -> List<Row> {
   List.filled_by(size, _ => Row {
     day: Day(within(edit rng, extent.first_day, extent.last_day)),
     species: u32(within(edit rng, 0, extent.species_count - 1)),
-    sighting: within(edit rng, 0, extent.largest_sighting),
+    origin: within(edit rng, 0, extent.largest_origin),
   })
 }
 
@@ -22,8 +22,8 @@ fn within(edit rng: random.Rng, low: Int, high: Int) -> Int {
   [low, high, rng.between(low, high), rng.between(low, high)][rng.below(4)]
 }
 
-fn extent_of(days: Day, species_count: Size, largest_sighting: Int) -> Extent {
-  Extent { first_day: 7, last_day: 7 + days - 1, species_count, largest_sighting }
+fn extent_of(days: Day, species_count: Size, largest_origin: Int) -> Extent {
+  Extent { first_day: 7, last_day: 7 + days - 1, species_count, largest_origin }
 }
 
 fn expect_sorted<F: Format>(format: F, rows: [Row]) {

@@ -38,15 +38,14 @@ type Section {
 pub type Timeline {
   sections: List<Section>,
   times: Rising,
-  sightings: Packed,
+  origins: Packed,
   species: Columns,
   shape: Shape,
   life_lists: LifeLists,
   species_count: Size,
   pub readonly rows: ProofOnly<List<Row>>,
 }
-  claim @sightings.numbers == @rows.map(row => row.sighting)
-    and @species.holds(@rows, @shape.forest)
+  claim @origins.numbers == @rows.map(row => row.origin) and @species.holds(@rows, @shape.forest)
   claim are_notes(@rows, @shape.forest.values)
   claim @times.size() == @rows.size and @times.never_falls()
   claim every section in @sections { section.is_timed(@rows, @times) }
@@ -82,7 +81,7 @@ pub fn Timeline.new<F: Format>(
   rows: ProofOnly<List<Row>> = proof_only(rows_in(format, records))
   var sections = sections_of(format, records, bounds)
   times = times_of(format, records, sections)
-  sightings = sightings_of(format, records, extent.largest_sighting)
+  origins = origins_of(format, records, extent.largest_origin)
 
   // The records are dropped before the notes are made, which take as much room.
   var columns = Columns.new(
@@ -91,14 +90,14 @@ pub fn Timeline.new<F: Format>(
     position => format.row(records[position]).species,
   )
   records = []
-  table = Table { times, sightings, species: columns }
+  table = Table { times, origins, species: columns }
   var life_lists = Builder.new()
   notes = notes_of(table, extent.species_count, edit sections, edit life_lists, rows)
   shape = columns.add_slots(notes, rows)
   Timeline {
     sections,
     times,
-    sightings,
+    origins,
     species: columns,
     shape,
     life_lists: life_lists.finish(),
@@ -184,17 +183,17 @@ inline fn place_of(position: Int, sections: [Section], guess: Int) -> Int {
   place
 }
 
-simd fn sightings_of<F: Format>(format: F, records: [F.Record], largest: Number) -> Packed {
-  claim result.numbers == rows_in(format, records).map(row => row.sighting)
+simd fn origins_of<F: Format>(format: F, records: [F.Record], largest: Number) -> Packed {
+  claim result.numbers == rows_in(format, records).map(row => row.origin)
 
-  Packed.new(records.size, largest, position => format.row(records[position]).sighting)
+  Packed.new(records.size, largest, position => format.row(records[position]).origin)
 }
 
 // The columns that a row is read from.
-data Table { times: read Rising, sightings: read Packed, species: read Columns }
+data Table { times: read Rising, origins: read Packed, species: read Columns }
 
 inline fn Timeline.table(self) -> Table {
-  Table { times: @times, sightings: @sightings, species: @species }
+  Table { times: @times, origins: @origins, species: @species }
 }
 
 simd fn Table.rows_at(
@@ -210,7 +209,7 @@ simd fn Table.rows_at(
   positions.map(position => Row {
     day: Day(@times.get(position) - section.offset),
     species: @species.at(position),
-    sighting: @sightings.get(position),
+    origin: @origins.get(position),
   })
 }
 
@@ -245,7 +244,7 @@ pub inline fn Timeline.row(self, place: Int, position: Int) -> Row {
   Row {
     day: Day(@times.get(position) - @sections[place].offset),
     species: @species.at(position),
-    sighting: @sightings.get(position),
+    origin: @origins.get(position),
   }
 }
 
@@ -467,13 +466,13 @@ fn Timeline.search(self, stretch: Stretch) -> Appearances {
   claim if succeeds { search.works_within(@probes_for(stretch)) }
 
   if @is_one_day(stretch) { return search.all_of(stretch.run(), @rows) }
-  for at in stretch.from..min(stretch.to, stretch.from + 64) by 16 { @sightings.prefetch(at) }
+  for at in stretch.from..min(stretch.to, stretch.from + 64) by 16 { @origins.prefetch(at) }
   by_position: [u16] = if @species is :few(orders) { orders.by_position } else { [] }
   var seen = SpeciesSet.new(@species_count)
   search.first_appearances(@shape, @species, stretch.run(), @rows, edit seen, position => {
     @times.prefetch(position)
     by_position.prefetch(position)
-    @sightings.prefetch(position)
+    @origins.prefetch(position)
   })
 }
 
@@ -555,5 +554,5 @@ pub fn Timeline.size(self) -> Size { @shape.size }
 pub fn Timeline.shape_bits(self) -> Int { @shape.bits() }
 
 pub fn Timeline.table_bits(self) -> Int {
-  @times.bits() + @species.bits() + @sightings.bits() + @life_lists.bits()
+  @times.bits() + @species.bits() + @origins.bits() + @life_lists.bits()
 }

@@ -2,12 +2,12 @@ import random
 import ./rows { Extent, Keys, Wide }
 import ./sorting
 
-fn sighted(day: Day, species: u32, sighting: Number) -> Row { Row { day, species, sighting } }
+fn sighted(day: Day, species: u32, origin: Number) -> Row { Row { day, species, origin: origin } }
 
 fn timeline_of(places: [List<Row>], species_count: Size = 8) -> Timeline {
   require places.all(place => place.all(row => row.day <= 2000 and row.species < species_count))
 
-  extent = Extent { first_day: 0, last_day: 2000, species_count, largest_sighting: 6000 }
+  extent = Extent { first_day: 0, last_day: 2000, species_count, largest_origin: 6000 }
   format = Wide { order: Keys.new(extent) }
   var all = List<Row>(), bounds: List<Int> = [0]
   for place in places {
@@ -37,7 +37,7 @@ test "each species comes once, with its first row in the stretch" {
   expect timeline.firsts(1, 0, 9) == [sighted(4, 1, 40)]
 }
 
-test "a species keeps one row for each day, which has its lowest sighting" {
+test "a species keeps one row for each day, which has its lowest origin" {
   timeline = timeline_of([[sighted(1, 3, 9), sighted(1, 2, 8), sighted(1, 3, 4), sighted(1, 3, 6)]])
   expect timeline.size() == 2
   expect timeline.firsts(0, 1, 1) == [sighted(1, 2, 8), sighted(1, 3, 4)]

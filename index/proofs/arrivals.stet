@@ -5,7 +5,7 @@ spec fn arrival_for(row: Row, cycle: Cycle) -> Arrival {
   Arrival {
     season_year: cycle.year_of(row.day),
     first_date: date_for(row.day),
-    sighting: SightingId(row.sighting),
+    sighting: SightingId(row.origin),
   }
 }
 

@@ -5,7 +5,7 @@ spec fn Index.entry_for(self, row: Row) -> Entry {
   Entry {
     species: SpeciesId(@species.ids.get(row.species) else 0),
     first_date: date_for(row.day),
-    sighting: if @is_sensitive.get(row.species) == false { SightingId(row.sighting) } else { none },
+    sighting: if @is_sensitive.get(row.species) == false { SightingId(row.origin) } else { none },
   }
 }
 

@@ -72,8 +72,8 @@ proof fn unfolds_firsts(found: [Row], folded: [Row], dated: Span, window: Window
 
   spec rows = dated.rows[dated.from..dated.to]
 
-  claim every row in found { dated.from <= row.sighting < dated.to }
-  claim are_firsts(found.map(row => dated.rows[row.sighting]), rows, window)
+  claim every row in found { dated.from <= row.origin < dated.to }
+  claim are_firsts(found.map(row => dated.rows[row.origin]), rows, window)
 }
 
 // Each species keeps the earliest of the row that it had and its new ones.

@@ -48,18 +48,18 @@ proof fn narrow_reads_back(format: Narrow, row: Row) {
   require format.fits(row)
 
   spec keys = format.order
-  spec record = (keys.rank(row) <<% format.sighting_bits) | u64(row.sighting)
+  spec record = (keys.rank(row) <<% format.origin_bits) | u64(row.origin)
 
   claim format.meaning(record) == row and is_valid(format, record)
 
-  comes_apart(keys.rank(row), u64(row.sighting), format.sighting_bits, keys.bits)
+  comes_apart(keys.rank(row), u64(row.origin), format.origin_bits, keys.bits)
   comes_apart(u64(row.day - keys.first_day), row.species, keys.species_bits, 22)
 }
 
 proof fn lower_word_wins(format: Narrow, first: u64, second: u64) {
-  spec is_same = (first ^ second) >> format.sighting_bits == 0
+  spec is_same = (first ^ second) >> format.origin_bits == 0
 
   claim beats(format, first, second) == (is_same and first <= second)
 
-  high_part_first(first, second, format.sighting_bits)
+  high_part_first(first, second, format.origin_bits)
 }

@@ -87,7 +87,7 @@ proof fn Index.finds_sighting(
   claim any row in found {
     row.species == own.species
       and history.is_no_later(cycle, row.day, own.day)
-      and (row.day != own.day or row.sighting <= own.sighting)
+      and (row.day != own.day or row.origin <= own.origin)
   }
 
   @season_row_is_true(sighting, season, cycle)

@@ -51,7 +51,7 @@ proof fn times_rise(times: Rising, sections: [Section], rows: [Row]) {
 }
 
 spec fn Table.holds(self, rows: [Row]) -> Bool {
-  @sightings.numbers == rows.map(row => row.sighting) and @species.has_positions(rows)
+  @origins.numbers == rows.map(row => row.origin) and @species.has_positions(rows)
 }
 
 // The first few rows have their notes, and `last_seen` has each species' last position among them.
