@@ -1,7 +1,7 @@
 // Folds a timeline's years onto one, so that a search of it finds each species' first day of the
 // year, however many years there were.
 //
-// A place keeps one folded row for each species on each day of the year. Its `origin` is the
+// A section keeps one folded row for each species on each day of the year. Its `origin` is the
 // position of a row in the *dated* timeline that it was folded from. Those are in order of date, so
 // the lowest, which is the one that sorting keeps, has the earliest year.
 import ../succinct/packed { Number }
@@ -35,12 +35,12 @@ pub spec fn is_fold(rows: [Row], dated: Span) -> Bool {
 }
 
 pub spec fn is_fold_of(timeline: Timeline, dated: Timeline) -> Bool {
-  timeline.place_count() == dated.place_count() and every place in 0..dated.place_count() {
-    is_fold(timeline.rows_of(place), dated.span(place))
+  timeline.section_count() == dated.section_count() and every section in 0..dated.section_count() {
+    is_fold(timeline.rows_of(section), dated.span(section))
   }
 }
 
-// The folded timeline has the same places, with the same numbers.
+// The folded timeline has the same sections, with the same numbers.
 pub fn folded(dated: Timeline, species_count: Size) -> Timeline {
   claim is_fold_of(result, dated)
 
@@ -58,12 +58,12 @@ pub fn folded(dated: Timeline, species_count: Size) -> Timeline {
 }
 
 // The dated row that a folded one was made from.
-pub inline fn unfolded(row: Row, dated: Timeline, place: Int) -> Row {
-  proved require 0 <= place < dated.place_count()
-    and dated.span(place).from <= row.origin < dated.span(place).to
+pub inline fn unfolded(row: Row, dated: Timeline, section: Int) -> Row {
+  proved require 0 <= section < dated.section_count()
+    and dated.span(section).from <= row.origin < dated.span(section).to
   claim row.origin < dated.rows.size and result == dated.rows[row.origin]
 
-  dated.row(place, position: row.origin)
+  dated.row(section, position: row.origin)
 }
 
 // A format can hold any folded row of a timeline.
@@ -80,46 +80,46 @@ fn folded_as<F: Format>(format: F, dated: Timeline, extent: Extent) -> Timeline 
   claim is_fold_of(result, dated)
 
   var all = List<F.Record>(), bounds: List<Int> = [0]
-  for place in 0..dated.places() {
-    invariant bounds.size == place + 1 and bounds[0] == 0 and bounds[place] == all.size
-    invariant every done in 0..place {
+  for section in 0..dated.sections() {
+    invariant bounds.size == section + 1 and bounds[0] == 0 and bounds[section] == all.size
+    invariant every done in 0..section {
       0 <= bounds[done] <= bounds[done + 1] <= all.size
         and is_fold(rows_in(format, all)[bounds[done]..bounds[done + 1]], dated.span(done))
     }
 
     spec before = rows_in(format, all)
-    records = folded_place(format, dated, place, extent.species_count)
+    records = folded_section(format, dated, section, extent.species_count)
     all.extend(records)
     prove rows_in(format, all)[before.size..] == rows_in(format, records)
-    prove every done in 0..place {
+    prove every done in 0..section {
       rows_in(format, all)[bounds[done]..bounds[done + 1]] == before[bounds[done]..bounds[done + 1]]
     }
 
     bounds.push(all.size)
   }
 
-  prove every place in 0..dated.place_count() {
-    is_in_order(rows_in(format, all), bounds[place], bounds[place + 1])
+  prove every section in 0..dated.section_count() {
+    is_in_order(rows_in(format, all), bounds[section], bounds[section + 1])
   }
 
   Timeline.new(format, all, bounds, extent)
 }
 
-fn folded_place<F: Format>(
+fn folded_section<F: Format>(
   format: F,
   dated: Timeline,
-  place: Int,
+  section: Int,
   species_count: Size,
 ) -> List<F.Record> {
-  proved require has_room(format, dated, species_count) and 0 <= place < dated.place_count()
-  claim is_fold(rows_in(format, result), dated.span(place))
+  proved require has_room(format, dated, species_count) and 0 <= section < dated.section_count()
+  claim is_fold(rows_in(format, result), dated.span(section))
 
-  records = records_of(format, dated, place, species_count)
+  records = records_of(format, dated, section, species_count)
   proof best.one_piece(records)
   proof reports.valid_keys_are_short(format, records)
   var kept = List.filled(records.size, format.blank())
   kept.truncate(sorting.sort_into(format, [records[..]], format.keys().bits, edit kept))
-  proof best_are_fold(format, kept, records, dated.span(place))
+  proof best_are_fold(format, kept, records, dated.span(section))
   kept
 }
 
@@ -136,25 +136,25 @@ spec fn are_records<F: Format>(format: F, records: [F.Record], dated: Span) -> B
 simd fn records_of<F: Format>(
   format: F,
   dated: Timeline,
-  place: Int,
+  section: Int,
   species_count: Size,
 ) -> List<F.Record> {
-  proved require has_room(format, dated, species_count) and 0 <= place < dated.place_count()
-  claim are_records(format, result, dated.span(place))
+  proved require has_room(format, dated, species_count) and 0 <= section < dated.section_count()
+  claim are_records(format, result, dated.span(section))
 
-  run = dated.run(place)
+  run = dated.run(section)
   List.filled_by(run.to - run.from, at => {
-    format.record(folded_at(dated, place, run.from + at, species_count))
+    format.record(folded_at(dated, section, run.from + at, species_count))
   })
 }
 
-inline fn folded_at(dated: Timeline, place: Int, at: Int, species_count: Size) -> Row {
-  proved require 0 <= place < dated.place_count()
-    and dated.span(place).from <= at < dated.span(place).to
+inline fn folded_at(dated: Timeline, section: Int, at: Int, species_count: Size) -> Row {
+  proved require 0 <= section < dated.section_count()
+    and dated.span(section).from <= at < dated.span(section).to
   claim 0 <= at < dated.rows.size and result == folded_row(dated.rows, at)
   claim result.day < year_size and result.species < species_count and result.origin == at
 
-  row = dated.row(place, at)
+  row = dated.row(section, at)
   if row.species >= species_count { panic("a species' number is below the count") }
   Row { day: fold(row.day), species: row.species, origin: at }
 }

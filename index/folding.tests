@@ -1,9 +1,9 @@
 import random
 import ./helpers { dated_of, sighted }
 
-fn rows_of(timeline: Timeline, place: Int) -> List<Row> {
-  run = timeline.run(place)
-  List.filled_by(run.to - run.from, at => timeline.row(place, run.from + at))
+fn rows_of(timeline: Timeline, section: Int) -> List<Row> {
+  run = timeline.run(section)
+  List.filled_by(run.to - run.from, at => timeline.row(section, run.from + at))
 }
 
 test "a species keeps one row for each day of the year, which leads to its earliest year" {
@@ -25,14 +25,14 @@ test "both formats keep the first dated row of each day of the year and species"
 
   extent = Extent { first_day: 0, last_day: year_size - 1, species_count: 8, largest_origin: 600 }
   both = [folded(dated, 8), folded_as(Wide { order: Keys.new(extent) }, dated, extent)]
-  for place in 0..3 {
-    var expected = rows_of(dated, place)
+  for section in 0..3 {
+    var expected = rows_of(dated, section)
     for at, edit row in expected {
-      row = Row { ..row, day: row.day % year_size, origin: dated.run(place).from + at }
+      row = Row { ..row, day: row.day % year_size, origin: dated.run(section).from + at }
     }
 
     expected.sort_by(row => (row.day, row.species))
     expected.dedup_by(row => (row.day, row.species))
-    for timeline in both { expect rows_of(timeline, place) == expected }
+    for timeline in both { expect rows_of(timeline, section) == expected }
   }
 }

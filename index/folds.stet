@@ -241,7 +241,7 @@ fn Places.history(self, folds: Folds, number: Int) -> History {
   History {
     dated,
     folded: folds.timelines[address.timeline],
-    place: address.section,
+    section: address.section,
     ordinary_days: visited_days else dated.days(address.section),
   }
 }

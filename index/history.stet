@@ -15,15 +15,15 @@ part proofs/history
 pub data History {
   dated: read Timeline,
   folded: read Timeline,
-  place: Int,
+  section: Int,
   ordinary_days: (Day, Day),
 }
 
 pub spec fn History.is_valid(self) -> Bool {
-  0 <= @place < @dated.place_count() and is_fold_of(@folded, @dated)
+  0 <= @section < @dated.section_count() and is_fold_of(@folded, @dated)
 }
 
-pub spec fn History.rows(self) -> [Row] { @dated.rows_of(@place) }
+pub spec fn History.rows(self) -> [Row] { @dated.rows_of(@section) }
 
 // Some dated rows, each of a different species, and the probes that it took to find them.
 pub data Finds { rows: List<Row>, probes: Int }
@@ -39,7 +39,7 @@ inline fn History.piece(self, window: Window) -> Piece {
   proved require @is_valid()
   claim result.window == window and @has_piece(result)
 
-  Piece { window, stretch: @timeline(window).stretch(@place, window.first, window.last) }
+  Piece { window, stretch: @timeline(window).stretch(@section, window.first, window.last) }
 }
 
 // The pieces of a season in which the place may have rows.
@@ -47,7 +47,7 @@ fn History.pieces(self, cycle: Cycle) -> List<Piece> {
   proved require @is_valid()
   claim result.size <= cycle.most_windows() and @are_pieces(result, cycle, end: 10_000)
 
-  (first, last) = @dated.days(@place)
+  (first, last) = @dated.days(@section)
   if cycle.years is none {
     return cycle.windows(first, last).map(window => @piece(window))
   }
@@ -78,8 +78,8 @@ inline fn History.year_after(self, year: Int, piece: Piece, cycle: Cycle) -> Int
     }
   }
 
-  if piece.stretch.to == @dated.run(@place).to { return 10_000 }
-  max(year + 1, cycle.year_of(@dated.row(@place, piece.stretch.to).day))
+  if piece.stretch.to == @dated.run(@section).to { return 10_000 }
+  max(year + 1, cycle.year_of(@dated.row(@section, piece.stretch.to).day))
 }
 
 // Whether the place has any row in a window. This takes no probes.
@@ -88,11 +88,11 @@ pub fn History.has_rows(self, window: Window) -> Bool {
   claim result == any row in @rows() { window.has(row.day) }
 
   timeline = @timeline(window)
-  stretch = timeline.stretch(@place, window.first, window.last)
+  stretch = timeline.stretch(@section, window.first, window.last)
   proof {
-    period_has_rows(timeline.span(@place), stretch.from, stretch.to, window.first, window.last)
+    period_has_rows(timeline.span(@section), stretch.from, stretch.to, window.first, window.last)
     if window.is_folded {
-      fold_has_days(@folded.rows_of(@place), @dated.span(@place), window)
+      fold_has_days(@folded.rows_of(@section), @dated.span(@section), window)
     }
   }
 
@@ -214,15 +214,15 @@ fn History.firsts(self, piece: Piece) -> Finds {
   listing = timeline.listing(stretch)
   proof {
     firsts.two_probes_each(timeline.rows, stretch.from, stretch.to)
-    lists_firsts(timeline.span(@place), stretch.from, stretch.to, window.first, window.last)
+    lists_firsts(timeline.span(@section), stretch.from, stretch.to, window.first, window.last)
   }
 
   if not window.is_folded {
     return Finds { rows: listing.rows(), probes: listing.probes }
   }
 
-  proof unfolds_firsts(listing.listed(), @folded.rows_of(@place), @dated.span(@place), window)
-  Finds { rows: listing.rows().map(row => unfolded(row, @dated, @place)), probes: listing.probes }
+  proof unfolds_firsts(listing.listed(), @folded.rows_of(@section), @dated.span(@section), window)
+  Finds { rows: listing.rows().map(row => unfolded(row, @dated, @section)), probes: listing.probes }
 }
 
 fn keep_earliest(edit best: Map<u32, Row>, rows: [Row], cycle: Cycle) {

@@ -44,7 +44,7 @@ pub type Places {
   claim @addresses.size == @members.size and are_members(@members, @regions, @source)
   claim every number, address in @addresses {
     0 <= address.timeline < @timelines.size
-      and 0 <= address.section < @timelines[address.timeline].place_count()
+      and 0 <= address.section < @timelines[address.timeline].section_count()
       and @source.comes_to(@timelines[address.timeline].span(address.section), @members[number])
   }
   claim @rotas.size == 1 + @regions.size
@@ -231,7 +231,7 @@ fn timeline_of<F: Format>(
   proved require holds_reports(format, by_site, source.reports)
     and is_sensitive == source.is_sensitive
   proved require every sites in places { are_sites(sites, source.reports.sites) }
-  claim result.place_count() == places.size
+  claim result.section_count() == places.size
   claim every place, sites in places { source.comes_to(result.span(place), sites) }
 
   var all = List<F.Record>(), bounds: List<Int> = [0]
@@ -373,7 +373,7 @@ simd fn add_visits<F: Format>(
 pub data PeriodView { timeline: read Timeline, section: Int, shows_sensitive: Bool }
 
 pub spec fn PeriodView.span(self) -> Span {
-  require 0 <= @section < @timeline.place_count()
+  require 0 <= @section < @timeline.section_count()
 
   @timeline.span(@section)
 }
@@ -381,7 +381,7 @@ pub spec fn PeriodView.span(self) -> Span {
 pub inline fn Places.find(self, place: Place, period: Period) -> PeriodView fails UnknownRegion {
   claim fails != @source.given.knows(place)
   claim if succeeds {
-    0 <= result.section < result.timeline.place_count()
+    0 <= result.section < result.timeline.section_count()
       and @source.is_shown_by(result.span(), place, period)
       and result.shows_sensitive == @source.given.shows_sensitive(place, period)
   }

@@ -1,5 +1,5 @@
-// Holds each place's sightings in order of date, one place after another, and finds the first
-// appearance of each species in a stretch of them.
+// Holds the rows of some places, each in a numbered *section* and in order of date, and finds the
+// first appearance of each species in a stretch of them.
 //
 // While it's built, each row gets a note of where its species last appeared. A row is a first
 // appearance in a stretch exactly when its note points to before the stretch, so the smallest note
@@ -22,8 +22,8 @@ import ./species { Columns, SpeciesSet }
 
 part proofs/timeline
 
-// One place's rows. A row's day plus `offset` is its time.
-type Section {
+// Where a section's rows are, and what's known of them. A row's day plus `offset` is its time.
+type Header {
   from: Size,
   to: Size,
   offset: Int,
@@ -33,10 +33,10 @@ type Section {
   life_list: Part = Part.empty(),
 }
 
-// The rows are kept a column at a time. Each place's times start where the last one's ended, so
+// The rows are kept a column at a time. Each section's times start where the last one's ended, so
 // that the whole column rises.
 pub type Timeline {
-  sections: List<Section>,
+  headers: List<Header>,
   times: Rising,
   origins: Packed,
   species: Columns,
@@ -48,24 +48,24 @@ pub type Timeline {
   claim @origins.numbers == @rows.map(row => row.origin) and @species.holds(@rows, @shape.forest)
   claim are_notes(@rows, @shape.forest.values)
   claim @times.size() == @rows.size and @times.never_falls()
-  claim every section in @sections { section.is_timed(@rows, @times) }
-  claim every section in @sections { @life_lists.lists(section.life_list, section.span(@rows)) }
+  claim every header in @headers { header.is_timed(@rows, @times) }
+  claim every header in @headers { @life_lists.lists(header.life_list, header.span(@rows)) }
 
-pub spec fn Timeline.place_count(self) -> Int { @sections.size }
+pub spec fn Timeline.section_count(self) -> Int { @headers.size }
 
-// Where a place's rows are.
-pub spec fn Timeline.span(self, place: Int) -> Span {
-  require 0 <= place < @place_count()
+// Where a section's rows are.
+pub spec fn Timeline.span(self, section: Int) -> Span {
+  require 0 <= section < @section_count()
 
-  @sections[place].span(@rows)
+  @headers[section].span(@rows)
 }
 
-pub spec fn Timeline.rows_of(self, place: Int) -> [Row] {
-  if 0 <= place < @place_count() { @rows[@span(place).from..@span(place).to] } else { [] }
+pub spec fn Timeline.rows_of(self, section: Int) -> [Row] {
+  if 0 <= section < @section_count() { @rows[@span(section).from..@span(section).to] } else { [] }
 }
 
-// Indexes the rows of some places, which are numbered from 0. Each place's rows are in order, and
-// run from one of the bounds up to the next.
+// Indexes the rows of some sections, which are numbered from 0. Each section's rows are in order,
+// and run from one of the bounds up to the next.
 pub fn Timeline.new<F: Format>(
   format: F,
   take records: List<F.Record>,
@@ -73,14 +73,14 @@ pub fn Timeline.new<F: Format>(
   extent: Extent,
 ) -> Timeline {
   proved require are_bounds(bounds, rows_in(format, records))
-  claim result.rows == rows_in(format, records) and result.place_count() == bounds.size - 1
-  claim every place in 0..bounds.size - 1 {
-    result.span(place).from == bounds[place] and result.span(place).to == bounds[place + 1]
+  claim result.rows == rows_in(format, records) and result.section_count() == bounds.size - 1
+  claim every section in 0..bounds.size - 1 {
+    result.span(section).from == bounds[section] and result.span(section).to == bounds[section + 1]
   }
 
   rows: ProofOnly<List<Row>> = proof_only(rows_in(format, records))
-  var sections = sections_of(format, records, bounds)
-  times = times_of(format, records, sections)
+  var headers = headers_of(format, records, bounds)
+  times = times_of(format, records, headers)
   origins = origins_of(format, records, extent.largest_origin)
 
   // The records are dropped before the notes are made, which take as much room.
@@ -92,10 +92,10 @@ pub fn Timeline.new<F: Format>(
   records = []
   table = Table { times, origins, species: columns }
   var life_lists = Builder.new()
-  notes = notes_of(table, extent.species_count, edit sections, edit life_lists, rows)
+  notes = notes_of(table, extent.species_count, edit headers, edit life_lists, rows)
   shape = columns.add_slots(notes, rows)
   Timeline {
-    sections,
+    headers,
     times,
     origins,
     species: columns,
@@ -106,81 +106,83 @@ pub fn Timeline.new<F: Format>(
   }
 }
 
-// The bounds divide all the rows among some places, and each place's are in order.
+// The bounds divide all the rows among some sections, and each section's are in order.
 pub spec fn are_bounds(bounds: [Int], rows: [Row]) -> Bool {
   bounds.size >= 1
     and bounds[0] == 0
     and bounds[bounds.size - 1] == rows.size
-    and every place in 0..bounds.size - 1 { is_in_order(rows, bounds[place], bounds[place + 1]) }
+    and every section in 0..bounds.size - 1 {
+      is_in_order(rows, bounds[section], bounds[section + 1])
+    }
 }
 
-fn sections_of<F: Format>(format: F, records: [F.Record], bounds: [Int]) -> List<Section> {
+fn headers_of<F: Format>(format: F, records: [F.Record], bounds: [Int]) -> List<Header> {
   spec rows = rows_in(format, records)
 
   proved require are_bounds(bounds, rows)
   claim result.size == bounds.size - 1 and are_laid_out(result, rows, rows.size)
-  claim every place, section in result {
-    section.from == bounds[place] and section.to == bounds[place + 1]
+  claim every section, header in result {
+    header.from == bounds[section] and header.to == bounds[section + 1]
   }
 
-  claim every section in result { section.life_list.is_empty() }
+  claim every header in result { header.life_list.is_empty() }
 
-  var sections = List<Section>(), time = 0
-  sections.reserve_exact(bounds.size - 1)
-  for place in 0..bounds.size - 1 {
-    invariant sections.size == place and are_laid_out(sections, rows, bounds[place])
-    invariant every done, section in sections {
-      section.from == bounds[done]
-        and section.to == bounds[done + 1]
-        and section.offset + section.last_day <= time
-        and section.life_list.is_empty()
+  var headers = List<Header>(), time = 0
+  headers.reserve_exact(bounds.size - 1)
+  for section in 0..bounds.size - 1 {
+    invariant headers.size == section and are_laid_out(headers, rows, bounds[section])
+    invariant every done, header in headers {
+      header.from == bounds[done]
+        and header.to == bounds[done + 1]
+        and header.offset + header.last_day <= time
+        and header.life_list.is_empty()
     }
 
-    (from, to) = (bounds[place], bounds[place + 1])
+    (from, to) = (bounds[section], bounds[section + 1])
     first_day = if from < to { format.row(records[from]).day } else { 0 }
     last_day = if from < to { format.row(records[to - 1]).day } else { 0 }
-    sections.push(Section { from, to, offset: time - Int(first_day), first_day, last_day })
+    headers.push(Header { from, to, offset: time - Int(first_day), first_day, last_day })
     time += Int(last_day - first_day)
   }
 
-  sections
+  headers
 }
 
-simd fn times_of<F: Format>(format: F, records: [F.Record], sections: [Section]) -> Rising {
+simd fn times_of<F: Format>(format: F, records: [F.Record], headers: [Header]) -> Rising {
   spec rows = rows_in(format, records)
 
-  proved require are_laid_out(sections, rows, rows.size)
+  proved require are_laid_out(headers, rows, rows.size)
   claim result.size() == rows.size and result.never_falls()
-  claim every section in sections { section.is_timed(rows, result) }
+  claim every header in headers { header.is_timed(rows, result) }
 
-  // A row's place is at or soon after that of the first row in its eight.
-  var places = List<Int>()
-  places.reserve_exact(records.size.ceil_div(8))
-  for place, section in sections {
-    invariant 8 * places.size >= if place == 0 { 0 } else { sections[place - 1].to }
-    invariant every eight, guess in places {
-      0 <= guess < place and sections[guess].from <= 8 * eight
+  // A row's section is at or soon after that of the first row in its eight.
+  var guesses = List<Int>()
+  guesses.reserve_exact(records.size.ceil_div(8))
+  for section, header in headers {
+    invariant 8 * guesses.size >= if section == 0 { 0 } else { headers[section - 1].to }
+    invariant every eight, guess in guesses {
+      0 <= guess < section and headers[guess].from <= 8 * eight
     }
 
-    places.grow_to(section.to.ceil_div(8), place)
+    guesses.grow_to(header.to.ceil_div(8), section)
   }
 
   times = Rising.new(records.size, position => {
-    section = sections[place_of(position, sections, places[position / 8])]
-    Int(format.row(records[position]).day) + section.offset
+    header = headers[section_of(position, headers, guesses[position / 8])]
+    Int(format.row(records[position]).day) + header.offset
   })
 
-  proof times_rise(times, sections, rows)
+  proof times_rise(times, headers, rows)
   times
 }
 
-inline fn place_of(position: Int, sections: [Section], guess: Int) -> Int {
-  claim 0 <= result < sections.size and position < sections[result].to
-  claim result == guess or sections[result - 1].to <= position
+inline fn section_of(position: Int, headers: [Header], guess: Int) -> Int {
+  claim 0 <= result < headers.size and position < headers[result].to
+  claim result == guess or headers[result - 1].to <= position
 
-  var place = guess
-  while position >= sections[place].to { place += 1 }
-  place
+  var section = guess
+  while position >= headers[section].to { section += 1 }
+  section
 }
 
 simd fn origins_of<F: Format>(format: F, records: [F.Record], largest: Number) -> Packed {
@@ -199,102 +201,103 @@ inline fn Timeline.table(self) -> Table {
 simd fn Table.rows_at(
   self,
   positions: [Int],
-  section: Section,
+  header: Header,
   rows: ProofOnly<List<Row>>,
 ) -> List<Row> {
-  proved require @holds(rows) and section.is_timed(rows, @times)
-  proved require every position in positions { section.from <= position < section.to }
+  proved require @holds(rows) and header.is_timed(rows, @times)
+  proved require every position in positions { header.from <= position < header.to }
   claim result == positions.map(position => rows[position])
 
   positions.map(position => Row {
-    day: Day(@times.get(position) - section.offset),
+    day: Day(@times.get(position) - header.offset),
     species: @species.at(position),
     origin: @origins.get(position),
   })
 }
 
-// How many places there are, and where one's rows are.
-pub fn Timeline.places(self) -> Size {
-  claim result == @place_count()
+// How many sections there are, and where one's rows are.
+pub fn Timeline.sections(self) -> Size {
+  claim result == @section_count()
 
-  @sections.size
+  @headers.size
 }
 
-pub fn Timeline.run(self, place: Int) -> Run {
-  claim 0 <= place < @place_count()
-  claim result.from == @span(place).from and result.to == @span(place).to
+pub fn Timeline.run(self, section: Int) -> Run {
+  claim 0 <= section < @section_count()
+  claim result.from == @span(section).from and result.to == @span(section).to
   claim is_in_order(@rows, result.from, result.to)
 
-  Run { from: @sections[place].from, to: @sections[place].to }
+  Run { from: @headers[section].from, to: @headers[section].to }
 }
 
-// The days that a place's rows are within.
-pub fn Timeline.days(self, place: Int) -> (Day, Day) {
-  claim 0 <= place < @place_count()
-  claim every row in @rows_of(place) { result.0 <= row.day <= result.1 }
+// The days that a section's rows are within.
+pub fn Timeline.days(self, section: Int) -> (Day, Day) {
+  claim 0 <= section < @section_count()
+  claim every row in @rows_of(section) { result.0 <= row.day <= result.1 }
 
-  (@sections[place].first_day, @sections[place].last_day)
+  (@headers[section].first_day, @headers[section].last_day)
 }
 
-// One of a place's rows.
-pub inline fn Timeline.row(self, place: Int, position: Int) -> Row {
-  proved require 0 <= place < @place_count() and @span(place).from <= position < @span(place).to
+// One of a section's rows.
+pub inline fn Timeline.row(self, section: Int, position: Int) -> Row {
+  proved require 0 <= section < @section_count()
+    and @span(section).from <= position < @span(section).to
   claim position < @rows.size and result == @rows[position]
 
   Row {
-    day: Day(@times.get(position) - @sections[place].offset),
+    day: Day(@times.get(position) - @headers[section].offset),
     species: @species.at(position),
     origin: @origins.get(position),
   }
 }
 
-// Notes where each row's species last appeared, or -1. The rows whose notes are before their place
-// are its life list.
+// Notes where each row's species last appeared, or -1. The rows whose notes are before their
+// section are its life list.
 fn notes_of(
   table: Table,
   species_count: Size,
-  edit sections: [Section],
+  edit headers: [Header],
   edit life_lists: Builder,
   rows: ProofOnly<List<Row>>,
 ) -> List<Int> {
-  proved require table.holds(rows) and are_laid_out(sections, rows, rows.size)
-  proved require every section in sections { section.is_timed(rows, table.times) }
+  proved require table.holds(rows) and are_laid_out(headers, rows, rows.size)
+  proved require every header in headers { header.is_timed(rows, table.times) }
   claim are_notes(rows, result)
-  claim every place, section in sections { section.is_like((old sections)[place]) }
-  claim every section in sections { life_lists.lists(section.life_list, section.span(rows)) }
+  claim every section, header in headers { header.is_like((old headers)[section]) }
+  claim every header in headers { life_lists.lists(header.life_list, header.span(rows)) }
 
-  var notes = List.filled(sections[sections.size - 1].to, 0)
+  var notes = List.filled(headers[headers.size - 1].to, 0)
   var last_seen = List.filled(species_count, -1), found = List<Int>()
-  for place in 0..sections.size {
-    spec noted = if place == 0 { 0 } else { (old sections)[place - 1].to }
+  for section in 0..headers.size {
+    spec noted = if section == 0 { 0 } else { (old headers)[section - 1].to }
 
-    // `last_seen` isn't reset between places, so a note may point into an earlier one.
+    // `last_seen` isn't reset between sections, so a note may point into an earlier one.
     invariant notes.size == rows.size and is_noted(notes, last_seen, rows, noted)
 
-    section = copy sections[place]
+    header = copy headers[section]
     found.clear()
-    for position in section.from..section.to {
+    for position in header.from..header.to {
       // Every row so far has its note, and `last_seen` has each species' latest row.
       invariant notes.size == rows.size and is_noted(notes, last_seen, rows, position)
 
       spec (notes_before, seen_before) = (notes, last_seen)
       note = replace(edit last_seen[table.species.at(position)], position)
-      if note < section.from { found.push(position) }
+      if note < header.from { found.push(position) }
       notes[position] = note
-      proof notes_one(notes_before, seen_before, notes, last_seen, rows, section.from, position)
+      proof notes_one(notes_before, seen_before, notes, last_seen, rows, header.from, position)
     }
 
-    life_list = if is_worth_keeping(section.to - section.from, found.size) {
-      life_lists.add(table.rows_at(found, section, rows), found, proof_only(section.span(rows)))
+    life_list = if is_worth_keeping(header.to - header.from, found.size) {
+      life_lists.add(table.rows_at(found, header, rows), found, proof_only(header.span(rows)))
     } else {
       Part.empty()
     }
 
-    prove every done in 0..place {
-      life_lists.lists(sections[done].life_list, sections[done].span(rows))
+    prove every done in 0..section {
+      life_lists.lists(headers[done].life_list, headers[done].span(rows))
     }
 
-    sections[place] = Section { ..section, species_count: found.size, life_list }
+    headers[section] = Header { ..header, species_count: found.size, life_list }
   }
 
   notes
@@ -321,23 +324,23 @@ pub fn Listing.rows(self) -> [Row] {
   }
 }
 
-// A place's rows from one position up to another, which are those of some whole days.
-pub type Stretch { section: Section, pub readonly from: Size, pub readonly to: Size, last_day: Day }
+// A section's rows from one position up to another, which are those of some whole days.
+pub type Stretch { header: Header, pub readonly from: Size, pub readonly to: Size, last_day: Day }
 
 pub spec fn Timeline.has(self, stretch: Stretch) -> Bool {
-  spec section = stretch.section
+  spec header = stretch.header
 
-  section.is_timed(@rows, @times)
-    and @life_lists.lists(section.life_list, section.span(@rows))
-    and section.from <= stretch.from <= stretch.to <= section.to
-    and every at in section.from..section.to {
+  header.is_timed(@rows, @times)
+    and @life_lists.lists(header.life_list, header.span(@rows))
+    and header.from <= stretch.from <= stretch.to <= header.to
+    and every at in header.from..header.to {
       (at < stretch.to) == (@rows[at].day <= stretch.last_day)
     }
 }
 
-// The place's rows after a stretch are just those after a day, even if the stretch is empty.
-pub spec fn Timeline.ends_at(self, place: Int, stretch: Stretch, last: Day) -> Bool {
-  0 <= place < @place_count() and every at in @span(place).from..@span(place).to {
+// The section's rows after a stretch are just those after a day, even if the stretch is empty.
+pub spec fn Timeline.ends_at(self, section: Int, stretch: Stretch, last: Day) -> Bool {
+  0 <= section < @section_count() and every at in @span(section).from..@span(section).to {
     (at < stretch.to) == (@rows[at].day <= last)
   }
 }
@@ -351,45 +354,40 @@ pub spec fn Timeline.probes_for(self, stretch: Stretch) -> Int {
   probes_for(@rows, stretch.from, stretch.to)
 }
 
-// A place's rows from one day to another, including both.
-pub simd fn Timeline.stretch(self, place: Int, first: Day, last: Day) -> Stretch {
+// A section's rows from one day to another, including both.
+pub simd fn Timeline.stretch(self, section: Int, first: Day, last: Day) -> Stretch {
   require first <= last
-  claim 0 <= place < @place_count() and @has(result)
-  claim is_period(@span(place), result.from, result.to, first, last)
-  claim @ends_at(place, result, last)
+  claim 0 <= section < @section_count() and @has(result)
+  claim is_period(@span(section), result.from, result.to, first, last)
+  claim @ends_at(section, result, last)
 
-  section = @sections[place]
-  if first <= section.first_day and last >= section.last_day {
-    return Stretch { section, from: section.from, to: section.to, last_day: last }
+  header = @headers[section]
+  if first <= header.first_day and last >= header.last_day {
+    return Stretch { header, from: header.from, to: header.to, last_day: last }
   }
 
-  start = @times.near(section.from, section.to, Int(first) + section.offset)
-  end = @times.near(section.from, section.to, Int(last) + 1 + section.offset)
+  start = @times.near(header.from, header.to, Int(first) + header.offset)
+  end = @times.near(header.from, header.to, Int(last) + 1 + header.offset)
   @times.prefetch(start.from)
   @times.prefetch(end.from)
-  if first > section.first_day {
+  if first > header.first_day {
     @shape.prefetch(end.from, end.to)
     @shape.prefetch(start.from, min(end.to, start.from + search.rows_ahead))
   }
 
-  Stretch { section, from: @times.exactly(start), to: @times.exactly(end), last_day: last }
+  Stretch { header, from: @times.exactly(start), to: @times.exactly(end), last_day: last }
 }
 
 fn Stretch.is_on_life_list(self) -> Bool {
-  @from == @section.from and not @section.life_list.is_empty()
+  @from == @header.from and not @header.life_list.is_empty()
 }
 
 inline fn Timeline.life_list_up_to(self, stretch: Stretch) -> life_list.Start {
   proved require @has(stretch) and stretch.is_on_life_list()
   claim result.rows == @first_rows(stretch) and result.probes == @probes_for(stretch)
 
-  section = stretch.section
-  @life_lists.up_to(
-    section.life_list,
-    stretch.last_day,
-    stretch.to,
-    proof_only(section.span(@rows)),
-  )
+  header = stretch.header
+  @life_lists.up_to(header.life_list, stretch.last_day, stretch.to, proof_only(header.span(@rows)))
 }
 
 // Lists each species' first row in a stretch.
@@ -404,7 +402,7 @@ pub fn Timeline.listing(self, stretch: Stretch) -> Listing {
   }
 
   found = @search(stretch)
-  rows = @table().rows_at(found.positions(), stretch.section, @rows)
+  rows = @table().rows_at(found.positions(), stretch.header, @rows)
   Listing { probes: found.probes(), source: :made(rows) }
 }
 
@@ -439,7 +437,7 @@ pub simd fn Timeline.new_listing(self, stretch: Stretch, baseline: Baseline) -> 
     kept += Int(baseline.is_new(@species.at(position)))
   }
 
-  rows = @table().rows_at(positions[..kept], stretch.section, @rows)
+  rows = @table().rows_at(positions[..kept], stretch.header, @rows)
   Listing { probes: found.probes(), source: :made(rows) }
 }
 
@@ -517,7 +515,7 @@ pub fn Timeline.count(self, stretch: Stretch) -> Size {
   if @species is :few(orders) {
     numbers = orders.by_position[stretch.from..stretch.to]
     span: ProofOnly<Span> = proof_only(Span { rows: @rows, from: stretch.from, to: stretch.to })
-    if scan.count(numbers, stretch.section.species_count, @species_count, span) is some(count) {
+    if scan.count(numbers, stretch.header.species_count, @species_count, span) is some(count) {
       return count
     }
   }
@@ -532,15 +530,15 @@ pub fn Timeline.first_day(self, stretch: Stretch, wanted: u32) -> Day? {
   claim if succeeds { search.works_within(@probes_for(stretch)) }
 
   if stretch.is_on_life_list() {
-    span: ProofOnly<Span> = proof_only(stretch.section.span(@rows))
-    return @life_lists.day_of(stretch.section.life_list, wanted, stretch.last_day, stretch.to, span)
+    span: ProofOnly<Span> = proof_only(stretch.header.span(@rows))
+    return @life_lists.day_of(stretch.header.life_list, wanted, stretch.last_day, stretch.to, span)
   }
 
   if @species is :few(orders) {
     match scan.seek(orders.by_position[stretch.from..stretch.to], u16(wanted)) {
       :at(row) => {
         proof firsts.first_of_its_species(@rows, stretch.from, stretch.to, stretch.from + row)
-        return Day(@times.get(stretch.from + row) - stretch.section.offset)
+        return Day(@times.get(stretch.from + row) - stretch.header.offset)
       }
       :absent => return none
       :too_far => {}

@@ -4,15 +4,17 @@ import ./sorting
 
 fn sighted(day: Day, species: u32, origin: Number) -> Row { Row { day, species, origin: origin } }
 
-fn timeline_of(places: [List<Row>], species_count: Size = 8) -> Timeline {
-  require places.all(place => place.all(row => row.day <= 2000 and row.species < species_count))
+fn timeline_of(sections: [List<Row>], species_count: Size = 8) -> Timeline {
+  require sections.all(
+    section => section.all(row => row.day <= 2000 and row.species < species_count)
+  )
 
   extent = Extent { first_day: 0, last_day: 2000, species_count, largest_origin: 6000 }
   format = Wide { order: Keys.new(extent) }
   var all = List<Row>(), bounds: List<Int> = [0]
-  for place in places {
-    var sorted = copy place
-    sorted.truncate(sorting.sort_into(format, [place[..]], format.order.bits, edit sorted))
+  for section in sections {
+    var sorted = copy section
+    sorted.truncate(sorting.sort_into(format, [section[..]], format.order.bits, edit sorted))
     all.append(sorted)
     bounds.push(all.size)
   }
@@ -20,12 +22,12 @@ fn timeline_of(places: [List<Row>], species_count: Size = 8) -> Timeline {
   Timeline.new(format, all, bounds, extent)
 }
 
-fn Timeline.probes(self, place: Int, first: Day, last: Day) -> Int {
-  @listing(@stretch(place, first, last)).probes
+fn Timeline.probes(self, section: Int, first: Day, last: Day) -> Int {
+  @listing(@stretch(section, first, last)).probes
 }
 
-fn Timeline.firsts(self, place: Int, first: Day, last: Day) -> List<Row> {
-  copy @listing(@stretch(place, first, last)).rows()
+fn Timeline.firsts(self, section: Int, first: Day, last: Day) -> List<Row> {
+  copy @listing(@stretch(section, first, last)).rows()
 }
 
 test "each species comes once, with its first row in the stretch" {
@@ -43,7 +45,7 @@ test "a species keeps one row for each day, which has its lowest origin" {
   expect timeline.firsts(0, 1, 1) == [sighted(1, 2, 8), sighted(1, 3, 4)]
 }
 
-test "a place with no rows has nothing, whatever is beside it" {
+test "a section with no rows has nothing, whatever is beside it" {
   timeline = timeline_of([[], [sighted(1, 1, 1)], []])
   expect timeline.firsts(0, 0, 9) == [] and timeline.firsts(2, 0, 9) == []
 }
@@ -68,15 +70,15 @@ test "a life list gives what a search would, up to any day" {
   })))
 
   var searched = copy timeline
-  for edit section in searched.sections {
-    expect not section.life_list.is_empty()
-    section.life_list = Part.empty()
+  for edit header in searched.headers {
+    expect not header.life_list.is_empty()
+    header.life_list = Part.empty()
   }
 
-  for place in 0..2 {
+  for section in 0..2 {
     for last in 0..70 {
-      expect timeline.firsts(place, 0, Day(last)) == searched.firsts(place, 0, Day(last))
-      expect timeline.probes(place, 0, Day(last)) == searched.probes(place, 0, Day(last))
+      expect timeline.firsts(section, 0, Day(last)) == searched.firsts(section, 0, Day(last))
+      expect timeline.probes(section, 0, Day(last)) == searched.probes(section, 0, Day(last))
     }
   }
 }

@@ -5,9 +5,9 @@ spec fn History.has_piece(self, piece: Piece) -> Bool {
   spec (window, stretch) = (piece.window, piece.stretch)
   spec timeline = if window.is_folded { @folded } else { @dated }
 
-  timeline.ends_at(@place, stretch, window.last)
+  timeline.ends_at(@section, stretch, window.last)
     and timeline.has(stretch)
-    and is_period(timeline.span(@place), stretch.from, stretch.to, window.first, window.last)
+    and is_period(timeline.span(@section), stretch.from, stretch.to, window.first, window.last)
 }
 
 // The pieces are a season's, and have all of the place's rows in its years before `end`.

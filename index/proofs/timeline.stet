@@ -1,20 +1,20 @@
 // Why a timeline's columns hold its rows.
 part of timeline
 
-spec fn Section.span(self, rows: [Row]) -> Span { Span { rows, from: @from, to: @to } }
+spec fn Header.span(self, rows: [Row]) -> Span { Span { rows, from: @from, to: @to } }
 
-spec fn Section.is_within_days(self, rows: [Row]) -> Bool {
+spec fn Header.is_within_days(self, rows: [Row]) -> Bool {
   is_in_order(rows, @from, @to)
     and @first_day <= @last_day
     and every at in @from..@to { @first_day <= rows[at].day <= @last_day }
 }
 
-spec fn Section.is_timed(self, rows: [Row], times: Rising) -> Bool {
+spec fn Header.is_timed(self, rows: [Row], times: Rising) -> Bool {
   @is_within_days(rows) and every at in @from..@to { times.number(at) == rows[at].day + @offset }
 }
 
-// Two sections differ only in what's learned from the notes.
-spec fn Section.is_like(self, other: Section) -> Bool {
+// Two headers differ only in what's learned from the notes.
+spec fn Header.is_like(self, other: Header) -> Bool {
   @from == other.from
     and @to == other.to
     and @offset == other.offset
@@ -22,31 +22,31 @@ spec fn Section.is_like(self, other: Section) -> Bool {
     and @last_day == other.last_day
 }
 
-// The sections have the rows up to `end`, one after another in position and in time.
-spec fn are_laid_out(sections: [Section], rows: [Row], end: Int) -> Bool {
-  end == (sections.last()?.to else 0)
-    and (every section in sections { section.is_within_days(rows) and section.to <= end })
-    and (every place, section in sections {
-      section.from == if place == 0 { 0 } else { sections[place - 1].to }
+// The headers have the rows up to `end`, one after another in position and in time.
+spec fn are_laid_out(headers: [Header], rows: [Row], end: Int) -> Bool {
+  end == (headers.last()?.to else 0)
+    and (every header in headers { header.is_within_days(rows) and header.to <= end })
+    and (every section, header in headers {
+      header.from == if section == 0 { 0 } else { headers[section - 1].to }
     })
-    and every place, section in sections {
-      every earlier in 0..place {
-        sections[earlier].to <= section.from
-          and sections[earlier].offset + sections[earlier].last_day
-            <= section.offset + section.first_day
+    and every section, header in headers {
+      every earlier in 0..section {
+        headers[earlier].to <= header.from
+          and headers[earlier].offset + headers[earlier].last_day
+            <= header.offset + header.first_day
       }
     }
 }
 
-proof fn times_rise(times: Rising, sections: [Section], rows: [Row]) {
-  require are_laid_out(sections, rows, rows.size), times.size() == rows.size
+proof fn times_rise(times: Rising, headers: [Header], rows: [Row]) {
+  require are_laid_out(headers, rows, rows.size), times.size() == rows.size
   require every at in 0..rows.size {
-    any section in sections {
-      section.from <= at < section.to and times.number(at) == rows[at].day + section.offset
+    any header in headers {
+      header.from <= at < header.to and times.number(at) == rows[at].day + header.offset
     }
   }
 
-  claim every section in sections { section.is_timed(rows, times) }
+  claim every header in headers { header.is_timed(rows, times) }
   claim times.never_falls()
 }
 
