@@ -114,15 +114,15 @@ pub fn Index.new(
   )
 
   places = match Narrow.of(survey.extent) {
-    some(narrow) => places_of(narrow, survey, regions, is_sensitive, source)
+    some(narrow) => build_places(narrow, survey, regions, is_sensitive, source)
     none =>
-      places_of(Wide { order: Keys.new(survey.extent) }, survey, regions, is_sensitive, source)
+      build_places(Wide { order: Keys.new(survey.extent) }, survey, regions, is_sensitive, source)
   }
 
   Index { places, species: take survey.species, is_sensitive }
 }
 
-fn places_of<F: Format>(
+fn build_places<F: Format>(
   format: F,
   survey: Survey,
   regions: Map<RegionId, List<SiteId>>,

@@ -29,57 +29,60 @@ pub spec fn History.rows(self) -> [Row] { @dated.rows_of(@section) }
 pub data Finds { rows: List<Row>, probes: Int }
 
 // A window, and where the place's rows in it are.
-data Piece { window: Window, stretch: Stretch }
+data Excerpt { window: Window, stretch: Stretch }
 
 inline fn History.timeline(self, window: Window) -> read Timeline {
   if window.is_folded { @folded } else { @dated }
 }
 
-inline fn History.piece(self, window: Window) -> Piece {
+inline fn History.excerpt(self, window: Window) -> Excerpt {
   proved require @is_valid()
-  claim result.window == window and @has_piece(result)
+  claim result.window == window and @has_excerpt(result)
 
-  Piece { window, stretch: @timeline(window).stretch(@section, window.first, window.last) }
+  Excerpt { window, stretch: @timeline(window).stretch(@section, window.first, window.last) }
 }
 
-// The pieces of a season in which the place may have rows.
-fn History.pieces(self, cycle: Cycle) -> List<Piece> {
+// The excerpts of a season in which the place may have rows.
+fn History.excerpts(self, cycle: Cycle) -> List<Excerpt> {
   proved require @is_valid()
-  claim result.size <= cycle.most_windows() and @are_pieces(result, cycle, end: 10_000)
+  claim result.size <= cycle.most_windows() and @are_excerpts(result, cycle, end: 10_000)
 
   (first, last) = @dated.days(@section)
   if cycle.years is none {
-    return cycle.windows(first, last).map(window => @piece(window))
+    return cycle.windows(first, last).map(window => @excerpt(window))
   }
 
   (from, to) = cycle.years_near(first, last)
-  var pieces = List<Piece>(), year = from
+  var excerpts = List<Excerpt>(), year = from
   while year < to {
-    invariant from <= year and pieces.size <= max(min(year, to) - from, 0)
-    invariant @are_pieces(pieces, cycle, end: year)
+    invariant from <= year and excerpts.size <= max(min(year, to) - from, 0)
+    invariant @are_excerpts(excerpts, cycle, end: year)
     decreases to - year
 
-    piece = @piece(cycle.in_year(year))
-    if piece.stretch.from < piece.stretch.to { pieces.push(piece) }
+    excerpt = @excerpt(cycle.in_year(year))
+    if excerpt.stretch.from < excerpt.stretch.to { excerpts.push(excerpt) }
 
     // Going through years that have no rows would tell how far off a sensitive bird was.
-    year = @year_after(year, piece, cycle)
+    year = @year_after(year, excerpt, cycle)
   }
 
-  pieces
+  excerpts
 }
 
-// The next year that may have rows, after one whose piece this is. It's 10,000 if none follow.
-inline fn History.year_after(self, year: Int, piece: Piece, cycle: Cycle) -> Int {
-  proved require @is_valid() and @has_piece(piece) and not piece.window.is_folded and year < 10_000
+// The next year that may have rows, after one whose excerpt this is. It's 10,000 if none follow.
+inline fn History.year_after(self, year: Int, excerpt: Excerpt, cycle: Cycle) -> Int {
+  proved require @is_valid()
+    and @has_excerpt(excerpt)
+    and not excerpt.window.is_folded
+    and year < 10_000
   claim year < result and every row in @rows() {
-    if row.day > piece.window.last {
+    if row.day > excerpt.window.last {
       cycle.year_of(row.day) <= year or result <= cycle.year_of(row.day)
     }
   }
 
-  if piece.stretch.to == @dated.run(@section).to { return 10_000 }
-  max(year + 1, cycle.year_of(@dated.row(@section, piece.stretch.to).day))
+  if excerpt.stretch.to == @dated.run(@section).to { return 10_000 }
+  max(year + 1, cycle.year_of(@dated.row(@section, excerpt.stretch.to).day))
 }
 
 // Whether the place has any row in a window. This takes no probes.
@@ -139,18 +142,18 @@ pub fn History.earliest(self, cycle: Cycle) -> Finds {
   claim if succeeds { searches_within(cycle.most_windows(), result.probes) }
 
   var best = Map<u32, Row>(), probes = 0
-  pieces = @pieces(cycle)
-  spec searched = pieces.map(piece => piece.window)
-  for done, piece in pieces {
+  excerpts = @excerpts(cycle)
+  spec searched = excerpts.map(excerpt => excerpt.window)
+  for done, excerpt in excerpts {
     invariant are_best(best, @rows(), searched[..done], cycle)
     invariant best.size <= probes <= 2 * best.size * done
     invariant searches_within(done, probes)
 
     spec before = best
-    found = @firsts(piece)
+    found = @firsts(excerpt)
     keep_earliest(edit best, found.rows, cycle)
     proof {
-      adds_window(before, best, found.rows, @rows(), searched[..done], piece.window, cycle)
+      adds_window(before, best, found.rows, @rows(), searched[..done], excerpt.window, cycle)
       pigeonhole(found.rows, row => row.species, best.keys())
     }
 
@@ -195,21 +198,21 @@ pub fn History.arrivals(self, cycle: Cycle, species: u32) -> List<Row> {
   for year in from..to {
     invariant are_arrivals(arrivals, @rows(), cycle, species, end: year)
 
-    found = @firsts(@piece(cycle.in_year(year)))
+    found = @firsts(@excerpt(cycle.in_year(year)))
     if found.rows.first_where(row => row.species == species) is some(row) { arrivals.push(row) }
   }
 
   arrivals
 }
 
-// Each species' first row in a piece.
-fn History.firsts(self, piece: Piece) -> Finds {
-  proved require @is_valid() and @has_piece(piece)
-  claim are_firsts(result.rows, @rows(), piece.window)
+// Each species' first row in an excerpt.
+fn History.firsts(self, excerpt: Excerpt) -> Finds {
+  proved require @is_valid() and @has_excerpt(excerpt)
+  claim are_firsts(result.rows, @rows(), excerpt.window)
   claim result.rows.size <= result.probes <= 2 * result.rows.size
   claim if succeeds { search.works_within(result.probes) }
 
-  Piece { window, stretch } = piece
+  Excerpt { window, stretch } = excerpt
   timeline = @timeline(window)
   listing = timeline.listing(stretch)
   proof {

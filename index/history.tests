@@ -32,7 +32,7 @@ test "only the chosen years that have rows in the season are searched" {
   dated = dated_of([rows])
   history = history_of(dated, folding.folded(dated, 8), section: 0)
   cycle = winter(Years(0, 9999))
-  expect history.pieces(cycle).map(piece => cycle.year_of(piece.window.first)) == [1, 8, 15]
+  expect history.excerpts(cycle).map(excerpt => cycle.year_of(excerpt.window.first)) == [1, 8, 15]
 }
 
 test "a window has rows only if one is on its own days" {

@@ -66,7 +66,7 @@ pub fn Places.new<F: Format>(
 
   all_sites = List.filled_by(sites.ids.size, site => site)
   (region_places, region_sites) = regions_of(regions, sites)
-  places = places_of(all_sites, region_sites)
+  places = members_of(all_sites, region_sites)
   prove every members in places { are_sites(members, sites) }
   (bounds, addresses) = addresses_of(places, by_site, is_sensitive.size)
   timelines = parallel.filled_by(bounds.size - 1, i => {
@@ -148,7 +148,7 @@ fn with_sightings(ids: [SiteId], sites: Numbering) -> List<Int> {
 }
 
 // Each place's sites, in the order of the addresses.
-fn places_of(all_sites: [Int], region_sites: [List<Int>]) -> List<[Int]> {
+fn members_of(all_sites: [Int], region_sites: [List<Int>]) -> List<[Int]> {
   spec first_site = 1 + region_sites.size
 
   claim result.size == first_site + all_sites.size + 1

@@ -304,12 +304,12 @@ fn notes_of(
 }
 
 // Each species' first row in a stretch, in order, and how many probes a search for them takes.
-pub type Listing { source: Source, pub readonly probes: Int }
+pub type Listing { storage: Storage, pub readonly probes: Int }
 
-type Source = kept([Row]) | made(List<Row>)
+type Storage = kept([Row]) | made(List<Row>)
 
 pub spec fn Listing.listed(self) -> [Row] {
-  match @source {
+  match @storage {
     :kept(rows) => rows
     :made(rows) => rows
   }
@@ -318,7 +318,7 @@ pub spec fn Listing.listed(self) -> [Row] {
 pub fn Listing.rows(self) -> [Row] {
   claim result == @listed()
 
-  match @source {
+  match @storage {
     :kept(rows) => rows
     :made(rows) => rows
   }
@@ -398,12 +398,12 @@ pub fn Timeline.listing(self, stretch: Stretch) -> Listing {
 
   if stretch.is_on_life_list() {
     start = @life_list_up_to(stretch)
-    return Listing { source: :kept(start.rows), probes: start.probes }
+    return Listing { storage: :kept(start.rows), probes: start.probes }
   }
 
   found = @search(stretch)
   rows = @table().rows_at(found.positions(), stretch.header, @rows)
-  Listing { probes: found.probes(), source: :made(rows) }
+  Listing { probes: found.probes(), storage: :made(rows) }
 }
 
 // A stretch's listing, with only the species that are new.
@@ -417,7 +417,7 @@ pub simd fn Timeline.new_listing(self, stretch: Stretch, baseline: Baseline) -> 
     whole = @listing(stretch)
     return Listing {
       probes: whole.probes,
-      source: :made(whole.rows().filter(row => baseline.is_new(row.species))),
+      storage: :made(whole.rows().filter(row => baseline.is_new(row.species))),
     }
   }
 
@@ -438,7 +438,7 @@ pub simd fn Timeline.new_listing(self, stretch: Stretch, baseline: Baseline) -> 
   }
 
   rows = @table().rows_at(positions[..kept], stretch.header, @rows)
-  Listing { probes: found.probes(), source: :made(rows) }
+  Listing { probes: found.probes(), storage: :made(rows) }
 }
 
 fn Stretch.run(self) -> Run { Run { from: @from, to: @to } }

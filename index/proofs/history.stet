@@ -1,8 +1,8 @@
 // Why the first rows of a season's windows have its earliest ones.
 part of history
 
-spec fn History.has_piece(self, piece: Piece) -> Bool {
-  spec (window, stretch) = (piece.window, piece.stretch)
+spec fn History.has_excerpt(self, excerpt: Excerpt) -> Bool {
+  spec (window, stretch) = (excerpt.window, excerpt.stretch)
   spec timeline = if window.is_folded { @folded } else { @dated }
 
   timeline.ends_at(@section, stretch, window.last)
@@ -10,12 +10,12 @@ spec fn History.has_piece(self, piece: Piece) -> Bool {
     and is_period(timeline.span(@section), stretch.from, stretch.to, window.first, window.last)
 }
 
-// The pieces are a season's, and have all of the place's rows in its years before `end`.
-spec fn History.are_pieces(self, pieces: [Piece], cycle: Cycle, end: Int) -> Bool {
-  (every piece in pieces { @has_piece(piece) and cycle.is_window(piece.window) })
+// The excerpts are a season's, and have all of the place's rows in its years before `end`.
+spec fn History.are_excerpts(self, excerpts: [Excerpt], cycle: Cycle, end: Int) -> Bool {
+  (every excerpt in excerpts { @has_excerpt(excerpt) and cycle.is_window(excerpt.window) })
     and every row in @rows() {
       if cycle.has(row.day) and cycle.year_of(row.day) < end {
-        any piece in pieces { piece.window.has(row.day) }
+        any excerpt in excerpts { excerpt.window.has(row.day) }
       }
     }
 }
