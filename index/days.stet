@@ -1,8 +1,16 @@
 // Turns dates into numbers that keep their order, and back.
 import time { Date }
 
+// The calendar runs from year 0 through this one.
+pub const last_year = 9999
+
 // Every month gets 32 numbers, so that neither direction needs to know how long a month is.
-pub type Day = u32 where it < 10_000 * 12 * 32
+pub type Day = u32 where it < (last_year + 1) * year_size
+
+// A run of days, which includes both its first and its last.
+pub data Days { first: Day, last: Day }
+
+pub spec fn Days.has(self, day: Day) -> Bool { @first <= day <= @last }
 
 pub spec fn day_for(date: Date) -> Day { Day((date.year * 12 + date.month - 1) * 32 + date.day) }
 

@@ -143,11 +143,7 @@ fn Places.stand_in_season(
   rota = if is_folded { folds.rota(place) } else { @rotas[number] }
 
   // The years come from the visits, since the place's rows reach as far as its withheld birds do.
-  searched = if @rotas[number].days() is some((first, last)) {
-    cycle.windows(first, last)
-  } else {
-    []
-  }
+  searched = if @rotas[number].days() is some(spanned) { cycle.windows(spanned) } else { [] }
 
   proof {
     dated_visits_are_to(@rotas[number].visits, @members[number], @source, place)

@@ -1,7 +1,7 @@
 // Finds the row of each species that's earliest in a season, by searching the season's windows, or
 // one species' first row in each of its years.
 import ../succinct/range_min { moves }
-import ./days { Day }
+import ./days { Day, Days, last_year }
 import ./firsts { Span, first_rows, is_period }
 import ./folding { folded_row, is_fold, is_fold_of, unfolded }
 import ./rows { Row, is_in_order }
@@ -12,12 +12,7 @@ import ./windows { Cycle, Window, is_in }
 part proofs/history
 
 // One place's rows, both by date and folded, and the days that its ordinary birds' are within.
-pub data History {
-  dated: read Timeline,
-  folded: read Timeline,
-  section: Int,
-  ordinary_days: (Day, Day),
-}
+pub data History { dated: read Timeline, folded: read Timeline, section: Int, ordinary_days: Days }
 
 pub spec fn History.is_valid(self) -> Bool {
   0 <= @section < @dated.section_count() and is_fold_of(@folded, @dated)
@@ -43,45 +38,48 @@ inline fn History.excerpt(self, window: Window) -> Excerpt {
 }
 
 // The excerpts of a season in which the place may have rows.
+//
+// Chosen years don't come from `Cycle.windows`, which would go through every year that the rows
+// span. Those include sensitive birds' rows, so the time that took would tell how far off one was.
 fn History.excerpts(self, cycle: Cycle) -> List<Excerpt> {
   proved require @is_valid()
-  claim result.size <= cycle.most_windows() and @are_excerpts(result, cycle, end: 10_000)
+  claim result.size <= cycle.most_windows() and @are_excerpts(result, cycle, through: last_year)
 
-  (first, last) = @dated.days(@section)
+  spanned = @dated.days(@section)
   if cycle.years is none {
-    return cycle.windows(first, last).map(window => @excerpt(window))
+    return cycle.windows(spanned).map(window => @excerpt(window))
   }
 
-  (from, to) = cycle.years_near(first, last)
-  var excerpts = List<Excerpt>(), year = from
-  while year < to {
-    invariant from <= year and excerpts.size <= max(min(year, to) - from, 0)
-    invariant @are_excerpts(excerpts, cycle, end: year)
-    decreases to - year
+  years = cycle.years_near(spanned)
+  var excerpts = List<Excerpt>(), year = years.first
+  while year <= years.last {
+    invariant years.first <= year
+      and excerpts.size <= max(min(year, years.last + 1) - years.first, 0)
+    invariant @are_excerpts(excerpts, cycle, through: year - 1)
+    decreases years.last + 1 - year
 
     excerpt = @excerpt(cycle.in_year(year))
     if excerpt.stretch.from < excerpt.stretch.to { excerpts.push(excerpt) }
-
-    // Going through years that have no rows would tell how far off a sensitive bird was.
-    year = @year_after(year, excerpt, cycle)
+    year = @year_after(year, excerpt, cycle) else break
   }
 
   excerpts
 }
 
-// The next year that may have rows, after one whose excerpt this is. It's 10,000 if none follow.
-inline fn History.year_after(self, year: Int, excerpt: Excerpt, cycle: Cycle) -> Int {
+// The next year that may have rows, after this excerpt's. It's none if no rows follow.
+inline fn History.year_after(self, year: Int, excerpt: Excerpt, cycle: Cycle) -> Int? {
   proved require @is_valid()
     and @has_excerpt(excerpt)
     and not excerpt.window.is_folded
-    and year < 10_000
-  claim year < result and every row in @rows() {
+    and year <= last_year
+  claim if result is some(next) { year < next }
+  claim every row in @rows() {
     if row.day > excerpt.window.last {
-      cycle.year_of(row.day) <= year or result <= cycle.year_of(row.day)
+      cycle.year_of(row.day) <= year or (result is some(next) and next <= cycle.year_of(row.day))
     }
   }
 
-  if excerpt.stretch.to == @dated.run(@section).to { return 10_000 }
+  if excerpt.stretch.to == @dated.run(@section).to { return none }
   max(year + 1, cycle.year_of(@dated.row(@section, excerpt.stretch.to).day))
 }
 
@@ -166,13 +164,22 @@ pub fn History.earliest(self, cycle: Cycle) -> Finds {
   Finds { rows, probes }
 }
 
-// Of a place's rows, these are one species' first in each of a season's years before `end`.
-pub spec fn are_arrivals(found: [Row], rows: [Row], cycle: Cycle, species: u32, end: Int) -> Bool {
+// Of a place's rows, these are one species' first in each of a season's years through one.
+pub spec fn are_arrivals(
+  found: [Row],
+  rows: [Row],
+  cycle: Cycle,
+  species: u32,
+  through: Int,
+) -> Bool {
   (every row in found {
-    rows.has(row) and row.species == species and cycle.has(row.day) and cycle.year_of(row.day) < end
+    rows.has(row)
+      and row.species == species
+      and cycle.has(row.day)
+      and cycle.year_of(row.day) <= through
   })
     and (every other in rows {
-      if other.species == species and cycle.has(other.day) and cycle.year_of(other.day) < end {
+      if other.species == species and cycle.has(other.day) and cycle.year_of(other.day) <= through {
         any row in found {
           cycle.year_of(row.day) == cycle.year_of(other.day) and row.day <= other.day
         }
@@ -187,16 +194,15 @@ pub spec fn are_arrivals(found: [Row], rows: [Row], cycle: Cycle, species: u32, 
 pub fn History.arrivals(self, cycle: Cycle, species: u32) -> List<Row> {
   proved require @is_valid()
   proved require every row in @rows() {
-    if row.species == species { @ordinary_days.0 <= row.day <= @ordinary_days.1 }
+    if row.species == species { @ordinary_days.has(row.day) }
   }
 
-  claim are_arrivals(result, @rows(), cycle, species, end: 10_000)
+  claim are_arrivals(result, @rows(), cycle, species, through: last_year)
 
-  (first, last) = @ordinary_days
-  (from, to) = cycle.years_near(first, last)
+  years = cycle.years_near(@ordinary_days)
   var arrivals = List<Row>()
-  for year in from..to {
-    invariant are_arrivals(arrivals, @rows(), cycle, species, end: year)
+  for year in years.first..=years.last {
+    invariant are_arrivals(arrivals, @rows(), cycle, species, through: year - 1)
 
     found = @firsts(@excerpt(cycle.in_year(year)))
     if found.rows.first_where(row => row.species == species) is some(row) { arrivals.push(row) }

@@ -4,7 +4,7 @@
 // period has two sites exactly when it has the end of one stint and the start of the next.
 import ../succinct/packed { Number, Packed }
 import ../succinct/rising { Rising }
-import ./days { Day }
+import ./days { Day, Days }
 
 // A day on which a site had a sighting of an ordinary species.
 pub data Visit { day: Day, site: u32 }
@@ -115,14 +115,14 @@ pub fn Rota.visited(self, first: Day, last: Day) -> Visited {
 }
 
 // The days of the first visit and the last, if there were any.
-pub fn Rota.days(self) -> (Day, Day)? {
+pub fn Rota.days(self) -> Days? {
   claim match result {
-    some((first, last)) => every visit in @visits { first <= visit.day <= last }
+    some(run) => every visit in @visits { run.has(visit.day) }
     none => @visits.is_empty()
   }
 
   if @sites.size == 0 { return none }
-  (Day(@first_days.get(0)), Day(@last_days.get(@sites.size - 1)))
+  Days { first: Day(@first_days.get(0)), last: Day(@last_days.get(@sites.size - 1)) }
 }
 
 // The memory that the stints take.

@@ -17,7 +17,8 @@ test "two sites on one day are several, and one site twice isn't" {
 }
 
 test "a rota's days run from its first visit to its last" {
-  expect Rota.new([visit(9, 2), visit(3, 1), visit(5, 1), visit(12, 2)]).days() == (3, 12)
+  expect Rota.new([visit(9, 2), visit(3, 1), visit(5, 1), visit(12, 2)]).days()
+    == Days { first: 3, last: 12 }
   expect Rota.new([]).days() is none
 }
 

@@ -10,7 +10,7 @@ import ../succinct/packed { Number, Packed }
 import ../succinct/range_min { Shape }
 import ../succinct/rising { Rising }
 import ./baseline { Baseline }
-import ./days { Day }
+import ./days { Day, Days }
 import ./firsts {
   Span, are_notes, first_rows, has_species, is_first, is_period, is_first_day, is_note, probes_for,
 }
@@ -231,11 +231,11 @@ pub fn Timeline.run(self, section: Int) -> Run {
 }
 
 // The days that a section's rows are within.
-pub fn Timeline.days(self, section: Int) -> (Day, Day) {
+pub fn Timeline.days(self, section: Int) -> Days {
   claim 0 <= section < @section_count()
-  claim every row in @rows_of(section) { result.0 <= row.day <= result.1 }
+  claim every row in @rows_of(section) { result.has(row.day) }
 
-  (@headers[section].first_day, @headers[section].last_day)
+  Days { first: @headers[section].first_day, last: @headers[section].last_day }
 }
 
 // One of a section's rows.

@@ -1,7 +1,7 @@
 // Divides a season into *windows*, each of which is an unbroken run of days in some timeline.
 import time { Date }
 import ../checklists { MonthDay, Season, Years }
-import ./days { Day, day_for, fold, year_size }
+import ./days { Day, Days, day_for, fold, last_year, year_size }
 import ./given { is_in_season, order_in, rounds_in, year_in }
 
 // The days from one to another, including both. If they're folded, it has those of every year.
@@ -100,11 +100,14 @@ pub spec fn Cycle.most_windows(self) -> Int {
 }
 
 // Over every year, a season is one folded window, or two over New Year. Otherwise it has one for
-// each year, apart from those that are well before `first` or after `last`.
-pub fn Cycle.windows(self, first: Day, last: Day) -> List<Window> {
+// each of its years that's near some days.
+//
+// This goes by the calendar alone, so the decision to withhold can use it before it may look at a
+// place's rows. A list uses `History.excerpts`, which reads them to jump over empty years.
+pub fn Cycle.windows(self, near: Days) -> List<Window> {
   claim result.size <= @most_windows() and every window in result { @is_window(window) }
   claim every day: Day {
-    if first <= day <= last and @has(day) { is_in(result, day) }
+    if near.has(day) and @has(day) { is_in(result, day) }
   }
 
   if @years is none {
@@ -113,12 +116,12 @@ pub fn Cycle.windows(self, first: Day, last: Day) -> List<Window> {
     return [folded(@start, year_size - 1), folded(0, end - year_size)]
   }
 
-  (from, to) = @years_near(first, last)
-  windows = List.filled_by(max(to - from, 0), i => @in_year(from + i))
+  years = @years_near(near)
+  windows = List.filled_by(max(years.last + 1 - years.first, 0), i => @in_year(years.first + i))
   prove every day: Day {
-    if first <= day <= last and @has(day) {
-      from <= (Int(day) - @start) / year_size < to
-        and windows[(Int(day) - @start) / year_size - from].has(day)
+    if near.has(day) and @has(day) {
+      years.first <= (Int(day) - @start) / year_size <= years.last
+        and windows[(Int(day) - @start) / year_size - years.first].has(day)
     }
   }
 
@@ -131,26 +134,32 @@ fn folded(first: Offset, last: Offset) -> Window {
 
 // One of the season's years, which has some day of the calendar.
 pub spec fn Cycle.has_year(self, year: Int) -> Bool {
-  year <= 9999
+  year <= last_year
     and year * year_size + @start + @length >= 0
     and if @years is some(years) { years.first <= year <= years.last } else { true }
 }
 
-// The season's years from one up to another, apart from those that are well before `first` or after
-// `last`. Over every year, a season over New Year has the year -1, which ends in year 0.
-pub fn Cycle.years_near(self, first: Day, last: Day) -> (Int, Int) {
-  claim every year in result.0..result.1 { @has_year(year) }
+// A run of a season's years, which includes both its first and its last. Unlike `Years`, it may be
+// empty, and may start with the year -1, whose season runs over New Year into year 0.
+pub data YearRun { first: Int, last: Int }
+
+// The season's years, apart from those that are well before some days or after them.
+pub fn Cycle.years_near(self, near: Days) -> YearRun {
+  claim every year in result.first..=result.last { @has_year(year) }
   claim every day: Day {
-    if first <= day <= last and @has(day) { result.0 <= @year_of(day) < result.1 }
+    if near.has(day) and @has(day) { result.first <= @year_of(day) <= result.last }
   }
 
   (oldest, newest) = match @years {
     some(years) => (Int(years.first), Int(years.last))
-    none => (if @start + @length < year_size { 0 } else { -1 }, 9999)
+    none => (if @start + @length < year_size { 0 } else { -1 }, last_year)
   }
 
-  // The season that has `first` may have started in the year before.
-  (max(oldest, Int(first) / year_size - 1), min(newest, Int(last) / year_size) + 1)
+  // The season that has the first day may have started in the year before.
+  YearRun {
+    first: max(oldest, Int(near.first) / year_size - 1),
+    last: min(newest, Int(near.last) / year_size),
+  }
 }
 
 // The season that starts in one of those years. Either end of the calendar may cut it short.
@@ -161,6 +170,6 @@ pub fn Cycle.in_year(self, year: Int) -> Window {
   claim if @years is not none { @is_window(result) }
 
   start = year * year_size + @start
-  last = min(start + @length, 10_000 * year_size - 1)
+  last = min(start + @length, (last_year + 1) * year_size - 1)
   Window { first: Day(max(start, 0)), last: Day(last), is_folded: false }
 }

@@ -33,7 +33,7 @@ proof fn Index.lists_arrivals(
 ) {
   require cycle.is_of(season), @places.source.is_shown_in(rows, place, season, cycle)
   require number < @species.ids.size, not @is_sensitive[number]
-  require are_arrivals(found, rows, cycle, number, end: 10_000)
+  require are_arrivals(found, rows, cycle, number, through: days.last_year)
 
   spec species = SpeciesId(@species.ids[number])
   spec lines = found.map(row => arrival_for(row, cycle))

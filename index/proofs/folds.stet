@@ -129,9 +129,7 @@ proof fn site_has_days(rows: [Row], source: Source, site: Int, window: Window) {
 
 spec fn has_ordinary_days(history: History, source: Source) -> Bool {
   every row in history.rows() {
-    if source.is_sensitive.get(row.species) != true {
-      history.ordinary_days.0 <= row.day <= history.ordinary_days.1
-    }
+    if source.is_sensitive.get(row.species) != true { history.ordinary_days.has(row.day) }
   }
 }
 

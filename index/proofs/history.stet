@@ -10,11 +10,11 @@ spec fn History.has_excerpt(self, excerpt: Excerpt) -> Bool {
     and is_period(timeline.span(@section), stretch.from, stretch.to, window.first, window.last)
 }
 
-// The excerpts are a season's, and have all of the place's rows in its years before `end`.
-spec fn History.are_excerpts(self, excerpts: [Excerpt], cycle: Cycle, end: Int) -> Bool {
+// The excerpts are a season's, and have all of the place's rows in its years through one.
+spec fn History.are_excerpts(self, excerpts: [Excerpt], cycle: Cycle, through: Int) -> Bool {
   (every excerpt in excerpts { @has_excerpt(excerpt) and cycle.is_window(excerpt.window) })
     and every row in @rows() {
-      if cycle.has(row.day) and cycle.year_of(row.day) < end {
+      if cycle.has(row.day) and cycle.year_of(row.day) <= through {
         any excerpt in excerpts { excerpt.window.has(row.day) }
       }
     }
