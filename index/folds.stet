@@ -1,24 +1,15 @@
 // Adds what the places need for seasons, and decides whose rows answer for a place in one.
 part of places
 
-// Each timeline, and each wider place's rota, with its years folded onto one. `regions` has the
-// numbers of the regions' rotas, and everywhere's is first.
-pub type Folds {
-  pub readonly timelines: List<Timeline>,
-  regions: Map<RegionId, Int>,
-  rotas: List<Rota>,
-}
+// Each timeline, and each wider place's rota, with its years folded onto one.
+pub type Folds { pub readonly timelines: List<Timeline>, rotas: List<Rota> }
 
 pub spec fn Folds.are_of(self, places: Places) -> Bool {
   places.are_folded_to(@timelines)
-    and @rotas.size >= 1
-    and are_visits_to(@rotas[0].visits, places.source, :everywhere, is_folded: true)
-    and (every region: RegionId {
-      @regions.has(region) == places.source.given.regions.has(region)
-    })
-    and every region, number in @regions {
-      0 <= number < @rotas.size
-        and are_visits_to(@rotas[number].visits, places.source, :region(region), is_folded: true)
+    and @rotas.size == places.numbers.wider_count()
+    and are_visits_to(@rotas[everywhere_number].visits, places.source, :everywhere, is_folded: true)
+    and every region, number in places.numbers.regions {
+      are_visits_to(@rotas[number].visits, places.source, :region(region), is_folded: true)
     }
 }
 
@@ -28,10 +19,7 @@ pub fn Places.folds(self, regions: Map<RegionId, List<SiteId>>, species_count: S
   claim result.are_of(self)
 
   timelines = parallel.filled_by(@timelines.size, i => folding.folded(@timelines[i], species_count))
-  (numbers, region_sites) = regions_of(regions, @sites)
-  wider = [List.filled_by(@sites.ids.size, site => site)] + region_sites
-
-  prove every members in wider { are_sites(members, @sites) }
+  wider = @numbers.wider_sites(regions)
 
   // An index that's small enough for one timeline starts no threads.
   rotas = if timelines.size == 1 {
@@ -40,20 +28,25 @@ pub fn Places.folds(self, regions: Map<RegionId, List<SiteId>>, species_count: S
     parallel.filled_by(wider.size, i => @folded_rota(timelines, wider[i]))
   }
 
-  proof folded_visits_are_to(rotas[0].visits, wider[0], @source, :everywhere)
-  prove every region, number in numbers {
+  proof folded_visits_are_to(
+    rotas[everywhere_number].visits,
+    wider[everywhere_number],
+    @source,
+    :everywhere,
+  )
+  prove every region, number in @numbers.regions {
     are_visits_to(rotas[number].visits, @source, :region(region), is_folded: true)
   } by {
     region_is_place(wider[number], @source, region)
     folded_visits_are_to(rotas[number].visits, wider[number], @source, :region(region))
   }
 
-  Folds { timelines, regions: numbers, rotas }
+  Folds { timelines, rotas }
 }
 
 // A site's own rows are those of its ordinary birds, so each is a visit.
 fn Places.folded_rota(self, folded: [Timeline], sites: [Int]) -> Rota {
-  proved require @are_folded_to(folded) and are_sites(sites, @sites)
+  proved require @are_folded_to(folded) and are_sites(sites, @numbers.sites)
   claim are_folded_visits(result.visits, @source, sites)
 
   var diary = Diary.new(year_size)
@@ -62,7 +55,7 @@ fn Places.folded_rota(self, folded: [Timeline], sites: [Int]) -> Rota {
     invariant are_folded_visits(diary.visits, @source, sites[..done])
 
     spec before = diary.visits
-    address = @addresses[@site_place(site)]
+    address = @addresses[@numbers.of_site(site)]
     add_rows(folded[address.timeline], address.section, u32(site), edit diary)
     proof visits_folded_site(
       folded[address.timeline].rows_of(address.section),
@@ -111,36 +104,30 @@ pub fn Places.find_season(
       and has_ordinary_days(result.history, @source)
   }
 
-  number = @stand_in_season(folds, place, cycle, season)
+  asked: ProofOnly<Place> = proof_only(place)
+  number = @stand_in(place, wider => @visited_in_season(folds, wider, cycle, asked, season))
+  proof if place is :site(_) {
+    site_stands_in_season(@members[number], @members[number], @source, place, season)
+  }
+
   proof shows_season(@source, @rows_of(number), @members[number], place, season, cycle)
-  SeasonView { history: @history(folds, number), shows_sensitive: @is_wider(number) }
+  SeasonView { history: @history(folds, number), shows_sensitive: @numbers.is_wider(number) }
 }
 
-fn Places.stand_in_season(
+// Which sites of the wider place with this number had ordinary birds in a season.
+fn Places.visited_in_season(
   self,
   folds: Folds,
-  place: Place,
+  number: Int,
   cycle: Cycle,
+  place: ProofOnly<Place>,
   season: ProofOnly<Season>,
-) -> Int fails UnknownRegion {
-  proved require folds.are_of(self) and cycle.is_of(season)
-  claim fails != @source.given.knows(place)
-  claim if succeeds {
-    0 <= result < @members.size and stand_for_season(@members[result], @source, place, season)
-  }
-
-  claim if succeeds {
-    @is_wider(result) == @source.given.shows_sensitive_in(place, season)
-  }
-
-  number = @number_of(place)
-  if place is :site(_) {
-    proof site_stands_in_season(@members[number], @members[number], @source, place, season)
-    return number
-  }
+) -> Visited {
+  proved require folds.are_of(self) and cycle.is_of(season) and @is_wider_place(number, place)
+  claim decides_season(result, @members[number], @source, place, season)
 
   is_folded = cycle.years is none
-  rota = if is_folded { folds.rota(place) } else { @rotas[number] }
+  rota = if is_folded { folds.rotas[number] } else { @rotas[number] }
 
   // The years come from the visits, since the place's rows reach as far as its withheld birds do.
   searched = if @rotas[number].days() is some(spanned) { cycle.windows(spanned) } else { [] }
@@ -150,17 +137,9 @@ fn Places.stand_in_season(
     windows_are_season(searched, @rotas[number].visits, @source, place, season, cycle)
   }
 
-  visited = @visited_in(folds, rota, searched, proof_only(place), proof_only(is_folded))
+  visited = @visited_in(folds, rota, searched, place, proof_only(is_folded))
   proof windows_decide(visited, searched, @members[number], @source, place, season)
-  match visited {
-    :several => number
-    :at_most(site) => @site_place(Int(site))
-    :nowhere => @empty_place()
-  }
-}
-
-fn Folds.rota(self, place: Place) -> read Rota {
-  @rotas[if place is :region(region) { @regions[region] } else { 0 }]
+  visited
 }
 
 // Which sites had visits in some windows, taken together.
@@ -212,12 +191,12 @@ table together(one: Visited, other: Visited) -> Visited {
 
 // Whether a site had an ordinary bird in a window.
 fn Places.had_visit(self, folds: Folds, site: u32, window: Window) -> Bool {
-  proved require @are_folded_to(folds.timelines) and site < @sites.ids.size
+  proved require @are_folded_to(folds.timelines) and site < @numbers.sites.ids.size
   claim result == any sighting in @source.given.sightings {
     @source.is_ordinary_at(sighting, [Int(site)]) and window.has(day_for(sighting.date))
   }
 
-  number = @site_place(Int(site))
+  number = @numbers.of_site(Int(site))
   proof site_has_days(@rows_of(number), @source, Int(site), window)
   @history(folds, number).has_rows(window)
 }
@@ -229,8 +208,8 @@ fn Places.history(self, folds: Folds, number: Int) -> History {
 
   address = @addresses[number]
   dated = @timelines[address.timeline]
-  visited_days = if @is_wider(number) { @rotas[number].days() } else { none }
-  proof if @is_wider(number) {
+  visited_days = if @numbers.is_wider(number) { @rotas[number].days() } else { none }
+  proof if @numbers.is_wider(number) {
     rows_are_visits(@rows_of(number), @rotas[number].visits, @members[number], @source)
   }
 

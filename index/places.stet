@@ -17,37 +17,36 @@ import ./sorting
 import ./timeline { Timeline }
 import ./windows { Cycle, Window, is_in }
 
-part folds, proofs/places, proofs/folds
+part place_numbers, folds, proofs/places, proofs/folds
 
 // Small places share a timeline until it has about this many rows.
 const least_rows = 1 << 16
 
-// A place's timeline, and its number there.
+// A place's timeline, and its section there.
 data Address { timeline: Int, section: Int }
 
-// The addresses are those of everywhere, each region and each site, and then of a place with no
-// rows.
+// `addresses`, `rotas` and `members` are in the order of the places' numbers.
 pub type Places {
   pub readonly timelines: List<Timeline>,
   addresses: List<Address>,
-  regions: Map<RegionId, Int>,
-  sites: Numbering,
+  numbers: PlaceNumbers,
   pub readonly source: ProofOnly<Source>,
 
-  // When each site of everywhere, and then of each region, had ordinary birds.
+  // When each site of each wider place had ordinary birds.
   rotas: List<Rota>,
 
   // The numbers of each place's sites.
   members: ProofOnly<List<List<Int>>>,
 }
-  claim @source.is_valid() and identical(@sites, @source.reports.sites)
-  claim @addresses.size == @members.size and are_members(@members, @regions, @source)
+  claim @source.is_valid() and identical(@numbers.sites, @source.reports.sites)
+  claim @numbers.are_for(@source.given.regions)
+  claim @addresses.size == @members.size and are_members(@members, @numbers, @source)
   claim every number, address in @addresses {
     0 <= address.timeline < @timelines.size
       and 0 <= address.section < @timelines[address.timeline].section_count()
       and @source.comes_to(@timelines[address.timeline].span(address.section), @members[number])
   }
-  claim @rotas.size == 1 + @regions.size
+  claim @rotas.size == @numbers.wider_count()
     and every number, rota in @rotas { @source.are_visits(rota.visits, @members[number]) }
 
 // `is_sensitive` has an item for each species' number.
@@ -64,21 +63,20 @@ pub fn Places.new<F: Format>(
   proved require is_sensitive == source.is_sensitive
   claim identical(result.source, source)
 
-  all_sites = List.filled_by(sites.ids.size, site => site)
-  (region_places, region_sites) = regions_of(regions, sites)
-  places = members_of(all_sites, region_sites)
-  prove every members in places { are_sites(members, sites) }
+  numbers = PlaceNumbers.new(regions, sites)
+  wider = numbers.wider_sites(regions)
+  places = numbers.members(wider)
+  prove every members in places { are_sites(members, numbers.sites) }
   (bounds, addresses) = addresses_of(places, by_site, is_sensitive.size)
   timelines = parallel.filled_by(bounds.size - 1, i => {
     timeline_of(format, places[bounds[i]..bounds[i + 1]], by_site, is_sensitive, source)
   })
 
   // An index that's small enough for one timeline starts no threads.
-  wider_count = 1 + region_sites.size
   rotas = if timelines.size == 1 {
-    List.filled_by(wider_count, i => rota_of(format, places[i], by_site, is_sensitive, source))
+    List.filled_by(wider.size, i => rota_of(format, places[i], by_site, is_sensitive, source))
   } else {
-    parallel.filled_by(wider_count, i => rota_of(format, places[i], by_site, is_sensitive, source))
+    parallel.filled_by(wider.size, i => rota_of(format, places[i], by_site, is_sensitive, source))
   }
 
   prove every number, address in addresses {
@@ -86,95 +84,7 @@ pub fn Places.new<F: Format>(
       == places[number]
   }
 
-  Places {
-    timelines,
-    addresses,
-    regions: region_places,
-    sites,
-    source,
-    rotas,
-    members: proof_only(places),
-  }
-}
-
-// Numbers the regions from 1, and lists their sites in that order.
-fn regions_of(
-  regions: Map<RegionId, List<SiteId>>,
-  sites: Numbering,
-) -> (Map<RegionId, Int>, List<List<Int>>) {
-  claim result.0.size == result.1.size
-    and every region: RegionId { result.0.has(region) == regions.has(region) }
-  claim every members in result.1 { are_sites(members, sites) }
-  claim every region, number in result.0 {
-    1 <= number <= result.1.size
-      and regions.get(region) is some(ids)
-      and are_numbers_of(result.1[number - 1], ids, sites)
-  }
-
-  var numbers = Map<RegionId, Int>(), region_sites = List<List<Int>>()
-  for region, ids in regions {
-    invariant every other: RegionId {
-      numbers.has(other) == (regions.has(other) and not _rest.has(other))
-    }
-
-    region_sites.push(with_sightings(ids, sites))
-    numbers[region] = region_sites.size
-  }
-
-  (numbers, region_sites)
-}
-
-// The numbers of those of a region's sites that have sightings, once each.
-fn with_sightings(ids: [SiteId], sites: Numbering) -> List<Int> {
-  claim are_sites(result, sites) and are_numbers_of(result, ids, sites)
-
-  var numbers = List<Int>()
-  for done, id in ids {
-    invariant are_sites(numbers, sites)
-    invariant every number in numbers {
-      any at in 0..done { sites.number(u32(ids[at])) == number }
-    }
-
-    invariant every at in 0..done {
-      sites.number(u32(ids[at])) < 0 or numbers.has(sites.number(u32(ids[at])))
-    }
-
-    if sites.number_of(u32(id)) is some(number) { numbers.push(number) }
-  }
-
-  numbers.sort()
-  numbers.dedup()
-  numbers
-}
-
-// Each place's sites, in the order of the addresses.
-fn members_of(all_sites: [Int], region_sites: [List<Int>]) -> List<[Int]> {
-  spec first_site = 1 + region_sites.size
-
-  claim result.size == first_site + all_sites.size + 1
-  claim every number, sites in result {
-    sites
-      == if number == 0 {
-        all_sites
-      } else if number < first_site {
-        region_sites[number - 1]
-      } else if number < result.size - 1 {
-        [all_sites[number - first_site]]
-      } else {
-        []
-      }
-  }
-
-  List.filled_by(region_sites.size + all_sites.size + 2, number => {
-    site = number - 1 - region_sites.size
-    if number == 0 {
-      all_sites
-    } else if site < 0 {
-      region_sites[number - 1][..]
-    } else {
-      all_sites[site..min(site + 1, all_sites.size)]
-    }
-  })
+  Places { timelines, addresses, numbers, source, rotas, members: proof_only(places) }
 }
 
 // Shares the places out among timelines, and returns each one's first place and each place's
@@ -386,44 +296,46 @@ pub inline fn Places.find(self, place: Place, period: Period) -> PeriodView fail
       and result.shows_sensitive == @source.given.shows_sensitive(place, period)
   }
 
-  number = @stand_in(place, period)
+  asked: ProofOnly<Place> = proof_only(place)
+  number = @stand_in(place, wider => @visited(wider, period, asked))
+  proof if place is :site(_) {
+    one_site_stands(@members[number], @members[number], @source, place, period)
+  }
+
   address = @addresses[number]
   view = PeriodView {
     timeline: @timelines[address.timeline],
     section: address.section,
-    shows_sensitive: @is_wider(number),
+    shows_sensitive: @numbers.is_wider(number),
   }
 
   proof shows_place(@source, view.span(), @members[number], place, period)
   view
 }
 
-// The number of the place that answers for this one in a period. If a wider place's ordinary birds
-// were all at one site, then its list without the sensitive ones is that site's, probes and all.
-inline fn Places.stand_in(self, place: Place, period: Period) -> Int fails UnknownRegion {
-  claim fails != @source.given.knows(place)
-  claim if succeeds {
-    0 <= result < @members.size and stand_for(@members[result], @source, place, period)
-  }
-
-  claim if succeeds {
-    @is_wider(result) == @source.given.shows_sensitive(place, period)
-  }
-
+// The number of the place that answers for this one on some days, given which of a wider place's
+// sites had ordinary birds then. If just one did, then the list without the sensitive species is
+// that site's, probes and all.
+inline fn Places.stand_in(self, place: Place, visited_at: fn(Int) -> Visited) -> Int
+    fails UnknownRegion {
   number = @number_of(place)
-  if place is :site(_) {
-    proof one_site_stands(@members[number], @members[number], @source, place, period)
-    return number
+  if place is :site(_) { return number }
+  match visited_at(number) {
+    :several => number
+    :at_most(site) => @numbers.of_site(Int(site))
+    :nowhere => @numbers.of_no_sites()
   }
+}
+
+// Which sites of the wider place with this number had ordinary birds in a period.
+inline fn Places.visited(self, number: Int, period: Period, place: ProofOnly<Place>) -> Visited {
+  proved require @is_wider_place(number, place)
+  claim decides(result, @members[number], @source, place, period)
 
   rota = @rotas[number]
   visited = rota.visited(day_of(period.first), day_of(period.last))
   proof visits_decide(visited, rota.visits, @members[number], @source, place, period)
-  match visited {
-    :several => number
-    :at_most(site) => @site_place(Int(site))
-    :nowhere => @empty_place()
-  }
+  visited
 }
 
 // A place's own number.
@@ -433,25 +345,11 @@ inline fn Places.number_of(self, place: Place) -> Int fails UnknownRegion {
     0 <= result < @members.size and is_place(@members[result], @source, place)
   }
 
-  claim if succeeds { @is_wider(result) == (place is not :site(_)) }
+  claim if succeeds { @numbers.is_wider(result) == (place is not :site(_)) }
 
-  number = match place {
-    :everywhere => 0
-    :region(region) => @regions.get(region) else fail UnknownRegion { region }
-
-    // An unknown site isn't refused, since that would single out those with only sensitive birds.
-    :site(site) => match @sites.number_of(u32(site)) {
-      some(known) => @site_place(Int(known))
-      none => @empty_place()
-    }
-  }
-
+  number = @numbers.of_place(place)
   proof finds_members(self, place, number)
   number
 }
-
-fn Places.is_wider(self, number: Int) -> Bool { number <= @regions.size }
-fn Places.site_place(self, site: Int) -> Int { 1 + @regions.size + site }
-fn Places.empty_place(self) -> Int { @addresses.size - 1 }
 
 pub fn Places.rota_bits(self) -> Int { @rotas.sum(rota => rota.bits()) }

@@ -275,6 +275,21 @@ proof fn site_stands_in_season(
   claim not source.given.shows_sensitive_in(place, season)
 }
 
+spec fn decides_season(
+  visited: Visited,
+  sites: [Int],
+  source: Source,
+  place: Place,
+  season: Season,
+) -> Bool {
+  (match visited {
+    :several => stand_for_season(sites, source, place, season)
+    :at_most(site) =>
+      site < source.reports.sites.ids.size and stand_for_season([Int(site)], source, place, season)
+    :nowhere => stand_for_season([], source, place, season)
+  }) and (visited is :several) == source.given.shows_sensitive_in(place, season)
+}
+
 proof fn windows_decide(
   visited: Visited,
   windows: [Window],
@@ -285,14 +300,7 @@ proof fn windows_decide(
 ) {
   require source.is_valid(), is_place(sites, source, place)
   require are_season(windows, source, place, season), is_true_in(visited, windows, source, place)
-  claim match visited {
-    :several => stand_for_season(sites, source, place, season)
-    :at_most(site) =>
-      site < source.reports.sites.ids.size and stand_for_season([Int(site)], source, place, season)
-    :nowhere => stand_for_season([], source, place, season)
-  }
-
-  claim (visited is :several) == source.given.shows_sensitive_in(place, season)
+  claim decides_season(visited, sites, source, place, season)
 
   match visited {
     :several => {}

@@ -18,20 +18,27 @@ spec fn are_numbers_of(numbers: [Int], ids: [SiteId], sites: Numbering) -> Bool 
     }
 }
 
-// The places are everywhere, each region and each site, and then one with no sites.
-spec fn are_members(members: [[Int]], regions: Map<RegionId, Int>, source: Source) -> Bool {
-  spec sites = source.reports.sites
-
-  members.size == regions.size + sites.ids.size + 2
-    and members[members.size - 1].size == 0
-    and members[0] == range_list(0, sites.ids.size)
-    and (every site in 0..sites.ids.size { members[1 + regions.size + site] == [site] })
-    and (every region: RegionId { regions.has(region) == source.given.regions.has(region) })
-    and every region, number in regions {
-      1 <= number <= regions.size
-        and source.given.regions.get(region) is some(ids)
-        and are_numbers_of(members[number], ids, sites)
+// Each wider place's number leads to its sites.
+spec fn PlaceNumbers.has_wider_sites(
+  self,
+  members: [[Int]],
+  regions: Map<RegionId, List<SiteId>>,
+) -> Bool {
+  members.size >= @wider_count()
+    and members[everywhere_number] == range_list(0, @sites.ids.size)
+    and every region, number in @regions {
+      first_region_number <= number < @wider_count()
+        and regions.get(region) is some(ids)
+        and are_numbers_of(members[number], ids, @sites)
     }
+}
+
+// So does every other place's.
+spec fn are_members(members: [[Int]], numbers: PlaceNumbers, source: Source) -> Bool {
+  members.size == numbers.count()
+    and numbers.has_wider_sites(members, source.given.regions)
+    and (every site in 0..numbers.sites.ids.size { members[numbers.of_site(site)] == [site] })
+    and members[numbers.of_no_sites()].size == 0
 }
 
 // The numbers are those of a place's sites that have sightings.
@@ -41,15 +48,27 @@ spec fn is_place(numbers: [Int], source: Source, place: Place) -> Bool {
   }
 }
 
+spec fn Places.is_wider_place(self, number: Int, place: Place) -> Bool {
+  (if place is :region(region) {
+    @numbers.regions.get(region) == number
+  } else {
+    place is :everywhere and number == everywhere_number
+  })
+    and 0 <= number < @numbers.wider_count()
+    and is_place(@members[number], @source, place)
+}
+
 proof fn finds_members(places: Places, place: Place, number: Int) {
+  spec numbers = places.numbers
+
   require match place {
-    :everywhere => number == 0
-    :region(region) => places.regions.get(region) == number
+    :everywhere => number == everywhere_number
+    :region(region) => numbers.regions.get(region) == number
     :site(site) => number
-      == if places.sites.number(u32(site)) < 0 {
-        places.members.size - 1
+      == if numbers.sites.number(u32(site)) < 0 {
+        numbers.of_no_sites()
       } else {
-        1 + places.regions.size + places.sites.number(u32(site))
+        numbers.of_site(numbers.sites.number(u32(site)))
       }
   }
 
@@ -108,6 +127,22 @@ proof fn one_site_stands(only: [Int], sites: [Int], source: Source, place: Place
   claim stand_for(only, source, place, period) and not source.given.shows_sensitive(place, period)
 }
 
+// Going by who visited picks the sites that stand for a place, and says whether it shows.
+spec fn decides(
+  visited: Visited,
+  sites: [Int],
+  source: Source,
+  place: Place,
+  period: Period,
+) -> Bool {
+  (match visited {
+    :several => stand_for(sites, source, place, period)
+    :at_most(site) =>
+      site < source.reports.sites.ids.size and stand_for([Int(site)], source, place, period)
+    :nowhere => stand_for([], source, place, period)
+  }) and (visited is :several) == source.given.shows_sensitive(place, period)
+}
+
 // What a place's rota says of a period decides whose rows stand for it.
 proof fn visits_decide(
   visited: Visited,
@@ -119,14 +154,7 @@ proof fn visits_decide(
 ) {
   require source.is_valid(), is_place(sites, source, place), source.are_visits(visits, sites)
   require visited.is_true_of(visits, day_for(period.first), day_for(period.last))
-  claim match visited {
-    :several => stand_for(sites, source, place, period)
-    :at_most(site) =>
-      site < source.reports.sites.ids.size and stand_for([Int(site)], source, place, period)
-    :nowhere => stand_for([], source, place, period)
-  }
-
-  claim (visited is :several) == source.given.shows_sensitive(place, period)
+  claim decides(visited, sites, source, place, period)
 
   numbers_are_true(source, period)
   match visited {
