@@ -21,68 +21,35 @@ pub fn Places.folds(self, regions: Map<RegionId, List<SiteId>>, species_count: S
   timelines = parallel.filled_by(@timelines.size, i => folding.folded(@timelines[i], species_count))
   wider = @numbers.wider_sites(regions)
 
-  // An index that's small enough for one timeline starts no threads.
-  rotas = if timelines.size == 1 {
-    List.filled_by(wider.size, i => @folded_rota(timelines, wider[i]))
-  } else {
-    parallel.filled_by(wider.size, i => @folded_rota(timelines, wider[i]))
+  folded = FoldedSites { timelines, addresses: @addresses[@numbers.of_site(0)..] }
+  prove every site in 0..@numbers.sites.ids.size {
+    are_days_at(folded.rows(site), site, @source, is_folded: true)
+  } by {
+    address = @addresses[@numbers.of_site(site)]
+    folded_site_has_days(
+      folded.rows(site),
+      @timelines[address.timeline].span(address.section),
+      site,
+      @source,
+    )
   }
 
-  proof folded_visits_are_to(
+  rotas = rotas_of(wider, folded, timelines.size, @source, is_folded: proof_only(true))
+  proof visits_are_to(
     rotas[everywhere_number].visits,
     wider[everywhere_number],
     @source,
     :everywhere,
+    is_folded: true,
   )
   prove every region, number in @numbers.regions {
     are_visits_to(rotas[number].visits, @source, :region(region), is_folded: true)
   } by {
     region_is_place(wider[number], @source, region)
-    folded_visits_are_to(rotas[number].visits, wider[number], @source, :region(region))
+    visits_are_to(rotas[number].visits, wider[number], @source, :region(region), is_folded: true)
   }
 
   Folds { timelines, rotas }
-}
-
-// A site's own rows are those of its ordinary birds, so each is a visit.
-fn Places.folded_rota(self, folded: [Timeline], sites: [Int]) -> Rota {
-  proved require @are_folded_to(folded) and are_sites(sites, @numbers.sites)
-  claim are_folded_visits(result.visits, @source, sites)
-
-  var diary = Diary.new(year_size)
-  for done, site in sites {
-    // The diary accounts for every ordinary sighting at the sites so far, and makes none up.
-    invariant are_folded_visits(diary.visits, @source, sites[..done])
-
-    spec before = diary.visits
-    address = @addresses[@numbers.of_site(site)]
-    add_rows(folded[address.timeline], address.section, u32(site), edit diary)
-    proof visits_folded_site(
-      folded[address.timeline].rows_of(address.section),
-      @timelines[address.timeline].span(address.section),
-      before,
-      diary.visits,
-      sites[..done],
-      u32(site),
-      @source,
-    )
-  }
-
-  spec visits = diary.visits
-  rota = Rota.new(diary.visits)
-  proof same_folded_visits(visits, rota.visits, sites, @source)
-  rota
-}
-
-simd fn add_rows(timeline: Timeline, section: Int, site: u32, edit diary: Diary) {
-  claim are_added(old diary.visits, diary.visits, timeline.rows_of(section), site, [])
-
-  run = timeline.run(section)
-  for at in run.from..run.to {
-    invariant are_added(old diary.visits, diary.visits, timeline.rows[run.from..at], site, [])
-
-    diary.add(Visit { day: timeline.row(section, at).day, site })
-  }
 }
 
 // The rows that answer for a place in a season, and whether it shows its sensitive species then.
@@ -133,7 +100,7 @@ fn Places.visited_in_season(
   searched = if @rotas[number].days() is some(spanned) { cycle.windows(spanned) } else { [] }
 
   proof {
-    dated_visits_are_to(@rotas[number].visits, @members[number], @source, place)
+    visits_are_to(@rotas[number].visits, @members[number], @source, place, is_folded: false)
     windows_are_season(searched, @rotas[number].visits, @source, place, season, cycle)
   }
 

@@ -17,7 +17,7 @@ import ./sorting
 import ./timeline { Timeline }
 import ./windows { Cycle, Window, is_in }
 
-part place_numbers, folds, proofs/places, proofs/folds
+part place_numbers, place_rotas, folds, proofs/places, proofs/folds
 
 // Small places share a timeline until it has about this many rows.
 const least_rows = 1 << 16
@@ -46,8 +46,9 @@ pub type Places {
       and 0 <= address.section < @timelines[address.timeline].section_count()
       and @source.comes_to(@timelines[address.timeline].span(address.section), @members[number])
   }
-  claim @rotas.size == @numbers.wider_count()
-    and every number, rota in @rotas { @source.are_visits(rota.visits, @members[number]) }
+  claim @rotas.size == @numbers.wider_count() and every number, rota in @rotas {
+    @source.are_visits(rota.visits, @members[number], is_folded: false)
+  }
 
 // `is_sensitive` has an item for each species' number.
 pub fn Places.new<F: Format>(
@@ -72,18 +73,20 @@ pub fn Places.new<F: Format>(
     timeline_of(format, places[bounds[i]..bounds[i + 1]], by_site, is_sensitive, source)
   })
 
-  // An index that's small enough for one timeline starts no threads.
-  rotas = if timelines.size == 1 {
-    List.filled_by(wider.size, i => rota_of(format, places[i], by_site, is_sensitive, source))
-  } else {
-    parallel.filled_by(wider.size, i => rota_of(format, places[i], by_site, is_sensitive, source))
-  }
-
   prove every number, address in addresses {
     places[bounds[address.timeline]..bounds[address.timeline + 1]][address.section]
       == places[number]
   }
 
+  dated = DatedSites { format, by_site, is_sensitive }
+  prove every site in 0..numbers.sites.ids.size {
+    are_days_at(dated.rows(site), site, source, is_folded: false)
+  } by {
+    hides_species(format, by_site.of_site(site), source.reports, site, is_sensitive)
+    dated_site_has_days(dated.rows(site), site, source)
+  }
+
+  rotas = rotas_of(wider, dated, timelines.size, source, is_folded: proof_only(false))
   Places { timelines, addresses, numbers, source, rotas, members: proof_only(places) }
 }
 
@@ -219,63 +222,6 @@ simd fn add_visible<F: Format>(
 
   for record in records {
     if not is_sensitive[format.row(record).species] { all.push(record) }
-  }
-}
-
-// The rota of some sites' ordinary sightings.
-fn rota_of<F: Format>(
-  format: F,
-  sites: [Int],
-  by_site: BySite<F.Record>,
-  is_sensitive: [Bool],
-  source: ProofOnly<Source>,
-) -> Rota {
-  proved require holds_reports(format, by_site, source.reports)
-    and is_sensitive == source.is_sensitive
-  proved require source.is_valid() and are_sites(sites, source.reports.sites)
-  claim source.are_visits(result.visits, sites)
-
-  days = Int(by_site.extent.last_day - by_site.extent.first_day)
-  var diary = Diary.new(min(days, sites.sum(site => by_site.site(site).size)))
-  for done, site in sites {
-    // The diary accounts for every ordinary sighting at the sites so far, and makes none up.
-    invariant source.are_visits(diary.visits, sites[..done])
-
-    spec before = diary.visits
-    records = by_site.site(site)
-    add_visits(format, records, u32(site), is_sensitive, edit diary)
-    proof visits_site(
-      rows_in(format, records),
-      before,
-      diary.visits,
-      sites[..done],
-      u32(site),
-      source,
-    )
-  }
-
-  spec visits = diary.visits
-  rota = Rota.new(diary.visits)
-  proof same_visits(visits, rota.visits, sites, source)
-  rota
-}
-
-simd fn add_visits<F: Format>(
-  format: F,
-  records: [F.Record],
-  site: u32,
-  is_sensitive: [Bool],
-  edit diary: Diary,
-) {
-  spec rows = rows_in(format, records)
-
-  claim are_added(old diary.visits, diary.visits, rows, site, is_sensitive)
-
-  for done, record in records {
-    invariant are_added(old diary.visits, diary.visits, rows[..done], site, is_sensitive)
-
-    row = format.row(record)
-    if not is_sensitive[row.species] { diary.add(Visit { day: row.day, site }) }
   }
 }
 

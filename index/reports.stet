@@ -1,7 +1,7 @@
 // Says how the index's rows stand for the caller's sightings. None of this is compiled.
 import ../checklists { Period, Place, Season, Sighting, SpeciesId }
 import ./best { are_valid, is_best_of, joined, keys_rise }
-import ./days { day_for }
+import ./days { day_for, fold }
 import ./diary { accounts_for }
 import ./firsts { Span }
 import ./given { Given }
@@ -112,21 +112,26 @@ pub spec fn Source.is_ordinary_at(self, sighting: Sighting, sites: [Int]) -> Boo
     and @is_sensitive.get(@reports.row_of(sighting).species) != true
 }
 
-pub spec fn Source.visit_of(self, sighting: Sighting) -> Visit {
-  Visit { day: day_for(sighting.date), site: u32.of(@reports.site_of(sighting)) else 0 }
+pub spec fn Source.visit_of(self, sighting: Sighting, is_folded: Bool) -> Visit {
+  spec day = day_for(sighting.date)
+
+  Visit {
+    day: if is_folded { fold(day) } else { day },
+    site: u32.of(@reports.site_of(sighting)) else 0,
+  }
 }
 
 // The visits are those of some sites' ordinary sightings, apart from any that a rota doesn't need.
-pub spec fn Source.are_visits(self, visits: [Visit], sites: [Int]) -> Bool {
+pub spec fn Source.are_visits(self, visits: [Visit], sites: [Int], is_folded: Bool) -> Bool {
   opaque
 
   (every visit in visits {
     any sighting in @given.sightings {
-      @is_ordinary_at(sighting, sites) and @visit_of(sighting) == visit
+      @is_ordinary_at(sighting, sites) and @visit_of(sighting, is_folded) == visit
     }
   })
     and every sighting in @given.sightings {
-      if @is_ordinary_at(sighting, sites) { accounts_for(visits, @visit_of(sighting)) }
+      if @is_ordinary_at(sighting, sites) { accounts_for(visits, @visit_of(sighting, is_folded)) }
     }
 }
 

@@ -22,41 +22,18 @@ spec fn is_visit_to(sighting: Sighting, source: Source, place: Place) -> Bool {
   not source.given.sensitive.has(sighting.species) and source.given.is_at(sighting.site, place)
 }
 
-spec fn visit_for(sighting: Sighting, source: Source, is_folded: Bool) -> Visit {
-  spec visit = source.visit_of(sighting)
-
-  Visit { ..visit, day: if is_folded { fold(visit.day) } else { visit.day } }
-}
-
-// The visits are those of some sites' ordinary sightings, folded, apart from any that a rota
-// doesn't need.
-spec fn are_folded_visits(visits: [Visit], source: Source, sites: [Int]) -> Bool {
-  opaque
-
-  (every visit in visits {
-    any sighting in source.given.sightings {
-      source.is_ordinary_at(sighting, sites) and visit_for(sighting, source, true) == visit
-    }
-  })
-    and every sighting in source.given.sightings {
-      if source.is_ordinary_at(sighting, sites) {
-        accounts_for(visits, visit_for(sighting, source, true))
-      }
-    }
-}
-
-// The same of a place's visits, whether they're folded or not.
+// The visits are those of a place's ordinary sightings, apart from any that a rota doesn't need.
 spec fn are_visits_to(visits: [Visit], source: Source, place: Place, is_folded: Bool) -> Bool {
   opaque
 
   (every visit in visits {
     any sighting in source.given.sightings {
-      is_visit_to(sighting, source, place) and visit_for(sighting, source, is_folded) == visit
+      is_visit_to(sighting, source, place) and source.visit_of(sighting, is_folded) == visit
     }
   })
     and every sighting in source.given.sightings {
       if is_visit_to(sighting, source, place) {
-        accounts_for(visits, visit_for(sighting, source, is_folded))
+        accounts_for(visits, source.visit_of(sighting, is_folded))
       }
     }
 }
@@ -68,56 +45,21 @@ proof fn region_is_place(sites: [Int], source: Source, region: RegionId) {
   claim is_place(sites, source, :region(region))
 }
 
-proof fn folded_visits_are_to(visits: [Visit], sites: [Int], source: Source, place: Place) {
-  require source.is_valid(),
-    is_place(sites, source, place),
-    are_folded_visits(visits, source, sites)
-  claim are_visits_to(visits, source, place, is_folded: true)
-}
-
-proof fn dated_visits_are_to(visits: [Visit], sites: [Int], source: Source, place: Place) {
-  require source.is_valid(), is_place(sites, source, place), source.are_visits(visits, sites)
-  claim are_visits_to(visits, source, place, is_folded: false)
-}
-
-// A site's folded rows have just the days of the year on which it had ordinary birds.
-proof fn folded_site_has_days(rows: [Row], dated: Span, site: Int, source: Source) {
-  require source.is_valid(), source.comes_to(dated, [site]), is_fold(rows, dated)
-  claim every row in rows {
-    any sighting in source.given.sightings {
-      source.is_ordinary_at(sighting, [site]) and fold(day_for(sighting.date)) == row.day
-    }
-  }
-
-  claim every sighting in source.given.sightings {
-    if source.is_ordinary_at(sighting, [site]) {
-      any row in rows { fold(day_for(sighting.date)) == row.day }
-    }
-  }
-}
-
-proof fn visits_folded_site(
-  rows: [Row],
-  dated: Span,
-  before: [Visit],
+proof fn visits_are_to(
   visits: [Visit],
   sites: [Int],
-  site: u32,
   source: Source,
+  place: Place,
+  is_folded: Bool,
 ) {
-  require source.is_valid(), source.comes_to(dated, [Int(site)]), is_fold(rows, dated)
-  require are_folded_visits(before, source, sites), are_added(before, visits, rows, site, [])
-  claim are_folded_visits(visits, source, sites + [Int(site)])
-
-  folded_site_has_days(rows, dated, Int(site), source)
+  require source.is_valid(), is_place(sites, source, place)
+  require source.are_visits(visits, sites, is_folded)
+  claim are_visits_to(visits, source, place, is_folded)
 }
 
-proof fn same_folded_visits(visits: [Visit], sorted: [Visit], sites: [Int], source: Source) {
-  require are_folded_visits(visits, source, sites)
-  require every visit: Visit { sorted.has(visit) == visits.has(visit) }
-  claim are_folded_visits(sorted, source, sites)
-
-  unfold are_folded_visits(visits, source, sites)
+proof fn folded_site_has_days(rows: [Row], dated: Span, site: Int, source: Source) {
+  require source.is_valid(), source.comes_to(dated, [site]), is_fold(rows, dated)
+  claim are_days_at(rows, site, source, is_folded: true)
 }
 
 proof fn site_has_days(rows: [Row], source: Source, site: Int, window: Window) {
@@ -135,7 +77,8 @@ spec fn has_ordinary_days(history: History, source: Source) -> Bool {
 
 // A rota has a visit on the day of each of its place's ordinary rows.
 proof fn rows_are_visits(rows: [Row], visits: [Visit], sites: [Int], source: Source) {
-  require source.is_valid(), are_rows_of(rows, sites, source), source.are_visits(visits, sites)
+  require source.is_valid(), are_rows_of(rows, sites, source)
+  require source.are_visits(visits, sites, is_folded: false)
   claim every row in rows {
     if source.is_sensitive.get(row.species) != true {
       any visit in visits { visit.day == row.day }
@@ -185,7 +128,7 @@ proof fn rota_tells(said: Visited, visits: [Visit], window: Window, source: Sour
 
   prove every sighting in source.given.sightings {
     is_in([window], day_for(sighting.date))
-      == (window.first <= visit_for(sighting, source, window.is_folded).day <= window.last)
+      == (window.first <= source.visit_of(sighting, window.is_folded).day <= window.last)
   }
 }
 

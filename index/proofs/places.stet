@@ -103,7 +103,7 @@ proof fn numbers_are_true(source: Source, period: Period) {
   }
 
   claim every sighting in given.sightings {
-    source.visit_of(sighting).site == numbered.site_of(sighting)
+    source.visit_of(sighting, is_folded: false).site == numbered.site_of(sighting)
       and numbered.sites.ids[numbered.site_of(sighting)] == u32(sighting.site)
   }
 
@@ -152,7 +152,8 @@ proof fn visits_decide(
   place: Place,
   period: Period,
 ) {
-  require source.is_valid(), is_place(sites, source, place), source.are_visits(visits, sites)
+  require source.is_valid(), is_place(sites, source, place)
+  require source.are_visits(visits, sites, is_folded: false)
   require visited.is_true_of(visits, day_for(period.first), day_for(period.last))
   claim decides(visited, sites, source, place, period)
 
@@ -169,23 +170,41 @@ proof fn shows_place(source: Source, span: Span, sites: [Int], place: Place, per
   claim source.is_shown_by(span, place, period)
 }
 
-// Some visits have grown by those of a site's ordinary rows, apart from any that aren't needed.
-spec fn are_added(
-  before: [Visit],
-  visits: [Visit],
-  rows: [Row],
-  site: u32,
-  hidden: [Bool],
-) -> Bool {
+// Some rows have just the days, or the days of the year, on which a site had ordinary birds.
+spec fn are_days_at(rows: [Row], site: Int, source: Source, is_folded: Bool) -> Bool {
+  opaque
+
+  (every row in rows {
+    any sighting in source.given.sightings {
+      source.is_ordinary_at(sighting, [site])
+        and source.visit_of(sighting, is_folded).day == row.day
+    }
+  })
+    and every sighting in source.given.sightings {
+      if source.is_ordinary_at(sighting, [site]) {
+        any row in rows { source.visit_of(sighting, is_folded).day == row.day }
+      }
+    }
+}
+
+spec fn are_site_days<D: SiteDays>(site_days: D, source: Source, is_folded: Bool) -> Bool {
+  every site in 0..source.reports.sites.ids.size {
+    are_days_at(site_days.rows(site), site, source, is_folded)
+  }
+}
+
+proof fn dated_site_has_days(rows: [Row], site: Int, source: Source) {
+  require source.is_valid(), are_rows_of(rows, [site], source)
+  claim are_days_at(rows, site, source, is_folded: false)
+}
+
+// Some visits have grown by those of a site's rows, apart from any that aren't needed.
+spec fn are_added(before: [Visit], visits: [Visit], rows: [Row], site: u32) -> Bool {
   (every visit in before { visits.has(visit) })
     and (every visit in visits {
-      before.has(visit) or any row in rows {
-        hidden.get(row.species) != true and visit == Visit { day: row.day, site }
-      }
+      before.has(visit) or any row in rows { visit == Visit { day: row.day, site } }
     })
-    and every row in rows {
-      if hidden.get(row.species) != true { accounts_for(visits, Visit { day: row.day, site }) }
-    }
+    and every row in rows { accounts_for(visits, Visit { day: row.day, site }) }
 }
 
 proof fn visits_site(
@@ -195,19 +214,25 @@ proof fn visits_site(
   sites: [Int],
   site: u32,
   source: Source,
+  is_folded: Bool,
 ) {
-  require source.is_valid(), source.reports.come_to(rows, [Int(site)], [])
-  require source.are_visits(before, sites),
-    are_added(before, visits, rows, site, source.is_sensitive)
-  claim source.are_visits(visits, sites + [Int(site)])
+  require are_days_at(rows, Int(site), source, is_folded)
+  require source.are_visits(before, sites, is_folded), are_added(before, visits, rows, site)
+  claim source.are_visits(visits, sites + [Int(site)], is_folded)
 }
 
-proof fn same_visits(visits: [Visit], sorted: [Visit], sites: [Int], source: Source) {
-  require source.are_visits(visits, sites)
+proof fn same_visits(
+  visits: [Visit],
+  sorted: [Visit],
+  sites: [Int],
+  source: Source,
+  is_folded: Bool,
+) {
+  require source.are_visits(visits, sites, is_folded)
   require every visit: Visit { sorted.has(visit) == visits.has(visit) }
-  claim source.are_visits(sorted, sites)
+  claim source.are_visits(sorted, sites, is_folded)
 
-  unfold source.are_visits(visits, sites)
+  unfold source.are_visits(visits, sites, is_folded)
 }
 
 proof fn pieces_are_valid<F: Format>(format: F, pieces: [[F.Record]]) {
