@@ -195,8 +195,7 @@ pub fn Almanac.new_in_season(self, place: Place, season: Season, without: When) 
 
   finds = @season_rows(place, season).finds
   baseline = @baseline(place, without)
-  rows = finds.rows.filter(row => baseline.is_new(row.species))
-  prove rows == baseline.new_among(finds.rows)
+  rows = baseline.new_rows(finds.rows)
   proof @index.lists_season_news(finds.rows, baseline, place, season, without)
   SeasonList {
     entries: rows.map(row => @index.season_entry(row)),

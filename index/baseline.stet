@@ -21,3 +21,9 @@ pub inline fn Baseline.is_new(self, species: u32) -> Bool {
 pub spec fn Baseline.new_among(self, rows: [Row]) -> List<Row> {
   rows.filter(row => @shows_absent(row.species))
 }
+
+pub fn Baseline.new_rows(self, rows: [Row]) -> List<Row> {
+  claim result == @new_among(rows)
+
+  rows.filter(row => @is_new(row.species))
+}

@@ -415,10 +415,7 @@ pub simd fn Timeline.new_listing(self, stretch: Stretch, baseline: Baseline) -> 
 
   if stretch.is_on_life_list() {
     whole = @listing(stretch)
-    return Listing {
-      probes: whole.probes,
-      storage: :made(whole.rows().filter(row => baseline.is_new(row.species))),
-    }
+    return Listing { probes: whole.probes, storage: :made(baseline.new_rows(whole.rows())) }
   }
 
   found = @search(stretch)
