@@ -50,17 +50,6 @@ pub spec fn Buckets.target(self, item: Int) -> Int {
   if 0 <= item < @of.size { @start(@of[item]) + @tally(item, @of[item]) } else { 0 }
 }
 
-pub proof fn Buckets.tally_none(self) {
-  claim every bucket in 0..@count { @tally(0, bucket) == 0 }
-}
-
-pub proof fn Buckets.tally_next(self, item: Int) {
-  require 0 <= item < @of.size
-  claim every bucket in 0..@count {
-    @tally(item + 1, bucket) == @tally(item, bucket) + Int(@of[item] == bucket)
-  }
-}
-
 pub proof fn Buckets.start_next(self, bucket: Int) {
   require 0 <= bucket
   claim @start(0) == 0 and @start(bucket + 1) == @start(bucket) + @size_of(bucket)

@@ -1,10 +1,10 @@
 // Sorts the sightings by site and date, on all cores.
 import parallel
 import ../checklists { Sighting }
-import ./best { are_valid, is_best_of, joined }
+import ./best { is_best_of, joined }
 import ./buckets { Buckets, count_up }
 import ./days { Day, day_for, day_of }
-import ./numbering { IdTable, Numbering, are_rising }
+import ./numbering { IdTable, Numbering }
 import ./reports { Reports }
 import ./rows { Extent, Format, Row, is_valid }
 import ./sorting

@@ -26,11 +26,6 @@ pub const year_size = 12 * 32
 // Folding lays all years over year 0, which has every day that any year has.
 pub inline fn fold(day: Day) -> Day { day % year_size }
 
-pub proof fn days_keep_order(a: Date, b: Date) {
-  claim (day_for(a) < day_for(b)) == (a < b)
-  claim (day_for(a) == day_for(b)) == (a == b)
-}
-
 const shortest_months: [u8; 12] = [31, 28, 31, 30, 31, 30, 31, 31, 30, 31, 30, 31]
 
 // Some numbers aren't those of any date, but no row has one.
@@ -40,8 +35,6 @@ pub spec fn date_for(number: Day) -> Date {
   Date.of(number / 32 / 12, number / 32 % 12 + 1, number % 32)
     else Date { year: 0, month: 1, day: 1 }
 }
-
-pub proof fn date_comes_back(date: Date) { claim date_for(day_for(date)) == date }
 
 pub inline fn date_of(number: Day) -> Date {
   claim result == date_for(number)

@@ -107,10 +107,6 @@ pub proof fn species_is_listed(rows: [Row], from: Int, to: Int, species: u32) {
     == any row in first_rows(rows, from, to) { row.species == species }
 }
 
-pub proof fn none_in_no_rows(rows: [Row], from: Int) {
-  claim firsts(rows, from, from).size == 0 and probes_for(rows, from, from) == 0
-}
-
 pub proof fn run_of_firsts(rows: [Row], from: Int, start: Int, end: Int) {
   require from <= start <= end, every at in start..end { is_first(rows, from, at) }
   decreases end - start
@@ -143,7 +139,8 @@ pub proof fn two_probes_each(rows: [Row], from: Int, to: Int) {
   if from < to { two_probes_each(rows, from, to - 1) }
 }
 
-// A row's note is the position of the last one before it with its species, or -1.
+// A row's note is the position of the last one before it with its species, or -1. So a row is a
+// first appearance in a range exactly when its note is before that range.
 pub spec fn is_note(rows: [Row], at: Int, note: Int) -> Bool {
   opaque
 
@@ -154,12 +151,6 @@ pub spec fn is_note(rows: [Row], at: Int, note: Int) -> Bool {
 
 pub spec fn are_notes(rows: [Row], notes: [Int]) -> Bool {
   notes.size == rows.size and every at, note in notes { is_note(rows, at, note) }
-}
-
-// This is why the smallest note in a part of a range is at a first appearance, if any is.
-pub proof fn first_by_note(rows: [Row], from: Int, at: Int, note: Int) {
-  require 0 <= from <= at, is_note(rows, at, note)
-  claim note < at and is_first(rows, from, at) == (note < from)
 }
 
 // After a range's last first appearance, one probe passes over all the rest.

@@ -6,7 +6,7 @@
 // the lowest, which is the one that sorting keeps, has the earliest year.
 import ../succinct/packed { Number }
 import ./best { are_valid, is_best_of }
-import ./days { Day, fold, year_size }
+import ./days { fold, year_size }
 import ./firsts { Span }
 import ./reports { covers }
 import ./rows { Extent, Format, Keys, Narrow, Row, Wide, is_in_order, rows_in }

@@ -3,7 +3,7 @@
 import ../succinct/range_min { moves }
 import ./days { Day, Days, last_year }
 import ./firsts { Span, first_rows, is_period }
-import ./folding { folded_row, is_fold, is_fold_of, unfolded }
+import ./folding { is_fold, is_fold_of, unfolded }
 import ./rows { Row, is_in_order }
 import ./search
 import ./timeline { Stretch, Timeline }

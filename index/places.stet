@@ -3,7 +3,7 @@ import parallel
 import ../checklists { Period, Place, RegionId, Season, Sighting, SiteId, UnknownRegion }
 import ./best { are_valid, is_best_of, joined, joined_up_to }
 import ./by_site { BySite, holds_reports }
-import ./days { day_for, day_of, fold, year_size }
+import ./days { day_for, day_of, year_size }
 import ./diary { Diary, accounts_for }
 import ./firsts { Span }
 import ./folding { is_fold, is_fold_of }

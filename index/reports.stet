@@ -1,6 +1,6 @@
 // Says how the index's rows stand for the caller's sightings. None of this is compiled.
 import ../checklists { Period, Place, Season, Sighting, SpeciesId }
-import ./best { are_valid, is_best_of, joined, keys_rise }
+import ./best { are_valid, is_best_of, keys_rise }
 import ./days { day_for, fold }
 import ./diary { accounts_for }
 import ./firsts { Span }

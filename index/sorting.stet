@@ -2,7 +2,7 @@
 // lowest origin, since no stretch of whole days could have another as its earliest.
 import masks { bitmask_x64 }
 import parallel
-import ../succinct/bits { lowest_bit, sets_one }
+import ../succinct/bits { lowest_bit }
 import ./best {
   are_valid, differ_below, have_same_members, is_beaten, is_best_of, joined, joined_up_to,
   keys_rise,

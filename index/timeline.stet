@@ -12,7 +12,7 @@ import ../succinct/rising { Rising }
 import ./baseline { Baseline }
 import ./days { Day, Days }
 import ./firsts {
-  Span, are_notes, first_rows, has_species, is_first, is_period, is_first_day, is_note, probes_for,
+  Span, are_notes, first_rows, is_first, is_period, is_first_day, is_note, probes_for,
 }
 import ./life_list { Builder, LifeLists, Part, is_worth_keeping }
 import ./rows { Extent, Format, Row, is_in_order, rows_in }

@@ -15,8 +15,8 @@
 import masks { bitmask_x16 }
 import ./bits { bit_at, reverses_bits, shifts_bits }
 import ./forest {
-  Forest, at_close, at_end, at_open, between_closes, closed_rises, closes_in_order, inside_brackets,
-  joins_the_chain, levels_fall_slowly, one_more_bit, at_bit_before, stays_open, slots_in_order,
+  Forest, at_close, at_end, at_open, closed_rises, closes_in_order, joins_the_chain,
+  levels_fall_slowly, one_more_bit, at_bit_before, stays_open, slots_in_order,
   descendants_are_deeper,
 }
 import ./word { backward, dip_of, fall, height_after, rise_of, step_down }

@@ -1,8 +1,8 @@
 // Indexes forums that are large enough to be built in many parts, and checks their answers against
 // a scan of all the sightings.
 import checklists {
-  Almanac, Arrival, Entry, Index, Period, Place, RegionId, Season, SeasonEntry, Sighting,
-  SightingId, SiteId, SpeciesId, Years,
+  Almanac, Arrival, Entry, Index, Period, Place, Season, SeasonEntry, Sighting, SightingId, SiteId,
+  SpeciesId, Years,
 }
 import random { Rng }
 import ../bench/forum
