@@ -46,7 +46,6 @@ pub fn Places.folds(self, regions: Map<RegionId, List<SiteId>>, species_count: S
     are_visits_to(rotas[number].visits, @source, :region(region), is_folded: true)
   } by {
     region_is_place(wider[number], @source, region)
-    visits_are_to(rotas[number].visits, wider[number], @source, :region(region), is_folded: true)
   }
 
   Folds { timelines, rotas }

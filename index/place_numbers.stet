@@ -34,7 +34,6 @@ fn PlaceNumbers.new(regions: Map<RegionId, List<SiteId>>, take sites: Numbering)
   ids = regions.keys()
   for done, region in ids {
     invariant numbers.size == done
-    invariant every other: RegionId { numbers.has(other) == ids[..done].has(other) }
     invariant every other, number in numbers {
       0 <= number - first_region_number < done and ids[number - first_region_number] == other
     }
@@ -68,8 +67,6 @@ fn PlaceNumbers.wider_sites(self, regions: Map<RegionId, List<SiteId>>) -> List<
   var wider: List<List<Int>> = [List.filled_by(@sites.ids.size, site => site)]
   for _, ids in regions {
     invariant wider.size == first_region_number + regions.size - _rest.size()
-    invariant wider[everywhere_number] == range_list(0, @sites.ids.size)
-    invariant every members in wider { are_sites(members, @sites) }
     invariant every number in first_region_number..wider.size {
       are_numbers_of(wider[number], regions.values()[number - first_region_number], @sites)
     }

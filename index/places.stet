@@ -73,11 +73,6 @@ pub fn Places.new<F: Format>(
     timeline_of(format, places[bounds[i]..bounds[i + 1]], by_site, is_sensitive, source)
   })
 
-  prove every number, address in addresses {
-    places[bounds[address.timeline]..bounds[address.timeline + 1]][address.section]
-      == places[number]
-  }
-
   dated = DatedSites { format, by_site, is_sensitive }
   prove every site in 0..numbers.sites.ids.size {
     are_days_at(dated.rows(site), site, source, is_folded: false)

@@ -425,7 +425,6 @@ pub simd fn Timeline.new_listing(self, stretch: Stretch, baseline: Baseline) -> 
   spec all = positions
   for at in 0..positions.size {
     invariant 0 <= kept <= at and positions.size == all.size and positions[at..] == all[at..]
-    invariant every done in 0..kept { stretch.from <= positions[done] < stretch.to }
     invariant positions[..kept].map(position => @rows[position])
       == baseline.new_among(@first_rows(stretch)[..at])
 

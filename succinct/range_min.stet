@@ -109,6 +109,8 @@ pub simd fn Shape.new<T: Plain>(values: [Int], labels: [T]) -> (Shape, List<T>) 
     invariant is_stacked(stack_labels[batch..], depth, forest, index, labels)
     invariant by_slot.size == size + batch
       and has_labels_from(by_slot[batch..], slot, forest, labels)
+
+    // The closing bracket of each value that's been done is written.
     invariant has_closes_from(bytes, forest, index)
 
     value = values[index]
@@ -117,11 +119,6 @@ pub simd fn Shape.new<T: Plain>(values: [Int], labels: [T]) -> (Shape, List<T>) 
     // How many values open here comes in no pattern. So a whole batch is compared and copied, and
     // the excess is written over later.
     loop {
-      invariant forest.level(index) <= depth <= forest.level(index + 1) + 1
-      invariant slot == index + 1 + depth
-      invariant by_slot.size == size + batch
-      invariant has_labels_from(by_slot[batch..], slot, forest, labels)
-
       // As a loop this would be a vector, whose load has to wait for the last value's store.
       top = stack[depth..depth + batch]
       larger =
@@ -158,7 +155,6 @@ pub simd fn Shape.new<T: Plain>(values: [Int], labels: [T]) -> (Shape, List<T>) 
     bytes[(slot + index) >> 3] |= u8(1) << ((slot + index) & 7)
     proof {
       stacks_value(old_stack, stack[batch..], forest, index, values)
-      stacks_value(old_labels, stack_labels[batch..], forest, index, labels)
       writes_close(old_bytes, bytes, forest, index)
     }
   }

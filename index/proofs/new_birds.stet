@@ -54,7 +54,6 @@ proof fn Index.period_is_baseline(
 
   claim @is_baseline(baseline, place, :period(period))
 
-  lists_species(@given(), entries, place, period)
   prove every number, id in @species.ids {
     baseline.listed.holds(u32(number)) == has_entry(entries, SpeciesId(id))
   }
@@ -76,9 +75,6 @@ proof fn Index.season_is_baseline(
   claim @is_baseline(baseline, place, :season(season))
 
   season_lists_species(@given(), entries, place, season)
-  prove every number, id in @species.ids {
-    baseline.listed.holds(u32(number)) == has_season_entry(entries, SpeciesId(id))
-  }
 }
 
 // Of the species on a list, a baseline picks out just the new ones.
@@ -136,10 +132,6 @@ proof fn Index.lists_season_news(
 
   season_lists_species(@given(), entries, place, season)
   @picks_new(baseline, place, :season(season), then)
-  prove every row in found {
-    baseline.shows_absent(row.species)
-      == @given().is_new(@season_entry_for(row).species, place, :season(season), then)
-  }
 
   prove news
     == entries.filter(entry => @given().is_new(entry.species, place, :season(season), then))
@@ -159,12 +151,6 @@ proof fn news_by_lists(
     == forum.new_among(now, then, place, period, earlier)
 
   lists_species(forum, then, place, earlier)
-  filter_same(
-    now,
-    entry => forum.is_new(entry.species, place, :period(period), :period(earlier)),
-    entry => not has_entry(then, entry.species)
-      and forum.may_be_new(entry.species, place, :period(period), :period(earlier)),
-  )
 }
 
 // Against a side that withholds, the new species are the ordinary ones that were absent.

@@ -48,12 +48,6 @@ proof fn season_entries_carry_over(
   require are_twins(one, other, place, season)
   require one.is_season_list(entries, place, season), other.is_season_list(others, place, season)
   claim every entry in entries { others.has(entry) }
-
-  prove every entry in entries {
-    every same in others {
-      if entry.species == same.species { entry == same }
-    }
-  }
 }
 
 proof fn season_lists_agree(almanac: Almanac, other: Almanac, place: Place, season: Season) {

@@ -140,7 +140,6 @@ proof fn Index.found_in_order(
   @season_row_is_true(earlier, season, cycle)
   @season_row_is_true(later, season, cycle)
   cycle.keeps_order(season, earlier.date, later.date)
-  prove found[..b][a] == found[a]
 }
 
 // The entries for some rows are a season's list.
@@ -182,6 +181,7 @@ proof fn Index.lists_season(
     @found_in_order(found, rows, place, season, cycle, earlier, at)
   }
 
+  // No species is left out.
   prove every sighting in @given().sightings {
     if @given().counts_in(sighting, place, season) { has_season_entry(entries, sighting.species) }
   } by {
