@@ -51,5 +51,3 @@ it *withholds* them, as a single site always does.
 - Over every year, a season over New Year includes the start of year 0, though that belongs to a
   year that can't be chosen, which a table calls -1. The one that starts in 9999 ends with the
   calendar.
-- Where a season with chosen years shows sensitive species, its list takes a little time for each of
-  those years in which the place has any record, even one of a sensitive bird outside the season.
