@@ -37,7 +37,9 @@ spec fn PlaceNumbers.has_wider_sites(
 spec fn are_members(members: [[Int]], numbers: PlaceNumbers, source: Source) -> Bool {
   members.size == numbers.count()
     and numbers.has_wider_sites(members, source.given.regions)
-    and (every site in 0..numbers.sites.ids.size { members[numbers.of_site(site)] == [site] })
+    and (every site in 0..numbers.sites.ids.size {
+      members[numbers.wider_count() + site] == [site]
+    })
     and members[numbers.of_no_sites()].size == 0
 }
 
